@@ -1,0 +1,10 @@
+// A screen and its pixels, which count from 0 at the top left.
+
+// A position packs each of its coordinates into 15 bits.
+pub const max_side = 1 << 15
+
+pub type Side = Int where 1 <= it <= max_side
+pub data Screen { width: Side, height: Side }
+pub data Pixel { x: Int, y: Int }
+
+pub fn Screen.has(self, pixel: Pixel) -> Bool { 0 <= pixel.x < @width and 0 <= pixel.y < @height }
