@@ -1,6 +1,6 @@
 // A screen and its pixels, which count from 0 at the top left.
 
-// A position packs each of its coordinates into 15 bits.
+// On a larger screen, F32 arithmetic could put a position more than a pixel out.
 pub const max_side = 1 << 15
 
 pub type Side = Int where 1 <= it <= max_side

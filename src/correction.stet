@@ -1,0 +1,34 @@
+// A correction moves each eye's reading by a weighted sum of 15 terms:
+//
+//     1 | u v | a b c uc vc | uu uv vv | uuu uuv uvv vvv
+//
+// u and v are the reading, from -1 to 1 across the screen. a, b and c are how far the head is from
+// its rest, in units of 10 cm. uc and vc are there because leaning back stretches the whole
+// picture.
+
+import ./samples { Head }
+
+pub const term_count = 15
+pub const head_unit_millimeters: F32 = 100.0
+
+// A polynomial runs wild outside the range that it was fitted on, and could fold a glance at the
+// keyboard back onto the screen. So the terms stop changing at these limits.
+pub const reading_limit: F32 = 1.5
+pub const head_limit: F32 = 3.0
+
+// With the limits above, this keeps F32's rounding errors under a pixel in all.
+pub const max_weight: F32 = 16_384.0
+
+// In pixels.
+pub type Weight = F32 where it.abs() <= max_weight
+pub type Weights = [Weight; term_count]
+
+pub data EyeCorrection { rest: Head, x: Weights, y: Weights } where rest.is_valid()
+pub data Correction { left: EyeCorrection, right: EyeCorrection }
+
+// Leaves every reading where it is.
+pub fn Correction.identity() -> Correction {
+  zeros: Weights = [0.0; term_count]
+  eye = EyeCorrection { rest: Head { x: 0.0, y: 0.0, z: 0.0 }, x: zeros, y: zeros }
+  Correction { left: eye, right: eye }
+}
