@@ -5,6 +5,7 @@ pub module
 
 import ./src/samples
 import ./src/screen
+import ./src/targets
 
 pub type Side = screen.Side
 
@@ -14,3 +15,5 @@ pub type Eye = samples.Eye
 pub type Head = samples.Head
 pub type Sample = samples.Sample
 pub type Samples = samples.Samples
+pub type Look = targets.Look
+pub type Session = targets.Session

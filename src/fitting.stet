@@ -1,0 +1,174 @@
+// Fits each eye's weights to a set of targets.
+//
+// Least squares would pick the weights whose leftover error is uncorrelated with each term of the
+// reading. But readings are noisy, so it would also learn to pull them toward the targets, which
+// scores well on a grid and is badly wrong between its lines. So the error is made uncorrelated
+// with each term of the *target* instead. Statisticians call that instrumental variables.
+
+import ./correction { Correction, EyeCorrection, Weight, Weights, term_count }
+import ./samples { Head }
+import ./screen { Pixel, Screen }
+import ./targets { Reading, Target }
+
+// Each kind uses the first few of correction.stet's terms, and so includes the kinds above it.
+pub table Kind | terms: Size {
+  offset       | 1
+  linear       | 3
+  head         | 8
+  quadratic    | 11
+  cubic        | 15
+}
+
+// A term is left at zero unless it varied by this much in a way that earlier terms don't explain.
+// For the head that's 5 mm. Its weight would otherwise be fitted to noise.
+const min_spread = 0.05
+
+// One equation for each term: the factors of the 15 weights, and then the x and the y side.
+const x_side = term_count
+const y_side = term_count + 1
+const columns = term_count + 2
+
+type Matrix = [[F64; columns]; term_count]
+
+// Sums over the targets at which one eye was seen.
+data EyeSums { matrix: Matrix = [[0.0; columns]; term_count], seen: Int = 0 }
+
+pub type Equations { screen: Screen, rest: Head, count: Int, left: EyeSums, right: EyeSums }
+
+pub fn Equations.of(fitted: [Target], screen: Screen) -> Equations {
+  var equations = Equations {
+    screen,
+    rest: mean_head(fitted),
+    count: 0,
+    left: EyeSums {},
+    right: EyeSums {},
+  }
+
+  for target in fitted { equations.add(target, 1) }
+  equations
+}
+
+// Takes back one of the targets that these were made from, which is far quicker than starting over.
+pub fn Equations.without(self, target: Target) -> Equations {
+  var others = self
+  others.add(target, -1)
+  others
+}
+
+fn Equations.add(edit self, target: Target, times: Int) {
+  @count += times
+  @left.add(target.left, target.pixel, @screen, @rest, times)
+  @right.add(target.right, target.pixel, @screen, @rest, times)
+}
+
+// Every target counts the same, however long it was looked at.
+fn EyeSums.add(
+  edit self,
+  readings: [Reading],
+  target: Pixel,
+  screen: Screen,
+  rest: Head,
+  times: Int,
+) {
+  if readings.is_empty() { return }
+
+  share = F64(times) / F64(readings.size)
+  (target_x, target_y) = (F64(target.x), F64(target.y))
+  for reading in readings {
+    (x, y) = (F64(reading.x), F64(reading.y))
+    of_reading = terms(x, y, reading.head, screen, rest)
+    for i, of_target in terms(target_x, target_y, reading.head, screen, rest) {
+      factor = of_target * share
+      for j in 0..term_count { @matrix[i][j] += factor * of_reading[j] }
+      @matrix[i][x_side] += factor * (target_x - x)
+      @matrix[i][y_side] += factor * (target_y - y)
+    }
+  }
+
+  @seen += times
+}
+
+fn terms(x: F64, y: F64, head: Head, screen: Screen, rest: Head) -> [F64; term_count] {
+  (u, v) = (across(x, screen.width), across(y, screen.height))
+  (a, b, c) = (from_rest(head.x, rest.x), from_rest(head.y, rest.y), from_rest(head.z, rest.z))
+  (uu, vv) = (u * u, v * v)
+  [1.0, u, v, a, b, c, u * c, v * c, uu, u * v, vv, uu * u, uu * v, u * vv, v * vv]
+}
+
+fn across(at: F64, side: Int) -> F64 {
+  limit = F64(correction.reading_limit)
+  (2.0 * at / F64(side) - 1.0).clamp(-limit, limit)
+}
+
+fn from_rest(at: F32, rest: F32) -> F64 {
+  limit = F64(correction.head_limit)
+  ((F64(at) - F64(rest)) / F64(correction.head_unit_millimeters)).clamp(-limit, limit)
+}
+
+fn mean_head(fitted: [Target]) -> Head {
+  var x = 0.0, y = 0.0, z = 0.0, count = 0.0
+  for target in fitted {
+    for reading in target.left + target.right {
+      (x, y, z) = (x + F64(reading.head.x), y + F64(reading.head.y), z + F64(reading.head.z))
+      count += 1.0
+    }
+  }
+
+  Head { x: F32(x / count), y: F32(y / count), z: F32(z / count) }
+}
+
+// Returns none if a weight would be absurdly large. An eye that was seen at fewer than half of the
+// targets keeps what it has in `current`.
+pub fn Equations.solve(self, kind: Kind, current: Correction) -> Correction? {
+  Correction {
+    left: try @solve_eye(@left, kind, current.left),
+    right: try @solve_eye(@right, kind, current.right),
+  }
+}
+
+fn Equations.solve_eye(self, sums: EyeSums, kind: Kind, current: EyeCorrection) -> EyeCorrection? {
+  if 2 * sums.seen < @count { return current }
+
+  var matrix = sums.matrix
+  is_used = eliminate(edit matrix, kind.terms, min_spread * min_spread * F64(sums.seen))
+  EyeCorrection {
+    rest: @rest,
+    x: try weights(matrix, is_used, x_side),
+    y: try weights(matrix, is_used, y_side),
+  }
+}
+
+// Gauss-Jordan elimination of the first `count` terms, which returns the ones that it used. Rows
+// are never swapped, so that of two terms that the targets can't tell apart, the simpler one is
+// used.
+fn eliminate(edit matrix: Matrix, count: Size, min_pivot: F64) -> [Bool; term_count] {
+  require count <= term_count
+
+  var is_used = [false; term_count]
+  for term in 0..count {
+    pivot = matrix[term][term]
+    if pivot.abs() < min_pivot { continue }
+
+    is_used[term] = true
+    for row in 0..count {
+      if row == term { continue }
+      factor = matrix[row][term] / pivot
+      for column in term..columns { matrix[row][column] -= factor * matrix[term][column] }
+    }
+  }
+
+  is_used
+}
+
+fn weights(matrix: Matrix, is_used: [Bool; term_count], side: Size) -> Weights? {
+  require side < columns
+
+  var out: Weights = [0.0; term_count]
+  for term in 0..term_count {
+    if is_used[term] {
+      out[term] = try Weight.of(F32(matrix[term][side] / matrix[term][term]))
+    }
+  }
+
+  out
+}

@@ -1,0 +1,87 @@
+import /demo/simulator { Tracker }
+import ./positions
+import ./samples { Eye }
+import ./targets { Look, Session }
+
+fn fit(session: Session, kind: Kind, current: Correction = Correction.identity()) -> Correction {
+  equations = Equations.of(targets.gather([session], simulator.screen), simulator.screen)
+  equations.solve(kind, current) else panic("the weights are reasonable")
+}
+
+// The mean distance from a position to where the user looked.
+fn miss(fitted: Correction, looks: [Look]) -> F64 {
+  var total = 0.0, count = 0.0
+  for look in looks {
+    for sample in look.samples {
+      position = positions.correct_one(fitted, simulator.screen, sample) else continue
+      total += F64(position.pixel.x - look.target.x).hypot(F64(position.pixel.y - look.target.y))
+      count += 1.0
+    }
+  }
+
+  total / count
+}
+
+fn noiseless() -> Tracker { Tracker { ..Tracker(1), jitter: 0.0, wander: 0.0 } }
+
+test "each kind removes the fault that it's for, which the kind before it can't" {
+  still = Tracker { ..noiseless(), sway: 0.0, corner_drift: 0.0 }
+  (simpler, kind, faulty) = each<(Kind?, Kind, Tracker)>(
+    (none, :offset, still),
+    (:linear, :head, Tracker { ..still, sway: 40.0 }),
+    (:quadratic, :cubic, Tracker { ..still, corner_drift: 90.0 }),
+  )
+
+  var tracker = copy faulty
+  session = tracker.session(6, 6)
+  later = tracker.browse(30)
+  expect miss(fit(session, kind), later) < 2.0
+  expect miss(
+    if simpler is some(other) { fit(session, other) } else { Correction.identity() },
+    later,
+  ) > 8.0
+}
+
+// A head that moves also shifts where the corner drift shows up, and no term models that product.
+test "head movement and corner drift together leave only a few pixels" {
+  var tracker = noiseless()
+  session = tracker.session(6, 6)
+  later = tracker.browse(30)
+  expect miss(Correction.identity(), later) > 40.0
+  expect miss(fit(session, :cubic), later) < 3.0
+}
+
+test "noise on a 3 by 3 grid doesn't teach a cubic to snap to the grid" {
+  var noisy = Tracker { ..Tracker(2), sway: 0.0, corner_drift: 0.0, jitter: 15.0 }
+  var steady = Tracker { ..noisy, jitter: 0.0, wander: 0.0 }
+  expect miss(fit(noisy.session(3, 3), :cubic), steady.browse(30)) < 8.0
+}
+
+test "a head that barely moved gets no weights" {
+  var tracker = Tracker { ..Tracker(3), sway: 2.0 }
+  left = fit(tracker.session(5, 5), :cubic).left
+  expect (left.x[3..8] + left.y[3..8]).all(weight => weight == 0.0)
+}
+
+test "an eye that was seldom seen keeps its correction" {
+  var tracker = Tracker(4)
+  current = fit(tracker.session(4, 4), :cubic)
+  var session = tracker.session(4, 4)
+  for edit look in session.looks[7..] {
+    for edit sample in look.samples { sample.right = Eye.lost() }
+  }
+
+  refitted = fit(session, :cubic, current)
+  expect refitted.right == current.right and refitted.left != current.left
+}
+
+test "taking a target back is the same as never adding it" {
+  var tracker = Tracker(5)
+  session = tracker.session(4, 4)
+  all = targets.gather([session], simulator.screen)
+  taken_back = Equations.of(all, simulator.screen).without(all[0])
+  corner = session.looks[..1]
+  expected = miss(fit(Session { looks: session.looks[1..] }, :quadratic), corner)
+  fitted = taken_back.solve(:quadratic, Correction.identity()) else panic("it has a solution")
+  expect miss(fitted, corner).is_near(expected, 0.1)
+}
