@@ -1,10 +1,10 @@
 // A correction moves each eye's reading by a weighted sum of 15 terms:
 //
-//     1 | u v | a b c uc vc | uu uv vv | uuu uuv uvv vvv
+//     1 | u v | a b c uc vc | ur vr | uu uv vv | uuv uvv
 //
 // u and v are the reading, from -1 to 1 across the screen. a, b and c are how far the head is from
 // its rest, in units of 10 cm. uc and vc are there because leaning back stretches the whole
-// picture.
+// picture. r is uu + vv, so ur and vr catch a drift toward the corners with only two weights.
 
 import ./samples { Head }
 

@@ -15,7 +15,8 @@ pub table Kind | terms: Size {
   offset       | 1
   linear       | 3
   head         | 8
-  quadratic    | 11
+  corners      | 10
+  quadratic    | 13
   cubic        | 15
 }
 
@@ -92,7 +93,8 @@ fn terms(x: F64, y: F64, head: Head, screen: Screen, rest: Head) -> [F64; term_c
   (u, v) = (across(x, screen.width), across(y, screen.height))
   (a, b, c) = (from_rest(head.x, rest.x), from_rest(head.y, rest.y), from_rest(head.z, rest.z))
   (uu, vv) = (u * u, v * v)
-  [1.0, u, v, a, b, c, u * c, v * c, uu, u * v, vv, uu * u, uu * v, u * vv, v * vv]
+  r = uu + vv
+  [1.0, u, v, a, b, c, u * c, v * c, u * r, v * r, uu, u * v, vv, uu * v, u * vv]
 }
 
 fn across(at: F64, side: Int) -> F64 {

@@ -29,7 +29,7 @@ test "each kind removes the fault that it's for, which the kind before it can't"
   (simpler, kind, faulty) = each<(Kind?, Kind, Tracker)>(
     (none, :offset, still),
     (:linear, :head, Tracker { ..still, sway: 40.0 }),
-    (:quadratic, :cubic, Tracker { ..still, corner_drift: 90.0 }),
+    (:head, :corners, Tracker { ..still, corner_drift: 90.0 }),
   )
 
   var tracker = copy faulty
@@ -40,6 +40,22 @@ test "each kind removes the fault that it's for, which the kind before it can't"
     if simpler is some(other) { fit(session, other) } else { Correction.identity() },
     later,
   ) > 8.0
+}
+
+test "the last two kinds each undo a warp that the kind before can't" {
+  (simpler, kind, power) = each((Kind.corners, Kind.quadratic, 1), (Kind.quadratic, Kind.cubic, 2))
+  var tracker = Tracker { ..noiseless(), sway: 0.0, corner_drift: 0.0 }
+  var session = tracker.session(6, 6)
+  for edit look in session.looks {
+    (u, v) = (F32(look.target.x) / 960.0 - 1.0, F32(look.target.y) / 540.0 - 1.0)
+    for edit sample in look.samples {
+      sample.left.x += 80.0 * u * v.powi(power)
+      sample.right.x += 80.0 * u * v.powi(power)
+    }
+  }
+
+  expect miss(fit(session, kind), session.looks) < 2.0
+  expect miss(fit(session, simpler), session.looks) > 5.0
 }
 
 // A head that moves also shifts where the corner drift shows up, and no term models that product.

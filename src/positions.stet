@@ -85,7 +85,7 @@ inline fn to_bytes(mask: Mask) -> [u8; lanes] {
 }
 
 // The variables of correction.stet's terms.
-data Variables { u: Row, v: Row, a: Row, b: Row, c: Row }
+data Variables { u: Row, v: Row, r: Row, a: Row, b: Row, c: Row }
 
 inline fn correct_eye(
   fit: EyeCorrection,
@@ -95,9 +95,14 @@ inline fn correct_eye(
 ) -> (Row, Row) {
   half_width = F32(screen.width) / 2.0
   half_height = F32(screen.height) / 2.0
+  u = scaled(eye.x, half_width, half_width, correction.reading_limit)
+  v = scaled(eye.y, half_height, half_height, correction.reading_limit)
+  var r = u
+  for k in 0..lanes { r[k] = u[k].mul_add(u[k], v[k] * v[k]) }
   variables = Variables {
-    u: scaled(eye.x, half_width, half_width, correction.reading_limit),
-    v: scaled(eye.y, half_height, half_height, correction.reading_limit),
+    u,
+    v,
+    r,
     a: scaled(head.x, fit.rest.x, correction.head_unit_millimeters, correction.head_limit),
     b: scaled(head.y, fit.rest.y, correction.head_unit_millimeters, correction.head_limit),
     c: scaled(head.z, fit.rest.z, correction.head_unit_millimeters, correction.head_limit),
@@ -120,16 +125,16 @@ inline fn scaled(row: Row, center: F32, unit: F32, limit: F32) -> Row {
 
 // Adds the weighted terms to each reading, by Horner's rule.
 inline fn moved(readings: Row, w: Weights, variables: Variables) -> Row {
-  Variables { u, v, a, b, c } = variables
+  Variables { u, v, r, a, b, c } = variables
   var by_u = readings, by_v = readings, out = readings
   for k in 0..lanes {
-    by_uu = w[11].mul_add(u[k], w[12].mul_add(v[k], w[8]))
-    by_u[k] = by_uu.mul_add(u[k], w[9].mul_add(v[k], w[6].mul_add(c[k], w[1])))
+    by_uu = w[13].mul_add(v[k], w[10])
+    by_u[k] = by_uu.mul_add(u[k], w[11].mul_add(v[k], w[8].mul_add(r[k], w[6].mul_add(c[k], w[1]))))
   }
 
   for k in 0..lanes {
-    by_vv = w[13].mul_add(u[k], w[14].mul_add(v[k], w[10]))
-    by_v[k] = by_vv.mul_add(v[k], w[7].mul_add(c[k], w[2]))
+    by_vv = w[14].mul_add(u[k], w[12])
+    by_v[k] = by_vv.mul_add(v[k], w[9].mul_add(r[k], w[7].mul_add(c[k], w[2])))
   }
 
   for k in 0..lanes {

@@ -37,8 +37,25 @@ fn plain_eye(fit: EyeCorrection, size: Screen, eye: Eye, head: Head) -> (F64, F6
   a = ((F64(head.x) - F64(fit.rest.x)) / 100.0).clamp(-3.0, 3.0)
   b = ((F64(head.y) - F64(fit.rest.y)) / 100.0).clamp(-3.0, 3.0)
   c = ((F64(head.z) - F64(fit.rest.z)) / 100.0).clamp(-3.0, 3.0)
-  terms = [1.0, u, v, a, b, c, u * c, v * c, u * u, u * v, v * v]
-  for i, term in copy terms[..] + [u * u * u, u * u * v, u * v * v, v * v * v] {
+  r = u * u + v * v
+  terms = [
+    1.0,
+    u,
+    v,
+    a,
+    b,
+    c,
+    u * c,
+    v * c,
+    u * r,
+    v * r,
+    u * u,
+    u * v,
+    v * v,
+    u * u * v,
+    u * v * v,
+  ]
+  for i, term in terms {
     x += F64(fit.x[i]) * term
     y += F64(fit.y[i]) * term
   }

@@ -1,0 +1,161 @@
+import ./demo/simulator { Tracker }
+
+fn calibrated(session: Session) -> Corrector {
+  var corrector = Corrector(simulator.screen)
+  expect corrector.calibrate([session]) is :adopted(_)
+  corrector
+}
+
+// The mean over the looks of the mean distance to the target, from the public calls alone.
+fn miss(corrector: Corrector, looks: [Look]) -> F64 {
+  var total = 0.0
+  for look in looks {
+    pixels = look.samples.filter_map(sample => corrector.correct_one(sample)?.pixel)
+    for Pixel { x, y } in pixels {
+      total += F64(x - look.target.x).hypot(F64(y - look.target.y)) / F64(pixels.size)
+    }
+  }
+
+  total / F64(looks.size)
+}
+
+// Makes the tracker read `by` pixels too far right in the looks that `is_hit` picks.
+fn skewed(take session: Session, by: F32, is_hit: fn(Pixel) -> Bool) -> Session {
+  for edit look in session.looks {
+    if not is_hit(look.target) { continue }
+    for edit sample in look.samples {
+      sample.left.x += by
+      sample.right.x += by
+    }
+  }
+
+  session
+}
+
+fn left_out_of(session: Session) -> List<Pixel> {
+  var corrector = Corrector(simulator.screen)
+  match corrector.calibrate([session]) {
+    :adopted(trial) | :kept(trial) => trial.left_out
+    :no_fit => panic("a simulated session has a fit")
+  }
+}
+
+test "calibration cuts the error in later use to a third" (seed: u16) {
+  var tracker = Tracker(seed)
+  corrector = calibrated(tracker.session(6, 5))
+  later = tracker.browse(30)
+  expect miss(corrector, later) < miss(Corrector(simulator.screen), later) / 3.0
+}
+
+test "sessions with the head in different places teach it about the head" {
+  var tracker = Tracker(1)
+  var corrector = Corrector(simulator.screen)
+  sessions = [tracker.session(4, 4), tracker.session(5, 4), tracker.session(4, 4)]
+  expect corrector.calibrate(sessions) is :adopted(trial) and trial.kind.terms >= Kind.corners.terms
+  expect miss(corrector, tracker.browse(30)) < 12.0
+}
+
+data Sitting { seed: u8, columns: Count, rows: Count, offset: i8, sway: u8, skew: i8 }
+type Count = Int where 3 <= it <= 5
+type Sittings = List<Sitting> where it.size <= 3
+
+test "a correction changes only to one that's better at the targets left out" (sittings: Sittings) {
+  var corrector = Corrector(simulator.screen)
+  for Sitting { seed, columns, rows, offset, sway, skew } in sittings {
+    var tracker = Tracker { ..Tracker(seed), offset: F64(offset), sway: F64(sway) }
+    session = skewed(tracker.session(columns, rows), F32(skew), pixel => pixel.x % 3 == 0)
+    before = corrector
+    if corrector.calibrate([session]) is :adopted(trial) {
+      unseen = session.looks.filter(look => trial.left_out.has(look.target))
+      expect miss(corrector, unseen) < miss(before, unseen)
+      expect trial.proposed.left_out.is_near(miss(corrector, unseen), 1e-6)
+      expect trial.current.left_out.is_near(miss(before, unseen), 1e-6)
+    } else {
+      expect corrector.correction == before.correction
+    }
+  }
+}
+
+test "what's recorded at the targets left out has no effect on the fit" {
+  var tracker = Tracker(2)
+  session = tracker.session(5, 5)
+  left_out = left_out_of(session)
+  var changed = skewed(session, 15.0, pixel => left_out.has(pixel))
+  for edit look in changed.looks {
+    if left_out.has(look.target) { look.samples[0].head.z += 200.0 }
+  }
+
+  expect calibrated(changed).correction == calibrated(session).correction
+}
+
+test "a fit that's only good where it was fitted is refused" {
+  var tracker = Tracker(3)
+  var corrector = calibrated(tracker.session(5, 5))
+  before = corrector.correction
+  session = tracker.session(5, 5)
+  left_out = left_out_of(session)
+  outcome = corrector.calibrate([skewed(session, 80.0, pixel => not left_out.has(pixel))])
+  expect outcome is :kept(trial) and trial.proposed.others < trial.current.others
+  expect corrector.correction == before
+}
+
+test "a fit that wins at the targets left out but spoils the others is refused" {
+  var tracker = Tracker { ..Tracker(4), offset: 0.0, corner_drift: 0.0, sway: 0.0, jitter: 0.0 }
+  session = tracker.session(3, 3)
+  left_out = left_out_of(session)
+
+  // One bad corner pulls every fit to the left, which happens to suit the targets left out.
+  lucky = skewed(session, 40.0, pixel => left_out.has(pixel))
+  pulled = skewed(lucky, 140.0, pixel => pixel == session.looks[0].target)
+  var corrector = Corrector(simulator.screen)
+  expect corrector.calibrate([pulled]) is :kept(trial)
+    and trial.proposed.left_out < trial.current.left_out
+}
+
+test "a tie keeps the current correction" {
+  var tracker = Tracker(5)
+  session = tracker.session(5, 5)
+  var corrector = calibrated(session)
+  expect corrector.calibrate([session]) is :kept(trial)
+    and trial.proposed.left_out == trial.current.left_out
+}
+
+test "a tracker that has slipped is calibrated again" {
+  var tracker = Tracker(6)
+  var corrector = calibrated(tracker.session(5, 5))
+  tracker.offset = -40.0
+  later = tracker.browse(30)
+  slipped = miss(corrector, later)
+  expect corrector.calibrate([tracker.session(5, 5)]) is :adopted(_)
+  expect miss(corrector, later) < slipped / 4.0
+}
+
+test "a user with one eye can calibrate and point" {
+  var tracker = Tracker(7)
+  var session = tracker.session(5, 5), later = Session { looks: tracker.browse(30) }
+  for edit look in session.looks {
+    for edit sample in look.samples { sample.left = Eye.lost() }
+  }
+
+  for edit look in later.looks {
+    for edit sample in look.samples { sample.left = Eye.lost() }
+  }
+
+  expect miss(calibrated(session), later.looks) < 18.0
+}
+
+test "a calibration that fails changes nothing" {
+  var tracker = Tracker(8)
+  var corrector = calibrated(tracker.session(4, 4))
+  before = corrector
+  expect corrector.calibrate([tracker.session(2, 4)]) fails :too_few_targets(8)
+  expect corrector == before
+}
+
+test "readings that are half a wall of screens away have no fit" {
+  eye = Eye { x: 60_000.0, y: 60_000.0 }
+  sample = Sample { left: eye, right: eye, head: Head { x: 0.0, y: 0.0, z: 0.0 } }
+  looks = List.filled_by(9, i => Look { target: Pixel { x: i, y: i }, samples: [sample] })
+  var corrector = Corrector(Screen { width: 32_768, height: 32_768 })
+  expect corrector.calibrate([Session { looks }]) is :no_fit
+}
