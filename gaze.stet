@@ -3,13 +3,14 @@
 
 pub module
 
-import ./src/contest
+import ./src/contest { Challenger }
 import ./src/correction { Correction }
 import ./src/fitting
 import ./src/positions
 import ./src/samples
 import ./src/screen
-import ./src/targets
+import ./src/targets { Split }
+import ./src/zoom { Need }
 
 pub type Side = screen.Side
 pub type Screen = screen.Screen
@@ -32,22 +33,51 @@ pub type Score = contest.Score
 pub type Trial = contest.Trial
 pub type Outcome = contest.Outcome
 
-// Holds one user's current correction for one screen.
-pub type Corrector { pub readonly screen: Screen, correction: Correction }
+pub type Button = zoom.Button
+pub type ZoomMap = zoom.ZoomMap
 
-// Until it's calibrated, it masks blinks and averages the eyes, but moves nothing.
+// Holds one user's current correction for one screen, and the map that goes with it.
+pub type Corrector {
+  pub readonly screen: Screen,
+  correction: Correction,
+  pub readonly map: ZoomMap,
+}
+
+// Until it's calibrated, it masks blinks and averages the eyes but moves nothing, and its map says
+// to zoom in everywhere.
 pub fn Corrector.new(screen: Screen) -> Corrector {
-  Corrector { screen, correction: Correction.identity() }
+  Corrector { screen, correction: Correction.identity(), map: zoom.unmeasured(screen) }
 }
 
 // Fits several corrections to the sessions, and adopts the best if it beats the current one on
-// targets that were left out of fitting. A call that fails changes nothing.
+// targets that were left out of fitting. Either way, the map is measured again from these sessions.
+// A call that fails changes nothing.
 pub fn Corrector.calibrate(edit self, sessions: [Session]) -> Outcome fails CalibrationError {
   split = targets.split(targets.gather(sessions, @screen))
-  challenger = contest.best_fit(split.fitted, @screen, @correction) else return :no_fit
-  outcome = contest.judge(challenger, @correction, split, @screen)
-  if outcome is :adopted(_) { @correction = challenger.correction }
+  challenger = contest.best_fit(split.fitted, @screen, @correction)
+  var outcome = Outcome.no_fit
+  if challenger is some(best) {
+    outcome = contest.judge(best, @correction, split, @screen)
+    if outcome is :adopted(_) { @correction = best.correction }
+  }
+
+  @map = zoom.draw(@screen, @needs(split, challenger))
   outcome
+}
+
+// Measures the button that each target needs under the current correction.
+fn Corrector.needs(self, split: Split, challenger: Challenger?) -> List<Need> {
+  var needs = split.fitted.map(target => zoom.measure(@correction, @screen, target))
+
+  // A correction flatters itself at the targets that it was fitted to, so each of those also has to
+  // suit the fit that left it out.
+  if challenger is some(best) and best.correction == @correction {
+    for i, edit need in needs {
+      need.include(zoom.measure(best.stand_ins[i], @screen, split.fitted[i]))
+    }
+  }
+
+  needs + split.left_out.map(target => zoom.measure(@correction, @screen, target))
 }
 
 // Corrects every sample of a batch.

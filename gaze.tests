@@ -159,3 +159,76 @@ test "readings that are half a wall of screens away have no fit" {
   var corrector = Corrector(Screen { width: 32_768, height: 32_768 })
   expect corrector.calibrate([Session { looks }]) is :no_fit
 }
+
+// The share of positions that land on the button that the map asks for at their target.
+fn hit_rate(corrector: Corrector, looks: [Look]) -> F64 {
+  var hits = 0, count = 0
+  for Look { target, samples: recorded } in looks {
+    button = corrector.map.button_at(target) else panic("the grid covers the screen")
+    for Pixel { x, y } in recorded.filter_map(sample => corrector.correct_one(sample)?.pixel) {
+      hits += Int(
+        2 * (x - target.x).abs() < button.width and 2 * (y - target.y).abs() < button.height
+      )
+      count += 1
+    }
+  }
+
+  F64(hits) / F64(count)
+}
+
+test "the map's buttons catch 95% at each target, whichever correction is in use" (
+  sittings: Sittings,
+) {
+  var corrector = Corrector(simulator.screen)
+  for Sitting { seed, columns, rows, offset, sway, skew } in sittings {
+    var tracker = Tracker { ..Tracker(seed), offset: F64(offset), sway: F64(sway) }
+    session = skewed(tracker.session(columns, rows), F32(skew), pixel => pixel.x % 3 == 0)
+    _ = corrector.calibrate([session])
+    for look in session.looks { expect hit_rate(corrector, [look]) >= 0.95 }
+  }
+}
+
+test "the map's buttons catch 95% of later clicks, and are larger in the corners" {
+  var tracker = Tracker(each(0..5))
+  corrector = calibrated(tracker.session(6, 5))
+  expect hit_rate(corrector, tracker.browse(200)) >= 0.95
+
+  button = corrector.map.button_at(Pixel { x: 960, y: 540 }) else panic("the middle is measured")
+  for (x, y) in [(0, 0), (1919, 0), (0, 1079), (1919, 1079)] {
+    expect corrector.map.should_zoom(Pixel { x, y }, button)
+  }
+}
+
+test "the map allows for eyes that settle somewhere else in each look" {
+  var rate = 0.0
+  for seed in 0..10 {
+    var tracker = Tracker { ..Tracker(seed), wander: 10.0 }
+    rate += hit_rate(calibrated(tracker.session(6, 5)), tracker.browse(100)) / 10.0
+  }
+
+  expect rate >= 0.95
+}
+
+test "giving the same session again doesn't shrink the buttons" {
+  var tracker = Tracker(9)
+  session = tracker.session(4, 4)
+  var corrector = calibrated(session)
+  before = corrector.map
+  _ = corrector.calibrate([session])
+  expect corrector.map == before
+}
+
+test "a click zooms in before calibration, and in a corner where the eyes were lost" {
+  huge = Button { width: 1000, height: 1000 }
+  expect Corrector(simulator.screen).map.should_zoom(Pixel { x: 960, y: 540 }, huge)
+
+  var tracker = Tracker(10)
+  var session = tracker.session(6, 5)
+  for edit sample in session.looks[0].samples {
+    (sample.left, sample.right) = (Eye.lost(), Eye.lost())
+  }
+
+  map = calibrated(session).map
+  expect map.should_zoom(Pixel { x: 50, y: 50 }, huge)
+  expect not map.should_zoom(Pixel { x: 1900, y: 50 }, huge)
+}

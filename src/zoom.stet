@@ -1,0 +1,170 @@
+// Says how large a button must be in each part of the screen, and so where a click should zoom in.
+
+import ./correction { Correction }
+import ./positions
+import ./screen { Pixel, Screen }
+import ./targets { Target }
+
+// A size in pixels.
+pub data Button { width: Int, height: Int }
+
+pub fn Button.covers(self, other: Button) -> Bool {
+  @width >= other.width and @height >= other.height
+}
+
+fn larger(a: Button, b: Button) -> Button {
+  Button { width: max(a.width, b.width), height: max(a.height, b.height) }
+}
+
+// How far one target's positions fell from it along one axis, in pixels.
+pub data Scatter {
+  // All but one position in 40 are this close to the target.
+  reach: Int,
+  // How far the middle position is from the target.
+  offset: Int,
+  // All but one position in 40 are this close to the middle one.
+  jitter: Int,
+}
+
+pub data Need { pixel: Pixel, across: Scatter, down: Scatter }
+
+// Each axis loses at most one position in 40, so this holds at least 95% of them.
+pub fn Need.button(self) -> Button {
+  Button { width: 2 * @across.reach + 1, height: 2 * @down.reach + 1 }
+}
+
+// Widens this to cover another measurement of the same target.
+pub fn Need.include(edit self, other: Need) {
+  @across = wider(@across, other.across)
+  @down = wider(@down, other.down)
+}
+
+fn wider(a: Scatter, b: Scatter) -> Scatter {
+  Scatter {
+    reach: max(a.reach, b.reach),
+    offset: max(a.offset, b.offset),
+    jitter: max(a.jitter, b.jitter),
+  }
+}
+
+pub fn measure(fit: Correction, screen: Screen, target: Target) -> Need {
+  found = positions.correct(fit, screen, target.samples)
+  var across = List<Int>(), down = List<Int>()
+  for i in 0..found.size {
+    Pixel { x, y } = found.at(i)?.pixel else continue
+    across.push(x - target.pixel.x)
+    down.push(y - target.pixel.y)
+  }
+
+  Need { pixel: target.pixel, across: scatter(across), down: scatter(down) }
+}
+
+fn scatter(misses: [Int]) -> Scatter {
+  require misses.size > 0
+
+  middle = median(misses)
+  Scatter { reach: radius(misses, 0), offset: middle.abs(), jitter: radius(misses, middle) }
+}
+
+fn radius(misses: [Int], center: Int) -> Int {
+  require misses.size > 0
+
+  misses.map(miss => (miss - center).abs()).sorted()[misses.size - 1 - misses.size / 40]
+}
+
+fn median(numbers: [Int]) -> Int {
+  require numbers.size > 0
+
+  numbers.sorted()[numbers.size / 2]
+}
+
+// The screen is cut into this many columns, and this many rows.
+pub const cells_per_side = 8
+
+// How many cells away a target can be and still say something. A 3 by 3 grid needs three.
+const max_cells_away = 3
+
+// A cell is none if it wasn't measured.
+type Cells = [[Button?; cells_per_side]; cells_per_side]
+
+pub type ZoomMap { screen: Screen, cells: Cells }
+
+pub fn unmeasured(screen: Screen) -> ZoomMap {
+  ZoomMap { screen, cells: [[none; cells_per_side]; cells_per_side] }
+}
+
+pub fn draw(screen: Screen, needs: [Need]) -> ZoomMap {
+  require needs.size > 0, needs.all(need => screen.has(need.pixel))
+
+  // The eyes settle somewhere else in each look, so a target's small offset may just be luck. Each
+  // is allowed three times the median offset, which for normal errors is two standard deviations.
+  wander_across = 3 * median(needs.map(need => need.across.offset))
+  wander_down = 3 * median(needs.map(need => need.down.offset))
+
+  var measured = unmeasured(screen).cells
+  for need in needs {
+    unlucky = Button {
+      width: 2 * (need.across.jitter + wander_across) + 1,
+      height: 2 * (need.down.jitter + wander_down) + 1,
+    }
+
+    button = larger(need.button(), unlucky)
+    edit cell = measured[cell_of(need.pixel.y, screen.height)][cell_of(need.pixel.x, screen.width)]
+    cell = larger(cell else button, button)
+  }
+
+  var map = unmeasured(screen)
+  for row in 0..cells_per_side {
+    for column in 0..cells_per_side { map.cells[row][column] = estimate(measured, row, column) }
+  }
+
+  map
+}
+
+fn cell_of(at: Int, side: Int) -> Int {
+  require 0 <= at < side
+
+  at * cells_per_side / side
+}
+
+// Looks farther and farther out, until there are targets on all sides of the cell, and returns the
+// largest need among them. Drift grows toward the edges, so nothing is guessed beyond the last
+// target.
+fn estimate(measured: Cells, row: Int, column: Int) -> Button? {
+  for away in 1..=max_cells_away {
+    (top, bottom, left, right) = (row - away, row + away, column - away, column + away)
+    above_left = largest_in(measured, top, row, left, column) else continue
+    above_right = largest_in(measured, top, row, column, right) else continue
+    below_left = largest_in(measured, row, bottom, left, column) else continue
+    below_right = largest_in(measured, row, bottom, column, right) else continue
+    return larger(larger(above_left, above_right), larger(below_left, below_right))
+  }
+
+  none
+}
+
+// The limits are inclusive, and may lie off the screen.
+fn largest_in(measured: Cells, top: Int, bottom: Int, left: Int, right: Int) -> Button? {
+  var largest: Button? = none
+  for row in max(top, 0)..min(bottom + 1, cells_per_side) {
+    for column in max(left, 0)..min(right + 1, cells_per_side) {
+      button = measured[row][column] else continue
+      largest = larger(largest else button, button)
+    }
+  }
+
+  largest
+}
+
+// Returns how large a button at this pixel must be. Returns none if that part of the screen wasn't
+// measured, or the pixel is off the screen.
+pub fn ZoomMap.button_at(self, pixel: Pixel) -> Button? {
+  if not @screen.has(pixel) { return none }
+  @cells[cell_of(pixel.y, @screen.height)][cell_of(pixel.x, @screen.width)]
+}
+
+// Says whether a click at this pixel should first zoom in, if the buttons there have this size.
+pub fn ZoomMap.should_zoom(self, pixel: Pixel, button: Button) -> Bool {
+  needed = @button_at(pixel) else return true
+  not button.covers(needed)
+}
