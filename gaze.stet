@@ -36,6 +36,9 @@ pub type Outcome = contest.Outcome
 pub type Button = zoom.Button
 pub type ZoomMap = zoom.ZoomMap
 
+// The map cuts the screen into this many columns, and this many rows.
+pub const cells_per_side = zoom.cells_per_side
+
 // Holds one user's current correction for one screen, and the map that goes with it.
 pub type Corrector {
   pub readonly screen: Screen,
