@@ -88,6 +88,7 @@ pub fn Samples.new() -> Samples { Samples { blocks: [], size: 0 } }
 
 pub fn Samples.of(list: [Sample]) -> Samples {
   var samples = Samples()
+  samples.blocks.reserve(list.size.ceil_div(lanes))
   for sample in list { samples.push(sample) }
   samples
 }
