@@ -232,3 +232,59 @@ test "a click zooms in before calibration, and in a corner where the eyes were l
   expect map.should_zoom(Pixel { x: 50, y: 50 }, huge)
   expect not map.should_zoom(Pixel { x: 1900, y: 50 }, huge)
 }
+
+// Each look has one valid sample, so that most of these get past the count of targets.
+data OddLook { x: u16, y: u16, skew: i16, head: (i8, i8, i8), extra: List<Sample> }
+
+test "odd sessions never panic, and leave positions on the screen" (
+  size: Screen,
+  odd: [OddLook; 12],
+) {
+  looks = odd[..].map(each => {
+    OddLook { x, y, skew, head, extra } = each
+    target = Pixel { x: Int(x) % size.width, y: Int(y) % size.height }
+    left = Eye { x: F32(target.x + Int(skew) % size.width), y: F32(target.y) }
+    place = Head { x: 78.0 * F32(head.0), y: F32(head.1), z: F32(head.2) }
+    Look { target, samples: extra + [Sample { left, right: Eye.lost(), head: place }] }
+  })
+
+  var corrector = Corrector(size)
+  distinct = Set.of(looks.map(look => look.target)).size
+  if distinct < 9 {
+    expect corrector.calibrate([Session { looks }]) fails :too_few_targets(_)
+    return
+  }
+
+  _ = corrector.calibrate([Session { looks }])
+  for look in looks {
+    expect corrector.map.button_at(look.target) is not none
+    for sample in look.samples {
+      if corrector.correct_one(sample) is some(position) { expect size.has(position.pixel) }
+    }
+  }
+}
+
+test "a perfect tracker is left alone, even with its targets in one line" {
+  (across, down) = each((100, 0), (0, 100), (100, 100))
+  looks = List.filled_by(10, i => {
+    eye = Eye { x: F32(i * across), y: F32(i * down) }
+    sample = Sample { left: eye, right: eye, head: Head { x: 10_000.0, y: -10_000.0, z: 0.0 } }
+    Look { target: Pixel { x: i * across, y: i * down }, samples: [sample] }
+  })
+
+  var corrector = Corrector(simulator.screen)
+  expect corrector.calibrate([Session { looks }]) is :kept(_)
+  expect corrector.map.button_at(Pixel { x: 0, y: 0 }) == Button { width: 1, height: 1 }
+  expect corrector.map.button_at(Pixel { x: 1919, y: 0 }) is none
+}
+
+test "a glance at the keyboard stays at the bottom edge" {
+  var tracker = Tracker(11)
+  corrector = calibrated(tracker.session(6, 5))
+  x = each(0, 960, 1919)
+  for y in 1400..=2160 by 20 {
+    eye = Eye { x: F32(x), y: F32(y) }
+    sample = Sample { left: eye, right: eye, head: Head { x: 0.0, y: 0.0, z: 600.0 } }
+    expect corrector.correct_one(sample)?.pixel.y == 1079
+  }
+}
