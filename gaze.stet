@@ -85,10 +85,19 @@ fn Corrector.needs(self, split: Split, challenger: Challenger?) -> List<Need> {
 
 // Corrects every sample of a batch.
 pub fn Corrector.correct(self, batch: Samples) -> Positions {
+  claim result.size == batch.size
+  claim every i in 0..batch.size { positions.is_answer(result.at(i), batch.at(i), @screen) }
+
   positions.correct(@correction, @screen, batch)
 }
 
 // Corrects a sample as it arrives. Returns none if neither eye is valid, or the head is lost.
 pub fn Corrector.correct_one(self, sample: Sample) -> Position? {
+  claim positions.is_answer(result, sample, @screen)
+
+  // A blink never moves the pointer.
+  claim if sample.left.openness < 0.5 and sample.right.openness < 0.5 { result is none }
+  claim never allocates
+
   positions.correct_one(@correction, @screen, sample)
 }

@@ -36,7 +36,22 @@ fn PositionRows.at(self, lane: Int) -> Position? {
   Position { pixel: Pixel { x: @x[lane], y: @y[lane] }, eyes }
 }
 
+// What a caller is promised. There's a position exactly when the head and at least one eye are
+// valid, it names just the valid eyes, and it's on the screen.
+pub spec fn is_answer(answer: Position?, sample: Sample, screen: Screen) -> Bool {
+  has_left = sample.head.is_valid() and sample.left.is_valid(screen)
+  has_right = sample.head.is_valid() and sample.right.is_valid(screen)
+  Position { pixel, eyes } = answer else return not has_left and not has_right
+  0 <= pixel.x < screen.width
+    and 0 <= pixel.y < screen.height
+    and has_left == (eyes != :right)
+    and has_right == (eyes != :left)
+}
+
 pub simd fn correct(correction: Correction, screen: Screen, batch: Samples) -> Positions {
+  claim result.size == batch.size
+  claim every i in 0..batch.size { is_answer(result.at(i), batch.at(i), screen) }
+
   simd512.enable()
   var blocks = List<PositionRows>()
   blocks.reserve(batch.blocks.size)
@@ -46,6 +61,9 @@ pub simd fn correct(correction: Correction, screen: Screen, batch: Samples) -> P
 
 // Gives the same answer as `correct`, without using the heap.
 pub simd fn correct_one(correction: Correction, screen: Screen, sample: Sample) -> Position? {
+  claim is_answer(result, sample, screen)
+  claim never allocates
+
   var block = Block.blank()
   block.put(0, sample)
   correct_block(correction, screen, block).at(0)
@@ -54,6 +72,8 @@ pub simd fn correct_one(correction: Correction, screen: Screen, sample: Sample) 
 // Each loop here and below is a few vector instructions. Both eyes are always worked out, even from
 // NaNs, and the masks then choose between them.
 inline fn correct_block(correction: Correction, screen: Screen, block: Block) -> PositionRows {
+  claim every k in 0..lanes { is_answer(result.at(k), block.at(k), screen) }
+
   use_left = usable(block.left, block.head, screen)
   use_right = usable(block.right, block.head, screen)
   (left_x, left_y) = correct_eye(correction.left, screen, block.left, block.head)
@@ -70,6 +90,10 @@ inline fn correct_block(correction: Correction, screen: Screen, block: Block) ->
 type Mask = [u32; lanes]
 
 inline fn usable(eye: EyeRows, head: HeadRows, screen: Screen) -> Mask {
+  claim every k in 0..lanes {
+    result[k] == Int(eye.at(k).is_valid(screen) and head.at(k).is_valid())
+  }
+
   var mask = [u32(0); lanes]
   for k in 0..lanes {
     mask[k] = if eye.at(k).is_valid(screen) & head.at(k).is_valid() { 1 } else { 0 }
@@ -159,6 +183,8 @@ inline fn blend(left: Row, use_left: Mask, right: Row, use_right: Mask) -> Row {
 
 // Rounds to the nearest pixel that's on the screen, so that a look just past an edge reaches it.
 inline fn to_pixels(row: Row, side: screen.Side) -> [u16; lanes] {
+  claim every k in 0..lanes { result[k] < side }
+
   last = i32(side - 1)
   var pixels = [u16(0); lanes]
   for k in 0..lanes {

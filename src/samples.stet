@@ -22,6 +22,11 @@ pub fn Eye.lost() -> Eye { Eye { x: 0.0, y: 0.0, openness: 0.0 } }
 // An eye is valid if it's open, and points within a screen's width and height of the screen. Any
 // NaN makes it invalid. This uses `&` so that it has no branch in a vector loop.
 pub inline fn Eye.is_valid(self, screen: Screen) -> Bool {
+  claim if result { @openness >= 0.5 and @x.is_finite() and @y.is_finite() }
+  claim if @openness >= 0.5 and 0.0 <= @x <= F32(screen.width) and 0.0 <= @y <= F32(screen.height) {
+    result
+  }
+
   (@openness >= min_openness)
     & is_in_reach(@x, F32(screen.width))
     & is_in_reach(@y, F32(screen.height))
@@ -87,6 +92,9 @@ pub type Samples { internal blocks: List<Block>, pub readonly size: Size }
 pub fn Samples.new() -> Samples { Samples { blocks: [], size: 0 } }
 
 pub fn Samples.of(list: [Sample]) -> Samples {
+  claim result.size == list.size
+  claim every i, sample in list { identical(result.at(i), sample) }
+
   var samples = Samples()
   samples.blocks.reserve(list.size.ceil_div(lanes))
   for sample in list { samples.push(sample) }
@@ -94,6 +102,9 @@ pub fn Samples.of(list: [Sample]) -> Samples {
 }
 
 pub fn Samples.push(edit self, sample: Sample) {
+  claim @size == old @size + 1 and identical(@at(old @size), sample)
+  claim every i in 0..old @size { identical(@at(i), (old self).at(i)) }
+
   if @size % lanes == 0 { @blocks.push(Block.blank()) }
   @blocks[@size / lanes].put(@size % lanes, sample)
   @size += 1
