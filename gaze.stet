@@ -56,6 +56,20 @@ pub fn Corrector.new(screen: Screen) -> Corrector {
 // targets that were left out of fitting. Either way, the map is measured again from these sessions.
 // A call that fails changes nothing.
 pub fn Corrector.calibrate(edit self, sessions: [Session]) -> Outcome fails CalibrationError {
+  claim if fails { identical(self, old self) }
+  claim if succeeds {
+    if result is :adopted(_) {
+      has_earned_adoption(
+        @correction,
+        old @correction,
+        targets.split(targets.gather(sessions, @screen)),
+        @screen,
+      )
+    } else {
+      identical(@correction, old @correction)
+    }
+  }
+
   split = targets.split(targets.gather(sessions, @screen))
   challenger = contest.best_fit(split.fitted, @screen, @correction)
   var outcome = Outcome.no_fit
@@ -66,6 +80,19 @@ pub fn Corrector.calibrate(edit self, sessions: [Session]) -> Outcome fails Cali
 
   @map = zoom.draw(@screen, @needs(split, challenger))
   outcome
+}
+
+// The new correction was worked out from the fitted targets alone, and misses the rest by less.
+spec fn has_earned_adoption(
+  new: Correction,
+  current: Correction,
+  split: Split,
+  screen: Screen,
+) -> Bool {
+  best = contest.best_fit(split.fitted, screen, current) else return false
+  identical(new, best.correction)
+    and contest.mean_miss(new, screen, split.left_out)
+      < contest.mean_miss(current, screen, split.left_out)
 }
 
 // Measures the button that each target needs under the current correction.

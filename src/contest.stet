@@ -52,6 +52,11 @@ pub fn best_fit(fitted: [Target], screen: Screen, current: Correction) -> Challe
 // The challenger has to win outright at the targets that were left out. Those never include the
 // corners, so it also has to be no worse at the other targets.
 pub fn judge(challenger: Challenger, current: Correction, split: Split, screen: Screen) -> Outcome {
+  claim if result is :adopted(_) {
+    mean_miss(challenger.correction, screen, split.left_out)
+      < mean_miss(current, screen, split.left_out)
+  }
+
   trial = Trial {
     kind: challenger.kind,
     left_out: split.left_out.map(target => target.pixel),

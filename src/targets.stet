@@ -86,6 +86,11 @@ pub data Split { fitted: List<Target>, left_out: List<Target> }
 
 // Leaves a quarter of the targets out of fitting. The choice depends only on where they are.
 pub fn split(take targets: List<Target>) -> Split {
+  claim result.fitted.size + result.left_out.size == (old targets).size
+  claim every kept in result.fitted {
+    every other in result.left_out { kept.pixel != other.pixel }
+  }
+
   chosen = spread_out(targets.map(target => target.pixel), targets.size / 4)
   var fitted = List<Target>(), left_out = List<Target>()
   for target in take targets {

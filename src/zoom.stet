@@ -96,13 +96,22 @@ pub fn unmeasured(screen: Screen) -> ZoomMap {
 pub fn draw(screen: Screen, needs: [Need]) -> ZoomMap {
   require needs.size > 0, needs.all(need => screen.has(need.pixel))
 
+  claim every need in needs { is_at_least(result.button_at(need.pixel), need.button()) }
+
   // The eyes settle somewhere else in each look, so a target's small offset may just be luck. Each
   // is allowed three times the median offset, which for normal errors is two standard deviations.
   wander_across = 3 * median(needs.map(need => need.across.offset))
   wander_down = 3 * median(needs.map(need => need.down.offset))
 
   var measured = unmeasured(screen).cells
-  for need in needs {
+  for at, need in needs {
+    invariant every done in needs[..at] {
+      is_at_least(
+        measured[cell_of(done.pixel.y, screen.height)][cell_of(done.pixel.x, screen.width)],
+        done.button(),
+      )
+    }
+
     unlucky = Button {
       width: 2 * (need.across.jitter + wander_across) + 1,
       height: 2 * (need.down.jitter + wander_down) + 1,
@@ -113,12 +122,28 @@ pub fn draw(screen: Screen, needs: [Need]) -> ZoomMap {
     cell = larger(cell else button, button)
   }
 
-  var map = unmeasured(screen)
-  for row in 0..cells_per_side {
-    for column in 0..cells_per_side { map.cells[row][column] = estimate(measured, row, column) }
+  ZoomMap { screen, cells: estimate_all(measured) }
+}
+
+pub spec fn is_at_least(cell: Button?, least: Button) -> Bool {
+  cell is some(button) and button.width >= least.width and button.height >= least.height
+}
+
+spec fn keeps(estimated: Button?, measured: Button?) -> Bool {
+  if measured is some(button) { is_at_least(estimated, button) } else { true }
+}
+
+fn estimate_all(measured: Cells) -> Cells {
+  claim every row in 0..cells_per_side {
+    every column in 0..cells_per_side { keeps(result[row][column], measured[row][column]) }
   }
 
-  map
+  var cells = measured
+  for row in 0..cells_per_side {
+    for column in 0..cells_per_side { cells[row][column] = estimate(measured, row, column) }
+  }
+
+  cells
 }
 
 fn cell_of(at: Int, side: Int) -> Int {
@@ -131,6 +156,10 @@ fn cell_of(at: Int, side: Int) -> Int {
 // largest need among them. Drift grows toward the edges, so nothing is guessed beyond the last
 // target.
 fn estimate(measured: Cells, row: Int, column: Int) -> Button? {
+  require 0 <= row < cells_per_side, 0 <= column < cells_per_side
+
+  claim keeps(result, measured[row][column])
+
   for away in 1..=max_cells_away {
     (top, bottom, left, right) = (row - away, row + away, column - away, column + away)
     above_left = largest_in(measured, top, row, left, column) else continue
@@ -145,6 +174,12 @@ fn estimate(measured: Cells, row: Int, column: Int) -> Button? {
 
 // The limits are inclusive, and may lie off the screen.
 fn largest_in(measured: Cells, top: Int, bottom: Int, left: Int, right: Int) -> Button? {
+  claim every row in 0..cells_per_side {
+    every column in 0..cells_per_side {
+      if top <= row <= bottom and left <= column <= right { keeps(result, measured[row][column]) }
+    }
+  }
+
   var largest: Button? = none
   for row in max(top, 0)..min(bottom + 1, cells_per_side) {
     for column in max(left, 0)..min(right + 1, cells_per_side) {
@@ -165,6 +200,8 @@ pub fn ZoomMap.button_at(self, pixel: Pixel) -> Button? {
 
 // Says whether a click at this pixel should first zoom in, if the buttons there have this size.
 pub fn ZoomMap.should_zoom(self, pixel: Pixel, button: Button) -> Bool {
+  claim result == not (@button_at(pixel) is some(least) and is_at_least(button, least))
+
   needed = @button_at(pixel) else return true
   not button.covers(needed)
 }
