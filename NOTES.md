@@ -14,3 +14,21 @@
 5. The fast code puts the pointer within one pixel of where the plain version does.
 6. The map never calls a button large enough where my calibration showed that it isn't, or in a part
    of the screen that wasn't measured.
+
+## Other rules
+- An eye isn't valid if it points more than a screen's width or height beyond the screen, and a head
+  is lost if it's more than 10 m from the origin on any axis. Trackers use such numbers for "lost".
+- A valid look past an edge gives the nearest pixel on that edge.
+- Two valid eyes are averaged. Each sample stands alone, with no smoothing over time.
+- "Beats" means a strictly smaller mean distance, with every target counting the same. A tie keeps
+  the current correction. A new one is also refused if it's worse at the other targets.
+- The four corner targets are never left out, and looks at the same pixel are one target, whichever
+  sessions they're in. The correction that's adopted is the one that was judged, and isn't refitted.
+- A target with no valid sample is ignored. Stray readings within a look aren't fitted to, but do
+  count in the scores and the map.
+- A direction in which the head moved less than about 5 mm during calibration isn't corrected.
+  Movement beyond 30 cm from its mean place is corrected as if it were 30 cm.
+- An eye that was seen at fewer than half of the fitted targets keeps its earlier correction.
+- Each calibration that doesn't fail replaces the whole map, even if the correction is kept.
+- A cell of the map is measured only if there are targets on all sides of it, within three cells.
+  A target in its own row or column counts for both sides.
