@@ -45,7 +45,7 @@ For a good calibration, show 25 or more targets that come within a tenth of the 
 
 `calibrate` leaves out a quarter of the targets, and fits six kinds of correction to the rest, for each eye. They run from a plain offset to a cubic with terms for the head. The kind that best predicts each fitted target from the others then has to beat the current correction on the targets that were left out.
 
-The map's buttons hold 95% of the positions at each target, with an allowance for the eyes settling differently next time. That's an estimate for the conditions of the calibration. Pointing with one eye after calibrating with two is less steady, and `Position.eyes` tells you when that happens.
+The map's buttons hold 95% of the positions at each target, with an allowance for the eyes settling differently next time. That's an estimate for the conditions of the calibration. In simulation, a very unsteady gaze still hit about 90% in the corners, and a single session of nine targets was unreliable. Pointing with one eye after calibrating with two is less steady, and `Position.eyes` tells you when that happens.
 
 ## Speed
 bench/main.stet times an hour of samples at 1,200 Hz. On one core of an AMD EPYC:
@@ -61,7 +61,7 @@ bench/main.stet times an hour of samples at 1,200 Hz. On one core of an AMD EPYC
 - A sample yields a position exactly when its head and at least one eye are valid, and the position names just the valid eyes. An eye that's less than half open, or whose reading isn't finite, is never valid. An open eye that points at the screen always is.
 - Every position is a whole pixel on the screen. This and the rule above hold for the SIMD loops, in a batch or one at a time, and `correct_one` never allocates.
 - `calibrate` changes the correction only when it returns `:adopted`. The new one was then worked out without the targets that were left out, and has a smaller mean miss on them than the old one. That the mean miss is measured correctly is only tested. A call that fails changes nothing.
-- A map is drawn with a button for each target that's at least as large as was measured there. `should_zoom` is false only where the map has a size and your button is at least that large. The measuring is only tested.
+- A map is drawn with a button for each target that's at least as large as was measured there. `should_zoom` is false only where the map has a size and your button is at least that large. The measuring, and that `calibrate` draws the map from it, are only tested.
 
 ## What's only tested
 - Positions are within one pixel of a plain F64 version's (src/positions.tests), up to the largest screen and weights. That also checks that an invalid eye's reading has no effect, and the limits on a valid head.
