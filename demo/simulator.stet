@@ -7,6 +7,8 @@ import random
 pub const screen = Screen { width: 1920, height: 1080 }
 const seated = Head { x: 0.0, y: 0.0, z: 600.0 }
 const samples_per_look = 60
+pub const samples_per_second = 1200
+const samples_per_blink = 180
 
 pub data Tracker {
   rng: random.Rng,
@@ -24,24 +26,38 @@ pub data Tracker {
   // The share of samples that are blinks, and that each eye is lost in.
   blinks: F64 = 0.04,
   dropouts: F64 = 0.03,
+  // For `record`: how many samples it has made, and how many more the current blink will last.
+  ticks: Int = 0,
+  blink_left: Int = 0,
 }
 
 pub fn Tracker.new(seed: Int) -> Tracker { Tracker { rng: random.new(seed) } }
 
 // A session over a grid that comes within 5% of each edge.
 pub fn Tracker.session(edit self, columns: Size, rows: Size) -> Session {
+  Session { looks: grid(columns, rows).map(target => @look(target)) }
+}
+
+// The same grid, with `count` samples at each target that are made by `record`.
+pub fn Tracker.recorded_session(edit self, columns: Size, rows: Size, count: Size) -> Session {
+  Session {
+    looks: grid(columns, rows).map(target => Look { target, samples: @record(target, count) }),
+  }
+}
+
+fn grid(columns: Size, rows: Size) -> List<Pixel> {
   require columns >= 2, rows >= 2
 
-  var looks = List<Look>()
+  var targets = List<Pixel>()
   for row in 0..rows {
     for column in 0..columns {
       x = screen.width / 20 + screen.width * 9 / 10 * column / (columns - 1)
       y = screen.height / 20 + screen.height * 9 / 10 * row / (rows - 1)
-      looks.push(@look(Pixel { x, y }))
+      targets.push(Pixel { x, y })
     }
   }
 
-  Session { looks }
+  targets
 }
 
 // Looks at points all over the screen, as in ordinary use.
@@ -69,6 +85,32 @@ pub fn Tracker.look(edit self, target: Pixel) -> Look {
   }
 
   Look { target, samples }
+}
+
+// Like `look`, but as a tracker would stream it: the head keeps moving, and a blink lasts 150 ms.
+pub fn Tracker.record(edit self, target: Pixel, count: Size) -> List<Sample> {
+  spread = @wander * unsteadiness(F64(target.x), F64(target.y))
+  x = F64(target.x) + spread * @rng.normal()
+  y = F64(target.y) + spread * @rng.normal()
+  List.filled_by(count, _ => {
+    @ticks += 1
+    seconds = F64(@ticks) / F64(samples_per_second)
+    head = Head {
+      x: seated.x + F32(@sway * (seconds * 0.83).sin()),
+      y: seated.y + F32(@sway * (seconds * 0.59).sin()),
+      z: seated.z + F32(@sway * (seconds * 0.37).sin()),
+    }
+
+    if @blink_left > 0 {
+      @blink_left -= 1
+    } else if @rng.chance(@blinks / F64(samples_per_blink)) {
+      @blink_left = samples_per_blink
+    }
+
+    left = @read(x, y, head, -1.0, @blink_left > 0)
+    right = @read(x, y, head, 1.0, @blink_left > 0)
+    Sample { left, right, head }
+  })
 }
 
 fn Tracker.swayed(edit self, at: F32) -> F32 { at + F32(@sway * (2.0 * @rng.float() - 1.0)) }
