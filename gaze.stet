@@ -6,6 +6,7 @@ pub module
 import ./src/contest { Challenger }
 import ./src/correction { Correction }
 import ./src/fitting
+import ./src/mapper { Mapper }
 import ./src/positions
 import ./src/samples
 import ./src/screen
@@ -40,16 +41,13 @@ pub type ZoomMap = zoom.ZoomMap
 pub const cells_per_side = zoom.cells_per_side
 
 // Holds one user's current correction for one screen, and the map that goes with it.
-pub type Corrector {
-  pub readonly screen: Screen,
-  correction: Correction,
-  pub readonly map: ZoomMap,
-}
+pub type Corrector { pub readonly screen: Screen, mapper: Mapper, pub readonly map: ZoomMap }
+  where mapper.screen == screen
 
 // Until it's calibrated, it masks blinks and averages the eyes but moves nothing, and its map says
 // to zoom in everywhere.
 pub fn Corrector.new(screen: Screen) -> Corrector {
-  Corrector { screen, correction: Correction.identity(), map: zoom.unmeasured(screen) }
+  Corrector { screen, mapper: Mapper(Correction.identity(), screen), map: zoom.unmeasured(screen) }
 }
 
 // Fits several corrections to the sessions, and adopts the best if it beats the current one on
@@ -60,22 +58,22 @@ pub fn Corrector.calibrate(edit self, sessions: [Session]) -> Outcome fails Cali
   claim if succeeds {
     if result is :adopted(_) {
       has_earned_adoption(
-        @correction,
-        old @correction,
+        @mapper.fit,
+        old @mapper.fit,
         targets.split(targets.gather(sessions, @screen)),
         @screen,
       )
     } else {
-      identical(@correction, old @correction)
+      identical(@mapper.fit, old @mapper.fit)
     }
   }
 
   split = targets.split(targets.gather(sessions, @screen))
-  challenger = contest.best_fit(split.fitted, @screen, @correction)
+  challenger = contest.best_fit(split.fitted, @screen, @mapper.fit)
   var outcome = Outcome.no_fit
   if challenger is some(best) {
-    outcome = contest.judge(best, @correction, split, @screen)
-    if outcome is :adopted(_) { @correction = best.correction }
+    outcome = contest.judge(best, @mapper.fit, split, @screen)
+    if outcome is :adopted(_) { @mapper = Mapper(best.correction, @screen) }
   }
 
   @map = zoom.draw(@screen, @needs(split, challenger))
@@ -97,17 +95,17 @@ spec fn has_earned_adoption(
 
 // Measures the button that each target needs under the current correction.
 fn Corrector.needs(self, split: Split, challenger: Challenger?) -> List<Need> {
-  var needs = split.fitted.map(target => zoom.measure(@correction, @screen, target))
+  var needs = split.fitted.map(target => zoom.measure(@mapper.fit, @screen, target))
 
   // A correction flatters itself at the targets that it was fitted to, so each of those also has to
   // suit the fit that left it out.
-  if challenger is some(best) and best.correction == @correction {
+  if challenger is some(best) and best.correction == @mapper.fit {
     for i, edit need in needs {
       need.include(zoom.measure(best.stand_ins[i], @screen, split.fitted[i]))
     }
   }
 
-  needs + split.left_out.map(target => zoom.measure(@correction, @screen, target))
+  needs + split.left_out.map(target => zoom.measure(@mapper.fit, @screen, target))
 }
 
 // Corrects every sample of a batch.
@@ -115,16 +113,16 @@ pub fn Corrector.correct(self, batch: Samples) -> Positions {
   claim result.size == batch.size
   claim every i in 0..batch.size { positions.is_answer(result.at(i), batch.at(i), @screen) }
 
-  positions.correct(@correction, @screen, batch)
+  positions.correct(@mapper.fit, @screen, batch)
 }
 
 // Corrects a sample as it arrives. Returns none if neither eye is valid, or the head is lost.
 pub fn Corrector.correct_one(self, sample: Sample) -> Position? {
-  claim positions.is_answer(result, sample, @screen)
+  tested claim positions.is_answer(result, sample, @screen)
 
   // A blink never moves the pointer.
-  claim if sample.left.openness < 0.5 and sample.right.openness < 0.5 { result is none }
+  tested claim if sample.left.openness < 0.5 and sample.right.openness < 0.5 { result is none }
   claim never allocates
 
-  positions.correct_one(@correction, @screen, sample)
+  positions.correct_one(@mapper, sample)
 }

@@ -71,7 +71,7 @@ test "a correction changes only to one that's better at the targets left out" (s
       expect trial.proposed.left_out.is_near(miss(corrector, unseen), 1e-6)
       expect trial.current.left_out.is_near(miss(before, unseen), 1e-6)
     } else {
-      expect corrector.correction == before.correction
+      expect corrector.mapper.fit == before.mapper.fit
     }
   }
 }
@@ -85,18 +85,18 @@ test "what's recorded at the targets left out has no effect on the fit" {
     if left_out.has(look.target) { look.samples[0].head.z += 200.0 }
   }
 
-  expect calibrated(changed).correction == calibrated(session).correction
+  expect calibrated(changed).mapper.fit == calibrated(session).mapper.fit
 }
 
 test "a fit that's only good where it was fitted is refused" {
   var tracker = Tracker(3)
   var corrector = calibrated(tracker.session(5, 5))
-  before = corrector.correction
+  before = corrector.mapper.fit
   session = tracker.session(5, 5)
   left_out = left_out_of(session)
   outcome = corrector.calibrate([skewed(session, 80.0, pixel => not left_out.has(pixel))])
   expect outcome is :kept(trial) and trial.proposed.others < trial.current.others
-  expect corrector.correction == before
+  expect corrector.mapper.fit == before
 }
 
 test "a fit that wins at the targets left out but spoils the others is refused" {

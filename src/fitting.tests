@@ -1,4 +1,5 @@
 import /demo/simulator { Tracker }
+import ./mapper { Mapper }
 import ./positions
 import ./samples { Eye }
 import ./targets { Look, Session }
@@ -10,10 +11,11 @@ fn fit(session: Session, kind: Kind, current: Correction = Correction.identity()
 
 // The mean distance from a position to where the user looked.
 fn miss(fitted: Correction, looks: [Look]) -> F64 {
+  mapper = Mapper(fitted, simulator.screen)
   var total = 0.0, count = 0.0
   for look in looks {
     for sample in look.samples {
-      position = positions.correct_one(fitted, simulator.screen, sample) else continue
+      position = positions.correct_one(mapper, sample) else continue
       total += F64(position.pixel.x - look.target.x).hypot(F64(position.pixel.y - look.target.y))
       count += 1.0
     }

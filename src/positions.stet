@@ -2,8 +2,10 @@
 
 import cpu/simd512
 import ./correction { Correction, EyeCorrection, Weights }
+import ./mapper { Mapper }
 import ./samples { Block, EyeRows, HeadRows, Row, Sample, Samples, lanes }
 import ./screen { Pixel, Screen }
+import ./single { Found, Used }
 
 // Which eyes a position came from. One eye is less steady than two.
 pub type Eyes = left | right | both
@@ -60,13 +62,16 @@ pub simd fn correct(correction: Correction, screen: Screen, batch: Samples) -> P
 }
 
 // Gives the same answer as `correct`, without using the heap.
-pub simd fn correct_one(correction: Correction, screen: Screen, sample: Sample) -> Position? {
-  claim is_answer(result, sample, screen)
+pub inline fn correct_one(mapper: Mapper, sample: Sample) -> Position? {
+  tested claim is_answer(result, sample, mapper.screen)
   claim never allocates
 
-  var block = Block.blank()
-  block.put(0, sample)
-  correct_block(correction, screen, block).at(0)
+  Found { pixel, used } = single.find(mapper, sample)
+  position_of(pixel[0], pixel[1], used)
+}
+
+inline fn position_of(x: Int, y: Int, used: Used) -> Position? {
+  if used == 0 { none } else { Position { pixel: Pixel { x, y }, eyes: Eyes.all[used - 1] } }
 }
 
 // Each loop here and below is a few vector instructions. Both eyes are always worked out, even from

@@ -63,6 +63,41 @@ fn plain_eye(fit: EyeCorrection, size: Screen, eye: Eye, head: Head) -> (F64, F6
   (x, y)
 }
 
+// The same in F32, with the vector code's order of rounding, so that the two must match exactly.
+pub fn exact_position(fit: Correction, size: Screen, sample: Sample) -> Position? {
+  eyes = (try plain_position(fit, size, sample)).eyes
+  left = exact_eye(fit.left, size, sample.left, sample.head)
+  right = exact_eye(fit.right, size, sample.right, sample.head)
+  first = if eyes == :right { right } else { left }
+  second = if eyes == :left { left } else { right }
+  x = ((first.0 + second.0) * 0.5 + 0.5).to_int_clamped(0, size.width - 1)
+  y = ((first.1 + second.1) * 0.5 + 0.5).to_int_clamped(0, size.height - 1)
+  Position { pixel: Pixel { x, y }, eyes }
+}
+
+fn exact_eye(fit: EyeCorrection, size: Screen, eye: Eye, head: Head) -> (F32, F32) {
+  u = exact_variable(eye.x, F32(size.width) / 2.0, F32(size.width) / 2.0, 1.5)
+  v = exact_variable(eye.y, F32(size.height) / 2.0, F32(size.height) / 2.0, 1.5)
+  a = exact_variable(head.x, fit.rest.x, 100.0, 3.0)
+  b = exact_variable(head.y, fit.rest.y, 100.0, 3.0)
+  c = exact_variable(head.z, fit.rest.z, 100.0, 3.0)
+  (exact_sum(eye.x, fit.x, [u, v, a, b, c]), exact_sum(eye.y, fit.y, [u, v, a, b, c]))
+}
+
+fn exact_variable(reading: F32, center: F32, unit: F32, limit: F32) -> F32 {
+  ((reading - center) * (1.0 / unit)).clamp(-limit, limit)
+}
+
+fn exact_sum(reading: F32, w: Weights, variables: [F32; 5]) -> F32 {
+  [u, v, a, b, c] = variables
+  r = u.mul_add(u, v * v)
+  by_uu = w[13].mul_add(v, w[10])
+  by_u = by_uu.mul_add(u, w[11].mul_add(v, w[8].mul_add(r, w[6].mul_add(c, w[1]))))
+  by_v = w[14].mul_add(u, w[12]).mul_add(v, w[9].mul_add(r, w[7].mul_add(c, w[2])))
+  by_head = w[5].mul_add(c, w[4].mul_add(b, w[3].mul_add(a, reading + w[0])))
+  by_u.mul_add(u, by_v.mul_add(v, by_head))
+}
+
 fn agrees(fast: Position?, plain: Position?) -> Bool {
   match (fast, plain) {
     (some(f), some(p)) =>
@@ -72,11 +107,13 @@ fn agrees(fast: Position?, plain: Position?) -> Bool {
 }
 
 fn check_against_plain(fit: Correction, size: Screen, list: [Sample]) {
+  mapper = Mapper(fit, size)
   positions = correct(fit, size, Samples.of(list))
   expect positions.size == list.size
   for i, sample in list {
     expect agrees(positions.at(i), plain_position(fit, size, sample))
-    expect positions.at(i) == correct_one(fit, size, sample)
+    expect positions.at(i) == exact_position(fit, size, sample)
+    expect positions.at(i) == correct_one(mapper, sample)
     if positions.at(i) is some(position) { expect size.has(position.pixel) }
   }
 }
@@ -129,8 +166,47 @@ test "samples near the screen give the plain answer" (seed: u32, count: u8) {
   check_against_plain(fit, size, list)
 }
 
+// The quick path is for eyes with one place of rest, a head within 30 cm of it, and a look that's
+// within a quarter of a screen of the edge. `odd` of the numbers are put just to either side of
+// one of those limits, or of a limit on what's valid.
+test "samples at the edges of the quick path give the plain answer" (seed: u32, count: u8) {
+  rest_x: F32 = each(0.0, 9400.0, -9800.0)
+  odd = each(0.0, 0.01, 0.2)
+  var rng = random.new(seed)
+  rest = Head { ..any_head(edit rng), x: rest_x }
+  left = EyeCorrection { ..any_fit(edit rng, 100.0), rest }
+  right = EyeCorrection { ..any_fit(edit rng, 100.0), rest }
+  list = List.filled_by(count, _ => Sample {
+    left: edgy_eye(edit rng, odd),
+    right: edgy_eye(edit rng, odd),
+    head: Head {
+      x: edgy(edit rng, odd, rest.x, 50.0, [300.0, 10_000.0 - rest.x.abs()]),
+      y: edgy(edit rng, odd, rest.y, 50.0, [300.0, F32.nan()]),
+      z: edgy(edit rng, odd, rest.z, 50.0, [300.0, 10_000.0 - rest.z]),
+    },
+  })
+
+  check_against_plain(Correction { left, right }, full_hd, list)
+}
+
+fn edgy_eye(edit rng: random.Rng, odd: F64) -> Eye {
+  Eye {
+    x: edgy(edit rng, odd, 960.0, 1000.0, [1440.0, 2880.0, F32.nan()]),
+    y: edgy(edit rng, odd, 540.0, 600.0, [810.0, 1620.0, F32.infinity()]),
+    openness: edgy(edit rng, odd, 0.9, 0.5, [0.4, F32.nan()]),
+  }
+}
+
+fn edgy(edit rng: random.Rng, odd: F64, center: F32, usual: F64, limits: [F32]) -> F32 {
+  if not rng.chance(odd) { return center + between(edit rng, -usual, usual) }
+
+  factors: [F32; 4] = [0.999_999, 1.0, 1.000_001, 1.1]
+  away = limits[rng.below(limits.size)] * factors[rng.below(4)]
+  if rng.chance(0.5) { center + away } else { center - away }
+}
+
 fn uncorrected(left: Eye, right: Eye, head: Head = seated) -> Position? {
-  correct_one(Correction.identity(), full_hd, Sample { left, right, head })
+  correct_one(Mapper(Correction.identity(), full_hd), Sample { left, right, head })
 }
 
 fn at(x: Int, y: Int, eyes: Eyes) -> Position { Position { pixel: Pixel { x, y }, eyes } }

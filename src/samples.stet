@@ -11,10 +11,10 @@ pub data Head { x: F32, y: F32, z: F32 }
 pub data Sample { left: Eye, right: Eye, head: Head }
 
 // A lid that's half shut covers part of the pupil, which drags the reading away.
-const min_openness: F32 = 0.5
+pub const min_openness: F32 = 0.5
 
 // No tracker sees a head ten meters away, so a larger number is its code for "lost".
-const max_head_millimeters: F32 = 10_000.0
+pub const max_head_millimeters: F32 = 10_000.0
 
 // The reading to give for an eye that the tracker can't see.
 pub fn Eye.lost() -> Eye { Eye { x: 0.0, y: 0.0, openness: 0.0 } }

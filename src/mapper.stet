@@ -1,0 +1,107 @@
+// A correction and a screen, laid out once for the vector code that applies them.
+
+import ./correction { Correction, head_limit, head_unit_millimeters, reading_limit, term_count }
+import ./samples
+import ./screen { Screen }
+
+// One number for each of the left eye's x and y, and the right eye's x and y.
+pub type Quad = [F32; 4]
+
+// A quad, and then one number for each of the head's x, y and z. The last is z again.
+pub type Octet = [F32; 8]
+
+pub type Mapper {
+  pub readonly fit: Correction,
+  pub readonly screen: Screen,
+  pub readonly lanes: Lanes,
+}
+  claim identical(@lanes, lay_out(@fit, @screen))
+
+pub fn Mapper.new(fit: Correction, screen: Screen) -> Mapper {
+  claim identical(result.fit, fit) and result.screen == screen
+
+  Mapper { fit, screen, lanes: lay_out(fit, screen) }
+}
+
+pub data Lanes {
+  weights: [Quad; term_count],
+  // Each eye's place of rest, on the head's three axes.
+  rests: [Quad; 3],
+  // Each of correction.stet's variables is `(reading - center) * scale`, until it meets its limit.
+  centers: Octet,
+  scales: Octet,
+  // A sample is *near* if no variable is larger than this. It then needs no limiting, its head is
+  // valid and so is each open eye. That's true of almost every sample.
+  near: Octet,
+  // The last pixel on each axis.
+  last: [i32; 4],
+}
+
+fn lay_out(fit: Correction, screen: Screen) -> Lanes {
+  Correction { left, right } = fit
+  var weights = [[F32(0); 4]; term_count]
+  for i in 0..term_count { weights[i] = [left.x[i], left.y[i], right.x[i], right.y[i]] }
+
+  (x, y) = (F32(screen.width) / 2.0, F32(screen.height) / 2.0)
+  (last_x, last_y) = (i32(screen.width - 1), i32(screen.height - 1))
+  per_unit = 1.0 / head_unit_millimeters
+  head = if has_plain_rest(fit) { head_limit } else { -1.0 }
+  Lanes {
+    weights,
+    rests: [
+      [left.rest.x, left.rest.x, right.rest.x, right.rest.x],
+      [left.rest.y, left.rest.y, right.rest.y, right.rest.y],
+      [left.rest.z, left.rest.z, right.rest.z, right.rest.z],
+    ],
+    centers: [x, y, x, y, left.rest.x, left.rest.y, left.rest.z, left.rest.z],
+    scales: [1.0 / x, 1.0 / y, 1.0 / x, 1.0 / y, per_unit, per_unit, per_unit, per_unit],
+    near: [reading_limit, reading_limit, reading_limit, reading_limit, head, head, head, head],
+    last: [last_x, last_y, last_x, last_y],
+  }
+}
+
+// Whether the eyes have the same place of rest, and every head that's near it is valid. If not, no
+// sample counts as near.
+fn has_plain_rest(fit: Correction) -> Bool {
+  rest = fit.left.rest
+  farthest = samples.max_head_millimeters - 2.0 * head_limit * head_unit_millimeters
+  rest == fit.right.rest and [rest.x, rest.y, rest.z].all(at => at.abs() <= farthest)
+}
+
+pub inline fn limited(value: F32, limit: F32) -> F32 {
+  capped = if value < limit { value } else { limit }
+  if capped > -limit { capped } else { -limit }
+}
+
+// The variables of correction.stet's terms.
+pub data Variables { u: F32, v: F32, a: F32, b: F32, c: F32 }
+
+// Adds the weighted terms to one lane's reading, by Horner's rule. Every path goes through this, so
+// that they all round alike.
+pub inline fn Mapper.moved(self, lane: Int, reading: F32, variables: Variables) -> F32 {
+  require 0 <= lane < 4
+
+  Variables { u, v, a, b, c } = variables
+  w = @lanes.weights
+  r = u.mul_add(u, v * v)
+  var by_u = w[6][lane].mul_add(c, w[1][lane])
+  by_u = w[8][lane].mul_add(r, by_u)
+  by_u = w[11][lane].mul_add(v, by_u)
+  by_u = w[13][lane].mul_add(v, w[10][lane]).mul_add(u, by_u)
+
+  var by_v = w[7][lane].mul_add(c, w[2][lane])
+  by_v = w[9][lane].mul_add(r, by_v)
+  by_v = w[14][lane].mul_add(u, w[12][lane]).mul_add(v, by_v)
+
+  var by_head = w[3][lane].mul_add(a, reading + w[0][lane])
+  by_head = w[4][lane].mul_add(b, by_head)
+  by_head = w[5][lane].mul_add(c, by_head)
+  by_u.mul_add(u, by_v.mul_add(v, by_head))
+}
+
+// Rounds a sum of the eyes to the nearest pixel that's on the screen, so that a look just past an
+// edge reaches it. `share` is a half for two eyes, and 1 for one.
+pub inline fn to_pixel(sum: F32, share: F32, last: i32) -> i32 {
+  // AVX2 only converts a whole vector at once if the limits are constants.
+  min(i32(sum.mul_add(share, 0.5).to_int_clamped(0, screen.max_side - 1)), last)
+}
