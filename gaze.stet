@@ -111,9 +111,17 @@ fn Corrector.needs(self, split: Split, challenger: Challenger?) -> List<Need> {
 // Corrects every sample of a batch.
 pub fn Corrector.correct(self, batch: Samples) -> Positions {
   claim result.size == batch.size
-  claim every i in 0..batch.size { positions.is_answer(result.at(i), batch.at(i), @screen) }
+  tested claim every i in 0..batch.size { positions.is_answer(result.at(i), batch.at(i), @screen) }
 
-  positions.correct(@mapper.fit, @screen, batch)
+  positions.correct_batch(@mapper, batch)
+}
+
+// Corrects every sample of a list where it lies, which saves copying them into a `Samples`.
+pub fn Corrector.correct_all(self, list: [Sample]) -> Positions {
+  claim result.size == list.size
+  tested claim every i, sample in list { positions.is_answer(result.at(i), sample, @screen) }
+
+  positions.correct(@mapper, list)
 }
 
 // Corrects a sample as it arrives. Returns none if neither eye is valid, or the head is lost.

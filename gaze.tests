@@ -47,6 +47,17 @@ test "calibration cuts the error in later use to a third" (seed: u16) {
   expect miss(corrector, later) < miss(Corrector(simulator.screen), later) / 3.0
 }
 
+test "a list, a batch and single samples give the same positions" {
+  var tracker = Tracker(12)
+  corrector = calibrated(tracker.session(5, 5))
+  list = tracker.record(Pixel { x: 1800, y: 1000 }, each(0, 1, 5, 6, 16, 20, 22, 1000))
+  (of_list, of_batch) = (corrector.correct_all(list), corrector.correct(Samples.of(list)))
+  expect of_list.size == list.size and of_batch.size == list.size
+  for i, sample in list {
+    expect of_list.at(i) == corrector.correct_one(sample) and of_batch.at(i) == of_list.at(i)
+  }
+}
+
 test "sessions with the head in different places teach it about the head" {
   var tracker = Tracker(1)
   var corrector = Corrector(simulator.screen)

@@ -1,8 +1,9 @@
 // Times a day's use of a 1,200 Hz tracker. Each hour it calibrates again with one more session, and
 // then corrects an hour's samples all at once, a frame at a time and one at a time. The checksums
-// are the same for any two builds that give the same answers.
+// are the same for any two builds that give the same answers. With any argument, it also times
+// copying the samples into a `Samples` first.
 
-import gaze { Button, Corrector, Pixel, Position, Sample, Samples, Session }
+import gaze { Button, Corrector, Pixel, Position, Positions, Sample, Samples, Session }
 import /demo/simulator { Tracker, samples_per_second }
 
 const hours = 8
@@ -36,17 +37,26 @@ fn main() {
     Part { name: "all at once" },
     Part { name: "by frames" },
     Part { name: "one at a time" },
+    Part { name: "all at once, through Samples" },
+    Part { name: "by frames, through Samples" },
   ]
 
   for _ in 0..hours {
     sessions.push(tracker.recorded_session(6, 5, samples_per_second))
     parts[0].time(() => calibrate(edit corrector, sessions))
-    parts[1].time(() => all_at_once(corrector, recording))
-    parts[2].time(() => by_frames(corrector, recording))
+    parts[1].time(() => all_at_once(corrector.correct_all(recording)))
+    parts[2].time(() => by_frames(corrector, recording, frame => corrector.correct_all(frame)))
     parts[3].time(() => one_at_a_time(corrector, recording))
+    if Env.args().is_empty() { continue }
+
+    parts[4].time(() => all_at_once(corrector.correct(Samples.of(recording))))
+    parts[5].time(
+      () => by_frames(corrector, recording, frame => corrector.correct(Samples.of(frame)))
+    )
   }
 
   for Part { name, elapsed, checksum } in parts {
+    if elapsed == 0ms { continue }
     each = elapsed.float_seconds() * 1000.0 / F64(hours)
     Console.print("{name}: {each.to_fixed(1)} ms an hour (checksum {checksum})")
   }
@@ -65,17 +75,16 @@ fn checksum_of(position: Position?) -> Int {
   pixel.x + 3 * pixel.y + Int(eyes)
 }
 
-fn all_at_once(corrector: Corrector, recording: [Sample]) -> Int {
-  positions = corrector.correct(Samples.of(recording))
+fn all_at_once(positions: Positions) -> Int {
   var checksum = 0
   for i in 0..positions.size { checksum += checksum_of(positions.at(i)) }
   checksum
 }
 
-fn by_frames(corrector: Corrector, recording: [Sample]) -> Int {
+fn by_frames(corrector: Corrector, recording: [Sample], correct: fn([Sample]) -> Positions) -> Int {
   var checksum = 0, pointer = Pixel { x: 0, y: 0 }
   for frame in recording.chunks(samples_per_frame) {
-    positions = corrector.correct(Samples.of(frame))
+    positions = correct(frame)
     for i in 0..positions.size {
       position = positions.at(i) else continue
       checksum += checksum_of(position)

@@ -2,6 +2,7 @@
 
 import ./correction { Correction }
 import ./fitting { Equations, Kind }
+import ./mapper { Mapper }
 import ./positions
 import ./screen { Pixel, Screen }
 import ./targets { Split, Target }
@@ -84,7 +85,7 @@ pub fn mean_miss(fit: Correction, screen: Screen, among: [Target]) -> F64 {
 
 // This measures the very positions that a caller would get, through the same vector loops.
 fn miss_at(fit: Correction, screen: Screen, target: Target) -> F64 {
-  found = positions.correct(fit, screen, target.samples)
+  found = positions.correct(Mapper(fit, screen), target.samples.list)
   var total = 0.0, count = 0.0
   for i in 0..found.size {
     Pixel { x, y } = found.at(i)?.pixel else continue

@@ -10,6 +10,8 @@ pub type Quad = [F32; 4]
 // A quad, and then one number for each of the head's x, y and z. The last is z again.
 pub type Octet = [F32; 8]
 
+pub const per_head_unit = 1.0 / head_unit_millimeters
+
 pub type Mapper {
   pub readonly fit: Correction,
   pub readonly screen: Screen,
@@ -44,8 +46,7 @@ fn lay_out(fit: Correction, screen: Screen) -> Lanes {
 
   (x, y) = (F32(screen.width) / 2.0, F32(screen.height) / 2.0)
   (last_x, last_y) = (i32(screen.width - 1), i32(screen.height - 1))
-  per_unit = 1.0 / head_unit_millimeters
-  head = if has_plain_rest(fit) { head_limit } else { -1.0 }
+  (scale, head) = (per_head_unit, if has_plain_rest(fit) { head_limit } else { -1.0 })
   Lanes {
     weights,
     rests: [
@@ -54,7 +55,7 @@ fn lay_out(fit: Correction, screen: Screen) -> Lanes {
       [left.rest.z, left.rest.z, right.rest.z, right.rest.z],
     ],
     centers: [x, y, x, y, left.rest.x, left.rest.y, left.rest.z, left.rest.z],
-    scales: [1.0 / x, 1.0 / y, 1.0 / x, 1.0 / y, per_unit, per_unit, per_unit, per_unit],
+    scales: [1.0 / x, 1.0 / y, 1.0 / x, 1.0 / y, scale, scale, scale, scale],
     near: [reading_limit, reading_limit, reading_limit, reading_limit, head, head, head, head],
     last: [last_x, last_y, last_x, last_y],
   }
@@ -76,26 +77,25 @@ pub inline fn limited(value: F32, limit: F32) -> F32 {
 // The variables of correction.stet's terms.
 pub data Variables { u: F32, v: F32, a: F32, b: F32, c: F32 }
 
-// Adds the weighted terms to one lane's reading, by Horner's rule. Every path goes through this, so
+pub type Term = Int where 0 <= it < term_count
+
+// Adds the weighted terms to a reading, by Horner's rule. Every path goes through this, so
 // that they all round alike.
-pub inline fn Mapper.moved(self, lane: Int, reading: F32, variables: Variables) -> F32 {
-  require 0 <= lane < 4
-
+pub inline fn moved(reading: F32, variables: Variables, w: fn(Term) -> F32) -> F32 {
   Variables { u, v, a, b, c } = variables
-  w = @lanes.weights
   r = u.mul_add(u, v * v)
-  var by_u = w[6][lane].mul_add(c, w[1][lane])
-  by_u = w[8][lane].mul_add(r, by_u)
-  by_u = w[11][lane].mul_add(v, by_u)
-  by_u = w[13][lane].mul_add(v, w[10][lane]).mul_add(u, by_u)
+  var by_u = w(6).mul_add(c, w(1))
+  by_u = w(8).mul_add(r, by_u)
+  by_u = w(11).mul_add(v, by_u)
+  by_u = w(13).mul_add(v, w(10)).mul_add(u, by_u)
 
-  var by_v = w[7][lane].mul_add(c, w[2][lane])
-  by_v = w[9][lane].mul_add(r, by_v)
-  by_v = w[14][lane].mul_add(u, w[12][lane]).mul_add(v, by_v)
+  var by_v = w(7).mul_add(c, w(2))
+  by_v = w(9).mul_add(r, by_v)
+  by_v = w(14).mul_add(u, w(12)).mul_add(v, by_v)
 
-  var by_head = w[3][lane].mul_add(a, reading + w[0][lane])
-  by_head = w[4][lane].mul_add(b, by_head)
-  by_head = w[5][lane].mul_add(c, by_head)
+  var by_head = w(3).mul_add(a, reading + w(0))
+  by_head = w(4).mul_add(b, by_head)
+  by_head = w(5).mul_add(c, by_head)
   by_u.mul_add(u, by_v.mul_add(v, by_head))
 }
 

@@ -1,4 +1,5 @@
 import random
+import ./correction { Correction, EyeCorrection, Weights }
 import ./samples { Eye, Head }
 
 const full_hd = Screen { width: 1920, height: 1080 }
@@ -108,7 +109,7 @@ fn agrees(fast: Position?, plain: Position?) -> Bool {
 
 fn check_against_plain(fit: Correction, size: Screen, list: [Sample]) {
   mapper = Mapper(fit, size)
-  positions = correct(fit, size, Samples.of(list))
+  positions = correct(mapper, list)
   expect positions.size == list.size
   for i, sample in list {
     expect agrees(positions.at(i), plain_position(fit, size, sample))

@@ -1,5 +1,6 @@
 // What the tracker reports, and which of it can be believed.
 
+import cpu/simd
 import ./screen { Screen }
 
 // Where one eye seems to point, in pixels. `openness` runs from 0 for shut to 1 for wide open.
@@ -19,6 +20,8 @@ pub const max_head_millimeters: F32 = 10_000.0
 // The reading to give for an eye that the tracker can't see.
 pub fn Eye.lost() -> Eye { Eye { x: 0.0, y: 0.0, openness: 0.0 } }
 
+pub inline fn Eye.is_open(self) -> Bool { @openness >= min_openness }
+
 // An eye is valid if it's open, and points within a screen's width and height of the screen. Any
 // NaN makes it invalid. This uses `&` so that it has no branch in a vector loop.
 pub inline fn Eye.is_valid(self, screen: Screen) -> Bool {
@@ -27,9 +30,7 @@ pub inline fn Eye.is_valid(self, screen: Screen) -> Bool {
     result
   }
 
-  (@openness >= min_openness)
-    & is_in_reach(@x, F32(screen.width))
-    & is_in_reach(@y, F32(screen.height))
+  @is_open() & is_in_reach(@x, F32(screen.width)) & is_in_reach(@y, F32(screen.height))
 }
 
 inline fn is_in_reach(reading: F32, side: F32) -> Bool {
@@ -44,6 +45,8 @@ pub inline fn Head.is_valid(self) -> Bool {
 
 pub const lanes = 16
 
+pub type Lane = Int where 0 <= it < lanes
+
 // One number from each of 16 samples, which is one or two vectors.
 pub type Row = [F32; lanes]
 
@@ -51,67 +54,68 @@ pub data EyeRows { x: Row, y: Row, openness: Row }
 pub data HeadRows { x: Row, y: Row, z: Row }
 pub data Block { left: EyeRows, right: EyeRows, head: HeadRows }
 
-pub inline fn EyeRows.at(self, lane: Int) -> Eye {
-  require 0 <= lane < lanes
-
+pub inline fn EyeRows.at(self, lane: Lane) -> Eye {
   Eye { x: @x[lane], y: @y[lane], openness: @openness[lane] }
 }
 
-pub inline fn HeadRows.at(self, lane: Int) -> Head {
-  require 0 <= lane < lanes
-
+pub inline fn HeadRows.at(self, lane: Lane) -> Head {
   Head { x: @x[lane], y: @y[lane], z: @z[lane] }
 }
 
-pub fn Block.at(self, lane: Int) -> Sample {
-  require 0 <= lane < lanes
+// Turns the first 16 samples into rows. If there are fewer, the last one fills the other lanes.
+// The compiler won't shuffle records that are nested, so each row is a gather.
+pub inline fn Block.of(list: [Sample]) -> Block {
+  require list.size > 0
 
-  Sample { left: @left.at(lane), right: @right.at(lane), head: @head.at(lane) }
+  simd.enable_gathers()
+  part = list.first_items(lanes)
+  last = u32(part.size - 1)
+  var at = [u32(0); lanes]
+  for k in 0..lanes { at[k] = min(u32(k), last) }
+  var rows = [[F32(0); lanes]; 9]
+  for k in 0..lanes { rows[0][k] = part[Int(at[k])].left.x }
+  for k in 0..lanes { rows[1][k] = part[Int(at[k])].left.y }
+  for k in 0..lanes { rows[2][k] = part[Int(at[k])].left.openness }
+  for k in 0..lanes { rows[3][k] = part[Int(at[k])].right.x }
+  for k in 0..lanes { rows[4][k] = part[Int(at[k])].right.y }
+  for k in 0..lanes { rows[5][k] = part[Int(at[k])].right.openness }
+  for k in 0..lanes { rows[6][k] = part[Int(at[k])].head.x }
+  for k in 0..lanes { rows[7][k] = part[Int(at[k])].head.y }
+  for k in 0..lanes { rows[8][k] = part[Int(at[k])].head.z }
+  Block {
+    left: EyeRows { x: rows[0], y: rows[1], openness: rows[2] },
+    right: EyeRows { x: rows[3], y: rows[4], openness: rows[5] },
+    head: HeadRows { x: rows[6], y: rows[7], z: rows[8] },
+  }
 }
 
-pub fn Block.put(edit self, lane: Int, sample: Sample) {
-  require 0 <= lane < lanes
-
-  Sample { left, right, head } = sample
-  (@left.x[lane], @left.y[lane], @left.openness[lane]) = (left.x, left.y, left.openness)
-  (@right.x[lane], @right.y[lane], @right.openness[lane]) = (right.x, right.y, right.openness)
-  (@head.x[lane], @head.y[lane], @head.z[lane]) = (head.x, head.y, head.z)
+// Asks for a later block than the one at `start`, since gathers would otherwise wait for memory.
+pub inline fn prefetch_after(list: [Sample], start: Size) {
+  for k in 0..lanes by 2 { list.prefetch(start + 4 * lanes + k) }
 }
 
-// A block in which every eye is shut.
-pub fn Block.blank() -> Block {
-  zeros = [F32(0); lanes]
-  shut = EyeRows { x: zeros, y: zeros, openness: zeros }
-  Block { left: shut, right: shut, head: HeadRows { x: zeros, y: zeros, z: zeros } }
-}
+// A batch of samples that owns them.
+pub type Samples { internal list: List<Sample>, pub readonly size: Size } where list.size == size
 
-// A list of samples, stored in whole blocks so that vector loops need no shuffles and no tail.
-pub type Samples { internal blocks: List<Block>, pub readonly size: Size }
-  where blocks.size == (size + lanes - 1) / lanes
-
-pub fn Samples.new() -> Samples { Samples { blocks: [], size: 0 } }
+pub fn Samples.new() -> Samples { Samples { list: [], size: 0 } }
 
 pub fn Samples.of(list: [Sample]) -> Samples {
   claim result.size == list.size
   claim every i, sample in list { identical(result.at(i), sample) }
 
-  var samples = Samples()
-  samples.blocks.reserve(list.size.ceil_div(lanes))
-  for sample in list { samples.push(sample) }
-  samples
+  Samples { list: copy list, size: list.size }
 }
 
 pub fn Samples.push(edit self, sample: Sample) {
   claim @size == old @size + 1 and identical(@at(old @size), sample)
   claim every i in 0..old @size { identical(@at(i), (old self).at(i)) }
 
-  if @size % lanes == 0 { @blocks.push(Block.blank()) }
-  @blocks[@size / lanes].put(@size % lanes, sample)
+  @list.push(sample)
   @size += 1
 }
 
 pub fn Samples.at(self, index: Int) -> Sample {
   require 0 <= index < @size
 
-  @blocks[index / lanes].at(index % lanes)
+  @list[index]
 }

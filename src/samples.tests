@@ -34,9 +34,18 @@ fn numbered(n: Int) -> Sample {
   }
 }
 
-test "samples read back in order, across blocks" {
+test "samples read back in order" {
   size = each(0, 1, 15, 16, 17, 32, 50)
   list = List.filled_by(size, n => numbered(n))
   samples = Samples.of(list)
   expect List.filled_by(samples.size, n => samples.at(n)) == list
+}
+
+test "a block has the first 16 samples, and a short list's last one fills it" {
+  size = each(1, 2, 15, 16, 17)
+  block = Block.of(List.filled_by(size, n => numbered(n)))
+  for k in 0..lanes {
+    found = Sample { left: block.left.at(k), right: block.right.at(k), head: block.head.at(k) }
+    expect found == numbered(min(k, size - 1))
+  }
 }

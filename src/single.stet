@@ -2,7 +2,7 @@
 
 import hint
 import ./correction { head_limit, reading_limit }
-import ./mapper { Mapper, Octet, Quad, Variables, limited, to_pixel }
+import ./mapper { Mapper, Octet, Quad, Variables, limited, moved, per_head_unit, to_pixel }
 import ./samples { Sample, min_openness }
 
 // 1 if the left eye was used, plus 2 if the right was.
@@ -11,9 +11,7 @@ pub type Used = Int where 0 <= it <= 3
 // The pixel is in the first two lanes. Returning a whole vector is faster than taking it apart.
 pub data Found { pixel: [i32; 4], used: Used }
 
-pub simd fn find(mapper: Mapper, sample: Sample) -> Found { find_inline(mapper, sample) }
-
-pub inline fn find_inline(mapper: Mapper, sample: Sample) -> Found {
+pub simd fn find(mapper: Mapper, sample: Sample) -> Found {
   Sample { left, right, head } = sample
   raw: Octet = [left.x, left.y, right.x, right.y, head.x, head.y, head.z, head.z]
   var scaled = [F32(0); 8], near_lanes: u32 = 0
@@ -35,13 +33,13 @@ pub inline fn find_inline(mapper: Mapper, sample: Sample) -> Found {
 
   for k in 0..4 { abc[k] = scaled[k + 4] }
   openness: Quad = [left.openness, left.openness, right.openness, right.openness]
-  var moved = [F32(0); 4]
+  var out = [F32(0); 4]
   for k in 0..4 {
     variables = Variables { u: uv[k & 2], v: uv[k | 1], a: abc[0], b: abc[1], c: abc[2] }
-    moved[k] = mapper.moved(k, readings[k], variables)
+    out[k] = moved(readings[k], variables, term => mapper.lanes.weights[term][k])
   }
 
-  blend(mapper, moved, openness)
+  blend(mapper, out, openness)
 }
 
 // This works for any sample at all.
@@ -51,29 +49,28 @@ inline fn find_far(mapper: Mapper, sample: Sample, readings: Quad, scaled: Quad)
 
   left_openness: F32 = if left.is_valid(mapper.screen) { 1.0 } else { 0.0 }
   right_openness: F32 = if right.is_valid(mapper.screen) { 1.0 } else { 0.0 }
-  per_unit = mapper.lanes.scales[4]
-  var uv = [F32(0); 4], moved = [F32(0); 4]
+  var uv = [F32(0); 4], out = [F32(0); 4]
   for k in 0..4 { uv[k] = limited(scaled[k], reading_limit) }
   for k in 0..4 {
     variables = Variables {
       u: uv[k & 2],
       v: uv[k | 1],
-      a: limited((head.x - mapper.lanes.rests[0][k]) * per_unit, head_limit),
-      b: limited((head.y - mapper.lanes.rests[1][k]) * per_unit, head_limit),
-      c: limited((head.z - mapper.lanes.rests[2][k]) * per_unit, head_limit),
+      a: limited((head.x - mapper.lanes.rests[0][k]) * per_head_unit, head_limit),
+      b: limited((head.y - mapper.lanes.rests[1][k]) * per_head_unit, head_limit),
+      c: limited((head.z - mapper.lanes.rests[2][k]) * per_head_unit, head_limit),
     }
 
-    moved[k] = mapper.moved(k, readings[k], variables)
+    out[k] = moved(readings[k], variables, term => mapper.lanes.weights[term][k])
   }
 
-  blend(mapper, moved, [left_openness, left_openness, right_openness, right_openness])
+  blend(mapper, out, [left_openness, left_openness, right_openness, right_openness])
 }
 
 // Each eye's share of the position, by `Used`.
 const shares: [Quad; 4] = [[1.0; 4], [1.0; 4], [1.0; 4], [0.5; 4]]
 
 // Averages the open eyes. Which ones those are is hard to predict, so this has no branch.
-inline fn blend(mapper: Mapper, moved: Quad, openness: Quad) -> Found {
+inline fn blend(mapper: Mapper, out: Quad, openness: Quad) -> Found {
   var open_lanes: u32 = 0, kept = [F32(0); 4], pixel = [i32(0); 4]
   for k in 0..4 {
     open_lanes |= if openness[k] >= min_openness { u32(1) << k } else { 0 }
@@ -81,7 +78,7 @@ inline fn blend(mapper: Mapper, moved: Quad, openness: Quad) -> Found {
 
   used = Int((open_lanes >> 1) & 3)
   for k in 0..4 {
-    kept[k] = if openness[k] >= min_openness { moved[k] } else { 0.0 }
+    kept[k] = if openness[k] >= min_openness { out[k] } else { 0.0 }
   }
 
   for k in 0..4 {

@@ -1,6 +1,7 @@
 // Says how large a button must be in each part of the screen, and so where a click should zoom in.
 
 import ./correction { Correction }
+import ./mapper { Mapper }
 import ./positions
 import ./screen { Pixel, Screen }
 import ./targets { Target }
@@ -48,7 +49,7 @@ fn wider(a: Scatter, b: Scatter) -> Scatter {
 }
 
 pub fn measure(fit: Correction, screen: Screen, target: Target) -> Need {
-  found = positions.correct(fit, screen, target.samples)
+  found = positions.correct(Mapper(fit, screen), target.samples.list)
   var across = List<Int>(), down = List<Int>()
   for i in 0..found.size {
     Pixel { x, y } = found.at(i)?.pixel else continue
