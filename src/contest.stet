@@ -85,13 +85,16 @@ pub fn mean_miss(fit: Correction, screen: Screen, among: [Target]) -> F64 {
 
 // This measures the very positions that a caller would get, through the same vector loops.
 fn miss_at(fit: Correction, screen: Screen, target: Target) -> F64 {
-  found = positions.correct(Mapper(fit, screen), target.samples.list)
+  mapper = Mapper(fit, screen)
   var total = 0.0, count = 0.0
-  for i in 0..found.size {
-    Pixel { x, y } = found.at(i)?.pixel else continue
-    (across, down) = (F64(x - target.pixel.x), F64(y - target.pixel.y))
-    total += (across * across + down * down).sqrt()
-    count += 1.0
+  for fixation in target.fixations {
+    found = positions.correct(mapper, fixation.samples)
+    for i in 0..found.size {
+      Pixel { x, y } = found.at(i)?.pixel else continue
+      (across, down) = (F64(x - target.pixel.x), F64(y - target.pixel.y))
+      total += (across * across + down * down).sqrt()
+      count += 1.0
+    }
   }
 
   total / count

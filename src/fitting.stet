@@ -7,8 +7,8 @@
 
 import ./correction { Correction, EyeCorrection, Weight, Weights, term_count }
 import ./samples { Head }
-import ./screen { Pixel, Screen }
-import ./targets { Reading, Target }
+import ./screen { Screen }
+import ./targets { EyeSide, Target }
 
 // Each kind uses the first few of correction.stet's terms, and so includes the kinds above it.
 pub table Kind | terms: Size {
@@ -58,25 +58,20 @@ pub fn Equations.without(self, target: Target) -> Equations {
 
 fn Equations.add(edit self, target: Target, times: Int) {
   @count += times
-  @left.add(target.left, target.pixel, @screen, @rest, times)
-  @right.add(target.right, target.pixel, @screen, @rest, times)
+  @left.add(target, :left, @screen, @rest, times)
+  @right.add(target, :right, @screen, @rest, times)
 }
 
 // Every target counts the same, however long it was looked at.
-fn EyeSums.add(
-  edit self,
-  readings: [Reading],
-  target: Pixel,
-  screen: Screen,
-  rest: Head,
-  times: Int,
-) {
-  if readings.is_empty() { return }
+fn EyeSums.add(edit self, target: Target, side: EyeSide, screen: Screen, rest: Head, times: Int) {
+  count = target.steady_count(side)
+  if count == 0 { return }
 
-  share = F64(times) / F64(readings.size)
-  (target_x, target_y) = (F64(target.x), F64(target.y))
-  for reading in readings {
-    (x, y) = (F64(reading.x), F64(reading.y))
+  share = F64(times) / F64(count)
+  (target_x, target_y) = (F64(target.pixel.x), F64(target.pixel.y))
+  target.each_steady(side, reading => {
+    eye = if side is :left { reading.left } else { reading.right }
+    (x, y) = (F64(eye.x), F64(eye.y))
     of_reading = terms(x, y, reading.head, screen, rest)
     for i, of_target in terms(target_x, target_y, reading.head, screen, rest) {
       factor = of_target * share
@@ -84,7 +79,7 @@ fn EyeSums.add(
       @matrix[i][x_side] += factor * (target_x - x)
       @matrix[i][y_side] += factor * (target_y - y)
     }
-  }
+  })
 
   @seen += times
 }
@@ -110,9 +105,12 @@ fn from_rest(at: F32, rest: F32) -> F64 {
 fn mean_head(fitted: [Target]) -> Head {
   var x = 0.0, y = 0.0, z = 0.0, count = 0.0
   for target in fitted {
-    for reading in target.left + target.right {
-      (x, y, z) = (x + F64(reading.head.x), y + F64(reading.head.y), z + F64(reading.head.z))
-      count += 1.0
+    for side in EyeSide.all {
+      target.each_steady(side, sample => {
+        (x, y, z) = (x + F64(sample.head.x), y + F64(sample.head.y), z + F64(sample.head.z))
+      })
+
+      count += F64(target.steady_count(side))
     }
   }
 

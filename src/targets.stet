@@ -1,7 +1,9 @@
 // Gathers calibration sessions by target, and chooses the targets to leave out of fitting.
 
-import ./samples { Eye, Head, Sample, Samples }
+import masks
+import ./samples { Sample, lanes }
 import ./screen { Pixel, Screen }
+import ./steady { Picks }
 
 // The samples that were recorded while the user looked at one target.
 pub data Look { target: Pixel, samples: List<Sample> }
@@ -25,61 +27,60 @@ CalibrationError is Shown {
   }
 }
 
-pub data Reading { x: F32, y: F32, head: Head }
+pub type EyeSide = left | right
 
-// All the looks at one pixel. A correction is judged on `samples`, which has everything that was
-// recorded. It's fitted to `left` and `right`, which have each eye's steady readings.
-pub data Target { pixel: Pixel, samples: Samples, left: List<Reading>, right: List<Reading> }
+// One look, borrowed from its session, and which of each eye's readings were steady.
+pub data Fixation { samples: [Sample], left: Picks, right: Picks }
+
+pub fn Fixation.steady(self, side: EyeSide) -> read Picks {
+  if side is :left { @left } else { @right }
+}
+
+// All the looks at one pixel. A correction is judged on everything that was recorded, and fitted to
+// each eye's steady readings.
+pub data Target { pixel: Pixel, fixations: List<Fixation> }
+
+pub fn Target.steady_count(self, side: EyeSide) -> Int {
+  @fixations.sum(fixation => fixation.steady(side).count)
+}
+
+// Calls `visit` with each sample in which that eye was steady, in the order that they were given.
+pub inline fn Target.each_steady(self, side: EyeSide, visit: fn(Sample)) {
+  for fixation in @fixations {
+    for i, mask in fixation.steady(side).masks {
+      var rest = u64(mask)
+      while rest != 0 {
+        visit(fixation.samples[i * lanes + masks.first_set_bit(rest)])
+        rest = masks.clear_first_set_bit(rest)
+      }
+    }
+  }
+}
 
 // Returns the targets that have a valid sample, from the top left to the bottom right.
 pub fn gather(sessions: [Session], screen: Screen) -> List<Target> fails CalibrationError {
+  from sessions
+
   var by_pixel = Map<Pixel, Target>()
   for session in sessions {
     for look in session.looks {
       pixel = look.target
       if not screen.has(pixel) { fail :target_off_screen(pixel) }
 
-      blank = Target { pixel, samples: Samples(), left: [], right: [] }
-      edit target = by_pixel.get_or_insert(pixel, blank)
-      for sample in look.samples { target.samples.push(sample) }
-      target.left.append(steady(look.samples.filter_map(s => reading(s.left, s.head, screen))))
-      target.right.append(steady(look.samples.filter_map(s => reading(s.right, s.head, screen))))
+      (left, right) = steady.pick(look.samples, screen)
+      edit target = by_pixel.get_or_insert(pixel, Target { pixel, fixations: [] })
+      target.fixations.push(Fixation { samples: look.samples, left, right })
     }
   }
 
   var seen = List<Target>()
   for _, target in take by_pixel {
-    if not target.left.is_empty() or not target.right.is_empty() { seen.push(target) }
+    if target.steady_count(:left) > 0 or target.steady_count(:right) > 0 { seen.push(target) }
   }
 
   if seen.size < min_targets { fail :too_few_targets(seen.size) }
   seen.sort_by(target => (target.pixel.y, target.pixel.x))
   seen
-}
-
-fn reading(eye: Eye, head: Head, screen: Screen) -> Reading? {
-  if eye.is_valid(screen) and head.is_valid() { Reading { x: eye.x, y: eye.y, head } } else { none }
-}
-
-// For normal noise, four times the median distance is nearly five standard deviations.
-const stray_factor: F32 = 4.0
-
-// Drops the readings that are far from the rest of their look, as when the eye glanced away or
-// hadn't yet arrived. At least half are kept.
-fn steady(readings: [Reading]) -> List<Reading> {
-  if readings.is_empty() { return [] }
-
-  x = median(readings.map(each => each.x))
-  y = median(readings.map(each => each.y))
-  limit = stray_factor * median(readings.map(each => (each.x - x).hypot(each.y - y)))
-  readings.filter(each => (each.x - x).hypot(each.y - y) <= limit)
-}
-
-fn median(take numbers: List<F32>) -> F32 {
-  require numbers.size > 0
-
-  numbers.sort_by(n => n)
-  numbers[numbers.size / 2]
 }
 
 pub data Split { fitted: List<Target>, left_out: List<Target> }

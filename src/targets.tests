@@ -1,3 +1,5 @@
+import ./samples { Eye, Head }
+
 const square = Screen { width: 1000, height: 1000 }
 
 fn sample_at(x: Int, y: Int) -> Sample {
@@ -14,10 +16,12 @@ fn grid(columns: Size, rows: Size) -> Session {
   }
 }
 
+fn Target.size(self) -> Int { @fixations.sum(fixation => fixation.samples.size) }
+
 test "looks at one pixel in different sessions are one target" {
   targets = gather([grid(3, 3), Session { looks: grid(3, 3).looks.reversed() }], square)
   expect targets.map(target => target.pixel) == grid(3, 3).looks.map(look => look.target)
-  expect targets.all(target => target.samples.size == 2 and target.left.size == 2)
+  expect targets.all(target => target.size() == 2 and target.steady_count(:left) == 2)
 }
 
 test "a target off the screen is refused" {
@@ -43,8 +47,10 @@ test "a glance away is judged, but isn't fitted to" {
   var session = grid(3, 3)
   session.looks[0].samples = [sample_at(700, 500)] + List.filled_by(9, i => sample_at(i, 9 - i))
   target = gather([session], square)[0]
-  expect target.samples.size == 10
-  expect target.left.size == 9 and target.left.all(each => each.x < 10.0)
+  var fitted = List<F32>()
+  target.each_steady(:left, sample => fitted.push(sample.left.x))
+  expect target.size() == 10
+  expect fitted.size == 9 and fitted.all(x => x < 10.0)
 }
 
 type Count = Int where 3 <= it <= 9

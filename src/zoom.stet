@@ -49,12 +49,15 @@ fn wider(a: Scatter, b: Scatter) -> Scatter {
 }
 
 pub fn measure(fit: Correction, screen: Screen, target: Target) -> Need {
-  found = positions.correct(Mapper(fit, screen), target.samples.list)
+  mapper = Mapper(fit, screen)
   var across = List<Int>(), down = List<Int>()
-  for i in 0..found.size {
-    Pixel { x, y } = found.at(i)?.pixel else continue
-    across.push(x - target.pixel.x)
-    down.push(y - target.pixel.y)
+  for fixation in target.fixations {
+    found = positions.correct(mapper, fixation.samples)
+    for i in 0..found.size {
+      Pixel { x, y } = found.at(i)?.pixel else continue
+      across.push(x - target.pixel.x)
+      down.push(y - target.pixel.y)
+    }
   }
 
   Need { pixel: target.pixel, across: scatter(across), down: scatter(down) }

@@ -1,4 +1,6 @@
-import ./samples { Eye, Head, Sample, Samples }
+import ./samples { Eye, Head, Sample }
+import ./steady
+import ./targets { Fixation }
 
 // Each cell is 100 pixels square.
 const board = Screen { width: 800, height: 800 }
@@ -19,14 +21,16 @@ fn grid(lines: [Int]) -> List<Need> {
 
 test "a need is the smallest centered button that loses one position in 40 on each axis" {
   head = Head { x: 0.0, y: 0.0, z: 600.0 }
-  var recorded = Samples()
+  var recorded = List<Sample>()
   for i in 1..=80 {
     eye = Eye { x: F32(400 - i), y: F32(400 + 2 * i) }
     recorded.push(Sample { left: eye, right: eye, head })
     recorded.push(Sample { left: Eye.lost(), right: Eye.lost(), head })
   }
 
-  target = Target { pixel: Pixel { x: 400, y: 400 }, samples: recorded, left: [], right: [] }
+  (left, right) = steady.pick(recorded, board)
+  fixation = Fixation { samples: recorded, left, right }
+  target = Target { pixel: Pixel { x: 400, y: 400 }, fixations: [fixation] }
   expect measure(Correction.identity(), board, target).button()
     == Button { width: 157, height: 313 }
 }
