@@ -8,6 +8,7 @@
 import ./correction { Correction, EyeCorrection, Weight, Weights, term_count }
 import ./samples { Head }
 import ./screen { Screen }
+import ./sums { Bands, Frame, band_rows, columns, x_side, y_side }
 import ./targets { EyeSide, Target }
 
 // Each kind uses the first few of correction.stet's terms, and so includes the kinds above it.
@@ -24,22 +25,16 @@ pub table Kind | terms: Size {
 // For the head that's 5 mm. Its weight would otherwise be fitted to noise.
 const min_spread = 0.05
 
-// One equation for each term: the factors of the 15 weights, and then the x and the y side.
-const x_side = term_count
-const y_side = term_count + 1
-const columns = term_count + 2
-
 type Matrix = [[F64; columns]; term_count]
 
 // Sums over the targets at which one eye was seen.
-data EyeSums { matrix: Matrix = [[0.0; columns]; term_count], seen: Int = 0 }
+data EyeSums { bands: Bands = [[[0.0; band_rows]; columns]; 2], seen: Int = 0 }
 
-pub type Equations { screen: Screen, rest: Head, count: Int, left: EyeSums, right: EyeSums }
+pub type Equations { frame: Frame, count: Int, left: EyeSums, right: EyeSums }
 
 pub fn Equations.of(fitted: [Target], screen: Screen) -> Equations {
   var equations = Equations {
-    screen,
-    rest: mean_head(fitted),
+    frame: Frame { screen, rest: mean_head(fitted) },
     count: 0,
     left: EyeSums {},
     right: EyeSums {},
@@ -58,48 +53,24 @@ pub fn Equations.without(self, target: Target) -> Equations {
 
 fn Equations.add(edit self, target: Target, times: Int) {
   @count += times
-  @left.add(target, :left, @screen, @rest, times)
-  @right.add(target, :right, @screen, @rest, times)
+  @left.add(target, :left, @frame, times)
+  @right.add(target, :right, @frame, times)
 }
 
-// Every target counts the same, however long it was looked at.
-fn EyeSums.add(edit self, target: Target, side: EyeSide, screen: Screen, rest: Head, times: Int) {
-  count = target.steady_count(side)
-  if count == 0 { return }
+fn EyeSums.add(edit self, target: Target, side: EyeSide, frame: Frame, times: Int) {
+  sums.add(edit @bands, 0, target, side, frame, times)
+  if target.steady_count(side) > 0 { @seen += times }
+}
 
-  share = F64(times) / F64(count)
-  (target_x, target_y) = (F64(target.pixel.x), F64(target.pixel.y))
-  target.each_steady(side, reading => {
-    eye = if side is :left { reading.left } else { reading.right }
-    (x, y) = (F64(eye.x), F64(eye.y))
-    of_reading = terms(x, y, reading.head, screen, rest)
-    for i, of_target in terms(target_x, target_y, reading.head, screen, rest) {
-      factor = of_target * share
-      for j in 0..term_count { @matrix[i][j] += factor * of_reading[j] }
-      @matrix[i][x_side] += factor * (target_x - x)
-      @matrix[i][y_side] += factor * (target_y - y)
+fn EyeSums.matrix(self) -> Matrix {
+  var matrix: Matrix = [[0.0; columns]; term_count]
+  for row in 0..term_count {
+    for column in 0..columns {
+      matrix[row][column] = @bands[row / band_rows][column][row % band_rows]
     }
-  })
+  }
 
-  @seen += times
-}
-
-fn terms(x: F64, y: F64, head: Head, screen: Screen, rest: Head) -> [F64; term_count] {
-  (u, v) = (across(x, screen.width), across(y, screen.height))
-  (a, b, c) = (from_rest(head.x, rest.x), from_rest(head.y, rest.y), from_rest(head.z, rest.z))
-  (uu, vv) = (u * u, v * v)
-  r = uu + vv
-  [1.0, u, v, a, b, c, u * c, v * c, u * r, v * r, uu, u * v, vv, uu * v, u * vv]
-}
-
-fn across(at: F64, side: Int) -> F64 {
-  limit = F64(correction.reading_limit)
-  (2.0 * at / F64(side) - 1.0).clamp(-limit, limit)
-}
-
-fn from_rest(at: F32, rest: F32) -> F64 {
-  limit = F64(correction.head_limit)
-  ((F64(at) - F64(rest)) / F64(correction.head_unit_millimeters)).clamp(-limit, limit)
+  matrix
 }
 
 fn mean_head(fitted: [Target]) -> Head {
@@ -126,13 +97,13 @@ pub fn Equations.solve(self, kind: Kind, current: Correction) -> Correction? {
   }
 }
 
-fn Equations.solve_eye(self, sums: EyeSums, kind: Kind, current: EyeCorrection) -> EyeCorrection? {
-  if 2 * sums.seen < @count { return current }
+fn Equations.solve_eye(self, eye: EyeSums, kind: Kind, current: EyeCorrection) -> EyeCorrection? {
+  if 2 * eye.seen < @count { return current }
 
-  var matrix = sums.matrix
-  is_used = eliminate(edit matrix, kind.terms, min_spread * min_spread * F64(sums.seen))
+  var matrix = eye.matrix()
+  is_used = eliminate(edit matrix, kind.terms, min_spread * min_spread * F64(eye.seen))
   EyeCorrection {
-    rest: @rest,
+    rest: @frame.rest,
     x: try weights(matrix, is_used, x_side),
     y: try weights(matrix, is_used, y_side),
   }
