@@ -14,8 +14,9 @@ pub inline fn pack(x: i32, y: i32, used: u32) -> Packed {
   u32.wrap(x) | (u32.wrap(y) <<% 15) | (used <<% 30)
 }
 
-pub inline fn x_of(packed: Packed) -> Int { Int(packed & 0x7fff) }
-pub inline fn y_of(packed: Packed) -> Int { Int((packed >> 15) & 0x7fff) }
+pub inline fn x_of(packed: Packed) -> u16 { u16(packed & 0x7fff) }
+pub inline fn y_of(packed: Packed) -> u16 { u16((packed >> 15) & 0x7fff) }
+pub inline fn is_found(packed: Packed) -> Bool { packed >> 30 != 0 }
 pub inline fn used_of(packed: Packed) -> Used { Int(packed >> 30) }
 
 // Corrects the first 16 samples. If there are fewer, the last one fills the other lanes.
@@ -26,6 +27,13 @@ pub simd fn find_first(mapper: Mapper, list: [Sample]) -> [Packed; lanes] {
   hint.no_inline()
   simd512.enable()
   find(mapper, Block.of(list))
+}
+
+// Corrects a block that's already been gathered, for a caller who has several mappers to try.
+pub simd fn find_in(mapper: Mapper, block: Block) -> [Packed; lanes] {
+  hint.no_inline()
+  simd512.enable()
+  find(mapper, block)
 }
 
 // One eye's variables, as in correction.stet.

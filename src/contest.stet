@@ -1,9 +1,11 @@
 // Chooses the best kind of correction, and decides whether it replaces the current one.
 
+import cpu/simd512
+import ./blocks { Packed }
 import ./correction { Correction }
 import ./fitting { Equations, Kind }
 import ./mapper { Mapper }
-import ./positions
+import ./samples { Block, lanes }
 import ./screen { Pixel, Screen }
 import ./targets { Split, Target }
 
@@ -36,18 +38,40 @@ pub fn best_fit(fitted: [Target], screen: Screen, current: Correction) -> Challe
     miss: 0.0,
   })
 
-  for target in fitted {
-    others = equations.without(target)
-    for edit candidate in candidates {
-      stand_in = others.solve(candidate.kind, current) else continue
-      candidate.miss += miss_at(stand_in, screen, target) / F64(fitted.size)
-      candidate.stand_ins.push(stand_in)
+  kinds = candidates.map(candidate => candidate.kind)
+  for predictions in fitted.map(target => predict(target, equations, kinds, current, screen)) {
+    for Prediction { candidate, stand_in, miss } in predictions {
+      candidates[candidate].miss += miss / F64(fitted.size)
+      candidates[candidate].stand_ins.push(stand_in)
     }
   }
 
   // A kind that can't be fitted without some target depends too much on that target.
   candidates.retain(candidate => candidate.stand_ins.size == fitted.size)
   candidates.min_by(candidate => candidate.miss)
+}
+
+// How one candidate did at one target, when it was fitted without that target.
+data Prediction { candidate: Size, stand_in: Correction, miss: F64 }
+
+// Leaves out any kind that can't be fitted without this target.
+fn predict(
+  target: Target,
+  equations: Equations,
+  kinds: [Kind],
+  current: Correction,
+  screen: Screen,
+) -> List<Prediction> {
+  others = equations.without(target)
+  var predictions = List<Prediction>()
+  for candidate, kind in kinds {
+    stand_in = others.solve(kind, current) else continue
+    predictions.push(Prediction { candidate, stand_in, miss: 0.0 })
+  }
+
+  misses = misses_at(predictions.map(prediction => Mapper(prediction.stand_in, screen)), target)
+  for i, edit prediction in predictions { prediction.miss = misses[i] }
+  predictions
 }
 
 // The challenger has to win outright at the targets that were left out. Those never include the
@@ -78,24 +102,51 @@ pub fn judge(challenger: Challenger, current: Correction, split: Split, screen: 
 
 // Every target counts the same, however long it was looked at.
 pub fn mean_miss(fit: Correction, screen: Screen, among: [Target]) -> F64 {
+  mapper = Mapper(fit, screen)
   var mean = 0.0
-  for target in among { mean += miss_at(fit, screen, target) / F64(among.size) }
+  for miss in among.map(target => misses_at([mapper], target)[0]) { mean += miss / F64(among.size) }
   mean
 }
 
-// This measures the very positions that a caller would get, through the same vector loops.
-fn miss_at(fit: Correction, screen: Screen, target: Target) -> F64 {
-  mapper = Mapper(fit, screen)
-  var total = 0.0, count = 0.0
+data Tally { total: F64 = 0.0, count: Int = 0 }
+
+// Returns each mapper's mean distance from the target. This measures the very positions that a
+// caller would get, through the same vector code. contest.tests has the plain version.
+simd fn misses_at(mappers: [Mapper], target: Target) -> List<F64> {
+  claim result.size == mappers.size
+
+  simd512.enable()
+  var tallies = List.filled(mappers.size, Tally {})
   for fixation in target.fixations {
-    found = positions.correct(mapper, fixation.samples)
-    for i in 0..found.size {
-      Pixel { x, y } = found.at(i)?.pixel else continue
-      (across, down) = (F64(x - target.pixel.x), F64(y - target.pixel.y))
-      total += (across * across + down * down).sqrt()
-      count += 1.0
+    list = fixation.samples
+    for start in 0..list.size by lanes {
+      samples.prefetch_after(list, start)
+      block = Block.of(list[start..])
+      real = u32(min(list.size - start, lanes))
+      for i, edit tally in tallies {
+        tally.add(blocks.find_in(mappers[i], block), real, target.pixel)
+      }
     }
   }
 
-  total / count
+  tallies.map(tally => tally.total / F64(tally.count))
+}
+
+// Adds the positions in the first `real` lanes. They're added in order, as a plain loop would.
+inline fn Tally.add(edit self, row: [Packed; lanes], real: u32, target: Pixel) {
+  var distances = [0.0; lanes], found: u16 = 0
+  for k in 0..lanes {
+    across = F64(i32(blocks.x_of(row[k]))) - F64(target.x)
+    down = F64(i32(blocks.y_of(row[k]))) - F64(target.y)
+    distance = (across * across + down * down).sqrt()
+    distances[k] = if blocks.is_found(row[k]) & (u32(k) < real) { distance } else { 0.0 }
+  }
+
+  for k in 0..lanes {
+    found |= if blocks.is_found(row[k]) & (u32(k) < real) { u16(1) << k } else { 0 }
+  }
+
+  var total = @total
+  for distance in distances { total += distance }
+  (@total, @count) = (total, @count + found.count_ones())
 }

@@ -50,7 +50,7 @@ pub inline fn correct_batch(mapper: Mapper, batch: Samples) -> Positions {
 // A block costs about as much as this many samples that are corrected singly.
 const few = 5
 
-simd fn correct_into(edit out: [Packed], mapper: Mapper, list: [Sample]) {
+pub simd fn correct_into(edit out: [Packed], mapper: Mapper, list: [Sample]) {
   require out.size == list.size
 
   simd512.enable()

@@ -40,6 +40,9 @@ pub fn Fixation.steady(self, side: EyeSide) -> read Picks {
 // each eye's steady readings.
 pub data Target { pixel: Pixel, fixations: List<Fixation> }
 
+// How many samples were recorded.
+pub fn Target.size(self) -> Int { @fixations.sum(fixation => fixation.samples.size) }
+
 pub fn Target.steady_count(self, side: EyeSide) -> Int {
   @fixations.sum(fixation => fixation.steady(side).count)
 }

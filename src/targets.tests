@@ -16,8 +16,6 @@ fn grid(columns: Size, rows: Size) -> Session {
   }
 }
 
-fn Target.size(self) -> Int { @fixations.sum(fixation => fixation.samples.size) }
-
 test "looks at one pixel in different sessions are one target" {
   targets = gather([grid(3, 3), Session { looks: grid(3, 3).looks.reversed() }], square)
   expect targets.map(target => target.pixel) == grid(3, 3).looks.map(look => look.target)

@@ -1,8 +1,11 @@
 // Says how large a button must be in each part of the screen, and so where a click should zoom in.
 
+import cpu/simd512
+import ./blocks { Packed }
 import ./correction { Correction }
 import ./mapper { Mapper }
 import ./positions
+import ./ranks { absent }
 import ./screen { Pixel, Screen }
 import ./targets { Target }
 
@@ -48,32 +51,52 @@ fn wider(a: Scatter, b: Scatter) -> Scatter {
   }
 }
 
-pub fn measure(fit: Correction, screen: Screen, target: Target) -> Need {
+// zoom.tests has the plain version.
+pub simd fn measure(fit: Correction, screen: Screen, target: Target) -> Need {
+  simd512.enable()
   mapper = Mapper(fit, screen)
-  var across = List<Int>(), down = List<Int>()
+  var found = List<Packed>.filled(target.size(), 0), start: Size = 0
   for fixation in target.fixations {
-    found = positions.correct(mapper, fixation.samples)
-    for i in 0..found.size {
-      Pixel { x, y } = found.at(i)?.pixel else continue
-      across.push(x - target.pixel.x)
-      down.push(y - target.pixel.y)
-    }
+    end = start + fixation.samples.size
+    positions.correct_into(edit found[start..end], mapper, fixation.samples)
+    start = end
   }
 
-  Need { pixel: target.pixel, across: scatter(across), down: scatter(down) }
+  Need {
+    pixel: target.pixel,
+    across: scatter(found, target.pixel.x, packed => blocks.x_of(packed)),
+    down: scatter(found, target.pixel.y, packed => blocks.y_of(packed)),
+  }
 }
 
-fn scatter(misses: [Int]) -> Scatter {
-  require misses.size > 0
-
-  middle = median(misses)
-  Scatter { reach: radius(misses, 0), offset: middle.abs(), jitter: radius(misses, middle) }
+inline fn scatter(found: [Packed], target: Int, axis: fn(Packed) -> u16) -> Scatter {
+  count = found.count(packed => blocks.is_found(packed))
+  var keys = List.filled(found.size, absent)
+  middle = Int(nth_distance(edit keys, found, 0, count / 2, axis))
+  rank = count - 1 - count / 40
+  Scatter {
+    reach: nth_distance(edit keys, found, u16(target), rank, axis),
+    offset: (middle - target).abs(),
+    jitter: nth_distance(edit keys, found, u16(middle), rank, axis),
+  }
 }
 
-fn radius(misses: [Int], center: Int) -> Int {
-  require misses.size > 0
+// Ranks the positions by their distance from `center` on one axis. `keys` is scratch space.
+inline fn nth_distance(
+  edit keys: [u32],
+  found: [Packed],
+  center: u16,
+  rank: Size,
+  axis: fn(Packed) -> u16,
+) -> Int {
+  require keys.size == found.size
 
-  misses.map(miss => (miss - center).abs()).sorted()[misses.size - 1 - misses.size / 40]
+  for i, packed in found {
+    distance = u32((i32(axis(packed)) - i32(center)).abs())
+    keys[i] = if blocks.is_found(packed) { distance } else { absent }
+  }
+
+  ranks.nth(keys, rank)
 }
 
 fn median(numbers: [Int]) -> Int {

@@ -1,3 +1,4 @@
+import /demo/simulator { Tracker }
 import ./samples { Eye, Head, Sample }
 import ./steady
 import ./targets { Fixation }
@@ -33,6 +34,41 @@ test "a need is the smallest centered button that loses one position in 40 on ea
   target = Target { pixel: Pixel { x: 400, y: 400 }, fixations: [fixation] }
   expect measure(Correction.identity(), board, target).button()
     == Button { width: 157, height: 313 }
+}
+
+// The plain version corrects one sample at a time, and sorts to find each rank.
+fn plain_measure(fit: Correction, size: Screen, target: Target) -> Need {
+  mapper = Mapper(fit, size)
+  pixels = target.fixations.flat_map(fixation => {
+    fixation.samples.filter_map(sample => positions.correct_one(mapper, sample)?.pixel)
+  })
+
+  Need {
+    pixel: target.pixel,
+    across: plain_scatter(pixels.map(pixel => pixel.x - target.pixel.x)),
+    down: plain_scatter(pixels.map(pixel => pixel.y - target.pixel.y)),
+  }
+}
+
+fn plain_scatter(misses: [Int]) -> Scatter {
+  middle = misses.sorted()[misses.size / 2]
+  Scatter {
+    reach: plain_radius(misses, 0),
+    offset: middle.abs(),
+    jitter: plain_radius(misses, middle),
+  }
+}
+
+fn plain_radius(misses: [Int], center: Int) -> Int {
+  misses.map(miss => (miss - center).abs()).sorted()[misses.size - 1 - misses.size / 40]
+}
+
+test "any correction's needs are what the plain version measures" (fit: Correction, seed: u16) {
+  var tracker = Tracker { ..Tracker(seed), jitter: each(0.0, 6.0, 300.0) }
+  sessions = [tracker.recorded_session(3, 3, Int(seed) % 70), tracker.session(3, 3)]
+  for target in targets.gather(sessions, simulator.screen) {
+    expect measure(fit, simulator.screen, target) == plain_measure(fit, simulator.screen, target)
+  }
 }
 
 test "a bad corner enlarges the buttons near it, and no others" {
