@@ -11,6 +11,7 @@ import ./src/positions
 import ./src/samples
 import ./src/screen
 import ./src/targets { Split }
+import ./src/threads
 import ./src/zoom { Need }
 
 pub type Side = screen.Side
@@ -95,17 +96,21 @@ spec fn has_earned_adoption(
 
 // Measures the button that each target needs under the current correction.
 fn Corrector.needs(self, split: Split, challenger: Challenger?) -> List<Need> {
-  var needs = split.fitted.map(target => zoom.measure(@mapper.fit, @screen, target))
+  fit = @mapper.fit
+  var needs = targets.map(split.fitted, target => zoom.measure(fit, @screen, target))
 
   // A correction flatters itself at the targets that it was fitted to, so each of those also has to
   // suit the fit that left it out.
-  if challenger is some(best) and best.correction == @mapper.fit {
-    for i, edit need in needs {
-      need.include(zoom.measure(best.stand_ins[i], @screen, split.fitted[i]))
-    }
+  if challenger is some(best) and best.correction == fit {
+    indexes = List.filled_by(needs.size, i => i)
+    others = threads.map(indexes, targets.total_size(split.fitted), i => {
+      zoom.measure(best.stand_ins[i], @screen, split.fitted[i])
+    })
+
+    for i, edit need in needs { need.include(others[i]) }
   }
 
-  needs + split.left_out.map(target => zoom.measure(@mapper.fit, @screen, target))
+  needs + targets.map(split.left_out, target => zoom.measure(fit, @screen, target))
 }
 
 // Corrects every sample of a batch.

@@ -58,6 +58,19 @@ test "a list, a batch and single samples give the same positions" {
   }
 }
 
+// These numbers came from the package before it was tuned, when calibration was plain scalar code.
+test "a calibration that's shared among threads gives the plain answer to the last bit" {
+  set_time_limit(120s)
+  var tracker = Tracker { ..Tracker(13), sway: 30.0 }
+  sessions = [tracker.recorded_session(4, 4, 1400), tracker.recorded_session(4, 4, 1401)]
+  var corrector = Corrector(simulator.screen)
+  expect corrector.calibrate(sessions) is :adopted(trial)
+    and trial.kind == :corners
+    and trial.current == Score { left_out: 32.95212737521874, others: 52.32394433800031 }
+    and trial.proposed == Score { left_out: 9.01452028045028, others: 10.151952067994468 }
+  expect corrector.map.button_at(Pixel { x: 0, y: 0 }) == Button { width: 63, height: 61 }
+}
+
 test "sessions with the head in different places teach it about the head" {
   var tracker = Tracker(1)
   var corrector = Corrector(simulator.screen)

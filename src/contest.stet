@@ -39,7 +39,10 @@ pub fn best_fit(fitted: [Target], screen: Screen, current: Correction) -> Challe
   })
 
   kinds = candidates.map(candidate => candidate.kind)
-  for predictions in fitted.map(target => predict(target, equations, kinds, current, screen)) {
+  for predictions in targets.map(
+    fitted,
+    target => predict(target, equations, kinds, current, screen),
+  ) {
     for Prediction { candidate, stand_in, miss } in predictions {
       candidates[candidate].miss += miss / F64(fitted.size)
       candidates[candidate].stand_ins.push(stand_in)
@@ -104,7 +107,10 @@ pub fn judge(challenger: Challenger, current: Correction, split: Split, screen: 
 pub fn mean_miss(fit: Correction, screen: Screen, among: [Target]) -> F64 {
   mapper = Mapper(fit, screen)
   var mean = 0.0
-  for miss in among.map(target => misses_at([mapper], target)[0]) { mean += miss / F64(among.size) }
+  for miss in targets.map(among, target => misses_at([mapper], target)[0]) {
+    mean += miss / F64(among.size)
+  }
+
   mean
 }
 

@@ -8,8 +8,9 @@
 import ./correction { Correction, EyeCorrection, Weight, Weights, term_count }
 import ./samples { Head }
 import ./screen { Screen }
-import ./sums { Bands, Frame, band_rows, columns, x_side, y_side }
+import ./sums { Band, Bands, Frame, band_rows, columns, x_side, y_side }
 import ./targets { EyeSide, Target }
+import ./threads
 
 // Each kind uses the first few of correction.stet's terms, and so includes the kinds above it.
 pub table Kind | terms: Size {
@@ -28,38 +29,45 @@ const min_spread = 0.05
 type Matrix = [[F64; columns]; term_count]
 
 // Sums over the targets at which one eye was seen.
-data EyeSums { bands: Bands = [[[0.0; band_rows]; columns]; 2], seen: Int = 0 }
+data EyeSums { bands: Bands, seen: Int }
 
 pub type Equations { frame: Frame, count: Int, left: EyeSums, right: EyeSums }
 
 pub fn Equations.of(fitted: [Target], screen: Screen) -> Equations {
-  var equations = Equations {
-    frame: Frame { screen, rest: mean_head(fitted) },
-    count: 0,
-    left: EyeSums {},
-    right: EyeSums {},
-  }
+  frame = Frame { screen, rest: mean_head(fitted) }
 
-  for target in fitted { equations.add(target, 1) }
-  equations
+  // A sum can't be split without changing how it rounds, so each core takes a band of whole sums.
+  jobs: [(EyeSide, Size); 4] = [(:left, 0), (:left, 1), (:right, 0), (:right, 1)]
+  bands = threads.map(jobs, targets.total_size(fitted), ((side, number)) => {
+    var band: [Band; 1] = [[[0.0; band_rows]; columns]]
+    for target in fitted { sums.add(edit band, number, target, side, frame, 1) }
+    band[0]
+  })
+
+  Equations {
+    frame,
+    count: fitted.size,
+    left: EyeSums { bands: [bands[0], bands[1]], seen: count_seen(fitted, :left) },
+    right: EyeSums { bands: [bands[2], bands[3]], seen: count_seen(fitted, :right) },
+  }
+}
+
+fn count_seen(among: [Target], side: EyeSide) -> Int {
+  among.count(target => target.steady_count(side) > 0)
 }
 
 // Takes back one of the targets that these were made from, which is far quicker than starting over.
 pub fn Equations.without(self, target: Target) -> Equations {
   var others = self
-  others.add(target, -1)
+  others.count -= 1
+  others.left.remove(target, :left, @frame)
+  others.right.remove(target, :right, @frame)
   others
 }
 
-fn Equations.add(edit self, target: Target, times: Int) {
-  @count += times
-  @left.add(target, :left, @frame, times)
-  @right.add(target, :right, @frame, times)
-}
-
-fn EyeSums.add(edit self, target: Target, side: EyeSide, frame: Frame, times: Int) {
-  sums.add(edit @bands, 0, target, side, frame, times)
-  if target.steady_count(side) > 0 { @seen += times }
+fn EyeSums.remove(edit self, target: Target, side: EyeSide, frame: Frame) {
+  sums.add(edit @bands, 0, target, side, frame, -1)
+  if target.steady_count(side) > 0 { @seen -= 1 }
 }
 
 fn EyeSums.matrix(self) -> Matrix {

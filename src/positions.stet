@@ -1,11 +1,13 @@
 // Applies a correction to a list of samples, or to one. positions.tests has the plain version.
 
+import hint
 import cpu/simd512
 import ./blocks { Packed }
 import ./mapper { Mapper }
 import ./samples { Sample, Samples, lanes }
 import ./screen { Pixel, Screen }
 import ./single { Found, Used }
+import ./threads
 
 // Which eyes a position came from. One eye is less steady than two.
 pub type Eyes = left | right | both
@@ -39,12 +41,29 @@ pub fn correct(mapper: Mapper, list: [Sample]) -> Positions {
   tested claim every i, sample in list { is_answer(result.at(i), sample, mapper.screen) }
 
   var packed = List<Packed>.filled(list.size, 0)
-  correct_into(edit packed, mapper, list)
+  if list.size < threads.min_samples {
+    correct_into(edit packed, mapper, list)
+  } else {
+    correct_on_threads(edit packed, mapper, list)
+  }
+
   Positions { packed, size: list.size }
 }
 
 pub inline fn correct_batch(mapper: Mapper, batch: Samples) -> Positions {
   correct(mapper, batch.list)
+}
+
+// Each thread takes this many samples at a time.
+const share = 1 << 13
+
+fn correct_on_threads(edit out: [Packed], mapper: Mapper, list: [Sample]) {
+  require out.size == list.size
+
+  hint.no_inline()
+  out.parallel_chunks(share, (start, edit part) => {
+    correct_into(edit part, mapper, list[start..start + part.size])
+  })
 }
 
 // A block costs about as much as this many samples that are corrected singly.

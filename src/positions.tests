@@ -206,6 +206,16 @@ fn edgy(edit rng: random.Rng, odd: F64, center: F32, usual: F64, limits: [F32]) 
   if rng.chance(0.5) { center + away } else { center - away }
 }
 
+test "a list that's shared among threads comes back in order" {
+  list = List.filled_by(threads.min_samples + 21, i => {
+    Sample { left: Eye { x: F32(i % 1900), y: F32(i / 1900) }, right: Eye.lost(), head: seated }
+  })
+
+  found = correct_batch(Mapper(Correction.identity(), full_hd), Samples.of(list))
+  expect found.size == list.size
+  for i in 0..list.size { expect found.at(i) == at(i % 1900, i / 1900, :left) }
+}
+
 fn uncorrected(left: Eye, right: Eye, head: Head = seated) -> Position? {
   correct_one(Mapper(Correction.identity(), full_hd), Sample { left, right, head })
 }

@@ -1,7 +1,10 @@
 // What the tracker reports, and which of it can be believed.
 
+import hint
+import parallel
 import cpu/simd
 import ./screen { Screen }
+import ./threads
 
 // Where one eye seems to point, in pixels. `openness` runs from 0 for shut to 1 for wide open.
 pub data Eye { x: F32, y: F32, openness: F32 = 1.0 }
@@ -103,7 +106,19 @@ pub fn Samples.of(list: [Sample]) -> Samples {
   claim result.size == list.size
   claim every i, sample in list { identical(result.at(i), sample) }
 
+  if list.size >= threads.min_samples {
+    return Samples { list: copy_on_threads(list), size: list.size }
+  }
+
   Samples { list: copy list, size: list.size }
+}
+
+fn copy_on_threads(list: [Sample]) -> List<Sample> {
+  claim result.size == list.size
+  claim every i, sample in list { identical(result[i], sample) }
+
+  hint.no_inline()
+  parallel.map(list, sample => sample)
 }
 
 pub fn Samples.push(edit self, sample: Sample) {

@@ -4,6 +4,7 @@ import masks
 import ./samples { Sample, lanes }
 import ./screen { Pixel, Screen }
 import ./steady { Picks }
+import ./threads
 
 // The samples that were recorded while the user looked at one target.
 pub data Look { target: Pixel, samples: List<Sample> }
@@ -43,6 +44,15 @@ pub data Target { pixel: Pixel, fixations: List<Fixation> }
 // How many samples were recorded.
 pub fn Target.size(self) -> Int { @fixations.sum(fixation => fixation.samples.size) }
 
+pub fn total_size(among: [Target]) -> Int { among.sum(target => target.size()) }
+
+// Maps the targets, on several cores if they have enough samples.
+pub inline fn map<U>(among: [Target], f: pure fn(Target) -> U) -> List<U> {
+  claim result.size == among.size
+
+  threads.map(among, total_size(among), target => f(target))
+}
+
 pub fn Target.steady_count(self, side: EyeSide) -> Int {
   @fixations.sum(fixation => fixation.steady(side).count)
 }
@@ -64,16 +74,20 @@ pub inline fn Target.each_steady(self, side: EyeSide, visit: fn(Sample)) {
 pub fn gather(sessions: [Session], screen: Screen) -> List<Target> fails CalibrationError {
   from sessions
 
-  var by_pixel = Map<Pixel, Target>()
+  var looks = List<read Look>()
   for session in sessions {
     for look in session.looks {
-      pixel = look.target
-      if not screen.has(pixel) { fail :target_off_screen(pixel) }
-
-      (left, right) = steady.pick(look.samples, screen)
-      edit target = by_pixel.get_or_insert(pixel, Target { pixel, fixations: [] })
-      target.fixations.push(Fixation { samples: look.samples, left, right })
+      if not screen.has(look.target) { fail :target_off_screen(look.target) }
+      looks.push(look)
     }
+  }
+
+  size = looks.sum(look => look.samples.size)
+  var by_pixel = Map<Pixel, Target>()
+  for i, (left, right) in take threads.map(looks, size, look => steady.pick(look.samples, screen)) {
+    pixel = looks[i].target
+    edit target = by_pixel.get_or_insert(pixel, Target { pixel, fixations: [] })
+    target.fixations.push(Fixation { samples: looks[i].samples, left, right })
   }
 
   var seen = List<Target>()
