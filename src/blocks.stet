@@ -96,7 +96,7 @@ inline fn VariableRows.is_eye_near(self, lane: Lane) -> Bool {
 }
 
 inline fn VariableRows.is_head_near(self, lane: Lane, mapper: Mapper) -> Bool {
-  near = mapper.lanes.near[4]
+  near = mapper.lanes.near_head[0]
   (@a[lane].abs() <= near) & (@b[lane].abs() <= near) & (@c[lane].abs() <= near)
 }
 

@@ -1,21 +1,18 @@
 // A correction and a screen, laid out once for the vector code that applies them.
 
-import ./correction { Correction, head_limit, head_unit_millimeters, reading_limit, term_count }
+import ./correction { Correction, head_limit, head_unit_millimeters, term_count }
 import ./samples
 import ./screen { Screen }
 
 // One number for each of the left eye's x and y, and the right eye's x and y.
 pub type Quad = [F32; 4]
 
-// A quad, and then one number for each of the head's x, y and z. The last is z again.
-pub type Octet = [F32; 8]
-
 pub const per_head_unit = 1.0 / head_unit_millimeters
 
 pub type Mapper {
+  pub readonly lanes: Lanes,
   pub readonly fit: Correction,
   pub readonly screen: Screen,
-  pub readonly lanes: Lanes,
 }
   claim identical(@lanes, lay_out(@fit, @screen))
 
@@ -27,16 +24,16 @@ pub fn Mapper.new(fit: Correction, screen: Screen) -> Mapper {
 
 pub data Lanes {
   weights: [Quad; term_count],
-  // Each eye's place of rest, on the head's three axes.
-  rests: [Quad; 3],
-  // Each of correction.stet's variables is `(reading - center) * scale`, until it meets its limit.
-  centers: Octet,
-  scales: Octet,
-  // A sample is *near* if no variable is larger than this. It then needs no limiting, its head is
-  // valid and so is each open eye. That's true of almost every sample.
-  near: Octet,
+  // correction.stet's u and v are `(reading - center) * scale`, until they meet their limit.
+  centers: Quad,
+  scales: Quad,
   // The last pixel on each axis.
   last: [i32; 4],
+  // The left eye's place of rest, as x, y, z and z again.
+  rest: [F32; 4],
+  // A sample is *near* if u and v are within their limit, and a, b and c are within this. It then
+  // needs no limiting, its head is valid and so is each open eye. That's true of almost every one.
+  near_head: [F32; 4],
 }
 
 fn lay_out(fit: Correction, screen: Screen) -> Lanes {
@@ -46,18 +43,13 @@ fn lay_out(fit: Correction, screen: Screen) -> Lanes {
 
   (x, y) = (F32(screen.width) / 2.0, F32(screen.height) / 2.0)
   (last_x, last_y) = (i32(screen.width - 1), i32(screen.height - 1))
-  (scale, head) = (per_head_unit, if has_plain_rest(fit) { head_limit } else { -1.0 })
   Lanes {
     weights,
-    rests: [
-      [left.rest.x, left.rest.x, right.rest.x, right.rest.x],
-      [left.rest.y, left.rest.y, right.rest.y, right.rest.y],
-      [left.rest.z, left.rest.z, right.rest.z, right.rest.z],
-    ],
-    centers: [x, y, x, y, left.rest.x, left.rest.y, left.rest.z, left.rest.z],
-    scales: [1.0 / x, 1.0 / y, 1.0 / x, 1.0 / y, scale, scale, scale, scale],
-    near: [reading_limit, reading_limit, reading_limit, reading_limit, head, head, head, head],
+    centers: [x, y, x, y],
+    scales: [1.0 / x, 1.0 / y, 1.0 / x, 1.0 / y],
     last: [last_x, last_y, last_x, last_y],
+    rest: [left.rest.x, left.rest.y, left.rest.z, left.rest.z],
+    near_head: [if has_plain_rest(fit) { head_limit } else { -1.0 }; 4],
   }
 }
 

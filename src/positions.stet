@@ -20,6 +20,8 @@ pub type Positions { packed: List<Packed>, pub readonly size: Size } where packe
 pub inline fn Positions.at(self, index: Int) -> Position? {
   require 0 <= index < @size
 
+  // Positions are usually read in order, and a long list of them isn't in the cache.
+  if @size > 4096 { @packed.prefetch(index + 512) }
   packed = @packed[index]
   position_of(blocks.x_of(packed), blocks.y_of(packed), blocks.used_of(packed))
 }

@@ -2,7 +2,7 @@
 
 import hint
 import ./correction { head_limit, reading_limit }
-import ./mapper { Mapper, Octet, Quad, Variables, limited, moved, per_head_unit, to_pixel }
+import ./mapper { Lanes, Mapper, Quad, Variables, limited, moved, per_head_unit, to_pixel }
 import ./samples { Sample, min_openness }
 
 // 1 if the left eye was used, plus 2 if the right was.
@@ -13,25 +13,32 @@ pub data Found { pixel: [i32; 4], used: Used }
 
 pub simd fn find(mapper: Mapper, sample: Sample) -> Found {
   Sample { left, right, head } = sample
-  raw: Octet = [left.x, left.y, right.x, right.y, head.x, head.y, head.z, head.z]
-  var scaled = [F32(0); 8], near_lanes: u32 = 0
-  for k in 0..8 {
-    scaled[k] = (raw[k] - mapper.lanes.centers[k]) * mapper.lanes.scales[k]
+  Lanes { centers, scales, rest, near_head, .. } = mapper.lanes
+
+  // Blending pairs like this takes fewer shuffles than writing each vector out.
+  xs: Quad = [left.x, left.x, right.x, right.x]
+  ys: Quad = [left.y, left.y, right.y, right.y]
+  head_xz = [head.x, head.x, head.z, head.z]
+  var readings = [F32(0); 4], uv = [F32(0); 4], abc = [F32(0); 4], near_lanes: u32 = 0
+  for k in 0..4 {
+    readings[k] = if k & 1 == 0 { xs[k] } else { ys[k] }
   }
 
-  for k in 0..8 {
-    near_lanes |= if scaled[k].abs() <= mapper.lanes.near[k] { u32(1) << k } else { 0 }
+  for k in 0..4 { uv[k] = (readings[k] - centers[k]) * scales[k] }
+  for k in 0..4 {
+    abc[k] = ((if k == 1 { head.y } else { head_xz[k] }) - rest[k]) * per_head_unit
   }
 
-  var readings = [F32(0); 4], uv = [F32(0); 4], abc = [F32(0); 4]
-  for k in 0..4 { readings[k] = raw[k] }
-  for k in 0..4 { uv[k] = scaled[k] }
-  if near_lanes != 0xff {
+  for k in 0..4 {
+    is_near = (uv[k].abs() <= reading_limit) & (abc[k].abs() <= near_head[k])
+    near_lanes |= if is_near { u32(1) << k } else { 0 }
+  }
+
+  if near_lanes != 0xf {
     hint.cold_path()
-    return find_far(mapper, sample, readings, uv)
+    return find_far(mapper, sample)
   }
 
-  for k in 0..4 { abc[k] = scaled[k + 4] }
   openness: Quad = [left.openness, left.openness, right.openness, right.openness]
   var out = [F32(0); 4]
   for k in 0..4 {
@@ -43,21 +50,28 @@ pub simd fn find(mapper: Mapper, sample: Sample) -> Found {
 }
 
 // This works for any sample at all.
-inline fn find_far(mapper: Mapper, sample: Sample, readings: Quad, scaled: Quad) -> Found {
+simd fn find_far(mapper: Mapper, sample: Sample) -> Found {
+  hint.no_inline()
   Sample { left, right, head } = sample
   if not head.is_valid() { return Found { pixel: [0; 4], used: 0 } }
 
   left_openness: F32 = if left.is_valid(mapper.screen) { 1.0 } else { 0.0 }
   right_openness: F32 = if right.is_valid(mapper.screen) { 1.0 } else { 0.0 }
   var uv = [F32(0); 4], out = [F32(0); 4]
-  for k in 0..4 { uv[k] = limited(scaled[k], reading_limit) }
+  Lanes { centers, scales, .. } = mapper.lanes
+  readings: Quad = [left.x, left.y, right.x, right.y]
   for k in 0..4 {
+    uv[k] = limited((readings[k] - centers[k]) * scales[k], reading_limit)
+  }
+
+  for k in 0..4 {
+    rest = if k < 2 { mapper.fit.left.rest } else { mapper.fit.right.rest }
     variables = Variables {
       u: uv[k & 2],
       v: uv[k | 1],
-      a: limited((head.x - mapper.lanes.rests[0][k]) * per_head_unit, head_limit),
-      b: limited((head.y - mapper.lanes.rests[1][k]) * per_head_unit, head_limit),
-      c: limited((head.z - mapper.lanes.rests[2][k]) * per_head_unit, head_limit),
+      a: limited((head.x - rest.x) * per_head_unit, head_limit),
+      b: limited((head.y - rest.y) * per_head_unit, head_limit),
+      c: limited((head.z - rest.z) * per_head_unit, head_limit),
     }
 
     out[k] = moved(readings[k], variables, term => mapper.lanes.weights[term][k])
