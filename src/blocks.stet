@@ -52,10 +52,8 @@ inline fn find(mapper: Mapper, block: Block) -> [Packed; lanes] {
     near_lanes |= if is_near { u32(1) << k } else { 0 }
   }
 
-  if near_lanes != 0xffff {
-    hint.cold_path()
-    return find_far(mapper, block)
-  }
+  // This isn't marked as a cold path, since the compiler would then leave it scalar.
+  if near_lanes != 0xffff { return find_far(mapper, block) }
 
   from_left = move_eye(mapper.fit.left, left, of_left)
   from_right = move_eye(mapper.fit.right, right, of_right)
