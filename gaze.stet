@@ -132,9 +132,10 @@ pub fn Corrector.correct_all(self, list: [Sample]) -> Positions {
 // Corrects a sample as it arrives. Returns none if neither eye is valid, or the head is lost.
 pub fn Corrector.correct_one(self, sample: Sample) -> Position? {
   tested claim positions.is_answer(result, sample, @screen)
+  claim if result is some(position) { @screen.has(position.pixel) }
 
   // A blink never moves the pointer.
-  tested claim if sample.left.openness < 0.5 and sample.right.openness < 0.5 { result is none }
+  claim if sample.left.openness < 0.5 and sample.right.openness < 0.5 { result is none }
   claim never allocates
 
   positions.correct_one(@mapper, sample)

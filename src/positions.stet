@@ -97,6 +97,8 @@ pub simd fn correct_into(edit out: [Packed], mapper: Mapper, list: [Sample]) {
 // Gives the same answer as `correct`, without using the heap.
 pub inline fn correct_one(mapper: Mapper, sample: Sample) -> Position? {
   tested claim is_answer(result, sample, mapper.screen)
+  claim if result is some(position) { mapper.screen.has(position.pixel) }
+  claim if sample.left.openness < 0.5 and sample.right.openness < 0.5 { result is none }
   claim never allocates
 
   Found { pixel, used } = single.find(mapper, sample)
