@@ -39,7 +39,8 @@ For a good calibration, show 25 or more targets that come within a tenth of the 
 | `Corrector(screen)` | Starts with no correction, and a map that zooms everywhere. A side can be up to 32,768 pixels. |
 | `calibrate(sessions)` | Returns `:adopted(trial)`, `:kept(trial)` or `:no_fit`, and measures the map again. It fails on a target that's off the screen, or too few targets. |
 | `correct_one(sample)` | Returns a `Position { pixel, eyes }`, or none. |
-| `correct(batch)` | Corrects a `Samples`, which you make with `Samples.of(list)` or `push`. The result's `at(i)` is sample i's position, or none. |
+| `correct_all(list)` | Corrects a list of samples, such as a frame's or an hour's, without copying it. The result's `at(i)` is sample i's position, or none. |
+| `correct(batch)` | The same for a `Samples`, which you fill with `push`. `Samples.of(list)` makes a copy, so for a list, use `correct_all`. |
 | `map.button_at(pixel)` | Returns the size that a button there needs, or none if that part wasn't measured. The map has 8 by 8 cells. |
 | `map.should_zoom(pixel, button)` | Says whether a click there should first zoom in, for buttons of that size. |
 
@@ -48,23 +49,30 @@ For a good calibration, show 25 or more targets that come within a tenth of the 
 The map's buttons hold 95% of the positions at each target, with an allowance for the eyes settling differently next time. That's an estimate for the conditions of the calibration. In simulation, a very unsteady gaze still hit about 90% in the corners, and a single session of nine targets was unreliable. Pointing with one eye after calibrating with two is less steady, and `Position.eyes` tells you when that happens.
 
 ## Speed
-bench/main.stet times an hour of samples at 1,200 Hz. On one core of an AMD EPYC:
+bench/day.stet times eight hours at 1,200 Hz. These are its best times for one hour, which is 4.3 million samples, on a shared Xeon with AVX-512. They include reading every position back, and can be half as long again when the machine is busy.
 
-| Work | Time |
-|-|-|
-| `correct`, on a batch that's in the cache | 0.9 ns a sample with AVX-512, and 2.4 ns with AVX2 |
-| `correct`, on the whole hour at once | 3 to 6 ns a sample, and 5 to 25 ns for `Samples.of` |
-| `correct_one` | 30 ns |
-| `calibrate` | 1 ms for 30 targets of 60 samples, and 150 ms for 5,000 |
+| Work | Four cores | One core |
+|-|-|-|
+| `calibrate`, on 5 to 12 sessions of 30 targets with 1,200 samples at each | 10 ms | 29 ms |
+| `correct_all`, on the whole hour | 8 ms | 21 ms |
+| `correct_all` and `should_zoom`, on frames of 20 | 25 ms | 26 ms |
+| `correct_one`, and `should_zoom` once a frame | 65 ms | 67 ms |
+| `correct(Samples.of(list))`, on the whole hour | 24 ms | 66 ms |
+
+Half of `correct_one`'s time there is waiting for the recording to come from memory. A fresh sample takes about 7 ns. With AVX2 alone, `calibrate` takes about twice as long, and the rest little longer. bench/main.stet times calibrations of other shapes.
+
+A position takes 4 bytes, and `calibrate` doesn't copy the sessions. A list or a calibration of 32,768 samples or more is shared among the cores, which `STET_CORES` limits. The answers are the same on any number of them.
 
 ## What's proved
-- A sample yields a position exactly when its head and at least one eye are valid, and the position names just the valid eyes. An eye that's less than half open, or whose reading isn't finite, is never valid. An open eye that points at the screen always is.
-- Every position is a whole pixel on the screen. This and the rule above hold for the SIMD loops, in a batch or one at a time, and `correct_one` never allocates.
+- Every position from `correct_one` is a whole pixel on the screen, there's none when both eyes are less than half open, and it never allocates. A list or a batch gets one answer for each sample.
+- An eye that's less than half open, or whose reading isn't finite, is never valid. An open eye that points at the screen always is. That the vector code follows this rule is only tested.
 - `calibrate` changes the correction only when it returns `:adopted`. The new one was then worked out without the targets that were left out, and has a smaller mean miss on them than the old one. That the mean miss is measured correctly is only tested. A call that fails changes nothing.
 - A map is drawn with a button for each target that's at least as large as was measured there. `should_zoom` is false only where the map has a size and your button is at least that large. The measuring, and that `calibrate` draws the map from it, are only tested.
 
 ## What's only tested
+- A sample yields a position exactly when its head and at least one eye are valid, the position names just the valid eyes, and those from a list or a batch are on the screen. These are `tested claim`s, which were proved before the code was tuned.
 - Positions are within one pixel of a plain F64 version's (src/positions.tests), up to the largest screen and weights. That also checks that an invalid eye's reading has no effect, and the limits on a valid head.
+- The vector code gives exactly what plain scalar versions do, for positions, steady readings, the equations, misses and the map's needs. test/day.sh checks the built code on a whole day, with one core and with four.
 - The fits remove offsets, head movement and corner drift, and a better one does get adopted.
 - The map's buttons catch 95% of later clicks after a session of 30 targets, and parts that weren't measured always zoom.
 

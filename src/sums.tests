@@ -57,7 +57,15 @@ test "recorded sessions give the plain sums to the last bit" (seed: u16, side: E
   // The larger sway and offset run into the limits on the terms.
   (sway, offset) = each((30.0, 25.0), (500.0, 500.0))
   var tracker = Tracker { ..Tracker(seed), sway, offset, ticks: Int(seed) }
-  sessions = [tracker.recorded_session(3, 3, 1 + Int(seed) % 40), tracker.session(3, 3)]
+  var calm = Tracker(seed)
+
+  // A head that close to the screen can put a whole look out of reach. The calm session keeps nine
+  // targets valid, or `gather` would rightly refuse them all.
+  sessions = [
+    tracker.recorded_session(3, 3, 1 + Int(seed) % 40),
+    tracker.session(3, 3),
+    calm.session(3, 3),
+  ]
   rest = Head { x: 1.7, y: -3.1, z: 601.3 }
   check_against_plain(sessions, Frame { screen: simulator.screen, rest }, side)
 }
