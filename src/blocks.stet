@@ -1,6 +1,5 @@
 // Corrects 16 samples at once, one in each lane.
 
-import hint
 import cpu/simd512
 import ./correction { EyeCorrection, head_limit, reading_limit }
 import ./mapper { Lanes, Mapper, Variables, limited, moved, per_head_unit, to_pixel }
@@ -23,15 +22,12 @@ pub inline fn used_of(packed: Packed) -> Used { Int(packed >> 30) }
 pub simd fn find_first(mapper: Mapper, list: [Sample]) -> [Packed; lanes] {
   require list.size > 0
 
-  // Inlined in a loop, this would first copy every weight into a row, which a frame can't repay.
-  hint.no_inline()
   simd512.enable()
   find(mapper, Block.of(list))
 }
 
 // Corrects a block that's already been gathered, for a caller who has several mappers to try.
 pub simd fn find_in(mapper: Mapper, block: Block) -> [Packed; lanes] {
-  hint.no_inline()
   simd512.enable()
   find(mapper, block)
 }
@@ -52,7 +48,6 @@ inline fn find(mapper: Mapper, block: Block) -> [Packed; lanes] {
     near_lanes |= if is_near { u32(1) << k } else { 0 }
   }
 
-  // This isn't marked as a cold path, since the compiler would then leave it scalar.
   if near_lanes != 0xffff { return find_far(mapper, block) }
 
   from_left = move_eye(mapper.fit.left, left, of_left)

@@ -1,7 +1,5 @@
 // Applies a correction to a list of samples, or to one. positions.tests has the plain version.
 
-import hint
-import cpu/simd512
 import ./blocks { Packed }
 import ./mapper { Mapper }
 import ./samples { Sample, Samples, lanes }
@@ -62,7 +60,6 @@ const share = 1 << 13
 fn correct_on_threads(edit out: [Packed], mapper: Mapper, list: [Sample]) {
   require out.size == list.size
 
-  hint.no_inline()
   out.parallel_chunks(share, (start, edit part) => {
     correct_into(edit part, mapper, list[start..start + part.size])
   })
@@ -71,10 +68,11 @@ fn correct_on_threads(edit out: [Packed], mapper: Mapper, list: [Sample]) {
 // A block costs about as much as this many samples that are corrected singly.
 const few = 5
 
-pub simd fn correct_into(edit out: [Packed], mapper: Mapper, list: [Sample]) {
+// This isn't a `simd fn`, so that its calls aren't inlined. Inlined in the loop, a block would
+// first copy every weight into a row, which a frame's few samples can't repay.
+pub fn correct_into(edit out: [Packed], mapper: Mapper, list: [Sample]) {
   require out.size == list.size
 
-  simd512.enable()
   var start: Size = 0
   while list.size - start >= lanes {
     samples.prefetch_after(list, start)

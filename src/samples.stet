@@ -1,6 +1,5 @@
 // What the tracker reports, and which of it can be believed.
 
-import hint
 import parallel
 import cpu/simd
 import ./screen { Screen }
@@ -117,7 +116,6 @@ fn copy_on_threads(list: [Sample]) -> List<Sample> {
   claim result.size == list.size
   claim every i, sample in list { identical(result[i], sample) }
 
-  hint.no_inline()
   parallel.map(list, sample => sample)
 }
 

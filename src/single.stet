@@ -1,6 +1,5 @@
 // Corrects one sample, with both eyes' x and y side by side in one vector.
 
-import hint
 import ./correction { head_limit, reading_limit }
 import ./mapper { Lanes, Mapper, Quad, Variables, limited, moved, per_head_unit, to_pixel }
 import ./samples { Sample, min_openness }
@@ -11,7 +10,12 @@ pub type Used = Int where 0 <= it <= 3
 // The pixel is in the first two lanes. Returning a whole vector is faster than taking it apart.
 pub data Found { pixel: [i32; 4], used: Used }
 
-pub simd fn find(mapper: Mapper, sample: Sample) -> Found {
+pub inline fn find(mapper: Mapper, sample: Sample) -> Found {
+  find_near(mapper, sample) else find_far(mapper, sample)
+}
+
+// Returns none if the sample isn't near.
+simd fn find_near(mapper: Mapper, sample: Sample) -> Found? {
   Sample { left, right, head } = sample
   Lanes { centers, scales, rest, near_head, .. } = mapper.lanes
 
@@ -34,10 +38,7 @@ pub simd fn find(mapper: Mapper, sample: Sample) -> Found {
     near_lanes |= if is_near { u32(1) << k } else { 0 }
   }
 
-  if near_lanes != 0xf {
-    hint.cold_path()
-    return find_far(mapper, sample)
-  }
+  if near_lanes != 0xf { return none }
 
   openness: Quad = [left.openness, left.openness, right.openness, right.openness]
   var out = [F32(0); 4]
@@ -51,7 +52,6 @@ pub simd fn find(mapper: Mapper, sample: Sample) -> Found {
 
 // This works for any sample at all.
 simd fn find_far(mapper: Mapper, sample: Sample) -> Found {
-  hint.no_inline()
   Sample { left, right, head } = sample
   if not head.is_valid() { return Found { pixel: [0; 4], used: 0 } }
 

@@ -4,7 +4,6 @@
 // Each sum takes its readings one by one, in order, and rounds each product first. That keeps the
 // weights the same to the last bit on any processor, and on any number of cores.
 
-import hint
 import cpu/simd512
 import ./correction { head_limit, head_unit_millimeters, reading_limit, term_count }
 import ./samples { Block, Head, Lane, Sample, lanes }
@@ -73,7 +72,6 @@ simd fn find_terms(
 ) {
   require list.size > 0
 
-  hint.no_inline()
   simd512.enable()
   head = Block.of(list).head
   (xs, ys) = if side is :left {
@@ -142,7 +140,6 @@ inline fn TargetTerms.of(target: Pixel, screen: Screen) -> TargetTerms {
 }
 
 simd fn add_first_band(edit band: Band, rows: TermRows, mask: u16, terms: TargetTerms, share: F64) {
-  hint.no_inline()
   simd512.enable()
   add_readings(edit band, rows, mask, (k, row) => {
     with_a = by_a[row].mul_add(rows[3][k], terms.fixed[row])
@@ -157,7 +154,6 @@ simd fn add_second_band(
   terms: TargetTerms,
   share: F64,
 ) {
-  hint.no_inline()
   simd512.enable()
   add_readings(edit band, rows, mask, (_, row) => terms.second[row] * share)
 }
