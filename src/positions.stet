@@ -2,6 +2,7 @@
 
 import ./blocks { Packed }
 import ./mapper { Mapper }
+import ./plain
 import ./samples { Sample, Samples, lanes }
 import ./screen { Pixel, Screen }
 import ./single { Found, Used }
@@ -27,8 +28,8 @@ pub inline fn Positions.at(self, index: Int) -> Position? {
 // What a caller is promised. There's a position exactly when the head and at least one eye are
 // valid, it names just the valid eyes, and it's on the screen.
 pub spec fn is_answer(answer: Position?, sample: Sample, screen: Screen) -> Bool {
-  has_left = sample.head.is_valid() and sample.left.is_valid(screen)
-  has_right = sample.head.is_valid() and sample.right.is_valid(screen)
+  has_left = plain.is_head_valid(sample.head) and plain.is_eye_valid(sample.left, screen)
+  has_right = plain.is_head_valid(sample.head) and plain.is_eye_valid(sample.right, screen)
   Position { pixel, eyes } = answer else return not has_left and not has_right
   0 <= pixel.x < screen.width
     and 0 <= pixel.y < screen.height

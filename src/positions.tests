@@ -5,68 +5,10 @@ import ./samples { Eye, Head }
 const full_hd = Screen { width: 1920, height: 1080 }
 const seated = Head { x: 0.0, y: 0.0, z: 600.0 }
 
-// The plain version takes one sample at a time, in F64. It calls nothing of the package's, and
-// writes out its own limits.
-fn plain_position(fit: Correction, size: Screen, sample: Sample) -> Position? {
-  if not [sample.head.x, sample.head.y, sample.head.z].all(n => -1e4 <= n <= 1e4) { return none }
-
-  left = plain_eye(fit.left, size, sample.left, sample.head)
-  right = plain_eye(fit.right, size, sample.right, sample.head)
-  (x, y, eyes) = match (left, right) {
-    (some(l), some(r)) => ((l.0 + r.0) / 2.0, (l.1 + r.1) / 2.0, Eyes.both)
-    (some(l), none) => (l.0, l.1, Eyes.left)
-    (none, some(r)) => (r.0, r.1, Eyes.right)
-    (none, none) => return none
-  }
-
-  Position { pixel: Pixel { x: plain_pixel(x, size.width), y: plain_pixel(y, size.height) }, eyes }
-}
-
-fn plain_pixel(at: F64, side: Int) -> Int {
-  (at.round().to_int() else panic("a valid eye gives a finite position")).clamp(0, side - 1)
-}
-
-fn plain_eye(fit: EyeCorrection, size: Screen, eye: Eye, head: Head) -> (F64, F64)? {
-  (width, height) = (F64(size.width), F64(size.height))
-  var x = F64(eye.x), y = F64(eye.y)
-  if not (eye.openness >= 0.5 and -width <= x <= 2.0 * width and -height <= y <= 2.0 * height) {
-    return none
-  }
-
-  u = (2.0 * x / width - 1.0).clamp(-1.5, 1.5)
-  v = (2.0 * y / height - 1.0).clamp(-1.5, 1.5)
-  a = ((F64(head.x) - F64(fit.rest.x)) / 100.0).clamp(-3.0, 3.0)
-  b = ((F64(head.y) - F64(fit.rest.y)) / 100.0).clamp(-3.0, 3.0)
-  c = ((F64(head.z) - F64(fit.rest.z)) / 100.0).clamp(-3.0, 3.0)
-  r = u * u + v * v
-  terms = [
-    1.0,
-    u,
-    v,
-    a,
-    b,
-    c,
-    u * c,
-    v * c,
-    u * r,
-    v * r,
-    u * u,
-    u * v,
-    v * v,
-    u * u * v,
-    u * v * v,
-  ]
-  for i, term in terms {
-    x += F64(fit.x[i]) * term
-    y += F64(fit.y[i]) * term
-  }
-
-  (x, y)
-}
-
-// The same in F32, with the vector code's order of rounding, so that the two must match exactly.
+// The plain version in F32, with the vector code's order of rounding, so that the two must match
+// exactly.
 pub fn exact_position(fit: Correction, size: Screen, sample: Sample) -> Position? {
-  eyes = (try plain_position(fit, size, sample)).eyes
+  eyes = (try plain.position(fit, size, sample)).eyes
   left = exact_eye(fit.left, size, sample.left, sample.head)
   right = exact_eye(fit.right, size, sample.right, sample.head)
   first = if eyes == :right { right } else { left }
@@ -99,20 +41,12 @@ fn exact_sum(reading: F32, w: Weights, variables: [F32; 5]) -> F32 {
   by_u.mul_add(u, by_v.mul_add(v, by_head))
 }
 
-fn agrees(fast: Position?, plain: Position?) -> Bool {
-  match (fast, plain) {
-    (some(f), some(p)) =>
-      f.eyes == p.eyes and (f.pixel.x - p.pixel.x).abs() <= 1 and (f.pixel.y - p.pixel.y).abs() <= 1
-    else => fast == plain
-  }
-}
-
 fn check_against_plain(fit: Correction, size: Screen, list: [Sample]) {
   mapper = Mapper(fit, size)
   positions = correct(mapper, list)
   expect positions.size == list.size
   for i, sample in list {
-    expect agrees(positions.at(i), plain_position(fit, size, sample))
+    expect plain.agrees(positions.at(i), plain.position(fit, size, sample))
     expect positions.at(i) == exact_position(fit, size, sample)
     expect positions.at(i) == correct_one(mapper, sample)
     if positions.at(i) is some(position) { expect size.has(position.pixel) }

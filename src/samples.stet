@@ -2,6 +2,7 @@
 
 import parallel
 import cpu/simd
+import ./plain
 import ./screen { Screen }
 import ./threads
 
@@ -27,6 +28,7 @@ pub inline fn Eye.is_open(self) -> Bool { @openness >= min_openness }
 // An eye is valid if it's open, and points within a screen's width and height of the screen. Any
 // NaN makes it invalid. This uses `&` so that it has no branch in a vector loop.
 pub inline fn Eye.is_valid(self, screen: Screen) -> Bool {
+  claim result == plain.is_eye_valid(self, screen)
   claim if result { @openness >= 0.5 and @x.is_finite() and @y.is_finite() }
   claim if @openness >= 0.5 and 0.0 <= @x <= F32(screen.width) and 0.0 <= @y <= F32(screen.height) {
     result
@@ -40,6 +42,9 @@ inline fn is_in_reach(reading: F32, side: F32) -> Bool {
 }
 
 pub inline fn Head.is_valid(self) -> Bool {
+  claim result == plain.is_head_valid(self)
+  claim if result { @x.is_finite() and @y.is_finite() and @z.is_finite() }
+
   (@x.abs() <= max_head_millimeters)
     & (@y.abs() <= max_head_millimeters)
     & (@z.abs() <= max_head_millimeters)

@@ -1,0 +1,5 @@
+test "an F32 holds every side, and twice it, exactly" {
+  for side in 1..=screen.max_side {
+    expect F64(F32(side)) == F64(side) and F64(2.0 * F32(side)) == F64(2 * side)
+  }
+}
