@@ -131,7 +131,7 @@ pub fn Corrector.correct_all(self, list: [Sample]) -> Positions {
 
 // Corrects a sample as it arrives. Returns none if neither eye is valid, or the head is lost.
 pub fn Corrector.correct_one(self, sample: Sample) -> Position? {
-  tested claim positions.is_answer(result, sample, @screen)
+  claim positions.is_answer(result, sample, @screen)
   claim if result is some(position) { @screen.has(position.pixel) }
 
   // A blink never moves the pointer.

@@ -1,8 +1,10 @@
 // A correction and a screen, laid out once for the vector code that applies them.
 
 import ./correction { Correction, head_limit, head_unit_millimeters, term_count }
-import ./samples
-import ./screen { Screen }
+import ./exact
+import ./plain
+import ./samples { Eye, Head }
+import ./screen { Screen, Side }
 
 // One number for each of the left eye's x and y, and the right eye's x and y.
 pub type Quad = [F32; 4]
@@ -15,6 +17,7 @@ pub type Mapper {
   pub readonly screen: Screen,
 }
   claim identical(@lanes, lay_out(@fit, @screen))
+  claim is_laid_out(@lanes, @fit, @screen)
 
 pub fn Mapper.new(fit: Correction, screen: Screen) -> Mapper {
   claim identical(result.fit, fit) and result.screen == screen
@@ -36,7 +39,38 @@ pub data Lanes {
   near_head: [F32; 4],
 }
 
+// What the vector code's proofs rely on.
+pub spec fn is_laid_out(lanes: Lanes, fit: Correction, screen: Screen) -> Bool {
+  Correction { left, right } = fit
+  (x, y) = (F32(screen.width) / 2.0, F32(screen.height) / 2.0)
+  (every i in 0..term_count {
+    identical(lanes.weights[i][0], left.x[i])
+      and identical(lanes.weights[i][1], left.y[i])
+      and identical(lanes.weights[i][2], right.x[i])
+      and identical(lanes.weights[i][3], right.y[i])
+  })
+    and (every k in 0..4 {
+      identical(lanes.centers[k], if k % 2 == 0 { x } else { y })
+        and identical(lanes.scales[k], if k % 2 == 0 { 1.0 / x } else { 1.0 / y })
+        and lanes.last[k] == (if k % 2 == 0 { screen.width } else { screen.height }) - 1
+        and (lanes.near_head[k] < 0.0 or (lanes.near_head[k] <= 3.0 and is_plain_rest(fit)))
+    })
+    and identical(lanes.rest[0], left.rest.x)
+    and identical(lanes.rest[1], left.rest.y)
+    and identical(lanes.rest[2], left.rest.z)
+}
+
+pub spec fn is_plain_rest(fit: Correction) -> Bool {
+  Head { x, y, z } = fit.left.rest
+  identical(fit.left.rest, fit.right.rest)
+    and x.abs() <= 9400.0
+    and y.abs() <= 9400.0
+    and z.abs() <= 9400.0
+}
+
 fn lay_out(fit: Correction, screen: Screen) -> Lanes {
+  claim is_laid_out(result, fit, screen)
+
   Correction { left, right } = fit
   var weights = [[F32(0); 4]; term_count]
   for i in 0..term_count { weights[i] = [left.x[i], left.y[i], right.x[i], right.y[i]] }
@@ -53,15 +87,37 @@ fn lay_out(fit: Correction, screen: Screen) -> Lanes {
   }
 }
 
+// A near reading is within reach, and needs no limiting.
+pub proof fn near_reading(at: F32, side: Side, scaled: F32) {
+  require identical(scaled, (at - F32(side) / 2.0) * (1.0 / (F32(side) / 2.0))), scaled.abs() <= 1.5
+
+  claim -F32(side) <= at <= 2.0 * F32(side)
+  claim identical(scaled, exact.across(at, side))
+}
+
+// A near head is valid on this axis, and needs no limiting.
+pub proof fn near_rest(at: F32, rest: F32, scaled: F32) {
+  require identical(scaled, (at - rest) * 0.01), scaled.abs() <= 3.0, rest.abs() <= 9400.0
+
+  claim -1e4 <= at <= 1e4
+  claim identical(scaled, exact.from_rest(at, rest))
+}
+
 // Whether the eyes have the same place of rest, and every head that's near it is valid. If not, no
 // sample counts as near.
 fn has_plain_rest(fit: Correction) -> Bool {
-  rest = fit.left.rest
+  claim if result { is_plain_rest(fit) }
+
+  (rest, other) = (fit.left.rest, fit.right.rest)
   farthest = samples.max_head_millimeters - 2.0 * head_limit * head_unit_millimeters
-  rest == fit.right.rest and [rest.x, rest.y, rest.z].all(at => at.abs() <= farthest)
+  [(rest.x, other.x), (rest.y, other.y), (rest.z, other.z)].all(
+    ((at, same)) => at.bits() == same.bits() and at.abs() <= farthest
+  )
 }
 
 pub inline fn limited(value: F32, limit: F32) -> F32 {
+  claim if limit > 0.0 { identical(result, exact.within(value, limit)) }
+
   capped = if value < limit { value } else { limit }
   if capped > -limit { capped } else { -limit }
 }

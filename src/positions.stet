@@ -1,6 +1,7 @@
 // Applies a correction to a list of samples, or to one. positions.tests has the plain version.
 
 import ./blocks { Packed }
+import ./exact
 import ./mapper { Mapper }
 import ./plain
 import ./samples { Sample, Samples, lanes }
@@ -95,7 +96,8 @@ pub fn correct_into(edit out: [Packed], mapper: Mapper, list: [Sample]) {
 
 // Gives the same answer as `correct`, without using the heap.
 pub inline fn correct_one(mapper: Mapper, sample: Sample) -> Position? {
-  tested claim is_answer(result, sample, mapper.screen)
+  claim result == exact.position(mapper.fit, mapper.screen, sample)
+  claim is_answer(result, sample, mapper.screen)
   claim if result is some(position) { mapper.screen.has(position.pixel) }
   claim if sample.left.openness < 0.5 and sample.right.openness < 0.5 { result is none }
   claim never allocates

@@ -1,45 +1,9 @@
 import random
-import ./correction { Correction, EyeCorrection, Weights }
+import ./correction { Correction, EyeCorrection }
 import ./samples { Eye, Head }
 
 const full_hd = Screen { width: 1920, height: 1080 }
 const seated = Head { x: 0.0, y: 0.0, z: 600.0 }
-
-// The plain version in F32, with the vector code's order of rounding, so that the two must match
-// exactly.
-pub fn exact_position(fit: Correction, size: Screen, sample: Sample) -> Position? {
-  eyes = (try plain.position(fit, size, sample)).eyes
-  left = exact_eye(fit.left, size, sample.left, sample.head)
-  right = exact_eye(fit.right, size, sample.right, sample.head)
-  first = if eyes == :right { right } else { left }
-  second = if eyes == :left { left } else { right }
-  x = ((first.0 + second.0) * 0.5 + 0.5).to_int_clamped(0, size.width - 1)
-  y = ((first.1 + second.1) * 0.5 + 0.5).to_int_clamped(0, size.height - 1)
-  Position { pixel: Pixel { x, y }, eyes }
-}
-
-fn exact_eye(fit: EyeCorrection, size: Screen, eye: Eye, head: Head) -> (F32, F32) {
-  u = exact_variable(eye.x, F32(size.width) / 2.0, F32(size.width) / 2.0, 1.5)
-  v = exact_variable(eye.y, F32(size.height) / 2.0, F32(size.height) / 2.0, 1.5)
-  a = exact_variable(head.x, fit.rest.x, 100.0, 3.0)
-  b = exact_variable(head.y, fit.rest.y, 100.0, 3.0)
-  c = exact_variable(head.z, fit.rest.z, 100.0, 3.0)
-  (exact_sum(eye.x, fit.x, [u, v, a, b, c]), exact_sum(eye.y, fit.y, [u, v, a, b, c]))
-}
-
-fn exact_variable(reading: F32, center: F32, unit: F32, limit: F32) -> F32 {
-  ((reading - center) * (1.0 / unit)).clamp(-limit, limit)
-}
-
-fn exact_sum(reading: F32, w: Weights, variables: [F32; 5]) -> F32 {
-  [u, v, a, b, c] = variables
-  r = u.mul_add(u, v * v)
-  by_uu = w[13].mul_add(v, w[10])
-  by_u = by_uu.mul_add(u, w[11].mul_add(v, w[8].mul_add(r, w[6].mul_add(c, w[1]))))
-  by_v = w[14].mul_add(u, w[12]).mul_add(v, w[9].mul_add(r, w[7].mul_add(c, w[2])))
-  by_head = w[5].mul_add(c, w[4].mul_add(b, w[3].mul_add(a, reading + w[0])))
-  by_u.mul_add(u, by_v.mul_add(v, by_head))
-}
 
 fn check_against_plain(fit: Correction, size: Screen, list: [Sample]) {
   mapper = Mapper(fit, size)
@@ -47,7 +11,7 @@ fn check_against_plain(fit: Correction, size: Screen, list: [Sample]) {
   expect positions.size == list.size
   for i, sample in list {
     expect plain.agrees(positions.at(i), plain.position(fit, size, sample))
-    expect positions.at(i) == exact_position(fit, size, sample)
+    expect positions.at(i) == exact.position(fit, size, sample)
     expect positions.at(i) == correct_one(mapper, sample)
     if positions.at(i) is some(position) { expect size.has(position.pixel) }
   }

@@ -1,7 +1,11 @@
 // Corrects one sample, with both eyes' x and y side by side in one vector.
 
 import ./correction { head_limit, reading_limit }
-import ./mapper { Lanes, Mapper, Quad, Variables, limited, moved, per_head_unit, to_pixel }
+import ./exact
+import ./mapper {
+  Lanes, Mapper, Quad, Variables, limited, moved, near_reading, near_rest, per_head_unit, to_pixel,
+}
+import ./positions { Eyes, Position }
 import ./samples { Sample, min_openness }
 
 // 1 if the left eye was used, plus 2 if the right was.
@@ -10,12 +14,38 @@ pub type Used = Int where 0 <= it <= 3
 // The pixel is in the first two lanes. Returning a whole vector is faster than taking it apart.
 pub data Found { pixel: [i32; 4], used: Used }
 
+// Whether these numbers stand for this position, or for none.
+pub spec fn stands_for(x: Int, y: Int, used: Int, position: Position?) -> Bool {
+  Position { pixel, eyes } = position else return used == 0
+  x == pixel.x and y == pixel.y and used == Int(eyes) + 1
+}
+
+pub spec fn Found.is_for(self, mapper: Mapper, sample: Sample) -> Bool {
+  0 <= @pixel[0] < 32_768
+    and 0 <= @pixel[1] < 32_768
+    and stands_for(@pixel[0], @pixel[1], @used, exact.position(mapper.fit, mapper.screen, sample))
+}
+
+// Whether `out` has each eye's corrected x and y.
+spec fn are_corrected(out: Quad, mapper: Mapper, sample: Sample) -> Bool {
+  left = exact.corrected(mapper.fit.left, mapper.screen, sample.left, sample.head)
+  right = exact.corrected(mapper.fit.right, mapper.screen, sample.right, sample.head)
+  identical(out[0], left.0)
+    and identical(out[1], left.1)
+    and identical(out[2], right.0)
+    and identical(out[3], right.1)
+}
+
 pub inline fn find(mapper: Mapper, sample: Sample) -> Found {
+  claim result.is_for(mapper, sample)
+
   find_near(mapper, sample) else find_far(mapper, sample)
 }
 
 // Returns none if the sample isn't near.
 simd fn find_near(mapper: Mapper, sample: Sample) -> Found? {
+  claim if result is some(found) { found.is_for(mapper, sample) }
+
   Sample { left, right, head } = sample
   Lanes { centers, scales, rest, near_head, .. } = mapper.lanes
 
@@ -40,6 +70,18 @@ simd fn find_near(mapper: Mapper, sample: Sample) -> Found? {
 
   if near_lanes != 0xf { return none }
 
+  prove every k in 0..4 {
+    uv[k].abs() <= reading_limit and abc[k].abs() <= near_head[k]
+  }
+
+  proof near_reading(left.x, mapper.screen.width, uv[0])
+  proof near_reading(left.y, mapper.screen.height, uv[1])
+  proof near_reading(right.x, mapper.screen.width, uv[2])
+  proof near_reading(right.y, mapper.screen.height, uv[3])
+  proof near_rest(head.x, rest[0], abc[0])
+  proof near_rest(head.y, rest[1], abc[1])
+  proof near_rest(head.z, rest[2], abc[2])
+
   openness: Quad = [left.openness, left.openness, right.openness, right.openness]
   var out = [F32(0); 4]
   for k in 0..4 {
@@ -47,11 +89,14 @@ simd fn find_near(mapper: Mapper, sample: Sample) -> Found? {
     out[k] = moved(readings[k], variables, term => mapper.lanes.weights[term][k])
   }
 
+  prove are_corrected(out, mapper, sample)
   blend(mapper, out, openness)
 }
 
 // This works for any sample at all.
 simd fn find_far(mapper: Mapper, sample: Sample) -> Found {
+  claim result.is_for(mapper, sample)
+
   Sample { left, right, head } = sample
   if not head.is_valid() { return Found { pixel: [0; 4], used: 0 } }
 
@@ -77,6 +122,7 @@ simd fn find_far(mapper: Mapper, sample: Sample) -> Found {
     out[k] = moved(readings[k], variables, term => mapper.lanes.weights[term][k])
   }
 
+  prove are_corrected(out, mapper, sample)
   blend(mapper, out, [left_openness, left_openness, right_openness, right_openness])
 }
 
@@ -85,6 +131,16 @@ const shares: [Quad; 4] = [[1.0; 4], [1.0; 4], [1.0; 4], [0.5; 4]]
 
 // Averages the open eyes. Which ones those are is hard to predict, so this has no branch.
 inline fn blend(mapper: Mapper, out: Quad, openness: Quad) -> Found {
+  proved require identical(openness[0], openness[1]) and identical(openness[2], openness[3])
+  claim 0 <= result.pixel[0] < 32_768 and 0 <= result.pixel[1] < 32_768
+  claim result.used == Int(openness[0] >= 0.5) + 2 * Int(openness[2] >= 0.5)
+  claim every eyes: Eyes {
+    if result.used == Int(eyes) + 1 {
+      result.pixel[0] == exact.pixel(eyes, out[0], out[2], mapper.screen.width)
+        and result.pixel[1] == exact.pixel(eyes, out[1], out[3], mapper.screen.height)
+    }
+  }
+
   var open_lanes: u32 = 0, kept = [F32(0); 4], pixel = [i32(0); 4]
   for k in 0..4 {
     open_lanes |= if openness[k] >= min_openness { u32(1) << k } else { 0 }
