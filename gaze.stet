@@ -116,7 +116,7 @@ fn Corrector.needs(self, split: Split, challenger: Challenger?) -> List<Need> {
 // Corrects every sample of a batch.
 pub fn Corrector.correct(self, batch: Samples) -> Positions {
   claim result.size == batch.size
-  tested claim every i in 0..batch.size { positions.is_answer(result.at(i), batch.at(i), @screen) }
+  claim every i in 0..batch.size { positions.is_answer(result.at(i), batch.at(i), @screen) }
 
   positions.correct_batch(@mapper, batch)
 }
@@ -124,7 +124,7 @@ pub fn Corrector.correct(self, batch: Samples) -> Positions {
 // Corrects every sample of a list where it lies, which saves copying them into a `Samples`.
 pub fn Corrector.correct_all(self, list: [Sample]) -> Positions {
   claim result.size == list.size
-  tested claim every i, sample in list { positions.is_answer(result.at(i), sample, @screen) }
+  claim every i, sample in list { positions.is_answer(result.at(i), sample, @screen) }
 
   positions.correct(@mapper, list)
 }

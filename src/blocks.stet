@@ -2,14 +2,24 @@
 
 import cpu/simd512
 import ./correction { EyeCorrection, head_limit, reading_limit }
-import ./mapper { Lanes, Mapper, Variables, limited, moved, per_head_unit, to_pixel }
-import ./samples { Block, EyeRows, Head, HeadRows, Lane, Row, Sample, lanes }
-import ./single { Used }
+import ./exact
+import ./mapper {
+  Lanes, Mapper, Variables, limited, moved, near_reading, near_rest, per_head_unit, to_pixel,
+}
+import ./plain
+import ./positions { Eyes }
+import ./samples { Block, Eye, EyeRows, Head, HeadRows, Lane, Row, Sample, lanes }
+import ./screen { Screen }
+import ./single { Used, stands_for }
 
 // A position in 32 bits. From the lowest, 15 are its x, 15 are its y and 2 are the eyes it used.
 pub type Packed = u32
 
 pub inline fn pack(x: i32, y: i32, used: u32) -> Packed {
+  claim if 0 <= x < 32_768 and 0 <= y < 32_768 and used <= 3 {
+    x_of(result) == x and y_of(result) == y and used_of(result) == used
+  }
+
   u32.wrap(x) | (u32.wrap(y) <<% 15) | (used <<% 30)
 }
 
@@ -18,9 +28,21 @@ pub inline fn y_of(packed: Packed) -> u16 { u16((packed >> 15) & 0x7fff) }
 pub inline fn is_found(packed: Packed) -> Bool { packed >> 30 != 0 }
 pub inline fn used_of(packed: Packed) -> Used { Int(packed >> 30) }
 
+// Whether this holds the sample's position, or says that it has none.
+pub spec fn is_for(packed: Packed, mapper: Mapper, sample: Sample) -> Bool {
+  stands_for(
+    x_of(packed),
+    y_of(packed),
+    used_of(packed),
+    exact.position(mapper.fit, mapper.screen, sample),
+  )
+}
+
 // Corrects the first 16 samples. If there are fewer, the last one fills the other lanes.
 pub simd fn find_first(mapper: Mapper, list: [Sample]) -> [Packed; lanes] {
   require list.size > 0
+
+  claim every k in 0..min(list.size, lanes) { is_for(result[k], mapper, list[k]) }
 
   simd512.enable()
   find(mapper, Block.of(list))
@@ -28,6 +50,8 @@ pub simd fn find_first(mapper: Mapper, list: [Sample]) -> [Packed; lanes] {
 
 // Corrects a block that's already been gathered, for a caller who has several mappers to try.
 pub simd fn find_in(mapper: Mapper, block: Block) -> [Packed; lanes] {
+  claim every k in 0..lanes { is_for(result[k], mapper, block.at(k)) }
+
   simd512.enable()
   find(mapper, block)
 }
@@ -35,9 +59,26 @@ pub simd fn find_in(mapper: Mapper, block: Block) -> [Packed; lanes] {
 // One eye's variables, as in correction.stet.
 data VariableRows { u: Row, v: Row, a: Row, b: Row, c: Row }
 
+spec fn VariableRows.are_for(
+  self,
+  k: Lane,
+  eye: Eye,
+  head: Head,
+  rest: Head,
+  screen: Screen,
+) -> Bool {
+  identical(@u[k], exact.across(eye.x, screen.width))
+    and identical(@v[k], exact.across(eye.y, screen.height))
+    and identical(@a[k], exact.from_rest(head.x, rest.x))
+    and identical(@b[k], exact.from_rest(head.y, rest.y))
+    and identical(@c[k], exact.from_rest(head.z, rest.z))
+}
+
 // Each loop here and below is vector code. Both eyes are always worked out, even from NaNs, and the
 // masks then choose between them.
 inline fn find(mapper: Mapper, block: Block) -> [Packed; lanes] {
+  claim every k in 0..lanes { is_for(result[k], mapper, block.at(k)) }
+
   Block { left, right, head } = block
   rest = mapper.fit.left.rest
   of_left = variables(mapper, left, head, rest)
@@ -50,6 +91,26 @@ inline fn find(mapper: Mapper, block: Block) -> [Packed; lanes] {
 
   if near_lanes != 0xffff { return find_far(mapper, block) }
 
+  prove every k in 0..lanes {
+    of_left.is_eye_near(k) and of_right.is_eye_near(k) and of_left.is_head_near(k, mapper)
+  }
+
+  prove every k in 0..lanes {
+    of_left.are_for(k, left.at(k), head.at(k), rest, mapper.screen)
+      and of_right.are_for(k, right.at(k), head.at(k), rest, mapper.screen)
+      and plain.is_head_valid(head.at(k))
+      and plain.is_eye_valid(left.at(k), mapper.screen) == left.at(k).is_open()
+      and plain.is_eye_valid(right.at(k), mapper.screen) == right.at(k).is_open()
+  } by {
+    near_reading(left.x[k], mapper.screen.width, of_left.u[k])
+    near_reading(left.y[k], mapper.screen.height, of_left.v[k])
+    near_reading(right.x[k], mapper.screen.width, of_right.u[k])
+    near_reading(right.y[k], mapper.screen.height, of_right.v[k])
+    near_rest(head.x[k], rest.x, of_left.a[k])
+    near_rest(head.y[k], rest.y, of_left.b[k])
+    near_rest(head.z[k], rest.z, of_left.c[k])
+  }
+
   from_left = move_eye(mapper.fit.left, left, of_left)
   from_right = move_eye(mapper.fit.right, right, of_right)
   blend(mapper, from_left, from_right, k => (left.at(k).is_open(), right.at(k).is_open()))
@@ -57,6 +118,8 @@ inline fn find(mapper: Mapper, block: Block) -> [Packed; lanes] {
 
 // This works for any samples at all.
 inline fn find_far(mapper: Mapper, block: Block) -> [Packed; lanes] {
+  claim every k in 0..lanes { is_for(result[k], mapper, block.at(k)) }
+
   Block { left, right, head } = block
   fit = mapper.fit
   from_left = move_eye(fit.left, left, variables(mapper, left, head, fit.left.rest).limited())
@@ -79,6 +142,8 @@ inline fn variables(mapper: Mapper, eye: EyeRows, head: HeadRows, rest: Head) ->
 }
 
 inline fn scaled(row: Row, center: F32, scale: F32) -> Row {
+  claim every k in 0..lanes { identical(result[k], (row[k] - center) * scale) }
+
   var out = [F32(0); lanes]
   for k in 0..lanes { out[k] = (row[k] - center) * scale }
   out
@@ -94,6 +159,14 @@ inline fn VariableRows.is_head_near(self, lane: Lane, mapper: Mapper) -> Bool {
 }
 
 inline fn VariableRows.limited(self) -> VariableRows {
+  claim every k in 0..lanes {
+    identical(result.u[k], exact.within(@u[k], 1.5))
+      and identical(result.v[k], exact.within(@v[k], 1.5))
+      and identical(result.a[k], exact.within(@a[k], 3.0))
+      and identical(result.b[k], exact.within(@b[k], 3.0))
+      and identical(result.c[k], exact.within(@c[k], 3.0))
+  }
+
   var out = self
   for k in 0..lanes {
     (out.u[k], out.v[k]) = (limited(@u[k], reading_limit), limited(@v[k], reading_limit))
@@ -108,6 +181,17 @@ inline fn VariableRows.limited(self) -> VariableRows {
 data Points { x: Row, y: Row }
 
 inline fn move_eye(fit: EyeCorrection, eye: EyeRows, rows: VariableRows) -> Points {
+  claim every k in 0..lanes {
+    identical(
+      result.x[k],
+      exact.moved(eye.x[k], fit.x, rows.u[k], rows.v[k], rows.a[k], rows.b[k], rows.c[k]),
+    )
+      and identical(
+        result.y[k],
+        exact.moved(eye.y[k], fit.y, rows.u[k], rows.v[k], rows.a[k], rows.b[k], rows.c[k]),
+      )
+  }
+
   var x = [F32(0); lanes], y = [F32(0); lanes]
   for k in 0..lanes {
     each = Variables { u: rows.u[k], v: rows.v[k], a: rows.a[k], b: rows.b[k], c: rows.c[k] }
@@ -125,20 +209,55 @@ inline fn blend(
   right: Points,
   are_valid: fn(Lane) -> (Bool, Bool),
 ) -> [Packed; lanes] {
+  claim every k in 0..lanes {
+    is_blend(result[k], left, right, k, are_valid(k), mapper.screen)
+  }
+
   var out = [u32(0); lanes]
   for k in 0..lanes {
+    invariant every j in 0..k {
+      is_blend(out[j], left, right, j, are_valid(j), mapper.screen)
+    }
+
     (has_left, has_right) = are_valid(k)
-    x = to_pixel(sum(left.x[k], has_left, right.x[k], has_right), 0.5, mapper.lanes.last[0])
-    y = to_pixel(sum(left.y[k], has_left, right.y[k], has_right), 0.5, mapper.lanes.last[1])
+    share: F32 = if has_left & has_right { 0.5 } else { 1.0 }
+    x = to_pixel(
+      kept(left.x[k], has_left) + kept(right.x[k], has_right),
+      share,
+      mapper.lanes.last[0],
+    )
+    y = to_pixel(
+      kept(left.y[k], has_left) + kept(right.y[k], has_right),
+      share,
+      mapper.lanes.last[1],
+    )
     left_bit = if has_left { pack(0, 0, 1) } else { 0 }
     right_bit = if has_right { pack(0, 0, 2) } else { 0 }
     out[k] = pack(x, y, 0) | left_bit | right_bit
+    prove x_of(out[k]) == x
+      and y_of(out[k]) == y
+      and used_of(out[k]) == Int(has_left) + 2 * Int(has_right)
   }
 
   out
 }
 
-// A valid eye stands in for one that isn't.
-inline fn sum(left: F32, has_left: Bool, right: F32, has_right: Bool) -> F32 {
-  (if has_left { left } else { right }) + (if has_right { right } else { left })
+inline fn kept(at: F32, is_valid: Bool) -> F32 {
+  if is_valid { at } else { 0.0 }
+}
+
+spec fn is_blend(
+  packed: Packed,
+  left: Points,
+  right: Points,
+  k: Lane,
+  valid: (Bool, Bool),
+  screen: Screen,
+) -> Bool {
+  eyes = if not valid.0 { Eyes.right } else if not valid.1 { Eyes.left } else { Eyes.both }
+  used_of(packed) == Int(valid.0) + 2 * Int(valid.1)
+    and if valid.0 or valid.1 {
+      x_of(packed) == exact.pixel(eyes, left.x[k], right.x[k], screen.width)
+        and y_of(packed) == exact.pixel(eyes, left.y[k], right.y[k], screen.height)
+    }
 }

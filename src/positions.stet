@@ -40,7 +40,11 @@ pub spec fn is_answer(answer: Position?, sample: Sample, screen: Screen) -> Bool
 
 pub fn correct(mapper: Mapper, list: [Sample]) -> Positions {
   claim result.size == list.size
-  tested claim every i, sample in list { is_answer(result.at(i), sample, mapper.screen) }
+  claim every i, sample in list {
+    result.at(i) == exact.position(mapper.fit, mapper.screen, sample)
+  }
+
+  claim every i, sample in list { is_answer(result.at(i), sample, mapper.screen) }
 
   var packed = List<Packed>.filled(list.size, 0)
   if list.size < threads.min_samples {
@@ -62,7 +66,11 @@ const share = 1 << 13
 fn correct_on_threads(edit out: [Packed], mapper: Mapper, list: [Sample]) {
   require out.size == list.size
 
+  claim every i, sample in list { blocks.is_for(out[i], mapper, sample) }
+
   out.parallel_chunks(share, (start, edit part) => {
+    invariant every i in 0..min(start, list.size) { blocks.is_for(out[i], mapper, list[i]) }
+
     correct_into(edit part, mapper, list[start..start + part.size])
   })
 }
@@ -75,8 +83,12 @@ const few = 5
 pub fn correct_into(edit out: [Packed], mapper: Mapper, list: [Sample]) {
   require out.size == list.size
 
+  claim every i, sample in list { blocks.is_for(out[i], mapper, sample) }
+
   var start: Size = 0
   while list.size - start >= lanes {
+    invariant every i in 0..start { blocks.is_for(out[i], mapper, list[i]) }
+
     samples.prefetch_after(list, start)
     row = blocks.find_first(mapper, list[start..])
     for k in 0..lanes { out[start + k] = row[k] }

@@ -69,10 +69,16 @@ pub inline fn HeadRows.at(self, lane: Lane) -> Head {
   Head { x: @x[lane], y: @y[lane], z: @z[lane] }
 }
 
+pub spec fn Block.at(self, lane: Lane) -> Sample {
+  Sample { left: @left.at(lane), right: @right.at(lane), head: @head.at(lane) }
+}
+
 // Turns the first 16 samples into rows. If there are fewer, the last one fills the other lanes.
 // The compiler won't shuffle records that are nested, so each row is a gather.
 pub inline fn Block.of(list: [Sample]) -> Block {
   require list.size > 0
+
+  claim every k in 0..lanes { identical(result.at(k), list[min(k, list.size - 1)]) }
 
   simd.enable_gathers()
   part = list.first_items(lanes)
