@@ -5,9 +5,12 @@ pub module
 
 import ./src/contest { Challenger }
 import ./src/correction { Correction }
+import ./src/exact
 import ./src/fitting
 import ./src/mapper { Mapper }
+import ./src/plain
 import ./src/positions
+import ./src/rounding
 import ./src/samples
 import ./src/screen
 import ./src/targets { Split }
@@ -117,6 +120,8 @@ fn Corrector.needs(self, split: Split, challenger: Challenger?) -> List<Need> {
 pub fn Corrector.correct(self, batch: Samples) -> Positions {
   claim result.size == batch.size
   claim every i in 0..batch.size { positions.is_answer(result.at(i), batch.at(i), @screen) }
+  claim every i in 0..batch.size { result.at(i) == @correct_one(batch.at(i)) }
+  claim never panics
 
   positions.correct_batch(@mapper, batch)
 }
@@ -125,6 +130,8 @@ pub fn Corrector.correct(self, batch: Samples) -> Positions {
 pub fn Corrector.correct_all(self, list: [Sample]) -> Positions {
   claim result.size == list.size
   claim every i, sample in list { positions.is_answer(result.at(i), sample, @screen) }
+  claim every i, sample in list { result.at(i) == @correct_one(sample) }
+  claim never panics
 
   positions.correct(@mapper, list)
 }
@@ -133,10 +140,28 @@ pub fn Corrector.correct_all(self, list: [Sample]) -> Positions {
 pub fn Corrector.correct_one(self, sample: Sample) -> Position? {
   claim positions.is_answer(result, sample, @screen)
   claim if result is some(position) { @screen.has(position.pixel) }
+  claim result == exact.position(@mapper.fit, @screen, sample)
+  claim plain.agrees(result, plain.position(@mapper.fit, @screen, sample)) by {
+    rounding.is_within_a_pixel(@mapper.fit, @screen, sample)
+  }
 
   // A blink never moves the pointer.
   claim if sample.left.openness < 0.5 and sample.right.openness < 0.5 { result is none }
   claim never allocates
+  claim never panics
 
   positions.correct_one(@mapper, sample)
+}
+
+// Whatever the tracker says about an eye that isn't valid, the position is the same.
+pub proof fn an_invalid_eye_has_no_effect(corrector: Corrector, sample: Sample, other: Eye) {
+  require not plain.is_eye_valid(other, corrector.screen)
+
+  claim if not plain.is_eye_valid(sample.left, corrector.screen) {
+    corrector.correct_one(Sample { ..sample, left: other }) == corrector.correct_one(sample)
+  }
+
+  claim if not plain.is_eye_valid(sample.right, corrector.screen) {
+    corrector.correct_one(Sample { ..sample, right: other }) == corrector.correct_one(sample)
+  }
 }

@@ -8,6 +8,8 @@ import ./samples { Eye, Head, Sample }
 import ./screen { Pixel, Screen, Side }
 
 pub fn position(fit: Correction, screen: Screen, sample: Sample) -> Position? {
+  claim never panics
+
   eyes = try plain.valid_eyes(sample, screen)
   left = corrected(fit.left, screen, sample.left, sample.head)
   right = corrected(fit.right, screen, sample.right, sample.head)

@@ -30,6 +30,8 @@ pub fn valid_eyes(sample: Sample, screen: Screen) -> Eyes? {
 }
 
 pub fn position(fit: Correction, screen: Screen, sample: Sample) -> Position? {
+  claim never panics
+
   eyes = try valid_eyes(sample, screen)
   left = corrected(fit.left, screen, sample.left, sample.head)
   right = corrected(fit.right, screen, sample.right, sample.head)
@@ -57,9 +59,9 @@ pub fn corrected(fit: EyeCorrection, screen: Screen, eye: Eye, head: Head) -> (F
   (moved(eye.x, fit.x, terms(u, v, a, b, c)), moved(eye.y, fit.y, terms(u, v, a, b, c)))
 }
 
-// An F32 holds every side exactly. Going through one tells the prover so, and a test checks it.
+// An F32 holds half of any side exactly. The prover doesn't know that, so a test checks it.
 pub fn across(at: F32, side: Side) -> F64 {
-  (2.0 * F64(at) / F64(F32(side)) - 1.0).clamp(-1.5, 1.5)
+  (F64(at) / F64(F32(side) / 2.0) - 1.0).clamp(-1.5, 1.5)
 }
 
 pub fn from_rest(at: F32, rest: F32) -> F64 { ((F64(at) - F64(rest)) / 100.0).clamp(-3.0, 3.0) }
@@ -73,9 +75,21 @@ pub fn terms(u: F64, v: F64, a: F64, b: F64, c: F64) -> Terms {
 }
 
 pub fn moved(reading: F32, weights: Weights, of: Terms) -> F64 {
-  var sum = F64(reading)
-  for i in 0..term_count { sum += F64(weights[i]) * of[i] }
-  sum
+  total(reading, weighted(weights, of))
+}
+
+pub fn weighted(weights: Weights, of: Terms) -> Terms {
+  claim every i in 0..term_count { identical(result[i], F64(weights[i]) * of[i]) }
+
+  var parts = of
+  for i in 0..term_count { parts[i] = F64(weights[i]) * of[i] }
+  parts
+}
+
+// This is written out because the prover doesn't follow rounding through a loop.
+pub fn total(reading: F32, p: Terms) -> F64 {
+  first = F64(reading) + p[0] + p[1] + p[2] + p[3] + p[4] + p[5] + p[6] + p[7]
+  first + p[8] + p[9] + p[10] + p[11] + p[12] + p[13] + p[14]
 }
 
 // Both are none, or they name the same eyes and are at most one pixel apart on each axis.
