@@ -5,35 +5,64 @@ import cpu/simd512
 // Stands in for a number that's missing, so that a list of keys needn't be packed.
 pub const absent = u32.max_value()
 
+// How many keys are at most `limit`.
+pub spec fn up_to(keys: [u32], limit: Int) -> Int { keys.count(key => key <= limit) }
+
+// At most `rank` keys are smaller than this one, and more than that are no larger.
+pub spec fn is_at_rank(keys: [u32], key: u32, rank: Int) -> Bool {
+  up_to(keys, key - 1) <= rank < up_to(keys, key)
+}
+
 // Returns the key that would be at index `rank` if the keys were sorted. Each pass halves the range
 // that it can be in, so there are at most 32, and usually about a dozen.
 pub simd fn nth(keys: [u32], rank: Size) -> u32 {
   require rank < keys.size
 
-  tested claim result == keys.sorted()[rank]
+  claim is_at_rank(keys, result, rank)
+  claim result == keys.sorted()[rank] by { sorted_at_rank(keys, result, rank) }
 
   simd512.enable()
   var low = smallest_from(keys, 0), high = largest_up_to(keys, absent - 1)
+  proof counts_between(keys, -1, low - 1)
+  proof counts_between(keys, high, absent - 1)
   if count_up_to(keys, high) <= rank { return absent }
 
   while low < high {
+    invariant up_to(keys, low - 1) <= rank < up_to(keys, high)
+
     middle = low + (high - low) / 2
     count = count_up_to(keys, middle)
-    if count == rank { return smallest_from(keys, middle + 1) }
-    if count == rank + 1 { return largest_up_to(keys, middle) }
+    if count == rank {
+      proof counts_between(keys, middle, smallest_from(keys, middle + 1) - 1)
+      proof counts_between(keys, middle, smallest_from(keys, middle + 1))
+      return smallest_from(keys, middle + 1)
+    }
+
+    if count == rank + 1 {
+      proof counts_between(keys, largest_up_to(keys, middle), middle)
+      proof counts_between(keys, largest_up_to(keys, middle) - 1, middle)
+      return largest_up_to(keys, middle)
+    }
+
     if count > rank { high = middle } else { low = middle + 1 }
   }
 
+  proof counts_between(keys, high, low - 1)
   low
 }
 
 inline fn count_up_to(keys: [u32], limit: u32) -> Int {
+  claim result == up_to(keys, limit)
+
   var count = 0
   for key in keys { count += Int(key <= limit) }
   count
 }
 
 inline fn smallest_from(keys: [u32], limit: u32) -> u32 {
+  claim every key in keys { key < limit or key >= result }
+  claim result == absent or (result >= limit and keys.has(result))
+
   var smallest = absent
   for key in keys {
     smallest = min(smallest, if key >= limit { key } else { absent })
@@ -43,10 +72,46 @@ inline fn smallest_from(keys: [u32], limit: u32) -> u32 {
 }
 
 inline fn largest_up_to(keys: [u32], limit: u32) -> u32 {
+  claim every key in keys { key > limit or key <= result }
+  claim result == 0 or (result <= limit and keys.has(result))
+
   var largest: u32 = 0
   for key in keys {
     largest = max(largest, if key <= limit { key } else { 0 })
   }
 
   largest
+}
+
+// Raising the limit raises the count just if it passes a key.
+proof fn counts_between(keys: [u32], low: Int, high: Int) {
+  claim if low <= high { up_to(keys, low) <= up_to(keys, high) }
+  claim if low <= high {
+    (up_to(keys, low) == up_to(keys, high)) == every key in keys { key <= low or key > high }
+  }
+}
+
+proof fn sorted_at_rank(keys: [u32], key: u32, rank: Int) {
+  require 0 <= rank < keys.size, is_at_rank(keys, key, rank)
+
+  claim key == keys.sorted()[rank]
+
+  sorted = keys.sorted()
+  prove up_to(sorted, key) == up_to(keys, key) and up_to(sorted, key - 1) == up_to(keys, key - 1)
+  sorted_count(sorted, key, rank)
+  sorted_count(sorted, key - 1, rank)
+}
+
+proof fn sorted_count(sorted: [u32], limit: Int, rank: Int) {
+  require 0 <= rank < sorted.size
+  require every j in 0..sorted.size {
+    every i in 0..j { sorted[i] <= sorted[j] }
+  }
+
+  claim (sorted[rank] <= limit) == (rank < up_to(sorted, limit))
+
+  prove up_to(sorted, limit) == up_to(sorted[..rank], limit) + up_to(sorted[rank..], limit)
+  prove up_to(sorted, limit) == up_to(sorted[..rank + 1], limit) + up_to(sorted[rank + 1..], limit)
+  prove if sorted[rank] <= limit { up_to(sorted[..rank + 1], limit) == rank + 1 }
+  prove if sorted[rank] > limit { up_to(sorted[rank..], limit) == 0 }
 }
