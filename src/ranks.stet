@@ -19,6 +19,7 @@ pub simd fn nth(keys: [u32], rank: Size) -> u32 {
   require rank < keys.size
 
   claim is_at_rank(keys, result, rank)
+  claim keys.has(result) by { counts_between(keys, result - 1, result) }
   claim result == keys.sorted()[rank] by { sorted_at_rank(keys, result, rank) }
 
   simd512.enable()

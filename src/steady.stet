@@ -2,8 +2,9 @@
 
 import masks
 import cpu/simd512
+import ./plain
 import ./ranks { absent }
-import ./samples { Block, EyeRows, HeadRows, Sample, lanes }
+import ./samples { Block, Eye, EyeRows, Head, HeadRows, Sample, lanes }
 import ./screen { Screen }
 
 // A set of one look's samples. Bit k of `masks[i]` stands for the sample at `16 * i + k`.
@@ -11,17 +12,51 @@ pub data Picks { masks: List<u16>, count: Size }
 
 // Returns the left eye's steady readings and the right eye's.
 pub simd fn pick(list: [Sample], screen: Screen) -> (Picks, Picks) {
+  // An eye has a steady reading just if it has a valid one.
+  claim (result.0.count > 0) == any sample in list { is_usable(sample.left, sample.head, screen) }
+  claim (result.1.count > 0) == any sample in list { is_usable(sample.right, sample.head, screen) }
+
   simd512.enable()
   var left = Readings.blank(list.size), right = Readings.blank(list.size)
   for start in 0..list.size by lanes {
+    invariant left.x.size == list.size.round_up(lanes) and right.x.size == left.x.size
+    invariant every i in 0..min(start, list.size) {
+      are_keys(left.x[i], left.y[i], list[i].left, list[i].head, screen)
+        and are_keys(right.x[i], right.y[i], list[i].right, list[i].head, screen)
+    }
+
     samples.prefetch_after(list, start)
     block = Block.of(list[start..])
     left.put(start, block.left, block.head, screen)
     right.put(start, block.right, block.head, screen)
+    prove every i in start..min(start + lanes, list.size) {
+      identical(block.at(i - start), list[i])
+    }
+
+    prove every i in 0..min(start + lanes, list.size) {
+      are_keys(left.x[i], left.y[i], list[i].left, list[i].head, screen)
+        and are_keys(right.x[i], right.y[i], list[i].right, list[i].head, screen)
+    }
   }
 
   (left.steady(list.size), right.steady(list.size))
 }
+
+pub spec fn is_usable(eye: Eye, head: Head, screen: Screen) -> Bool {
+  plain.is_head_valid(head) and plain.is_eye_valid(eye, screen)
+}
+
+spec fn are_keys(x: u32, y: u32, eye: Eye, head: Head, screen: Screen) -> Bool {
+  (x != absent) == is_usable(eye, head, screen) and are_in_reach(x, y)
+}
+
+spec fn are_in_reach(x: u32, y: u32) -> Bool {
+  if x == absent { y == absent } else { is_in_reach(x) and is_in_reach(y) }
+}
+
+spec fn is_in_reach(key: u32) -> Bool { key != absent and F32.from_ordered_bits(key).abs() <= 1e5 }
+
+spec fn is_distance(key: u32) -> Bool { key != absent and 0.0 <= F32.from_ordered_bits(key) <= 1e7 }
 
 // One eye's readings in whole blocks, as keys that sort like the numbers. Invalid ones are absent.
 type Readings { x: List<u32>, y: List<u32> } where x.size == y.size
@@ -33,11 +68,21 @@ fn Readings.blank(size: Size) -> Readings {
 inline fn Readings.put(edit self, start: Size, eye: EyeRows, head: HeadRows, screen: Screen) {
   require start + lanes <= @x.size
 
+  claim @x.size == old @x.size
+  claim every i in 0..start { @x[i] == (old @x)[i] and @y[i] == (old @y)[i] }
+  claim every i in start..start + lanes {
+    are_keys(@x[i], @y[i], eye.at(i - start), head.at(i - start), screen)
+  }
+
   var x = [absent; lanes], y = [absent; lanes]
   for k in 0..lanes {
+    invariant every j in 0..k { are_keys(x[j], y[j], eye.at(j), head.at(j), screen) }
+
     is_valid = eye.at(k).is_valid(screen) & head.at(k).is_valid()
     x[k] = if is_valid { eye.x[k].ordered_bits() } else { absent }
     y[k] = if is_valid { eye.y[k].ordered_bits() } else { absent }
+    proof key_is_in_reach(eye.x[k])
+    proof key_is_in_reach(eye.y[k])
   }
 
   for k in 0..lanes { @x[start + k] = x[k] }
@@ -51,6 +96,9 @@ const stray_factor: F32 = 4.0
 // hadn't yet arrived. At least half are kept. Only the first `size` readings are real.
 simd fn Readings.steady(take self, size: Size) -> Picks {
   require size <= @x.size
+  proved require @x.size % lanes == 0, every i in 0..size { are_in_reach(@x[i], @y[i]) }
+
+  claim (result.count > 0) == any i in 0..size { (old @x)[i] != absent }
 
   simd512.enable()
   Readings { x, y } = take self
@@ -61,28 +109,95 @@ simd fn Readings.steady(take self, size: Size) -> Picks {
     return Picks { masks: List.filled(keys.size / lanes, 0), count: 0 }
   }
 
+  spec before = keys
+  proof same_present(keys, y[..size])
   (middle_x, middle_y) = (median(keys, valid), median(y[..size], valid))
+  prove middle_x.abs() <= 1e5 and middle_y.abs() <= 1e5
   for i, edit key in keys {
+    invariant keys.size == before.size
+    invariant every j in i..keys.size { keys[j] == before[j] }
+    invariant every j in 0..i {
+      if before[j] == absent { keys[j] == absent } else { is_distance(keys[j]) }
+    }
+
     distance = (F32.from_ordered_bits(key) - middle_x).hypot(F32.from_ordered_bits(y[i]) - middle_y)
+    proof distance_is_a_key(key, y[i], middle_x, middle_y)
     key = if key == absent { absent } else { distance.ordered_bits() }
   }
 
+  proof same_present(before, keys)
+  prove every key in keys { key == absent or is_distance(key) }
+  prove valid == keys.count(key => key != absent)
+  proof middle_is_present(keys, valid)
+  prove is_distance(ranks.nth(keys, valid / 2))
+  proof limit_is_no_less(ranks.nth(keys, valid / 2))
   picks_up_to(keys, (stray_factor * median(keys, valid)).ordered_bits())
 }
 
 fn median(keys: [u32], valid: Size) -> F32 {
   require 0 < valid <= keys.size
+  proved require valid == keys.count(key => key != absent)
 
+  claim ranks.nth(keys, valid / 2) != absent and keys.has(ranks.nth(keys, valid / 2))
+  claim identical(result, F32.from_ordered_bits(ranks.nth(keys, valid / 2)))
+
+  proof middle_is_present(keys, valid)
   F32.from_ordered_bits(ranks.nth(keys, valid / 2))
 }
 
 inline fn picks_up_to(keys: [u32], limit: u32) -> Picks {
+  claim if keys.size % lanes == 0 and (any key in keys { key <= limit }) { result.count > 0 }
+
   var picks = Picks { masks: List.filled(keys.size / lanes, 0), count: 0 }
   for i, edit mask in picks.masks {
+    invariant picks.count > 0 or every j in 0..i * lanes { keys[j] > limit }
+
     row = keys.chunk(i, lanes)
     mask = masks.bitmask_x16(k => row[k] <= limit)
     picks.count += mask.count_ones()
   }
 
   picks
+}
+
+// Two lists have as many keys if they're absent in the same places, and past the shorter one's end.
+proof fn same_present(long: [u32], short: [u32]) {
+  require short.size <= long.size
+  require every i, key in long { (key == absent) == (i >= short.size or short[i] == absent) }
+
+  claim long.count(key => key != absent) == short.count(key => key != absent)
+}
+
+proof fn limit_is_no_less(key: u32) {
+  require is_distance(key)
+
+  claim key <= (stray_factor * F32.from_ordered_bits(key)).ordered_bits()
+
+  middle = F32.from_ordered_bits(key)
+  prove middle.ordered_bits() == key
+  prove middle <= stray_factor * middle
+}
+
+proof fn middle_is_present(keys: [u32], valid: Size) {
+  require 0 < valid <= keys.size <= 1 << 48, valid == keys.count(key => key != absent)
+
+  claim ranks.nth(keys, valid / 2) != absent
+
+  prove valid == ranks.up_to(keys, absent - 1)
+}
+
+proof fn key_is_in_reach(reading: F32) {
+  claim if reading.abs() <= 1e5 { is_in_reach(reading.ordered_bits()) }
+
+  prove identical(F32.from_ordered_bits(reading.ordered_bits()), reading)
+}
+
+proof fn distance_is_a_key(x: u32, y: u32, middle_x: F32, middle_y: F32) {
+  spec distance = (F32.from_ordered_bits(x) - middle_x).hypot(F32.from_ordered_bits(y) - middle_y)
+
+  claim if is_in_reach(x) and is_in_reach(y) and middle_x.abs() <= 1e5 and middle_y.abs() <= 1e5 {
+    is_distance(distance.ordered_bits())
+  }
+
+  prove identical(F32.from_ordered_bits(distance.ordered_bits()), distance)
 }
