@@ -1,6 +1,7 @@
 // Gathers calibration sessions by target, and chooses the targets to leave out of fitting.
 
 import masks
+import ./recorded
 import ./samples { Sample, lanes }
 import ./screen { Pixel, Screen }
 import ./steady { Picks }
@@ -41,6 +42,25 @@ pub fn Fixation.steady(self, side: EyeSide) -> read Picks {
 // each eye's steady readings.
 pub data Target { pixel: Pixel, fixations: List<Fixation> }
 
+pub spec fn Target.samples(self) -> [Sample] { @fixations.flat_map(fixation => fixation.samples) }
+
+// The target has all that was recorded at its pixel and nothing else, and some of that is valid.
+pub spec fn Target.is_from(self, sessions: [Session], screen: Screen) -> Bool {
+  screen.has(@pixel)
+    and identical(@samples(), recorded.at(sessions, @pixel))
+    and recorded.is_seen(sessions, screen, @pixel)
+}
+
+pub spec fn has_pixel(among: [Target], pixel: Pixel) -> Bool {
+  any target in among { target.pixel == pixel }
+}
+
+pub spec fn are_distinct(among: [Target]) -> Bool {
+  every j in 0..among.size {
+    every i in 0..j { among[i].pixel != among[j].pixel }
+  }
+}
+
 // How many samples were recorded.
 pub fn Target.size(self) -> Int { @fixations.sum(fixation => fixation.samples.size) }
 
@@ -49,6 +69,7 @@ pub fn total_size(among: [Target]) -> Int { among.sum(target => target.size()) }
 // Maps the targets, on several cores if they have enough samples.
 pub inline fn map<U>(among: [Target], f: pure fn(Target) -> U) -> List<U> {
   claim result.size == among.size
+  claim every i, target in among { identical(result[i], f(target)) }
 
   threads.map(among, total_size(among), target => f(target))
 }
@@ -74,20 +95,104 @@ pub inline fn Target.each_steady(self, side: EyeSide, visit: fn(Sample)) {
 pub fn gather(sessions: [Session], screen: Screen) -> List<Target> fails CalibrationError {
   from sessions
 
+  claim if succeeds { result.size >= 9 and are_distinct(result) }
+  claim if succeeds {
+    every target in result { target.is_from(sessions, screen) }
+  }
+
+  claim if succeeds {
+    every pixel: Pixel {
+      if recorded.is_seen(sessions, screen, pixel) { has_pixel(result, pixel) }
+    }
+  }
+
+  claim if succeeds { recorded.are_on_screen(sessions, screen) }
+  claim every pixels: List<Pixel> {
+    if recorded.are_on_screen(sessions, screen) and recorded.are_enough(pixels, sessions, screen) {
+      succeeds
+    }
+  }
+
+  var seen = keep_seen(group(all_looks(sessions, screen), screen))
+  prove every pixel: Pixel {
+    if recorded.is_seen(sessions, screen, pixel) { has_pixel(seen, pixel) }
+  }
+
+  prove every pixels: List<Pixel> {
+    if recorded.are_enough(pixels, sessions, screen) { seen.size >= 9 }
+  } by {
+    pigeonhole(pixels, pixel => pixel, seen.map(target => target.pixel))
+  }
+
+  if seen.size < min_targets { fail :too_few_targets(seen.size) }
+  seen.sort_by(target => (target.pixel.y, target.pixel.x))
+  seen
+}
+
+fn all_looks(sessions: [Session], screen: Screen) -> List<read Look> fails CalibrationError {
+  from sessions
+
+  claim succeeds == recorded.are_on_screen(sessions, screen)
+  claim if succeeds { identical(result, recorded.looks(sessions)) }
+
   var looks = List<read Look>()
   for session in sessions {
+    invariant every look in looks { screen.has(look.target) }
+
     for look in session.looks {
+      invariant every other in looks { screen.has(other.target) }
+
       if not screen.has(look.target) { fail :target_off_screen(look.target) }
       looks.push(look)
     }
   }
 
+  looks
+}
+
+spec fn Target.is_steady(self) -> Bool {
+  any fixation in @fixations { fixation.left.count > 0 or fixation.right.count > 0 }
+}
+
+spec fn is_grouped(
+  by_pixel: Map<Pixel, Target>,
+  looks: [Look],
+  screen: Screen,
+  pixel: Pixel,
+) -> Bool {
+  target = by_pixel.get(pixel) else return recorded.among(looks, pixel).is_empty()
+  target.pixel == pixel
+    and (any look in looks { look.target == pixel })
+    and identical(target.samples(), recorded.among(looks, pixel))
+    and target.is_steady() == recorded.has_valid(target.samples(), screen)
+}
+
+fn group(looks: [read Look], screen: Screen) -> Map<Pixel, Target> {
+  claim every pixel: Pixel { is_grouped(result, looks, screen, pixel) }
+
   size = looks.sum(look => look.samples.size)
   var by_pixel = Map<Pixel, Target>()
   for i, (left, right) in take threads.map(looks, size, look => steady.pick(look.samples, screen)) {
+    invariant every other: Pixel { is_grouped(by_pixel, looks[..i], screen, other) }
+
     pixel = looks[i].target
     edit target = by_pixel.get_or_insert(pixel, Target { pixel, fixations: [] })
     target.fixations.push(Fixation { samples: looks[i].samples, left, right })
+  }
+
+  by_pixel
+}
+
+fn keep_seen(take by_pixel: Map<Pixel, Target>) -> List<Target> {
+  proved require every pixel, target in by_pixel { target.pixel == pixel }
+
+  claim are_distinct(result)
+  claim every target in result {
+    target.is_steady() and identical((old by_pixel).get(target.pixel), target)
+  }
+
+  claim every pixel, target in old by_pixel {
+    if target.is_steady() { has_pixel(result, pixel) }
   }
 
   var seen = List<Target>()
@@ -95,8 +200,6 @@ pub fn gather(sessions: [Session], screen: Screen) -> List<Target> fails Calibra
     if target.steady_count(:left) > 0 or target.steady_count(:right) > 0 { seen.push(target) }
   }
 
-  if seen.size < min_targets { fail :too_few_targets(seen.size) }
-  seen.sort_by(target => (target.pixel.y, target.pixel.x))
   seen
 }
 

@@ -1,0 +1,38 @@
+// What a calibration's sessions hold, in the terms that claims use. It shares no code with what it
+// checks.
+
+import ./plain
+import ./samples { Sample }
+import ./screen { Pixel, Screen }
+import ./targets { Look, Session }
+
+pub spec fn looks(sessions: [Session]) -> [Look] { sessions.flat_map(session => session.looks) }
+
+// Every sample that was recorded while the user looked at this pixel, in order.
+pub spec fn at(sessions: [Session], pixel: Pixel) -> [Sample] { among(looks(sessions), pixel) }
+
+pub spec fn among(all: [Look], pixel: Pixel) -> [Sample] {
+  all.flat_map(look => if look.target == pixel { look.samples } else { [] })
+}
+
+pub spec fn has_valid(list: [Sample], screen: Screen) -> Bool {
+  any sample in list { plain.valid_eyes(sample, screen) is not none }
+}
+
+// Whether this pixel is a target that has a valid sample.
+pub spec fn is_seen(sessions: [Session], screen: Screen, pixel: Pixel) -> Bool {
+  has_valid(at(sessions, pixel), screen)
+}
+
+pub spec fn are_on_screen(sessions: [Session], screen: Screen) -> Bool {
+  every look in looks(sessions) { screen.has(look.target) }
+}
+
+// Whether these are nine or more different targets that have a valid sample.
+pub spec fn are_enough(pixels: [Pixel], sessions: [Session], screen: Screen) -> Bool {
+  pixels.size >= 9
+    and (every pixel in pixels { is_seen(sessions, screen, pixel) })
+    and every j in 0..pixels.size {
+      every i in 0..j { pixels[i] != pixels[j] }
+    }
+}
