@@ -212,38 +212,109 @@ pub fn split(take targets: List<Target>) -> Split {
     every other in result.left_out { kept.pixel != other.pixel }
   }
 
+  claim every target in old targets {
+    has_pixel(result.fitted, target.pixel) or has_pixel(result.left_out, target.pixel)
+  }
+
+  claim every target in result.fitted {
+    any given in old targets { identical(given, target) }
+  }
+
+  claim every target in result.left_out {
+    any given in old targets { identical(given, target) }
+  }
+
+  claim if are_distinct(old targets) and (old targets).size >= 9 {
+    result.left_out.size == (old targets).size / 4
+  }
+
   chosen = spread_out(targets.map(target => target.pixel), targets.size / 4)
+  proof counts_chosen(targets, chosen)
   var fitted = List<Target>(), left_out = List<Target>()
-  for target in take targets {
+  for at, target in take targets {
+    invariant identical(left_out, (old targets)[..at].filter(done => chosen.has(done.pixel)))
+    invariant identical(fitted, (old targets)[..at].filter(done => not chosen.has(done.pixel)))
+
     if chosen.has(target.pixel) { left_out.push(target) } else { fitted.push(target) }
   }
 
   Split { fitted, left_out }
 }
 
+proof fn counts_chosen(among: [Target], chosen: Set<Pixel>) {
+  claim if are_distinct(among) and (every pixel in chosen { has_pixel(among, pixel) }) {
+    among.filter(target => chosen.has(target.pixel)).size == chosen.size
+  }
+
+  if are_distinct(among) and (every pixel in chosen { has_pixel(among, pixel) }) {
+    picked = among.filter(target => chosen.has(target.pixel))
+    pigeonhole(picked, target => target.pixel, chosen.keys())
+    pigeonhole(chosen.keys(), pixel => pixel, picked.map(target => target.pixel))
+  }
+}
+
 // Chooses `count` pixels, each as far as can be from the corner ones and those already chosen. The
 // corner ones aren't chosen, since a fit without them would have to guess where drift is worst.
 fn spread_out(pixels: [Pixel], count: Int) -> Set<Pixel> {
+  claim every pixel in result { pixels.has(pixel) }
+  claim if pixels.all_distinct(pixel => pixel) and 0 <= count <= pixels.size - 4 {
+    result.size == count
+  }
+
   var gaps = List.filled(pixels.size, Int.max_value())
-  for (across, down) in [(1, 1), (1, -1), (-1, 1), (-1, -1)] {
+  spec var taken: List<Pixel> = []
+  for at, (across, down) in [(1, 1), (1, -1), (-1, 1), (-1, -1)] {
+    invariant taken.size <= at and are_gaps(gaps, pixels, taken)
+
     if pixels.min_by(pixel => across * pixel.x + down * pixel.y) is some(corner) {
       narrow_gaps(edit gaps, pixels, corner)
+      spec taken = taken + [corner]
     }
   }
 
   var chosen = Set<Pixel>()
-  for _ in 0..count {
+  for done in 0..count {
+    invariant taken.size <= done + 4 and are_gaps(gaps, pixels, taken)
+    invariant every pixel in chosen { pixels.has(pixel) and taken.has(pixel) }
+    invariant if pixels.all_distinct(pixel => pixel) and count <= pixels.size - 4 {
+      chosen.size == done
+    }
+
     farthest = gaps.find_max_by(gap => gap) else panic("count is at most the number of pixels")
+    proof one_is_free(pixels, taken)
     chosen.add(pixels[farthest])
     narrow_gaps(edit gaps, pixels, pixels[farthest])
+    spec taken = taken + [pixels[farthest]]
   }
 
   chosen
 }
 
+// Just the pixels that are taken have no gap.
+spec fn are_gaps(gaps: [Int], pixels: [Pixel], taken: [Pixel]) -> Bool {
+  gaps.size == pixels.size
+    and every i, pixel in pixels { gaps[i] >= 0 and (gaps[i] == 0) == taken.has(pixel) }
+}
+
+proof fn one_is_free(pixels: [Pixel], taken: [Pixel]) {
+  claim if pixels.all_distinct(pixel => pixel) and taken.size < pixels.size {
+    any pixel in pixels { not taken.has(pixel) }
+  }
+
+  if pixels.all_distinct(pixel => pixel) and (every pixel in pixels { taken.has(pixel) }) {
+    pigeonhole(pixels, pixel => pixel, taken)
+  }
+}
+
 // A gap is the square of the distance to the nearest pixel that's taken.
 fn narrow_gaps(edit gaps: [Int], pixels: [Pixel], taken: Pixel) {
   require gaps.size == pixels.size
+
+  claim every i, pixel in pixels {
+    if (old gaps)[i] >= 0 {
+      gaps[i] >= 0 and (gaps[i] == 0) == ((old gaps)[i] == 0 or pixel == taken)
+    }
+  }
 
   for i, pixel in pixels {
     (across, down) = (pixel.x - taken.x, pixel.y - taken.y)
