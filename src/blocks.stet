@@ -7,9 +7,9 @@ import ./mapper {
   Lanes, Mapper, Variables, limited, moved, near_reading, near_rest, per_head_unit, to_pixel,
 }
 import ./plain
-import ./positions { Eyes }
+import ./positions { Eyes, Position }
 import ./samples { Block, Eye, EyeRows, Head, HeadRows, Lane, Row, Sample, lanes }
-import ./screen { Screen }
+import ./screen { Pixel, Screen }
 import ./single { Used, stands_for }
 
 // A position in 32 bits. From the lowest, 15 are its x, 15 are its y and 2 are the eyes it used.
@@ -36,6 +36,12 @@ pub spec fn is_for(packed: Packed, mapper: Mapper, sample: Sample) -> Bool {
     used_of(packed),
     exact.position(mapper.fit, mapper.screen, sample),
   )
+}
+
+pub spec fn unpacked(packed: Packed) -> Position? {
+  used = used_of(packed)
+  if used == 0 { return none }
+  Position { pixel: Pixel { x: x_of(packed), y: y_of(packed) }, eyes: Eyes.all[used - 1] }
 }
 
 // Corrects the first 16 samples. If there are fewer, the last one fills the other lanes.

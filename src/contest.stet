@@ -5,7 +5,9 @@ import ./blocks { Packed }
 import ./correction { Correction }
 import ./fitting { Equations, Kind }
 import ./mapper { Mapper }
-import ./samples { Block, lanes }
+import ./positions { Position }
+import ./samples { Block, Sample, lanes }
+import ./scores
 import ./screen { Pixel, Screen }
 import ./targets { Split, Target }
 
@@ -105,9 +107,18 @@ pub fn judge(challenger: Challenger, current: Correction, split: Split, screen: 
 
 // Every target counts the same, however long it was looked at.
 pub fn mean_miss(fit: Correction, screen: Screen, among: [Target]) -> F64 {
+  claim identical(result, scores.mean_among(fit, screen, among))
+
   mapper = Mapper(fit, screen)
   var mean = 0.0
-  for miss in targets.map(among, target => misses_at([mapper], target)[0]) {
+  misses = targets.map(among, target => misses_at([mapper], target)[0])
+  prove identical(
+    misses,
+    among.map(target => scores.miss(fit, screen, target.pixel, target.samples())),
+  )
+  for at, miss in misses {
+    invariant identical(mean, scores.shares(misses[..at], among.size))
+
     mean += miss / F64(among.size)
   }
 
@@ -116,30 +127,104 @@ pub fn mean_miss(fit: Correction, screen: Screen, among: [Target]) -> F64 {
 
 data Tally { total: F64 = 0.0, count: Int = 0 }
 
+// Whether these are the total distance and the number of the positions that `done` yields.
+spec fn Tally.is_of(self, mapper: Mapper, done: [Sample], target: Pixel) -> Bool {
+  opaque
+  found = scores.yielded(mapper.fit, mapper.screen, done)
+  identical(@total, scores.total(0.0, found, target))
+    and is_a_total(@total)
+    and @count == found.count(position => position is not none)
+}
+
+// Adding zero doesn't change it, as it would -0.
+spec fn is_a_total(number: F64) -> Bool { identical(number + 0.0, number) }
+
 // Returns each mapper's mean distance from the target. This measures the very positions that a
 // caller would get, through the same vector code. contest.tests has the plain version.
 simd fn misses_at(mappers: [Mapper], target: Target) -> List<F64> {
   claim result.size == mappers.size
+  claim every i, mapper in mappers {
+    identical(result[i], scores.miss(mapper.fit, mapper.screen, target.pixel, target.samples()))
+  }
 
   simd512.enable()
   var tallies = List.filled(mappers.size, Tally {})
-  for fixation in target.fixations {
+  spec var done: List<Sample> = []
+  for at, fixation in target.fixations {
+    invariant identical(done, target.fixations[..at].flat_map(each => each.samples))
+    invariant tallies.size == mappers.size
+    invariant every i, mapper in mappers { tallies[i].is_of(mapper, done, target.pixel) }
+
     list = fixation.samples
+    spec earlier = done
     for start in 0..list.size by lanes {
+      invariant identical(done, earlier + list[..min(start, list.size)])
+      invariant tallies.size == mappers.size
+      invariant every i, mapper in mappers { tallies[i].is_of(mapper, done, target.pixel) }
+
       samples.prefetch_after(list, start)
       block = Block.of(list[start..])
       real = u32(min(list.size - start, lanes))
+      spec part = list[start..start + real]
+      prove every k, sample in part { identical(block.at(k), sample) }
       for i, edit tally in tallies {
-        tally.add(blocks.find_in(mappers[i], block), real, target.pixel)
+        invariant tallies.size == mappers.size
+        invariant every j in 0..i { tallies[j].is_of(mappers[j], done + part, target.pixel) }
+        invariant every j in i..mappers.size { tallies[j].is_of(mappers[j], done, target.pixel) }
+
+        spec before = tally
+        row = blocks.find_in(mappers[i], block)
+        tally.add(row, real, target.pixel)
+        proof tally_grows(before, tally, row, mappers[i], done, part, target.pixel)
       }
+
+      spec done = done + part
     }
   }
 
   tallies.map(tally => tally.total / F64(tally.count))
 }
 
+spec fn Tally.follows(self, before: Tally, row: [Packed], target: Pixel) -> Bool {
+  found = row.map(packed => blocks.unpacked(packed))
+  @count == before.count + found.count(position => position is not none)
+    and if is_a_total(before.total) {
+      is_a_total(@total) and identical(@total, scores.total(before.total, found, target))
+    }
+}
+
+proof fn tally_grows(
+  before: Tally,
+  after: Tally,
+  row: [Packed; lanes],
+  mapper: Mapper,
+  done: [Sample],
+  part: [Sample],
+  target: Pixel,
+) {
+  require part.size <= lanes, every k, sample in part { blocks.is_for(row[k], mapper, sample) }
+  require before.is_of(mapper, done, target), after.follows(before, row[..part.size], target)
+
+  claim after.is_of(mapper, done + part, target)
+
+  first = scores.yielded(mapper.fit, mapper.screen, done)
+  second = scores.yielded(mapper.fit, mapper.screen, part)
+  prove identical(row[..part.size].map(packed => blocks.unpacked(packed)), second)
+  prove identical(scores.yielded(mapper.fit, mapper.screen, done + part), first + second)
+  scores.total_joins(first, second, target)
+}
+
+proof fn stays_a_total(total: F64, distance: F64) {
+  claim if is_a_total(total) { is_a_total(total + distance) }
+}
+
 // Adds the positions in the first `real` lanes. They're added in order, as a plain loop would.
 inline fn Tally.add(edit self, row: [Packed; lanes], real: u32, target: Pixel) {
+  proved require real <= lanes
+
+  claim @follows(old self, row[..real], target)
+
+  spec yielded = row[..real].map(packed => blocks.unpacked(packed))
   var distances = [0.0; lanes], found: u16 = 0
   for k in 0..lanes {
     across = F64(i32(blocks.x_of(row[k]))) - F64(target.x)
@@ -148,11 +233,33 @@ inline fn Tally.add(edit self, row: [Packed; lanes], real: u32, target: Pixel) {
     distances[k] = if blocks.is_found(row[k]) & (u32(k) < real) { distance } else { 0.0 }
   }
 
+  prove every k in 0..lanes {
+    identical(
+      distances[k],
+      if k < real and yielded[k] is some(position) {
+        scores.distance(position.pixel, target)
+      } else {
+        0.0
+      },
+    )
+  }
+
   for k in 0..lanes {
+    invariant u32(found) >> k == 0
+    invariant found.count_ones() == yielded[..min(k, real)].count(position => position is not none)
+
     found |= if blocks.is_found(row[k]) & (u32(k) < real) { u16(1) << k } else { 0 }
   }
 
   var total = @total
-  for distance in distances { total += distance }
+  for k, distance in distances {
+    invariant if is_a_total(@total) {
+      is_a_total(total) and identical(total, scores.total(@total, yielded[..min(k, real)], target))
+    }
+
+    proof stays_a_total(total, distance)
+    total += distance
+  }
+
   (@total, @count) = (total, @count + found.count_ones())
 }
