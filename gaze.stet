@@ -10,8 +10,10 @@ import ./src/fitting
 import ./src/mapper { Mapper }
 import ./src/plain
 import ./src/positions
+import ./src/recorded
 import ./src/rounding
 import ./src/samples
+import ./src/scores
 import ./src/screen
 import ./src/targets { Split }
 import ./src/threads
@@ -59,24 +61,46 @@ pub fn Corrector.new(screen: Screen) -> Corrector {
 // A call that fails changes nothing.
 pub fn Corrector.calibrate(edit self, sessions: [Session]) -> Outcome fails CalibrationError {
   claim if fails { identical(self, old self) }
-  claim if succeeds {
-    if result is :adopted(_) {
-      has_earned_adoption(
-        @mapper.fit,
-        old @mapper.fit,
-        targets.split(targets.gather(sessions, @screen)),
-        @screen,
-      )
-    } else {
-      identical(@mapper.fit, old @mapper.fit)
+  claim if succeeds and result is not :adopted(_) { identical(@mapper.fit, old @mapper.fit) }
+  claim @screen == old @screen
+
+  // It only fails if a target is off the screen, or fewer than nine have a valid sample.
+  claim every pixels: List<Pixel> {
+    if recorded.are_on_screen(sessions, old @screen)
+        and recorded.are_enough(pixels, sessions, old @screen) {
+      succeeds
     }
   }
 
+  // A new correction misses by less, on all that was recorded at two or more targets.
+  claim if succeeds and result is :adopted(trial) {
+    trial.left_out.size >= 2
+      and (every pixel in trial.left_out { recorded.is_seen(sessions, @screen, pixel) })
+      and scores.mean_at(@mapper.fit, @screen, sessions, trial.left_out)
+        < scores.mean_at(old @mapper.fit, @screen, sessions, trial.left_out)
+  }
+
+  // It was worked out from the other targets alone. And one that wins is always adopted.
+  claim if succeeds {
+    is_fair(
+      result,
+      @mapper.fit,
+      old @mapper.fit,
+      targets.split(targets.gather(sessions, @screen)),
+      sessions,
+      @screen,
+    )
+  }
+
   split = targets.split(targets.gather(sessions, @screen))
+  prove split.is_from(sessions, @screen)
   challenger = contest.best_fit(split.fitted, @screen, @mapper.fit)
   var outcome = Outcome.no_fit
   if challenger is some(best) {
     outcome = contest.judge(best, @mapper.fit, split, @screen)
+    spec pixels = split.left_out.map(target => target.pixel)
+    proof scores.means_agree(best.correction, @screen, sessions, split.left_out, pixels)
+    proof scores.means_agree(@mapper.fit, @screen, sessions, split.left_out, pixels)
     if outcome is :adopted(_) { @mapper = Mapper(best.correction, @screen) }
   }
 
@@ -84,17 +108,27 @@ pub fn Corrector.calibrate(edit self, sessions: [Session]) -> Outcome fails Cali
   outcome
 }
 
-// The new correction was worked out from the fitted targets alone, and misses the rest by less.
-spec fn has_earned_adoption(
+// The challenger is shown nothing that was recorded at the targets left out, and it's adopted just
+// if it wins.
+spec fn is_fair(
+  outcome: Outcome,
   new: Correction,
   current: Correction,
   split: Split,
+  sessions: [Session],
   screen: Screen,
 ) -> Bool {
-  best = contest.best_fit(split.fitted, screen, current) else return false
-  identical(new, best.correction)
-    and contest.mean_miss(new, screen, split.left_out)
-      < contest.mean_miss(current, screen, split.left_out)
+  if not split.is_from(sessions, screen) { return false }
+
+  best = contest.best_fit(split.fitted, screen, current) else return outcome is :no_fit
+  wins = contest.wins(best, current, split, screen)
+  match outcome {
+    :adopted(trial) => wins
+      and contest.reports(trial, best, current, split, screen)
+      and identical(new, best.correction)
+    :kept(trial) => not wins and contest.reports(trial, best, current, split, screen)
+    :no_fit => false
+  }
 }
 
 // Measures the button that each target needs under the current correction.

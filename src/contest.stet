@@ -82,10 +82,9 @@ fn predict(
 // The challenger has to win outright at the targets that were left out. Those never include the
 // corners, so it also has to be no worse at the other targets.
 pub fn judge(challenger: Challenger, current: Correction, split: Split, screen: Screen) -> Outcome {
-  claim if result is :adopted(_) {
-    mean_miss(challenger.correction, screen, split.left_out)
-      < mean_miss(current, screen, split.left_out)
-  }
+  claim result is :adopted(trial) | :kept(trial)
+    and reports(trial, challenger, current, split, screen)
+  claim (result is :adopted(_)) == wins(challenger, current, split, screen)
 
   trial = Trial {
     kind: challenger.kind,
@@ -103,6 +102,36 @@ pub fn judge(challenger: Challenger, current: Correction, split: Split, screen: 
   is_better = trial.proposed.left_out < trial.current.left_out
     and trial.proposed.others <= trial.current.others
   if is_better { :adopted(trial) } else { :kept(trial) }
+}
+
+pub spec fn wins(
+  challenger: Challenger,
+  current: Correction,
+  split: Split,
+  screen: Screen,
+) -> Bool {
+  scores.mean_among(challenger.correction, screen, split.left_out)
+      < scores.mean_among(current, screen, split.left_out)
+    and challenger.miss <= scores.mean_among(current, screen, split.fitted)
+}
+
+// Whether the trial says what happened.
+pub spec fn reports(
+  trial: Trial,
+  challenger: Challenger,
+  current: Correction,
+  split: Split,
+  screen: Screen,
+) -> Bool {
+  trial.kind == challenger.kind
+    and trial.left_out == split.left_out.map(target => target.pixel)
+    and identical(trial.current.left_out, scores.mean_among(current, screen, split.left_out))
+    and identical(trial.current.others, scores.mean_among(current, screen, split.fitted))
+    and identical(
+      trial.proposed.left_out,
+      scores.mean_among(challenger.correction, screen, split.left_out),
+    )
+    and identical(trial.proposed.others, challenger.miss)
 }
 
 // Every target counts the same, however long it was looked at.

@@ -205,6 +205,21 @@ fn keep_seen(take by_pixel: Map<Pixel, Target>) -> List<Target> {
 
 pub data Split { fitted: List<Target>, left_out: List<Target> }
 
+// Each target that was seen is on just one side, with its own samples, and a quarter are left out.
+pub spec fn Split.is_from(self, sessions: [Session], screen: Screen) -> Bool {
+  (every target in @fitted {
+    target.is_from(sessions, screen) and not has_pixel(@left_out, target.pixel)
+  })
+    and (every target in @left_out { target.is_from(sessions, screen) })
+    and (every pixel: Pixel {
+      if recorded.is_seen(sessions, screen, pixel) {
+        has_pixel(@fitted, pixel) or has_pixel(@left_out, pixel)
+      }
+    })
+    and @left_out.size == (@fitted.size + @left_out.size) / 4
+    and @left_out.size >= 2
+}
+
 // Leaves a quarter of the targets out of fitting. The choice depends only on where they are.
 pub fn split(take targets: List<Target>) -> Split {
   claim result.fitted.size + result.left_out.size == (old targets).size
