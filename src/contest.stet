@@ -32,51 +32,248 @@ pub data Challenger { kind: Kind, correction: Correction, stand_ins: List<Correc
 // Fits every kind, and returns the one that best predicts each target from the others. The simpler
 // kind wins a tie. It's never shown the targets that are left out.
 pub fn best_fit(fitted: [Target], screen: Screen, current: Correction) -> Challenger? {
-  equations = Equations.of(fitted, screen)
-  var candidates = Kind.all.filter_map(kind => Challenger {
-    kind,
-    correction: try equations.solve(kind, current),
-    stand_ins: [],
-    miss: 0.0,
-  })
+  claim if result is some(best) {
+    best.is_entered(fitted, Equations.of(fitted, screen), screen, current)
+  }
 
+  claim every other: Challenger {
+    if other.is_entered(fitted, Equations.of(fitted, screen), screen, current) {
+      result is some(best) and not (other.miss < best.miss)
+    }
+  }
+
+  equations = Equations.of(fitted, screen)
+  var candidates = fit_each_kind(equations, current)
   kinds = candidates.map(candidate => candidate.kind)
-  for predictions in targets.map(
-    fitted,
-    target => predict(target, equations, kinds, current, screen),
-  ) {
-    for Prediction { candidate, stand_in, miss } in predictions {
-      candidates[candidate].miss += miss / F64(fitted.size)
-      candidates[candidate].stand_ins.push(stand_in)
+  spec first = candidates
+  all = targets.map(fitted, target => predict(target, equations, kinds, current, screen))
+  for at, predictions in all {
+    invariant candidates.size == kinds.size
+    invariant every i, kind in kinds {
+      candidates[i].kind == kind
+        and identical(candidates[i].correction, first[i].correction)
+        and candidates[i].has_tried(fitted[..at], fitted.size, equations, screen, current)
+    }
+
+    spec before = candidates
+    record(edit candidates, predictions, fitted.size)
+    prove every i in 0..kinds.size {
+      candidates[i].has_tried(fitted[..at + 1], fitted.size, equations, screen, current)
+    } by {
+      tries_one_more(
+        before[i],
+        candidates[i],
+        predictions[i],
+        fitted,
+        at,
+        equations,
+        screen,
+        current,
+      )
+    }
+  }
+
+  prove identical(fitted[..fitted.size], fitted)
+  prove every candidate in candidates {
+    identical(equations.solve(candidate.kind, current), candidate.correction)
+      and candidate.has_tried(fitted, fitted.size, equations, screen, current)
+  }
+
+  prove every other: Challenger {
+    if other.is_entered(fitted, equations, screen, current) {
+      any candidate in candidates {
+        candidate.stand_ins.size == fitted.size and identical(candidate.miss, other.miss)
+      }
+    }
+  } by {
+    if kinds.find(other.kind) is some(i) {
+      same_kind_same_miss(other, candidates[i], fitted, equations, screen, current)
     }
   }
 
   // A kind that can't be fitted without some target depends too much on that target.
   candidates.retain(candidate => candidate.stand_ins.size == fitted.size)
+  prove every candidate in candidates { candidate.is_entered(fitted, equations, screen, current) }
   candidates.min_by(candidate => candidate.miss)
 }
 
-// How one candidate did at one target, when it was fitted without that target.
-data Prediction { candidate: Size, stand_in: Correction, miss: F64 }
+fn fit_each_kind(equations: Equations, current: Correction) -> List<Challenger> {
+  claim every candidate in result { candidate.is_fresh(equations, current) }
+  claim every kind: Kind {
+    if equations.solve(kind, current) is not none {
+      any candidate in result { candidate.kind == kind }
+    }
+  }
 
-// Leaves out any kind that can't be fitted without this target.
+  var candidates = List<Challenger>()
+  for at, kind in Kind.all {
+    invariant every candidate in candidates { candidate.is_fresh(equations, current) }
+    invariant every done: Kind {
+      if Int(done) < at and equations.solve(done, current) is not none {
+        any candidate in candidates { candidate.kind == done }
+      }
+    }
+
+    correction = equations.solve(kind, current) else continue
+    candidates.push(Challenger { kind, correction, stand_ins: [], miss: 0.0 })
+  }
+
+  candidates
+}
+
+spec fn Challenger.is_fresh(self, equations: Equations, current: Correction) -> Bool {
+  identical(equations.solve(@kind, current), @correction)
+    and @stand_ins.is_empty()
+    and identical(@miss, 0.0)
+}
+
+// The challenger is its kind's fit to all the targets, and was scored at each by a fit without it.
+spec fn Challenger.is_entered(
+  self,
+  fitted: [Target],
+  equations: Equations,
+  screen: Screen,
+  current: Correction,
+) -> Bool {
+  identical(equations.solve(@kind, current), @correction)
+    and @stand_ins.size == fitted.size
+    and @has_tried(fitted, fitted.size, equations, screen, current)
+}
+
+// It has a stand-in for each of these targets and their share of its miss, unless one had no fit.
+spec fn Challenger.has_tried(
+  self,
+  done: [Target],
+  count: Int,
+  equations: Equations,
+  screen: Screen,
+  current: Correction,
+) -> Bool {
+  if @stand_ins.size != done.size {
+    return @stand_ins.size < done.size
+      and any target in done { stand_in_at(target, equations, @kind, current) is none }
+  }
+
+  (every i, target in done {
+    identical(stand_in_at(target, equations, @kind, current), @stand_ins[i])
+  }) and identical(@miss, scores.shares(misses_of(@stand_ins, screen, done), count))
+}
+
+fn stand_in_at(
+  target: Target,
+  equations: Equations,
+  kind: Kind,
+  current: Correction,
+) -> Correction? {
+  equations.without(target).solve(kind, current)
+}
+
+spec fn misses_of(fits: [Correction], screen: Screen, among: [Target]) -> [F64] {
+  range_list(0, min(fits.size, among.size))
+    .map(i => scores.miss(fits[i], screen, among[i].pixel, among[i].samples()))
+}
+
+proof fn tries_one_more(
+  before: Challenger,
+  after: Challenger,
+  prediction: Prediction?,
+  fitted: [Target],
+  at: Int,
+  equations: Equations,
+  screen: Screen,
+  current: Correction,
+) {
+  require 0 <= at < fitted.size <= 1 << 48
+  require before.has_tried(fitted[..at], fitted.size, equations, screen, current)
+  require is_prediction(prediction, fitted[at], equations, before.kind, current, screen)
+  require after.follows(before, prediction, fitted.size)
+
+  claim after.has_tried(fitted[..at + 1], fitted.size, equations, screen, current)
+
+  if before.stand_ins.size == at and prediction is some(made) {
+    prove identical(
+      misses_of(after.stand_ins, screen, fitted[..at + 1]),
+      misses_of(before.stand_ins, screen, fitted[..at]) + [made.miss],
+    )
+  }
+}
+
+proof fn same_kind_same_miss(
+  entered: Challenger,
+  other: Challenger,
+  fitted: [Target],
+  equations: Equations,
+  screen: Screen,
+  current: Correction,
+) {
+  require entered.kind == other.kind, entered.is_entered(fitted, equations, screen, current)
+  require other.has_tried(fitted, fitted.size, equations, screen, current)
+
+  claim other.stand_ins.size == fitted.size and identical(other.miss, entered.miss)
+
+  prove identical(other.stand_ins, entered.stand_ins)
+}
+
+// Adds one of `count` targets to each candidate that has a prediction there.
+fn record(edit candidates: [Challenger], predictions: [Prediction?], count: Size) {
+  require predictions.size == candidates.size
+
+  claim every i, prediction in predictions {
+    candidates[i].follows((old candidates)[i], prediction, count)
+  }
+
+  for i, prediction in predictions {
+    Prediction { stand_in, miss } = prediction else continue
+    candidates[i].miss += miss / F64(count)
+    candidates[i].stand_ins.push(stand_in)
+  }
+}
+
+spec fn Challenger.follows(self, before: Challenger, prediction: Prediction?, count: Size) -> Bool {
+  Prediction { stand_in, miss } = prediction else return identical(self, before)
+  @kind == before.kind
+    and identical(@correction, before.correction)
+    and identical(@stand_ins, before.stand_ins + [stand_in])
+    and identical(@miss, before.miss + miss / F64(count))
+}
+
+// How one candidate did at one target, when it was fitted without that target.
+data Prediction { stand_in: Correction, miss: F64 }
+
+spec fn is_prediction(
+  prediction: Prediction?,
+  target: Target,
+  equations: Equations,
+  kind: Kind,
+  current: Correction,
+  screen: Screen,
+) -> Bool {
+  fit = stand_in_at(target, equations, kind, current) else return prediction is none
+  prediction is some(made)
+    and identical(made.stand_in, fit)
+    and identical(made.miss, scores.miss(fit, screen, target.pixel, target.samples()))
+}
+
+// Returns a prediction for each kind, or none for one that can't be fitted without this target.
 fn predict(
   target: Target,
   equations: Equations,
   kinds: [Kind],
   current: Correction,
   screen: Screen,
-) -> List<Prediction> {
-  others = equations.without(target)
-  var predictions = List<Prediction>()
-  for candidate, kind in kinds {
-    stand_in = others.solve(kind, current) else continue
-    predictions.push(Prediction { candidate, stand_in, miss: 0.0 })
+) -> List<Prediction?> {
+  claim result.size == kinds.size
+  claim every i, kind in kinds {
+    is_prediction(result[i], target, equations, kind, current, screen)
   }
 
-  misses = misses_at(predictions.map(prediction => Mapper(prediction.stand_in, screen)), target)
-  for i, edit prediction in predictions { prediction.miss = misses[i] }
-  predictions
+  others = equations.without(target)
+  stand_ins = kinds.map(kind => others.solve(kind, current))
+  misses = misses_at(stand_ins.map(fit => Mapper(fit else current, screen)), target)
+  List.filled_by(kinds.size, i => stand_ins[i].map(stand_in => Prediction {
+    stand_in,
+    miss: misses[i],
+  }))
 }
 
 // The challenger has to win outright at the targets that were left out. Those never include the
