@@ -36,3 +36,27 @@ pub spec fn are_enough(pixels: [Pixel], sessions: [Session], screen: Screen) -> 
       every i in 0..j { pixels[i] != pixels[j] }
     }
 }
+
+pub type Corner = above_left | above_right | below_left | below_right
+
+// Whether the target is within three of the map's cells of the pixel, toward that corner. One in
+// the pixel's own row or column counts for both sides.
+pub spec fn is_toward(corner: Corner, pixel: Pixel, target: Pixel, screen: Screen) -> Bool {
+  across = target.x * 8 / screen.width - pixel.x * 8 / screen.width
+  down = target.y * 8 / screen.height - pixel.y * 8 / screen.height
+  match corner {
+    :above_left => -3 <= down <= 0 and -3 <= across <= 0
+    :above_right => -3 <= down <= 0 and 0 <= across <= 3
+    :below_left => 0 <= down <= 3 and -3 <= across <= 0
+    :below_right => 0 <= down <= 3 and 0 <= across <= 3
+  }
+}
+
+// Whether the pixel is on the screen, and has targets that were seen on all sides of it.
+pub spec fn is_measured(sessions: [Session], screen: Screen, pixel: Pixel) -> Bool {
+  screen.has(pixel) and every corner: Corner {
+    any target: Pixel {
+      is_seen(sessions, screen, target) and is_toward(corner, pixel, target, screen)
+    }
+  }
+}

@@ -8,6 +8,7 @@ import ./recorded
 import ./samples { Sample }
 import ./screen { Pixel, Screen }
 import ./targets { Session, Target }
+import ./zoom { Button }
 
 // The mean over these targets of each one's miss, on all that the sessions recorded there.
 pub spec fn mean_at(fit: Correction, screen: Screen, sessions: [Session], pixels: [Pixel]) -> F64 {
@@ -51,6 +52,27 @@ pub spec fn total(start: F64, found: [Position?], target: Pixel) -> F64 {
 pub spec fn distance(pixel: Pixel, target: Pixel) -> F64 {
   (across, down) = (F64(pixel.x) - F64(target.x), F64(pixel.y) - F64(target.y))
   (across * across + down * down).sqrt()
+}
+
+// Whether a button that's centered on the target holds at least 95% of the positions.
+pub spec fn holds(button: Button, target: Pixel, found: [Position?]) -> Bool {
+  20 * found.count(position => is_off(button, target, position))
+    <= found.count(position => position is not none)
+}
+
+pub spec fn is_off(button: Button, target: Pixel, position: Position?) -> Bool {
+  Position { pixel, .. } = position else return false
+  is_beyond(pixel.x - target.x, button.width) or is_beyond(pixel.y - target.y, button.height)
+}
+
+spec fn is_beyond(away: Int, size: Int) -> Bool { 2 * away >= size or -2 * away >= size }
+
+pub proof fn larger_holds(large: Button, small: Button, target: Pixel, found: [Position?]) {
+  claim if large.width >= small.width
+      and large.height >= small.height
+      and holds(small, target, found) {
+    holds(large, target, found)
+  }
 }
 
 pub proof fn total_joins(first: [Position?], second: [Position?], target: Pixel) {

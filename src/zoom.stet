@@ -6,6 +6,9 @@ import ./correction { Correction }
 import ./mapper { Mapper }
 import ./positions
 import ./ranks { absent }
+import ./recorded { Corner }
+import ./samples { Sample }
+import ./scores
 import ./screen { Pixel, Screen }
 import ./targets { Target }
 
@@ -39,6 +42,10 @@ pub fn Need.button(self) -> Button {
 
 // Widens this to cover another measurement of the same target.
 pub fn Need.include(edit self, other: Need) {
+  claim @pixel == old @pixel
+    and @across.reach >= old @across.reach
+    and @down.reach >= old @down.reach
+
   @across = wider(@across, other.across)
   @down = wider(@down, other.down)
 }
@@ -51,25 +58,71 @@ fn wider(a: Scatter, b: Scatter) -> Scatter {
   }
 }
 
-// zoom.tests has the plain version.
-pub simd fn measure(fit: Correction, screen: Screen, target: Target) -> Need {
-  simd512.enable()
-  mapper = Mapper(fit, screen)
-  var found = List<Packed>.filled(target.size(), 0), start: Size = 0
-  for fixation in target.fixations {
-    end = start + fixation.samples.size
-    positions.correct_into(edit found[start..end], mapper, fixation.samples)
-    start = end
-  }
-
-  Need {
-    pixel: target.pixel,
-    across: scatter(found, target.pixel.x, packed => blocks.x_of(packed)),
-    down: scatter(found, target.pixel.y, packed => blocks.y_of(packed)),
+// Whether the need's button holds 95% of the positions that this correction gives at the target.
+pub spec fn Need.is_for(self, fit: Correction, screen: Screen, target: Target) -> Bool {
+  found = scores.yielded(fit, screen, target.samples())
+  @pixel == target.pixel and every button: Button {
+    if button.width > 2 * @across.reach and button.height > 2 * @down.reach {
+      scores.holds(button, @pixel, found)
+    }
   }
 }
 
+// zoom.tests has the plain version.
+pub simd fn measure(fit: Correction, screen: Screen, target: Target) -> Need {
+  claim result.is_for(fit, screen, target)
+
+  simd512.enable()
+  mapper = Mapper(fit, screen)
+  var found = List<Packed>.filled(target.size(), 0), start: Size = 0
+  spec var done: List<Sample> = []
+  for at, fixation in target.fixations {
+    invariant identical(done, target.fixations[..at].flat_map(each => each.samples))
+    invariant start == done.size and start == target.fixations[..at].sum(each => each.samples.size)
+    invariant found.size == target.size() and start <= found.size
+    invariant every i, sample in done { blocks.is_for(found[i], mapper, sample) }
+
+    end = start + fixation.samples.size
+    positions.correct_into(edit found[start..end], mapper, fixation.samples)
+    spec done = done + fixation.samples
+    start = end
+  }
+
+  across = scatter(found, target.pixel.x, packed => blocks.x_of(packed))
+  down = scatter(found, target.pixel.y, packed => blocks.y_of(packed))
+  spec yielded = scores.yielded(fit, screen, target.samples())
+  prove identical(found.map(packed => blocks.unpacked(packed)), yielded)
+  prove every button: Button {
+    if button.width > 2 * across.reach and button.height > 2 * down.reach {
+      scores.holds(button, target.pixel, yielded)
+    }
+  } by {
+    both_axes_hold(found, button, target.pixel, across.reach, down.reach)
+  }
+
+  Need { pixel: target.pixel, across, down }
+}
+
+spec fn is_past(packed: Packed, at: Int, center: Int, reach: Int) -> Bool {
+  blocks.is_found(packed) and (at - center > reach or center - at > reach)
+}
+
+proof fn both_axes_hold(found: [Packed], button: Button, target: Pixel, across: Int, down: Int) {
+  require button.width > 2 * across, button.height > 2 * down
+
+  claim found
+      .map(packed => blocks.unpacked(packed))
+      .count(position => scores.is_off(button, target, position))
+    <= found.count(packed => is_past(packed, blocks.x_of(packed), target.x, across))
+      + found.count(packed => is_past(packed, blocks.y_of(packed), target.y, down))
+  claim found.map(packed => blocks.unpacked(packed)).count(position => position is not none)
+    == found.count(packed => blocks.is_found(packed))
+}
+
 inline fn scatter(found: [Packed], target: Int, axis: fn(Packed) -> u16) -> Scatter {
+  claim 40 * found.count(packed => is_past(packed, axis(packed), target, result.reach))
+    <= found.count(packed => blocks.is_found(packed))
+
   count = found.count(packed => blocks.is_found(packed))
   var keys = List.filled(found.size, absent)
   middle = Int(nth_distance(edit keys, found, 0, count / 2, axis))
@@ -91,12 +144,29 @@ inline fn nth_distance(
 ) -> Int {
   require keys.size == found.size
 
+  // More than `rank` positions are within the answer, if there are that many.
+  spec count = found.count(packed => blocks.is_found(packed))
+
+  claim if rank < count {
+    count - found.count(packed => is_past(packed, axis(packed), center, result)) > rank
+  }
+
   for i, packed in found {
     distance = u32((i32(axis(packed)) - i32(center)).abs())
     keys[i] = if blocks.is_found(packed) { distance } else { absent }
   }
 
-  ranks.nth(keys, rank)
+  nth = ranks.nth(keys, rank)
+  prove every i, packed in found {
+    Int(keys[i] <= nth and keys[i] != absent) + Int(is_past(packed, axis(packed), center, nth))
+      == Int(blocks.is_found(packed))
+  }
+
+  prove keys.count(key => key <= nth and key != absent)
+      + found.count(packed => is_past(packed, axis(packed), center, nth))
+    == count
+  prove ranks.up_to(keys, absent - 1) == count
+  nth
 }
 
 fn median(numbers: [Int]) -> Int {
@@ -124,6 +194,12 @@ pub fn draw(screen: Screen, needs: [Need]) -> ZoomMap {
   require needs.size > 0, needs.all(need => screen.has(need.pixel))
 
   claim every need in needs { is_at_least(result.button_at(need.pixel), need.button()) }
+  claim every pixel: Pixel {
+    (result.button_at(pixel) is not none)
+      == (screen.has(pixel) and every corner: Corner {
+        any need in needs { recorded.is_toward(corner, pixel, need.pixel, screen) }
+      })
+  }
 
   // The eyes settle somewhere else in each look, so a target's small offset may just be luck. Each
   // is allowed three times the median offset, which for normal errors is two standard deviations.
@@ -139,6 +215,15 @@ pub fn draw(screen: Screen, needs: [Need]) -> ZoomMap {
       )
     }
 
+    invariant every row in 0..cells_per_side {
+      every column in 0..cells_per_side {
+        (measured[row][column] is not none) == any done in needs[..at] {
+          cell_of(done.pixel.y, screen.height) == row
+            and cell_of(done.pixel.x, screen.width) == column
+        }
+      }
+    }
+
     unlucky = Button {
       width: 2 * (need.across.jitter + wander_across) + 1,
       height: 2 * (need.down.jitter + wander_down) + 1,
@@ -147,6 +232,19 @@ pub fn draw(screen: Screen, needs: [Need]) -> ZoomMap {
     button = larger(need.button(), unlucky)
     edit cell = measured[cell_of(need.pixel.y, screen.height)][cell_of(need.pixel.x, screen.width)]
     cell = larger(cell else button, button)
+  }
+
+  prove every pixel: Pixel {
+    if screen.has(pixel) {
+      every corner: Corner {
+        has_target_toward(
+          measured,
+          cell_of(pixel.y, screen.height),
+          cell_of(pixel.x, screen.width),
+          corner,
+        ) == any need in needs { recorded.is_toward(corner, pixel, need.pixel, screen) }
+      }
+    }
   }
 
   ZoomMap { screen, cells: estimate_all(measured) }
@@ -160,7 +258,37 @@ spec fn keeps(estimated: Button?, measured: Button?) -> Bool {
   if measured is some(button) { is_at_least(estimated, button) } else { true }
 }
 
+spec fn has_target_in(measured: Cells, top: Int, bottom: Int, left: Int, right: Int) -> Bool {
+  any row in 0..cells_per_side {
+    any column in 0..cells_per_side {
+      top <= row <= bottom and left <= column <= right and measured[row][column] is not none
+    }
+  }
+}
+
+spec fn has_target_toward(measured: Cells, row: Int, column: Int, corner: Corner) -> Bool {
+  match corner {
+    :above_left => has_target_in(measured, row - 3, row, column - 3, column)
+    :above_right => has_target_in(measured, row - 3, row, column, column + 3)
+    :below_left => has_target_in(measured, row, row + 3, column - 3, column)
+    :below_right => has_target_in(measured, row, row + 3, column, column + 3)
+  }
+}
+
+spec fn is_surrounded(measured: Cells, row: Int, column: Int) -> Bool {
+  has_target_toward(measured, row, column, :above_left)
+    and has_target_toward(measured, row, column, :above_right)
+    and has_target_toward(measured, row, column, :below_left)
+    and has_target_toward(measured, row, column, :below_right)
+}
+
 fn estimate_all(measured: Cells) -> Cells {
+  claim every row in 0..cells_per_side {
+    every column in 0..cells_per_side {
+      (result[row][column] is not none) == is_surrounded(measured, row, column)
+    }
+  }
+
   claim every row in 0..cells_per_side {
     every column in 0..cells_per_side { keeps(result[row][column], measured[row][column]) }
   }
@@ -186,6 +314,7 @@ fn estimate(measured: Cells, row: Int, column: Int) -> Button? {
   require 0 <= row < cells_per_side, 0 <= column < cells_per_side
 
   claim keeps(result, measured[row][column])
+  claim (result is not none) == is_surrounded(measured, row, column)
 
   for away in 1..=max_cells_away {
     (top, bottom, left, right) = (row - away, row + away, column - away, column + away)
@@ -201,6 +330,7 @@ fn estimate(measured: Cells, row: Int, column: Int) -> Button? {
 
 // The limits are inclusive, and may lie off the screen.
 fn largest_in(measured: Cells, top: Int, bottom: Int, left: Int, right: Int) -> Button? {
+  claim (result is not none) == has_target_in(measured, top, bottom, left, right)
   claim every row in 0..cells_per_side {
     every column in 0..cells_per_side {
       if top <= row <= bottom and left <= column <= right { keeps(result, measured[row][column]) }

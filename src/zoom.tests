@@ -1,5 +1,5 @@
 import /demo/simulator { Tracker }
-import ./samples { Eye, Head, Sample }
+import ./samples { Eye, Head }
 import ./steady
 import ./targets { Fixation }
 
