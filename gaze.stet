@@ -53,6 +53,9 @@ pub type Corrector { pub readonly screen: Screen, mapper: Mapper, pub readonly m
 // Until it's calibrated, it masks blinks and averages the eyes but moves nothing, and its map says
 // to zoom in everywhere.
 pub fn Corrector.new(screen: Screen) -> Corrector {
+  claim result.screen == screen
+  claim every pixel: Pixel { result.map.button_at(pixel) is none }
+
   Corrector { screen, mapper: Mapper(Correction.identity(), screen), map: zoom.unmeasured(screen) }
 }
 
@@ -92,6 +95,28 @@ pub fn Corrector.calibrate(edit self, sessions: [Session]) -> Outcome fails Cali
     )
   }
 
+  // The map has a size just where there are targets on all sides, which includes each target.
+  claim if succeeds {
+    every pixel: Pixel {
+      (@map.button_at(pixel) is not none) == recorded.is_measured(sessions, @screen, pixel)
+    }
+  }
+
+  // A button that needs no zoom holds 95% of the positions that the correction now in use gives
+  // for the samples that were recorded there.
+  claim if succeeds {
+    every pixel: Pixel {
+      every button: Button {
+        @map.should_zoom(pixel, button)
+          or scores.holds(
+            button,
+            pixel,
+            scores.yielded(@mapper.fit, @screen, recorded.at(sessions, pixel)),
+          )
+      }
+    }
+  }
+
   split = targets.split(targets.gather(sessions, @screen))
   prove split.is_from(sessions, @screen)
   challenger = contest.best_fit(split.fitted, @screen, @mapper.fit)
@@ -104,7 +129,9 @@ pub fn Corrector.calibrate(edit self, sessions: [Session]) -> Outcome fails Cali
     if outcome is :adopted(_) { @mapper = Mapper(best.correction, @screen) }
   }
 
-  @map = zoom.draw(@screen, @needs(split, challenger))
+  needs = @needs(split, challenger)
+  @map = zoom.draw(@screen, needs)
+  proof zoom.is_drawn_from(@map, needs, @mapper.fit, split, sessions, @screen)
   outcome
 }
 
@@ -133,6 +160,8 @@ spec fn is_fair(
 
 // Measures the button that each target needs under the current correction.
 fn Corrector.needs(self, split: Split, challenger: Challenger?) -> List<Need> {
+  claim zoom.are_for(result, @mapper.fit, @screen, split.fitted + split.left_out)
+
   fit = @mapper.fit
   var needs = targets.map(split.fitted, target => zoom.measure(fit, @screen, target))
 
@@ -144,7 +173,11 @@ fn Corrector.needs(self, split: Split, challenger: Challenger?) -> List<Need> {
       zoom.measure(best.stand_ins[i], @screen, split.fitted[i])
     })
 
-    for i, edit need in needs { need.include(others[i]) }
+    for i, edit need in needs {
+      invariant zoom.are_for(needs, fit, @screen, split.fitted)
+
+      need.include(others[i])
+    }
   }
 
   needs + targets.map(split.left_out, target => zoom.measure(fit, @screen, target))

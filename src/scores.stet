@@ -67,14 +67,6 @@ pub spec fn is_off(button: Button, target: Pixel, position: Position?) -> Bool {
 
 spec fn is_beyond(away: Int, size: Int) -> Bool { 2 * away >= size or -2 * away >= size }
 
-pub proof fn larger_holds(large: Button, small: Button, target: Pixel, found: [Position?]) {
-  claim if large.width >= small.width
-      and large.height >= small.height
-      and holds(small, target, found) {
-    holds(large, target, found)
-  }
-}
-
 pub proof fn total_joins(first: [Position?], second: [Position?], target: Pixel) {
   claim identical(
     total(0.0, first + second, target),

@@ -10,7 +10,7 @@ import ./recorded { Corner }
 import ./samples { Sample }
 import ./scores
 import ./screen { Pixel, Screen }
-import ./targets { Target }
+import ./targets { Session, Split, Target }
 
 // A size in pixels.
 pub data Button { width: Int, height: Int }
@@ -66,6 +66,10 @@ pub spec fn Need.is_for(self, fit: Correction, screen: Screen, target: Target) -
       scores.holds(button, @pixel, found)
     }
   }
+}
+
+pub spec fn are_for(needs: [Need], fit: Correction, screen: Screen, among: [Target]) -> Bool {
+  needs.size == among.size and every i, target in among { needs[i].is_for(fit, screen, target) }
 }
 
 // zoom.tests has the plain version.
@@ -361,4 +365,61 @@ pub fn ZoomMap.should_zoom(self, pixel: Pixel, button: Button) -> Bool {
 
   needed = @button_at(pixel) else return true
   not button.covers(needed)
+}
+
+// What a map that `draw` made from each target's need says about the sessions.
+pub proof fn is_drawn_from(
+  map: ZoomMap,
+  needs: [Need],
+  fit: Correction,
+  split: Split,
+  sessions: [Session],
+  screen: Screen,
+) {
+  require split.is_from(sessions, screen),
+    are_for(needs, fit, screen, split.fitted + split.left_out)
+  require every need in needs {
+    map.button_at(need.pixel) is some(button)
+      and button.width > 2 * need.across.reach
+      and button.height > 2 * need.down.reach
+  }
+
+  require every pixel: Pixel {
+    (map.button_at(pixel) is not none)
+      == (screen.has(pixel) and every corner: Corner {
+        any need in needs { recorded.is_toward(corner, pixel, need.pixel, screen) }
+      })
+  }
+
+  claim every pixel: Pixel {
+    (map.button_at(pixel) is not none) == recorded.is_measured(sessions, screen, pixel)
+  }
+
+  claim every pixel: Pixel {
+    every button: Button {
+      map.should_zoom(pixel, button)
+        or scores.holds(button, pixel, scores.yielded(fit, screen, recorded.at(sessions, pixel)))
+    }
+  }
+
+  all = split.fitted + split.left_out
+  prove every target in all { target.is_from(sessions, screen) }
+  prove every need in needs { recorded.is_seen(sessions, screen, need.pixel) }
+  prove every pixel: Pixel {
+    if recorded.is_seen(sessions, screen, pixel) { targets.has_pixel(all, pixel) }
+  }
+
+  prove every pixel: Pixel {
+    if recorded.is_seen(sessions, screen, pixel) {
+      any need in needs { need.pixel == pixel }
+    }
+  }
+
+  prove every pixel: Pixel {
+    if not recorded.is_seen(sessions, screen, pixel) {
+      every position in scores.yielded(fit, screen, recorded.at(sessions, pixel)) {
+        position is none
+      }
+    }
+  }
 }
