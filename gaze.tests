@@ -312,3 +312,23 @@ test "a glance at the keyboard stays at the bottom edge" {
     expect corrector.correct_one(sample)?.pixel.y == 1079
   }
 }
+
+// Gives every eye that's shut or lost this reading.
+fn with_shut_eyes_at(take session: Session, x: F32, y: F32) -> Session {
+  for edit look in session.looks {
+    for edit sample in look.samples {
+      if sample.left.openness < 0.5 { (sample.left.x, sample.left.y) = (x, y) }
+      if sample.right.openness < 0.5 { (sample.right.x, sample.right.y) = (x, y) }
+    }
+  }
+
+  session
+}
+
+test "what a shut eye reads has no effect on a calibration" (seed: u16, x: F32, y: F32) {
+  var tracker = Tracker { ..Tracker(seed), dropouts: 0.2 }
+  session = tracker.session(4, 3)
+  var first = Corrector(simulator.screen), second = Corrector(simulator.screen)
+  expect first.calibrate([session]) == second.calibrate([with_shut_eyes_at(session, x, y)])
+  expect first == second
+}

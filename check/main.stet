@@ -1,0 +1,216 @@
+// Runs the package as it's built, on screens of every shape and samples that a tracker gives when
+// it loses an eye or the head. It panics on a wrong answer, and prints a digest of each
+// calibration, which test/odd.sh compares between builds.
+
+import gaze { Corrector, Eye, Head, Look, Pixel, Sample, Samples, Screen, Session }
+import random { Rng }
+import /src/correction { Correction, EyeCorrection, term_count }
+import /src/exact
+import /src/mapper { Mapper }
+import /src/plain
+import /src/positions
+import /src/threads
+
+const sides = [(1, 1), (3, 5), (1, 32_768), (1366, 768), (1081, 1921), (32_768, 32_767)]
+
+// The share of numbers that are odd. A block takes the quick path only if none of its own is.
+const odd_shares = [0.0, 0.002, 0.2]
+
+fn main() {
+  var rng = random.new(1)
+  for (width, height) in sides {
+    screen = Screen { width, height }
+    for odd in odd_shares {
+      for fit in corrections(edit rng, screen) { check_positions(edit rng, fit, screen, odd) }
+      if width * height < 100 { continue }
+
+      for per_look in [37, threads.min_samples / 12 + 1] {
+        digest = check_calibration(edit rng, screen, odd, per_look)
+        Console.print("{width} by {height}, {odd} odd, {per_look} a look: {digest}")
+      }
+    }
+  }
+}
+
+fn between(edit rng: Rng, low: F64, high: F64) -> F32 { F32(low + (high - low) * rng.float()) }
+
+// Usually returns `usual`. Otherwise it's a code for "lost", or at or next to one of the limits.
+fn perhaps_odd(edit rng: Rng, odd: F64, usual: F32, limits: [F32]) -> F32 {
+  if not rng.chance(odd) { return usual }
+
+  codes: [F32; 7] = [F32.nan(), F32.infinity(), -F32.infinity(), 3e38, -1e9, -0.0, 1e-42]
+  if rng.chance(0.5) { return codes[rng.below(codes.size)] }
+
+  limit = limits[rng.below(limits.size)]
+  F32.from_ordered_bits(limit.ordered_bits() - 1 + u32(rng.below(3)))
+}
+
+fn reading(edit rng: Rng, odd: F64, usual: F32, side: Int) -> F32 {
+  size = F32(side)
+  perhaps_odd(edit rng, odd, usual, [-size, -0.25 * size, size - 0.5, 1.25 * size, 2.0 * size])
+}
+
+fn eye_near(edit rng: Rng, odd: F64, x: F32, y: F32, screen: Screen) -> Eye {
+  openness = between(edit rng, 0.45, 1.0)
+  Eye {
+    x: reading(edit rng, odd, x, screen.width),
+    y: reading(edit rng, odd, y, screen.height),
+    openness: perhaps_odd(edit rng, odd, openness, [0.5]),
+  }
+}
+
+fn place_near(edit rng: Rng, odd: F64, rest: F32) -> F32 {
+  usual = rest + between(edit rng, -60.0, 60.0)
+  perhaps_odd(edit rng, odd, usual, [rest - 300.0, rest + 300.0, -1e4, 1e4])
+}
+
+// Each eye points within `spread` of the screen's size of (x, y).
+fn sample_near(
+  edit rng: Rng,
+  odd: F64,
+  x: F32,
+  y: F32,
+  spread: F64,
+  rest: Head,
+  screen: Screen,
+) -> Sample {
+  eyes = List.filled_by(2, _ => {
+    across = between(edit rng, -spread, spread) * F32(screen.width)
+    down = between(edit rng, -spread, spread) * F32(screen.height)
+    eye_near(edit rng, odd, x + across, y + down, screen)
+  })
+
+  head = Head {
+    x: place_near(edit rng, odd, rest.x),
+    y: place_near(edit rng, odd, rest.y),
+    z: place_near(edit rng, odd, rest.z),
+  }
+
+  Sample { left: eyes[0], right: eyes[1], head }
+}
+
+const seated = Head { x: 0.0, y: 0.0, z: 600.0 }
+
+fn eye_correction(edit rng: Rng, rest: Head, largest: F64) -> EyeCorrection {
+  var fit = EyeCorrection { ..Correction.identity().left, rest }
+  for i in 0..term_count {
+    fit.x[i] = between(edit rng, -largest, largest)
+    fit.y[i] = between(edit rng, -largest, largest)
+  }
+
+  fit
+}
+
+// The last two never take the quick path.
+fn corrections(edit rng: Rng, screen: Screen) -> List<Correction> {
+  mild = F64(min(screen.width, screen.height)) / 20.0
+  far = Head { ..seated, x: -9950.0 }
+  [
+    (seated, seated, mild),
+    (seated, seated, 16_384.0),
+    (seated, Head { ..seated, z: 650.0 }, mild),
+    (far, far, mild),
+  ].map(((left, right, largest)) => Correction {
+    left: eye_correction(edit rng, left, largest),
+    right: eye_correction(edit rng, right, largest),
+  })
+}
+
+// Lists of every length up to three blocks, and one that's shared among threads.
+fn check_positions(edit rng: Rng, fit: Correction, screen: Screen, odd: F64) {
+  mapper = Mapper(fit, screen)
+  (x, y) = (F32(screen.width) / 2.0, F32(screen.height) / 2.0)
+  for size in List.filled_by(49, n => n) + [threads.min_samples + 21] {
+    list = List.filled_by(size, _ => sample_near(edit rng, odd, x, y, 0.6, fit.left.rest, screen))
+    of_list = positions.correct(mapper, list)
+    of_batch = positions.correct_batch(mapper, Samples.of(list))
+    for i, sample in list {
+      expected = exact.position(fit, screen, sample)
+      is_right = of_list.at(i) == expected
+        and of_batch.at(i) == expected
+        and positions.correct_one(mapper, sample) == expected
+        and plain.agrees(expected, plain.position(fit, screen, sample))
+      if not is_right { panic("sample {i} of {size} is wrong on {screen}: {sample}") }
+    }
+  }
+}
+
+// Calibrates a tracker that reads 2% too far right and down, and returns what came of it.
+fn check_calibration(edit rng: Rng, screen: Screen, odd: F64, per_look: Size) -> Text {
+  looks = List.filled_by(16, i => {
+    target = Pixel { x: screen.width * (1 + 2 * (i % 4)) / 8, y: screen.height * (1 + 2 * i) / 32 }
+    x = F32(target.x) + F32(screen.width) / 50.0
+    y = F32(target.y) + F32(screen.height) / 50.0
+    Look {
+      target,
+      samples: List.filled_by(
+        per_look,
+        _ => sample_near(edit rng, odd, x, y, 0.01, seated, screen),
+      ),
+    }
+  })
+
+  var corrector = Corrector(screen), tidied = Corrector(screen)
+  outcome = corrector.calibrate([Session { looks }]) catch e { panic("{e}") }
+  :adopted(trial) = outcome else panic("an offset wasn't corrected on {screen}")
+
+  unseen = looks.filter(look => trial.left_out.has(look.target))
+  if not trial.proposed.left_out.is_near(mean_miss(corrector, unseen), 1e-6) {
+    panic("the trial's score isn't the mean miss on {screen}")
+  }
+
+  _ = tidied.calibrate([
+    Session { looks: looks.map(look => with_lost_eyes(look, screen)) },
+  ]) catch e {
+    panic("{e}")
+  }
+
+  var digest = "{trial.kind} {trial.current} {trial.proposed}"
+  for look in looks {
+    button = corrector.map.button_at(look.target) else panic("a target wasn't measured")
+    pixels = pixels_of(corrector, look)
+    hits = pixels.count(pixel => {
+      2 * (pixel.x - look.target.x).abs() < button.width
+        and 2 * (pixel.y - look.target.y).abs() < button.height
+    })
+
+    if 20 * hits < 19 * pixels.size { panic("a button is too small on {screen}") }
+    if pixels_of(tidied, look) != pixels or tidied.map.button_at(look.target) != button {
+      panic("an invalid eye's reading changed a calibration on {screen}")
+    }
+
+    digest.add(" {button.width}x{button.height}")
+  }
+
+  digest
+}
+
+fn pixels_of(corrector: Corrector, look: Look) -> List<Pixel> {
+  look.samples.filter_map(sample => corrector.correct_one(sample)?.pixel)
+}
+
+fn mean_miss(corrector: Corrector, looks: [Look]) -> F64 {
+  var total = 0.0
+  for look in looks {
+    pixels = pixels_of(corrector, look)
+    for Pixel { x, y } in pixels {
+      total += F64(x - look.target.x).hypot(F64(y - look.target.y)) / F64(pixels.size)
+    }
+  }
+
+  total / F64(looks.size)
+}
+
+// Replaces each invalid eye with `Eye.lost()`, and both if the head is lost.
+fn with_lost_eyes(take look: Look, screen: Screen) -> Look {
+  for edit sample in look.samples {
+    if not plain.is_head_valid(sample.head) {
+      sample = Sample { left: Eye.lost(), right: Eye.lost(), head: seated }
+    }
+
+    if not plain.is_eye_valid(sample.left, screen) { sample.left = Eye.lost() }
+    if not plain.is_eye_valid(sample.right, screen) { sample.right = Eye.lost() }
+  }
+
+  look
+}
