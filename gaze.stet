@@ -118,7 +118,10 @@ pub fn Corrector.calibrate(edit self, sessions: [Session]) -> Outcome fails Cali
   }
 
   split = targets.split(targets.gather(sessions, @screen))
+
+  // Each side has its own targets' samples and no others, which the claims above rest on.
   prove split.is_from(sessions, @screen)
+
   challenger = contest.best_fit(split.fitted, @screen, @mapper.fit)
   var outcome = Outcome.no_fit
   if challenger is some(best) {
@@ -173,11 +176,7 @@ fn Corrector.needs(self, split: Split, challenger: Challenger?) -> List<Need> {
       zoom.measure(best.stand_ins[i], @screen, split.fitted[i])
     })
 
-    for i, edit need in needs {
-      invariant zoom.are_for(needs, fit, @screen, split.fitted)
-
-      need.include(others[i])
-    }
+    for i, edit need in needs { need.include(others[i]) }
   }
 
   needs + targets.map(split.left_out, target => zoom.measure(fit, @screen, target))

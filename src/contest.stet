@@ -48,7 +48,6 @@ pub fn best_fit(fitted: [Target], screen: Screen, current: Correction) -> Challe
   spec first = candidates
   all = targets.map(fitted, target => predict(target, equations, kinds, current, screen))
   for at, predictions in all {
-    invariant candidates.size == kinds.size
     invariant every i, kind in kinds {
       candidates[i].kind == kind
         and identical(candidates[i].correction, first[i].correction)
@@ -73,7 +72,6 @@ pub fn best_fit(fitted: [Target], screen: Screen, current: Correction) -> Challe
     }
   }
 
-  prove identical(fitted[..fitted.size], fitted)
   prove every candidate in candidates {
     identical(equations.solve(candidate.kind, current), candidate.correction)
       and candidate.has_tried(fitted, fitted.size, equations, screen, current)
@@ -107,7 +105,6 @@ fn fit_each_kind(equations: Equations, current: Correction) -> List<Challenger> 
 
   var candidates = List<Challenger>()
   for at, kind in Kind.all {
-    invariant every candidate in candidates { candidate.is_fresh(equations, current) }
     invariant every done: Kind {
       if Int(done) < at and equations.solve(done, current) is not none {
         any candidate in candidates { candidate.kind == done }
@@ -210,8 +207,6 @@ proof fn same_kind_same_miss(
   require other.has_tried(fitted, fitted.size, equations, screen, current)
 
   claim other.stand_ins.size == fitted.size and identical(other.miss, entered.miss)
-
-  prove identical(other.stand_ins, entered.stand_ins)
 }
 
 // Adds one of `count` targets to each candidate that has a prediction there.
@@ -337,14 +332,7 @@ pub fn mean_miss(fit: Correction, screen: Screen, among: [Target]) -> F64 {
 
   mapper = Mapper(fit, screen)
   var mean = 0.0
-  misses = targets.map(among, target => misses_at([mapper], target)[0])
-  prove identical(
-    misses,
-    among.map(target => scores.miss(fit, screen, target.pixel, target.samples())),
-  )
-  for at, miss in misses {
-    invariant identical(mean, scores.shares(misses[..at], among.size))
-
+  for miss in targets.map(among, target => misses_at([mapper], target)[0]) {
     mean += miss / F64(among.size)
   }
 
@@ -378,15 +366,12 @@ simd fn misses_at(mappers: [Mapper], target: Target) -> List<F64> {
   spec var done: List<Sample> = []
   for at, fixation in target.fixations {
     invariant identical(done, target.fixations[..at].flat_map(each => each.samples))
-    invariant tallies.size == mappers.size
     invariant every i, mapper in mappers { tallies[i].is_of(mapper, done, target.pixel) }
 
     list = fixation.samples
     spec earlier = done
     for start in 0..list.size by lanes {
       invariant identical(done, earlier + list[..min(start, list.size)])
-      invariant tallies.size == mappers.size
-      invariant every i, mapper in mappers { tallies[i].is_of(mapper, done, target.pixel) }
 
       samples.prefetch_after(list, start)
       block = Block.of(list[start..])
@@ -394,9 +379,7 @@ simd fn misses_at(mappers: [Mapper], target: Target) -> List<F64> {
       spec part = list[start..start + real]
       prove every k, sample in part { identical(block.at(k), sample) }
       for i, edit tally in tallies {
-        invariant tallies.size == mappers.size
         invariant every j in 0..i { tallies[j].is_of(mappers[j], done + part, target.pixel) }
-        invariant every j in i..mappers.size { tallies[j].is_of(mappers[j], done, target.pixel) }
 
         spec before = tally
         row = blocks.find_in(mappers[i], block)
@@ -436,12 +419,7 @@ proof fn tally_grows(
   first = scores.yielded(mapper.fit, mapper.screen, done)
   second = scores.yielded(mapper.fit, mapper.screen, part)
   prove identical(row[..part.size].map(packed => blocks.unpacked(packed)), second)
-  prove identical(scores.yielded(mapper.fit, mapper.screen, done + part), first + second)
   scores.total_joins(first, second, target)
-}
-
-proof fn stays_a_total(total: F64, distance: F64) {
-  claim if is_a_total(total) { is_a_total(total + distance) }
 }
 
 // Adds the positions in the first `real` lanes. They're added in order, as a plain loop would.
@@ -459,17 +437,6 @@ inline fn Tally.add(edit self, row: [Packed; lanes], real: u32, target: Pixel) {
     distances[k] = if blocks.is_found(row[k]) & (u32(k) < real) { distance } else { 0.0 }
   }
 
-  prove every k in 0..lanes {
-    identical(
-      distances[k],
-      if k < real and yielded[k] is some(position) {
-        scores.distance(position.pixel, target)
-      } else {
-        0.0
-      },
-    )
-  }
-
   for k in 0..lanes {
     invariant u32(found) >> k == 0
     invariant found.count_ones() == yielded[..min(k, real)].count(position => position is not none)
@@ -483,7 +450,6 @@ inline fn Tally.add(edit self, row: [Packed; lanes], real: u32, target: Pixel) {
       is_a_total(total) and identical(total, scores.total(@total, yielded[..min(k, real)], target))
     }
 
-    proof stays_a_total(total, distance)
     total += distance
   }
 

@@ -69,8 +69,6 @@ fn correct_on_threads(edit out: [Packed], mapper: Mapper, list: [Sample]) {
   claim every i, sample in list { blocks.is_for(out[i], mapper, sample) }
 
   out.parallel_chunks(share, (start, edit part) => {
-    invariant every i in 0..min(start, list.size) { blocks.is_for(out[i], mapper, list[i]) }
-
     correct_into(edit part, mapper, list[start..start + part.size])
   })
 }
@@ -87,8 +85,6 @@ pub fn correct_into(edit out: [Packed], mapper: Mapper, list: [Sample]) {
 
   var start: Size = 0
   while list.size - start >= lanes {
-    invariant every i in 0..start { blocks.is_for(out[i], mapper, list[i]) }
-
     samples.prefetch_after(list, start)
     row = blocks.find_first(mapper, list[start..])
     for k in 0..lanes { out[start + k] = row[k] }

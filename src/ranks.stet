@@ -24,8 +24,6 @@ pub simd fn nth(keys: [u32], rank: Size) -> u32 {
 
   simd512.enable()
   var low = smallest_from(keys, 0), high = largest_up_to(keys, absent - 1)
-  proof counts_between(keys, -1, low - 1)
-  proof counts_between(keys, high, absent - 1)
   if count_up_to(keys, high) <= rank { return absent }
 
   while low < high {
@@ -35,20 +33,13 @@ pub simd fn nth(keys: [u32], rank: Size) -> u32 {
     count = count_up_to(keys, middle)
     if count == rank {
       proof counts_between(keys, middle, smallest_from(keys, middle + 1) - 1)
-      proof counts_between(keys, middle, smallest_from(keys, middle + 1))
       return smallest_from(keys, middle + 1)
     }
 
-    if count == rank + 1 {
-      proof counts_between(keys, largest_up_to(keys, middle), middle)
-      proof counts_between(keys, largest_up_to(keys, middle) - 1, middle)
-      return largest_up_to(keys, middle)
-    }
-
+    if count == rank + 1 { return largest_up_to(keys, middle) }
     if count > rank { high = middle } else { low = middle + 1 }
   }
 
-  proof counts_between(keys, high, low - 1)
   low
 }
 
@@ -98,7 +89,6 @@ proof fn sorted_at_rank(keys: [u32], key: u32, rank: Int) {
   claim key == keys.sorted()[rank]
 
   sorted = keys.sorted()
-  prove up_to(sorted, key) == up_to(keys, key) and up_to(sorted, key - 1) == up_to(keys, key - 1)
   sorted_count(sorted, key, rank)
   sorted_count(sorted, key - 1, rank)
 }
@@ -111,8 +101,5 @@ proof fn sorted_count(sorted: [u32], limit: Int, rank: Int) {
 
   claim (sorted[rank] <= limit) == (rank < up_to(sorted, limit))
 
-  prove up_to(sorted, limit) == up_to(sorted[..rank], limit) + up_to(sorted[rank..], limit)
-  prove up_to(sorted, limit) == up_to(sorted[..rank + 1], limit) + up_to(sorted[rank + 1..], limit)
   prove if sorted[rank] <= limit { up_to(sorted[..rank + 1], limit) == rank + 1 }
-  prove if sorted[rank] > limit { up_to(sorted[rank..], limit) == 0 }
 }

@@ -89,9 +89,4 @@ pub proof fn means_agree(
   }
 
   claim identical(mean_among(fit, screen, among), mean_at(fit, screen, sessions, pixels))
-
-  prove identical(
-    among.map(target => miss(fit, screen, target.pixel, target.samples())),
-    pixels.map(pixel => miss(fit, screen, pixel, recorded.at(sessions, pixel))),
-  )
 }

@@ -89,7 +89,6 @@ simd fn find_near(mapper: Mapper, sample: Sample) -> Found? {
     out[k] = moved(readings[k], variables, term => mapper.lanes.weights[term][k])
   }
 
-  prove are_corrected(out, mapper, sample)
   blend(mapper, out, openness)
 }
 

@@ -19,7 +19,6 @@ pub simd fn pick(list: [Sample], screen: Screen) -> (Picks, Picks) {
   simd512.enable()
   var left = Readings.blank(list.size), right = Readings.blank(list.size)
   for start in 0..list.size by lanes {
-    invariant left.x.size == list.size.round_up(lanes) and right.x.size == left.x.size
     invariant every i in 0..min(start, list.size) {
       are_keys(left.x[i], left.y[i], list[i].left, list[i].head, screen)
         and are_keys(right.x[i], right.y[i], list[i].right, list[i].head, screen)
@@ -29,9 +28,6 @@ pub simd fn pick(list: [Sample], screen: Screen) -> (Picks, Picks) {
     block = Block.of(list[start..])
     left.put(start, block.left, block.head, screen)
     right.put(start, block.right, block.head, screen)
-    prove every i in start..min(start + lanes, list.size) {
-      identical(block.at(i - start), list[i])
-    }
 
     prove every i in 0..min(start + lanes, list.size) {
       are_keys(left.x[i], left.y[i], list[i].left, list[i].head, screen)
@@ -114,7 +110,6 @@ simd fn Readings.steady(take self, size: Size) -> Picks {
   (middle_x, middle_y) = (median(keys, valid), median(y[..size], valid))
   prove middle_x.abs() <= 1e5 and middle_y.abs() <= 1e5
   for i, edit key in keys {
-    invariant keys.size == before.size
     invariant every j in i..keys.size { keys[j] == before[j] }
     invariant every j in 0..i {
       if before[j] == absent { keys[j] == absent } else { is_distance(keys[j]) }
@@ -126,10 +121,6 @@ simd fn Readings.steady(take self, size: Size) -> Picks {
   }
 
   proof same_present(before, keys)
-  prove every key in keys { key == absent or is_distance(key) }
-  prove valid == keys.count(key => key != absent)
-  proof middle_is_present(keys, valid)
-  prove is_distance(ranks.nth(keys, valid / 2))
   proof limit_is_no_less(ranks.nth(keys, valid / 2))
   picks_up_to(keys, (stray_factor * median(keys, valid)).ordered_bits())
 }
@@ -141,7 +132,6 @@ fn median(keys: [u32], valid: Size) -> F32 {
   claim ranks.nth(keys, valid / 2) != absent and keys.has(ranks.nth(keys, valid / 2))
   claim identical(result, F32.from_ordered_bits(ranks.nth(keys, valid / 2)))
 
-  proof middle_is_present(keys, valid)
   F32.from_ordered_bits(ranks.nth(keys, valid / 2))
 }
 
@@ -150,8 +140,6 @@ inline fn picks_up_to(keys: [u32], limit: u32) -> Picks {
 
   var picks = Picks { masks: List.filled(keys.size / lanes, 0), count: 0 }
   for i, edit mask in picks.masks {
-    invariant picks.count > 0 or every j in 0..i * lanes { keys[j] > limit }
-
     row = keys.chunk(i, lanes)
     mask = masks.bitmask_x16(k => row[k] <= limit)
     picks.count += mask.count_ones()
@@ -174,22 +162,11 @@ proof fn limit_is_no_less(key: u32) {
   claim key <= (stray_factor * F32.from_ordered_bits(key)).ordered_bits()
 
   middle = F32.from_ordered_bits(key)
-  prove middle.ordered_bits() == key
   prove middle <= stray_factor * middle
-}
-
-proof fn middle_is_present(keys: [u32], valid: Size) {
-  require 0 < valid <= keys.size <= 1 << 48, valid == keys.count(key => key != absent)
-
-  claim ranks.nth(keys, valid / 2) != absent
-
-  prove valid == ranks.up_to(keys, absent - 1)
 }
 
 proof fn key_is_in_reach(reading: F32) {
   claim if reading.abs() <= 1e5 { is_in_reach(reading.ordered_bits()) }
-
-  prove identical(F32.from_ordered_bits(reading.ordered_bits()), reading)
 }
 
 proof fn distance_is_a_key(x: u32, y: u32, middle_x: F32, middle_y: F32) {

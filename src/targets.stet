@@ -137,11 +137,7 @@ fn all_looks(sessions: [Session], screen: Screen) -> List<read Look> fails Calib
 
   var looks = List<read Look>()
   for session in sessions {
-    invariant every look in looks { screen.has(look.target) }
-
     for look in session.looks {
-      invariant every other in looks { screen.has(other.target) }
-
       if not screen.has(look.target) { fail :target_off_screen(look.target) }
       looks.push(look)
     }
@@ -278,9 +274,7 @@ fn spread_out(pixels: [Pixel], count: Int) -> Set<Pixel> {
 
   var gaps = List.filled(pixels.size, Int.max_value())
   spec var taken: List<Pixel> = []
-  for at, (across, down) in [(1, 1), (1, -1), (-1, 1), (-1, -1)] {
-    invariant taken.size <= at and are_gaps(gaps, pixels, taken)
-
+  for (across, down) in [(1, 1), (1, -1), (-1, 1), (-1, -1)] {
     if pixels.min_by(pixel => across * pixel.x + down * pixel.y) is some(corner) {
       narrow_gaps(edit gaps, pixels, corner)
       spec taken = taken + [corner]

@@ -166,9 +166,6 @@ inline fn nth_distance(
       == Int(blocks.is_found(packed))
   }
 
-  prove keys.count(key => key <= nth and key != absent)
-      + found.count(packed => is_past(packed, axis(packed), center, nth))
-    == count
   prove ranks.up_to(keys, absent - 1) == count
   nth
 }
@@ -219,6 +216,7 @@ pub fn draw(screen: Screen, needs: [Need]) -> ZoomMap {
       )
     }
 
+    // A cell has a size just if a target so far is in it.
     invariant every row in 0..cells_per_side {
       every column in 0..cells_per_side {
         (measured[row][column] is not none) == any done in needs[..at] {
