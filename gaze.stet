@@ -102,17 +102,19 @@ pub fn Corrector.calibrate(edit self, sessions: [Session]) -> Outcome fails Cali
     }
   }
 
-  // A button that needs no zoom holds 95% of the positions that the correction now in use gives
-  // for the samples that were recorded there.
+  // In and next to a target's cell, a button that needs no zoom holds 95% of the positions that the
+  // correction now in use gives for that target's samples.
   claim if succeeds {
-    every pixel: Pixel {
-      every button: Button {
-        @map.should_zoom(pixel, button)
-          or scores.holds(
-            button,
+    every target: Pixel {
+      every pixel: Pixel {
+        if recorded.is_beside(pixel, target, @screen) {
+          zoom.is_safe(
+            @map,
             pixel,
-            scores.yielded(@mapper.fit, @screen, recorded.at(sessions, pixel)),
+            target,
+            scores.yielded(@mapper.fit, @screen, recorded.at(sessions, target)),
           )
+        }
       }
     }
   }

@@ -6,6 +6,10 @@ import ./positions { Eyes, Position }
 import ./samples { Eye, Head, Sample }
 import ./screen { Pixel, Screen, Side }
 
+pub fn is_on(screen: Screen, pixel: Pixel) -> Bool {
+  pixel.x >= 0 and pixel.y >= 0 and pixel.x < screen.width and pixel.y < screen.height
+}
+
 // A head is lost if it's more than 10 m from the origin on any axis, or has a NaN.
 pub fn is_head_valid(head: Head) -> Bool {
   -1e4 <= head.x <= 1e4 and -1e4 <= head.y <= 1e4 and -1e4 <= head.z <= 1e4

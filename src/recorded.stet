@@ -25,7 +25,7 @@ pub spec fn is_seen(sessions: [Session], screen: Screen, pixel: Pixel) -> Bool {
 }
 
 pub spec fn are_on_screen(sessions: [Session], screen: Screen) -> Bool {
-  every look in looks(sessions) { screen.has(look.target) }
+  every look in looks(sessions) { plain.is_on(screen, look.target) }
 }
 
 // Whether these are nine or more different targets that have a valid sample.
@@ -52,9 +52,15 @@ pub spec fn is_toward(corner: Corner, pixel: Pixel, target: Pixel, screen: Scree
   }
 }
 
+// Whether the two are in the same cell of the map, or in cells that touch.
+pub spec fn is_beside(pixel: Pixel, target: Pixel, screen: Screen) -> Bool {
+  -1 <= target.x * 8 / screen.width - pixel.x * 8 / screen.width <= 1
+    and -1 <= target.y * 8 / screen.height - pixel.y * 8 / screen.height <= 1
+}
+
 // Whether the pixel is on the screen, and has targets that were seen on all sides of it.
 pub spec fn is_measured(sessions: [Session], screen: Screen, pixel: Pixel) -> Bool {
-  screen.has(pixel) and every corner: Corner {
+  plain.is_on(screen, pixel) and every corner: Corner {
     any target: Pixel {
       is_seen(sessions, screen, target) and is_toward(corner, pixel, target, screen)
     }

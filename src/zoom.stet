@@ -4,7 +4,7 @@ import cpu/simd512
 import ./blocks { Packed }
 import ./correction { Correction }
 import ./mapper { Mapper }
-import ./positions
+import ./positions { Position }
 import ./ranks { absent }
 import ./recorded { Corner }
 import ./samples { Sample }
@@ -195,6 +195,7 @@ pub fn draw(screen: Screen, needs: [Need]) -> ZoomMap {
   require needs.size > 0, needs.all(need => screen.has(need.pixel))
 
   claim every need in needs { is_at_least(result.button_at(need.pixel), need.button()) }
+  claim every need in needs { allows_for(result, need, screen) }
   claim every pixel: Pixel {
     (result.button_at(pixel) is not none)
       == (screen.has(pixel) and every corner: Corner {
@@ -284,7 +285,22 @@ spec fn is_surrounded(measured: Cells, row: Int, column: Int) -> Bool {
     and has_target_toward(measured, row, column, :below_right)
 }
 
+// An estimate is at least what was measured in its cell and in those that touch it.
+spec fn covers_around(estimated: Button?, measured: Cells, row: Int, column: Int) -> Bool {
+  estimated is none or every near_row in 0..cells_per_side {
+    every near_column in 0..cells_per_side {
+      if -1 <= near_row - row <= 1 and -1 <= near_column - column <= 1 {
+        keeps(estimated, measured[near_row][near_column])
+      }
+    }
+  }
+}
+
 fn estimate_all(measured: Cells) -> Cells {
+  claim every row in 0..cells_per_side {
+    every column in 0..cells_per_side { covers_around(result[row][column], measured, row, column) }
+  }
+
   claim every row in 0..cells_per_side {
     every column in 0..cells_per_side {
       (result[row][column] is not none) == is_surrounded(measured, row, column)
@@ -316,6 +332,7 @@ fn estimate(measured: Cells, row: Int, column: Int) -> Button? {
   require 0 <= row < cells_per_side, 0 <= column < cells_per_side
 
   claim keeps(result, measured[row][column])
+  claim covers_around(result, measured, row, column)
   claim (result is not none) == is_surrounded(measured, row, column)
 
   for away in 1..=max_cells_away {
@@ -365,6 +382,22 @@ pub fn ZoomMap.should_zoom(self, pixel: Pixel, button: Button) -> Bool {
   not button.covers(needed)
 }
 
+// A click at this pixel zooms in on every button that would miss over 5% of a target's positions.
+pub spec fn is_safe(map: ZoomMap, pixel: Pixel, target: Pixel, found: [Position?]) -> Bool {
+  every button: Button {
+    map.should_zoom(pixel, button) or scores.holds(button, target, found)
+  }
+}
+
+// Any size that the map has in or next to the need's cell is enough for it.
+pub spec fn allows_for(map: ZoomMap, need: Need, screen: Screen) -> Bool {
+  every pixel: Pixel {
+    if recorded.is_beside(pixel, need.pixel, screen) and map.button_at(pixel) is some(button) {
+      button.width > 2 * need.across.reach and button.height > 2 * need.down.reach
+    }
+  }
+}
+
 // What a map that `draw` made from each target's need says about the sessions.
 pub proof fn is_drawn_from(
   map: ZoomMap,
@@ -376,12 +409,7 @@ pub proof fn is_drawn_from(
 ) {
   require split.is_from(sessions, screen),
     are_for(needs, fit, screen, split.fitted + split.left_out)
-  require every need in needs {
-    map.button_at(need.pixel) is some(button)
-      and button.width > 2 * need.across.reach
-      and button.height > 2 * need.down.reach
-  }
-
+  require every need in needs { allows_for(map, need, screen) }
   require every pixel: Pixel {
     (map.button_at(pixel) is not none)
       == (screen.has(pixel) and every corner: Corner {
@@ -393,10 +421,11 @@ pub proof fn is_drawn_from(
     (map.button_at(pixel) is not none) == recorded.is_measured(sessions, screen, pixel)
   }
 
-  claim every pixel: Pixel {
-    every button: Button {
-      map.should_zoom(pixel, button)
-        or scores.holds(button, pixel, scores.yielded(fit, screen, recorded.at(sessions, pixel)))
+  claim every target: Pixel {
+    every pixel: Pixel {
+      if recorded.is_beside(pixel, target, screen) {
+        is_safe(map, pixel, target, scores.yielded(fit, screen, recorded.at(sessions, target)))
+      }
     }
   }
 
