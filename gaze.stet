@@ -11,7 +11,7 @@ import ./src/mapper { Mapper }
 import ./src/plain
 import ./src/positions
 import ./src/recorded
-import ./src/rounding
+import ./src/proofs/rounding
 import ./src/samples
 import ./src/scores
 import ./src/screen

@@ -1,5 +1,7 @@
 // Finds medians and other ranks without sorting, by counting in vector loops.
 
+part proofs/ranks
+
 import cpu/simd512
 
 // Stands in for a number that's missing, so that a list of keys needn't be packed.
@@ -73,33 +75,4 @@ inline fn largest_up_to(keys: [u32], limit: u32) -> u32 {
   }
 
   largest
-}
-
-// Raising the limit raises the count just if it passes a key.
-proof fn counts_between(keys: [u32], low: Int, high: Int) {
-  claim if low <= high { up_to(keys, low) <= up_to(keys, high) }
-  claim if low <= high {
-    (up_to(keys, low) == up_to(keys, high)) == every key in keys { key <= low or key > high }
-  }
-}
-
-proof fn sorted_at_rank(keys: [u32], key: u32, rank: Int) {
-  require 0 <= rank < keys.size, is_at_rank(keys, key, rank)
-
-  claim key == keys.sorted()[rank]
-
-  sorted = keys.sorted()
-  sorted_count(sorted, key, rank)
-  sorted_count(sorted, key - 1, rank)
-}
-
-proof fn sorted_count(sorted: [u32], limit: Int, rank: Int) {
-  require 0 <= rank < sorted.size
-  require every j in 0..sorted.size {
-    every i in 0..j { sorted[i] <= sorted[j] }
-  }
-
-  claim (sorted[rank] <= limit) == (rank < up_to(sorted, limit))
-
-  prove if sorted[rank] <= limit { up_to(sorted[..rank + 1], limit) == rank + 1 }
 }

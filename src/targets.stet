@@ -1,5 +1,7 @@
 // Gathers calibration sessions by target, and chooses the targets to leave out of fitting.
 
+part proofs/targets
+
 import masks
 import ./recorded
 import ./samples { Sample, lanes }
@@ -146,23 +148,6 @@ fn all_looks(sessions: [Session], screen: Screen) -> List<read Look> fails Calib
   looks
 }
 
-spec fn Target.is_steady(self) -> Bool {
-  any fixation in @fixations { fixation.left.count > 0 or fixation.right.count > 0 }
-}
-
-spec fn is_grouped(
-  by_pixel: Map<Pixel, Target>,
-  looks: [Look],
-  screen: Screen,
-  pixel: Pixel,
-) -> Bool {
-  target = by_pixel.get(pixel) else return recorded.among(looks, pixel).is_empty()
-  target.pixel == pixel
-    and (any look in looks { look.target == pixel })
-    and identical(target.samples(), recorded.among(looks, pixel))
-    and target.is_steady() == recorded.has_valid(target.samples(), screen)
-}
-
 fn group(looks: [read Look], screen: Screen) -> Map<Pixel, Target> {
   claim every pixel: Pixel { is_grouped(result, looks, screen, pixel) }
 
@@ -252,18 +237,6 @@ pub fn split(take targets: List<Target>) -> Split {
   Split { fitted, left_out }
 }
 
-proof fn counts_chosen(among: [Target], chosen: Set<Pixel>) {
-  claim if are_distinct(among) and (every pixel in chosen { has_pixel(among, pixel) }) {
-    among.filter(target => chosen.has(target.pixel)).size == chosen.size
-  }
-
-  if are_distinct(among) and (every pixel in chosen { has_pixel(among, pixel) }) {
-    picked = among.filter(target => chosen.has(target.pixel))
-    pigeonhole(picked, target => target.pixel, chosen.keys())
-    pigeonhole(chosen.keys(), pixel => pixel, picked.map(target => target.pixel))
-  }
-}
-
 // Chooses `count` pixels, each as far as can be from the corner ones and those already chosen. The
 // corner ones aren't chosen, since a fit without them would have to guess where drift is worst.
 fn spread_out(pixels: [Pixel], count: Int) -> Set<Pixel> {
@@ -297,22 +270,6 @@ fn spread_out(pixels: [Pixel], count: Int) -> Set<Pixel> {
   }
 
   chosen
-}
-
-// Just the pixels that are taken have no gap.
-spec fn are_gaps(gaps: [Int], pixels: [Pixel], taken: [Pixel]) -> Bool {
-  gaps.size == pixels.size
-    and every i, pixel in pixels { gaps[i] >= 0 and (gaps[i] == 0) == taken.has(pixel) }
-}
-
-proof fn one_is_free(pixels: [Pixel], taken: [Pixel]) {
-  claim if pixels.all_distinct(pixel => pixel) and taken.size < pixels.size {
-    any pixel in pixels { not taken.has(pixel) }
-  }
-
-  if pixels.all_distinct(pixel => pixel) and (every pixel in pixels { taken.has(pixel) }) {
-    pigeonhole(pixels, pixel => pixel, taken)
-  }
 }
 
 // A gap is the square of the distance to the nearest pixel that's taken.

@@ -6,12 +6,12 @@
 //     0.35  from the errors in u, v, a, b and c
 //     0.14  from averaging the eyes, and adding a half
 
-import ./correction { Correction, EyeCorrection, Weight, Weights }
-import ./exact
-import ./plain { Terms }
-import ./positions { Eyes }
-import ./samples { Eye, Head, Sample }
-import ./screen { Screen, Side }
+import ../correction { Correction, EyeCorrection, Weight, Weights }
+import ../exact
+import ../plain { Terms }
+import ../positions { Eyes }
+import ../samples { Eye, Head, Sample }
+import ../screen { Screen, Side }
 
 pub proof fn is_within_a_pixel(fit: Correction, screen: Screen, sample: Sample) {
   claim plain.agrees(exact.position(fit, screen, sample), plain.position(fit, screen, sample))

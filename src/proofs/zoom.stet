@@ -1,0 +1,107 @@
+// The lemmas and terms that only zoom.stet's proofs use.
+
+part of zoom
+
+spec fn is_past(packed: Packed, at: Int, center: Int, reach: Int) -> Bool {
+  blocks.is_found(packed) and (at - center > reach or center - at > reach)
+}
+
+proof fn both_axes_hold(found: [Packed], button: Button, target: Pixel, across: Int, down: Int) {
+  require button.width > 2 * across, button.height > 2 * down
+
+  claim found
+      .map(packed => blocks.unpacked(packed))
+      .count(position => scores.is_off(button, target, position))
+    <= found.count(packed => is_past(packed, blocks.x_of(packed), target.x, across))
+      + found.count(packed => is_past(packed, blocks.y_of(packed), target.y, down))
+  claim found.map(packed => blocks.unpacked(packed)).count(position => position is not none)
+    == found.count(packed => blocks.is_found(packed))
+}
+
+spec fn has_target_in(measured: Cells, top: Int, bottom: Int, left: Int, right: Int) -> Bool {
+  any row in 0..cells_per_side {
+    any column in 0..cells_per_side {
+      top <= row <= bottom and left <= column <= right and measured[row][column] is not none
+    }
+  }
+}
+
+spec fn has_target_toward(measured: Cells, row: Int, column: Int, corner: Corner) -> Bool {
+  match corner {
+    :above_left => has_target_in(measured, row - 3, row, column - 3, column)
+    :above_right => has_target_in(measured, row - 3, row, column, column + 3)
+    :below_left => has_target_in(measured, row, row + 3, column - 3, column)
+    :below_right => has_target_in(measured, row, row + 3, column, column + 3)
+  }
+}
+
+spec fn is_surrounded(measured: Cells, row: Int, column: Int) -> Bool {
+  has_target_toward(measured, row, column, :above_left)
+    and has_target_toward(measured, row, column, :above_right)
+    and has_target_toward(measured, row, column, :below_left)
+    and has_target_toward(measured, row, column, :below_right)
+}
+
+// An estimate is at least what was measured in its cell and in those that touch it.
+spec fn covers_around(estimated: Button?, measured: Cells, row: Int, column: Int) -> Bool {
+  estimated is none or every near_row in 0..cells_per_side {
+    every near_column in 0..cells_per_side {
+      if -1 <= near_row - row <= 1 and -1 <= near_column - column <= 1 {
+        keeps(estimated, measured[near_row][near_column])
+      }
+    }
+  }
+}
+
+// What a map that `draw` made from each target's need says about the sessions.
+pub proof fn is_drawn_from(
+  map: ZoomMap,
+  needs: [Need],
+  fit: Correction,
+  split: Split,
+  sessions: [Session],
+  screen: Screen,
+) {
+  require split.is_from(sessions, screen),
+    are_for(needs, fit, screen, split.fitted + split.left_out)
+  require every need in needs { allows_for(map, need, screen) }
+  require every pixel: Pixel {
+    (map.button_at(pixel) is not none)
+      == (screen.has(pixel) and every corner: Corner {
+        any need in needs { recorded.is_toward(corner, pixel, need.pixel, screen) }
+      })
+  }
+
+  claim every pixel: Pixel {
+    (map.button_at(pixel) is not none) == recorded.is_measured(sessions, screen, pixel)
+  }
+
+  claim every target: Pixel {
+    every pixel: Pixel {
+      if recorded.is_beside(pixel, target, screen) {
+        is_safe(map, pixel, target, scores.yielded(fit, screen, recorded.at(sessions, target)))
+      }
+    }
+  }
+
+  all = split.fitted + split.left_out
+  prove every target in all { target.is_from(sessions, screen) }
+  prove every need in needs { recorded.is_seen(sessions, screen, need.pixel) }
+  prove every pixel: Pixel {
+    if recorded.is_seen(sessions, screen, pixel) { targets.has_pixel(all, pixel) }
+  }
+
+  prove every pixel: Pixel {
+    if recorded.is_seen(sessions, screen, pixel) {
+      any need in needs { need.pixel == pixel }
+    }
+  }
+
+  prove every pixel: Pixel {
+    if not recorded.is_seen(sessions, screen, pixel) {
+      every position in scores.yielded(fit, screen, recorded.at(sessions, pixel)) {
+        position is none
+      }
+    }
+  }
+}
