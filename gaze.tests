@@ -332,3 +332,38 @@ test "what a shut eye reads has no effect on a calibration" (seed: u16, x: F32, 
   expect first.calibrate([session]) == second.calibrate([with_shut_eyes_at(session, x, y)])
   expect first == second
 }
+
+test "of kinds that predict equally well, the simplest is proposed" {
+  var tracker = Tracker { ..Tracker(14), corner_drift: 0.0, sway: 0.0, jitter: 0.0, wander: 0.0 }
+  var corrector = Corrector(simulator.screen)
+  expect corrector.calibrate([tracker.session(4, 4)]) is :adopted(trial) and trial.kind == :offset
+}
+
+test "a fitted target's button also suits the fit that left it out" (seed: u16) {
+  var tracker = Tracker(seed)
+  sessions = [tracker.session(4, 4)]
+  var corrector = Corrector(simulator.screen)
+
+  // So few targets are now and then overfitted, and the fit is refused.
+  if corrector.calibrate(sessions) is not :adopted(_) { return }
+
+  fitted = targets.split(targets.gather(sessions, simulator.screen)).fitted
+  expect contest.best_fit(fitted, simulator.screen, Correction.identity()) is some(best)
+    and every i, target in fitted {
+      corrector.map.button_at(target.pixel) is some(button)
+        and button.covers(zoom.measure(best.stand_ins[i], simulator.screen, target).button())
+    }
+}
+
+test "a correction that's refused has no effect on the map" {
+  var tracker = Tracker(3)
+  var corrector = calibrated(tracker.session(5, 5))
+  session = tracker.session(5, 5)
+  left_out = left_out_of(session)
+  sessions = [skewed(session, 80.0, pixel => not left_out.has(pixel))]
+  expect corrector.calibrate(sessions) is :kept(_)
+
+  all = targets.gather(sessions, simulator.screen)
+  needs = all.map(target => zoom.measure(corrector.mapper.fit, simulator.screen, target))
+  expect corrector.map == zoom.draw(simulator.screen, needs)
+}

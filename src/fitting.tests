@@ -103,3 +103,46 @@ test "taking a target back is the same as never adding it" {
   fitted = taken_back.solve(:quadratic, Correction.identity()) else panic("it has a solution")
   expect miss(fitted, corner).is_near(expected, 0.1)
 }
+
+// The right eye is seen at the first `seen` targets. Taking one back counts it out of both totals.
+fn refits_right_eye(count: Size, seen: Size, taken_back: Size?) -> Bool {
+  var tracker = Tracker(6)
+  var looks = copy tracker.session(4, 4).looks[..count]
+  for edit look in looks[seen..] {
+    for edit sample in look.samples { sample.right = Eye.lost() }
+  }
+
+  all = targets.gather([Session { looks }], simulator.screen)
+  var equations = Equations.of(all, simulator.screen)
+  if taken_back is some(i) { equations = equations.without(all[i]) }
+  current = Correction.identity()
+  fitted = equations.solve(:offset, current) else panic("an offset can be fitted")
+  fitted.right != current.right
+}
+
+test refits_right_eye {
+  16, 8, none => true
+  15, 7, none => false
+  16, 8, 0    => false
+  15, 7, 14   => true
+}
+
+// The head is this far left or right at each target, like the squares of a chessboard.
+fn corrects_a_sway_of(millimeters: F32) -> Bool {
+  var tracker = Tracker { ..noiseless(), sway: 0.0, corner_drift: 0.0 }
+  var session = tracker.session(4, 4)
+  for i, edit look in session.looks {
+    sway = if (i + i / 4) % 2 == 0 { millimeters } else { -millimeters }
+    for edit sample in look.samples {
+      sample.head.x = sway
+      sample.left.x += sway
+    }
+  }
+
+  fit(session, :head).left.x[3] != 0.0
+}
+
+test corrects_a_sway_of {
+  4.5 => false
+  5.5 => true
+}
