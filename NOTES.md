@@ -22,6 +22,7 @@
 - Two valid eyes are averaged. Each sample stands alone, with no smoothing over time.
 - "Beats" means a strictly smaller mean distance, with every target counting the same. A tie keeps
   the current correction. A new one is also refused if it's worse at the other targets.
+- Only the kind that predicts best is judged. If it loses, no simpler kind is tried in its place.
 - The four corner targets are never left out, and looks at the same pixel are one target, whichever
   sessions they're in. The correction that's adopted is the one that was judged, and isn't refitted.
 - A target with no valid sample is ignored. Stray readings within a look aren't fitted to, but do
@@ -31,4 +32,5 @@
 - An eye that was seen at fewer than half of the fitted targets keeps its earlier correction.
 - Each calibration that doesn't fail replaces the whole map, even if the correction is kept.
 - A cell of the map is measured only if there are targets on all sides of it, within three cells.
-  A target in its own row or column counts for both sides.
+  A target in its own row or column counts for both sides. Its size is enough for every target in
+  it, and in the cells that touch it.

@@ -64,16 +64,33 @@ Half of `correct_one`'s time there is waiting for the recording to come from mem
 A position takes 4 bytes, and `calibrate` doesn't copy the sessions. A list or a calibration of 32,768 samples or more is shared among the cores, which `STET_CORES` limits. The answers are the same on any number of them.
 
 ## What's proved
-- Every position from `correct_one` is a whole pixel on the screen, there's none when both eyes are less than half open, and it never allocates. A list or a batch gets one answer for each sample.
-- An eye that's less than half open, or whose reading isn't finite, is never valid. An open eye that points at the screen always is. That the vector code follows this rule is only tested.
-- `calibrate` changes the correction only when it returns `:adopted`. The new one was then worked out without the targets that were left out, and has a smaller mean miss on them than the old one. That the mean miss is measured correctly is only tested. A call that fails changes nothing.
-- A map is drawn with a button for each target that's at least as large as was measured there. `should_zoom` is false only where the map has a size and your button is at least that large. The measuring, and that `calibrate` draws the map from it, are only tested.
+The claims are in gaze.stet. They're stated with plain versions that share no code with the package: src/plain.stet for what's valid and for positions, src/exact.stet for the same in F32, src/recorded.stet for what the sessions hold, and src/scores.stet for misses and buttons.
+
+**Positions,** for every screen, correction and sample, including NaNs and infinities:
+- A sample yields a position exactly when its head and at least one eye are valid, by the limits in NOTES.md. The position names just the valid eyes, and is a whole pixel on the screen.
+- It's within one pixel, on each axis, of the plain F64 version's. That version holds the screen's sides in F32s, and a test checks that every side fits exactly.
+- What the tracker says about an invalid eye has no effect on the position.
+- `correct_all` and `correct` give each sample just what `correct_one` does. None of the three panics, and `correct_one` never allocates. An index that's out of range for `at` does panic.
+
+**Adopting a correction:**
+- `calibrate` doesn't fail if every target is on the screen and nine of them have a valid sample. A call that fails changes nothing, and the correction changes only on `:adopted`.
+- A quarter of the targets that have a valid sample are left out, rounded down, which is at least two. The fitting is given each of the others, with just the samples that were recorded there.
+- An adopted correction has a smaller mean miss than the old one at the targets that were left out, over all the positions that their samples yield. Those two means are the ones that the `Trial` reports.
+- No kind that can be fitted predicts the fitted targets better than the one that's proposed. It's adopted exactly when it wins at the targets left out and is no worse at the others.
+- These proofs stop at solving for the weights, and at which readings count as steady. They'd still hold if every fit were poor, or if none were found.
+
+**The map:**
+- A new `Corrector` zooms everywhere. After `calibrate`, a cell has a size exactly when targets with a valid sample lie on all sides of it, within three cells. A click zooms exactly when there's no size, or your button is narrower or shorter than it.
+- In a target's cell and in those that touch it, a button that needs no zoom holds at least 95% of the positions that the correction in use gives for that target's samples, when it's centered on the target. That's so whether the correction was adopted or kept.
+- The proof is about the calibration's own samples, and sets no upper limit on a size.
+
+The claims on `calibrate` cover the calls that return or fail. All of the proofs are about the source, and assume that the compiler and the threads do what it says.
 
 ## What's only tested
-- A sample yields a position exactly when its head and at least one eye are valid, the position names just the valid eyes, and those from a list or a batch are on the screen. These are `tested claim`s, which were proved before the code was tuned.
-- Positions are within one pixel of a plain F64 version's (src/positions.tests), up to the largest screen and weights. That also checks that an invalid eye's reading has no effect, and the limits on a valid head.
-- The vector code gives exactly what plain scalar versions do, for positions, steady readings, the equations, misses and the map's needs. test/day.sh checks the built code on a whole day, with one core and with four.
-- The fits remove offsets, head movement and corner drift, and a better one does get adopted.
-- The map's buttons catch 95% of later clicks after a session of 30 targets, and parts that weren't measured always zoom.
+- The fits remove offsets, head movement and corner drift, and a calibration cuts the error in later use. The vector code for steady readings and for the equations gives exactly what plain scalar versions do.
+- `calibrate` doesn't panic on odd sessions, and an invalid eye's reading has no effect on it. What's recorded at the targets left out has no effect on the weights, even through the choice of steady readings.
+- The targets that are left out are spread over the screen, and are never the corners. The simpler kind wins a tie.
+- The map's buttons catch 95% of later clicks after a session of 30 targets. That rests on the allowances for eyes that settle differently and for a fit that flatters itself, and on the sizes in cells that touch no target. That the sizes are no larger than those call for is also only tested.
+- The code as it's built, with vectors and threads. test/day.sh runs a whole day, on one core and on four. test/odd.sh does the same with and without AVX-512, on six screens from 1 by 1 to 32,768 by 32,767, with NaNs, infinities, lost heads and numbers at each limit. It compares positions with the plain versions', and calibrations with those of a build that has no vectors.
 
-All of the tests' data is simulated or generated. The package hasn't been tried on a real tracker. An index that's out of range for `at` panics.
+All of the tests' data is simulated or generated. The package hasn't been tried on a real tracker.

@@ -1,4 +1,4 @@
-// Applies a correction to a list of samples, or to one. positions.tests has the plain version.
+// Applies a correction to a list of samples, or to one. plain.stet has the plain version.
 
 import ./blocks { Packed }
 import ./exact
