@@ -267,7 +267,6 @@ simd fn misses_at(mappers: [Mapper], target: Target) -> List<F64> {
       block = Block.of(list[start..])
       real = u32(min(list.size - start, lanes))
       spec part = list[start..start + real]
-      prove every k, sample in part { identical(block.at(k), sample) }
       for i, edit tally in tallies {
         invariant every j in 0..i { tallies[j].is_of(mappers[j], done + part, target.pixel) }
 

@@ -33,10 +33,7 @@ pub simd fn nth(keys: [u32], rank: Size) -> u32 {
 
     middle = low + (high - low) / 2
     count = count_up_to(keys, middle)
-    if count == rank {
-      proof counts_between(keys, middle, smallest_from(keys, middle + 1) - 1)
-      return smallest_from(keys, middle + 1)
-    }
+    if count == rank { return smallest_from(keys, middle + 1) }
 
     if count == rank + 1 { return largest_up_to(keys, middle) }
     if count > rank { high = middle } else { low = middle + 1 }

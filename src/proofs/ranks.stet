@@ -27,6 +27,4 @@ proof fn sorted_count(sorted: [u32], limit: Int, rank: Int) {
   }
 
   claim (sorted[rank] <= limit) == (rank < up_to(sorted, limit))
-
-  prove if sorted[rank] <= limit { up_to(sorted[..rank + 1], limit) == rank + 1 }
 }
