@@ -367,3 +367,17 @@ test "a correction that's refused has no effect on the map" {
   needs = all.map(target => zoom.measure(corrector.mapper.fit, simulator.screen, target))
   expect corrector.map == zoom.draw(simulator.screen, needs)
 }
+
+// The tracker has no noise, but reads a fifth too far from the middle of the screen.
+fn stretched_look(x: Int, y: Int) -> Look {
+  eye = Eye { x: 960.0 + 1.2 * F32(x - 960), y: 540.0 + 1.2 * F32(y - 540) }
+  sample = Sample { left: eye, right: eye, head: Head { x: 0.0, y: 0.0, z: 600.0 } }
+  Look { target: Pixel { x, y }, samples: [sample] }
+}
+
+test "drift that runs off the screen still makes a small button zoom" {
+  looks = [0, 540, 1079][..].flat_map(y => [0, 960, 1919][..].map(x => stretched_look(x, y)))
+  var corrector = Corrector(simulator.screen)
+  _ = corrector.calibrate([Session { looks }])
+  expect hit_rate(corrector, [stretched_look(300, 200)]) == 1.0
+}
