@@ -381,3 +381,55 @@ test "drift that runs off the screen still makes a small button zoom" {
   _ = corrector.calibrate([Session { looks }])
   expect hit_rate(corrector, [stretched_look(300, 200)]) == 1.0
 }
+
+type Margin = Int where 0 <= it <= 100
+data EdgeSitting { seed: u8, lines: Count, margin: Margin, offset: i8, drift: i8, sway: u8 }
+
+// How far the corrected eyes point from the target on each axis, on the screen or off it.
+fn aims(corrector: Corrector, look: Look) -> List<(F64, F64)> {
+  fit = corrector.mapper.fit
+  look.samples.filter_map(sample => {
+    eyes = try plain.valid_eyes(sample, corrector.screen)
+    left = plain.corrected(fit.left, corrector.screen, sample.left, sample.head)
+    right = plain.corrected(fit.right, corrector.screen, sample.right, sample.head)
+    (
+      (plain.average(eyes, left.0, right.0) - F64(look.target.x)).abs(),
+      (plain.average(eyes, left.1, right.1) - F64(look.target.y)).abs(),
+    )
+  })
+}
+
+// A position may be a pixel from the plain version's. No button has to be larger than the screen.
+fn is_within(away: F64, size: Int, side: Int) -> Bool {
+  2.0 * (away - 1.0) < F64(size) or size >= side - 1
+}
+
+test "a target's button holds 95% of where the eyes pointed, even past an edge" (
+  sitting: EdgeSitting,
+) {
+  EdgeSitting { seed, lines, margin, offset, drift, sway } = sitting
+  var tracker = Tracker {
+    ..Tracker(seed),
+    offset: F64(offset),
+    corner_drift: F64(drift),
+    sway: F64(sway),
+  }
+
+  Screen { width, height } = simulator.screen
+  looks = List.filled_by(lines * lines, i => tracker.look(Pixel {
+    x: margin + (width - 1 - 2 * margin) * (i % lines) / (lines - 1),
+    y: margin + (height - 1 - 2 * margin) * (i / lines) / (lines - 1),
+  }))
+
+  var corrector = Corrector(simulator.screen)
+  _ = corrector.calibrate([Session { looks }])
+  for look in looks {
+    button = corrector.map.button_at(look.target) else panic("a target's cell is measured")
+    all = aims(corrector, look)
+    held = all.count(((across, down)) => {
+      is_within(across, button.width, width) and is_within(down, button.height, height)
+    })
+
+    expect 20 * held >= 19 * all.size
+  }
+}
