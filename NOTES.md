@@ -34,3 +34,4 @@
 - A cell of the map is measured only if there are targets on all sides of it, within three cells.
   A target in its own row or column counts for both sides. Its size is enough for every target in
   it, and in the cells that touch it.
+- The map counts drift past an edge in full, up to half a screen, though positions stop at the edge.

@@ -32,3 +32,17 @@ pub fn Correction.identity() -> Correction {
   eye = EyeCorrection { rest: Head { x: 0.0, y: 0.0, z: 0.0 }, x: zeros, y: zeros }
   Correction { left: eye, right: eye }
 }
+
+// Moves every position by (x, y), or as far as the limit on weights allows, and returns how far.
+pub fn Correction.slide(edit self, x: Int, y: Int) -> (Int, Int) {
+  (slide_axis(edit @left.x, edit @right.x, x), slide_axis(edit @left.y, edit @right.y, y))
+}
+
+fn slide_axis(edit left: Weights, edit right: Weights, wanted: Int) -> Int {
+  room = (max_weight - max(left[0].abs(), right[0].abs()).ceil()).to_int()
+    else panic("weights are finite")
+  step = wanted.clamp(-room, room)
+  left[0] += F32(step)
+  right[0] += F32(step)
+  step
+}

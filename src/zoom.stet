@@ -74,8 +74,31 @@ pub spec fn are_for(needs: [Need], fit: Correction, screen: Screen, among: [Targ
   needs.size == among.size and every i, target in among { needs[i].is_for(fit, screen, target) }
 }
 
+// Positions stop at the screen's edges, which hides any drift beyond them, though a button a little
+// farther in would feel all of it. So if they get that far, they're also measured with the whole
+// picture slid to the middle of the screen.
+pub fn measure(fit: Correction, screen: Screen, target: Target) -> Need {
+  claim result.is_for(fit, screen, target)
+
+  var need = measure_on_screen(fit, screen, target)
+  if need.reaches_an_edge(screen) {
+    Pixel { x, y } = target.pixel
+    var slid = fit
+    (right, down) = slid.slide(screen.width / 2 - x, screen.height / 2 - y)
+    middle = Pixel { x: x + right, y: y + down }
+    need.include(measure_on_screen(slid, screen, Target { ..target, pixel: middle }))
+  }
+
+  need
+}
+
+fn Need.reaches_an_edge(self, screen: Screen) -> Bool {
+  @across.reach >= min(@pixel.x, screen.width - 1 - @pixel.x)
+    or @down.reach >= min(@pixel.y, screen.height - 1 - @pixel.y)
+}
+
 // zoom.tests has the plain version.
-pub simd fn measure(fit: Correction, screen: Screen, target: Target) -> Need {
+simd fn measure_on_screen(fit: Correction, screen: Screen, target: Target) -> Need {
   claim result.is_for(fit, screen, target)
 
   simd512.enable()

@@ -67,8 +67,33 @@ test "any correction's needs are what the plain version measures" (fit: Correcti
   var tracker = Tracker { ..Tracker(seed), jitter: each(0.0, 6.0, 300.0) }
   sessions = [tracker.recorded_session(3, 3, Int(seed) % 70), tracker.session(3, 3)]
   for target in targets.gather(sessions, simulator.screen) {
-    expect measure(fit, simulator.screen, target) == plain_measure(fit, simulator.screen, target)
+    expect measure_on_screen(fit, simulator.screen, target)
+      == plain_measure(fit, simulator.screen, target)
   }
+}
+
+// The tracker reads (x, y) whenever she looks at the pixel.
+fn button_for(size: Screen, pixel: Pixel, x: F32, y: F32, fit: Correction) -> Button {
+  eye = Eye { x, y }
+  recorded = [Sample { left: eye, right: eye, head: Head { x: 0.0, y: 0.0, z: 0.0 } }]
+  (left, right) = steady.pick(recorded, size)
+  fixation = Fixation { samples: recorded, left, right }
+  measure(fit, size, Target { pixel, fixations: [fixation] }).button()
+}
+
+test "drift past any edge is measured in full" {
+  (x, y, right, down) =
+    each((10, 400, -90, 0), (799, 400, 90, 7), (400, 0, 0, -50), (5, 790, 3, 50))
+  expect button_for(board, Pixel { x, y }, F32(x + right), F32(y + down), Correction.identity())
+    == Button { width: 2 * right.abs() + 1, height: 2 * down.abs() + 1 }
+}
+
+test "drift past an edge is measured on the largest screen, where the weights limit the slide" {
+  wall = Screen { width: 32_768, height: 32_768 }
+  var fit = Correction.identity()
+  (fit.left.x[0], fit.right.x[0]) = (100.25, 100.25)
+  expect button_for(wall, Pixel { x: 0, y: 0 }, -400.0, -20.0, fit)
+    == Button { width: 601, height: 41 }
 }
 
 test "a bad corner enlarges the buttons near it, and no others" {
