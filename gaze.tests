@@ -433,3 +433,16 @@ test "a target's button holds 95% of where the eyes pointed, even past an edge" 
     expect 20 * held >= 19 * all.size
   }
 }
+
+test "one more look that changes no correction doesn't halve the buttons" {
+  var tracker = Tracker(0)
+  session = tracker.session(4, 4)
+  var corrector = calibrated(session)
+  before = corrector.map
+  extra = Session { looks: [tracker.look(session.looks[0].target)] }
+  expect corrector.calibrate([session, extra]) is :kept(_)
+  for look in session.looks {
+    Button { width, height } = before.button_at(look.target) else panic("it was measured")
+    expect corrector.map.should_zoom(look.target, Button { width: width / 2, height })
+  }
+}
