@@ -446,3 +446,37 @@ test "one more look that changes no correction doesn't halve the buttons" {
     expect corrector.map.should_zoom(look.target, Button { width: width / 2, height })
   }
 }
+
+// She calibrates with what she's recorded so far, or else afresh, and with some looks more.
+data Visit { seed: u8, lines: Count, looks: u8, is_afresh: Bool }
+type Visits = List<Visit> where it.size <= 2
+
+test "while a correction is in use, its targets' buttons suit the fits that left them out" (
+  seed: u8,
+  lines: Count,
+  visits: Visits,
+) {
+  var corrector = Corrector(simulator.screen), sessions = List<Session>()
+  var stand_ins = List<(Pixel, Correction)>()
+  for visit in [Visit { seed, lines, looks: 0, is_afresh: true }] + visits {
+    var tracker = Tracker(visit.seed)
+    var session = tracker.session(visit.lines, visit.lines)
+    if visit.is_afresh { sessions.clear() } else { session.looks.truncate(Int(visit.looks) % 26) }
+    sessions.push(session)
+
+    before = corrector.mapper.fit
+    outcome = corrector.calibrate(sessions)
+    all = targets.gather(sessions, simulator.screen)
+    if outcome is :adopted(_) {
+      fitted = targets.split(all).fitted
+      best = contest.best_fit(fitted, simulator.screen, before) else panic("one was adopted")
+      stand_ins = List.filled_by(fitted.size, i => (fitted[i].pixel, best.stand_ins[i]))
+    }
+
+    for (pixel, stand_in) in stand_ins {
+      target = all.first_where(target => target.pixel == pixel) else continue
+      expect corrector.map.button_at(pixel) is some(button)
+        and button.covers(zoom.measure(stand_in, simulator.screen, target).button())
+    }
+  }
+}
