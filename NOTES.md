@@ -35,3 +35,5 @@
   A target in its own row or column counts for both sides. Its size is enough for every target in
   it, and in the cells that touch it.
 - The map counts drift past an edge in full, up to half a screen, though positions stop at the edge.
+- At a target that the correction in use was fitted to, in this calibration or an earlier one, the
+  map also allows for how a fit without that target does there.

@@ -3,7 +3,7 @@
 
 pub module
 
-import ./src/contest { Challenger }
+import ./src/contest
 import ./src/correction { Correction }
 import ./src/exact
 import ./src/fitting
@@ -15,8 +15,7 @@ import ./src/proofs/rounding
 import ./src/samples
 import ./src/scores
 import ./src/screen
-import ./src/targets { Split }
-import ./src/threads
+import ./src/targets { Split, Target }
 import ./src/zoom { Need }
 
 pub type Side = screen.Side
@@ -47,8 +46,13 @@ pub type ZoomMap = zoom.ZoomMap
 pub const cells_per_side = zoom.cells_per_side
 
 // Holds one user's current correction for one screen, and the map that goes with it.
-pub type Corrector { pub readonly screen: Screen, mapper: Mapper, pub readonly map: ZoomMap }
-  where mapper.screen == screen
+pub type Corrector {
+  pub readonly screen: Screen,
+  mapper: Mapper,
+  // For each target that the correction was fitted to, the same kind fitted without that target.
+  stand_ins: Map<Pixel, Correction>,
+  pub readonly map: ZoomMap,
+} where mapper.screen == screen
 
 // Until it's calibrated, it masks blinks and averages the eyes but moves nothing, and its map says
 // to zoom in everywhere.
@@ -56,7 +60,12 @@ pub fn Corrector.new(screen: Screen) -> Corrector {
   claim result.screen == screen
   claim every pixel: Pixel { result.map.button_at(pixel) is none }
 
-  Corrector { screen, mapper: Mapper(Correction.identity(), screen), map: zoom.unmeasured(screen) }
+  Corrector {
+    screen,
+    mapper: Mapper(Correction.identity(), screen),
+    stand_ins: Map(),
+    map: zoom.unmeasured(screen),
+  }
 }
 
 // Fits several corrections to the sessions, and adopts the best if it beats the current one on
@@ -124,17 +133,19 @@ pub fn Corrector.calibrate(edit self, sessions: [Session]) -> Outcome fails Cali
   // Each side has its own targets' samples and no others, which the claims above rest on.
   prove split.is_from(sessions, @screen)
 
-  challenger = contest.best_fit(split.fitted, @screen, @mapper.fit)
   var outcome = Outcome.no_fit
-  if challenger is some(best) {
+  if contest.best_fit(split.fitted, @screen, @mapper.fit) is some(best) {
     outcome = contest.judge(best, @mapper.fit, split, @screen)
     spec pixels = split.left_out.map(target => target.pixel)
     proof scores.means_agree(best.correction, @screen, sessions, split.left_out, pixels)
     proof scores.means_agree(@mapper.fit, @screen, sessions, split.left_out, pixels)
-    if outcome is :adopted(_) { @mapper = Mapper(best.correction, @screen) }
+    if outcome is :adopted(_) {
+      @mapper = Mapper(best.correction, @screen)
+      @stand_ins = best.stand_ins_by_pixel(split.fitted)
+    }
   }
 
-  needs = @needs(split, challenger)
+  needs = @needs(split.fitted) + @needs(split.left_out)
   @map = zoom.draw(@screen, needs)
   proof zoom.is_drawn_from(@map, needs, @mapper.fit, split, sessions, @screen)
   outcome
@@ -164,24 +175,23 @@ spec fn is_fair(
 }
 
 // Measures the button that each target needs under the current correction.
-fn Corrector.needs(self, split: Split, challenger: Challenger?) -> List<Need> {
-  claim zoom.are_for(result, @mapper.fit, @screen, split.fitted + split.left_out)
+fn Corrector.needs(self, among: [Target]) -> List<Need> {
+  claim zoom.are_for(result, @mapper.fit, @screen, among)
 
-  fit = @mapper.fit
-  var needs = targets.map(split.fitted, target => zoom.measure(fit, @screen, target))
+  targets.map(among, target => @need(target))
+}
 
-  // A correction flatters itself at the targets that it was fitted to, so each of those also has to
-  // suit the fit that left it out.
-  if challenger is some(best) and best.correction == fit {
-    indexes = List.filled_by(needs.size, i => i)
-    others = threads.map(indexes, targets.total_size(split.fitted), i => {
-      zoom.measure(best.stand_ins[i], @screen, split.fitted[i])
-    })
+// A correction flatters itself at the targets that it was fitted to, in whichever calibration that
+// was. So each of those also has to suit the fit that left it out.
+fn Corrector.need(self, target: Target) -> Need {
+  claim result.is_for(@mapper.fit, @screen, target)
 
-    for i, edit need in needs { need.include(others[i]) }
+  var need = zoom.measure(@mapper.fit, @screen, target)
+  if @stand_ins.get(target.pixel) is some(stand_in) {
+    need.include(zoom.measure(stand_in, @screen, target))
   }
 
-  needs + targets.map(split.left_out, target => zoom.measure(fit, @screen, target))
+  need
 }
 
 // Corrects every sample of a batch.

@@ -355,16 +355,34 @@ test "a fitted target's button also suits the fit that left it out" (seed: u16) 
     }
 }
 
+// Each target that these sessions' challenger is fitted to, and the fit that left it out.
+fn stand_ins_for(sessions: [Session], current: Correction) -> List<(Pixel, Correction)> {
+  fitted = targets.split(targets.gather(sessions, simulator.screen)).fitted
+  best = contest.best_fit(fitted, simulator.screen, current) else panic("they have a fit")
+  List.filled_by(fitted.size, i => (fitted[i].pixel, best.stand_ins[i]))
+}
+
 test "a correction that's refused has no effect on the map" {
   var tracker = Tracker(3)
-  var corrector = calibrated(tracker.session(5, 5))
+  first = tracker.session(5, 5)
+  var corrector = calibrated(first)
   session = tracker.session(5, 5)
   left_out = left_out_of(session)
   sessions = [skewed(session, 80.0, pixel => not left_out.has(pixel))]
   expect corrector.calibrate(sessions) is :kept(_)
 
-  all = targets.gather(sessions, simulator.screen)
-  needs = all.map(target => zoom.measure(corrector.mapper.fit, simulator.screen, target))
+  stand_ins = stand_ins_for([first], Correction.identity())
+  needs = targets.gather(sessions, simulator.screen).map(target => {
+    var need = zoom.measure(corrector.mapper.fit, simulator.screen, target)
+    for (pixel, stand_in) in stand_ins {
+      if pixel == target.pixel {
+        need.include(zoom.measure(stand_in, simulator.screen, target))
+      }
+    }
+
+    need
+  })
+
   expect corrector.map == zoom.draw(simulator.screen, needs)
 }
 
@@ -465,14 +483,9 @@ test "while a correction is in use, its targets' buttons suit the fits that left
     sessions.push(session)
 
     before = corrector.mapper.fit
-    outcome = corrector.calibrate(sessions)
-    all = targets.gather(sessions, simulator.screen)
-    if outcome is :adopted(_) {
-      fitted = targets.split(all).fitted
-      best = contest.best_fit(fitted, simulator.screen, before) else panic("one was adopted")
-      stand_ins = List.filled_by(fitted.size, i => (fitted[i].pixel, best.stand_ins[i]))
-    }
+    if corrector.calibrate(sessions) is :adopted(_) { stand_ins = stand_ins_for(sessions, before) }
 
+    all = targets.gather(sessions, simulator.screen)
     for (pixel, stand_in) in stand_ins {
       target = all.first_where(target => target.pixel == pixel) else continue
       expect corrector.map.button_at(pixel) is some(button)

@@ -31,6 +31,14 @@ pub type Outcome = adopted(Trial) | kept(Trial) | no_fit
 // `stand_ins` has, for each fitted target, the same kind of correction fitted without that target.
 pub data Challenger { kind: Kind, correction: Correction, stand_ins: List<Correction>, miss: F64 }
 
+pub fn Challenger.stand_ins_by_pixel(self, fitted: [Target]) -> Map<Pixel, Correction> {
+  require fitted.size == @stand_ins.size
+
+  var by_pixel = Map<Pixel, Correction>()
+  for i, target in fitted { by_pixel[target.pixel] = @stand_ins[i] }
+  by_pixel
+}
+
 // Fits every kind, and returns the one that best predicts each target from the others. The simpler
 // kind wins a tie. It's never shown the targets that are left out.
 pub fn best_fit(fitted: [Target], screen: Screen, current: Correction) -> Challenger? {
