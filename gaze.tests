@@ -493,3 +493,26 @@ test "while a correction is in use, its targets' buttons suit the fits that left
     }
   }
 }
+
+// The share of a look's positions that would click, without zooming, outside a button of this size
+// at its target. A caller only knows the position, so that's where this asks the map.
+fn misclick_rate(corrector: Corrector, look: Look, button: Button) -> F64 {
+  pixels = look.samples.filter_map(sample => corrector.correct_one(sample)?.pixel)
+  misclicks = pixels.count(pixel => {
+    is_on_button = 2 * (pixel.x - look.target.x).abs() < button.width
+      and 2 * (pixel.y - look.target.y).abs() < button.height
+    not is_on_button and not corrector.map.should_zoom(pixel, button)
+  })
+
+  F64(misclicks) / F64(pixels.size)
+}
+
+test "a click zooms in where a bad corner's positions land" {
+  var tracker = Tracker(0)
+  session = tracker.session(6, 5)
+  corner = session.looks[0].target
+  drifting = skewed(session, 700.0, pixel => pixel == corner)
+  var corrector = Corrector(simulator.screen)
+  _ = corrector.calibrate([drifting])
+  expect misclick_rate(corrector, drifting.looks[0], Button { width: 400, height: 400 }) <= 0.05
+}
