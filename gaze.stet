@@ -128,6 +128,18 @@ pub fn Corrector.calibrate(edit self, sessions: [Session]) -> Outcome fails Cali
     }
   }
 
+  // Had she clicked on each of a target's samples, at most 5% would have missed a button there
+  // without zooming, whatever its size and wherever they landed.
+  claim if succeeds {
+    every target: Pixel {
+      zoom.seldom_misclicks(
+        @map,
+        target,
+        scores.yielded(@mapper.fit, @screen, recorded.at(sessions, target)),
+      )
+    }
+  }
+
   split = targets.split(targets.gather(sessions, @screen))
 
   // Each side has its own targets' samples and no others, which the claims above rest on.

@@ -363,6 +363,20 @@ pub spec fn is_safe(map: ZoomMap, pixel: Pixel, target: Pixel, found: [Position?
   }
 }
 
+// Whatever the size of a button at the target, at most 5% of the positions miss it without zooming.
+pub spec fn seldom_misclicks(map: ZoomMap, target: Pixel, found: [Position?]) -> Bool {
+  every button: Button {
+    20 * found.count(position => is_misclick(map, button, target, position))
+      <= found.count(position => position is not none)
+  }
+}
+
+// A caller doesn't know the target, so the map is asked about the position.
+spec fn is_misclick(map: ZoomMap, button: Button, target: Pixel, position: Position?) -> Bool {
+  Position { pixel, .. } = position else return false
+  scores.is_off(button, target, position) and not map.should_zoom(pixel, button)
+}
+
 // Any size that the map has in or next to the need's cell is enough for it.
 pub spec fn allows_for(map: ZoomMap, need: Need, screen: Screen) -> Bool {
   every pixel: Pixel {
