@@ -33,7 +33,8 @@
 - Each calibration that doesn't fail replaces the whole map, even if the correction is kept.
 - A cell of the map is measured only if there are targets on all sides of it, within three cells.
   A target in its own row or column counts for both sides. Its size is enough for every target in
-  it, and in the cells that touch it.
+  it or in the cells that touch it, and for any other whose positions landed in it, apart from the
+  farthest few.
 - The map counts drift past an edge in full, up to half a screen, though positions stop at the edge.
 - At a target that the correction in use was fitted to, in this calibration or an earlier one, the
   map also allows for how a fit without that target does there.

@@ -35,18 +35,21 @@ pub data Scatter {
   jitter: Int,
 }
 
-pub data Need { pixel: Pixel, across: Scatter, down: Scatter }
+// `landings` are the positions within its reach that are more than a cell's width or height from
+// the target. There are usually none.
+pub data Need { pixel: Pixel, across: Scatter, down: Scatter, landings: List<Pixel> = [] }
 
 // Each axis loses at most one position in 40, so this holds at least 95% of them.
 pub fn Need.button(self) -> Button {
   Button { width: 2 * @across.reach + 1, height: 2 * @down.reach + 1 }
 }
 
-// Widens this to cover another measurement of the same target.
+// Widens its button to cover another measurement of the same target.
 pub fn Need.include(edit self, other: Need) {
   claim @pixel == old @pixel
     and @across.reach >= old @across.reach
     and @down.reach >= old @down.reach
+    and @landings == old @landings
 
   @across = wider(@across, other.across)
   @down = wider(@down, other.down)
@@ -60,14 +63,19 @@ fn wider(a: Scatter, b: Scatter) -> Scatter {
   }
 }
 
-// Whether the need's button holds 95% of the positions that this correction gives at the target.
+// Whether the need's button holds 95% of the positions that this correction gives at the target,
+// and a map that allows for the need would zoom in on those wherever they landed.
 pub spec fn Need.is_for(self, fit: Correction, screen: Screen, target: Target) -> Bool {
   found = scores.yielded(fit, screen, target.samples())
-  @pixel == target.pixel and every button: Button {
-    if button.width > 2 * @across.reach and button.height > 2 * @down.reach {
-      scores.holds(button, @pixel, found)
+  @pixel == target.pixel
+    and (every button: Button {
+      if button.width > 2 * @across.reach and button.height > 2 * @down.reach {
+        scores.holds(button, @pixel, found)
+      }
+    })
+    and every map: ZoomMap {
+      if allows_for(map, self, screen) { seldom_misclicks(map, @pixel, found) }
     }
-  }
 }
 
 pub spec fn are_for(needs: [Need], fit: Correction, screen: Screen, among: [Target]) -> Bool {
@@ -129,7 +137,51 @@ simd fn measure_on_screen(fit: Correction, screen: Screen, target: Target) -> Ne
     both_axes_hold(found, button, target.pixel, across.reach, down.reach)
   }
 
-  Need { pixel: target.pixel, across, down }
+  landings = far_landings(found, target.pixel, across.reach, down.reach, screen)
+  need = Need { pixel: target.pixel, across, down, landings }
+  prove every map: ZoomMap {
+    every button: Button {
+      if allows_for(map, need, screen) {
+        20 * yielded.count(position => is_misclick(map, button, target.pixel, position))
+          <= yielded.count(position => position is not none)
+      }
+    }
+  } by {
+    misclicks_are_past(found, map, button, need, screen)
+  }
+
+  need
+}
+
+fn far_landings(
+  found: [Packed],
+  target: Pixel,
+  across: Int,
+  down: Int,
+  screen: Screen,
+) -> List<Pixel> {
+  require screen.has(target)
+
+  claim every packed in found { is_noted(packed, target, across, down, result, screen) }
+
+  if not is_far(across, down, screen) { return [] }
+
+  var landings = List<Pixel>()
+  for at, packed in found {
+    invariant every done in found[..at] { is_noted(done, target, across, down, landings, screen) }
+
+    pixel = Pixel { x: blocks.x_of(packed), y: blocks.y_of(packed) }
+    (x, y) = ((pixel.x - target.x).abs(), (pixel.y - target.y).abs())
+    is_in_reach = blocks.is_found(packed) and x <= across and y <= down
+    if is_in_reach and is_far(x, y, screen) { landings.push(pixel) }
+  }
+
+  landings
+}
+
+// A miss that's no larger than a cell ends in the target's cell, or in one that touches it.
+fn is_far(across: Int, down: Int, screen: Screen) -> Bool {
+  across > screen.width / cells_per_side or down > screen.height / cells_per_side
 }
 
 inline fn scatter(found: [Packed], target: Int, axis: fn(Packed) -> u16) -> Scatter {
@@ -259,7 +311,41 @@ pub fn draw(screen: Screen, needs: [Need]) -> ZoomMap {
     }
   }
 
-  ZoomMap { screen, cells: estimate_all(measured) }
+  var map = ZoomMap { screen, cells: estimate_all(measured) }
+  map.cover_landings(needs)
+  map
+}
+
+// A click asks the map where it lands, so a target's button is needed there too.
+fn ZoomMap.cover_landings(edit self, needs: [Need]) {
+  claim @is_widened(old self)
+  claim every need in needs {
+    every pixel in need.landings { @has_room_for(need, pixel) }
+  }
+
+  for at, need in needs {
+    invariant @is_widened(old self)
+    invariant every done in needs[..at] {
+      every pixel in done.landings { @has_room_for(done, pixel) }
+    }
+
+    spec before = self
+    for i, pixel in need.landings {
+      invariant @is_widened(before)
+      invariant every done in need.landings[..i] { @has_room_for(need, done) }
+
+      @widen(pixel, need.button())
+    }
+  }
+}
+
+// A cell that wasn't measured always zooms, and stays that way.
+fn ZoomMap.widen(edit self, pixel: Pixel, least: Button) {
+  claim @is_widened(old self)
+  claim @button_at(pixel) is none or is_at_least(@button_at(pixel), least)
+
+  button = @button_at(pixel) else return
+  @cells[cell_of(pixel.y, @screen.height)][cell_of(pixel.x, @screen.width)] = larger(button, least)
 }
 
 pub spec fn is_at_least(cell: Button?, least: Button) -> Bool {
@@ -377,11 +463,11 @@ spec fn is_misclick(map: ZoomMap, button: Button, target: Pixel, position: Posit
   scores.is_off(button, target, position) and not map.should_zoom(pixel, button)
 }
 
-// Any size that the map has in or next to the need's cell is enough for it.
+// Any size that the map has in or next to the need's cell, or at one of its landings, is enough.
 pub spec fn allows_for(map: ZoomMap, need: Need, screen: Screen) -> Bool {
   every pixel: Pixel {
-    if recorded.is_beside(pixel, need.pixel, screen) and map.button_at(pixel) is some(button) {
-      button.width > 2 * need.across.reach and button.height > 2 * need.down.reach
+    if recorded.is_beside(pixel, need.pixel, screen) or need.landings.has(pixel) {
+      map.has_room_for(need, pixel)
     }
   }
 }

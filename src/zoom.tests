@@ -43,11 +43,14 @@ fn plain_measure(fit: Correction, size: Screen, target: Target) -> Need {
     fixation.samples.filter_map(sample => positions.correct_one(mapper, sample)?.pixel)
   })
 
-  Need {
-    pixel: target.pixel,
-    across: plain_scatter(pixels.map(pixel => pixel.x - target.pixel.x)),
-    down: plain_scatter(pixels.map(pixel => pixel.y - target.pixel.y)),
-  }
+  across = plain_scatter(pixels.map(pixel => pixel.x - target.pixel.x))
+  down = plain_scatter(pixels.map(pixel => pixel.y - target.pixel.y))
+  landings = pixels.filter(pixel => {
+    (x, y) = ((pixel.x - target.pixel.x).abs(), (pixel.y - target.pixel.y).abs())
+    x <= across.reach and y <= down.reach and (x > size.width / 8 or y > size.height / 8)
+  })
+
+  Need { pixel: target.pixel, across, down, landings }
 }
 
 fn plain_scatter(misses: [Int]) -> Scatter {
@@ -102,6 +105,15 @@ test "a bad corner enlarges the buttons near it, and no others" {
   map = draw(board, needs)
   expect map.button_at(each(Pixel { x: 0, y: 0 }, middle(1, 1))) == Button { width: 91, height: 31 }
   expect map.button_at(each(middle(4, 4), middle(7, 0), Pixel { x: 799, y: 799 })) == square(31)
+}
+
+test "a target's button is needed where its positions land, and nowhere on the way" {
+  var needs = grid([0, 2, 4, 5, 7])
+  needs[0].across.reach = 500
+  needs[0].landings = [middle(5, 0)]
+  map = draw(board, needs)
+  expect map.button_at(middle(5, 0)) == Button { width: 1001, height: 31 }
+  expect map.button_at(each(middle(3, 0), middle(4, 0), middle(6, 0), middle(5, 1))) == square(31)
 }
 
 test "a click zooms in if the button is too narrow or too short" {

@@ -18,6 +18,59 @@ proof fn both_axes_hold(found: [Packed], button: Button, target: Pixel, across: 
     == found.count(packed => blocks.is_found(packed))
 }
 
+// A position that's within reach is beside its target, or else among the landings.
+spec fn is_noted(
+  packed: Packed,
+  target: Pixel,
+  across: Int,
+  down: Int,
+  landings: [Pixel],
+  screen: Screen,
+) -> Bool {
+  Position { pixel, .. } = blocks.unpacked(packed) else return true
+  is_past(packed, pixel.x, target.x, across)
+    or is_past(packed, pixel.y, target.y, down)
+    or recorded.is_beside(pixel, target, screen)
+    or landings.has(pixel)
+}
+
+proof fn misclicks_are_past(
+  found: [Packed],
+  map: ZoomMap,
+  button: Button,
+  need: Need,
+  screen: Screen,
+) {
+  require every packed in found {
+    is_noted(packed, need.pixel, need.across.reach, need.down.reach, need.landings, screen)
+  }
+
+  claim if allows_for(map, need, screen) {
+    found
+        .map(packed => blocks.unpacked(packed))
+        .count(position => is_misclick(map, button, need.pixel, position))
+      <= found.count(
+        packed => is_past(packed, blocks.x_of(packed), need.pixel.x, need.across.reach)
+      ) + found.count(packed => is_past(packed, blocks.y_of(packed), need.pixel.y, need.down.reach))
+  }
+
+  claim found.map(packed => blocks.unpacked(packed)).count(position => position is not none)
+    == found.count(packed => blocks.is_found(packed))
+}
+
+spec fn ZoomMap.has_room_for(self, need: Need, pixel: Pixel) -> Bool {
+  button = @button_at(pixel) else return true
+  button.width > 2 * need.across.reach and button.height > 2 * need.down.reach
+}
+
+// The same cells have a size, and none is smaller.
+spec fn ZoomMap.is_widened(self, before: ZoomMap) -> Bool {
+  every pixel: Pixel {
+    (@button_at(pixel) is none) == (before.button_at(pixel) is none)
+      and keeps(@button_at(pixel), before.button_at(pixel))
+  }
+}
+
 spec fn has_target_in(measured: Cells, top: Int, bottom: Int, left: Int, right: Int) -> Bool {
   any row in 0..cells_per_side {
     any column in 0..cells_per_side {
@@ -82,6 +135,10 @@ pub proof fn is_drawn_from(
         is_safe(map, pixel, target, scores.yielded(fit, screen, recorded.at(sessions, target)))
       }
     }
+  }
+
+  claim every target: Pixel {
+    seldom_misclicks(map, target, scores.yielded(fit, screen, recorded.at(sessions, target)))
   }
 
   all = split.fitted + split.left_out
