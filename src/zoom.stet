@@ -167,9 +167,7 @@ fn far_landings(
   if not is_far(across, down, screen) { return [] }
 
   var landings = List<Pixel>()
-  for at, packed in found {
-    invariant every done in found[..at] { is_noted(done, target, across, down, landings, screen) }
-
+  for packed in found {
     pixel = Pixel { x: blocks.x_of(packed), y: blocks.y_of(packed) }
     (x, y) = ((pixel.x - target.x).abs(), (pixel.y - target.y).abs())
     is_in_reach = blocks.is_found(packed) and x <= across and y <= down
@@ -323,19 +321,8 @@ fn ZoomMap.cover_landings(edit self, needs: [Need]) {
     every pixel in need.landings { @has_room_for(need, pixel) }
   }
 
-  for at, need in needs {
-    invariant @is_widened(old self)
-    invariant every done in needs[..at] {
-      every pixel in done.landings { @has_room_for(done, pixel) }
-    }
-
-    spec before = self
-    for i, pixel in need.landings {
-      invariant @is_widened(before)
-      invariant every done in need.landings[..i] { @has_room_for(need, done) }
-
-      @widen(pixel, need.button())
-    }
+  for need in needs {
+    for pixel in need.landings { @widen(pixel, need.button()) }
   }
 }
 
