@@ -6,6 +6,24 @@
 - SPEC.md doesn't say what to do when an eye is valid but the head is lost. Such a sample yields no
   position, since a guess at the head could click the wrong thing.
 
+The figures in the rest of these are from demo/simulator.stet, where a good calibration misses by
+10 px and its buttons catch over 99% of later clicks.
+- Should an eye that calibration hardly saw be used? It keeps its earlier correction, which may be
+  none, and is averaged in when it comes back. The miss is then 26 px, and the buttons catch 82%.
+  Leaving it out while the other eye is valid would give 12 px and 99%.
+- Should a session with a still head replace a correction that knew about the head? It does if it
+  wins, which was 28% of the time, and the head's part is then lost. Over all such sessions the
+  buttons catch 84% once she moves. The alternative is to carry the old head weights over.
+- Is nine targets too few to accept? With 3 by 3, nothing is adopted 48% of the time, 6% of the
+  time the correction is worse than none, and 12% of the time the buttons catch under 90%. With
+  4 by 4 those are 1%, 0.2% and 5%, and with 6 by 5 none happened in 1,000 sessions. The least
+  could be raised, or a simpler kind tried when the best one loses.
+- Should the scores count drift past an edge, as the map does? They use the positions that a user
+  gets, so at a target on the edge, drift outward is no miss. A 4 by 4 grid on the very edges has
+  its correction refused half of the time. Counting it would adopt some that are worse there.
+- Should a head that jumps within a look be a stray? Only the eyes' readings are. If a tracker gives
+  0, 0, 0 for a lost head in 1% of a calibration's samples, the later miss is 18 px.
+
 ## Rules that must always hold
 1. My correction is replaced only by one that does better on targets that it wasn't fitted to.
 2. When neither of my eyes is valid, there's no position, so a blink never moves the pointer.
