@@ -28,10 +28,10 @@ fn on_click(corrector: Corrector, sample: Sample) -> Text {
 demo/main.stet calibrates a simulated tracker and prints its map. Build it with `stet build demo/main.stet -o tmp/demo`, and run `tmp/demo`.
 
 ## What you pass
-- A `Sample { left, right, head }` has an `Eye { x, y, openness }` for each eye, in pixels, and a `Head { x, y, z }` in millimeters. Use `Eye.lost()` for an eye that the tracker can't see, and a constant head if it doesn't track one.
+- A `Sample { left, right, head }` has an `Eye { x, y, openness }` for each eye, in pixels, and a `Head { x, y, z }` in millimeters. Use `Eye.lost()` for an eye that the tracker can't see, and NaNs for a head that it has lost, since 0, 0, 0 is a valid place. Use a constant head if it doesn't track one.
 - A `Session { looks }` has a `Look { target, samples }` for each target that was shown. Start recording once the eyes have arrived.
 
-For a good calibration, show 25 or more targets that come within a tenth of the screen of each edge, and have the user move her head a few centimeters between them, in all three directions. The least is nine targets. Several sessions can be passed at once. Nothing is saved, but the same calls always give the same corrector, so keep the sessions to restore one.
+For a good calibration, show 25 or more targets, with the outer ones about a twentieth of the screen from each edge, and have the user move her head a few centimeters between them, in all three directions. The least is nine targets. Several sessions can be passed at once. Nothing is saved, but the same calls always give the same corrector, so keep the sessions to restore one.
 
 ## Calls
 | Call | What it does |
@@ -46,7 +46,7 @@ For a good calibration, show 25 or more targets that come within a tenth of the 
 
 `calibrate` leaves out a quarter of the targets, and fits six kinds of correction to the rest, for each eye. They run from a plain offset to a cubic with terms for the head. The kind that best predicts each fitted target from the others then has to beat the current correction on the targets that were left out.
 
-The map's buttons hold 95% of the positions at each target, with an allowance for the eyes settling differently next time. That's an estimate for the conditions of the calibration. In simulation, a very unsteady gaze still hit about 90% in the corners, and a single session of nine targets was unreliable. Pointing with one eye after calibrating with two is less steady, and `Position.eyes` tells you when that happens.
+The map's buttons hold 95% of the positions at each target, with an allowance for the eyes settling differently next time. That's an estimate for the conditions of the calibration. In simulation, a very unsteady gaze still hit about 90% in the corners, and a single session of nine targets was unreliable. Pointing with one eye after calibrating with two is less steady, and `Position.eyes` tells you when that happens. Nor do the sizes allow for an eye that calibration didn't see, or for more head movement than it saw.
 
 ## Speed
 bench/day.stet times eight hours at 1,200 Hz. These are its best times for one hour, which is 4.3 million samples, on a shared Xeon with AVX-512. They include reading every position back, and can be half as long again when the machine is busy.
@@ -64,7 +64,7 @@ Half of `correct_one`'s time there is waiting for the recording to come from mem
 A position takes 4 bytes, and `calibrate` doesn't copy the sessions. A list or a calibration of 32,768 samples or more is shared among the cores, which `STET_CORES` limits. The answers are the same on any number of them.
 
 ## What's proved
-The claims are in gaze.stet. They're stated with plain versions that share no code with the package: src/plain.stet for what's valid and for positions, src/exact.stet for the same in F32, src/recorded.stet for what the sessions hold, and src/scores.stet for misses and buttons.
+The claims are in gaze.stet. They're stated with plain versions that share no code with the package: src/plain.stet for what's valid and for positions, src/exact.stet for the same in F32, src/recorded.stet for what the sessions hold, and src/scores.stet for misses and buttons. Where they speak of a fit, they mean whatever the package's own solver gives.
 
 **Positions,** for every screen, correction and sample, including NaNs and infinities:
 - A sample yields a position exactly when its head and at least one eye are valid, by the limits in NOTES.md. The position names just the valid eyes, and is a whole pixel on the screen.
@@ -82,7 +82,8 @@ The claims are in gaze.stet. They're stated with plain versions that share no co
 **The map:**
 - A new `Corrector` zooms everywhere. After `calibrate`, a cell has a size exactly when targets with a valid sample lie on all sides of it, within three cells. A click zooms exactly when there's no size, or your button is narrower or shorter than it.
 - In a target's cell and in those that touch it, a button that needs no zoom holds at least 95% of the positions that the correction in use gives for that target's samples, when it's centered on the target. That's so whether the correction was adopted or kept.
-- The proof is about the calibration's own samples, and sets no upper limit on a size.
+- Ask the map about each of a target's positions, as `on_click` does. At most 5% of them miss a button that's centered on the target without zooming first, whatever its size and wherever they land.
+- These proofs are about the calibration's own samples, and set no upper limit on a size. They'd still hold if every size were larger than the screen.
 
 The claims on `calibrate` cover the calls that return or fail. All of the proofs are about the source, and assume that the compiler and the threads do what it says.
 
@@ -90,7 +91,7 @@ The claims on `calibrate` cover the calls that return or fail. All of the proofs
 - The fits remove offsets, head movement and corner drift, and a calibration cuts the error in later use. The vector code for steady readings and for the equations gives exactly what plain scalar versions do.
 - `calibrate` doesn't panic on odd sessions, and an invalid eye's reading has no effect on it. What's recorded at the targets left out has no effect on the weights, even through the choice of steady readings.
 - The targets that are left out are spread over the screen, and are never the corners. The simpler kind wins a tie.
-- The map's buttons catch 95% of later clicks after a session of 30 targets. That rests on the allowances for eyes that settle differently and for a fit that flatters itself, and on the sizes in cells that touch no target. That the sizes are no larger than those call for is also only tested.
+- The map's buttons catch 95% of later clicks after a session of 30 targets. That rests on the allowances for eyes that settle differently, for drift past an edge and for a fit that flatters itself, and on the sizes in cells that touch no target. That the sizes are no larger than those call for is also only tested.
 - The code as it's built, with vectors and threads. test/day.sh runs a whole day, on one core and on four. test/odd.sh does the same with and without AVX-512, on six screens from 1 by 1 to 32,768 by 32,767, with NaNs, infinities, lost heads and numbers at each limit. It compares positions with the plain versions', and calibrations with those of a build that has no vectors.
 
 All of the tests' data is simulated or generated. The package hasn't been tried on a real tracker.
