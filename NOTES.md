@@ -1,28 +1,14 @@
 # Notes
 
 ## Open questions
-- SPEC.md doesn't say how a tracker reports a blink. Each eye's reading carries an openness from 0
-  to 1, and an eye that's less than half open is masked. A tracker that has only a flag passes 0 or 1.
-- SPEC.md doesn't say what to do when an eye is valid but the head is lost. Such a sample yields no
-  position, since a guess at the head could click the wrong thing.
-
-The figures in the rest of these are from demo/simulator.stet, where a good calibration misses by
-10 px and its buttons catch over 99% of later clicks.
+The figures are from demo/simulator.stet, where a good calibration misses by 10 px and its buttons
+catch over 99% of later clicks.
 - Should an eye that calibration hardly saw be used? It keeps its earlier correction, which may be
   none, and is averaged in when it comes back. The miss is then 26 px, and the buttons catch 82%.
   Leaving it out while the other eye is valid would give 12 px and 99%.
 - Should a session with a still head replace a correction that knew about the head? It does if it
   wins, which was 28% of the time, and the head's part is then lost. Over all such sessions the
   buttons catch 84% once she moves. The alternative is to carry the old head weights over.
-- Is nine targets too few to accept? With 3 by 3, nothing is adopted 48% of the time, 6% of the
-  time the correction is worse than none, and 12% of the time the buttons catch under 90%. With
-  4 by 4 those are 1%, 0.2% and 5%, and with 6 by 5 none happened in 1,000 sessions. The least
-  could be raised, or a simpler kind tried when the best one loses.
-- Should the scores count drift past an edge, as the map does? They use the positions that a user
-  gets, so at a target on the edge, drift outward is no miss. A 4 by 4 grid on the very edges has
-  its correction refused half of the time. Counting it would adopt some that are worse there.
-- Should a head that jumps within a look be a stray? Only the eyes' readings are. If a tracker gives
-  0, 0, 0 for a lost head in 1% of a calibration's samples, the later miss is 18 px.
 
 ## Rules that must always hold
 1. My correction is replaced only by one that does better on targets that it wasn't fitted to.
@@ -34,17 +20,21 @@ The figures in the rest of these are from demo/simulator.stet, where a good cali
    of the screen that wasn't measured.
 
 ## Other rules
+- An eye that's less than half open is masked. A tracker that has only a flag passes 0 or 1.
+- A lost head yields no position, even if an eye is valid. A lost head is passed as NaNs.
 - An eye isn't valid if it points more than a screen's width or height beyond the screen, and a head
   is lost if it's more than 10 m from the origin on any axis. Trackers use such numbers for "lost".
 - A valid look past an edge gives the nearest pixel on that edge.
 - Two valid eyes are averaged. Each sample stands alone, with no smoothing over time.
 - "Beats" means a strictly smaller mean distance, with every target counting the same. A tie keeps
   the current correction. A new one is also refused if it's worse at the other targets.
-- Only the kind that predicts best is judged. If it loses, no simpler kind is tried in its place.
+- Scores use the positions that a user gets, which stop at the edges.
+- A calibration needs nine targets. Only the kind that predicts best is judged. If it loses, no
+  simpler kind is tried in its place.
 - The four corner targets are never left out, and looks at the same pixel are one target, whichever
   sessions they're in. The correction that's adopted is the one that was judged, and isn't refitted.
 - A target with no valid sample is ignored. Stray readings within a look aren't fitted to, but do
-  count in the scores and the map.
+  count in the scores and the map. A head that jumps within a look isn't a stray.
 - A direction in which the head moved less than about 5 mm during calibration isn't corrected.
   Movement beyond 30 cm from its mean place is corrected as if it were 30 cm.
 - An eye that was seen at fewer than half of the fitted targets keeps its earlier correction.

@@ -46,7 +46,14 @@ For a good calibration, show 25 or more targets, with the outer ones about a twe
 
 `calibrate` leaves out a quarter of the targets, and fits six kinds of correction to the rest, for each eye. They run from a plain offset to a cubic with terms for the head. The kind that best predicts each fitted target from the others then has to beat the current correction on the targets that were left out.
 
-The map's buttons hold 95% of the positions at each target, with an allowance for the eyes settling differently next time. That's an estimate for the conditions of the calibration. In simulation, a very unsteady gaze still hit about 90% in the corners, and a single session of nine targets was unreliable. Pointing with one eye after calibrating with two is less steady, and `Position.eyes` tells you when that happens. Nor do the sizes allow for an eye that calibration didn't see, or for more head movement than it saw.
+The map's buttons hold 95% of the positions at each target, with an allowance for the eyes settling differently next time. That's an estimate for the conditions of the calibration. In simulation, a very unsteady gaze still hit about 90% in the corners. Pointing with one eye after calibrating with two is less steady, and `Position.eyes` tells you when that happens. Nor do the sizes allow for an eye that calibration didn't see, or for more head movement than it saw.
+
+## Limits
+The figures are from demo/simulator.stet, where a good calibration misses by 10 px and its buttons catch over 99% of later clicks.
+- There's no position while the head is lost, or while neither eye is at least half open, however good the readings are.
+- Nine targets are accepted, but unreliable. With 3 by 3, nothing is adopted 48% of the time, since no simpler kind is tried when the best one loses. 6% of the time the correction is worse than none, and 12% of the time the buttons catch under 90%. With 4 by 4 those are 1%, 0.2% and 5%, and with 6 by 5 none happened in 1,000 sessions.
+- The scores stop at the screen's edges, so at a target on an edge, drift outward is no miss. A 4 by 4 grid on the very edges has its correction refused half of the time.
+- A head that jumps within a look is believed. If a tracker gives 0, 0, 0 for a lost head in 1% of a calibration's samples, and you don't pass NaNs instead, the later miss is 18 px.
 
 ## Speed
 bench/day.stet times eight hours at 1,200 Hz. These are its best times for one hour, which is 4.3 million samples, on a shared Xeon with AVX-512. They include reading every position back, and can be half as long again when the machine is busy.
