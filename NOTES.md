@@ -37,7 +37,8 @@ catch over 99% of later clicks.
   count in the scores and the map. A head that jumps within a look isn't a stray.
 - A direction in which the head moved less than about 5 mm during calibration isn't corrected.
   Movement beyond 30 cm from its mean place is corrected as if it were 30 cm.
-- An eye that was seen at fewer than half of the fitted targets keeps its earlier correction.
+- An eye that was seen at fewer than half of the fitted targets isn't fitted, and keeps its earlier
+  correction. A fit that leaves out one of those targets uses the same eyes as the fit to them all.
 - Each calibration that doesn't fail replaces the whole map, even if the correction is kept.
 - A cell of the map is measured only if there are targets on all sides of it, within three cells.
   A target in its own row or column counts for both sides. Its size is enough for every target in

@@ -38,6 +38,7 @@ For a good calibration, show 25 or more targets, with the outer ones about a twe
 |-|-|
 | `Corrector(screen)` | Starts with no correction, and a map that zooms everywhere. A side can be up to 32,768 pixels. |
 | `calibrate(sessions)` | Returns `:adopted(trial)`, `:kept(trial)` or `:no_fit`, and measures the map again. It fails on a target that's off the screen, or too few targets. |
+| `fitted_eyes()` | Returns `:both`, `:left` or `:right`, or none until a correction is adopted. An eye is *fitted* if the calibration that produced the correction in use saw it at half or more of the fitted targets. |
 | `correct_one(sample)` | Returns a `Position { pixel, eyes }`, or none. |
 | `correct_all(list)` | Corrects a list of samples, such as a frame's or an hour's, without copying it. The result's `at(i)` is sample i's position, or none. |
 | `correct(batch)` | The same for a `Samples`, which you fill with `push`. `Samples.of(list)` makes a copy, so for a list, use `correct_all`. |

@@ -57,7 +57,7 @@ pub type Corrector {
 // Until it's calibrated, it masks blinks and averages the eyes but moves nothing, and its map says
 // to zoom in everywhere.
 pub fn Corrector.new(screen: Screen) -> Corrector {
-  claim result.screen == screen
+  claim result.screen == screen and result.fitted_eyes() is none
   claim every pixel: Pixel { result.map.button_at(pixel) is none }
 
   Corrector {
@@ -67,6 +67,10 @@ pub fn Corrector.new(screen: Screen) -> Corrector {
     map: zoom.unmeasured(screen),
   }
 }
+
+// The eyes that the calibration behind the correction in use saw at half or more of its fitted
+// targets. It's none until a correction is adopted.
+pub fn Corrector.fitted_eyes(self) -> Eyes? { @mapper.fit.fitted }
 
 // Fits several corrections to the sessions, and adopts the best if it beats the current one on
 // targets that were left out of fitting. Either way, the map is measured again from these sessions.

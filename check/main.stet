@@ -2,7 +2,7 @@
 // it loses an eye or the head. It panics on a wrong answer, and prints a digest of each
 // calibration, which test/odd.sh compares between builds.
 
-import gaze { Corrector, Eye, Head, Look, Pixel, Sample, Samples, Screen, Session }
+import gaze { Corrector, Eye, Eyes, Head, Look, Pixel, Sample, Samples, Screen, Session }
 import random { Rng }
 import /src/correction { Correction, EyeCorrection, term_count }
 import /src/exact
@@ -113,6 +113,7 @@ fn corrections(edit rng: Rng, screen: Screen) -> List<Correction> {
   ].map(((left, right, largest)) => Correction {
     left: eye_correction(edit rng, left, largest),
     right: eye_correction(edit rng, right, largest),
+    fitted: Eyes.both,
   })
 }
 

@@ -6,6 +6,7 @@
 // its rest, in units of 10 cm. uc and vc are there because leaning back stretches the whole
 // picture. r is uu + vv, so ur and vr catch a drift toward the corners with only two weights.
 
+import ./positions { Eyes }
 import ./samples { Head }
 
 pub const term_count = 15
@@ -24,13 +25,15 @@ pub type Weight = F32 where it.abs() <= max_weight
 pub type Weights = [Weight; term_count]
 
 pub data EyeCorrection { rest: Head, x: Weights, y: Weights } where rest.is_valid()
-pub data Correction { left: EyeCorrection, right: EyeCorrection }
+
+// `fitted` names the eyes that its calibration saw enough of. Any other has an earlier correction.
+pub data Correction { left: EyeCorrection, right: EyeCorrection, fitted: Eyes? }
 
 // Leaves every reading where it is.
 pub fn Correction.identity() -> Correction {
   zeros: Weights = [0.0; term_count]
   eye = EyeCorrection { rest: Head { x: 0.0, y: 0.0, z: 0.0 }, x: zeros, y: zeros }
-  Correction { left: eye, right: eye }
+  Correction { left: eye, right: eye, fitted: none }
 }
 
 // Moves every position by (x, y), or as far as the limit on weights allows, and returns how far.

@@ -6,6 +6,7 @@
 // with each term of the *target* instead. Statisticians call that instrumental variables.
 
 import ./correction { Correction, EyeCorrection, Weight, Weights, term_count }
+import ./positions { Eyes }
 import ./samples { Head }
 import ./screen { Screen }
 import ./sums { Band, Bands, Frame, band_rows, columns, x_side, y_side }
@@ -31,7 +32,7 @@ type Matrix = [[F64; columns]; term_count]
 // Sums over the targets at which one eye was seen.
 data EyeSums { bands: Bands, seen: Int }
 
-pub type Equations { frame: Frame, count: Int, left: EyeSums, right: EyeSums }
+pub type Equations { frame: Frame, eyes: Eyes, left: EyeSums, right: EyeSums }
 
 pub fn Equations.of(fitted: [Target], screen: Screen) -> Equations {
   frame = Frame { screen, rest: mean_head(fitted) }
@@ -44,12 +45,14 @@ pub fn Equations.of(fitted: [Target], screen: Screen) -> Equations {
     band[0]
   })
 
-  Equations {
-    frame,
-    count: fitted.size,
-    left: EyeSums { bands: [bands[0], bands[1]], seen: count_seen(fitted, :left) },
-    right: EyeSums { bands: [bands[2], bands[3]], seen: count_seen(fitted, :right) },
-  }
+  left = EyeSums { bands: [bands[0], bands[1]], seen: count_seen(fitted, :left) }
+  right = EyeSums { bands: [bands[2], bands[3]], seen: count_seen(fitted, :right) }
+  Equations { frame, eyes: eyes_to_fit(left.seen, right.seen, fitted.size), left, right }
+}
+
+// Those that were seen at half or more of the targets. Every target has an eye, so one always was.
+fn eyes_to_fit(left_seen: Int, right_seen: Int, count: Int) -> Eyes {
+  if 2 * right_seen < count { :left } else if 2 * left_seen < count { :right } else { :both }
 }
 
 fn count_seen(among: [Target], side: EyeSide) -> Int {
@@ -57,9 +60,9 @@ fn count_seen(among: [Target], side: EyeSide) -> Int {
 }
 
 // Takes back one of the targets that these were made from, which is far quicker than starting over.
+// The same eyes are fitted, since the result stands in for the fit to all of the targets.
 pub fn Equations.without(self, target: Target) -> Equations {
   var others = self
-  others.count -= 1
   others.left.remove(target, :left, @frame)
   others.right.remove(target, :right, @frame)
   others
@@ -96,18 +99,17 @@ fn mean_head(fitted: [Target]) -> Head {
   Head { x: F32(x / count), y: F32(y / count), z: F32(z / count) }
 }
 
-// Returns none if a weight would be absurdly large. An eye that was seen at fewer than half of the
-// targets keeps what it has in `current`.
+// Returns none if a weight would be absurdly large. An eye that isn't fitted keeps what it has in
+// `current`.
 pub fn Equations.solve(self, kind: Kind, current: Correction) -> Correction? {
   Correction {
-    left: try @solve_eye(@left, kind, current.left),
-    right: try @solve_eye(@right, kind, current.right),
+    left: if @eyes == :right { current.left } else { try @solve_eye(@left, kind) },
+    right: if @eyes == :left { current.right } else { try @solve_eye(@right, kind) },
+    fitted: @eyes,
   }
 }
 
-fn Equations.solve_eye(self, eye: EyeSums, kind: Kind, current: EyeCorrection) -> EyeCorrection? {
-  if 2 * eye.seen < @count { return current }
-
+fn Equations.solve_eye(self, eye: EyeSums, kind: Kind) -> EyeCorrection? {
   var matrix = eye.matrix()
   is_used = eliminate(edit matrix, kind.terms, min_spread * min_spread * F64(eye.seen))
   EyeCorrection {

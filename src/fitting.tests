@@ -104,7 +104,7 @@ test "taking a target back is the same as never adding it" {
   expect miss(fitted, corner).is_near(expected, 0.1)
 }
 
-// The right eye is seen at the first `seen` targets. Taking one back counts it out of both totals.
+// The right eye is seen at the first `seen` targets. Taking one back doesn't change the answer.
 fn refits_right_eye(count: Size, seen: Size, taken_back: Size?) -> Bool {
   var tracker = Tracker(6)
   var looks = copy tracker.session(4, 4).looks[..count]
@@ -117,14 +117,15 @@ fn refits_right_eye(count: Size, seen: Size, taken_back: Size?) -> Bool {
   if taken_back is some(i) { equations = equations.without(all[i]) }
   current = Correction.identity()
   fitted = equations.solve(:offset, current) else panic("an offset can be fitted")
+  expect (fitted.fitted == :both) == (fitted.right != current.right)
   fitted.right != current.right
 }
 
 test refits_right_eye {
   16, 8, none => true
   15, 7, none => false
-  16, 8, 0    => false
-  15, 7, 14   => true
+  16, 8, 0    => true
+  15, 7, 14   => false
 }
 
 // The head is this far left or right at each target, like the squares of a chessboard.

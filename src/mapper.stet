@@ -41,7 +41,7 @@ pub data Lanes {
 
 // What the vector code's proofs rely on.
 pub spec fn is_laid_out(lanes: Lanes, fit: Correction, screen: Screen) -> Bool {
-  Correction { left, right } = fit
+  Correction { left, right, .. } = fit
   (x, y) = (F32(screen.width) / 2.0, F32(screen.height) / 2.0)
   (every i in 0..term_count {
     identical(lanes.weights[i][0], left.x[i])
@@ -71,7 +71,7 @@ pub spec fn is_plain_rest(fit: Correction) -> Bool {
 fn lay_out(fit: Correction, screen: Screen) -> Lanes {
   claim is_laid_out(result, fit, screen)
 
-  Correction { left, right } = fit
+  Correction { left, right, .. } = fit
   var weights = [[F32(0); 4]; term_count]
   for i in 0..term_count { weights[i] = [left.x[i], left.y[i], right.x[i], right.y[i]] }
 

@@ -53,10 +53,10 @@ fn any_fit(edit rng: random.Rng, largest: F64) -> EyeCorrection {
 
 // Generated floats seldom land on the screen, so this one aims at it. The largest weights on the
 // largest screen are where rounding is worst.
-test "samples near the screen give the plain answer" (seed: u32, count: u8) {
+test "samples near the screen give the plain answer" (seed: u32, count: u8, fitted: Eyes?) {
   (size, largest) = each((full_hd, 100.0), (Screen { width: 32_768, height: 32_767 }, 16_384.0))
   var rng = random.new(seed), list = List<Sample>()
-  fit = Correction { left: any_fit(edit rng, largest), right: any_fit(edit rng, largest) }
+  fit = Correction { left: any_fit(edit rng, largest), right: any_fit(edit rng, largest), fitted }
   for _ in 0..count {
     (left, right) = (any_eye(edit rng, size), any_eye(edit rng, size))
     list.push(Sample { left, right, head: any_head(edit rng) })
@@ -68,7 +68,11 @@ test "samples near the screen give the plain answer" (seed: u32, count: u8) {
 // The quick path is for eyes with one place of rest, a head within 30 cm of it, and a look that's
 // within a quarter of a screen of the edge. `odd` of the numbers are put just to either side of
 // one of those limits, or of a limit on what's valid.
-test "samples at the edges of the quick path give the plain answer" (seed: u32, count: u8) {
+test "samples at the edges of the quick path give the plain answer" (
+  seed: u32,
+  count: u8,
+  fitted: Eyes?,
+) {
   rest_x: F32 = each(0.0, 9400.0, -9800.0)
   odd = each(0.0, 0.01, 0.2)
   var rng = random.new(seed)
@@ -85,7 +89,7 @@ test "samples at the edges of the quick path give the plain answer" (seed: u32, 
     },
   })
 
-  check_against_plain(Correction { left, right }, full_hd, list)
+  check_against_plain(Correction { left, right, fitted }, full_hd, list)
 }
 
 fn edgy_eye(edit rng: random.Rng, odd: F64) -> Eye {

@@ -1,0 +1,83 @@
+// One calibration after another, through the public calls alone. The tracker here has no noise, so
+// each position has one right answer.
+
+import gaze { Corrector, Eye, Eyes, Head, Look, Pixel, Position, Sample, Screen, Session }
+
+const screen = Screen { width: 1920, height: 1080 }
+const middle = Pixel { x: 960, y: 540 }
+const seated = Head { x: 0.0, y: 0.0, z: 600.0 }
+
+// In pixels.
+data Shift { x: F32 = 0.0, y: F32 = 0.0 }
+
+// `knock` is added to both eyes' x.
+data Tracker { left: Shift = Shift {}, right: Shift = Shift {}, knock: F32 = 0.0 }
+
+const squinting = Tracker { left: Shift { x: 40.0 }, right: Shift { y: 120.0 } }
+
+fn Tracker.knocked(self) -> Tracker { Tracker { ..self, knock: @knock + 50.0 } }
+
+// The tracker has lost any eye that isn't in `eyes`.
+fn Tracker.sample(self, at: Pixel, eyes: Eyes = :both, head: Head = seated) -> Sample {
+  Sample {
+    left: if eyes == :right { Eye.lost() } else { @read(at, @left) },
+    right: if eyes == :left { Eye.lost() } else { @read(at, @right) },
+    head,
+  }
+}
+
+fn Tracker.read(self, at: Pixel, shift: Shift) -> Eye {
+  Eye { x: F32(at.x) + shift.x + @knock, y: F32(at.y) + shift.y }
+}
+
+// 30 targets, row by row. `sample_at` is given each one's number and pixel.
+fn session_of(sample_at: fn(Int, Pixel) -> Sample) -> Session {
+  Session {
+    looks: List.filled_by(30, i => {
+      target = Pixel { x: 96 + 345 * (i % 6), y: 54 + 243 * (i / 6) }
+      Look { target, samples: List.filled(20, sample_at(i, target)) }
+    }),
+  }
+}
+
+fn Tracker.still_session(self, eyes: Eyes = :both, head: Head = seated) -> Session {
+  session_of((_, target) => @sample(target, eyes, head))
+}
+
+// A new corrector that has adopted each of these sessions in turn.
+fn adopting(sessions: [Session]) -> Corrector {
+  var corrector = Corrector(screen)
+  for session in sessions { expect corrector.calibrate([session]) is :adopted(_) }
+  corrector
+}
+
+fn at(x: Int, y: Int, eyes: Eyes) -> Position { Position { pixel: Pixel { x, y }, eyes } }
+
+test "no eye is fitted at first, and two are averaged" {
+  corrector = Corrector(screen)
+  expect corrector.fitted_eyes() is none
+  expect corrector.correct_one(squinting.sample(middle)) == at(980, 600, :both)
+}
+
+test "the eyes that are fitted are the ones that the last adopted session saw" {
+  (first, second) = (each(Eyes.all), each(Eyes.all))
+  var corrector = adopting([squinting.still_session(first)])
+  expect corrector.fitted_eyes() == first
+  expect corrector.calibrate([squinting.knocked().still_session(second)]) is :adopted(_)
+  expect corrector.fitted_eyes() == second
+}
+
+test "an eye that was missed is used again once it's fitted" {
+  knocked = squinting.knocked()
+  corrector = adopting([squinting.still_session(:left), knocked.still_session()])
+  expect corrector.fitted_eyes() == :both
+  expect corrector.correct_one(knocked.sample(middle)) == at(960, 540, :both)
+}
+
+test "a session that misses an eye but isn't adopted leaves both fitted" {
+  var corrector = adopting([squinting.still_session()])
+  expect corrector.calibrate([squinting.still_session(:left)]) is :kept(trial)
+    and trial.proposed == trial.current
+  expect corrector.fitted_eyes() == :both
+  expect corrector.correct_one(squinting.sample(middle)) == at(960, 540, :both)
+}
