@@ -81,3 +81,18 @@ test "a session that misses an eye but isn't adopted leaves both fitted" {
   expect corrector.fitted_eyes() == :both
   expect corrector.correct_one(squinting.sample(middle)) == at(960, 540, :both)
 }
+
+test "an eye that calibration missed doesn't pull the pointer away" {
+  corrector = adopting([squinting.still_session(:left)])
+  expect corrector.fitted_eyes() == :left
+  expect corrector.correct_one(squinting.sample(middle)) == at(960, 540, :left)
+  expect corrector.correct_one(squinting.sample(middle, :right)) == at(960, 660, :right)
+}
+
+test "an eye whose correction is from before a knock doesn't pull the pointer away" {
+  knocked = squinting.knocked()
+  corrector = adopting([squinting.still_session(), knocked.still_session(:left)])
+  expect corrector.fitted_eyes() == :left
+  expect corrector.correct_one(knocked.sample(middle)) == at(960, 540, :left)
+  expect corrector.correct_one(knocked.sample(middle, :right)) == at(1010, 540, :right)
+}
