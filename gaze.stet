@@ -259,3 +259,15 @@ pub proof fn an_invalid_eye_has_no_effect(corrector: Corrector, sample: Sample, 
     corrector.correct_one(Sample { ..sample, right: other }) == corrector.correct_one(sample)
   }
 }
+
+// While the one fitted eye is valid, the position is just what that eye gives alone.
+pub proof fn an_unfitted_eye_has_no_effect(corrector: Corrector, sample: Sample) {
+  claim if corrector.fitted_eyes() == :left and plain.is_eye_valid(sample.left, corrector.screen) {
+    corrector.correct_one(sample) == corrector.correct_one(Sample { ..sample, right: Eye.lost() })
+  }
+
+  claim if corrector.fitted_eyes() == :right
+      and plain.is_eye_valid(sample.right, corrector.screen) {
+    corrector.correct_one(sample) == corrector.correct_one(Sample { ..sample, left: Eye.lost() })
+  }
+}

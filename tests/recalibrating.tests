@@ -96,3 +96,41 @@ test "an eye whose correction is from before a knock doesn't pull the pointer aw
   expect corrector.correct_one(knocked.sample(middle)) == at(960, 540, :left)
   expect corrector.correct_one(knocked.sample(middle, :right)) == at(1010, 540, :right)
 }
+
+// The tracker loses `hidden` at the first `lost_at` targets.
+data Glare { left: (i8, i8), right: (i8, i8), hidden: Hidden, lost_at: TargetCount }
+type Hidden = left | right
+type TargetCount = Int where 0 <= it <= 30
+type Glares = List<Glare> where it.size <= 3
+
+fn Glare.tracker(self) -> Tracker {
+  Tracker {
+    left: Shift { x: F32(@left.0), y: F32(@left.1) },
+    right: Shift { x: F32(@right.0), y: F32(@right.1) },
+  }
+}
+
+fn Glare.other_eye(self) -> Eyes {
+  if @hidden == :left { :right } else { :left }
+}
+
+fn Glare.session(self) -> Session {
+  session_of((i, target) => {
+    @tracker().sample(target, if i < @lost_at { @other_eye() } else { :both })
+  })
+}
+
+test "after any adoption, two valid eyes point at what she looks at" (glares: Glares) {
+  var corrector = Corrector(screen), fitted: Eyes? = none
+  for glare in glares {
+    session = glare.session()
+    if corrector.calibrate([session]) is :adopted(trial) {
+      seen = session.looks[glare.lost_at..].count(look => not trial.left_out.has(look.target))
+      eyes = if 2 * seen >= 30 - trial.left_out.size { Eyes.both } else { glare.other_eye() }
+      expect corrector.correct_one(glare.tracker().sample(middle)) == at(960, 540, eyes)
+      fitted = eyes
+    }
+
+    expect corrector.fitted_eyes() == fitted
+  }
+}
