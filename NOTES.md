@@ -3,9 +3,6 @@
 ## Open questions
 The figures are from demo/simulator.stet, where a good calibration misses by 10 px and its buttons
 catch over 99% of later clicks.
-- Should an eye that calibration hardly saw be used? It keeps its earlier correction, which may be
-  none, and is averaged in when it comes back. The miss is then 26 px, and the buttons catch 82%.
-  Leaving it out while the other eye is valid would give 12 px and 99%.
 - Should a session with a still head replace a correction that knew about the head? It does if it
   wins, which was 28% of the time, and the head's part is then lost. Over all such sessions the
   buttons catch 84% once she moves. The alternative is to carry the old head weights over.
@@ -13,11 +10,12 @@ catch over 99% of later clicks.
 ## Rules that must always hold
 1. My correction is replaced only by one that does better on targets that it wasn't fitted to.
 2. When neither of my eyes is valid, there's no position, so a blink never moves the pointer.
-3. One valid eye is enough to point, and what the tracker says about the other has no effect.
+3. One valid eye is enough to point, and what the tracker says about an invalid one has no effect.
 4. Every position is a whole pixel on my screen.
 5. The fast code puts the pointer within one pixel of where the plain version does.
 6. The map never calls a button large enough where my calibration showed that it isn't, or in a part
    of the screen that wasn't measured.
+7. While my fitted eye is valid, an eye that wasn't fitted has no effect on my pointer.
 
 ## Other rules
 - An eye that's less than half open is masked. A tracker that has only a flag passes 0 or 1.
@@ -25,7 +23,7 @@ catch over 99% of later clicks.
 - An eye isn't valid if it points more than a screen's width or height beyond the screen, and a head
   is lost if it's more than 10 m from the origin on any axis. Trackers use such numbers for "lost".
 - A valid look past an edge gives the nearest pixel on that edge.
-- Two valid eyes are averaged. Each sample stands alone, with no smoothing over time.
+- Each sample stands alone, with no smoothing over time.
 - "Beats" means a strictly smaller mean distance, with every target counting the same. A tie keeps
   the current correction. A new one is also refused if it's worse at the other targets.
 - Scores use the positions that a user gets, which stop at the edges.

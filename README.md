@@ -39,7 +39,7 @@ For a good calibration, show 25 or more targets, with the outer ones about a twe
 | `Corrector(screen)` | Starts with no correction, and a map that zooms everywhere. A side can be up to 32,768 pixels. |
 | `calibrate(sessions)` | Returns `:adopted(trial)`, `:kept(trial)` or `:no_fit`, and measures the map again. It fails on a target that's off the screen, or too few targets. |
 | `fitted_eyes()` | Returns `:both`, `:left` or `:right`, or none until a correction is adopted. An eye is *fitted* if the calibration that produced the correction in use saw it at half or more of the fitted targets. |
-| `correct_one(sample)` | Returns a `Position { pixel, eyes }`, or none. |
+| `correct_one(sample)` | Returns a `Position { pixel, eyes }`, or none. `eyes` names the eyes that it came from. |
 | `correct_all(list)` | Corrects a list of samples, such as a frame's or an hour's, without copying it. The result's `at(i)` is sample i's position, or none. |
 | `correct(batch)` | The same for a `Samples`, which you fill with `push`. `Samples.of(list)` makes a copy, so for a list, use `correct_all`. |
 | `map.button_at(pixel)` | Returns the size that a button there needs, or none if that part wasn't measured. The map has 8 by 8 cells. |
@@ -47,7 +47,9 @@ For a good calibration, show 25 or more targets, with the outer ones about a twe
 
 `calibrate` leaves out a quarter of the targets, and fits six kinds of correction to the rest, for each eye. They run from a plain offset to a cubic with terms for the head. The kind that best predicts each fitted target from the others then has to beat the current correction on the targets that were left out.
 
-The map's buttons hold 95% of the positions at each target, with an allowance for the eyes settling differently next time. That's an estimate for the conditions of the calibration. In simulation, a very unsteady gaze still hit about 90% in the corners. Pointing with one eye after calibrating with two is less steady, and `Position.eyes` tells you when that happens. Nor do the sizes allow for an eye that calibration didn't see, or for more head movement than it saw.
+Two valid eyes are averaged, unless just one of them is fitted. The position is then what that eye gives alone. An eye that isn't fitted still points when it's the only valid one, with whatever correction it had, which may be none.
+
+The map's buttons hold 95% of the positions at each target, with an allowance for the eyes settling differently next time. That's an estimate for the conditions of the calibration. In simulation, a very unsteady gaze still hit about 90% in the corners. Pointing with one eye after calibrating with two is less steady, and `Position.eyes` tells you when that happens. Nor do the sizes allow for pointing with an eye that isn't fitted, which you can tell from `Position.eyes` and `fitted_eyes()`, or for more head movement than calibration saw.
 
 ## Limits
 The figures are from demo/simulator.stet, where a good calibration misses by 10 px and its buttons catch over 99% of later clicks.
@@ -75,9 +77,9 @@ A position takes 4 bytes, and `calibrate` doesn't copy the sessions. A list or a
 The claims are in gaze.stet. They're stated with plain versions that share no code with the package: src/plain.stet for what's valid and for positions, src/exact.stet for the same in F32, src/recorded.stet for what the sessions hold, and src/scores.stet for misses and buttons. Where they speak of a fit, they mean whatever the package's own solver gives.
 
 **Positions,** for every screen, correction and sample, including NaNs and infinities:
-- A sample yields a position exactly when its head and at least one eye are valid, by the limits in NOTES.md. The position names just the valid eyes, and is a whole pixel on the screen.
+- A sample yields a position exactly when its head and at least one eye are valid, by the limits in NOTES.md. The position is a whole pixel on the screen. It names just the valid eyes, or just the fitted one if both are valid and only one is fitted.
 - It's within one pixel, on each axis, of the plain F64 version's. That version holds the screen's sides in F32s, and a test checks that every side fits exactly.
-- What the tracker says about an invalid eye has no effect on the position.
+- What the tracker says about an invalid eye has no effect on the position. While the only fitted eye is valid, the position is exactly what it would be with the other eye lost.
 - `correct_all` and `correct` give each sample just what `correct_one` does. None of the three panics, and `correct_one` never allocates. An index that's out of range for `at` does panic.
 
 **Adopting a correction:**

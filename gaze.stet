@@ -213,7 +213,10 @@ fn Corrector.need(self, target: Target) -> Need {
 // Corrects every sample of a batch.
 pub fn Corrector.correct(self, batch: Samples) -> Positions {
   claim result.size == batch.size
-  claim every i in 0..batch.size { positions.is_answer(result.at(i), batch.at(i), @screen) }
+  claim every i in 0..batch.size {
+    positions.is_answer(result.at(i), batch.at(i), @screen, @fitted_eyes())
+  }
+
   claim every i in 0..batch.size { result.at(i) == @correct_one(batch.at(i)) }
   claim never panics
 
@@ -223,7 +226,10 @@ pub fn Corrector.correct(self, batch: Samples) -> Positions {
 // Corrects every sample of a list where it lies, which saves copying them into a `Samples`.
 pub fn Corrector.correct_all(self, list: [Sample]) -> Positions {
   claim result.size == list.size
-  claim every i, sample in list { positions.is_answer(result.at(i), sample, @screen) }
+  claim every i, sample in list {
+    positions.is_answer(result.at(i), sample, @screen, @fitted_eyes())
+  }
+
   claim every i, sample in list { result.at(i) == @correct_one(sample) }
   claim never panics
 
@@ -232,7 +238,7 @@ pub fn Corrector.correct_all(self, list: [Sample]) -> Positions {
 
 // Corrects a sample as it arrives. Returns none if neither eye is valid, or the head is lost.
 pub fn Corrector.correct_one(self, sample: Sample) -> Position? {
-  claim positions.is_answer(result, sample, @screen)
+  claim positions.is_answer(result, sample, @screen, @fitted_eyes())
   claim if result is some(position) { @screen.has(position.pixel) }
   claim result == exact.position(@mapper.fit, @screen, sample)
   claim plain.agrees(result, plain.position(@mapper.fit, @screen, sample)) by {

@@ -407,7 +407,7 @@ data EdgeSitting { seed: u8, lines: Count, margin: Margin, offset: i8, drift: i8
 fn aims(corrector: Corrector, look: Look) -> List<(F64, F64)> {
   fit = corrector.mapper.fit
   look.samples.filter_map(sample => {
-    eyes = try plain.valid_eyes(sample, corrector.screen)
+    eyes = try plain.used_eyes(fit.fitted, sample, corrector.screen)
     left = plain.corrected(fit.left, corrector.screen, sample.left, sample.head)
     right = plain.corrected(fit.right, corrector.screen, sample.right, sample.head)
     (

@@ -101,7 +101,7 @@ fn eye_correction(edit rng: Rng, rest: Head, largest: F64) -> EyeCorrection {
   fit
 }
 
-// The last two never take the quick path.
+// The last two never take the quick path. Each has either eye fitted, or both, or none.
 fn corrections(edit rng: Rng, screen: Screen) -> List<Correction> {
   mild = F64(min(screen.width, screen.height)) / 20.0
   far = Head { ..seated, x: -9950.0 }
@@ -113,7 +113,7 @@ fn corrections(edit rng: Rng, screen: Screen) -> List<Correction> {
   ].map(((left, right, largest)) => Correction {
     left: eye_correction(edit rng, left, largest),
     right: eye_correction(edit rng, right, largest),
-    fitted: Eyes.both,
+    fitted: Eyes.all.get(rng.below(4)),
   })
 }
 

@@ -208,7 +208,7 @@ inline fn move_eye(fit: EyeCorrection, eye: EyeRows, rows: VariableRows) -> Poin
   Points { x, y }
 }
 
-// Averages the eyes that `are_valid` picks in each lane.
+// Averages the eyes that are used in each lane, given which are valid.
 inline fn blend(
   mapper: Mapper,
   left: Points,
@@ -216,16 +216,16 @@ inline fn blend(
   are_valid: fn(Lane) -> (Bool, Bool),
 ) -> [Packed; lanes] {
   claim every k in 0..lanes {
-    is_blend(result[k], left, right, k, are_valid(k), mapper.screen)
+    is_blend(result[k], left, right, k, eyes_to_use(mapper.fit.fitted, are_valid(k)), mapper.screen)
   }
 
   var out = [u32(0); lanes]
   for k in 0..lanes {
     invariant every j in 0..k {
-      is_blend(out[j], left, right, j, are_valid(j), mapper.screen)
+      is_blend(out[j], left, right, j, eyes_to_use(mapper.fit.fitted, are_valid(j)), mapper.screen)
     }
 
-    (has_left, has_right) = are_valid(k)
+    (has_left, has_right) = eyes_to_use(mapper.fit.fitted, are_valid(k))
     share: F32 = if has_left & has_right { 0.5 } else { 1.0 }
     x = to_pixel(
       kept(left.x[k], has_left) + kept(right.x[k], has_right),
@@ -248,6 +248,12 @@ inline fn blend(
   out
 }
 
+// Each valid eye is used, unless the other is valid too and is the only one that's fitted.
+inline fn eyes_to_use(fitted: Eyes?, valid: (Bool, Bool)) -> (Bool, Bool) {
+  (left, right) = valid
+  (left & (not (right & (fitted == :right))), right & (not (left & (fitted == :left))))
+}
+
 inline fn kept(at: F32, is_valid: Bool) -> F32 {
   if is_valid { at } else { 0.0 }
 }
@@ -257,12 +263,12 @@ spec fn is_blend(
   left: Points,
   right: Points,
   k: Lane,
-  valid: (Bool, Bool),
+  used: (Bool, Bool),
   screen: Screen,
 ) -> Bool {
-  eyes = if not valid.0 { Eyes.right } else if not valid.1 { Eyes.left } else { Eyes.both }
-  used_of(packed) == Int(valid.0) + 2 * Int(valid.1)
-    and if valid.0 or valid.1 {
+  eyes = if not used.0 { Eyes.right } else if not used.1 { Eyes.left } else { Eyes.both }
+  used_of(packed) == Int(used.0) + 2 * Int(used.1)
+    and if used.0 or used.1 {
       x_of(packed) == exact.pixel(eyes, left.x[k], right.x[k], screen.width)
         and y_of(packed) == exact.pixel(eyes, left.y[k], right.y[k], screen.height)
     }

@@ -10,7 +10,7 @@ import ./screen { Pixel, Screen, Side }
 pub fn position(fit: Correction, screen: Screen, sample: Sample) -> Position? {
   claim never panics
 
-  eyes = try plain.valid_eyes(sample, screen)
+  eyes = try plain.used_eyes(fit.fitted, sample, screen)
   left = corrected(fit.left, screen, sample.left, sample.head)
   right = corrected(fit.right, screen, sample.right, sample.head)
   x = pixel(eyes, left.0, right.0, screen.width)

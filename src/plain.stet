@@ -21,7 +21,7 @@ pub fn is_eye_valid(eye: Eye, screen: Screen) -> Bool {
   eye.openness >= 0.5 and -width <= eye.x <= 2.0 * width and -height <= eye.y <= 2.0 * height
 }
 
-// The eyes that a sample's position comes from, or none if it has no position.
+// Returns none if the sample has no position.
 pub fn valid_eyes(sample: Sample, screen: Screen) -> Eyes? {
   if not is_head_valid(sample.head) { return none }
 
@@ -33,10 +33,17 @@ pub fn valid_eyes(sample: Sample, screen: Screen) -> Eyes? {
   }
 }
 
+// The eyes that a sample's position comes from. If both are valid and just one is fitted, it's that
+// one.
+pub fn used_eyes(fitted: Eyes?, sample: Sample, screen: Screen) -> Eyes? {
+  valid = try valid_eyes(sample, screen)
+  if valid == :both and fitted is some(eyes) { eyes } else { valid }
+}
+
 pub fn position(fit: Correction, screen: Screen, sample: Sample) -> Position? {
   claim never panics
 
-  eyes = try valid_eyes(sample, screen)
+  eyes = try used_eyes(fit.fitted, sample, screen)
   left = corrected(fit.left, screen, sample.left, sample.head)
   right = corrected(fit.right, screen, sample.right, sample.head)
   x = nearest_pixel(average(eyes, left.0, right.0), screen.width)

@@ -27,15 +27,16 @@ pub inline fn Positions.at(self, index: Int) -> Position? {
 }
 
 // What a caller is promised. There's a position exactly when the head and at least one eye are
-// valid, it names just the valid eyes, and it's on the screen.
-pub spec fn is_answer(answer: Position?, sample: Sample, screen: Screen) -> Bool {
+// valid, and it's on the screen. It names each valid eye, unless the other is valid too and is the
+// only one that's fitted.
+pub spec fn is_answer(answer: Position?, sample: Sample, screen: Screen, fitted: Eyes?) -> Bool {
   has_left = plain.is_head_valid(sample.head) and plain.is_eye_valid(sample.left, screen)
   has_right = plain.is_head_valid(sample.head) and plain.is_eye_valid(sample.right, screen)
   Position { pixel, eyes } = answer else return not has_left and not has_right
   0 <= pixel.x < screen.width
     and 0 <= pixel.y < screen.height
-    and has_left == (eyes != :right)
-    and has_right == (eyes != :left)
+    and (eyes != :right) == (has_left and not (has_right and fitted == :right))
+    and (eyes != :left) == (has_right and not (has_left and fitted == :left))
 }
 
 pub fn correct(mapper: Mapper, list: [Sample]) -> Positions {
@@ -44,7 +45,9 @@ pub fn correct(mapper: Mapper, list: [Sample]) -> Positions {
     result.at(i) == exact.position(mapper.fit, mapper.screen, sample)
   }
 
-  claim every i, sample in list { is_answer(result.at(i), sample, mapper.screen) }
+  claim every i, sample in list {
+    is_answer(result.at(i), sample, mapper.screen, mapper.fit.fitted)
+  }
 
   var packed = List<Packed>.filled(list.size, 0)
   if list.size < threads.min_samples {
@@ -105,7 +108,7 @@ pub fn correct_into(edit out: [Packed], mapper: Mapper, list: [Sample]) {
 // Gives the same answer as `correct`, without using the heap.
 pub inline fn correct_one(mapper: Mapper, sample: Sample) -> Position? {
   claim result == exact.position(mapper.fit, mapper.screen, sample)
-  claim is_answer(result, sample, mapper.screen)
+  claim is_answer(result, sample, mapper.screen, mapper.fit.fitted)
   claim if result is some(position) { mapper.screen.has(position.pixel) }
   claim if sample.left.openness < 0.5 and sample.right.openness < 0.5 { result is none }
   claim never allocates

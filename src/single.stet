@@ -128,11 +128,15 @@ simd fn find_far(mapper: Mapper, sample: Sample) -> Found {
 // Each eye's share of the position, by `Used`.
 const shares: [Quad; 4] = [[1.0; 4], [1.0; 4], [1.0; 4], [0.5; 4]]
 
-// Averages the open eyes. Which ones those are is hard to predict, so this has no branch.
+// 1 in the lanes of the eyes that are used, by `Used`.
+const in_use: [Quad; 4] = [[0.0; 4], [1.0, 1.0, 0.0, 0.0], [0.0, 0.0, 1.0, 1.0], [1.0; 4]]
+
+// Averages the open eyes, but never a fitted one with one that isn't. Which are open is hard to
+// predict, so this has no branch.
 inline fn blend(mapper: Mapper, out: Quad, openness: Quad) -> Found {
   proved require identical(openness[0], openness[1]) and identical(openness[2], openness[3])
   claim 0 <= result.pixel[0] < 32_768 and 0 <= result.pixel[1] < 32_768
-  claim result.used == Int(openness[0] >= 0.5) + 2 * Int(openness[2] >= 0.5)
+  claim result.used == mapper.lanes.used[Int(openness[0] >= 0.5) + 2 * Int(openness[2] >= 0.5)]
   claim every eyes: Eyes {
     if result.used == Int(eyes) + 1 {
       result.pixel[0] == exact.pixel(eyes, out[0], out[2], mapper.screen.width)
@@ -145,9 +149,9 @@ inline fn blend(mapper: Mapper, out: Quad, openness: Quad) -> Found {
     open_lanes |= if openness[k] >= min_openness { u32(1) << k } else { 0 }
   }
 
-  used = Int((open_lanes >> 1) & 3)
+  used = mapper.lanes.used[Int((open_lanes >> 1) & 3)]
   for k in 0..4 {
-    kept[k] = if openness[k] >= min_openness { out[k] } else { 0.0 }
+    kept[k] = if in_use[used][k] >= 0.5 { out[k] } else { 0.0 }
   }
 
   for k in 0..4 {

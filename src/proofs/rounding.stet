@@ -17,7 +17,7 @@ pub proof fn is_within_a_pixel(fit: Correction, screen: Screen, sample: Sample) 
   claim plain.agrees(exact.position(fit, screen, sample), plain.position(fit, screen, sample))
 
   Sample { left, right, head } = sample
-  if plain.valid_eyes(sample, screen) is some(eyes) {
+  if plain.used_eyes(fit.fitted, sample, screen) is some(eyes) {
     if eyes != :right { eye_is_close(fit.left, screen, left, head) }
     if eyes != :left { eye_is_close(fit.right, screen, right, head) }
     fast_left = exact.corrected(fit.left, screen, left, head)
