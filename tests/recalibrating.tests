@@ -10,8 +10,14 @@ const seated = Head { x: 0.0, y: 0.0, z: 600.0 }
 // In pixels.
 data Shift { x: F32 = 0.0, y: F32 = 0.0 }
 
-// `knock` is added to both eyes' x.
-data Tracker { left: Shift = Shift {}, right: Shift = Shift {}, knock: F32 = 0.0 }
+data Tracker {
+  left: Shift = Shift {},
+  right: Shift = Shift {},
+  // This is added to both eyes' x.
+  knock: F32 = 0.0,
+  // What each millimeter of the head's x and y adds to both eyes'.
+  drag: Shift = Shift {},
+}
 
 const squinting = Tracker { left: Shift { x: 40.0 }, right: Shift { y: 120.0 } }
 
@@ -20,14 +26,17 @@ fn Tracker.knocked(self) -> Tracker { Tracker { ..self, knock: @knock + 50.0 } }
 // The tracker has lost any eye that isn't in `eyes`.
 fn Tracker.sample(self, at: Pixel, eyes: Eyes = :both, head: Head = seated) -> Sample {
   Sample {
-    left: if eyes == :right { Eye.lost() } else { @read(at, @left) },
-    right: if eyes == :left { Eye.lost() } else { @read(at, @right) },
+    left: if eyes == :right { Eye.lost() } else { @read(at, @left, head) },
+    right: if eyes == :left { Eye.lost() } else { @read(at, @right, head) },
     head,
   }
 }
 
-fn Tracker.read(self, at: Pixel, shift: Shift) -> Eye {
-  Eye { x: F32(at.x) + shift.x + @knock, y: F32(at.y) + shift.y }
+fn Tracker.read(self, at: Pixel, shift: Shift, head: Head) -> Eye {
+  Eye {
+    x: F32(at.x) + shift.x + @knock + @drag.x * head.x,
+    y: F32(at.y) + shift.y + @drag.y * head.y,
+  }
 }
 
 // 30 targets, row by row. `sample_at` is given each one's number and pixel.
@@ -133,4 +142,37 @@ test "after any adoption, two valid eyes point at what she looks at" (glares: Gl
 
     expect corrector.fitted_eyes() == fitted
   }
+}
+
+const dragging = Tracker { drag: Shift { x: 2.0, y: 2.0 } }
+
+fn head_at(x: F32, y: F32) -> Head { Head { ..seated, x, y } }
+
+// From one target to the next, the head goes round four places across, and three up and down.
+fn swayed(i: Int) -> Head { head_at(F32(30 * (i % 4) - 45), F32(30 * (i % 3) - 30)) }
+
+fn Tracker.moving_session(self, eyes: Eyes = :both) -> Session {
+  session_of((i, target) => @sample(target, eyes, swayed(i)))
+}
+
+test "holding still doesn't make it forget the head" {
+  knocked = dragging.knocked()
+  corrector = adopting([dragging.moving_session(), knocked.still_session(head: head_at(20.0, 0.0))])
+  head = each(head_at(20.0, 0.0), head_at(50.0, 30.0), head_at(-30.0, 0.0))
+  expect corrector.correct_one(knocked.sample(middle, :both, head)) == at(960, 540, :both)
+}
+
+test "a direction in which the head moved is fitted afresh, and the other is kept" {
+  knocked = Tracker { ..dragging.knocked(), drag: Shift { x: 2.0, y: 1.0 } }
+  nodding = session_of((i, target) => knocked.sample(target, :both, head_at(20.0, swayed(i).y)))
+  corrector = adopting([dragging.moving_session(), nodding])
+  expect corrector.correct_one(knocked.sample(middle, :both, head_at(50.0, 30.0)))
+    == at(960, 540, :both)
+}
+
+test "a still session alone teaches it nothing about the head" {
+  knocked = dragging.knocked()
+  corrector = adopting([knocked.still_session(head: head_at(20.0, 0.0))])
+  expect corrector.correct_one(knocked.sample(middle, :both, head_at(50.0, 30.0)))
+    == at(1020, 600, :both)
 }
