@@ -17,6 +17,12 @@ data Tracker {
   knock: F32 = 0.0,
   // What each millimeter of the head's x and y adds to both eyes'.
   drag: Shift = Shift {},
+  // For each millimeter that she leans back, the picture sinks by this much and shrinks by this
+  // share.
+  sink: F32 = 0.0,
+  stretch: F32 = 0.0,
+  // How much the head drags the right eye, against the left.
+  right_drag: F32 = 1.0,
 }
 
 const squinting = Tracker { left: Shift { x: 40.0 }, right: Shift { y: 120.0 } }
@@ -26,17 +32,18 @@ fn Tracker.knocked(self) -> Tracker { Tracker { ..self, knock: @knock + 50.0 } }
 // The tracker has lost any eye that isn't in `eyes`.
 fn Tracker.sample(self, at: Pixel, eyes: Eyes = :both, head: Head = seated) -> Sample {
   Sample {
-    left: if eyes == :right { Eye.lost() } else { @read(at, @left, head) },
-    right: if eyes == :left { Eye.lost() } else { @read(at, @right, head) },
+    left: if eyes == :right { Eye.lost() } else { @read(at, @left, 1.0, head) },
+    right: if eyes == :left { Eye.lost() } else { @read(at, @right, @right_drag, head) },
     head,
   }
 }
 
-fn Tracker.read(self, at: Pixel, shift: Shift, head: Head) -> Eye {
-  Eye {
-    x: F32(at.x) + shift.x + @knock + @drag.x * head.x,
-    y: F32(at.y) + shift.y + @drag.y * head.y,
-  }
+fn Tracker.read(self, at: Pixel, shift: Shift, share: F32, head: Head) -> Eye {
+  back = head.z - seated.z
+  x = F32(at.x) + shift.x + @knock + share * @drag.x * head.x
+  y = F32(at.y) + shift.y + share * (@drag.y * head.y + @sink * back)
+  shrink = 1.0 + @stretch * back
+  Eye { x: 960.0 + (x - 960.0) / shrink, y: 540.0 + (y - 540.0) / shrink }
 }
 
 // 30 targets, row by row. `sample_at` is given each one's number and pixel.
@@ -175,4 +182,47 @@ test "a still session alone teaches it nothing about the head" {
   corrector = adopting([knocked.still_session(head: head_at(20.0, 0.0))])
   expect corrector.correct_one(knocked.sample(middle, :both, head_at(50.0, 30.0)))
     == at(1020, 600, :both)
+}
+
+// For each direction in which her head moves, a visit has what the tracker now makes of that.
+data Visit { seat: (Notch, Notch, Notch), x: Notch?, y: Notch?, z: (Notch, Notch)? }
+type Notch = Int where -4 <= it <= 4
+type Visits = List<Visit> where it.size <= 3
+
+fn Visit.change(self, edit tracker: Tracker) {
+  tracker = tracker.knocked()
+  if @x is some(drag) { tracker.drag.x = F32(drag) / 4.0 }
+  if @y is some(drag) { tracker.drag.y = F32(drag) / 4.0 }
+  if @z is some((sink, stretch)) {
+    (tracker.sink, tracker.stretch) = (F32(sink) / 10.0, F32(stretch) / 4000.0)
+  }
+}
+
+fn Visit.session(self, tracker: Tracker) -> Session {
+  session_of((i, target) => {
+    head = Head {
+      x: F32(20 * @seat.0) + if @x is none { 0.0 } else { swayed(i).x },
+      y: F32(20 * @seat.1) + if @y is none { 0.0 } else { swayed(i).y },
+      z: F32(600 + 20 * @seat.2 + if @z is none { 0 } else { 15 * (i % 5) - 30 }),
+    }
+
+    tracker.sample(target, :both, head)
+  })
+}
+
+test "wherever she sits and however she moves, all that was learned of her head is still right" (
+  right_share: Notch,
+  visits: Visits,
+) {
+  var corrector = Corrector(screen)
+  var tracker = Tracker { right_drag: 1.0 + F32(right_share) / 16.0 }
+  for visit in visits {
+    visit.change(edit tracker)
+    expect corrector.calibrate([visit.session(tracker)]) is :adopted(_)
+    for (x, y) in [(300, 900), (1700, 200)] {
+      for head in [Head { x: 50.0, y: 30.0, z: 540.0 }, Head { x: -30.0, y: -70.0, z: 680.0 }] {
+        expect corrector.correct_one(tracker.sample(Pixel { x, y }, :both, head)) == at(x, y, :both)
+      }
+    }
+  }
 }
