@@ -1,11 +1,7 @@
 # Notes
 
 ## Open questions
-The figures are from demo/simulator.stet, where a good calibration misses by 10 px and its buttons
-catch over 99% of later clicks.
-- Should a session with a still head replace a correction that knew about the head? It does if it
-  wins, which was 28% of the time, and the head's part is then lost. Over all such sessions the
-  buttons catch 84% once she moves. The alternative is to carry the old head weights over.
+None.
 
 ## Rules that must always hold
 1. My correction is replaced only by one that does better on targets that it wasn't fitted to.
@@ -16,6 +12,7 @@ catch over 99% of later clicks.
 6. The map never calls a button large enough where my calibration showed that it isn't, or in a part
    of the screen that wasn't measured.
 7. While my fitted eye is valid, an eye that wasn't fitted has no effect on my pointer.
+8. Calibrating with my head still never loses what was known about my head.
 
 ## Other rules
 - An eye that's less than half open is masked. A tracker that has only a flag passes 0 or 1.
@@ -33,8 +30,11 @@ catch over 99% of later clicks.
   sessions they're in. The correction that's adopted is the one that was judged, and isn't refitted.
 - A target with no valid sample is ignored. Stray readings within a look aren't fitted to, but do
   count in the scores and the map. A head that jumps within a look isn't a stray.
-- A direction in which the head moved less than about 5 mm during calibration isn't corrected.
-  Movement beyond 30 cm from its mean place is corrected as if it were 30 cm.
+- The head is still in a direction if it moved less than about 5 mm from its mean place, or only in
+  step with the targets or with another direction. The stretch takes about 8 mm to fit, so between
+  the two, it's kept while the rest of nearer and farther is fitted afresh.
+- Movement beyond 30 cm from the head's mean place in the adopted calibration is corrected as if it
+  were 30 cm. That goes for a direction that was kept, too.
 - An eye that was seen at fewer than half of the fitted targets isn't fitted, and keeps its earlier
   correction. A fit that leaves out one of those targets uses the same eyes as the fit to them all.
 - Each calibration that doesn't fail replaces the whole map, even if the correction is kept.

@@ -31,7 +31,7 @@ demo/main.stet calibrates a simulated tracker and prints its map. Build it with 
 - A `Sample { left, right, head }` has an `Eye { x, y, openness }` for each eye, in pixels, and a `Head { x, y, z }` in millimeters. Use `Eye.lost()` for an eye that the tracker can't see, and NaNs for a head that it has lost, since 0, 0, 0 is a valid place. Use a constant head if it doesn't track one.
 - A `Session { looks }` has a `Look { target, samples }` for each target that was shown. Start recording once the eyes have arrived.
 
-For a good calibration, show 25 or more targets, with the outer ones about a twentieth of the screen from each edge, and have the user move her head a few centimeters between them, in all three directions. The least is nine targets. Several sessions can be passed at once. Nothing is saved, but the same calls always give the same corrector, so keep the sessions to restore one.
+For a good calibration, show 25 or more targets, with the outer ones about a twentieth of the screen from each edge, and have the user move her head a few centimeters between them, in all three directions. The least is nine targets. Several sessions can be passed at once. Nothing is saved, but the same calls always give the same corrector, so to restore one, keep the sessions and repeat each call in order.
 
 ## Calls
 | Call | What it does |
@@ -47,9 +47,11 @@ For a good calibration, show 25 or more targets, with the outer ones about a twe
 
 `calibrate` leaves out a quarter of the targets, and fits six kinds of correction to the rest, for each eye. They run from a plain offset to a cubic with terms for the head. The kind that best predicts each fitted target from the others then has to beat the current correction on the targets that were left out.
 
+For each direction in which the head moved too little to be fitted, a correction of any kind keeps what the current one does, and the rest is fitted around that. For nearer and farther, that includes the stretch. So after a knock she can calibrate with her head still, even from another seat. A direction in which the head did move is fitted afresh.
+
 Two valid eyes are averaged, unless just one of them is fitted. The position is then what that eye gives alone. An eye that isn't fitted still points when it's the only valid one, with whatever correction it had, which may be none.
 
-The map's buttons hold 95% of the positions at each target, with an allowance for the eyes settling differently next time. That's an estimate for the conditions of the calibration. In simulation, a very unsteady gaze still hit about 90% in the corners. Pointing with one eye after calibrating with two is less steady, and `Position.eyes` tells you when that happens. Nor do the sizes allow for pointing with an eye that isn't fitted, which you can tell from `Position.eyes` and `fitted_eyes()`, or for more head movement than calibration saw.
+The map's buttons hold 95% of the positions at each target, with an allowance for the eyes settling differently next time. That's an estimate for the conditions of the calibration. In simulation, a very unsteady gaze still hit about 90% in the corners. Pointing with one eye after calibrating with two is less steady, and `Position.eyes` tells you when that happens. Nor do the sizes allow for pointing with an eye that isn't fitted, which you can tell from `Position.eyes` and `fitted_eyes()`, or for more head movement than the latest calibration saw, even where an earlier one's correction for it was kept.
 
 ## Limits
 The figures are from demo/simulator.stet, where a good calibration misses by 10 px and its buttons catch over 99% of later clicks.
@@ -99,6 +101,7 @@ The claims on `calibrate` cover the calls that return or fail. All of the proofs
 
 ## What's only tested
 - The fits remove offsets, head movement and corner drift, and a calibration cuts the error in later use. The vector code for steady readings and for the equations gives exactly what plain scalar versions do.
+- What's known of the head is kept for each direction in which it's still, and nothing is corrected twice.
 - `calibrate` doesn't panic on odd sessions, and an invalid eye's reading has no effect on it. What's recorded at the targets left out has no effect on the weights, even through the choice of steady readings.
 - The targets that are left out are spread over the screen, and are never the corners. The simpler kind wins a tie.
 - The map's buttons catch 95% of later clicks after a session of 30 targets. That rests on the allowances for eyes that settle differently, for drift past an edge and for a fit that flatters itself, and on the sizes in cells that touch no target. That the sizes are no larger than those call for is also only tested.

@@ -10,6 +10,9 @@ import ./positions { Eyes }
 import ./samples { Head }
 
 pub const term_count = 15
+
+// a, b, c, uc and vc.
+pub const head_terms: [Size; 5] = [3, 4, 5, 6, 7]
 pub const head_unit_millimeters: F32 = 100.0
 
 // A polynomial runs wild outside the range that it was fitted on, and could fold a glance at the

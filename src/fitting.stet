@@ -5,7 +5,7 @@
 // scores well on a grid and is badly wrong between its lines. So the error is made uncorrelated
 // with each term of the *target* instead. Statisticians call that instrumental variables.
 
-import ./correction { Correction, EyeCorrection, Weight, Weights, term_count }
+import ./correction { Correction, EyeCorrection, Weight, Weights, head_terms, term_count }
 import ./positions { Eyes }
 import ./samples { Head }
 import ./screen { Screen }
@@ -13,7 +13,8 @@ import ./sums { Band, Bands, Frame, band_rows, columns, x_side, y_side }
 import ./targets { EyeSide, Target }
 import ./threads
 
-// Each kind uses the first few of correction.stet's terms, and so includes the kinds above it.
+// Each kind fits the first few of correction.stet's terms, and so includes the kinds above it.
+// Every kind also keeps the current weight of any term of the head that can't be fitted.
 pub table Kind | terms: Size {
   offset       | 1
   linear       | 3
@@ -23,14 +24,20 @@ pub table Kind | terms: Size {
   cubic        | 15
 }
 
-// A term is left at zero unless it varied by this much in a way that earlier terms don't explain.
+// A term isn't fitted unless it varied by this much in a way that earlier terms don't explain.
 // For the head that's 5 mm. Its weight would otherwise be fitted to noise.
 const min_spread = 0.05
 
 type Matrix = [[F64; columns]; term_count]
 
-// Sums over the targets at which one eye was seen.
-data EyeSums { bands: Bands, seen: Int }
+// Sums over the targets at which one eye was seen. `has_varied` says which terms, up to the head's
+// last, can be fitted to them all.
+data EyeSums { bands: Bands, seen: Int, has_varied: [Bool; term_count] }
+
+fn EyeSums.new(bands: Bands, seen: Int) -> EyeSums {
+  var matrix = matrix_of(bands)
+  EyeSums { bands, seen, has_varied: eliminate(edit matrix, Kind.head.terms, seen) }
+}
 
 pub type Equations { frame: Frame, eyes: Eyes, left: EyeSums, right: EyeSums }
 
@@ -45,8 +52,8 @@ pub fn Equations.of(fitted: [Target], screen: Screen) -> Equations {
     band[0]
   })
 
-  left = EyeSums { bands: [bands[0], bands[1]], seen: count_seen(fitted, :left) }
-  right = EyeSums { bands: [bands[2], bands[3]], seen: count_seen(fitted, :right) }
+  left = EyeSums([bands[0], bands[1]], count_seen(fitted, :left))
+  right = EyeSums([bands[2], bands[3]], count_seen(fitted, :right))
   Equations { frame, eyes: eyes_to_fit(left.seen, right.seen, fitted.size), left, right }
 }
 
@@ -60,7 +67,8 @@ fn count_seen(among: [Target], side: EyeSide) -> Int {
 }
 
 // Takes back one of the targets that these were made from, which is far quicker than starting over.
-// The same eyes are fitted, since the result stands in for the fit to all of the targets.
+// The result stands in for the fit to all of the targets, so it has the same eyes and keeps the
+// same weights.
 pub fn Equations.without(self, target: Target) -> Equations {
   var others = self
   others.left.remove(target, :left, @frame)
@@ -73,11 +81,11 @@ fn EyeSums.remove(edit self, target: Target, side: EyeSide, frame: Frame) {
   if target.steady_count(side) > 0 { @seen -= 1 }
 }
 
-fn EyeSums.matrix(self) -> Matrix {
+fn matrix_of(bands: Bands) -> Matrix {
   var matrix: Matrix = [[0.0; columns]; term_count]
   for row in 0..term_count {
     for column in 0..columns {
-      matrix[row][column] = @bands[row / band_rows][column][row % band_rows]
+      matrix[row][column] = bands[row / band_rows][column][row % band_rows]
     }
   }
 
@@ -103,28 +111,42 @@ fn mean_head(fitted: [Target]) -> Head {
 // `current`.
 pub fn Equations.solve(self, kind: Kind, current: Correction) -> Correction? {
   Correction {
-    left: if @eyes == :right { current.left } else { try @solve_eye(@left, kind) },
-    right: if @eyes == :left { current.right } else { try @solve_eye(@right, kind) },
+    left: if @eyes == :right { current.left } else { try @solve_eye(@left, kind, current.left) },
+    right: if @eyes == :left { current.right } else { try @solve_eye(@right, kind, current.right) },
     fitted: @eyes,
   }
 }
 
-fn Equations.solve_eye(self, eye: EyeSums, kind: Kind) -> EyeCorrection? {
-  var matrix = eye.matrix()
-  is_used = eliminate(edit matrix, kind.terms, min_spread * min_spread * F64(eye.seen))
+// The head's weights are slopes, so those that are kept hold from the new place of rest too.
+fn Equations.solve_eye(self, eye: EyeSums, kind: Kind, current: EyeCorrection) -> EyeCorrection? {
+  var matrix = matrix_of(eye.bands)
+  var x: Weights = [0.0; term_count], y: Weights = [0.0; term_count]
+  for term in head_terms {
+    if eye.has_varied[term] { continue }
+
+    // The other terms are fitted to the error that this one leaves.
+    (x[term], y[term]) = (current.x[term], current.y[term])
+    for edit row in matrix {
+      row[x_side] -= row[term] * F64(x[term])
+      row[y_side] -= row[term] * F64(y[term])
+    }
+  }
+
+  is_used = eliminate(edit matrix, kind.terms, eye.seen)
   EyeCorrection {
     rest: @frame.rest,
-    x: try weights(matrix, is_used, x_side),
-    y: try weights(matrix, is_used, y_side),
+    x: try weights(x, matrix, is_used, x_side),
+    y: try weights(y, matrix, is_used, y_side),
   }
 }
 
 // Gauss-Jordan elimination of the first `count` terms, which returns the ones that it used. Rows
 // are never swapped, so that of two terms that the targets can't tell apart, the simpler one is
 // used.
-fn eliminate(edit matrix: Matrix, count: Size, min_pivot: F64) -> [Bool; term_count] {
+fn eliminate(edit matrix: Matrix, count: Size, seen: Int) -> [Bool; term_count] {
   require count <= term_count
 
+  min_pivot = min_spread * min_spread * F64(seen)
   var is_used = [false; term_count]
   for term in 0..count {
     pivot = matrix[term][term]
@@ -141,13 +163,14 @@ fn eliminate(edit matrix: Matrix, count: Size, min_pivot: F64) -> [Bool; term_co
   is_used
 }
 
-fn weights(matrix: Matrix, is_used: [Bool; term_count], side: Size) -> Weights? {
+// Adds the solution to the weights that were kept.
+fn weights(kept: Weights, matrix: Matrix, is_used: [Bool; term_count], side: Size) -> Weights? {
   require side < columns
 
-  var out: Weights = [0.0; term_count]
+  var out = kept
   for term in 0..term_count {
     if is_used[term] {
-      out[term] = try Weight.of(F32(matrix[term][side] / matrix[term][term]))
+      out[term] = try Weight.of(F32(F64(kept[term]) + matrix[term][side] / matrix[term][term]))
     }
   }
 

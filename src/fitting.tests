@@ -1,3 +1,4 @@
+import arrays
 import /demo/simulator { Tracker }
 import ./mapper { Mapper }
 import ./positions
@@ -146,4 +147,57 @@ fn corrects_a_sway_of(millimeters: F32) -> Bool {
 test corrects_a_sway_of {
   4.5 => false
   5.5 => true
+}
+
+// Sways by this much on each axis from one target to the next, in patterns that don't follow the
+// grid.
+fn swaying(x: F32, y: F32, z: F32) -> Session {
+  var tracker = Tracker { ..noiseless(), sway: 0.0 }
+  var session = tracker.session(6, 5)
+  for i, edit look in session.looks {
+    for edit sample in look.samples {
+      sample.head.x += if i % 4 < 2 { x } else { -x }
+      sample.head.y += if (i + i / 6) % 2 == 0 { y } else { -y }
+      sample.head.z += if i % 10 < 5 { z } else { -z }
+    }
+  }
+
+  session
+}
+
+// Which of a, b, c, uc and vc keep their weights, whatever the kind.
+fn kept_terms(x: F32, y: F32, z: F32) -> [Bool; 5] {
+  var current = Correction.identity()
+  for term in 0..term_count {
+    weight = F32(term + 1)
+    (current.left.x[term], current.left.y[term]) = (weight, weight + 20.0)
+    (current.right.x[term], current.right.y[term]) = (weight + 40.0, weight + 60.0)
+  }
+
+  session = swaying(x, y, z)
+  answers = Kind.all.flat_map(kind => {
+    Correction { left, right, .. } = fit(session, kind, current)
+    [
+      (left.x, current.left.x),
+      (left.y, current.left.y),
+      (right.x, current.right.x),
+      (right.y, current.right.y),
+    ].map(((new, before)) => {
+      expect every term in 0..term_count { head_terms.has(term) or new[term] != before[term] }
+      arrays.map(head_terms, term => new[term] == before[term])
+    })
+  })
+
+  expect answers.all(answer => answer == answers[0])
+  answers[0]
+}
+
+test kept_terms {
+  0.0, 0.0, 0.0    => [true, true, true, true, true]
+  4.5, 4.5, 4.5    => [true, true, true, true, true]
+  6.0, 0.0, 0.0    => [false, true, true, true, true]
+  0.0, 6.0, 0.0    => [true, false, true, true, true]
+  0.0, 0.0, 6.0    => [true, true, false, true, true]
+  0.0, 0.0, 30.0   => [true, true, false, false, false]
+  30.0, 30.0, 30.0 => [false, false, false, false, false]
 }

@@ -1,7 +1,7 @@
 // One calibration after another, through the public calls alone. The tracker here has no noise, so
 // each position has one right answer.
 
-import gaze { Corrector, Eye, Eyes, Head, Look, Pixel, Position, Sample, Screen, Session }
+import gaze { Corrector, Eye, Eyes, Head, Look, Pixel, Position, Sample, Screen, Session, Trial }
 
 const screen = Screen { width: 1920, height: 1080 }
 const middle = Pixel { x: 960, y: 540 }
@@ -225,4 +225,47 @@ test "wherever she sits and however she moves, all that was learned of her head 
       }
     }
   }
+}
+
+test "a head that only follows her gaze keeps its weights, and isn't corrected twice" {
+  knocked = dragging.knocked()
+  following = session_of((_, target) => {
+    knocked.sample(target, :both, head_at(F32(target.x - 960) / 20.0, F32(target.y - 540) / 20.0))
+  })
+
+  corrector = adopting([dragging.moving_session(), following])
+  expect corrector.correct_one(knocked.sample(middle, :both, head_at(50.0, 30.0)))
+    == at(960, 540, :both)
+}
+
+test "what's kept is centered on her new seat, even one that's beyond the old seat's reach" {
+  tracker = Tracker { drag: Shift { x: 0.5 } }
+  corrector =
+    adopting([tracker.moving_session(), tracker.knocked().still_session(head: head_at(320.0, 0.0))])
+  sample = tracker.knocked().sample(middle, :both, head_at(each(100.0, 320.0, 500.0), 0.0))
+  expect corrector.correct_one(sample) == at(960, 540, :both)
+}
+
+test "a fit that keeps the head's weights is refused if they've gone wrong" {
+  var corrector = adopting([dragging.moving_session()])
+  before = corrector
+
+  // Her head is still, apart from at the targets left out. There the drag has turned round.
+  :kept(Trial { left_out, .. }) =
+    corrector.calibrate([dragging.moving_session()]) else panic("it's a tie")
+  turned = Tracker { drag: Shift { x: -2.0 } }
+  session = session_of((_, target) => {
+    if left_out.has(target) {
+      turned.sample(target, :both, head_at(20.0, 0.0))
+    } else {
+      turned.knocked().sample(target)
+    }
+  })
+
+  expect corrector.calibrate([session]) is :kept(trial)
+    and trial.current.left_out == 80.0
+    and trial.proposed.left_out > 100.0
+    and trial.proposed.others == 0.0
+  sample = dragging.sample(middle, :both, head_at(50.0, 30.0))
+  expect corrector.correct_one(sample) == before.correct_one(sample)
 }
