@@ -269,3 +269,19 @@ test "a fit that keeps the head's weights is refused if they've gone wrong" {
   sample = dragging.sample(middle, :both, head_at(50.0, 30.0))
   expect corrector.correct_one(sample) == before.correct_one(sample)
 }
+
+test "an eye that comes back in a still session doesn't undo half of what's known of the head" {
+  knocked = dragging.knocked()
+  corrector = adopting([dragging.moving_session(:left), knocked.still_session()])
+  expect corrector.correct_one(knocked.sample(middle, :both, head_at(50.0, 30.0)))
+    == at(960, 540, :both)
+}
+
+test "an eye that comes back in a still session doesn't bring back a drag that has changed" {
+  changed = Tracker { ..dragging.knocked(), drag: Shift { x: 2.0, y: 1.0 } }
+  knocked = changed.knocked()
+  corrector =
+    adopting([dragging.moving_session(), changed.moving_session(:left), knocked.still_session()])
+  expect corrector.correct_one(knocked.sample(middle, :both, head_at(50.0, 30.0)))
+    == at(960, 540, :both)
+}
