@@ -198,7 +198,7 @@ fn Visit.change(self, edit tracker: Tracker) {
   }
 }
 
-fn Visit.session(self, tracker: Tracker) -> Session {
+fn Visit.session(self, tracker: Tracker, eyes: Eyes) -> Session {
   session_of((i, target) => {
     head = Head {
       x: F32(20 * @seat.0) + if @x is none { 0.0 } else { swayed(i).x },
@@ -206,8 +206,19 @@ fn Visit.session(self, tracker: Tracker) -> Session {
       z: F32(600 + 20 * @seat.2 + if @z is none { 0 } else { 15 * (i % 5) - 30 }),
     }
 
-    tracker.sample(target, :both, head)
+    tracker.sample(target, eyes, head)
   })
+}
+
+// The tracker sees `eyes` during the visit. Afterward it sees both, and her head is somewhere else.
+fn Visit.check(self, edit corrector: Corrector, edit tracker: Tracker, eyes: Eyes) {
+  @change(edit tracker)
+  expect corrector.calibrate([@session(tracker, eyes)]) is :adopted(_)
+  for (x, y) in [(300, 900), (1700, 200)] {
+    for head in [Head { x: 50.0, y: 30.0, z: 540.0 }, Head { x: -30.0, y: -70.0, z: 680.0 }] {
+      expect corrector.correct_one(tracker.sample(Pixel { x, y }, :both, head)) == at(x, y, eyes)
+    }
+  }
 }
 
 test "wherever she sits and however she moves, all that was learned of her head is still right" (
@@ -216,15 +227,28 @@ test "wherever she sits and however she moves, all that was learned of her head 
 ) {
   var corrector = Corrector(screen)
   var tracker = Tracker { right_drag: 1.0 + F32(right_share) / 16.0 }
-  for visit in visits {
-    visit.change(edit tracker)
-    expect corrector.calibrate([visit.session(tracker)]) is :adopted(_)
-    for (x, y) in [(300, 900), (1700, 200)] {
-      for head in [Head { x: 50.0, y: 30.0, z: 540.0 }, Head { x: -30.0, y: -70.0, z: 680.0 }] {
-        expect corrector.correct_one(tracker.sample(Pixel { x, y }, :both, head)) == at(x, y, :both)
-      }
-    }
+  for visit in visits { visit.check(edit corrector, edit tracker, :both) }
+}
+
+type Sightings = List<(Visit, Eyes)> where it.size <= 4
+
+test "whichever eyes each session sees, all that was learned of her head is still right" (
+  sightings: Sightings,
+) {
+  var corrector = Corrector(screen), tracker = Tracker {}
+  for (visit, eyes) in sightings { visit.check(edit corrector, edit tracker, eyes) }
+}
+
+test "eyes that the head drags differently still differ when one comes back" {
+  var corrector = Corrector(screen), tracker = Tracker { right_drag: 0.5 }
+  moving = Visit { seat: (0, 0, 0), x: 4, y: -4, z: (4, 4) }
+  still = Visit { seat: (1, 2, -3), x: none, y: none, z: none }
+  moving.check(edit corrector, edit tracker, :both)
+  for _ in 0..2 {
+    each(moving, still).check(edit corrector, edit tracker, each(Eyes.left, Eyes.right))
   }
+
+  still.check(edit corrector, edit tracker, :both)
 }
 
 test "a head that only follows her gaze keeps its weights, and isn't corrected twice" {
