@@ -1,7 +1,10 @@
 # Notes
 
 ## Open questions
-None.
+- What does an eye keep for a still direction, if it's being fitted again after being missed? Its
+  own weights may be none or out of date, and averaging those in would break rule 8. So it takes the
+  fitted eye's, plus the difference between the two eyes when both were last fitted. The alternative
+  is to keep its own, which loses half of what the other eye learned in the meantime.
 
 ## Rules that must always hold
 1. My correction is replaced only by one that does better on targets that it wasn't fitted to.

@@ -47,7 +47,7 @@ For a good calibration, show 25 or more targets, with the outer ones about a twe
 
 `calibrate` leaves out a quarter of the targets, and fits six kinds of correction to the rest, for each eye. They run from a plain offset to a cubic with terms for the head. The kind that best predicts each fitted target from the others then has to beat the current correction on the targets that were left out.
 
-For each direction in which the head moved too little to be fitted, a correction of any kind keeps what the current one does, and the rest is fitted around that. For nearer and farther, that includes the stretch. So after a knock she can calibrate with her head still, even from another seat. A direction in which the head did move is fitted afresh.
+For each direction in which the head moved too little to be fitted, a correction of any kind keeps what the current one does, and the rest is fitted around that. For nearer and farther, that includes the stretch. So after a knock she can calibrate with her head still, even from another seat. A direction in which the head did move is fitted afresh. An eye that's fitted again after being missed catches up on what the other eye learned of the head.
 
 Two valid eyes are averaged, unless just one of them is fitted. The position is then what that eye gives alone. An eye that isn't fitted still points when it's the only valid one, with whatever correction it had, which may be none.
 
@@ -101,7 +101,7 @@ The claims on `calibrate` cover the calls that return or fail. All of the proofs
 
 ## What's only tested
 - The fits remove offsets, head movement and corner drift, and a calibration cuts the error in later use. The vector code for steady readings and for the equations gives exactly what plain scalar versions do.
-- What's known of the head is kept for each direction in which it's still, and nothing is corrected twice.
+- What's known of the head is kept for each direction in which it's still, and nothing is corrected twice. That includes an eye that's fitted again after being missed.
 - `calibrate` doesn't panic on odd sessions, and an invalid eye's reading has no effect on it. What's recorded at the targets left out has no effect on the weights, even through the choice of steady readings.
 - The targets that are left out are spread over the screen, and are never the corners. The simpler kind wins a tie.
 - The map's buttons catch 95% of later clicks after a session of 30 targets. That rests on the allowances for eyes that settle differently, for drift past an edge and for a fit that flatters itself, and on the sizes in cells that touch no target. That the sizes are no larger than those call for is also only tested.

@@ -6,6 +6,7 @@
 // its rest, in units of 10 cm. uc and vc are there because leaning back stretches the whole
 // picture. r is uu + vv, so ur and vr catch a drift toward the corners with only two weights.
 
+import arrays
 import ./positions { Eyes }
 import ./samples { Head }
 
@@ -29,14 +30,48 @@ pub type Weights = [Weight; term_count]
 
 pub data EyeCorrection { rest: Head, x: Weights, y: Weights } where rest.is_valid()
 
-// `fitted` names the eyes that its calibration saw enough of. Any other has an earlier correction.
-pub data Correction { left: EyeCorrection, right: EyeCorrection, fitted: Eyes? }
+pub data Correction {
+  left: EyeCorrection,
+  right: EyeCorrection,
+  // The eyes that its calibration saw enough of. Any other has an earlier correction.
+  fitted: Eyes?,
+  // The right eye's weights for the head less the left's, as of when both were last fitted.
+  head_gap: HeadWeights = [(0.0, 0.0); 5],
+}
+
+// An x and a y weight for each of `head_terms`.
+pub type HeadWeights = [(F64, F64); 5]
 
 // Leaves every reading where it is.
 pub fn Correction.identity() -> Correction {
   zeros: Weights = [0.0; term_count]
   eye = EyeCorrection { rest: Head { x: 0.0, y: 0.0, z: 0.0 }, x: zeros, y: zeros }
   Correction { left: eye, right: eye, fitted: none }
+}
+
+// What's known of how the head drags the left eye, and the right. An eye that isn't fitted may have
+// missed what was learned since, so it goes by the one that is.
+pub fn Correction.known_head(self) -> (HeadWeights, HeadWeights) {
+  (left, right) = (@left.head_weights(), @right.head_weights())
+  match @fitted else :both {
+    :left => (left, plus(left, 1.0, @head_gap))
+    :right => (plus(right, -1.0, @head_gap), right)
+    :both => (left, right)
+  }
+}
+
+pub fn head_gap(left: EyeCorrection, right: EyeCorrection) -> HeadWeights {
+  plus(right.head_weights(), -1.0, left.head_weights())
+}
+
+fn EyeCorrection.head_weights(self) -> HeadWeights {
+  arrays.map(head_terms, term => (F64(@x[term]), F64(@y[term])))
+}
+
+fn plus(start: HeadWeights, times: F64, other: HeadWeights) -> HeadWeights {
+  var sum = start
+  for i, (x, y) in other { sum[i] = (sum[i].0 + times * x, sum[i].1 + times * y) }
+  sum
 }
 
 // Moves every position by (x, y), or as far as the limit on weights allows, and returns how far.

@@ -5,7 +5,9 @@
 // scores well on a grid and is badly wrong between its lines. So the error is made uncorrelated
 // with each term of the *target* instead. Statisticians call that instrumental variables.
 
-import ./correction { Correction, EyeCorrection, Weight, Weights, head_terms, term_count }
+import ./correction {
+  Correction, EyeCorrection, HeadWeights, Weight, Weights, head_terms, term_count,
+}
 import ./positions { Eyes }
 import ./samples { Head }
 import ./screen { Screen }
@@ -110,22 +112,22 @@ fn mean_head(fitted: [Target]) -> Head {
 // Returns none if a weight would be absurdly large. An eye that isn't fitted keeps what it has in
 // `current`.
 pub fn Equations.solve(self, kind: Kind, current: Correction) -> Correction? {
-  Correction {
-    left: if @eyes == :right { current.left } else { try @solve_eye(@left, kind, current.left) },
-    right: if @eyes == :left { current.right } else { try @solve_eye(@right, kind, current.right) },
-    fitted: @eyes,
-  }
+  (left_head, right_head) = current.known_head()
+  left = if @eyes == :right { current.left } else { try @solve_eye(@left, kind, left_head) }
+  right = if @eyes == :left { current.right } else { try @solve_eye(@right, kind, right_head) }
+  head_gap = if @eyes == :both { correction.head_gap(left, right) } else { current.head_gap }
+  Correction { left, right, fitted: @eyes, head_gap }
 }
 
 // The head's weights are slopes, so those that are kept hold from the new place of rest too.
-fn Equations.solve_eye(self, eye: EyeSums, kind: Kind, current: EyeCorrection) -> EyeCorrection? {
+fn Equations.solve_eye(self, eye: EyeSums, kind: Kind, known: HeadWeights) -> EyeCorrection? {
   var matrix = matrix_of(eye.bands)
   var x: Weights = [0.0; term_count], y: Weights = [0.0; term_count]
-  for term in head_terms {
+  for i, term in head_terms {
     if eye.has_varied[term] { continue }
 
     // The other terms are fitted to the error that this one leaves.
-    (x[term], y[term]) = (current.x[term], current.y[term])
+    (x[term], y[term]) = (try Weight.of(F32(known[i].0)), try Weight.of(F32(known[i].1)))
     for edit row in matrix {
       row[x_side] -= row[term] * F64(x[term])
       row[y_side] -= row[term] * F64(y[term])
