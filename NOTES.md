@@ -16,6 +16,7 @@
    of the screen that wasn't measured.
 7. While my fitted eye is valid, an eye that wasn't fitted has no effect on my pointer.
 8. Calibrating with my head still never loses what was known about my head.
+9. My buttons are sized for the correction in use, and not for one that it replaced.
 
 ## Other rules
 - An eye that's less than half open is masked. A tracker that has only a flag passes 0 or 1.

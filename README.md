@@ -95,6 +95,7 @@ The claims are in gaze.stet. They're stated with plain versions that share no co
 - A new `Corrector` zooms everywhere. After `calibrate`, a cell has a size exactly when targets with a valid sample lie on all sides of it, within three cells. A click zooms exactly when there's no size, or your button is narrower or shorter than it.
 - In a target's cell and in those that touch it, a button that needs no zoom holds at least 95% of the positions that the correction in use gives for that target's samples, when it's centered on the target. That's so whether the correction was adopted or kept.
 - Ask the map about each of a target's positions, as `on_click` does. At most 5% of them miss a button that's centered on the target without zooming first, whatever its size and wherever they land.
+- The map also allows for the fits that each left out one target. Those that the corrector holds are always the ones behind the correction in use, and an adoption leaves none from before.
 - These proofs are about the calibration's own samples, and set no upper limit on a size. They'd still hold if every size were larger than the screen.
 
 The claims on `calibrate` cover the calls that return or fail. All of the proofs are about the source, and assume that the compiler and the threads do what it says.
@@ -104,7 +105,7 @@ The claims on `calibrate` cover the calls that return or fail. All of the proofs
 - What's known of the head is kept for each direction in which it's still, and nothing is corrected twice. That includes an eye that's fitted again after being missed.
 - `calibrate` doesn't panic on odd sessions, and an invalid eye's reading has no effect on it. What's recorded at the targets left out has no effect on the weights, even through the choice of steady readings.
 - The targets that are left out are spread over the screen, and are never the corners. The simpler kind wins a tie.
-- The map's buttons catch 95% of later clicks after a session of 30 targets. That rests on the allowances for eyes that settle differently, for drift past an edge and for a fit that flatters itself, and on the sizes in cells that touch no target. That the sizes are no larger than those call for is also only tested.
+- The map's buttons catch 95% of later clicks after a session of 30 targets. That rests on the allowances for eyes that settle differently, for drift past an edge and for a fit that flatters itself, and on the sizes in cells that touch no target. That the sizes are no larger than those call for is also only tested, as is that a replaced correction has no effect on them.
 - The code as it's built, with vectors and threads. test/day.sh runs a whole day, on one core and on four. test/odd.sh does the same with and without AVX-512, on six screens from 1 by 1 to 32,768 by 32,767, with NaNs, infinities, lost heads and numbers at each limit. It compares positions with the plain versions', and calibrations with those of a build that has no vectors.
 
 All of the tests' data is simulated or generated. The package hasn't been tried on a real tracker.

@@ -108,6 +108,17 @@ pub fn Corrector.calibrate(edit self, sessions: [Session]) -> Outcome fails Cali
     )
   }
 
+  // The stand-ins that size the buttons are those of the correction in use, and no others.
+  claim if succeeds and result is not :adopted(_) { identical(@stand_ins, old @stand_ins) }
+  claim if succeeds and result is :adopted(_) {
+    are_stand_ins(
+      @stand_ins,
+      old @mapper.fit,
+      targets.split(targets.gather(sessions, @screen)).fitted,
+      @screen,
+    )
+  }
+
   // The map has a size just where there are targets on all sides, which includes each target.
   claim if succeeds {
     every pixel: Pixel {
@@ -188,6 +199,17 @@ spec fn is_fair(
     :kept(trial) => not wins and contest.reports(trial, best, current, split, screen)
     :no_fit => false
   }
+}
+
+// Each is from the contest that the challenger won, and so none is left from an earlier one.
+spec fn are_stand_ins(
+  stand_ins: Map<Pixel, Correction>,
+  current: Correction,
+  fitted: [Target],
+  screen: Screen,
+) -> Bool {
+  best = contest.best_fit(fitted, screen, current) else return false
+  best.is_indexed_by(stand_ins, fitted)
 }
 
 // Measures the button that each target needs under the current correction.

@@ -34,9 +34,29 @@ pub data Challenger { kind: Kind, correction: Correction, stand_ins: List<Correc
 pub fn Challenger.stand_ins_by_pixel(self, fitted: [Target]) -> Map<Pixel, Correction> {
   require fitted.size == @stand_ins.size
 
+  claim @is_indexed_by(result, fitted)
+
   var by_pixel = Map<Pixel, Correction>()
-  for i, target in fitted { by_pixel[target.pixel] = @stand_ins[i] }
+  for i, target in fitted {
+    invariant @is_indexed_by(by_pixel, fitted[..i])
+
+    by_pixel[target.pixel] = @stand_ins[i]
+  }
+
   by_pixel
+}
+
+// The map has the stand-in for each of these targets, and nothing else.
+pub spec fn Challenger.is_indexed_by(
+  self,
+  by_pixel: Map<Pixel, Correction>,
+  fitted: [Target],
+) -> Bool {
+  fitted.size <= @stand_ins.size
+    and (every target in fitted { by_pixel.has(target.pixel) })
+    and every pixel, stand_in in by_pixel {
+      any i, target in fitted { target.pixel == pixel and identical(stand_in, @stand_ins[i]) }
+    }
 }
 
 // Fits every kind, and returns the one that best predicts each target from the others. The simpler

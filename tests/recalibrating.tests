@@ -1,7 +1,9 @@
 // One calibration after another, through the public calls alone. The tracker here has no noise, so
 // each position has one right answer.
 
-import gaze { Corrector, Eye, Eyes, Head, Look, Pixel, Position, Sample, Screen, Session, Trial }
+import gaze {
+  Button, Corrector, Eye, Eyes, Head, Look, Pixel, Position, Sample, Screen, Session, Trial,
+}
 
 const screen = Screen { width: 1920, height: 1080 }
 const middle = Pixel { x: 960, y: 540 }
@@ -308,4 +310,43 @@ test "an eye that comes back in a still session doesn't bring back a drag that h
     adopting([dragging.moving_session(), changed.moving_session(:left), knocked.still_session()])
   expect corrector.correct_one(knocked.sample(middle, :both, head_at(50.0, 30.0)))
     == at(960, 540, :both)
+}
+
+// A still session with every target this much farther right.
+fn Tracker.shifted_session(self, right: Int) -> Session {
+  Session {
+    looks: @still_session().looks.map(look => {
+      target = Pixel { ..look.target, x: look.target.x + right }
+      Look { target, samples: List.filled(20, @sample(target)) }
+    }),
+  }
+}
+
+test "a correction that was replaced no longer sizes the buttons" {
+  (before, after) = (Tracker { knock: 40.0 }, Tracker { knock: -40.0 })
+  var corrector = adopting([before.still_session(), after.shifted_session(10)])
+  expect corrector.calibrate([after.still_session()]) is :kept(trial)
+    and trial.proposed == trial.current
+  expect corrector.map.button_at(middle) == Button { width: 1, height: 1 }
+}
+
+// There are few grids, so that sessions often share their targets.
+type GridShift = Int where 0 <= it <= 2
+type GridShifts = List<GridShift> where it.size <= 3
+
+test "an exact correction needs 1 by 1 buttons at any earlier session's targets" (
+  shifts: GridShifts,
+) {
+  var corrector = Corrector(screen), tracker = Tracker {}
+  for done, shift in shifts {
+    tracker = tracker.knocked()
+    expect corrector.calibrate([tracker.shifted_session(shift)]) is :adopted(_)
+    for earlier in shifts[..done] {
+      session = tracker.shifted_session(earlier)
+      expect corrector.calibrate([session]) is :kept(_)
+      for look in session.looks {
+        expect corrector.map.button_at(look.target) == Button { width: 1, height: 1 }
+      }
+    }
+  }
 }
