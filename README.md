@@ -89,6 +89,7 @@ The claims are in gaze.stet. They're stated with plain versions that share no co
 - A quarter of the targets that have a valid sample are left out, rounded down, which is at least two. The fitting is given each of the others, with just the samples that were recorded there.
 - An adopted correction has a smaller mean miss than the old one at the targets that were left out, over all the positions that their samples yield. Those two means are the ones that the `Trial` reports.
 - No kind that can be fitted predicts the fitted targets better than the one that's proposed. It's adopted exactly when it wins at the targets left out and is no worse at the others.
+- After an adoption, an eye is fitted exactly when it has a valid reading, with a valid head, at half or more of the fitted targets. No eye is fitted before one, and nothing else changes that.
 - These proofs stop at solving for the weights, and at which readings count as steady. They'd still hold if every fit were poor, or if none were found.
 
 **The map:**

@@ -108,6 +108,12 @@ pub fn Corrector.calibrate(edit self, sessions: [Session]) -> Outcome fails Cali
     )
   }
 
+  // After an adoption, an eye is fitted just if it was valid at half or more of the fitted targets.
+  claim if succeeds and result is :adopted(_) {
+    @fitted_eyes() is some(eyes)
+      and fitting.are_fitted(eyes, targets.split(targets.gather(sessions, @screen)).fitted, @screen)
+  }
+
   // The stand-ins that size the buttons are those of the correction in use, and no others.
   claim if succeeds and result is not :adopted(_) { identical(@stand_ins, old @stand_ins) }
   claim if succeeds and result is :adopted(_) {
@@ -166,6 +172,7 @@ pub fn Corrector.calibrate(edit self, sessions: [Session]) -> Outcome fails Cali
     spec pixels = split.left_out.map(target => target.pixel)
     proof scores.means_agree(best.correction, @screen, sessions, split.left_out, pixels)
     proof scores.means_agree(@mapper.fit, @screen, sessions, split.left_out, pixels)
+    prove best.correction.fitted is some(eyes) and fitting.are_fitted(eyes, split.fitted, @screen)
     if outcome is :adopted(_) {
       @mapper = Mapper(best.correction, @screen)
       @stand_ins = best.stand_ins_by_pixel(split.fitted)

@@ -5,10 +5,13 @@
 // scores well on a grid and is badly wrong between its lines. So the error is made uncorrelated
 // with each term of the *target* instead. Statisticians call that instrumental variables.
 
+part proofs/fitting
+
 import ./correction {
   Correction, EyeCorrection, HeadWeights, Weight, Weights, head_terms, term_count,
 }
 import ./positions { Eyes }
+import ./recorded
 import ./samples { Head }
 import ./screen { Screen }
 import ./sums { Band, Bands, Frame, band_rows, columns, x_side, y_side }
@@ -44,6 +47,8 @@ fn EyeSums.new(bands: Bands, seen: Int) -> EyeSums {
 pub type Equations { frame: Frame, eyes: Eyes, left: EyeSums, right: EyeSums }
 
 pub fn Equations.of(fitted: [Target], screen: Screen) -> Equations {
+  claim if are_seen(fitted, screen) { are_fitted(result.eyes, fitted, screen) }
+
   frame = Frame { screen, rest: mean_head(fitted) }
 
   // A sum can't be split without changing how it rounds, so each core takes a band of whole sums.
@@ -56,7 +61,15 @@ pub fn Equations.of(fitted: [Target], screen: Screen) -> Equations {
 
   left = EyeSums([bands[0], bands[1]], count_seen(fitted, :left))
   right = EyeSums([bands[2], bands[3]], count_seen(fitted, :right))
+  proof counts_valid_eyes(fitted, screen)
   Equations { frame, eyes: eyes_to_fit(left.seen, right.seen, fitted.size), left, right }
+}
+
+// Whether these are just the eyes that have a valid reading at half or more of the targets.
+pub spec fn are_fitted(eyes: Eyes, among: [Target], screen: Screen) -> Bool {
+  left = among.count(target => recorded.has_eye(target.samples(), :left, screen))
+  right = among.count(target => recorded.has_eye(target.samples(), :right, screen))
+  (eyes != :right) == (2 * left >= among.size) and (eyes != :left) == (2 * right >= among.size)
 }
 
 // Those that were seen at half or more of the targets. Every target has an eye, so one always was.
@@ -65,7 +78,7 @@ fn eyes_to_fit(left_seen: Int, right_seen: Int, count: Int) -> Eyes {
 }
 
 fn count_seen(among: [Target], side: EyeSide) -> Int {
-  among.count(target => target.steady_count(side) > 0)
+  among.count(target => target.has_steady(side))
 }
 
 // Takes back one of the targets that these were made from, which is far quicker than starting over.
@@ -80,7 +93,7 @@ pub fn Equations.without(self, target: Target) -> Equations {
 
 fn EyeSums.remove(edit self, target: Target, side: EyeSide, frame: Frame) {
   sums.add(edit @bands, 0, target, side, frame, -1)
-  if target.steady_count(side) > 0 { @seen -= 1 }
+  if target.has_steady(side) { @seen -= 1 }
 }
 
 fn matrix_of(bands: Bands) -> Matrix {
@@ -112,6 +125,8 @@ fn mean_head(fitted: [Target]) -> Head {
 // Returns none if a weight would be absurdly large. An eye that isn't fitted keeps what it has in
 // `current`.
 pub fn Equations.solve(self, kind: Kind, current: Correction) -> Correction? {
+  claim if result is some(fit) { fit.fitted == @eyes }
+
   (left_head, right_head) = current.known_head()
   left = if @eyes == :right { current.left } else { try @solve_eye(@left, kind, left_head) }
   right = if @eyes == :left { current.right } else { try @solve_eye(@right, kind, right_head) }

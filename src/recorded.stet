@@ -4,7 +4,7 @@
 import ./plain
 import ./samples { Sample }
 import ./screen { Pixel, Screen }
-import ./targets { Look, Session }
+import ./targets { EyeSide, Look, Session }
 
 pub spec fn looks(sessions: [Session]) -> [Look] { sessions.flat_map(session => session.looks) }
 
@@ -17,6 +17,14 @@ pub spec fn among(all: [Look], pixel: Pixel) -> [Sample] {
 
 pub spec fn has_valid(list: [Sample], screen: Screen) -> Bool {
   any sample in list { plain.valid_eyes(sample, screen) is not none }
+}
+
+// Whether that eye is valid in one of the samples, along with the head.
+pub spec fn has_eye(list: [Sample], side: EyeSide, screen: Screen) -> Bool {
+  any sample in list {
+    plain.is_head_valid(sample.head)
+      and plain.is_eye_valid(if side is :left { sample.left } else { sample.right }, screen)
+  }
 }
 
 // Whether this pixel is a target that has a valid sample.

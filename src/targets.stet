@@ -51,6 +51,7 @@ pub spec fn Target.is_from(self, sessions: [Session], screen: Screen) -> Bool {
   screen.has(@pixel)
     and identical(@samples(), recorded.at(sessions, @pixel))
     and recorded.is_seen(sessions, screen, @pixel)
+    and @knows_its_eyes(screen)
 }
 
 pub spec fn has_pixel(among: [Target], pixel: Pixel) -> Bool {
@@ -78,6 +79,10 @@ pub inline fn map<U>(among: [Target], f: pure fn(Target) -> U) -> List<U> {
 
 pub fn Target.steady_count(self, side: EyeSide) -> Int {
   @fixations.sum(fixation => fixation.steady(side).count)
+}
+
+pub fn Target.has_steady(self, side: EyeSide) -> Bool {
+  @fixations.any(fixation => fixation.steady(side).count > 0)
 }
 
 // Calls `visit` with each sample in which that eye was steady, in the order that they were given.

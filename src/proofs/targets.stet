@@ -6,6 +6,14 @@ spec fn Target.is_steady(self) -> Bool {
   any fixation in @fixations { fixation.left.count > 0 or fixation.right.count > 0 }
 }
 
+// Each eye has a steady reading just if it has a valid one.
+pub spec fn Target.knows_its_eyes(self, screen: Screen) -> Bool {
+  (any fixation in @fixations { fixation.left.count > 0 })
+      == recorded.has_eye(@samples(), :left, screen)
+    and (any fixation in @fixations { fixation.right.count > 0 })
+      == recorded.has_eye(@samples(), :right, screen)
+}
+
 spec fn is_grouped(
   by_pixel: Map<Pixel, Target>,
   looks: [Look],
@@ -17,6 +25,7 @@ spec fn is_grouped(
     and (any look in looks { look.target == pixel })
     and identical(target.samples(), recorded.among(looks, pixel))
     and target.is_steady() == recorded.has_valid(target.samples(), screen)
+    and target.knows_its_eyes(screen)
 }
 
 proof fn counts_chosen(among: [Target], chosen: Set<Pixel>) {
