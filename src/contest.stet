@@ -37,11 +37,7 @@ pub fn Challenger.stand_ins_by_pixel(self, fitted: [Target]) -> Map<Pixel, Corre
   claim @is_indexed_by(result, fitted)
 
   var by_pixel = Map<Pixel, Correction>()
-  for i, target in fitted {
-    invariant @is_indexed_by(by_pixel, fitted[..i])
-
-    by_pixel[target.pixel] = @stand_ins[i]
-  }
+  for i, target in fitted { by_pixel[target.pixel] = @stand_ins[i] }
 
   by_pixel
 }
