@@ -35,8 +35,8 @@
 - A target with no valid sample is ignored. Stray readings within a look aren't fitted to, but do
   count in the scores and the map. A head that jumps within a look isn't a stray.
 - The head is still in a direction if it moved less than about 5 mm from its mean place, or only in
-  step with the targets or with another direction. The stretch takes about 8 mm to fit, so between
-  the two, it's kept while the rest of nearer and farther is fitted afresh.
+  step with the targets or with another direction. The stretch is judged apart, and takes about
+  8 mm, so it can be kept while the rest of nearer and farther is fitted afresh.
 - Movement beyond 30 cm from the head's mean place in the adopted calibration is corrected as if it
   were 30 cm. That goes for a direction that was kept, too.
 - An eye that was seen at fewer than half of the fitted targets isn't fitted, and keeps its earlier

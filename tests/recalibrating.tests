@@ -153,6 +153,21 @@ test "after any adoption, two valid eyes point at what she looks at" (glares: Gl
   }
 }
 
+test "the scores and the map leave out an eye that isn't fitted, just as positions do" {
+  glare = Glare { left: (40, 0), right: (0, 120), hidden: each(Hidden.all), lost_at: each(10..=20) }
+  var corrector = Corrector(screen)
+  expect corrector.calibrate([glare.session()]) is :adopted(trial)
+    and trial.proposed.left_out == 0.0
+    and trial.proposed.others == 0.0
+  expect corrector.map.button_at(middle) == Button { width: 1, height: 1 }
+
+  // The hidden eye now comes back at every target.
+  expect corrector.calibrate([glare.tracker().still_session()]) is :kept(again)
+    and again.current.left_out == 0.0
+    and again.current.others == 0.0
+  expect corrector.map.button_at(middle) == Button { width: 1, height: 1 }
+}
+
 const dragging = Tracker { drag: Shift { x: 2.0, y: 2.0 } }
 
 fn head_at(x: F32, y: F32) -> Head { Head { ..seated, x, y } }
