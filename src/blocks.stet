@@ -216,16 +216,16 @@ inline fn blend(
   are_valid: fn(Lane) -> (Bool, Bool),
 ) -> [Packed; lanes] {
   claim every k in 0..lanes {
-    is_blend(result[k], left, right, k, eyes_to_use(mapper.fit.fitted, are_valid(k)), mapper.screen)
+    is_blend(result[k], left, right, k, eyes_to_use(mapper, are_valid(k)), mapper.screen)
   }
 
   var out = [u32(0); lanes]
   for k in 0..lanes {
     invariant every j in 0..k {
-      is_blend(out[j], left, right, j, eyes_to_use(mapper.fit.fitted, are_valid(j)), mapper.screen)
+      is_blend(out[j], left, right, j, eyes_to_use(mapper, are_valid(j)), mapper.screen)
     }
 
-    (has_left, has_right) = eyes_to_use(mapper.fit.fitted, are_valid(k))
+    (has_left, has_right) = eyes_to_use(mapper, are_valid(k))
     share: F32 = if has_left & has_right { 0.5 } else { 1.0 }
     x = to_pixel(
       kept(left.x[k], has_left) + kept(right.x[k], has_right),
@@ -248,10 +248,12 @@ inline fn blend(
   out
 }
 
-// Each valid eye is used, unless the other is valid too and is the only one that's fitted.
-inline fn eyes_to_use(fitted: Eyes?, valid: (Bool, Bool)) -> (Bool, Bool) {
+// Each valid eye is used, unless the other is valid too and is the only one that's fitted. Asking
+// `fit.fitted` would put a branch in the loop, since it's optional.
+inline fn eyes_to_use(mapper: Mapper, valid: (Bool, Bool)) -> (Bool, Bool) {
   (left, right) = valid
-  (left & (not (right & (fitted == :right))), right & (not (left & (fitted == :left))))
+  of_both = mapper.lanes.of_both
+  (left & (not (right & (of_both == 2))), right & (not (left & (of_both == 1))))
 }
 
 inline fn kept(at: F32, is_valid: Bool) -> F32 {

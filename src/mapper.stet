@@ -38,8 +38,8 @@ pub data Lanes {
   // A sample is *near* if u and v are within their limit, and a, b and c are within this. It then
   // needs no limiting, its head is valid and so is each open eye. That's true of almost every one.
   near_head: [F32; 4],
-  // The eyes to use, by the eyes that are valid.
-  used: [Used; 4],
+  // The eyes to use when both are valid.
+  of_both: Used,
 }
 
 // What the vector code's proofs rely on.
@@ -58,8 +58,7 @@ pub spec fn is_laid_out(lanes: Lanes, fit: Correction, screen: Screen) -> Bool {
         and lanes.last[k] == (if k % 2 == 0 { screen.width } else { screen.height }) - 1
         and (lanes.near_head[k] < 0.0 or (lanes.near_head[k] <= 3.0 and is_plain_rest(fit)))
     })
-    and (every valid in 0..3 { lanes.used[valid] == valid })
-    and lanes.used[3] == (if fit.fitted is some(eyes) { Int(eyes) + 1 } else { 3 })
+    and lanes.of_both == (if fit.fitted is some(eyes) { Int(eyes) + 1 } else { 3 })
     and identical(lanes.rest[0], left.rest.x)
     and identical(lanes.rest[1], left.rest.y)
     and identical(lanes.rest[2], left.rest.z)
@@ -89,7 +88,7 @@ fn lay_out(fit: Correction, screen: Screen) -> Lanes {
     last: [last_x, last_y, last_x, last_y],
     rest: [left.rest.x, left.rest.y, left.rest.z, left.rest.z],
     near_head: [if has_plain_rest(fit) { head_limit } else { -1.0 }; 4],
-    used: [0, 1, 2, Int(fit.fitted else :both) + 1],
+    of_both: Int(fit.fitted else :both) + 1,
   }
 }
 

@@ -89,7 +89,7 @@ simd fn find_near(mapper: Mapper, sample: Sample) -> Found? {
     out[k] = moved(readings[k], variables, term => mapper.lanes.weights[term][k])
   }
 
-  blend(mapper, out, openness)
+  blend(mapper, out, without_unfitted(mapper, openness))
 }
 
 // This works for any sample at all.
@@ -122,21 +122,33 @@ simd fn find_far(mapper: Mapper, sample: Sample) -> Found {
   }
 
   prove are_corrected(out, mapper, sample)
-  blend(mapper, out, [left_openness, left_openness, right_openness, right_openness])
+  openness = [left_openness, left_openness, right_openness, right_openness]
+  blend(mapper, out, without_unfitted(mapper, openness))
+}
+
+// An eye that isn't fitted counts as shut while the fitted one is open. The branch goes the same
+// way for every sample, and costs less than masking them all.
+inline fn without_unfitted(mapper: Mapper, openness: Quad) -> Quad {
+  of_both = mapper.lanes.of_both
+  if of_both == 3 { return openness }
+
+  var shown = openness
+  for k in 0..4 {
+    is_unfitted = i32(of_both) == if k < 2 { 2 } else { 1 }
+    shown[k] = if is_unfitted & (openness[k ^ 2] >= min_openness) { 0.0 } else { openness[k] }
+  }
+
+  shown
 }
 
 // Each eye's share of the position, by `Used`.
 const shares: [Quad; 4] = [[1.0; 4], [1.0; 4], [1.0; 4], [0.5; 4]]
 
-// 1 in the lanes of the eyes that are used, by `Used`.
-const in_use: [Quad; 4] = [[0.0; 4], [1.0, 1.0, 0.0, 0.0], [0.0, 0.0, 1.0, 1.0], [1.0; 4]]
-
-// Averages the open eyes, but never a fitted one with one that isn't. Which are open is hard to
-// predict, so this has no branch.
+// Averages the open eyes. Which ones those are is hard to predict, so this has no branch.
 inline fn blend(mapper: Mapper, out: Quad, openness: Quad) -> Found {
   proved require identical(openness[0], openness[1]) and identical(openness[2], openness[3])
   claim 0 <= result.pixel[0] < 32_768 and 0 <= result.pixel[1] < 32_768
-  claim result.used == mapper.lanes.used[Int(openness[0] >= 0.5) + 2 * Int(openness[2] >= 0.5)]
+  claim result.used == Int(openness[0] >= 0.5) + 2 * Int(openness[2] >= 0.5)
   claim every eyes: Eyes {
     if result.used == Int(eyes) + 1 {
       result.pixel[0] == exact.pixel(eyes, out[0], out[2], mapper.screen.width)
@@ -149,9 +161,9 @@ inline fn blend(mapper: Mapper, out: Quad, openness: Quad) -> Found {
     open_lanes |= if openness[k] >= min_openness { u32(1) << k } else { 0 }
   }
 
-  used = mapper.lanes.used[Int((open_lanes >> 1) & 3)]
+  used = Int((open_lanes >> 1) & 3)
   for k in 0..4 {
-    kept[k] = if in_use[used][k] >= 0.5 { out[k] } else { 0.0 }
+    kept[k] = if openness[k] >= min_openness { out[k] } else { 0.0 }
   }
 
   for k in 0..4 {
