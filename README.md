@@ -96,7 +96,7 @@ The claims are in gaze.stet. They're stated with plain versions that share no co
 - A new `Corrector` zooms everywhere. After `calibrate`, a cell has a size exactly when targets with a valid sample lie on all sides of it, within three cells. A click zooms exactly when there's no size, or your button is narrower or shorter than it.
 - In a target's cell and in those that touch it, a button that needs no zoom holds at least 95% of the positions that the correction in use gives for that target's samples, when it's centered on the target. That's so whether the correction was adopted or kept.
 - Ask the map about each of a target's positions, as `on_click` does. At most 5% of them miss a button that's centered on the target without zooming first, whatever its size and wherever they land.
-- The map also allows for the fits that each left out one target. Those that the corrector holds are always the ones behind the correction in use, and an adoption leaves none from before.
+- To size the buttons, the corrector holds the fits that each left out one target. An adoption replaces them all with the new correction's, and nothing else changes them. That the map allows for them is only tested.
 - These proofs are about the calibration's own samples, and set no upper limit on a size. They'd still hold if every size were larger than the screen.
 
 The claims on `calibrate` cover the calls that return or fail. All of the proofs are about the source, and assume that the compiler and the threads do what it says.
