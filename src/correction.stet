@@ -6,7 +6,6 @@
 // its rest, in units of 10 cm. uc and vc are there because leaning back stretches the whole
 // picture. r is uu + vv, so ur and vr catch a drift toward the corners with only two weights.
 
-import arrays
 import ./positions { Eyes }
 import ./samples { Head }
 
@@ -65,7 +64,9 @@ pub fn head_gap(left: EyeCorrection, right: EyeCorrection) -> HeadWeights {
 }
 
 fn EyeCorrection.head_weights(self) -> HeadWeights {
-  arrays.map(head_terms, term => (F64(@x[term]), F64(@y[term])))
+  var weights: HeadWeights = [(0.0, 0.0); 5]
+  for i, term in head_terms { weights[i] = (F64(@x[term]), F64(@y[term])) }
+  weights
 }
 
 fn plus(start: HeadWeights, times: F64, other: HeadWeights) -> HeadWeights {

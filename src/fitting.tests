@@ -1,4 +1,3 @@
-import arrays
 import /demo/simulator { Tracker }
 import ./mapper { Mapper }
 import ./positions
@@ -166,7 +165,7 @@ fn swaying(x: F32, y: F32, z: F32) -> Session {
 }
 
 // Which of a, b, c, uc and vc keep their weights, whatever the kind.
-fn kept_terms(x: F32, y: F32, z: F32) -> [Bool; 5] {
+fn kept_terms(x: F32, y: F32, z: F32) -> List<Bool> {
   var current = Correction.identity()
   for term in 0..term_count {
     weight = F32(term + 1)
@@ -184,7 +183,7 @@ fn kept_terms(x: F32, y: F32, z: F32) -> [Bool; 5] {
       (right.y, current.right.y),
     ].map(((new, before)) => {
       expect every term in 0..term_count { head_terms.has(term) or new[term] != before[term] }
-      arrays.map(head_terms, term => new[term] == before[term])
+      head_terms[..].map(term => new[term] == before[term])
     })
   })
 
