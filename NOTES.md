@@ -1,22 +1,31 @@
 # Notes
 
 ## Open questions
-- What does an eye keep for a still direction, if it's being fitted again after being missed? Its
-  own weights may be none or out of date, and averaging those in would break rule 8. So it takes the
-  fitted eye's, plus the difference between the two eyes when both were last fitted. The alternative
-  is to keep its own, which loses half of what the other eye learned in the meantime.
+- May a zoom go as far as it likes, if the box around the aim is all blank? No pixel was showing in
+  the box, so for now nothing limits the factor but 64. The alternative is to keep showing the
+  pixels *under* the box, which lie along an edge.
+- What does "double the factor, up to 64" do to a factor of 33 to 63? 64 isn't an allowed factor
+  there, so for now the answer is to calibrate again. The alternative is one last small zoom to 64.
+- Does the click map count the drift of a span that's only steady because its positions stop at an
+  edge? For now it does, in full, since such a span does click. The alternative is to skip it, as
+  it would have no aim farther in, which gives smaller buttons at the edges.
 
 ## Rules that must always hold
 1. My correction is replaced only by one that does better on targets that it wasn't fitted to.
 2. When neither of my eyes is valid, there's no position, so a blink never moves the pointer.
 3. One valid eye is enough to point, and what the tracker says about an invalid one has no effect.
-4. Every position is a whole pixel on my screen.
+4. Every position and every click is a whole pixel on my screen.
 5. The fast code puts the pointer within one pixel of where the plain version does.
-6. The map never calls a button large enough where my calibration showed that it isn't, or in a part
+6. Neither map calls a button large enough where my calibration showed that it isn't, or in a part
    of the screen that wasn't measured.
 7. While my fitted eye is valid, an eye that wasn't fitted has no effect on my pointer.
 8. Calibrating with my head still never loses what was known about my head.
 9. My buttons are sized for the correction in use, and not for one that it replaced.
+10. I never click where my calibration measured nothing, or showed that the magnified button is too
+    small.
+11. A zoom never hides what the map says I may have been aiming at.
+12. If my positions stay on a button for over half of the span, no blink or glance moves my aim off
+    it.
 
 ## Other rules
 - An eye that's less than half open is masked. A tracker that has only a flag passes 0 or 1.
@@ -24,7 +33,7 @@
 - An eye isn't valid if it points more than a screen's width or height beyond the screen, and a head
   is lost if it's more than 10 m from the origin on any axis. Trackers use such numbers for "lost".
 - A valid look past an edge gives the nearest pixel on that edge.
-- Each sample stands alone, with no smoothing over time.
+- Each position stands alone, with no smoothing over time. Only an aim draws on several samples.
 - "Beats" means a strictly smaller mean distance, with every target counting the same. A tie keeps
   the current correction. A new one is also refused if it's worse at the other targets.
 - Scores use the positions that a user gets, which stop at the edges.
@@ -41,7 +50,9 @@
   were 30 cm. That goes for a direction that was kept, too.
 - An eye that was seen at fewer than half of the fitted targets isn't fitted, and keeps its earlier
   correction. A fit that leaves out one of those targets uses the same eyes as the fit to them all.
-- Each calibration that doesn't fail replaces the whole map, even if the correction is kept.
+- An eye that's fitted again after being missed takes the fitted eye's weights for a still
+  direction, plus the difference between the two eyes when both were last fitted.
+- Each calibration that doesn't fail replaces both maps whole, even if the correction is kept.
 - A cell of the map is measured only if there are targets on all sides of it, within three cells.
   A target in its own row or column counts for both sides. Its size is enough for every target in
   it or in the cells that touch it, and for any other whose positions landed in it, apart from the
@@ -49,3 +60,21 @@
 - The map counts drift past an edge in full, up to half a screen, though positions stop at the edge.
 - At a target that the correction in use was fitted to, in this calibration or an earlier one, the
   map also allows for how a fit without that target does there.
+- An aim is the median x and the median y of the positions in the last span of samples, taking the
+  lower of two middles. Missing samples count as blinks. There's an aim only if more than half of
+  the span have a position that's within the radius of it on both axes.
+- The click map follows every rule of the map, with aims in place of positions. Each look is cut
+  into spans from its end, and a shorter remainder is dropped. A span or a target with no aim is
+  ignored, and if no target has one, nothing is measured and the calibration still stands.
+- For the click map, a fit without a target is judged by its own aims there. If it has none, it
+  adds nothing.
+- A view is never slid to fit the screen. What's past an edge is blank, and the pixel under a blank
+  point is the nearest one on the screen.
+- With no aim, the answer is to wait. It's to click if the button, times the view's factor, covers
+  the click map's size at the aim on the physical screen.
+- Otherwise it's to zoom in on the pixel under the aim. A factor is allowed if it's a multiple of
+  the present one, at least double and at most 64, and still shows each pixel that was showing in a
+  box of the aim's size around the aim. The least that makes the button cover the sizes at the aim
+  and at the middle is taken, or else the greatest. If the aim has no size, the factor is doubled.
+- In place of a zoom, the answer is to calibrate again if no factor is allowed, or the middle has no
+  size.
