@@ -3,6 +3,7 @@
 
 pub module
 
+import ./src/aims { Aiming }
 import ./src/contest
 import ./src/correction { Correction }
 import ./src/exact
@@ -42,12 +43,16 @@ pub type Outcome = contest.Outcome
 pub type Button = zoom.Button
 pub type ZoomMap = zoom.ZoomMap
 
+pub type Span = aims.Span
+pub type Radius = aims.Radius
+
 // The map cuts the screen into this many columns, and this many rows.
 pub const cells_per_side = zoom.cells_per_side
 
 // Holds one user's current correction for one screen, and the map that goes with it.
 pub type Corrector {
   pub readonly screen: Screen,
+  aiming: Aiming,
   mapper: Mapper,
   // For each target that the correction was fitted to, the same kind fitted without that target.
   stand_ins: Map<Pixel, Correction>,
@@ -55,13 +60,14 @@ pub type Corrector {
 } where mapper.screen == screen
 
 // Until it's calibrated, it masks blinks and averages the eyes but moves nothing, and its map says
-// to zoom in everywhere.
-pub fn Corrector.new(screen: Screen) -> Corrector {
+// to zoom in everywhere. `span` and `radius` say what makes an aim.
+pub fn Corrector.new(screen: Screen, span: Span = 1, radius: Radius = 0) -> Corrector {
   claim result.screen == screen and result.fitted_eyes() is none
   claim every pixel: Pixel { result.map.button_at(pixel) is none }
 
   Corrector {
     screen,
+    aiming: Aiming { span, radius },
     mapper: Mapper(Correction.identity(), screen),
     stand_ins: Map(),
     map: zoom.unmeasured(screen),
@@ -281,6 +287,10 @@ pub fn Corrector.correct_one(self, sample: Sample) -> Position? {
 
   positions.correct_one(@mapper, sample)
 }
+
+// Returns the median position of the last span of the samples, which come oldest first. Returns
+// none unless more than half of the span have a position within the radius of it, on each axis.
+pub fn Corrector.aim(self, list: [Sample]) -> Pixel? { @aiming.last(@mapper, list) }
 
 // Whatever the tracker says about an eye that isn't valid, the position is the same.
 pub proof fn an_invalid_eye_has_no_effect(corrector: Corrector, sample: Sample, other: Eye) {

@@ -1,0 +1,59 @@
+// Steadies a click by taking the median of the last few positions.
+
+import ./blocks { Packed }
+import ./mapper { Mapper }
+import ./positions
+import ./ranks { absent }
+import ./samples { Sample }
+import ./screen { Pixel }
+
+pub const max_span = 4096
+
+// Every position is within this radius of every other.
+pub const max_radius = screen.max_side
+
+// In samples.
+pub type Span = Int where 1 <= it <= max_span
+
+// In pixels.
+pub type Radius = Int where 0 <= it <= max_radius
+
+// An aim takes `span` samples, and more than half of them have to be within `radius` of it.
+pub data Aiming { span: Span, radius: Radius }
+
+// Returns the aim of the last span of the samples, if it has one.
+pub fn Aiming.last(self, mapper: Mapper, list: [Sample]) -> Pixel? {
+  recent = list.last_items(@span)
+  var found = List<Packed>.filled(recent.size, 0), keys = List.filled(recent.size, absent)
+  positions.correct_into(edit found, mapper, recent)
+  @of_span(edit keys, found)
+}
+
+// If there's less than a span of positions, the rest count as blinks. `keys` is scratch space.
+fn Aiming.of_span(self, edit keys: [u32], found: [Packed]) -> Pixel? {
+  require keys.size == found.size
+
+  count = found.count(packed => blocks.is_found(packed))
+  if count == 0 { return none }
+
+  x = median(edit keys, found, count, packed => blocks.x_of(packed))
+  y = median(edit keys, found, count, packed => blocks.y_of(packed))
+  near = found.count(packed => {
+    blocks.is_found(packed)
+      and (Int(blocks.x_of(packed)) - x).abs() <= @radius
+      and (Int(blocks.y_of(packed)) - y).abs() <= @radius
+  })
+
+  if 2 * near > @span { Pixel { x, y } } else { none }
+}
+
+// The median of the `count` positions on one axis, or the lower of two middles.
+inline fn median(edit keys: [u32], found: [Packed], count: Int, axis: fn(Packed) -> u16) -> Int {
+  require keys.size == found.size
+
+  for i, packed in found {
+    keys[i] = if blocks.is_found(packed) { u32(axis(packed)) } else { absent }
+  }
+
+  ranks.nth(keys, (count - 1) / 2)
+}
