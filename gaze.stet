@@ -49,7 +49,7 @@ pub type Radius = aims.Radius
 // The map cuts the screen into this many columns, and this many rows.
 pub const cells_per_side = zoom.cells_per_side
 
-// Holds one user's current correction for one screen, and the map that goes with it.
+// Holds one user's current correction for one screen, and the maps that go with it.
 pub type Corrector {
   pub readonly screen: Screen,
   aiming: Aiming,
@@ -57,9 +57,11 @@ pub type Corrector {
   // For each target that the correction was fitted to, the same kind fitted without that target.
   stand_ins: Map<Pixel, Correction>,
   pub readonly map: ZoomMap,
+  // The same for aims, which are steadier than positions.
+  pub readonly click_map: ZoomMap,
 } where mapper.screen == screen
 
-// Until it's calibrated, it masks blinks and averages the eyes but moves nothing, and its map says
+// Until it's calibrated, it masks blinks and averages the eyes but moves nothing, and its maps say
 // to zoom in everywhere. `span` and `radius` say what makes an aim.
 pub fn Corrector.new(screen: Screen, span: Span = 1, radius: Radius = 0) -> Corrector {
   claim result.screen == screen and result.fitted_eyes() is none
@@ -71,6 +73,7 @@ pub fn Corrector.new(screen: Screen, span: Span = 1, radius: Radius = 0) -> Corr
     mapper: Mapper(Correction.identity(), screen),
     stand_ins: Map(),
     map: zoom.unmeasured(screen),
+    click_map: zoom.unmeasured(screen),
   }
 }
 
@@ -79,8 +82,8 @@ pub fn Corrector.new(screen: Screen, span: Span = 1, radius: Radius = 0) -> Corr
 pub fn Corrector.fitted_eyes(self) -> Eyes? { @mapper.fit.fitted }
 
 // Fits several corrections to the sessions, and adopts the best if it beats the current one on
-// targets that were left out of fitting. Either way, the map is measured again from these sessions.
-// A call that fails changes nothing.
+// targets that were left out of fitting. Either way, the maps are measured again from these
+// sessions. A call that fails changes nothing.
 pub fn Corrector.calibrate(edit self, sessions: [Session]) -> Outcome fails CalibrationError {
   claim if fails { identical(self, old self) }
   claim if succeeds and result is not :adopted(_) { identical(@mapper.fit, old @mapper.fit) }
@@ -188,6 +191,9 @@ pub fn Corrector.calibrate(edit self, sessions: [Session]) -> Outcome fails Cali
   needs = @needs(split.fitted) + @needs(split.left_out)
   @map = zoom.draw(@screen, needs)
   proof zoom.is_drawn_from(@map, needs, @mapper.fit, split, sessions, @screen)
+
+  // With a span of 1, each aim is a position, so there's no need to measure them twice.
+  @click_map = if @aiming.span == 1 { @map } else { @draw_click_map(split) }
   outcome
 }
 
@@ -240,6 +246,26 @@ fn Corrector.need(self, target: Target) -> Need {
   var need = zoom.measure(@mapper.fit, @screen, target)
   if @stand_ins.get(target.pixel) is some(stand_in) {
     need.include(zoom.measure(stand_in, @screen, target))
+  }
+
+  need
+}
+
+fn Corrector.draw_click_map(self, split: Split) -> ZoomMap {
+  needs = @click_needs(split.fitted) + @click_needs(split.left_out)
+  if needs.is_empty() { zoom.unmeasured(@screen) } else { zoom.draw(@screen, needs) }
+}
+
+// Like `needs`, for aims. A target with no aim is left out.
+fn Corrector.click_needs(self, among: [Target]) -> List<Need> {
+  targets.map(among, target => @click_need(target)).filter_map(need => need)
+}
+
+fn Corrector.click_need(self, target: Target) -> Need? {
+  var need = try zoom.measure_aims(@mapper.fit, @screen, target, @aiming)
+  if @stand_ins.get(target.pixel) is some(stand_in)
+      and zoom.measure_aims(stand_in, @screen, target, @aiming) is some(other) {
+    need.include(other)
   }
 
   need

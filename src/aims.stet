@@ -6,6 +6,7 @@ import ./positions
 import ./ranks { absent }
 import ./samples { Sample }
 import ./screen { Pixel }
+import ./targets { Target }
 
 pub const max_span = 4096
 
@@ -27,6 +28,31 @@ pub fn Aiming.last(self, mapper: Mapper, list: [Sample]) -> Pixel? {
   var found = List<Packed>.filled(recent.size, 0), keys = List.filled(recent.size, absent)
   positions.correct_into(edit found, mapper, recent)
   @of_span(edit keys, found)
+}
+
+// Returns the aim of each span of each look at the target, in order.
+pub fn Aiming.of_target(self, mapper: Mapper, target: Target) -> List<Packed> {
+  var all = List<Packed>()
+  for fixation in target.fixations { all.append(@of_look(mapper, fixation.samples)) }
+  all
+}
+
+// Cuts a look into spans from its end, and drops a shorter remainder at its start.
+fn Aiming.of_look(self, mapper: Mapper, list: [Sample]) -> List<Packed> {
+  var found = List<Packed>.filled(list.size, 0), keys = List.filled(@span, absent)
+  positions.correct_into(edit found, mapper, list)
+  var all = List<Packed>()
+  for start in list.size % @span..list.size by @span {
+    all.push(packed_aim(@of_span(edit keys, found[start..start + @span])))
+  }
+
+  all
+}
+
+// An aim is packed as a position of both eyes, so that a map can be drawn from either.
+fn packed_aim(aim: Pixel?) -> Packed {
+  Pixel { x, y } = aim else return 0
+  blocks.pack(i32(x), i32(y), 3)
 }
 
 // If there's less than a span of positions, the rest count as blinks. `keys` is scratch space.

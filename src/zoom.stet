@@ -3,6 +3,7 @@
 part proofs/zoom
 
 import cpu/simd512
+import ./aims { Aiming }
 import ./blocks { Packed }
 import ./correction { Correction }
 import ./mapper { Mapper }
@@ -63,11 +64,15 @@ fn wider(a: Scatter, b: Scatter) -> Scatter {
   }
 }
 
-// Whether the need's button holds 95% of the positions that this correction gives at the target,
-// and a map that allows for the need would zoom in on those wherever they landed.
+// Whether the need suits the positions that this correction gives at the target.
 pub spec fn Need.is_for(self, fit: Correction, screen: Screen, target: Target) -> Bool {
-  found = scores.yielded(fit, screen, target.samples())
-  @pixel == target.pixel
+  @suits(target.pixel, scores.yielded(fit, screen, target.samples()), screen)
+}
+
+// Whether the need's button holds 95% of what was found at the target, and a map that allows for
+// the need would zoom in on those wherever they landed.
+pub spec fn Need.suits(self, target: Pixel, found: [Position?], screen: Screen) -> Bool {
+  @pixel == target
     and (every button: Button {
       if button.width > 2 * @across.reach and button.height > 2 * @down.reach {
         scores.holds(button, @pixel, found)
@@ -90,14 +95,41 @@ pub fn measure(fit: Correction, screen: Screen, target: Target) -> Need {
 
   var need = measure_on_screen(fit, screen, target)
   if need.reaches_an_edge(screen) {
-    Pixel { x, y } = target.pixel
-    var slid = fit
-    (right, down) = slid.slide(screen.width / 2 - x, screen.height / 2 - y)
-    middle = Pixel { x: x + right, y: y + down }
+    (slid, middle) = slid_to_middle(fit, screen, target.pixel)
     need.include(measure_on_screen(slid, screen, Target { ..target, pixel: middle }))
   }
 
   need
+}
+
+// The same, with aims in place of positions. Returns none if the target has no aim.
+pub fn measure_aims(fit: Correction, screen: Screen, target: Target, aiming: Aiming) -> Need? {
+  found = aiming.of_target(Mapper(fit, screen), target)
+  if not found.any(packed => blocks.is_found(packed)) { return none }
+
+  var need = need_of(found, target.pixel, screen)
+  if need.reaches_an_edge(screen) {
+    (slid, middle) = slid_to_middle(fit, screen, target.pixel)
+
+    // A span that's only steady because it stops at an edge still clicks. So the spans that count
+    // are the same ones, however far their positions spread once they're slid.
+    var drifted =
+      Aiming { ..aiming, radius: aims.max_radius }.of_target(Mapper(slid, screen), target)
+    for i, packed in found {
+      if not blocks.is_found(packed) { drifted[i] = packed }
+    }
+
+    need.include(need_of(drifted, middle, screen))
+  }
+
+  need
+}
+
+// Returns a correction that moves the pixel to the middle, or as near as it can, and where that is.
+fn slid_to_middle(fit: Correction, screen: Screen, pixel: Pixel) -> (Correction, Pixel) {
+  var slid = fit
+  (right, down) = slid.slide(screen.width / 2 - pixel.x, screen.height / 2 - pixel.y)
+  (slid, Pixel { x: pixel.x + right, y: pixel.y + down })
 }
 
 fn Need.reaches_an_edge(self, screen: Screen) -> Bool {
@@ -125,24 +157,36 @@ simd fn measure_on_screen(fit: Correction, screen: Screen, target: Target) -> Ne
     start = end
   }
 
-  across = scatter(found, target.pixel.x, packed => blocks.x_of(packed))
-  down = scatter(found, target.pixel.y, packed => blocks.y_of(packed))
-  spec yielded = scores.yielded(fit, screen, target.samples())
-  prove identical(found.map(packed => blocks.unpacked(packed)), yielded)
+  prove identical(
+    found.map(packed => blocks.unpacked(packed)),
+    scores.yielded(fit, screen, target.samples()),
+  )
+
+  need_of(found, target.pixel, screen)
+}
+
+// `found` has a target's positions or its aims, and at least one.
+simd fn need_of(found: [Packed], target: Pixel, screen: Screen) -> Need {
+  claim result.suits(target, found.map(packed => blocks.unpacked(packed)), screen)
+
+  simd512.enable()
+  across = scatter(found, target.x, packed => blocks.x_of(packed))
+  down = scatter(found, target.y, packed => blocks.y_of(packed))
+  spec yielded = found.map(packed => blocks.unpacked(packed))
   prove every button: Button {
     if button.width > 2 * across.reach and button.height > 2 * down.reach {
-      scores.holds(button, target.pixel, yielded)
+      scores.holds(button, target, yielded)
     }
   } by {
-    both_axes_hold(found, button, target.pixel, across.reach, down.reach)
+    both_axes_hold(found, button, target, across.reach, down.reach)
   }
 
-  landings = far_landings(found, target.pixel, across.reach, down.reach, screen)
-  need = Need { pixel: target.pixel, across, down, landings }
+  landings = far_landings(found, target, across.reach, down.reach, screen)
+  need = Need { pixel: target, across, down, landings }
   prove every map: ZoomMap {
     every button: Button {
       if allows_for(map, need, screen) {
-        20 * yielded.count(position => is_misclick(map, button, target.pixel, position))
+        20 * yielded.count(position => is_misclick(map, button, target, position))
           <= yielded.count(position => position is not none)
       }
     }

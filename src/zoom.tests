@@ -160,3 +160,55 @@ test "no target gets a smaller button than it needed" (
       and map.should_zoom(need.pixel, Button { ..square(3000), width: 2 * need.across.reach })
   }
 }
+
+// A look in which the tracker reads each of these in turn.
+fn look_reading(readings: [(Int, Int)]) -> List<Sample> {
+  readings.map(((x, y)) => {
+    eye = Eye { x: F32(x), y: F32(y) }
+    Sample { left: eye, right: eye, head: Head { x: 0.0, y: 0.0, z: 0.0 } }
+  })
+}
+
+// The span is 3 and the radius is 5.
+fn button_for_aims(pixel: Pixel, looks: [List<Sample>]) -> Button? {
+  fixations = looks.map(recorded => {
+    (left, right) = steady.pick(recorded, board)
+    Fixation { samples: recorded, left, right }
+  })
+
+  target = Target { pixel, fixations }
+  measure_aims(Correction.identity(), board, target, Aiming { span: 3, radius: 5 })?.button()
+}
+
+test "each look is cut into spans from its own end" {
+  look = look_reading([(450, 400), (450, 400), (403, 400), (403, 400), (300, 400)])
+  expect button_for_aims(Pixel { x: 400, y: 400 }, [look, look]) == Button { width: 7, height: 1 }
+  expect button_for_aims(Pixel { x: 400, y: 400 }, [copy look[..2], copy look[..2]]) is none
+}
+
+test "a span with no aim is skipped, and a target with none has no need" {
+  (calm, roving) = (look_reading([(402, 401); 3]), look_reading([(500, 0), (600, 0), (700, 0)]))
+  expect button_for_aims(Pixel { x: 400, y: 400 }, [roving + calm])
+    == Button { width: 5, height: 3 }
+  expect button_for_aims(Pixel { x: 400, y: 400 }, [roving]) is none
+}
+
+test "an aim's drift past an edge is measured in full, even if only the edge steadies it" {
+  spread = each(0, 50)
+  past = look_reading([(-90 - spread, 400), (-90, 400), (-90 + spread, 400)])
+  roving = look_reading([(-300, 0), (-300, 100), (-300, 200)])
+  expect button_for_aims(Pixel { x: 10, y: 400 }, [past + roving])
+    == Button { width: 201, height: 1 }
+}
+
+test "with a span of 1, any correction's aims need just what its positions do" (
+  fit: Correction,
+  seed: u16,
+  radius: aims.Radius,
+) {
+  var tracker = Tracker { ..Tracker(seed), jitter: each(6.0, 300.0) }
+  for target in targets.gather([tracker.session(3, 3), tracker.session(3, 3)], simulator.screen) {
+    expect measure_aims(fit, simulator.screen, target, Aiming { span: 1, radius })
+      == measure(fit, simulator.screen, target)
+  }
+}
