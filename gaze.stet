@@ -17,6 +17,7 @@ import ./src/samples
 import ./src/scores
 import ./src/screen
 import ./src/targets { Split, Target }
+import ./src/views
 import ./src/zoom { Need }
 
 pub type Side = screen.Side
@@ -45,6 +46,8 @@ pub type ZoomMap = zoom.ZoomMap
 
 pub type Span = aims.Span
 pub type Radius = aims.Radius
+pub type Factor = views.Factor
+pub type View = views.View
 
 // The map cuts the screen into this many columns, and this many rows.
 pub const cells_per_side = zoom.cells_per_side

@@ -8,3 +8,4 @@ pub data Screen { width: Side, height: Side }
 pub data Pixel { x: Int, y: Int }
 
 pub fn Screen.has(self, pixel: Pixel) -> Bool { 0 <= pixel.x < @width and 0 <= pixel.y < @height }
+pub fn Screen.middle(self) -> Pixel { Pixel { x: @width / 2, y: @height / 2 } }
