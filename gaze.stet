@@ -4,6 +4,7 @@
 pub module
 
 import ./src/aims { Aiming }
+import ./src/clicks
 import ./src/contest
 import ./src/correction { Correction }
 import ./src/exact
@@ -48,6 +49,7 @@ pub type Span = aims.Span
 pub type Radius = aims.Radius
 pub type Factor = views.Factor
 pub type View = views.View
+pub type Answer = clicks.Answer
 
 // The map cuts the screen into this many columns, and this many rows.
 pub const cells_per_side = zoom.cells_per_side
@@ -320,6 +322,15 @@ pub fn Corrector.correct_one(self, sample: Sample) -> Position? {
 // Returns the median position of the last span of the samples, which come oldest first. Returns
 // none unless more than half of the span have a position within the radius of it, on each axis.
 pub fn Corrector.aim(self, list: [Sample]) -> Pixel? { @aiming.last(@mapper, list) }
+
+// Says what to do when the user says "click". The samples come oldest first, and `button` is the
+// unzoomed size. If the screen is zoomed in, pass the view that it's showing.
+pub fn Corrector.answer(self, list: [Sample], button: Button, view: View? = none) -> Answer {
+  require view is not some(given) or given.screen == @screen
+
+  aim = @aim(list) else return :wait
+  clicks.answer(@click_map, aim, button, view else View(@screen))
+}
 
 // Whatever the tracker says about an eye that isn't valid, the position is the same.
 pub proof fn an_invalid_eye_has_no_effect(corrector: Corrector, sample: Sample, other: Eye) {

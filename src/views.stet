@@ -2,6 +2,7 @@
 // *pixel* is a place in the unzoomed picture.
 
 import ./screen { Pixel, Screen, Side }
+import ./zoom { Button }
 
 pub const max_factor = 64
 
@@ -29,6 +30,32 @@ pub fn View.pixel_under(self, point: Pixel) -> Pixel {
 // The view that's centered on the pixel under a point.
 internal fn View.zoomed(self, point: Pixel, factor: Factor) -> View {
   View { screen: @screen, center: @pixel_under(point), factor }
+}
+
+// Whether this view hides a pixel that `before` showed in a box that's centered on a point.
+internal fn View.hides(self, before: View, point: Pixel, box: Button) -> Bool {
+  Screen { width, height } = @screen
+  across = showing(point.x, box.width / 2, before.center.x, before.factor, width)
+  down = showing(point.y, box.height / 2, before.center.y, before.factor, height)
+
+  // If the box is blank on either axis, it shows nothing at all.
+  across is some(columns)
+    and down is some(rows)
+    and not (columns.fits(@center.x, @factor, width) and rows.fits(@center.y, @factor, height))
+}
+
+// Some pixels on one axis, from the first to the last.
+data Run { first: i128, last: i128 }
+
+// The pixels that are shown within `reach` of a point on one axis, or none if it's all blank.
+fn showing(point: Int, reach: Int, center: Int, factor: Factor, side: Side) -> Run? {
+  first = max(shown(max(point - reach, 0), center, factor, side), 0)
+  last = min(shown(min(point + reach, side - 1), center, factor, side), side - 1)
+  if first <= last { Run { first, last } } else { none }
+}
+
+fn Run.fits(self, center: Int, factor: Factor, side: Side) -> Bool {
+  shown(0, center, factor, side) <= @first and @last <= shown(side - 1, center, factor, side)
 }
 
 // The pixel that a point shows on one axis, which may be past an edge. A caller's point can be any

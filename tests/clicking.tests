@@ -1,6 +1,8 @@
 // From the spoken word to the click, through the public calls alone.
 
-import gaze { Button, Corrector, Eye, Head, Look, Pixel, Sample, Screen, Session, ZoomMap }
+import gaze {
+  Answer, Button, Corrector, Eye, Head, Look, Pixel, Sample, Screen, Session, View, ZoomMap,
+}
 import /demo/simulator { Tracker }
 
 const screen = Screen { width: 1920, height: 1080 }
@@ -128,4 +130,112 @@ test "if each sample is repeated for a whole span, the two maps are the same" (
     _ = corrector.calibrate([repeated])
     expect corrector.click_map == corrector.map
   }
+}
+
+const blink = Sample { left: Eye.lost(), right: Eye.lost(), head: seated }
+
+fn look_at(x: Int, y: Int) -> List<Sample> { List.filled(5, at(x, y)) }
+fn along(xs: [Int]) -> List<Sample> { xs.map(x => at(x, 300)) }
+fn click(x: Int, y: Int) -> Answer { :click(Pixel { x, y }) }
+
+// Returns the answer's view, which has to have this center and factor.
+fn expect_zoom(answer: Answer, x: Int, y: Int, factor: Int) -> View {
+  :zoom(view) = answer else panic("{answer} isn't a zoom")
+  expect view.center == Pixel { x, y } and view.factor == factor
+  view
+}
+
+test "where nothing was measured, an aim says to calibrate again" {
+  side = each(Int.min_value(), 0, 1, 61, 5000, Int.max_value())
+  expect adopting(session(), span: 21).answer(List.filled(21, at(500, 300)), size(side, side))
+    == :calibrate_again
+
+  fresh = Corrector(screen, span: 5, radius: 25)
+  expect fresh.answer(look_at(500, 300), size(side, side)) == :calibrate_again
+  expect fresh.answer(List.filled(5, blink), size(side, side)) == :wait
+}
+
+test "a click takes the last span of samples, despite a blink and a glance" {
+  (corrector, button) = (adopting(session()), size(61, 31))
+  shaky = along([500, 510]) + [blink] + along([490, 900])
+  expect corrector.answer(shaky, button) == click(500, 300)
+  expect corrector.answer(along([100; 9]) + shaky, button) == click(500, 300)
+  expect corrector.answer(along([500, 510, 490]), button) == click(500, 300)
+}
+
+test "a click waits for more than half of a span of positions" {
+  (corrector, button) = (adopting(session()), size(61, 31))
+  expect corrector.answer(along([500, 510]), button) == :wait
+  expect corrector.answer(along([500; 9]) + List.filled(3, blink), button) == :wait
+  expect corrector.answer([], button) == :wait
+}
+
+test "a position that's just at the radius counts" {
+  (corrector, button) = (adopting(session()), size(61, 31))
+  expect corrector.answer(along([475, 500, 525, 100, 900]), button) == click(500, 300)
+  expect corrector.answer(along([474, 500, 525, 100, 900]), button) == :wait
+}
+
+test "a small button is zoomed in on just far enough, and then clicked" {
+  corrector = adopting(session())
+  _ = expect_zoom(corrector.answer(look_at(500, 300), size(60, 31)), 500, 300, 2)
+  view = expect_zoom(corrector.answer(look_at(500, 300), size(16, 16)), 500, 300, 4)
+  expect corrector.answer(look_at(1001, 499), size(16, 16), view) == click(510, 289)
+}
+
+test "a corner comes to the middle, and a blank point clicks the nearest pixel" {
+  corrector = adopting(session())
+  view = expect_zoom(corrector.answer(look_at(5, 5), size(16, 16)), 5, 5, 4)
+  expect corrector.answer(look_at(900, 560), size(16, 16), view) == click(0, 10)
+}
+
+test "a single pixel takes two zooms, since one would hide what she may have aimed at" {
+  corrector = adopting(session())
+  first = expect_zoom(corrector.answer(look_at(500, 300), size(1, 1)), 500, 300, 31)
+  second = expect_zoom(corrector.answer(look_at(1022, 540), size(1, 1), first), 502, 300, 62)
+  expect corrector.answer(look_at(960, 540), size(1, 1), second) == click(502, 300)
+}
+
+fn without_top_or_left() -> Corrector {
+  adopting(Session {
+    looks: session().looks.filter(look => look.target.x > 96 and look.target.y > 54),
+  })
+}
+
+test "where the aim has no size, the factor doubles until it's 64" {
+  (corrector, button) = (without_top_or_left(), size(500, 500))
+  expect corrector.click_map.button_at(Pixel { x: 100, y: 100 }) is none
+  var view = expect_zoom(corrector.answer(look_at(100, 100), button), 100, 100, 2)
+  expect corrector.answer(look_at(980, 560), button, view) == click(110, 110)
+
+  for factor in [4, 8, 16, 32, 64] {
+    view = expect_zoom(corrector.answer(look_at(100, 100), button, view), 0, 0, factor)
+  }
+
+  expect corrector.answer(look_at(100, 100), button, view) == :calibrate_again
+}
+
+test "a factor that can't be doubled isn't raised to 64" {
+  (corrector, button) = (without_top_or_left(), size(1, 1))
+  first = expect_zoom(corrector.answer(look_at(960, 540), button), 960, 540, 31)
+  second = expect_zoom(corrector.answer(look_at(100, 100), button, first), 932, 525, 62)
+  expect corrector.answer(look_at(100, 100), button, second) == :calibrate_again
+}
+
+test "if the middle has no size, a large button is still clicked, but nothing is zoomed" {
+  corrector = adopting(Session { looks: session().looks.filter(look => look.target.x < 960) })
+  expect corrector.answer(look_at(500, 300), size(61, 31)) == click(500, 300)
+  expect corrector.answer(look_at(500, 300), size(60, 31)) == :calibrate_again
+}
+
+test "the largest button is clicked in any view, and one with no area never is" {
+  corrector = adopting(session())
+  view = expect_zoom(
+    corrector.answer(look_at(500, 300), size(each(Int.min_value(), 0), 99)),
+    500,
+    300,
+    31,
+  )
+  expect corrector.answer(look_at(960, 540), size(Int.max_value(), Int.max_value()), view)
+    == click(500, 300)
 }
