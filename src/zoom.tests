@@ -1,4 +1,5 @@
 import /demo/simulator { Tracker }
+import /tests/model
 import ./samples { Eye, Head }
 import ./steady
 import ./targets { Fixation }
@@ -43,6 +44,10 @@ fn plain_measure(fit: Correction, size: Screen, target: Target) -> Need {
     fixation.samples.filter_map(sample => positions.correct_one(mapper, sample)?.pixel)
   })
 
+  plain_need(pixels, size, target)
+}
+
+fn plain_need(pixels: [Pixel], size: Screen, target: Target) -> Need {
   across = plain_scatter(pixels.map(pixel => pixel.x - target.pixel.x))
   down = plain_scatter(pixels.map(pixel => pixel.y - target.pixel.y))
   landings = pixels.filter(pixel => {
@@ -210,5 +215,38 @@ test "with a span of 1, any correction's aims need just what its positions do" (
   for target in targets.gather([tracker.session(3, 3), tracker.session(3, 3)], simulator.screen) {
     expect measure_aims(fit, simulator.screen, target, Aiming { span: 1, radius })
       == measure(fit, simulator.screen, target)
+  }
+}
+
+// The plain version takes the aim of a look, drops its last span, and goes on until there's none.
+fn plain_aims(fit: Correction, size: Screen, target: Target, aiming: Aiming) -> List<Pixel> {
+  mapper = Mapper(fit, size)
+  target.fixations.flat_map(fixation => {
+    var found = fixation.samples.map(sample => positions.correct_one(mapper, sample)?.pixel)
+    var all = List<Pixel>()
+    while found.size >= aiming.span {
+      if model.aim(found, aiming.span, aiming.radius) is some(aim) { all.insert(0, aim) }
+      found.truncate(found.size - aiming.span)
+    }
+
+    all
+  })
+}
+
+test "away from the edges, aims need what the plain version measures" (seed: u16, radius: u8) {
+  var tracker = Tracker { ..Tracker(seed), jitter: each(6.0, 60.0), blinks: 0.3 }
+  (fit, size) = (Correction.identity(), simulator.screen)
+  aiming = Aiming { span: 1 + Int(seed) % 70, radius }
+  sessions = [tracker.recorded_session(3, 3, Int(seed) % 200), tracker.session(3, 3)]
+  for target in targets.gather(sessions, size) {
+    pixels = plain_aims(fit, size, target, aiming)
+    measured = measure_aims(fit, size, target, aiming)
+    if pixels.is_empty() {
+      expect measured is none
+    } else {
+      need = plain_need(pixels, size, target)
+      expect measured is some(found) and found.button().covers(need.button())
+      if not need.reaches_an_edge(size) { expect measured == need }
+    }
   }
 }
