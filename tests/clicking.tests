@@ -239,3 +239,69 @@ test "the largest button is clicked in any view, and one with no area never is" 
   expect corrector.answer(look_at(960, 540), size(Int.max_value(), Int.max_value()), view)
     == click(500, 300)
 }
+
+data Tally { hits: Int = 0, misses: Int = 0, zooms: Int = 0, waits: Int = 0, given_up: Int = 0 }
+
+// She looks at the middle of the button, wherever the view shows it, and says "click" until it's
+// clicked. She gives up if it isn't showing, or after ten tries.
+fn Tally.try_button(
+  edit self,
+  corrector: Corrector,
+  edit tracker: Tracker,
+  target: Pixel,
+  button: Button,
+) {
+  var view = View(screen)
+  for _ in 0..10 {
+    point = Pixel {
+      x: middle.x + (target.x - view.center.x) * view.factor + view.factor / 2,
+      y: middle.y + (target.y - view.center.y) * view.factor + view.factor / 2,
+    }
+
+    if not screen.has(point) { break }
+    match corrector.answer(tracker.look(point).samples, button, view) {
+      :wait => @waits += 1
+      :zoom(next) => {
+        view = next
+        @zooms += 1
+      }
+      :calibrate_again => break
+      :click(Pixel { x, y }) => {
+        is_hit =
+          2 * (x - target.x).abs() < button.width and 2 * (y - target.y).abs() < button.height
+        if is_hit { @hits += 1 } else { @misses += 1 }
+        return
+      }
+    }
+  }
+
+  @given_up += 1
+}
+
+// Each of the users calibrates with 30 targets, and then tries 100 square buttons.
+fn simulate_clicks(users: Int, span: Int, radius: Int, side: Int) -> Tally {
+  var tally = Tally {}
+  for seed in 0..users {
+    var tracker = Tracker(seed)
+    var corrector = Corrector(screen, span, radius)
+    _ = corrector.calibrate([tracker.session(6, 5)])
+    for _ in 0..100 {
+      target = Pixel { x: tracker.rng.below(screen.width), y: tracker.rng.below(screen.height) }
+      tally.try_button(corrector, edit tracker, target, size(side, side))
+    }
+  }
+
+  tally
+}
+
+// README.md's figures are from 100 users.
+test "99% of simulated clicks hit their button, in about one zoom" {
+  Tally { hits, zooms, .. } = simulate_clicks(10, span: 15, radius: 25, side: each(16, 32, 56))
+  expect hits >= 990 and zooms <= 1050
+}
+
+test "a span saves most of the zooms for a toolbar's buttons" {
+  single = simulate_clicks(10, span: 1, radius: 0, side: 56)
+  steadied = simulate_clicks(10, span: 15, radius: 25, side: 56)
+  expect 5 * steadied.zooms < single.zooms and 10 * steadied.waits < single.waits
+}
