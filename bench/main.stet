@@ -1,6 +1,6 @@
 // Times the package on an hour of samples at 1,200 Hz, and on large calibrations.
 
-import gaze { Corrector, Pixel, Sample, Samples, Session }
+import gaze { Button, Corrector, Pixel, Sample, Samples, Session }
 import /demo/simulator { Tracker }
 
 const samples_in_an_hour = 1200 * 60 * 60
@@ -40,6 +40,27 @@ fn main() {
   start = Clock.monotonic()
   sum = recording.sum(sample => corrector.correct_one(sample)?.pixel.x else 0)
   report("correct_one", start, recording.size, sum)
+
+  sessions = List.filled_by(3, _ => tracker.recorded_session(6, 5, 4800))
+  for span in [1, 2, 15, 240, 4096] { time_clicks(span, sessions, recording) }
+}
+
+// Each click is passed all of the recording so far.
+fn time_clicks(span: Int, sessions: [Session], recording: [Sample]) {
+  var corrector = Corrector(simulator.screen, span, radius: 60)
+  var start = Clock.monotonic()
+  _ = corrector.calibrate(sessions)
+  calibrating = Clock.monotonic() - start
+
+  start = Clock.monotonic()
+  var zooms = 0
+  for i in 0..1000 {
+    answer = corrector.answer(recording[..recording.size - i], Button { width: 1, height: 1 })
+    zooms += Int(answer is :zoom(_))
+  }
+
+  each = ((Clock.monotonic() - start).float_seconds() * 1000.0).to_fixed(1)
+  Console.print("a span of {span}: calibrate {calibrating}, answer {each} us ({zooms} zooms)")
 }
 
 fn time_calibration(edit corrector: Corrector, sessions: [Session]) {

@@ -2,7 +2,7 @@
 // it loses an eye or the head. It panics on a wrong answer, and prints a digest of each
 // calibration, which test/odd.sh compares between builds.
 
-import gaze { Corrector, Eye, Eyes, Head, Look, Pixel, Sample, Samples, Screen, Session }
+import gaze { Button, Corrector, Eye, Eyes, Head, Look, Pixel, Sample, Samples, Screen, Session }
 import random { Rng }
 import /src/correction { Correction, EyeCorrection, term_count }
 import /src/exact
@@ -29,6 +29,10 @@ fn main() {
         Console.print("{width} by {height}, {odd} odd, {per_look} a look: {digest}")
       }
     }
+  }
+
+  for (span, radius) in [(2, 400), (37, 300), (4096, 32_768)] {
+    Console.print("a span of {span}: {check_clicks(edit rng, span, radius)}")
   }
 }
 
@@ -184,6 +188,47 @@ fn check_calibration(edit rng: Rng, screen: Screen, odd: F64, per_look: Size) ->
   }
 
   digest
+}
+
+// Clicks on a small button at each target of the largest screen, and returns what came of it.
+fn check_clicks(edit rng: Rng, span: Int, radius: Int) -> Text {
+  screen = Screen { width: 32_768, height: 32_768 }
+  looks = List.filled_by(16, i => {
+    target = Pixel { x: 32_767 * (i % 4) / 3, y: 32_767 * (i / 4) / 3 }
+    (x, y) = (F32(target.x) + 600.0, F32(target.y) + 600.0)
+    samples = List.filled_by(9001, _ => sample_near(edit rng, 0.02, x, y, 0.01, seated, screen))
+    Look { target, samples }
+  })
+
+  var corrector = Corrector(screen, span, radius), digest = ""
+  _ = corrector.calibrate([Session { looks }]) catch e { panic("{e}") }
+  for look in looks {
+    pixels = pixels_of(corrector, Look { ..look, samples: look.samples.last_items(span) })
+    if corrector.aim(look.samples) != plain_aim(pixels, span, radius) {
+      panic("an aim is wrong with a span of {span}")
+    }
+
+    needed = corrector.click_map.button_at(look.target) else panic("a target wasn't measured")
+    answer = corrector.answer(look.samples, Button { width: 16, height: 16 })
+    digest.add(" {needed.width}x{needed.height} ")
+    digest.add(match answer {
+      :zoom(view) => "{view.center} by {view.factor}"
+      :click(pixel) => "{pixel}"
+      :wait => "wait"
+      :calibrate_again => "again"
+    })
+  }
+
+  digest
+}
+
+fn plain_aim(pixels: [Pixel], span: Int, radius: Int) -> Pixel? {
+  if pixels.is_empty() { return none }
+
+  x = pixels.map(pixel => pixel.x).sorted()[(pixels.size - 1) / 2]
+  y = pixels.map(pixel => pixel.y).sorted()[(pixels.size - 1) / 2]
+  near = pixels.count(pixel => (pixel.x - x).abs() <= radius and (pixel.y - y).abs() <= radius)
+  if 2 * near > span { Pixel { x, y } } else { none }
 }
 
 fn pixels_of(corrector: Corrector, look: Look) -> List<Pixel> {

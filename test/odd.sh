@@ -10,7 +10,7 @@ stet build check/main.stet -o "$folder/widest"
 stet build check/main.stet --no-avx512 -o "$folder/narrow"
 
 STET_CORES=1 "$folder/scalar" > "$folder/expected"
-test "$(wc -l < "$folder/expected")" -eq 24
+test "$(wc -l < "$folder/expected")" -eq 27
 
 for build in widest narrow; do
   for cores in 1 4; do
