@@ -3,6 +3,7 @@
 
 pub module
 
+import ./src/aimed
 import ./src/aims { Aiming }
 import ./src/clicks
 import ./src/contest
@@ -321,7 +322,28 @@ pub fn Corrector.correct_one(self, sample: Sample) -> Position? {
 
 // Returns the median position of the last span of the samples, which come oldest first. Returns
 // none unless more than half of the span have a position within the radius of it, on each axis.
-pub fn Corrector.aim(self, list: [Sample]) -> Pixel? { @aiming.last(@mapper, list) }
+pub fn Corrector.aim(self, list: [Sample]) -> Pixel? {
+  spec found = scores.yielded(@mapper.fit, @screen, list)
+
+  claim result == aimed.last(found, @aiming.span, @aiming.radius)
+  claim if result is some(aim) { @screen.has(aim) }
+
+  // If over half of the span is on a button, nothing in the rest of it moves the aim off.
+  claim every first: Pixel {
+    every last: Pixel {
+      if result is some(aim)
+          and 2 * found.last_items(@aiming.span)
+              .count(position => aimed.is_between(position?.pixel, first, last))
+            > @aiming.span {
+        aimed.is_between(aim, first, last)
+      }
+    }
+  } by {
+    aimed.stays_between(found.last_items(@aiming.span), @aiming.span, @aiming.radius, first, last)
+  }
+
+  @aiming.last(@mapper, list)
+}
 
 // Says what to do when the user says "click". The samples come oldest first, and `button` is the
 // unzoomed size. If the screen is zoomed in, pass the view that it's showing.

@@ -1,10 +1,14 @@
 // Steadies a click by taking the median of the last few positions.
 
+part proofs/aims
+
+import ./aimed
 import ./blocks { Packed }
 import ./mapper { Mapper }
 import ./positions
 import ./ranks { absent }
 import ./samples { Sample }
+import ./scores
 import ./screen { Pixel }
 import ./targets { Target }
 
@@ -24,6 +28,8 @@ pub data Aiming { span: Span, radius: Radius }
 
 // Returns the aim of the last span of the samples, if it has one.
 pub fn Aiming.last(self, mapper: Mapper, list: [Sample]) -> Pixel? {
+  claim result == aimed.last(scores.yielded(mapper.fit, mapper.screen, list), @span, @radius)
+
   recent = list.last_items(@span)
   var found = List<Packed>.filled(recent.size, 0), keys = List.filled(recent.size, absent)
   positions.correct_into(edit found, mapper, recent)
@@ -59,27 +65,37 @@ fn packed_aim(aim: Pixel?) -> Packed {
 fn Aiming.of_span(self, edit keys: [u32], found: [Packed]) -> Pixel? {
   require keys.size == found.size
 
+  spec unpacked = found.map(packed => blocks.unpacked(packed))
+
+  claim result == aimed.of_span(unpacked, @span, @radius)
+
   count = found.count(packed => blocks.is_found(packed))
   if count == 0 { return none }
 
   x = median(edit keys, found, count, packed => blocks.x_of(packed))
   y = median(edit keys, found, count, packed => blocks.y_of(packed))
+  proof are_the_medians(found, x, y)
   near = found.count(packed => {
     blocks.is_found(packed)
       and (Int(blocks.x_of(packed)) - x).abs() <= @radius
       and (Int(blocks.y_of(packed)) - y).abs() <= @radius
   })
 
+  prove near == unpacked.count(position => aimed.is_near(position, Pixel { x, y }, @radius))
   if 2 * near > @span { Pixel { x, y } } else { none }
 }
 
 // The median of the `count` positions on one axis, or the lower of two middles.
 inline fn median(edit keys: [u32], found: [Packed], count: Int, axis: fn(Packed) -> u16) -> Int {
   require keys.size == found.size
+  proved require count > 0 and count == found.count(packed => blocks.is_found(packed))
+
+  claim is_middle(found, result, packed => axis(packed))
 
   for i, packed in found {
     keys[i] = if blocks.is_found(packed) { u32(axis(packed)) } else { absent }
   }
 
+  prove ranks.up_to(keys, absent - 1) == count
   ranks.nth(keys, (count - 1) / 2)
 }

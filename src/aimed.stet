@@ -1,0 +1,91 @@
+// What the aim of some positions is, by counting them. Only claims use it. It shares no code with
+// what it checks.
+
+import ./positions { Position }
+import ./screen { Pixel }
+
+// The aim of the last span of the positions.
+pub spec fn last(found: [Position?], span: Int, radius: Int) -> Pixel? {
+  of_span(found[max(0, found.size - max(span, 0))..], span, radius)
+}
+
+pub spec fn of_span(found: [Position?], span: Int, radius: Int) -> Pixel? {
+  x = try median(found, :across)
+  y = try median(found, :down)
+  near = found.count(position => is_near(position, Pixel { x, y }, radius))
+  if 2 * near > span { Pixel { x, y } } else { none }
+}
+
+pub spec fn is_near(position: Position?, aim: Pixel, radius: Int) -> Bool {
+  Position { pixel, .. } = position else return false
+  -radius <= pixel.x - aim.x <= radius and -radius <= pixel.y - aim.y <= radius
+}
+
+pub type Axis = across | down
+
+pub spec fn on(axis: Axis, position: Position?) -> Int? {
+  Position { pixel, .. } = try position
+  if axis is :across { pixel.x } else { pixel.y }
+}
+
+pub spec fn median(found: [Position?], axis: Axis) -> Int? {
+  at = try found.find_where(position => on(axis, position) is some(n) and is_median(found, axis, n))
+  on(axis, found[at])
+}
+
+// Under half of the positions are below it, and at least half are no higher. Of two middles, that's
+// true of just the lower.
+pub spec fn is_median(found: [Position?], axis: Axis, middle: Int) -> Bool {
+  2 * up_to(found, axis, middle - 1)
+    < found.count(position => position is not none)
+    <= 2 * up_to(found, axis, middle)
+}
+
+pub spec fn up_to(found: [Position?], axis: Axis, limit: Int) -> Int {
+  found.count(position => on(axis, position) is some(n) and n <= limit)
+}
+
+// There's only one median.
+pub proof fn is_the_median(found: [Position?], axis: Axis, middle: Int) {
+  require is_median(found, axis, middle), any position in found { on(axis, position) == middle }
+
+  claim median(found, axis) == middle
+
+  if median(found, axis) is some(other) {
+    counts_rise(found, axis, other, middle - 1)
+    counts_rise(found, axis, middle, other - 1)
+  }
+}
+
+proof fn counts_rise(found: [Position?], axis: Axis, low: Int, high: Int) {
+  claim if low <= high { up_to(found, axis, low) <= up_to(found, axis, high) }
+}
+
+// Whether the pixel is in the rectangle that has these two corners.
+pub spec fn is_between(pixel: Pixel?, first: Pixel, last: Pixel) -> Bool {
+  pixel is some(Pixel { x, y }) and first.x <= x <= last.x and first.y <= y <= last.y
+}
+
+// If over half of a span is in a rectangle, any aim is too.
+pub proof fn stays_between(found: [Position?], span: Int, radius: Int, first: Pixel, last: Pixel) {
+  require found.size <= span
+
+  spec inside = found.count(position => is_between(position?.pixel, first, last))
+
+  claim if 2 * inside > span and of_span(found, span, radius) is some(aim) {
+    is_between(aim, first, last)
+  }
+
+  if of_span(found, span, radius) is some(Pixel { x, y }) {
+    prove if x < first.x {
+      up_to(found, :across, x) + inside <= found.count(position => position is not none)
+    }
+
+    prove if y < first.y {
+      up_to(found, :down, y) + inside <= found.count(position => position is not none)
+    }
+
+    prove if x > last.x { inside <= up_to(found, :across, x - 1) }
+    prove if y > last.y { inside <= up_to(found, :down, y - 1) }
+  }
+}
