@@ -19,6 +19,7 @@ import ./src/samples
 import ./src/scores
 import ./src/screen
 import ./src/targets { Split, Target }
+import ./src/viewed
 import ./src/views
 import ./src/zoom { Need }
 
@@ -349,6 +350,30 @@ pub fn Corrector.aim(self, list: [Sample]) -> Pixel? {
 // unzoomed size. If the screen is zoomed in, pass the view that it's showing.
 pub fn Corrector.answer(self, list: [Sample], button: Button, view: View? = none) -> Answer {
   require view is not some(given) or given.screen == @screen
+
+  spec before = view else View(@screen)
+
+  claim (result is :wait) == (@aim(list) is none)
+  claim if @aim(list) is some(aim) { viewed.is_answer(result, @click_map, aim, button, before) }
+
+  // A click is on the screen, and never where the map has no size, or too large a one.
+  claim if result is :click(pixel) {
+    @screen.has(pixel)
+      and @aim(list) is some(aim)
+      and viewed.covers(button, before.factor, @click_map.button_at(aim))
+  }
+
+  // A zoom hides nothing that she may have been aiming at.
+  claim if result is :zoom(next)
+      and @aim(list) is some(aim)
+      and @click_map.button_at(aim) is some(box) {
+    viewed.keeps(next.center, next.factor, before, aim, box)
+  }
+
+  // She's never led round in circles: six zooms at most reach the limit.
+  claim if result is :zoom(next) {
+    next.screen == @screen and 2 * before.factor <= next.factor <= 64
+  }
 
   aim = @aim(list) else return :wait
   clicks.answer(@click_map, aim, button, view else View(@screen))

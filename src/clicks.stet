@@ -1,6 +1,7 @@
 // Decides what to do when the user says "click".
 
 import ./screen { Pixel }
+import ./viewed
 import ./views { Factor, View, max_factor }
 import ./zoom { Button, ZoomMap }
 
@@ -10,6 +11,8 @@ pub type Answer = wait | click(Pixel) | zoom(View) | calibrate_again
 // `aim` is a point on the physical screen, which is where the map's sizes apply. `button` is
 // unzoomed.
 pub fn answer(map: ZoomMap, aim: Pixel, button: Button, view: View) -> Answer {
+  claim viewed.is_answer(result, map, aim, button, view)
+
   at_aim = map.button_at(aim)
   if at_aim is some(needed) and covers(button, view.factor, needed) {
     return :click(view.pixel_under(aim))
@@ -34,8 +37,22 @@ fn best_factor(
   at_aim: Button,
   at_middle: Button,
 ) -> Factor? {
+  claim viewed.is_best(result, view, aim, button, at_aim, at_middle)
+
   var greatest: Factor? = none
   for times in 2..max_factor / view.factor + 1 {
+    invariant if greatest is some(done) {
+      done < times * view.factor and viewed.is_allowed(done, view, aim, at_aim)
+    }
+
+    invariant every other: Factor {
+      if other < times * view.factor and viewed.is_allowed(other, view, aim, at_aim) {
+        greatest is some(done)
+          and other <= done
+          and not (viewed.covers(button, other, at_aim) and viewed.covers(button, other, at_middle))
+      }
+    }
+
     factor = times * view.factor
     if view.zoomed(aim, factor).hides(view, aim, at_aim) { continue }
     if covers(button, factor, at_aim) and covers(button, factor, at_middle) { return factor }
