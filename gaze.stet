@@ -72,7 +72,9 @@ pub type Corrector {
 // to zoom in everywhere. `span` and `radius` say what makes an aim.
 pub fn Corrector.new(screen: Screen, span: Span = 1, radius: Radius = 0) -> Corrector {
   claim result.screen == screen and result.fitted_eyes() is none
+  claim result.aiming.span == span and result.aiming.radius == radius
   claim every pixel: Pixel { result.map.button_at(pixel) is none }
+  claim every pixel: Pixel { result.click_map.button_at(pixel) is none }
 
   Corrector {
     screen,
@@ -94,7 +96,7 @@ pub fn Corrector.fitted_eyes(self) -> Eyes? { @mapper.fit.fitted }
 pub fn Corrector.calibrate(edit self, sessions: [Session]) -> Outcome fails CalibrationError {
   claim if fails { identical(self, old self) }
   claim if succeeds and result is not :adopted(_) { identical(@mapper.fit, old @mapper.fit) }
-  claim @screen == old @screen
+  claim @screen == old @screen and @aiming == old @aiming
 
   // It only fails if a target is off the screen, or fewer than nine have a valid sample.
   claim every pixels: List<Pixel> {
@@ -175,6 +177,12 @@ pub fn Corrector.calibrate(edit self, sessions: [Session]) -> Outcome fails Cali
         scores.yielded(@mapper.fit, @screen, recorded.at(sessions, target)),
       )
     }
+  }
+
+  // The click map does all that for the aims, and is the same map if each aim is one position.
+  claim if succeeds and @aiming.span == 1 { identical(@click_map, @map) }
+  claim if succeeds and @aiming.span > 1 {
+    zoom.is_click_map(@click_map, @mapper.fit, @screen, sessions, @aiming)
   }
 
   split = targets.split(targets.gather(sessions, @screen))
@@ -259,16 +267,39 @@ fn Corrector.need(self, target: Target) -> Need {
 }
 
 fn Corrector.draw_click_map(self, split: Split) -> ZoomMap {
-  needs = @click_needs(split.fitted) + @click_needs(split.left_out)
-  if needs.is_empty() { zoom.unmeasured(@screen) } else { zoom.draw(@screen, needs) }
+  claim every sessions: List<Session> {
+    if split.is_from(sessions, @screen) {
+      zoom.is_click_map(result, @mapper.fit, @screen, sessions, @aiming)
+    }
+  }
+
+  measured = @click_needs(split.fitted) + @click_needs(split.left_out)
+  needs = measured.filter_map(need => need)
+  map = if needs.is_empty() { zoom.unmeasured(@screen) } else { zoom.draw(@screen, needs) }
+  prove every sessions: List<Session> {
+    if split.is_from(sessions, @screen) {
+      zoom.is_click_map(map, @mapper.fit, @screen, sessions, @aiming)
+    }
+  } by {
+    zoom.is_drawn_from_aims(map, measured, @mapper.fit, split, sessions, @screen, @aiming)
+  }
+
+  map
 }
 
-// Like `needs`, for aims. A target with no aim is left out.
-fn Corrector.click_needs(self, among: [Target]) -> List<Need> {
-  targets.map(among, target => @click_need(target)).filter_map(need => need)
+// Like `needs`, for aims. A target with no aim has none.
+fn Corrector.click_needs(self, among: [Target]) -> List<Need?> {
+  claim result.size == among.size
+  claim every i, target in among {
+    zoom.is_for_aims(result[i], @mapper.fit, @screen, target, @aiming)
+  }
+
+  targets.map(among, target => @click_need(target))
 }
 
 fn Corrector.click_need(self, target: Target) -> Need? {
+  claim zoom.is_for_aims(result, @mapper.fit, @screen, target, @aiming)
+
   var need = try zoom.measure_aims(@mapper.fit, @screen, target, @aiming)
   if @stand_ins.get(target.pixel) is some(stand_in)
       and zoom.measure_aims(stand_in, @screen, target, @aiming) is some(other) {

@@ -1,8 +1,15 @@
 // What the aim of some positions is, by counting them. Only claims use it. It shares no code with
 // what it checks.
 
+import ./aims { Aiming }
+import ./correction { Correction }
+import ./plain
 import ./positions { Position }
-import ./screen { Pixel }
+import ./recorded { Corner }
+import ./samples { Sample }
+import ./scores
+import ./screen { Pixel, Screen }
+import ./targets { Look, Session }
 
 // The aim of the last span of the positions.
 pub spec fn last(found: [Position?], span: Int, radius: Int) -> Pixel? {
@@ -43,6 +50,83 @@ pub spec fn is_median(found: [Position?], axis: Axis, middle: Int) -> Bool {
 
 pub spec fn up_to(found: [Position?], axis: Axis, limit: Int) -> Int {
   found.count(position => on(axis, position) is some(n) and n <= limit)
+}
+
+// The aim of each span, cut from the look's end. Each is given as a position of both eyes, so that
+// what's said of a target's positions can be said of its aims.
+pub spec fn of_look(found: [Position?], aiming: Aiming) -> [Position?] {
+  start = found.size - aiming.span
+  if start < 0 { return [] }
+
+  of_look(found[..start], aiming)
+    + [as_position(of_span(found[start..], aiming.span, aiming.radius))]
+}
+
+pub spec fn as_position(aim: Pixel?) -> Position? { Position { pixel: try aim, eyes: :both } }
+
+pub spec fn of_looks(
+  fit: Correction,
+  screen: Screen,
+  looks: [[Sample]],
+  aiming: Aiming,
+) -> [Position?] {
+  looks.flat_map(list => of_look(scores.yielded(fit, screen, list), aiming))
+}
+
+// The aims of all the looks at this pixel.
+pub spec fn at(
+  fit: Correction,
+  screen: Screen,
+  sessions: [Session],
+  aiming: Aiming,
+  pixel: Pixel,
+) -> [Position?] {
+  of_looks(fit, screen, recorded.looks_at(recorded.looks(sessions), pixel), aiming)
+}
+
+pub spec fn has_aim(found: [Position?]) -> Bool {
+  any aim in found { aim is not none }
+}
+
+// Whether the pixel is on the screen, and has targets with an aim on all sides of it.
+pub spec fn is_measured(
+  fit: Correction,
+  screen: Screen,
+  sessions: [Session],
+  aiming: Aiming,
+  pixel: Pixel,
+) -> Bool {
+  plain.is_on(screen, pixel) and every corner: Corner {
+    any target: Pixel {
+      has_aim(at(fit, screen, sessions, aiming, target))
+        and recorded.is_toward(corner, pixel, target, screen)
+    }
+  }
+}
+
+// Only a look with a position has an aim.
+pub proof fn needs_a_position(found: [Position?], aiming: Aiming) {
+  claim if has_aim(of_look(found, aiming)) { has_aim(found) }
+
+  if found.size >= aiming.span { needs_a_position(found[..found.size - aiming.span], aiming) }
+}
+
+// Only a target with a valid sample has an aim.
+pub proof fn needs_a_sample(
+  fit: Correction,
+  screen: Screen,
+  looks: [Look],
+  aiming: Aiming,
+  pixel: Pixel,
+) {
+  claim if has_aim(of_looks(fit, screen, recorded.looks_at(looks, pixel), aiming)) {
+    recorded.has_valid(recorded.among(looks, pixel), screen)
+  }
+
+  if looks.last() is some(look) {
+    needs_a_sample(fit, screen, looks[..looks.size - 1], aiming, pixel)
+    needs_a_position(scores.yielded(fit, screen, look.samples), aiming)
+  }
 }
 
 // There's only one median.

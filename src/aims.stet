@@ -38,18 +38,43 @@ pub fn Aiming.last(self, mapper: Mapper, list: [Sample]) -> Pixel? {
 
 // Returns the aim of each span of each look at the target, in order.
 pub fn Aiming.of_target(self, mapper: Mapper, target: Target) -> List<Packed> {
+  claim identical(
+    result.map(packed => blocks.unpacked(packed)),
+    aimed.of_looks(mapper.fit, mapper.screen, target.looks(), self),
+  )
+
   var all = List<Packed>()
-  for fixation in target.fixations { all.append(@of_look(mapper, fixation.samples)) }
+  for at, fixation in target.fixations {
+    invariant identical(
+      all.map(packed => blocks.unpacked(packed)),
+      aimed.of_looks(mapper.fit, mapper.screen, target.looks()[..at], self),
+    )
+
+    all.append(@of_look(mapper, fixation.samples))
+  }
+
   all
 }
 
 // Cuts a look into spans from its end, and drops a shorter remainder at its start.
 fn Aiming.of_look(self, mapper: Mapper, list: [Sample]) -> List<Packed> {
+  spec yielded = scores.yielded(mapper.fit, mapper.screen, list)
+
+  claim identical(result.map(packed => blocks.unpacked(packed)), aimed.of_look(yielded, self))
+
   var found = List<Packed>.filled(list.size, 0), keys = List.filled(@span, absent)
   positions.correct_into(edit found, mapper, list)
-  var all = List<Packed>()
-  for start in list.size % @span..list.size by @span {
+  prove identical(found.map(packed => blocks.unpacked(packed)), yielded)
+  var all = List<Packed>(), start = list.size % @span
+  for done in 0..list.size / @span {
+    invariant start == list.size % @span + done * @span and start <= list.size
+    invariant identical(
+      all.map(packed => blocks.unpacked(packed)),
+      aimed.of_look(yielded[..start], self),
+    )
+
     all.push(packed_aim(@of_span(edit keys, found[start..start + @span])))
+    start += @span
   }
 
   all
@@ -57,6 +82,10 @@ fn Aiming.of_look(self, mapper: Mapper, list: [Sample]) -> List<Packed> {
 
 // An aim is packed as a position of both eyes, so that a map can be drawn from either.
 fn packed_aim(aim: Pixel?) -> Packed {
+  require aim is not some(Pixel { x, y }) or (0 <= x < screen.max_side and 0 <= y < screen.max_side)
+
+  claim blocks.unpacked(result) == aimed.as_position(aim)
+
   Pixel { x, y } = aim else return 0
   blocks.pack(i32(x), i32(y), 3)
 }

@@ -15,6 +15,11 @@ pub spec fn among(all: [Look], pixel: Pixel) -> [Sample] {
   all.flat_map(look => if look.target == pixel { look.samples } else { [] })
 }
 
+// The same samples, look by look.
+pub spec fn looks_at(all: [Look], pixel: Pixel) -> [[Sample]] {
+  all.filter(look => look.target == pixel).map(look => look.samples[..])
+}
+
 pub spec fn has_valid(list: [Sample], screen: Screen) -> Bool {
   any sample in list { plain.valid_eyes(sample, screen) is not none }
 }

@@ -46,10 +46,13 @@ pub data Target { pixel: Pixel, fixations: List<Fixation> }
 
 pub spec fn Target.samples(self) -> [Sample] { @fixations.flat_map(fixation => fixation.samples) }
 
+pub spec fn Target.looks(self) -> [[Sample]] { @fixations.map(fixation => fixation.samples) }
+
 // The target has all that was recorded at its pixel and nothing else, and some of that is valid.
 pub spec fn Target.is_from(self, sessions: [Session], screen: Screen) -> Bool {
   screen.has(@pixel)
     and identical(@samples(), recorded.at(sessions, @pixel))
+    and identical(@looks(), recorded.looks_at(recorded.looks(sessions), @pixel))
     and recorded.is_seen(sessions, screen, @pixel)
     and @knows_its_eyes(screen)
 }

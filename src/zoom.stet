@@ -3,6 +3,7 @@
 part proofs/zoom
 
 import cpu/simd512
+import ./aimed
 import ./aims { Aiming }
 import ./blocks { Packed }
 import ./correction { Correction }
@@ -87,6 +88,19 @@ pub spec fn are_for(needs: [Need], fit: Correction, screen: Screen, among: [Targ
   needs.size == among.size and every i, target in among { needs[i].is_for(fit, screen, target) }
 }
 
+// Whether there's a need just if the target has an aim, and it suits the aims.
+pub spec fn is_for_aims(
+  need: Need?,
+  fit: Correction,
+  screen: Screen,
+  target: Target,
+  aiming: Aiming,
+) -> Bool {
+  found = aimed.of_looks(fit, screen, target.looks(), aiming)
+  (need is not none) == aimed.has_aim(found)
+    and if need is some(given) { given.suits(target.pixel, found, screen) }
+}
+
 // Positions stop at the screen's edges, which hides any drift beyond them, though a button a little
 // farther in would feel all of it. So if they get that far, they're also measured with the whole
 // picture slid to the middle of the screen.
@@ -104,6 +118,8 @@ pub fn measure(fit: Correction, screen: Screen, target: Target) -> Need {
 
 // The same, with aims in place of positions. Returns none if the target has no aim.
 pub fn measure_aims(fit: Correction, screen: Screen, target: Target, aiming: Aiming) -> Need? {
+  claim is_for_aims(result, fit, screen, target, aiming)
+
   found = aiming.of_target(Mapper(fit, screen), target)
   if not found.any(packed => blocks.is_found(packed)) { return none }
 
@@ -492,6 +508,29 @@ pub spec fn seldom_misclicks(map: ZoomMap, target: Pixel, found: [Position?]) ->
 spec fn is_misclick(map: ZoomMap, button: Button, target: Pixel, position: Position?) -> Bool {
   Position { pixel, .. } = position else return false
   scores.is_off(button, target, position) and not map.should_zoom(pixel, button)
+}
+
+// The map has a size just where targets with an aim lie on all sides, and its buttons do for each
+// target's aims what the other map's do for its positions.
+pub spec fn is_click_map(
+  map: ZoomMap,
+  fit: Correction,
+  screen: Screen,
+  sessions: [Session],
+  aiming: Aiming,
+) -> Bool {
+  (every pixel: Pixel {
+    (map.button_at(pixel) is not none) == aimed.is_measured(fit, screen, sessions, aiming, pixel)
+  })
+    and every target: Pixel {
+      suits_aims(map, target, aimed.at(fit, screen, sessions, aiming, target), screen)
+    }
+}
+
+spec fn suits_aims(map: ZoomMap, target: Pixel, found: [Position?], screen: Screen) -> Bool {
+  seldom_misclicks(map, target, found) and every pixel: Pixel {
+    if recorded.is_beside(pixel, target, screen) { is_safe(map, pixel, target, found) }
+  }
 }
 
 // Any size that the map has in or next to the need's cell, or at one of its landings, is enough.

@@ -20,10 +20,13 @@ spec fn is_grouped(
   screen: Screen,
   pixel: Pixel,
 ) -> Bool {
-  target = by_pixel.get(pixel) else return recorded.among(looks, pixel).is_empty()
+  target = by_pixel.get(pixel)
+    else return recorded.among(looks, pixel).is_empty()
+      and recorded.looks_at(looks, pixel).is_empty()
   target.pixel == pixel
     and (any look in looks { look.target == pixel })
     and identical(target.samples(), recorded.among(looks, pixel))
+    and identical(target.looks(), recorded.looks_at(looks, pixel))
     and target.is_steady() == recorded.has_valid(target.samples(), screen)
     and target.knows_its_eyes(screen)
 }

@@ -162,3 +162,53 @@ pub proof fn is_drawn_from(
     }
   }
 }
+
+// The same for a click map, which is drawn from the needs that aren't none.
+pub proof fn is_drawn_from_aims(
+  map: ZoomMap,
+  measured: [Need?],
+  fit: Correction,
+  split: Split,
+  sessions: [Session],
+  screen: Screen,
+  aiming: Aiming,
+) {
+  spec all = split.fitted + split.left_out
+  spec needs = measured.filter_map(need => need)
+
+  require split.is_from(sessions, screen), measured.size == all.size
+  require every i, target in all { is_for_aims(measured[i], fit, screen, target, aiming) }
+  require every need in needs { allows_for(map, need, screen) }
+  require every pixel: Pixel {
+    (map.button_at(pixel) is not none)
+      == (screen.has(pixel) and every corner: Corner {
+        any need in needs { recorded.is_toward(corner, pixel, need.pixel, screen) }
+      })
+  }
+
+  claim is_click_map(map, fit, screen, sessions, aiming)
+
+  prove every target in all { target.is_from(sessions, screen) }
+  prove every need in needs {
+    aimed.has_aim(aimed.at(fit, screen, sessions, aiming, need.pixel))
+      and need.suits(need.pixel, aimed.at(fit, screen, sessions, aiming, need.pixel), screen)
+  }
+
+  prove every pixel: Pixel {
+    if aimed.has_aim(aimed.at(fit, screen, sessions, aiming, pixel)) {
+      targets.has_pixel(all, pixel)
+    }
+  } by {
+    aimed.needs_a_sample(fit, screen, recorded.looks(sessions), aiming, pixel)
+  }
+
+  prove every pixel: Pixel {
+    if aimed.has_aim(aimed.at(fit, screen, sessions, aiming, pixel)) {
+      any need in needs { need.pixel == pixel }
+    }
+  }
+
+  prove every pixel: Pixel {
+    (map.button_at(pixel) is not none) == aimed.is_measured(fit, screen, sessions, aiming, pixel)
+  }
+}
