@@ -406,6 +406,8 @@ pub fn Corrector.answer(self, list: [Sample], button: Button, view: View? = none
     next.screen == @screen and 2 * before.factor <= next.factor <= 64
   }
 
+  claim never panics
+
   aim = @aim(list) else return :wait
   clicks.answer(@click_map, aim, button, view else View(@screen))
 }
