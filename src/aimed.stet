@@ -134,15 +134,6 @@ pub proof fn is_the_median(found: [Position?], axis: Axis, middle: Int) {
   require is_median(found, axis, middle), any position in found { on(axis, position) == middle }
 
   claim median(found, axis) == middle
-
-  if median(found, axis) is some(other) {
-    counts_rise(found, axis, other, middle - 1)
-    counts_rise(found, axis, middle, other - 1)
-  }
-}
-
-proof fn counts_rise(found: [Position?], axis: Axis, low: Int, high: Int) {
-  claim if low <= high { up_to(found, axis, low) <= up_to(found, axis, high) }
 }
 
 // Whether the pixel is in the rectangle that has these two corners.

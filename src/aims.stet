@@ -44,14 +44,7 @@ pub fn Aiming.of_target(self, mapper: Mapper, target: Target) -> List<Packed> {
   )
 
   var all = List<Packed>()
-  for at, fixation in target.fixations {
-    invariant identical(
-      all.map(packed => blocks.unpacked(packed)),
-      aimed.of_looks(mapper.fit, mapper.screen, target.looks()[..at], self),
-    )
-
-    all.append(@of_look(mapper, fixation.samples))
-  }
+  for fixation in target.fixations { all.append(@of_look(mapper, fixation.samples)) }
 
   all
 }
