@@ -1,13 +1,14 @@
 # gaze
-Corrects an eye tracker's screen positions for head movement and for drift near the corners, and says how large buttons must be in each part of the screen. It's for people who point with their eyes and click by voice. It does no input or output, so you pass it your tracker's readings.
+Corrects an eye tracker's screen positions for head movement and for drift near the corners, says how large buttons must be in each part of the screen, and takes a spoken click to a pixel, zooming in first if it has to. It's for people who point with their eyes and click by voice. It does no input or output, so you pass it your tracker's readings.
 
 Add it with `stet add DIR you/gaze`, and then:
 
 ```stet
-import you/gaze { Button, Corrector, Sample, Screen, Session }
+import you/gaze { Button, Corrector, Sample, Screen, Session, View }
 
 fn set_up(sessions: [Session]) -> Corrector {
-  var corrector = Corrector(Screen { width: 1920, height: 1080 })
+  // A click takes the last 15 samples, and over half of them have to be within 25 px of the aim.
+  var corrector = Corrector(Screen { width: 1920, height: 1080 }, span: 15, radius: 25)
   match corrector.calibrate(sessions) {
     :adopted(trial) => Console.print("now missing by {trial.proposed.left_out.round()} px")
     :kept(_) | :no_fit => Console.print("no better than before")
@@ -16,12 +17,25 @@ fn set_up(sessions: [Session]) -> Corrector {
   corrector
 }
 
-// Call this with the latest sample when the user says "click".
-fn on_click(corrector: Corrector, sample: Sample) -> Text {
-  position = corrector.correct_one(sample) else return "wait for the next sample"
-  at = "{position.pixel.x}, {position.pixel.y}"
-  smallest = Button { width: 56, height: 56 }
-  if corrector.map.should_zoom(position.pixel, smallest) { "zoom in on {at}" } else { "click {at}" }
+// Call this with the latest samples whenever the user says "click". `view` starts as none, and holds
+// the zoom that's showing. On a small button, her first word zooms in and her next one clicks.
+fn on_click(corrector: Corrector, samples: [Sample], edit view: View?) -> Text {
+  smallest = Button { width: 16, height: 16 }
+  match corrector.answer(samples, smallest, view) {
+    :wait => "ask again with the next samples"
+    :zoom(next) => {
+      view = next
+      "show {next.center.x}, {next.center.y} at the middle, {next.factor} times as large"
+    }
+    :click(pixel) => {
+      view = none
+      "zoom out, and click {pixel.x}, {pixel.y}"
+    }
+    :calibrate_again => {
+      view = none
+      "zoom out, and calibrate again"
+    }
+  }
 }
 ```
 
@@ -29,21 +43,26 @@ demo/main.stet calibrates a simulated tracker and prints its map. Build it with 
 
 ## What you pass
 - A `Sample { left, right, head }` has an `Eye { x, y, openness }` for each eye, in pixels, and a `Head { x, y, z }` in millimeters. Use `Eye.lost()` for an eye that the tracker can't see, and NaNs for a head that it has lost, since 0, 0, 0 is a valid place. Use a constant head if it doesn't track one.
-- A `Session { looks }` has a `Look { target, samples }` for each target that was shown. Start recording once the eyes have arrived.
+- A `Session { looks }` has a `Look { target, samples }` for each target that was shown. Start recording once the eyes have arrived, and record several spans at each target, since a look that's shorter than a span has no aim.
 
 For a good calibration, show 25 or more targets, with the outer ones about a twentieth of the screen from each edge, and have the user move her head a few centimeters between them, in all three directions. The least is nine targets. Several sessions can be passed at once. Nothing is saved, but the same calls always give the same corrector, so to restore one, keep the sessions and repeat each call in order.
 
 ## Calls
 | Call | What it does |
 |-|-|
-| `Corrector(screen)` | Starts with no correction, and a map that zooms everywhere. A side can be up to 32,768 pixels. |
-| `calibrate(sessions)` | Returns `:adopted(trial)`, `:kept(trial)` or `:no_fit`, and measures the map again. It fails on a target that's off the screen, or too few targets. |
+| `Corrector(screen, span, radius)` | Starts with no correction, and maps that have no size anywhere. A side can be up to 32,768 pixels. The span is 1 to 4,096 samples and the radius 0 to 32,768 pixels. They default to 1 and 0, so give a radius along with a span. |
+| `calibrate(sessions)` | Returns `:adopted(trial)`, `:kept(trial)` or `:no_fit`, and measures both maps again. It fails on a target that's off the screen, or too few targets. |
 | `fitted_eyes()` | Returns `:both`, `:left` or `:right`, or none until a correction is adopted. An eye is *fitted* if the calibration that produced the correction in use saw it at half or more of the fitted targets. |
 | `correct_one(sample)` | Returns a `Position { pixel, eyes }`, or none. `eyes` names the eyes that it came from. |
 | `correct_all(list)` | Corrects a list of samples, such as a frame's or an hour's, without copying it. The result's `at(i)` is sample i's position, or none. |
 | `correct(batch)` | The same for a `Samples`, which you fill with `push`. `Samples.of(list)` makes a copy, so for a list, use `correct_all`. |
 | `map.button_at(pixel)` | Returns the size that a button there needs, or none if that part wasn't measured. The map has 8 by 8 cells. |
 | `map.should_zoom(pixel, button)` | Says whether a click there should first zoom in, for buttons of that size. |
+| `aim(samples)` | Returns the median x and y of the positions in the last span of the samples, which come oldest first. It's none unless over half of the span are within the radius of it on both axes. |
+| `click_map` | Is read like `map`, but is measured from aims, which are steadier than positions. |
+| `answer(samples, button, view)` | Returns `:wait`, `:click(pixel)`, `:zoom(view)` or `:calibrate_again`, and changes nothing. `button` is the unzoomed size. Leave out `view` unless you're zoomed in. A view of another screen panics. |
+| `view.center`, `view.factor` | A view shows its center pixel at the screen's middle, magnified 1 to 64 times. It's never slid to fit, so draw what's past an edge as blank. `View(screen)` is the unzoomed one. |
+| `view.pixel_under(point)` | Returns the pixel that a point of the physical screen shows, or the nearest one if it's blank. On each axis, point p shows center + (p − middle) / factor, rounded down. |
 
 `calibrate` leaves out a quarter of the targets, and fits six kinds of correction to the rest, for each eye. They run from a plain offset to a cubic with terms for the head. The kind that best predicts each fitted target from the others then has to beat the current correction on the targets that were left out.
 
@@ -53,8 +72,12 @@ Two valid eyes are averaged, unless just one of them is fitted. The position is 
 
 The map's buttons hold 95% of the positions at each target, with an allowance for the eyes settling differently next time. That's an estimate for the conditions of the calibration. In simulation, a very unsteady gaze still hit about 90% in the corners. Pointing with one eye after calibrating with two is less steady, and `Position.eyes` tells you when that happens. Nor do the sizes allow for pointing with an eye that isn't fitted, which you can tell from `Position.eyes` and `fitted_eyes()`, or for more head movement than the latest calibration saw, even where an earlier one's correction for it was kept.
 
+`answer` waits if there's no aim, and clicks if the magnified button covers the click map's size at the aim. Otherwise it zooms in on the pixel under the aim, by the least multiple of the present factor that makes the button cover the sizes at the aim and at the middle. It stops short if that would hide something that she may have been aiming at, so a very small button takes more than one zoom. It says to calibrate again if it can't zoom any further, or the middle wasn't measured. NOTES.md has the exact rules.
+
 ## Limits
 The figures are from demo/simulator.stet, where a good calibration misses by 10 px and its buttons catch over 99% of later clicks.
+- With a span of 15 and a radius of 25, 100 simulated users each tried 100 square buttons. They hit 99.99% of 16 px buttons, with 1.0 zooms each, 99.7% of 32 px ones, with 0.8, and 99.96% of 56 px ones, with 0.02. With a span of 1, those last take 0.7 zooms. With a span as long as a whole look, the 32 px buttons fall to 98.8%. The simulator's tremors and blinks last one sample, so a real user's aims will be less steady.
+- A single pixel is hit 86% of the time with that span, and nearly all the rest are given up. A factor over 32 can't be raised, so if it isn't enough, the answer is to calibrate again.
 - There's no position while the head is lost, or while neither eye is at least half open, however good the readings are.
 - Nine targets are accepted, but unreliable. With 3 by 3, nothing is adopted 48% of the time, since no simpler kind is tried when the best one loses. 6% of the time the correction is worse than none, and 12% of the time the buttons catch under 90%. With 4 by 4 those are 1%, 0.2% and 5%, and with 6 by 5 none happened in 1,000 sessions.
 - The scores stop at the screen's edges, so at a target on an edge, drift outward is no miss. A 4 by 4 grid on the very edges has its correction refused half of the time.
@@ -71,12 +94,12 @@ bench/day.stet times eight hours at 1,200 Hz. These are its best times for one h
 | `correct_one`, and `should_zoom` once a frame | 65 ms | 67 ms |
 | `correct(Samples.of(list))`, on the whole hour | 24 ms | 66 ms |
 
-Half of `correct_one`'s time there is waiting for the recording to come from memory. A fresh sample takes about 7 ns. With AVX2 alone, `calibrate` takes about twice as long, and the rest little longer. bench/main.stet times calibrations of other shapes.
+Half of `correct_one`'s time there is waiting for the recording to come from memory. A fresh sample takes about 7 ns. With AVX2 alone, `calibrate` takes about twice as long, and the rest little longer. bench/main.stet times calibrations of other shapes, and clicks. `answer` takes about 4 µs with a span of 15 and 30 µs with 4,096, however many samples it's passed. A span of 1 measures nothing more for the click map, and a longer one measures each target again.
 
 A position takes 4 bytes, and `calibrate` doesn't copy the sessions. A list or a calibration of 32,768 samples or more is shared among the cores, which `STET_CORES` limits. The answers are the same on any number of them.
 
 ## What's proved
-The claims are in gaze.stet. They're stated with plain versions that share no code with the package: src/plain.stet for what's valid and for positions, src/exact.stet for the same in F32, src/recorded.stet for what the sessions hold, and src/scores.stet for misses and buttons. Where they speak of a fit, they mean whatever the package's own solver gives.
+The claims are in gaze.stet. They're stated with plain versions that share no code with the package: src/plain.stet for what's valid and for positions, src/exact.stet for the same in F32, src/recorded.stet for what the sessions hold, src/scores.stet for misses and buttons, src/aimed.stet for aims, and src/viewed.stet for views and answers. Where they speak of a fit, they mean whatever the package's own solver gives.
 
 **Positions,** for every screen, correction and sample, including NaNs and infinities:
 - A sample yields a position exactly when its head and at least one eye are valid, by the limits in NOTES.md. The position is a whole pixel on the screen. It names just the valid eyes, or just the fitted one if both are valid and only one is fitted.
@@ -95,18 +118,28 @@ The claims are in gaze.stet. They're stated with plain versions that share no co
 **The map:**
 - A new `Corrector` zooms everywhere. After `calibrate`, a cell has a size exactly when targets with a valid sample lie on all sides of it, within three cells. A click zooms exactly when there's no size, or your button is narrower or shorter than it.
 - In a target's cell and in those that touch it, a button that needs no zoom holds at least 95% of the positions that the correction in use gives for that target's samples, when it's centered on the target. That's so whether the correction was adopted or kept.
-- Ask the map about each of a target's positions, as `on_click` does. At most 5% of them miss a button that's centered on the target without zooming first, whatever its size and wherever they land.
+- Ask the map about each of a target's positions. At most 5% of them miss a button that's centered on the target without zooming first, whatever its size and wherever they land.
 - To size the buttons, the corrector holds the fits that each left out one target. An adoption replaces them all with the new correction's, and nothing else changes them. That the map allows for them is only tested.
 - These proofs are about the calibration's own samples, and set no upper limit on a size. They'd still hold if every size were larger than the screen.
+
+**A spoken click:**
+- The aim is the median of the last span's positions, and there's one exactly when over half of the span are within the radius of it. If over half of the span are on a button, any aim is on it too, whatever the rest are.
+- With a span of 1, the click map is the map. With a longer one, a cell has a size exactly when targets with an aim lie on all sides of it, and the two rules above about 95% and 5% hold of each target's aims. They too are about the calibration's own samples, and set no upper limit on a size.
+- `pixel_under` follows its formula for any point, and gives a pixel on the screen.
+- `answer` gives just what the rules in NOTES.md say, down to the factor, for any samples and any button. It never panics, unless the view is of another screen.
+- A click is on the screen. It's only given where the click map has a size at the aim, and the magnified button covers it.
+- A zoom at least doubles the factor, and never passes 64. If the aim has a size, the new view shows every pixel that was showing in a box of that size around the aim.
 
 The claims on `calibrate` cover the calls that return or fail. All of the proofs are about the source, and assume that the compiler and the threads do what it says.
 
 ## What's only tested
 - The fits remove offsets, head movement and corner drift, and a calibration cuts the error in later use. The vector code for steady readings and for the equations gives exactly what plain scalar versions do.
 - What's known of the head is kept for each direction in which it's still, and nothing is corrected twice. That includes an eye that's fitted again after being missed.
-- `calibrate` doesn't panic on odd sessions, and an invalid eye's reading has no effect on it. What's recorded at the targets left out has no effect on the weights, even through the choice of steady readings.
+- `calibrate` doesn't panic on odd sessions, with or without a span, and an invalid eye's reading has no effect on it. What's recorded at the targets left out has no effect on the weights, even through the choice of steady readings.
 - The targets that are left out are spread over the screen, and are never the corners. The simpler kind wins a tie.
 - The map's buttons catch 95% of later clicks after a session of 30 targets. That rests on the allowances for eyes that settle differently, for drift past an edge and for a fit that flatters itself, and on the sizes in cells that touch no target. That the sizes are no larger than those call for is also only tested, as is that a replaced correction has no effect on them.
-- The code as it's built, with vectors and threads. test/day.sh runs a whole day, on one core and on four. test/odd.sh does the same with and without AVX-512, on six screens from 1 by 1 to 32,768 by 32,767, with NaNs, infinities, lost heads and numbers at each limit. It compares positions with the plain versions', and calibrations with those of a build that has no vectors.
+- The click map has the same allowances as the map, and with them 99% of later clicks hit their button.
+- The span and the radius have no effect on adoption or on the map.
+- The code as it's built, with vectors and threads. test/day.sh runs a whole day, on one core and on four. test/odd.sh does the same with and without AVX-512, on six screens from 1 by 1 to 32,768 by 32,767, with NaNs, infinities, lost heads and numbers at each limit. It compares positions and aims with the plain versions', and calibrations and answers with those of a build that has no vectors, for spans up to 4,096.
 
 All of the tests' data is simulated or generated. The package hasn't been tried on a real tracker.

@@ -1,5 +1,5 @@
-// Corrects an eye tracker's screen positions for drift and head movement, and says how large
-// buttons must be in each part of the screen.
+// Corrects an eye tracker's screen positions for drift and head movement, says how large buttons
+// must be in each part of the screen, and takes a spoken click to a pixel.
 
 pub module
 
