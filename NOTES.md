@@ -1,14 +1,15 @@
 # Notes
 
 ## Open questions
-- May a zoom go as far as it likes, if the box around the aim is all blank? No pixel was showing in
-  the box, so for now nothing limits the factor but 64. The alternative is to keep showing the
-  pixels *under* the box, which lie along an edge.
-- What does "double the factor, up to 64" do to a factor of 33 to 63? 64 isn't an allowed factor
-  there, so for now the answer is to calibrate again. The alternative is one last small zoom to 64.
-- Does the click map count the drift of a span that's only steady because its positions stop at an
-  edge? For now it does, in full, since such a span does click. The alternative is to skip it, as
-  it would have no aim farther in, which gives smaller buttons at the edges.
+- Should sizes outlast an adoption? The ticket says that a cell that isn't measured keeps its size,
+  but that size was for the correction that was replaced, which rule 9 forbids. So for now an
+  adoption keeps none, and a check of one corner that's adopted still loses the rest of the screen.
+  The alternative is not to adopt from targets that cover so little, but adoption was to stay as it
+  is.
+- Should a kept size stay as it is, if the calibration shows that it's too small? That's so when a
+  target in a touching cell, or one whose positions landed in the cell, needs more. Rules 6 and 10
+  forbid it, so for now the size grows to what that target needs. The alternative is to grow it only
+  where positions landed, and give up the promise about the cells that touch a target.
 
 ## Rules that must always hold
 1. My correction is replaced only by one that does better on targets that it wasn't fitted to.
@@ -16,16 +17,18 @@
 3. One valid eye is enough to point, and what the tracker says about an invalid one has no effect.
 4. Every position and every click is a whole pixel on my screen.
 5. The fast code puts the pointer within one pixel of where the plain version does.
-6. Neither map calls a button large enough where my calibration showed that it isn't, or in a part
-   of the screen that wasn't measured.
+6. Neither map calls a button large enough where my calibration showed that it isn't. A part of the
+   screen that none of my calibrations has measured never has a size.
 7. While my fitted eye is valid, an eye that wasn't fitted has no effect on my pointer.
 8. Calibrating with my head still never loses what was known about my head.
 9. My buttons are sized for the correction in use, and not for one that it replaced.
-10. I never click where my calibration measured nothing, or showed that the magnified button is too
-    small.
+10. I never click where none of my calibrations measured anything, or where my calibration showed
+    that the magnified button is too small.
 11. A zoom never hides what the map says I may have been aiming at.
 12. If my positions stay on a button for over half of the span, no blink or glance moves my aim off
     it.
+13. Wherever my latest calibration measured, the sizes that I had before have no effect on my
+    buttons.
 
 ## Other rules
 - An eye that's less than half open is masked. A tracker that has only a flag passes 0 or 1.
@@ -52,7 +55,11 @@
   correction. A fit that leaves out one of those targets uses the same eyes as the fit to them all.
 - An eye that's fitted again after being missed takes the fitted eye's weights for a still
   direction, plus the difference between the two eyes when both were last fitted.
-- Each calibration that doesn't fail replaces both maps whole, even if the correction is kept.
+- A calibration replaces the size of each cell that its own targets measure. Unless it's adopted,
+  every other cell keeps the size that it had, or still has none. Each map does this for itself.
+- A kept size grows, on each axis, to what's needed by any of the calibration's targets that's in a
+  touching cell or whose positions landed in it. That leaves out the allowance for eyes that settle
+  differently. It doesn't shrink again until the cell is measured.
 - A cell of the map is measured only if there are targets on all sides of it, within three cells.
   A target in its own row or column counts for both sides. Its size is enough for every target in
   it or in the cells that touch it, and for any other whose positions landed in it, apart from the
@@ -66,6 +73,8 @@
 - The click map follows every rule of the map, with aims in place of positions. Each look is cut
   into spans from its end, and a shorter remainder is dropped. A span or a target with no aim is
   ignored, and if no target has one, nothing is measured and the calibration still stands.
+- A span that's only steady because its positions stop at an edge does click, so the click map
+  counts its drift in full.
 - For the click map, a fit without a target is judged by its own aims there. If it has none, it
   adds nothing.
 - A view is never slid to fit the screen. What's past an edge is blank, and the pixel under a blank
@@ -76,5 +85,7 @@
   the present one, at least double and at most 64, and still shows each pixel that was showing in a
   box of the aim's size around the aim. The least that makes the button cover the sizes at the aim
   and at the middle is taken, or else the greatest. If the aim has no size, the factor is doubled.
+- If the box around the aim is all blank, nothing limits the factor but 64. A factor of 33 to 63
+  can't be doubled, and isn't raised to 64.
 - In place of a zoom, the answer is to calibrate again if no factor is allowed, or the middle has no
   size.
