@@ -374,6 +374,36 @@ pub fn draw(screen: Screen, needs: [Need]) -> ZoomMap {
   map
 }
 
+// Draws the cells that the needs measure. The others keep their earlier sizes, apart from any that
+// the needs show to be too small.
+pub fn redraw(earlier: ZoomMap, needs: [Need]) -> ZoomMap {
+  if needs.is_empty() { return earlier }
+
+  var map = draw(earlier.screen, needs), kept = earlier
+  kept.cover_landings(needs)
+  for row in 0..cells_per_side {
+    for column in 0..cells_per_side {
+      if map.cells[row][column] is none and kept.cells[row][column] is some(button) {
+        map.cells[row][column] = cover_neighbors(button, row, column, needs, earlier.screen)
+      }
+    }
+  }
+
+  map
+}
+
+// Widens a cell's button to suit each target that's in the cell, or in one that touches it.
+fn cover_neighbors(button: Button, row: Int, column: Int, needs: [Need], screen: Screen) -> Button {
+  var widened = button
+  for need in needs {
+    down = cell_of(need.pixel.y, screen.height) - row
+    across = cell_of(need.pixel.x, screen.width) - column
+    if down.abs() <= 1 and across.abs() <= 1 { widened = larger(widened, need.button()) }
+  }
+
+  widened
+}
+
 // A click asks the map where it lands, so a target's button is needed there too.
 fn ZoomMap.cover_landings(edit self, needs: [Need]) {
   claim @is_widened(old self)

@@ -146,6 +146,37 @@ test "a target that was lucky is allowed the others' offset" {
   expect draw(board, needs).button_at(middle(0, 0)) == Button { width: 55, height: 31 }
 }
 
+// Every cell is 51 pixels square.
+fn roomy() -> ZoomMap {
+  draw(board, grid([0, 4, 7])
+    .map(need => Need { ..need, across: centered(25), down: centered(25) }))
+}
+
+test "a redrawn map has new sizes where it's measured, and the earlier ones elsewhere" {
+  map = redraw(roomy(), grid([0, 1, 2]))
+  (column, row) = (each(0..8), each(0..8))
+  expect map.button_at(middle(column, row)) == square(if max(column, row) <= 2 { 31 } else { 51 })
+}
+
+test "a map that's redrawn from no needs is unchanged" { expect redraw(roomy(), []) == roomy() }
+
+test "a kept size grows just where a target touches it or lands, and on just the axis it needs" {
+  var needs = grid([0, 1, 2])
+  needs[2].across.reach = 500
+  needs[2].landings = [middle(6, 0)]
+  map = redraw(roomy(), needs)
+  expect map.button_at(each(middle(3, 0), middle(3, 1), middle(6, 0)))
+    == Button { width: 1001, height: 51 }
+  expect map.button_at(each(middle(3, 2), middle(4, 0), middle(7, 0), middle(6, 1))) == square(51)
+}
+
+test "a cell with no size doesn't get one from a target that touches it or lands in it" {
+  var needs = grid([0, 1, 2])
+  needs[2].across.reach = 500
+  needs[2].landings = [middle(6, 0)]
+  expect redraw(unmeasured(board), needs) == draw(board, needs)
+}
+
 data Spot { x: u16, y: u16, reach: u8, offset: u8, jitter: u8 }
 
 test "no target gets a smaller button than it needed" (
