@@ -91,8 +91,9 @@ pub fn Corrector.new(screen: Screen, span: Span = 1, radius: Radius = 0) -> Corr
 pub fn Corrector.fitted_eyes(self) -> Eyes? { @mapper.fit.fitted }
 
 // Fits several corrections to the sessions, and adopts the best if it beats the current one on
-// targets that were left out of fitting. Either way, the maps are measured again from these
-// sessions. A call that fails changes nothing.
+// targets that were left out of fitting. Either way, the maps are updated wherever these sessions
+// measure them. They keep their other sizes, unless the correction is replaced. A call that fails
+// changes nothing.
 pub fn Corrector.calibrate(edit self, sessions: [Session]) -> Outcome fails CalibrationError {
   claim if fails { identical(self, old self) }
   claim if succeeds and result is not :adopted(_) { identical(@mapper.fit, old @mapper.fit) }
@@ -200,11 +201,15 @@ pub fn Corrector.calibrate(edit self, sessions: [Session]) -> Outcome fails Cali
     if outcome is :adopted(_) {
       @mapper = Mapper(best.correction, @screen)
       @stand_ins = best.stand_ins_by_pixel(split.fitted)
+
+      // The sizes so far were measured with the old correction, and say nothing about this one.
+      @map = zoom.unmeasured(@screen)
+      @click_map = zoom.unmeasured(@screen)
     }
   }
 
   needs = @needs(split.fitted) + @needs(split.left_out)
-  @map = zoom.draw(@screen, needs)
+  @map = zoom.redraw(@map, needs)
   proof zoom.is_drawn_from(@map, needs, @mapper.fit, split, sessions, @screen)
 
   // With a span of 1, each aim is a position, so there's no need to measure them twice.
@@ -275,7 +280,7 @@ fn Corrector.draw_click_map(self, split: Split) -> ZoomMap {
 
   measured = @click_needs(split.fitted) + @click_needs(split.left_out)
   needs = measured.filter_map(need => need)
-  map = if needs.is_empty() { zoom.unmeasured(@screen) } else { zoom.draw(@screen, needs) }
+  map = zoom.redraw(@click_map, needs)
   prove every sessions: List<Session> {
     if split.is_from(sessions, @screen) {
       zoom.is_click_map(map, @mapper.fit, @screen, sessions, @aiming)

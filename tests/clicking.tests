@@ -77,13 +77,13 @@ test "a target with no aim is ignored" {
   expect corrector.click_map.button_at(middle) == size(61, 31)
 }
 
-test "a calibration replaces the click map, unless it fails" {
+test "an adoption or a full calibration replaces the click map, and a failure doesn't" {
   var corrector = adopting(session()), hurried = session()
   for edit look in hurried.looks { look.samples.truncate(4) }
   expect corrector.calibrate([Session { looks: copy hurried.looks[..8] }]) fails :too_few_targets(8)
   expect is_everywhere(corrector.click_map, size(61, 31))
 
-  _ = corrector.calibrate([hurried])
+  expect corrector.calibrate([hurried]) is :adopted(_)
   expect is_everywhere(corrector.click_map, none)
 
   var steady = session()

@@ -1,0 +1,170 @@
+// Checking one part of the screen, through the public calls alone.
+
+import gaze { Button, Corrector, Eye, Head, Look, Pixel, Sample, Screen, Session }
+
+const screen = Screen { width: 1920, height: 1080 }
+
+fn size(width: Int, height: Int) -> Button { Button { width, height } }
+
+// Both eyes read 40 px to the right of the point that she looks at.
+fn at(x: Int, y: Int) -> Sample {
+  eye = Eye { x: F32(x + 40), y: F32(y) }
+  Sample { left: eye, right: eye, head: Head { x: 0.0, y: 0.0, z: 600.0 } }
+}
+
+// Four runs of five samples. The first and the last are off by `stray` in y, and twice that in x.
+fn look(x: Int, y: Int, stray: Int) -> Look {
+  samples = [-stray, 0, 0, stray][..].flat_map(
+    off => [-20, -10, 0, 10, 20][..].map(tremor => at(x + 2 * off + tremor, y + off))
+  )
+
+  Look { target: Pixel { x, y }, samples }
+}
+
+fn grid(xs: [Int], ys: [Int], stray: Int) -> Session {
+  Session { looks: ys.flat_map(y => xs.map(x => look(x, y, stray))) }
+}
+
+const full_xs = [96, 441, 786, 1131, 1476, 1821]
+const full_ys = [54, 297, 540, 783, 1026]
+
+fn full(stray: Int = 15) -> Session { grid(full_xs, full_ys, stray) }
+fn top_left(stray: Int = 5) -> Session { grid([96, 300, 500], [54, 170, 290], stray) }
+fn bottom_right() -> Session { grid([1416, 1620, 1820], [784, 900, 1020], 5) }
+
+// A new corrector that has adopted the first session, and found that each of the others ties.
+fn after(sessions: [Session], span: Int = 5) -> Corrector {
+  var corrector = Corrector(screen, span, radius: 25)
+  expect corrector.calibrate(sessions[..1]) is :adopted(_)
+  for session in sessions[1..] {
+    expect corrector.calibrate([session]) is :kept(trial)
+      and trial.proposed.left_out == trial.current.left_out
+  }
+
+  corrector
+}
+
+data Sizes { map: Button?, click_map: Button? }
+
+const wide = Sizes { map: size(101, 31), click_map: size(61, 31) }
+const narrow = Sizes { map: size(61, 11), click_map: size(21, 11) }
+const no_sizes = Sizes { map: none, click_map: none }
+
+fn sizes_at(corrector: Corrector, x: Int, y: Int) -> Sizes {
+  Sizes {
+    map: corrector.map.button_at(Pixel { x, y }),
+    click_map: corrector.click_map.button_at(Pixel { x, y }),
+  }
+}
+
+fn is_everywhere(corrector: Corrector, sizes: Sizes) -> Bool {
+  every i in 0..64 { sizes_at(corrector, i % 8 * 240, i / 8 * 135) == sizes }
+}
+
+test "checking a corner updates it, and leaves the rest of the screen" {
+  expect is_everywhere(after([full()]), wide)
+
+  corrector = after([full(), top_left()])
+  for (x, y) in [(100, 100), (719, 404)] { expect sizes_at(corrector, x, y) == narrow }
+  for (x, y) in [(720, 404), (960, 540), (1900, 100)] { expect sizes_at(corrector, x, y) == wide }
+}
+
+test "clicks and zooms go by a kept size, just as by a new one" {
+  corrector = after([full(), top_left()])
+  (x, y, button) = each((1500, 800, size(61, 31)), (100, 100, size(21, 11)))
+  samples = List.filled(5, at(x, y))
+  expect corrector.answer(samples, button) == :click(Pixel { x, y })
+  expect corrector.answer(samples, size(16, 16)) is :zoom(view)
+    and view.center == Pixel { x, y }
+    and view.factor == 4
+}
+
+test "sizes are kept through one check after another" {
+  corrector = after([full(), top_left(), bottom_right()])
+  for (x, y) in [(100, 100), (1500, 800)] { expect sizes_at(corrector, x, y) == narrow }
+  for (x, y) in [(960, 540), (1900, 100)] { expect sizes_at(corrector, x, y) == wide }
+}
+
+test "a cell that's measured again can get a larger size" {
+  expect is_everywhere(after([full(), top_left(), full()]), wide)
+}
+
+test "a part that no calibration measured has no size" {
+  corrector = after([grid(full_xs[1..], full_ys[1..], 15), bottom_right()])
+  expect sizes_at(corrector, 1500, 800) == narrow and sizes_at(corrector, 960, 540) == wide
+  for (x, y) in [(100, 100), (1900, 100)] { expect sizes_at(corrector, x, y) == no_sizes }
+}
+
+test "looks that are shorter than a span update the map, and leave the click map" {
+  var hurried = full()
+  for edit short in hurried.looks {
+    short.samples = [-20, 0, 20][..].map(off => at(short.target.x + off, short.target.y))
+  }
+
+  expect is_everywhere(after([full(), hurried]), Sizes { ..wide, map: size(41, 1) })
+}
+
+test "a check that fails changes neither map" {
+  var corrector = after([full(), top_left()]), unfinished = bottom_right()
+  before = corrector
+  unfinished.looks.truncate(8)
+  expect corrector.calibrate([unfinished]) fails :too_few_targets(8)
+  expect corrector.map == before.map and corrector.click_map == before.click_map
+}
+
+test "with a span of 1, both maps keep the same sizes" {
+  corrector = after([full(), top_left()], span: 1)
+  expect sizes_at(corrector, 100, 100) == Sizes { map: size(61, 11), click_map: size(61, 11) }
+  expect sizes_at(corrector, 960, 540) == Sizes { map: size(101, 31), click_map: size(101, 31) }
+}
+
+test "targets from different calibrations don't measure the cells between them" {
+  corrector = after([top_left(), grid([1056, 1260, 1460], [54, 170, 290], 5)])
+  for x in [100, 1100] { expect sizes_at(corrector, x, 100) == narrow }
+  expect sizes_at(corrector, 800, 100) == no_sizes
+}
+
+// The tracker reads this much farther right in each of the looks.
+fn knocked(take session: Session, by: F32) -> Session {
+  for edit moved in session.looks {
+    for edit sample in moved.samples {
+      sample.left.x += by
+      sample.right.x += by
+    }
+  }
+
+  session
+}
+
+test "a check that's adopted keeps no size from the correction that it replaced" {
+  var corrector = after([full()], span: each(1, 5))
+  expect corrector.calibrate([knocked(top_left(), 200.0)]) is :adopted(_)
+  expect sizes_at(corrector, 100, 100).map == narrow.map
+  for (x, y) in [(720, 404), (960, 540), (1900, 100)] {
+    expect sizes_at(corrector, x, y) == no_sizes
+  }
+
+  // If only the corner had drifted, the new correction misses the middle by 200 px.
+  expect corrector.answer(List.filled(5, at(960, 540)), size(101, 31)) == :calibrate_again
+}
+
+test "a corner that got worse enlarges the cells that touch it, until they're measured" {
+  corrector = after([full(stray: 5), top_left(stray: 15)])
+  for (x, y) in [(100, 100), (720, 404), (959, 539)] { expect sizes_at(corrector, x, y) == wide }
+  for (x, y) in [(960, 404), (720, 540)] { expect sizes_at(corrector, x, y) == narrow }
+
+  recovered = after([full(stray: 5), top_left(stray: 15), top_left()])
+  expect sizes_at(recovered, 100, 100) == narrow and sizes_at(recovered, 720, 404) == wide
+  expect is_everywhere(after([full(stray: 5), top_left(stray: 15), full(stray: 5)]), narrow)
+}
+
+test "a kept size doesn't let her click where a bad target's positions landed" {
+  var corrector = after([full()]), check = top_left()
+  check.looks[0].samples = List.filled(20, at(1300, 54))
+  expect corrector.calibrate([check]) is :kept(_)
+  expect sizes_at(corrector, 1300, 54) == Sizes { map: size(2409, 31), click_map: size(2409, 31) }
+  expect sizes_at(corrector, 1100, 54) == wide
+
+  // No zoom could show all that she may have been aiming at.
+  expect corrector.answer(check.looks[0].samples, size(101, 31)) == :calibrate_again
+}
