@@ -516,3 +516,88 @@ test "a click zooms in where a bad corner's positions land" {
   _ = corrector.calibrate([drifting])
   expect misclick_rate(corrector, drifting.looks[0], Button { width: 400, height: 400 }) <= 0.05
 }
+
+// She looks at nine targets in a part of the screen, with 1 to 15 samples at each. At some of them
+// the tracker is off, which can be enough to land several cells away.
+data Check { seed: u8, columns: (Line, Line), rows: (Line, Line), samples: u8, skew: i8 }
+type Line = Int where 0 <= it <= 7
+type Checks = List<Check> where it.size <= 4
+
+fn Check.session(self) -> Session {
+  var tracker = Tracker { ..Tracker(@seed), jitter: F64(@seed % 40) }
+  looks = List.filled_by(9, i => {
+    var look = tracker.look(Pixel { x: spaced(@columns, 240)[i % 3], y: spaced(@rows, 135)[i / 3] })
+    look.samples.truncate(1 + Int(@samples) % 15)
+    look
+  })
+
+  skewed(Session { looks }, 6.0 * F32(@skew), pixel => (pixel.x + pixel.y) % 3 == 0)
+}
+
+// Three places along one axis, from the start of one of the cells to the end of the other.
+fn spaced(cells: (Line, Line), side: Int) -> [Int; 3] {
+  (first, last) = (side * min(cells.0, cells.1), side * (max(cells.0, cells.1) + 1) - 1)
+  [first, (first + last) / 2, last]
+}
+
+fn cell_at(pixel: Pixel) -> (Int, Int) { (pixel.x / 240, pixel.y / 135) }
+
+// The rules for one map, a cell at a time. `fresh` is what the calibration gives by itself.
+fn plain_size(pixel: Pixel, fresh: ZoomMap, earlier: Button?, needs: [Need]) -> Button? {
+  if fresh.button_at(pixel) is some(measured) { return measured }
+
+  var sizes: List<Button> = [try earlier]
+  (column, row) = cell_at(pixel)
+  for need in needs {
+    (x, y) = cell_at(need.pixel)
+    is_touched = column - 1 <= x <= column + 1 and row - 1 <= y <= row + 1
+    if is_touched or need.landings.any(landing => cell_at(landing) == (column, row)) {
+      sizes.push(need.button())
+    }
+  }
+
+  Button {
+    width: try sizes.map(size => size.width).max(),
+    height: try sizes.map(size => size.height).max(),
+  }
+}
+
+test "after any checks, each cell of both maps has the size that the plain rules give" (
+  seed: u8,
+  lines: Count,
+  checks: Checks,
+) {
+  var tracker = Tracker(seed), corrector = Corrector(simulator.screen, each(1, 7), radius: 40)
+  _ = corrector.calibrate([tracker.session(lines, lines)])
+  blank = zoom.unmeasured(simulator.screen)
+  for check in checks {
+    (before, sessions) = (corrector, [check.session()])
+    var forgetful = Corrector { ..before, map: blank, click_map: blank }
+    expected = forgetful.calibrate(sessions) catch _ {
+      expect corrector.calibrate(sessions) fails :too_few_targets(_)
+      expect corrector == before
+      continue
+    }
+
+    expect corrector.calibrate(sessions) == expected
+    expect Corrector { ..corrector, map: forgetful.map, click_map: forgetful.click_map }
+      == forgetful
+
+    all = targets.gather(sessions, simulator.screen)
+    needs = forgetful.needs(all)
+    click_needs = forgetful.click_needs(all).filter_map(need => need)
+    (map, click_map) = if expected is :adopted(_) {
+      (blank, blank)
+    } else {
+      (before.map, before.click_map)
+    }
+
+    for i in 0..64 {
+      pixel = Pixel { x: i % 8 * 240, y: i / 8 * 135 }
+      expect corrector.map.button_at(pixel)
+        == plain_size(pixel, forgetful.map, map.button_at(pixel), needs)
+      expect corrector.click_map.button_at(pixel)
+        == plain_size(pixel, forgetful.click_map, click_map.button_at(pixel), click_needs)
+    }
+  }
+}
