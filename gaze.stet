@@ -67,6 +67,7 @@ pub type Corrector {
   // The same for aims, which are steadier than positions.
   pub readonly click_map: ZoomMap,
 } where mapper.screen == screen
+  claim zoom.is_of(@map, @screen) and zoom.is_of(@click_map, @screen)
 
 // Until it's calibrated, it masks blinks and averages the eyes but moves nothing, and its maps say
 // to zoom in everywhere. `span` and `radius` say what makes an aim.
@@ -144,11 +145,21 @@ pub fn Corrector.calibrate(edit self, sessions: [Session]) -> Outcome fails Cali
     )
   }
 
-  // The map has a size just where there are targets on all sides, which includes each target.
+  // The map has a size just where there are targets on all sides, which includes each target, or
+  // where it had one for the same correction.
   claim if succeeds {
     every pixel: Pixel {
-      (@map.button_at(pixel) is not none) == recorded.is_measured(sessions, @screen, pixel)
+      (@map.button_at(pixel) is not none)
+        == (recorded.is_measured(sessions, @screen, pixel)
+          or (result is not :adopted(_) and (old @map).button_at(pixel) is not none))
     }
+  }
+
+  // Each size is what these targets give by themselves. Or else it's the one that the cell had,
+  // grown only for a target that touches the cell or landed in it.
+  claim if succeeds {
+    shown = @gauge().all_needs(targets.split(targets.gather(sessions, @screen)))
+    zoom.is_redrawn(@map, zoom.draw(@screen, shown), carried(old @map, result, @screen), shown)
   }
 
   // In and next to a target's cell, a button that needs no zoom holds 95% of the positions that the
@@ -183,7 +194,24 @@ pub fn Corrector.calibrate(edit self, sessions: [Session]) -> Outcome fails Cali
   // The click map does all that for the aims, and is the same map if each aim is one position.
   claim if succeeds and @aiming.span == 1 { identical(@click_map, @map) }
   claim if succeeds and @aiming.span > 1 {
-    zoom.is_click_map(@click_map, @mapper.fit, @screen, sessions, @aiming)
+    zoom.is_click_map(
+      @click_map,
+      carried(old @click_map, result, @screen),
+      @mapper.fit,
+      @screen,
+      sessions,
+      @aiming,
+    )
+  }
+
+  claim if succeeds and @aiming.span > 1 {
+    shown = @gauge().all_click_needs(targets.split(targets.gather(sessions, @screen)))
+    zoom.is_redrawn(
+      @click_map,
+      zoom.draw(@screen, shown),
+      carried(old @click_map, result, @screen),
+      shown,
+    )
   }
 
   split = targets.split(targets.gather(sessions, @screen))
@@ -208,13 +236,20 @@ pub fn Corrector.calibrate(edit self, sessions: [Session]) -> Outcome fails Cali
     }
   }
 
-  needs = @needs(split.fitted) + @needs(split.left_out)
+  prove every target in split.fitted + split.left_out { @screen.has(target.pixel) }
+  needs = @gauge().all_needs(split)
+  spec earlier = @map
   @map = zoom.redraw(@map, needs)
-  proof zoom.is_drawn_from(@map, needs, @mapper.fit, split, sessions, @screen)
+  proof zoom.is_drawn_from(@map, earlier, needs, @mapper.fit, split, sessions, @screen)
 
   // With a span of 1, each aim is a position, so there's no need to measure them twice.
   @click_map = if @aiming.span == 1 { @map } else { @draw_click_map(split) }
   outcome
+}
+
+// What's left of a map for a calibration to add to.
+spec fn carried(map: ZoomMap, outcome: Outcome, screen: Screen) -> ZoomMap {
+  if outcome is :adopted(_) { zoom.unmeasured(screen) } else { map }
 }
 
 // The challenger is shown nothing that was recorded at the targets left out, and it's adopted just
@@ -251,19 +286,43 @@ spec fn are_stand_ins(
   best.is_indexed_by(stand_ins, fitted)
 }
 
+// All that measuring a target may depend on. The sizes from earlier calibrations aren't part of it.
+data Gauge {
+  fit: Correction,
+  screen: Screen,
+  aiming: Aiming,
+  stand_ins: read Map<Pixel, Correction>,
+}
+
+fn Corrector.gauge(self) -> Gauge {
+  Gauge { fit: @mapper.fit, screen: @screen, aiming: @aiming, stand_ins: @stand_ins }
+}
+
+fn Gauge.all_needs(self, split: Split) -> List<Need> {
+  @needs(split.fitted) + @needs(split.left_out)
+}
+
+fn Gauge.all_click_needs(self, split: Split) -> List<Need> {
+  claim if (every target in split.fitted + split.left_out { @screen.has(target.pixel) }) {
+    result.all(need => @screen.has(need.pixel))
+  }
+
+  (@click_needs(split.fitted) + @click_needs(split.left_out)).filter_map(need => need)
+}
+
 // Measures the button that each target needs under the current correction.
-fn Corrector.needs(self, among: [Target]) -> List<Need> {
-  claim zoom.are_for(result, @mapper.fit, @screen, among)
+fn Gauge.needs(self, among: [Target]) -> List<Need> {
+  claim zoom.are_for(result, @fit, @screen, among)
 
   targets.map(among, target => @need(target))
 }
 
 // A correction flatters itself at the targets that it was fitted to, in whichever calibration that
 // was. So each of those also has to suit the fit that left it out.
-fn Corrector.need(self, target: Target) -> Need {
-  claim result.is_for(@mapper.fit, @screen, target)
+fn Gauge.need(self, target: Target) -> Need {
+  claim result.is_for(@fit, @screen, target)
 
-  var need = zoom.measure(@mapper.fit, @screen, target)
+  var need = zoom.measure(@fit, @screen, target)
   if @stand_ins.get(target.pixel) is some(stand_in) {
     need.include(zoom.measure(stand_in, @screen, target))
   }
@@ -272,40 +331,44 @@ fn Corrector.need(self, target: Target) -> Need {
 }
 
 fn Corrector.draw_click_map(self, split: Split) -> ZoomMap {
+  spec shown = @gauge().all_click_needs(split)
+
+  claim zoom.is_of(result, @screen)
+  claim @gauge().all_click_needs(split) returns _ and zoom.draw(@screen, shown) returns _
+  claim zoom.is_redrawn(result, zoom.draw(@screen, shown), @click_map, shown)
   claim every sessions: List<Session> {
     if split.is_from(sessions, @screen) {
-      zoom.is_click_map(result, @mapper.fit, @screen, sessions, @aiming)
+      zoom.is_click_map(result, @click_map, @mapper.fit, @screen, sessions, @aiming)
     }
   }
 
-  measured = @click_needs(split.fitted) + @click_needs(split.left_out)
-  needs = measured.filter_map(need => need)
-  map = zoom.redraw(@click_map, needs)
+  spec measured = @gauge().click_needs(split.fitted) + @gauge().click_needs(split.left_out)
+  map = zoom.redraw(@click_map, @gauge().all_click_needs(split))
   prove every sessions: List<Session> {
     if split.is_from(sessions, @screen) {
-      zoom.is_click_map(map, @mapper.fit, @screen, sessions, @aiming)
+      zoom.is_click_map(map, @click_map, @mapper.fit, @screen, sessions, @aiming)
     }
   } by {
-    zoom.is_drawn_from_aims(map, measured, @mapper.fit, split, sessions, @screen, @aiming)
+    zoom.is_drawn_from_aims(
+      map, @click_map, measured, @mapper.fit, split, sessions, @screen, @aiming,
+    )
   }
 
   map
 }
 
 // Like `needs`, for aims. A target with no aim has none.
-fn Corrector.click_needs(self, among: [Target]) -> List<Need?> {
+fn Gauge.click_needs(self, among: [Target]) -> List<Need?> {
   claim result.size == among.size
-  claim every i, target in among {
-    zoom.is_for_aims(result[i], @mapper.fit, @screen, target, @aiming)
-  }
+  claim every i, target in among { zoom.is_for_aims(result[i], @fit, @screen, target, @aiming) }
 
   targets.map(among, target => @click_need(target))
 }
 
-fn Corrector.click_need(self, target: Target) -> Need? {
-  claim zoom.is_for_aims(result, @mapper.fit, @screen, target, @aiming)
+fn Gauge.click_need(self, target: Target) -> Need? {
+  claim zoom.is_for_aims(result, @fit, @screen, target, @aiming)
 
-  var need = try zoom.measure_aims(@mapper.fit, @screen, target, @aiming)
+  var need = try zoom.measure_aims(@fit, @screen, target, @aiming)
   if @stand_ins.get(target.pixel) is some(stand_in)
       and zoom.measure_aims(stand_in, @screen, target, @aiming) is some(other) {
     need.include(other)

@@ -584,8 +584,8 @@ test "after any checks, each cell of both maps has the size that the plain rules
       == forgetful
 
     all = targets.gather(sessions, simulator.screen)
-    needs = forgetful.needs(all)
-    click_needs = forgetful.click_needs(all).filter_map(need => need)
+    needs = forgetful.gauge().needs(all)
+    click_needs = forgetful.gauge().click_needs(all).filter_map(need => need)
     (map, click_map) = if expected is :adopted(_) {
       (blank, blank)
     } else {

@@ -71,6 +71,11 @@ pub spec fn is_beside(pixel: Pixel, target: Pixel, screen: Screen) -> Bool {
     and -1 <= target.y * 8 / screen.height - pixel.y * 8 / screen.height <= 1
 }
 
+pub spec fn is_same_cell(pixel: Pixel, other: Pixel, screen: Screen) -> Bool {
+  other.x * 8 / screen.width == pixel.x * 8 / screen.width
+    and other.y * 8 / screen.height == pixel.y * 8 / screen.height
+}
+
 // Whether the pixel is on the screen, and has targets that were seen on all sides of it.
 pub spec fn is_measured(sessions: [Session], screen: Screen, pixel: Pixel) -> Bool {
   plain.is_on(screen, pixel) and every corner: Corner {

@@ -306,13 +306,16 @@ type Cells = [[Button?; cells_per_side]; cells_per_side]
 
 pub type ZoomMap { screen: Screen, cells: Cells }
 
+pub spec fn is_of(map: ZoomMap, screen: Screen) -> Bool { map.screen == screen }
+
 pub fn unmeasured(screen: Screen) -> ZoomMap {
   ZoomMap { screen, cells: [[none; cells_per_side]; cells_per_side] }
 }
 
 pub fn draw(screen: Screen, needs: [Need]) -> ZoomMap {
-  require needs.size > 0, needs.all(need => screen.has(need.pixel))
+  require needs.all(need => screen.has(need.pixel))
 
+  claim is_of(result, screen)
   claim every need in needs { is_at_least(result.button_at(need.pixel), need.button()) }
   claim every need in needs { allows_for(result, need, screen) }
   claim every pixel: Pixel {
@@ -321,6 +324,8 @@ pub fn draw(screen: Screen, needs: [Need]) -> ZoomMap {
         any need in needs { recorded.is_toward(corner, pixel, need.pixel, screen) }
       })
   }
+
+  if needs.is_empty() { return unmeasured(screen) }
 
   // The eyes settle somewhere else in each look, so a target's small offset may just be luck. Each
   // is allowed three times the median offset, which for normal errors is two standard deviations.
@@ -377,14 +382,35 @@ pub fn draw(screen: Screen, needs: [Need]) -> ZoomMap {
 // Draws the cells that the needs measure. The others keep their earlier sizes, apart from any that
 // the needs show to be too small.
 pub fn redraw(earlier: ZoomMap, needs: [Need]) -> ZoomMap {
-  if needs.is_empty() { return earlier }
+  spec screen = earlier.screen
 
-  var map = draw(earlier.screen, needs), kept = earlier
+  claim is_of(result, screen)
+  claim draw(screen, needs) returns _
+  claim is_redrawn(result, draw(screen, needs), earlier, needs)
+  claim every pixel: Pixel {
+    (result.button_at(pixel) is not none)
+      == (is_measured_by(needs, pixel, screen) or earlier.button_at(pixel) is not none)
+  }
+
+  claim every need in needs { allows_for(result, need, screen) }
+
+  var kept = earlier
   kept.cover_landings(needs)
+  fill_gaps(draw(earlier.screen, needs), kept, needs)
+}
+
+// Gives each cell that has no size the one that's kept for it, if there is one.
+fn fill_gaps(fresh: ZoomMap, kept: ZoomMap, needs: [Need]) -> ZoomMap {
+  claim result.screen == fresh.screen
+  claim every row in 0..cells_per_side {
+    every column in 0..cells_per_side { is_filled(result, fresh, kept, row, column, needs) }
+  }
+
+  var map = fresh
   for row in 0..cells_per_side {
     for column in 0..cells_per_side {
-      if map.cells[row][column] is none and kept.cells[row][column] is some(button) {
-        map.cells[row][column] = cover_neighbors(button, row, column, needs, earlier.screen)
+      if fresh.cells[row][column] is none and kept.cells[row][column] is some(button) {
+        map.cells[row][column] = cover_neighbors(button, row, column, needs, fresh.screen)
       }
     }
   }
@@ -394,6 +420,8 @@ pub fn redraw(earlier: ZoomMap, needs: [Need]) -> ZoomMap {
 
 // Widens a cell's button to suit each target that's in the cell, or in one that touches it.
 fn cover_neighbors(button: Button, row: Int, column: Int, needs: [Need], screen: Screen) -> Button {
+  claim is_just_enough(result, button, row, column, needs, screen)
+
   var widened = button
   for need in needs {
     down = cell_of(need.pixel.y, screen.height) - row
@@ -409,6 +437,11 @@ fn ZoomMap.cover_landings(edit self, needs: [Need]) {
   claim @is_widened(old self)
   claim every need in needs {
     every pixel in need.landings { @has_room_for(need, pixel) }
+  }
+
+  claim @screen == old @screen
+  claim every pixel: Pixel {
+    is_no_larger(@button_at(pixel), (old self).button_at(pixel), pixel, needs, @screen)
   }
 
   for need in needs {
@@ -540,17 +573,64 @@ spec fn is_misclick(map: ZoomMap, button: Button, target: Pixel, position: Posit
   scores.is_off(button, target, position) and not map.should_zoom(pixel, button)
 }
 
-// The map has a size just where targets with an aim lie on all sides, and its buttons do for each
-// target's aims what the other map's do for its positions.
+// The map has each size that the fresh one has. Its others are the earlier ones, grown no more than
+// the needs call for.
+pub spec fn is_redrawn(map: ZoomMap, fresh: ZoomMap, earlier: ZoomMap, needs: [Need]) -> Bool {
+  opaque
+
+  every pixel: Pixel {
+    if fresh.button_at(pixel) is not none {
+      map.button_at(pixel) == fresh.button_at(pixel)
+    } else {
+      keeps(map.button_at(pixel), earlier.button_at(pixel))
+        and is_no_larger(map.button_at(pixel), earlier.button_at(pixel), pixel, needs, map.screen)
+    }
+  }
+}
+
+spec fn is_measured_by(needs: [Need], pixel: Pixel, screen: Screen) -> Bool {
+  screen.has(pixel) and every corner: Corner {
+    any need in needs { recorded.is_toward(corner, pixel, need.pixel, screen) }
+  }
+}
+
+// On each axis, the size is the earlier one, or that of a need that bears on the pixel's cell.
+spec fn is_no_larger(
+  cell: Button?,
+  earlier: Button?,
+  pixel: Pixel,
+  needs: [Need],
+  screen: Screen,
+) -> Bool {
+  size = cell else return true
+  before = earlier else return false
+  (size.width == before.width or any need in needs {
+    need.bears_on(pixel, screen) and size.width == 2 * need.across.reach + 1
+  })
+    and (size.height == before.height or any need in needs {
+      need.bears_on(pixel, screen) and size.height == 2 * need.down.reach + 1
+    })
+}
+
+spec fn Need.bears_on(self, pixel: Pixel, screen: Screen) -> Bool {
+  recorded.is_beside(pixel, @pixel, screen)
+    or any landing in @landings { recorded.is_same_cell(pixel, landing, screen) }
+}
+
+// The map has a size just where targets with an aim lie on all sides, or the earlier one had. Its
+// buttons do for each target's aims what the other map's do for its positions.
 pub spec fn is_click_map(
   map: ZoomMap,
+  earlier: ZoomMap,
   fit: Correction,
   screen: Screen,
   sessions: [Session],
   aiming: Aiming,
 ) -> Bool {
   (every pixel: Pixel {
-    (map.button_at(pixel) is not none) == aimed.is_measured(fit, screen, sessions, aiming, pixel)
+    (map.button_at(pixel) is not none)
+      == (aimed.is_measured(fit, screen, sessions, aiming, pixel)
+        or earlier.button_at(pixel) is not none)
   })
     and every target: Pixel {
       suits_aims(map, target, aimed.at(fit, screen, sessions, aiming, target), screen)

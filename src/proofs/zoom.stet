@@ -71,6 +71,52 @@ spec fn ZoomMap.is_widened(self, before: ZoomMap) -> Bool {
   }
 }
 
+spec fn touches(need: Need, row: Int, column: Int, screen: Screen) -> Bool {
+  -1 <= need.pixel.y * 8 / screen.height - row <= 1
+    and -1 <= need.pixel.x * 8 / screen.width - column <= 1
+}
+
+// On each axis, the size is the largest of the button's and of the needs that touch the cell.
+spec fn is_just_enough(
+  size: Button,
+  button: Button,
+  row: Int,
+  column: Int,
+  needs: [Need],
+  screen: Screen,
+) -> Bool {
+  is_at_least(size, button)
+    and (every need in needs {
+      if touches(need, row, column, screen) {
+        size.width > 2 * need.across.reach and size.height > 2 * need.down.reach
+      }
+    })
+    and (size.width == button.width or any need in needs {
+      touches(need, row, column, screen) and size.width == 2 * need.across.reach + 1
+    })
+    and (size.height == button.height or any need in needs {
+      touches(need, row, column, screen) and size.height == 2 * need.down.reach + 1
+    })
+}
+
+spec fn is_filled(
+  map: ZoomMap,
+  fresh: ZoomMap,
+  kept: ZoomMap,
+  row: Int,
+  column: Int,
+  needs: [Need],
+) -> Bool {
+  if not (0 <= row < cells_per_side and 0 <= column < cells_per_side) { return true }
+
+  cell = map.cells[row][column]
+  if fresh.cells[row][column] is none and kept.cells[row][column] is some(button) {
+    cell is some(size) and is_just_enough(size, button, row, column, needs, fresh.screen)
+  } else {
+    cell == fresh.cells[row][column]
+  }
+}
+
 spec fn has_target_in(measured: Cells, top: Int, bottom: Int, left: Int, right: Int) -> Bool {
   any row in 0..cells_per_side {
     any column in 0..cells_per_side {
@@ -106,9 +152,10 @@ spec fn covers_around(estimated: Button?, measured: Cells, row: Int, column: Int
   }
 }
 
-// What a map that `draw` made from each target's need says about the sessions.
+// What a map that `redraw` made from each target's need says about the sessions.
 pub proof fn is_drawn_from(
   map: ZoomMap,
+  earlier: ZoomMap,
   needs: [Need],
   fit: Correction,
   split: Split,
@@ -120,13 +167,12 @@ pub proof fn is_drawn_from(
   require every need in needs { allows_for(map, need, screen) }
   require every pixel: Pixel {
     (map.button_at(pixel) is not none)
-      == (screen.has(pixel) and every corner: Corner {
-        any need in needs { recorded.is_toward(corner, pixel, need.pixel, screen) }
-      })
+      == (is_measured_by(needs, pixel, screen) or earlier.button_at(pixel) is not none)
   }
 
   claim every pixel: Pixel {
-    (map.button_at(pixel) is not none) == recorded.is_measured(sessions, screen, pixel)
+    (map.button_at(pixel) is not none)
+      == (recorded.is_measured(sessions, screen, pixel) or earlier.button_at(pixel) is not none)
   }
 
   claim every target: Pixel {
@@ -166,6 +212,7 @@ pub proof fn is_drawn_from(
 // The same for a click map, which is drawn from the needs that aren't none.
 pub proof fn is_drawn_from_aims(
   map: ZoomMap,
+  earlier: ZoomMap,
   measured: [Need?],
   fit: Correction,
   split: Split,
@@ -181,12 +228,10 @@ pub proof fn is_drawn_from_aims(
   require every need in needs { allows_for(map, need, screen) }
   require every pixel: Pixel {
     (map.button_at(pixel) is not none)
-      == (screen.has(pixel) and every corner: Corner {
-        any need in needs { recorded.is_toward(corner, pixel, need.pixel, screen) }
-      })
+      == (is_measured_by(needs, pixel, screen) or earlier.button_at(pixel) is not none)
   }
 
-  claim is_click_map(map, fit, screen, sessions, aiming)
+  claim is_click_map(map, earlier, fit, screen, sessions, aiming)
 
   prove every target in all { target.is_from(sessions, screen) }
   prove every need in needs {
@@ -209,6 +254,6 @@ pub proof fn is_drawn_from_aims(
   }
 
   prove every pixel: Pixel {
-    (map.button_at(pixel) is not none) == aimed.is_measured(fit, screen, sessions, aiming, pixel)
+    is_measured_by(needs, pixel, screen) == aimed.is_measured(fit, screen, sessions, aiming, pixel)
   }
 }
