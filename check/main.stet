@@ -219,7 +219,35 @@ fn check_clicks(edit rng: Rng, span: Int, radius: Int) -> Text {
     })
   }
 
+  check_corner(edit corrector, span)
   digest
+}
+
+// Checks the first two rows and columns of the largest screen's cells. Each target is just where
+// its samples point, so that no fit can beat the correction.
+fn check_corner(edit corrector: Corrector, span: Int) {
+  before = corrector
+  looks = List.filled_by(9, i => {
+    eye = Eye { x: F32(2000 + 2500 * (i % 3)), y: F32(2000 + 2500 * (i / 3)) }
+    sample = Sample { left: eye, right: eye, head: seated }
+    position = before.correct_one(sample) else panic("a valid sample has no position")
+    Look { target: position.pixel, samples: List.filled(span, sample) }
+  })
+
+  outcome = corrector.calibrate([Session { looks }]) catch e { panic("{e}") }
+  if outcome is not :kept(_) { panic("an exact correction wasn't kept") }
+
+  for i in 0..64 {
+    pixel = Pixel { x: i % 8 * 4096, y: i / 8 * 4096 }
+    sizes = (corrector.map.button_at(pixel), corrector.click_map.button_at(pixel))
+    is_right = if max(pixel.x, pixel.y) <= 4096 {
+      sizes.0 == Button { width: 1, height: 1 } and sizes.1 == sizes.0
+    } else {
+      sizes == (before.map.button_at(pixel), before.click_map.button_at(pixel))
+    }
+
+    if not is_right { panic("a size at {pixel} is wrong after checking a corner") }
+  }
 }
 
 fn plain_aim(pixels: [Pixel], span: Int, radius: Int) -> Pixel? {
