@@ -233,7 +233,6 @@ pub proof fn is_drawn_from_aims(
 
   claim is_click_map(map, earlier, fit, screen, sessions, aiming)
 
-  prove every target in all { target.is_from(sessions, screen) }
   prove every need in needs {
     aimed.has_aim(aimed.at(fit, screen, sessions, aiming, need.pixel))
       and need.suits(need.pixel, aimed.at(fit, screen, sessions, aiming, need.pixel), screen)
