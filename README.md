@@ -51,7 +51,7 @@ For a good calibration, show 25 or more targets, with the outer ones about a twe
 | Call | What it does |
 |-|-|
 | `Corrector(screen, span, radius)` | Starts with no correction, and maps that have no size anywhere. A side can be up to 32,768 pixels. The span is 1 to 4,096 samples and the radius 0 to 32,768 pixels. They default to 1 and 0, so give a radius along with a span. |
-| `calibrate(sessions)` | Returns `:adopted(trial)`, `:kept(trial)` or `:no_fit`, and measures both maps again. It fails on a target that's off the screen, or too few targets. |
+| `calibrate(sessions)` | Returns `:adopted(trial)`, `:kept(trial)` or `:no_fit`, and updates both maps wherever its targets measure them. It fails on a target that's off the screen, or too few targets. |
 | `fitted_eyes()` | Returns `:both`, `:left` or `:right`, or none until a correction is adopted. An eye is *fitted* if the calibration that produced the correction in use saw it at half or more of the fitted targets. |
 | `correct_one(sample)` | Returns a `Position { pixel, eyes }`, or none. `eyes` names the eyes that it came from. |
 | `correct_all(list)` | Corrects a list of samples, such as a frame's or an hour's, without copying it. The result's `at(i)` is sample i's position, or none. |
@@ -70,9 +70,16 @@ For each direction in which the head moved too little to be fitted, a correction
 
 Two valid eyes are averaged, unless just one of them is fitted. The position is then what that eye gives alone. An eye that isn't fitted still points when it's the only valid one, with whatever correction it had, which may be none.
 
-The map's buttons hold 95% of the positions at each target, with an allowance for the eyes settling differently next time. That's an estimate for the conditions of the calibration. In simulation, a very unsteady gaze still hit about 90% in the corners. Pointing with one eye after calibrating with two is less steady, and `Position.eyes` tells you when that happens. Nor do the sizes allow for pointing with an eye that isn't fitted, which you can tell from `Position.eyes` and `fitted_eyes()`, or for more head movement than the latest calibration saw, even where an earlier one's correction for it was kept.
+The map's buttons hold 95% of the positions at each target, with an allowance for the eyes settling differently next time. That's an estimate for the conditions of the calibration. In simulation, a very unsteady gaze still hit about 90% in the corners. Pointing with one eye after calibrating with two is less steady, and `Position.eyes` tells you when that happens. Nor do the sizes allow for pointing with an eye that isn't fitted, which you can tell from `Position.eyes` and `fitted_eyes()`, or for more head movement than the calibration that measured them saw, even where an earlier one's correction for it was kept.
 
 `answer` waits if there's no aim, and clicks if the magnified button covers the click map's size at the aim. Otherwise it zooms in on the pixel under the aim, by the least multiple of the present factor that makes the button cover the sizes at the aim and at the middle. It stops short if that would hide something that she may have been aiming at, so a very small button takes more than one zoom. It says to calibrate again if it can't zoom any further, or the middle wasn't measured. NOTES.md has the exact rules.
+
+## Checking one part of the screen
+If one corner feels off, show nine or more targets there, as in a 3 by 3 grid, and pass that session to `calibrate`. The cells that those targets surround get new sizes, larger or smaller. Every other cell keeps what it had, so **a size may date from an earlier calibration,** and clicks and zooms go by it like any other. Each map does this for itself, so looks that are shorter than a span update the map and leave the click map alone.
+
+There are two exceptions, so that she doesn't click by a size that's known to be wrong:
+- **After `:adopted`, no earlier size is kept,** since those were for the correction that was replaced. Follow it with a calibration of the whole screen. Or to avoid it, pass her last full session along with the check, so that the fit and the maps cover the whole screen.
+- A kept size grows if a target in a touching cell, or one whose positions landed in its cell, needs more.
 
 ## Limits
 The figures are from demo/simulator.stet, where a good calibration misses by 10 px and its buttons catch over 99% of later clicks.
@@ -80,6 +87,7 @@ The figures are from demo/simulator.stet, where a good calibration misses by 10 
 - A single pixel is hit 86% of the time with that span, and nearly all the rest are given up. A factor over 32 can't be raised, so if it isn't enough, the answer is to calibrate again.
 - There's no position while the head is lost, or while neither eye is at least half open, however good the readings are.
 - Nine targets are accepted, but unreliable. With 3 by 3, nothing is adopted 48% of the time, since no simpler kind is tried when the best one loses. 6% of the time the correction is worse than none, and 12% of the time the buttons catch under 90%. With 4 by 4 those are 1%, 0.2% and 5%, and with 6 by 5 none happened in 1,000 sessions.
+- Of 1,000 simulated checks of nine targets in a corner, 985 left a size in every cell of both maps, and the other 15 were adopted. If the corner has really drifted, a check by itself is adopted more often: 33% of the time for 15 px, and 97% for 40 px. That correction is fitted to the corner alone, and misses by 50 to 80 px over the whole screen.
 - The scores stop at the screen's edges, so at a target on an edge, drift outward is no miss. A 4 by 4 grid on the very edges has its correction refused half of the time.
 - A head that jumps within a look is believed. If a tracker gives 0, 0, 0 for a lost head in 1% of a calibration's samples, and you don't pass NaNs instead, the later miss is 18 px.
 
@@ -116,15 +124,16 @@ The claims are in gaze.stet. They're stated with plain versions that share no co
 - These proofs stop at solving for the weights, and at which readings count as steady. They'd still hold if every fit were poor, or if none were found.
 
 **The map:**
-- A new `Corrector` zooms everywhere. After `calibrate`, a cell has a size exactly when targets with a valid sample lie on all sides of it, within three cells. A click zooms exactly when there's no size, or your button is narrower or shorter than it.
-- In a target's cell and in those that touch it, a button that needs no zoom holds at least 95% of the positions that the correction in use gives for that target's samples, when it's centered on the target. That's so whether the correction was adopted or kept.
+- A new `Corrector` zooms everywhere. After `calibrate`, a cell has a size exactly when it's *measured*, meaning that this call's targets with a valid sample lie on all sides of it, within three cells, or else when it had a size and nothing was adopted. A click zooms exactly when there's no size, or your button is narrower or shorter than it.
+- A measured cell gets just the size that it would if the map had been blank. A kept size never shrinks, and on each axis it's either unchanged or is what a target needs that touches the cell or landed in it. That relies on the package's own measurement of each target, and it's only tested that this overstates neither the need nor where it landed.
+- In a target's cell and in those that touch it, a button that needs no zoom holds at least 95% of the positions that the correction in use gives for that target's samples, when it's centered on the target. That's so whether the correction was adopted or kept, and whether the size is new or kept.
 - Ask the map about each of a target's positions. At most 5% of them miss a button that's centered on the target without zooming first, whatever its size and wherever they land.
 - To size the buttons, the corrector holds the fits that each left out one target. An adoption replaces them all with the new correction's, and nothing else changes them. That the map allows for them is only tested.
-- These proofs are about the calibration's own samples, and set no upper limit on a size. They'd still hold if every size were larger than the screen.
+- These proofs are about the latest calibration's own samples, and set no upper limit on a measured size. They'd still hold if every such size were larger than the screen.
 
 **A spoken click:**
 - The aim is the median of the last span's positions, and there's one exactly when over half of the span are within the radius of it. If over half of the span are on a button, any aim is on it too, whatever the rest are.
-- With a span of 1, the click map is the map. With a longer one, a cell has a size exactly when targets with an aim lie on all sides of it, and the two rules above about 95% and 5% hold of each target's aims. They too are about the calibration's own samples, and set no upper limit on a size.
+- With a span of 1, the click map is the map. With a longer one, a cell is measured exactly when targets with an aim lie on all sides of it. The rules above about measured and kept sizes hold of it, and those about 95% and 5% hold of each target's aims. They too are about the latest calibration's own samples, and set no upper limit on a measured size.
 - `pixel_under` follows its formula for any point, and gives a pixel on the screen.
 - `answer` gives just what the rules in NOTES.md say, down to the factor, for any samples and any button. It never panics, unless the view is of another screen.
 - A click is on the screen. It's only given where the click map has a size at the aim, and the magnified button covers it.
@@ -137,9 +146,9 @@ The claims on `calibrate` cover the calls that return or fail. All of the proofs
 - What's known of the head is kept for each direction in which it's still, and nothing is corrected twice. That includes an eye that's fitted again after being missed.
 - `calibrate` doesn't panic on odd sessions, with or without a span, and an invalid eye's reading has no effect on it. What's recorded at the targets left out has no effect on the weights, even through the choice of steady readings.
 - The targets that are left out are spread over the screen, and are never the corners. The simpler kind wins a tie.
-- The map's buttons catch 95% of later clicks after a session of 30 targets. That rests on the allowances for eyes that settle differently, for drift past an edge and for a fit that flatters itself, and on the sizes in cells that touch no target. That the sizes are no larger than those call for is also only tested, as is that a replaced correction has no effect on them.
+- The map's buttons catch 95% of later clicks after a session of 30 targets. That rests on the allowances for eyes that settle differently, for drift past an edge and for a fit that flatters itself, and on the sizes in cells that touch no target. That the sizes are no larger than those call for is also only tested, as is that a replaced correction has no effect on them. A kept size is taken to be still right, and nothing checks that until its cell is measured again.
 - The click map has the same allowances as the map, and with them 99% of later clicks hit their button.
 - The span and the radius have no effect on adoption or on the map.
-- The code as it's built, with vectors and threads. test/day.sh runs a whole day, on one core and on four. test/odd.sh does the same with and without AVX-512, on six screens from 1 by 1 to 32,768 by 32,767, with NaNs, infinities, lost heads and numbers at each limit. It compares positions and aims with the plain versions', and calibrations and answers with those of a build that has no vectors, for spans up to 4,096.
+- The code as it's built, with vectors and threads. test/day.sh runs a whole day, on one core and on four. test/odd.sh does the same with and without AVX-512, on six screens from 1 by 1 to 32,768 by 32,767, with NaNs, infinities, lost heads and numbers at each limit. It compares positions and aims with the plain versions', and calibrations and answers with those of a build that has no vectors, for spans up to 4,096. It also checks one corner of the largest screen.
 
 All of the tests' data is simulated or generated. The package hasn't been tried on a real tracker.
