@@ -78,7 +78,7 @@ The map's buttons hold 95% of the positions at each target, with an allowance fo
 If one corner feels off, show nine or more targets there, as in a 3 by 3 grid, and pass that session to `calibrate`. The cells that those targets surround get new sizes, larger or smaller. Every other cell keeps what it had, so **a size may date from an earlier calibration,** and clicks and zooms go by it like any other. Each map does this for itself, so looks that are shorter than a span update the map and leave the click map alone.
 
 There are two exceptions, so that she doesn't click by a size that's known to be wrong:
-- **After `:adopted`, no earlier size is kept,** since those were for the correction that was replaced. Follow it with a calibration of the whole screen. Or to avoid it, pass her last full session along with the check, so that the fit and the maps cover the whole screen.
+- **After `:adopted`, no earlier size is kept,** since those were for the correction that was replaced. Follow it with a calibration of the whole screen. Or, if the tracker hasn't moved, pass her last full session along with the check, so that the fit and the maps cover the whole screen.
 - A kept size grows if a target in a touching cell, or one whose positions landed in its cell, needs more.
 
 ## Limits
