@@ -119,27 +119,31 @@ The claims are in gaze.stet. They're stated with plain versions that share no co
 - `calibrate` doesn't fail if every target is on the screen and nine of them have a valid sample. A call that fails changes nothing, and the correction changes only on `:adopted`.
 - A quarter of the targets that have a valid sample are left out, rounded down, which is at least two. The fitting is given each of the others, with just the samples that were recorded there.
 - An adopted correction has a smaller mean miss than the old one at the targets that were left out, over all the positions that their samples yield. Those two means are the ones that the `Trial` reports.
-- No kind that can be fitted predicts the fitted targets better than the one that's proposed. It's adopted exactly when it wins at the targets left out and is no worse at the others.
+- The kind that's proposed is the best at predicting each fitted target from the others. It's adopted exactly when those predictions are no worse than the current correction, and it wins at the targets left out.
 - After an adoption, an eye is fitted exactly when it has a valid reading, with a valid head, at half or more of the fitted targets. No eye is fitted before one, and nothing else changes that.
-- These proofs stop at solving for the weights, and at which readings count as steady. They'd still hold if every fit were poor, or if none were found.
+
+"Better" is proved only at this calibration's targets. A correction that's adopted from one corner can be far worse on the rest of the screen. Finding a good fit, and leaving stray readings out of it, are only tested.
 
 **The map:**
-- A new `Corrector` zooms everywhere. After `calibrate`, a cell has a size exactly when it's *measured*, meaning that this call's targets with a valid sample lie on all sides of it, within three cells, or else when it had a size and nothing was adopted. A click zooms exactly when there's no size, or your button is narrower or shorter than it.
-- A measured cell gets just the size that it would if the map had been blank. A kept size never shrinks, and on each axis it's either unchanged or is what a target needs that touches the cell or landed in it. That relies on the package's own measurement of each target, and it's only tested that this overstates neither the need nor where it landed.
-- In a target's cell and in those that touch it, a button that needs no zoom holds at least 95% of the positions that the correction in use gives for that target's samples, when it's centered on the target. That's so whether the correction was adopted or kept, and whether the size is new or kept.
-- Ask the map about each of a target's positions. At most 5% of them miss a button that's centered on the target without zooming first, whatever its size and wherever they land.
-- To size the buttons, the corrector holds the fits that each left out one target. An adoption replaces them all with the new correction's, and nothing else changes them. That the map allows for them is only tested.
-- These proofs are about the latest calibration's own samples, and set no upper limit on a measured size. They'd still hold if every such size were larger than the screen.
+- `should_zoom` is true exactly when there's no size, or your button is narrower or shorter than it. A new `Corrector` has no sizes.
+- A calibration *measures* a cell if its targets with a valid sample lie on all sides of it, within three cells. That cell gets a size, which doesn't depend on the one that it had.
+- Any other cell keeps its size, or still has none. After an adoption, it has none.
+- A kept size never shrinks. It grows only to suit a target that touches the cell or landed in it. That the package doesn't overstate what a target needs, or where it landed, is only tested.
+- In a target's cell and in those that touch it, a button that needs no zoom holds at least 95% of that target's positions, if it's centered on the target. That's with the correction now in use, whether it was adopted or kept.
+- Whatever the size of a button that's centered on a target, at most 5% of the target's positions miss it and land where the map asks for no zoom.
+- The corrector stores the fits that each left out one target. An adoption replaces them all, and nothing else changes them. That the sizes allow for them is only tested.
+
+The 95% and the 5% are proved only for the samples of the latest call to `calibrate`. They aren't proved for later clicks, or for an earlier calibration's targets, and a later check can shrink a size that one of those needed. Nor is it proved that a measured size is small enough to be useful.
 
 **A spoken click:**
 - The aim is the median of the last span's positions, and there's one exactly when over half of the span are within the radius of it. If over half of the span are on a button, any aim is on it too, whatever the rest are.
-- With a span of 1, the click map is the map. With a longer one, a cell is measured exactly when targets with an aim lie on all sides of it. The rules above about measured and kept sizes hold of it, and those about 95% and 5% hold of each target's aims. They too are about the latest calibration's own samples, and set no upper limit on a measured size.
+- With a span of 1, the click map is the map. With a longer one, the map's rules and their gaps hold of it, with aims in place of positions. So a target with no aim counts for nothing, however far off its positions were.
 - `pixel_under` follows its formula for any point, and gives a pixel on the screen.
 - `answer` gives just what the rules in NOTES.md say, down to the factor, for any samples and any button. It never panics, unless the view is of another screen.
-- A click is on the screen. It's only given where the click map has a size at the aim, and the magnified button covers it.
+- A click is on the screen. It's only given where the click map has a size at the aim, and the magnified button covers it. `answer` doesn't go by `map`, so it can click where `map` says to zoom.
 - A zoom at least doubles the factor, and never passes 64. If the aim has a size, the new view shows every pixel that was showing in a box of that size around the aim.
 
-The claims on `calibrate` cover the calls that return or fail. All of the proofs are about the source, and assume that the compiler and the threads do what it says.
+That `calibrate` never panics is only tested. All of the proofs are about the source, and assume that the compiler and the threads do what it says.
 
 ## What's only tested
 - The fits remove offsets, head movement and corner drift, and a calibration cuts the error in later use. The vector code for steady readings and for the equations gives exactly what plain scalar versions do.
