@@ -65,3 +65,76 @@ Each of these follows a rule that's written down, and each can hurt a user. The 
 7. **One look at the wrong target throws a session away.** If the 13th of 30 simulated looks is still
    at the 12th target, none of 200 first calibrations is adopted. The map allows for the miss, but
    nothing tells the caller which look to repeat.
+
+## 2027-01-09, at 3383ec6
+The code hasn't changed since the review above, so its findings stand. I looked where it didn't,
+again from throwaway programs: how the head moves during a session, pointing with one eye, and
+readings past an edge. These gave no trouble:
+- Shuffling a session's looks, splitting it up, passing it twice or swapping the eyes moved no
+  position, in 300 simulated sessions. Moving the head's origin by 9 m moved none by over 1 px.
+- 20,000 clicks on single pixels, through their zooms, all hit on odd, tall and very wide screens.
+- A look 160 px or more below the screen stayed on its edge after all but one of 3,000 simulated
+  calibrations. That one was of 4 by 4 targets, and gave a position 70 px above it.
+
+The screen and *simulated* are as above. Each exact session has full's 30 targets, with 60 samples
+at each, a span of 15 and a radius of 25. The head is at 0, 0, 600 unless it's given. Each simulated
+figure is for seeds 0 to 199, and a *knock* moves the tracker's `offset` from 25 to 50 after a
+`session(6, 5)`. A still session after a knock misses by 10 px, and its buttons catch 99%.
+
+### Bugs
+**1. Leaning in steadily during a session spoils what was known of nearer and farther, and she then
+clicks far off with no zoom.** It takes 24 mm of lean, and a tracker whose picture is a little wider
+at the bottom than at the top.
+- Input: for a look at x, y with the head at 0, 0, z, let s = 600 / z and v = (y − 540) / 540. Both
+  eyes read 960 + (x − 960)(s + 0.02v), 540 + (y − 540)s. That warp is 16 px at the corner targets.
+  First calibrate with z = 570 + 15 (i mod 5) at target i, counting from 0. Then add 50 to every x
+  that's read, and calibrate with z = 612, 606, 600, 594 and 588 for the five rows.
+- Right answer: a look at 1700, 540 from z = 550 gives about that, and one at 1821, 54 from z = 600
+  does too. NOTES.md says that a head is still if it moved only in step with the targets, and by
+  rule 8 and README.md that keeps what was known, including the stretch. With z at 600 throughout,
+  the package gives 1694, 540 and 1821, 54, and with 5 mm a row it's within a pixel of those.
+- What it did: it adopted a correction that scores 0.0, and gives 1630, 540 and 1804, 54. The click
+  map is 1 by 1 at both, and `answer` clicks there for a 16 px button. With a warp of 0.03, the
+  first is 1597, 540.
+- The simulator has no such warp, and this lean only takes its miss to 11 px. But if, after a knock,
+  she leans in as she looks outward, by 50 mm times the mean of u² and v², where those are 1 at the
+  outer targets, the miss is 21 px and the buttons catch 75%.
+
+**2. If the head moves for less than half of each look, the move is thrown out as strays.** A
+calibration that says "look at the dot, and now lean to one side" gives this.
+- Input: both eyes read 40 + 2h px to the right, where h is the head's x. In each look, h is 0 for
+  40 samples, and then 30 for 20 samples, or −30 at the odd-numbered targets.
+- Right answer: a look at 960, 540 with h = 30 gives 960, 540, and the sizes are 1 by 1. Every
+  reading is exact, and NOTES.md says that a head that jumps within a look isn't a stray. The
+  package gives just that if the head has moved for 30 samples of the 60.
+- What it did: it adopted a plain offset, which gives 1020, 540. The click map is 121 by 1, so she
+  zooms and doesn't click wrongly. Moving for 10 samples or for 29 gives the same position.
+- Simulated, with the head 40 mm away on each axis for the last 10 samples of each look, a first
+  calibration misses by 25 px. For the last 30 samples, it's 9 px.
+
+### For the owner to decide
+The worst is first. README.md names the limits behind 1 and 2, but not what they do to a click.
+1. **`answer` clicks with an eye that isn't fitted, by the fitted eye's sizes.** Calibrate with the
+   right eye lost, and then lose the left. Simulated, 98% of 56 px buttons are clicked with no zoom,
+   and 76% of those clicks miss. README.md says that `Position.eyes` tells you, but neither `answer`
+   nor `aim` returns it, and the example doesn't look. Should such an aim zoom or wait?
+2. **A first calibration with a still head looks good, and then half of her clicks miss.** Simulated,
+   all 200 are adopted. Once her head sways the usual 4 cm, nearly every 56 px button is clicked with
+   no zoom, and 47% of those clicks miss. Neither the `Trial` nor the corrector says that the head
+   was never fitted, or that it's now outside what was measured.
+3. **Two still sittings in one call can lose what was known of the head,** against the words of
+   rule 8, though together they pass the 5 mm. After a knock, I passed two still sessions from seats
+   15 mm apart, with `offset` at 50 and then 60. The later miss is 21 px, and the buttons catch 72%.
+   From one seat, those are 11 px and 99%.
+4. **Errors that cancel between the eyes aren't corrected, so falling back to one eye clicks off the
+   button.** Let both eyes read 40 px to the right, plus 0.05 (x − 960) for the left and minus that
+   for the right. An offset wins the tie, and both eyes are fitted. A look at 1760, 540 with the left
+   eye alone then clicks 1797, 540, by a size of 1 by 1. README.md says only that one eye is less
+   steady. Should each eye also be scored alone?
+5. **A tracker that sees each eye on just its half of the screen has only one half corrected.** With
+   the left eye seen at x below 960, the right eye elsewhere, and both 40 px off, the left is at 11
+   of the 23 fitted targets and isn't fitted. Its half stays 40 px off. The click map allows for it.
+6. **A stretch can't be undone for readings over a quarter of a screen past an edge,** though they're
+   valid up to a whole screen, and neither README.md nor NOTES.md gives that limit. A display that's
+   scaled to 150% can give readings of 1.5 times the target. A look at 1600, 900 then gives
+   1507, 838, and the click map is 241 by 67. At 125% it's exact.
