@@ -61,6 +61,12 @@ fn is_everywhere(corrector: Corrector, sizes: Sizes) -> Bool {
   every i in 0..64 { sizes_at(corrector, i % 8 * 240, i / 8 * 135) == sizes }
 }
 
+fn sized_cells(corrector: Corrector) -> Int {
+  List
+    .filled_by(64, i => sizes_at(corrector, i % 8 * 240, i / 8 * 135))
+    .count(sizes => sizes.map is not none)
+}
+
 test "checking a corner updates it, and leaves the rest of the screen" {
   expect is_everywhere(after([full()]), wide)
 
@@ -134,6 +140,34 @@ fn knocked(take session: Session, by: F32) -> Session {
   }
 
   session
+}
+
+test "a corner that has drifted doesn't become the correction for the whole screen" {
+  var corrector = after([full()])
+  expect corrector.calibrate([knocked(top_left(), 100.0)]) is :kept(trial)
+    and trial.current.left_out > 99.0
+    and trial.proposed.left_out < 15.0
+
+  middle = Pixel { x: 960, y: 540 }
+  expect corrector.correct_one(at(960, 540))?.pixel == middle
+  expect corrector.answer(List.filled(5, at(960, 540)), size(61, 31)) == :click(middle)
+  expect sized_cells(corrector) == 64
+  expect sizes_at(corrector, 100, 100) == Sizes { map: size(661, 11), click_map: size(621, 11) }
+}
+
+test "a calibration has to measure three quarters of the cells that have a size" {
+  var corrector = after([full()])
+  without_top_or_left = grid(full_xs[1..], full_ys[1..], 15)
+  expect sized_cells(after([without_top_or_left])) == 42
+  expect corrector.calibrate([knocked(without_top_or_left, 100.0)]) is :kept(_)
+
+  expect corrector.calibrate([knocked(grid(full_xs, full_ys[..4], 15), 100.0)]) is :adopted(_)
+  expect sized_cells(corrector) == 48
+}
+
+test "a corner can be adopted while no more than that corner has sizes" {
+  var corrector = after([top_left()])
+  expect corrector.calibrate([knocked(top_left(), 100.0)]) is :adopted(_)
 }
 
 test "a check that's adopted keeps no size from the correction that it replaced" {
