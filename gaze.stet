@@ -155,6 +155,10 @@ pub fn Corrector.calibrate(edit self, sessions: [Session]) -> Outcome fails Cali
     }
   }
 
+  // Whatever she checks, and however it scores, she keeps sizes on most of the screen that had
+  // them.
+  claim 4 * sized_in_both(old @map, @map, @screen) >= 3 * sized_in_both(old @map, old @map, @screen)
+
   // Each size is what these targets give by themselves. Or else it's the one that the cell had,
   // grown only for a target that touches the cell or landed in it.
   claim if succeeds {
@@ -250,6 +254,14 @@ pub fn Corrector.calibrate(edit self, sessions: [Session]) -> Outcome fails Cali
 // What's left of a map for a calibration to add to.
 spec fn carried(map: ZoomMap, outcome: Outcome, screen: Screen) -> ZoomMap {
   if outcome is :adopted(_) { zoom.unmeasured(screen) } else { map }
+}
+
+// How many cells have a size in both maps.
+spec fn sized_in_both(first: ZoomMap, second: ZoomMap, screen: Screen) -> Int {
+  range_list(0, 64).count(i => {
+    pixel = recorded.cell_pixel(i, screen)
+    first.button_at(pixel) is not none and second.button_at(pixel) is not none
+  })
 }
 
 // The challenger is shown nothing that was recorded at the targets left out, and it's adopted just

@@ -84,3 +84,11 @@ pub spec fn is_measured(sessions: [Session], screen: Screen, pixel: Pixel) -> Bo
     }
   }
 }
+
+// The first pixel of the map's cell i, counting row by row. If a side has under 8 pixels, so that
+// there are fewer than 64 cells, the rest are off the screen.
+pub spec fn cell_pixel(i: Int, screen: Screen) -> Pixel {
+  if not (0 <= i < 64) { return Pixel { x: -1, y: -1 } }
+
+  Pixel { x: (i % 8 * max(screen.width, 8) + 7) / 8, y: (i / 8 * max(screen.height, 8) + 7) / 8 }
+}

@@ -202,3 +202,29 @@ test "a kept size doesn't let her click where a bad target's positions landed" {
   // No zoom could show all that she may have been aiming at.
   expect corrector.answer(check.looks[0].samples, size(101, 31)) == :calibrate_again
 }
+
+// Nine targets that span up to 5 by 5 of the cells, anywhere on the screen. The tracker is off by
+// `knock` there, so that a new correction usually wins.
+data SmallCheck { x: u16, y: u16, width: u16, height: u16, stray: u8, knock: i8 }
+type SmallChecks = List<SmallCheck> where it.size <= 3
+
+fn SmallCheck.session(self) -> Session {
+  (across, down) = (1 + Int(@width) % 480, 1 + Int(@height) % 270)
+  (left, top) = (Int(@x) % (1920 - 2 * across), Int(@y) % (1080 - 2 * down))
+  xs = [left, left + across, left + 2 * across]
+  knocked(grid(xs, [top, top + down, top + 2 * down], Int(@stray) % 16), F32(@knock))
+}
+
+test "checking small parts of the screen never changes where she points, or takes a size away" (
+  checks: SmallChecks,
+) {
+  var corrector = after([full()], span: each(1, 5))
+  for check in checks {
+    _ = corrector.calibrate([check.session()])
+    for i in 0..64 {
+      (x, y) = (i % 8 * 240, i / 8 * 135)
+      expect corrector.correct_one(at(x, y))?.pixel == Pixel { x, y }
+      expect sizes_at(corrector, x, y) is Sizes { map: some(_), click_map: some(_) }
+    }
+  }
+}
