@@ -1,15 +1,7 @@
 # Notes
 
 ## Open questions
-- Should sizes outlast an adoption? The ticket says that a cell that isn't measured keeps its size,
-  but that size was for the correction that was replaced, which rule 9 forbids. So for now an
-  adoption keeps none, and a check of one corner that's adopted still loses the rest of the screen.
-  The alternative is not to adopt from targets that cover so little, but adoption was to stay as it
-  is.
-- Should a kept size stay as it is, if the calibration shows that it's too small? That's so when a
-  target in a touching cell, or one whose positions landed in the cell, needs more. Rules 6 and 10
-  forbid it, so for now the size grows to what that target needs. The alternative is to grow it only
-  where positions landed, and give up the promise about the cells that touch a target.
+None.
 
 ## Rules that must always hold
 1. My correction is replaced only by one that does better on targets that it wasn't fitted to.
@@ -29,6 +21,7 @@
     it.
 13. Wherever my latest calibration measured, the sizes that I had before have no effect on my
     buttons.
+14. Checking a small part of my calibrated screen never changes where I point, or takes a size away.
 
 ## Other rules
 - An eye that's less than half open is masked. A tracker that has only a flag passes 0 or 1.
@@ -42,6 +35,8 @@
 - Scores use the positions that a user gets, which stop at the edges.
 - A calibration needs nine targets. Only the kind that predicts best is judged. If it loses, no
   simpler kind is tried in its place.
+- A correction is adopted only if its calibration measures at least three quarters of the cells that
+  have a size in the map. One that measures fewer is kept, with its scores, and updates both maps.
 - The four corner targets are never left out, and looks at the same pixel are one target, whichever
   sessions they're in. The correction that's adopted is the one that was judged, and isn't refitted.
 - A target with no valid sample is ignored. Stray readings within a look aren't fitted to, but do
@@ -56,7 +51,8 @@
 - An eye that's fitted again after being missed takes the fitted eye's weights for a still
   direction, plus the difference between the two eyes when both were last fitted.
 - A calibration replaces the size of each cell that its own targets measure. Unless it's adopted,
-  every other cell keeps the size that it had, or still has none. Each map does this for itself.
+  every other cell keeps the size that it had, or still has none. No size outlasts an adoption.
+  Each map does this for itself.
 - A kept size grows, on each axis, to what's needed by any of the calibration's targets that's in a
   touching cell or whose positions landed in it. That leaves out the allowance for eyes that settle
   differently. It doesn't shrink again until the cell is measured.

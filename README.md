@@ -77,8 +77,10 @@ The map's buttons hold 95% of the positions at each target, with an allowance fo
 ## Checking one part of the screen
 If one corner feels off, show nine or more targets there, as in a 3 by 3 grid, and pass that session to `calibrate`. The cells that those targets surround get new sizes, larger or smaller. Every other cell keeps what it had, so **a size may date from an earlier calibration,** and clicks and zooms go by it like any other. Each map does this for itself, so looks that are shorter than a span update the map and leave the click map alone.
 
-There are two exceptions, so that she doesn't click by a size that's known to be wrong:
-- **After `:adopted`, no earlier size is kept,** since those were for the correction that was replaced. Follow it with a calibration of the whole screen. Or, if the tracker hasn't moved, pass her last full session along with the check, so that the fit and the maps cover the whole screen.
+**A correction is adopted only if its calibration measures at least three quarters of the cells that have a size in `map`.** With no sizes, that always holds. So once the whole screen is calibrated, a check of one corner returns `:kept(trial)` and never changes where she points, since a corner can't tell drift there from a knock to the tracker. It still reports its scores and updates both maps. If those scores win, so that `trial.proposed` is below `trial.current` in `left_out` and no higher in `others`, calibrate the whole screen.
+
+There are two exceptions to keeping a size, so that she doesn't click by a size that's known to be wrong:
+- **After `:adopted`, no earlier size is kept,** since those were for the correction that was replaced. Any cell that it didn't measure zooms until a later calibration does.
 - A kept size grows if a target in a touching cell, or one whose positions landed in its cell, needs more.
 
 ## Limits
@@ -87,7 +89,7 @@ The figures are from demo/simulator.stet, where a good calibration misses by 10 
 - A single pixel is hit 86% of the time with that span, and nearly all the rest are given up. A factor over 32 can't be raised, so if it isn't enough, the answer is to calibrate again.
 - There's no position while the head is lost, or while neither eye is at least half open, however good the readings are.
 - Nine targets are accepted, but unreliable. With 3 by 3, nothing is adopted 48% of the time, since no simpler kind is tried when the best one loses. 6% of the time the correction is worse than none, and 12% of the time the buttons catch under 90%. With 4 by 4 those are 1%, 0.2% and 5%, and with 6 by 5 none happened in 1,000 sessions.
-- Of 1,000 simulated checks of nine targets in a corner, 985 left a size in every cell of both maps, and the other 15 were adopted. If the corner has really drifted, a check by itself is adopted more often: 33% of the time for 15 px, and 97% for 40 px. That correction is fitted to the corner alone, and misses by 50 to 80 px over the whole screen.
+- Of 1,000 simulated checks of nine targets in a corner, none was adopted, and all left a size in every cell. With nothing wrong, the scores still won in 15, or in 94 with her head still. After a knock that moved the readings by about 50 px, they won in 994.
 - The scores stop at the screen's edges, so at a target on an edge, drift outward is no miss. A 4 by 4 grid on the very edges has its correction refused half of the time.
 - A head that jumps within a look is believed. If a tracker gives 0, 0, 0 for a lost head in 1% of a calibration's samples, and you don't pass NaNs instead, the later miss is 18 px.
 

@@ -92,7 +92,8 @@ pub fn Corrector.new(screen: Screen, span: Span = 1, radius: Radius = 0) -> Corr
 pub fn Corrector.fitted_eyes(self) -> Eyes? { @mapper.fit.fitted }
 
 // Fits several corrections to the sessions, and adopts the best if it beats the current one on
-// targets that were left out of fitting. Either way, the maps are updated wherever these sessions
+// targets that were left out of fitting, and the sessions measure at least three quarters of the
+// cells that have a size in the map. Either way, the maps are updated wherever these sessions
 // measure them. They keep their other sizes, unless the correction is replaced. A call that fails
 // changes nothing.
 pub fn Corrector.calibrate(edit self, sessions: [Session]) -> Outcome fails CalibrationError {
@@ -116,7 +117,8 @@ pub fn Corrector.calibrate(edit self, sessions: [Session]) -> Outcome fails Cali
         < scores.mean_at(old @mapper.fit, @screen, sessions, trial.left_out)
   }
 
-  // It was worked out from the other targets alone. And one that wins is always adopted.
+  // It was worked out from the other targets alone. And one that wins is always adopted, unless the
+  // sessions measure too little.
   claim if succeeds {
     is_fair(
       result,
@@ -125,6 +127,7 @@ pub fn Corrector.calibrate(edit self, sessions: [Session]) -> Outcome fails Cali
       targets.split(targets.gather(sessions, @screen)),
       sessions,
       @screen,
+      recorded.measures_most(sessions, @screen, old @map),
     )
   }
 
@@ -223,9 +226,12 @@ pub fn Corrector.calibrate(edit self, sessions: [Session]) -> Outcome fails Cali
   // Each side has its own targets' samples and no others, which the claims above rest on.
   prove split.is_from(sessions, @screen)
 
+  // A fit to one part of the screen can win there, and be far off everywhere else.
+  may_replace = @map.is_mostly_measured_by(split.pixels())
+
   var outcome = Outcome.no_fit
   if contest.best_fit(split.fitted, @screen, @mapper.fit) is some(best) {
-    outcome = contest.judge(best, @mapper.fit, split, @screen)
+    outcome = contest.judge(best, @mapper.fit, split, @screen, may_replace)
     spec pixels = split.left_out.map(target => target.pixel)
     proof scores.means_agree(best.correction, @screen, sessions, split.left_out, pixels)
     proof scores.means_agree(@mapper.fit, @screen, sessions, split.left_out, pixels)
@@ -265,7 +271,7 @@ spec fn sized_in_both(first: ZoomMap, second: ZoomMap, screen: Screen) -> Int {
 }
 
 // The challenger is shown nothing that was recorded at the targets left out, and it's adopted just
-// if it wins.
+// if it wins, and the sessions measure most of what had a size.
 spec fn is_fair(
   outcome: Outcome,
   new: Correction,
@@ -273,11 +279,12 @@ spec fn is_fair(
   split: Split,
   sessions: [Session],
   screen: Screen,
+  measures_most: Bool,
 ) -> Bool {
   if not split.is_from(sessions, screen) { return false }
 
   best = contest.best_fit(split.fitted, screen, current) else return outcome is :no_fit
-  wins = contest.wins(best, current, split, screen)
+  wins = measures_most and contest.wins(best, current, split, screen)
   match outcome {
     :adopted(trial) => wins
       and contest.reports(trial, best, current, split, screen)

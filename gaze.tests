@@ -542,6 +542,10 @@ fn spaced(cells: (Line, Line), side: Int) -> [Int; 3] {
 
 fn cell_at(pixel: Pixel) -> (Int, Int) { (pixel.x / 240, pixel.y / 135) }
 
+fn cell_corners() -> List<Pixel> {
+  List.filled_by(64, i => Pixel { x: i % 8 * 240, y: i / 8 * 135 })
+}
+
 // The rules for one map, a cell at a time. `fresh` is what the calibration gives by itself.
 fn plain_size(pixel: Pixel, fresh: ZoomMap, earlier: Button?, needs: [Need]) -> Button? {
   if fresh.button_at(pixel) is some(measured) { return measured }
@@ -579,25 +583,36 @@ test "after any checks, each cell of both maps has the size that the plain rules
       continue
     }
 
-    expect corrector.calibrate(sessions) == expected
-    expect Corrector { ..corrector, map: forgetful.map, click_map: forgetful.click_map }
-      == forgetful
-
+    outcome = corrector.calibrate(sessions)
     all = targets.gather(sessions, simulator.screen)
-    needs = forgetful.gauge().needs(all)
-    click_needs = forgetful.gauge().click_needs(all).filter_map(need => need)
-    (map, click_map) = if expected is :adopted(_) {
+    needs = corrector.gauge().needs(all)
+    click_needs = corrector.gauge().click_needs(all).filter_map(need => need)
+    fresh = zoom.draw(simulator.screen, needs)
+    fresh_clicks = zoom.draw(simulator.screen, click_needs)
+
+    // The earlier sizes can stop an adoption, and have no other effect.
+    sized = cell_corners().filter(pixel => before.map.button_at(pixel) is not none)
+    measured = sized.count(pixel => fresh.button_at(pixel) is not none)
+    if expected is :adopted(trial) and F64(measured) < 0.75 * F64(sized.size) {
+      expect outcome == :kept(trial)
+      expect Corrector { ..corrector, map: before.map, click_map: before.click_map } == before
+    } else {
+      expect outcome == expected
+      expect Corrector { ..corrector, map: forgetful.map, click_map: forgetful.click_map }
+        == forgetful
+      expect forgetful.map == fresh and forgetful.click_map == fresh_clicks
+    }
+
+    (map, click_map) = if outcome is :adopted(_) {
       (blank, blank)
     } else {
       (before.map, before.click_map)
     }
 
-    for i in 0..64 {
-      pixel = Pixel { x: i % 8 * 240, y: i / 8 * 135 }
-      expect corrector.map.button_at(pixel)
-        == plain_size(pixel, forgetful.map, map.button_at(pixel), needs)
+    for pixel in cell_corners() {
+      expect corrector.map.button_at(pixel) == plain_size(pixel, fresh, map.button_at(pixel), needs)
       expect corrector.click_map.button_at(pixel)
-        == plain_size(pixel, forgetful.click_map, click_map.button_at(pixel), click_needs)
+        == plain_size(pixel, fresh_clicks, click_map.button_at(pixel), click_needs)
     }
   }
 }

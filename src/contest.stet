@@ -198,11 +198,18 @@ fn predict(
 }
 
 // The challenger has to win outright at the targets that were left out. Those never include the
-// corners, so it also has to be no worse at the other targets.
-pub fn judge(challenger: Challenger, current: Correction, split: Split, screen: Screen) -> Outcome {
+// corners, so it also has to be no worse at the other targets. Unless it `may_replace` the current
+// correction, it's only scored.
+pub fn judge(
+  challenger: Challenger,
+  current: Correction,
+  split: Split,
+  screen: Screen,
+  may_replace: Bool,
+) -> Outcome {
   claim result is :adopted(trial) | :kept(trial)
     and reports(trial, challenger, current, split, screen)
-  claim (result is :adopted(_)) == wins(challenger, current, split, screen)
+  claim (result is :adopted(_)) == (may_replace and wins(challenger, current, split, screen))
 
   trial = Trial {
     kind: challenger.kind,
@@ -219,7 +226,7 @@ pub fn judge(challenger: Challenger, current: Correction, split: Split, screen: 
 
   is_better = trial.proposed.left_out < trial.current.left_out
     and trial.proposed.others <= trial.current.others
-  if is_better { :adopted(trial) } else { :kept(trial) }
+  if may_replace and is_better { :adopted(trial) } else { :kept(trial) }
 }
 
 pub spec fn wins(

@@ -5,6 +5,7 @@ import ./plain
 import ./samples { Sample }
 import ./screen { Pixel, Screen }
 import ./targets { EyeSide, Look, Session }
+import ./zoom { ZoomMap }
 
 pub spec fn looks(sessions: [Session]) -> [Look] { sessions.flat_map(session => session.looks) }
 
@@ -91,4 +92,15 @@ pub spec fn cell_pixel(i: Int, screen: Screen) -> Pixel {
   if not (0 <= i < 64) { return Pixel { x: -1, y: -1 } }
 
   Pixel { x: (i % 8 * max(screen.width, 8) + 7) / 8, y: (i / 8 * max(screen.height, 8) + 7) / 8 }
+}
+
+// Whether the sessions measure at least three quarters of the cells that have a size in the map.
+pub spec fn measures_most(sessions: [Session], screen: Screen, map: ZoomMap) -> Bool {
+  sized = range_list(0, 64).count(i => map.button_at(cell_pixel(i, screen)) is not none)
+  measured = range_list(0, 64).count(i => {
+    pixel = cell_pixel(i, screen)
+    map.button_at(pixel) is not none and is_measured(sessions, screen, pixel)
+  })
+
+  4 * measured >= 3 * sized
 }

@@ -194,6 +194,10 @@ fn keep_seen(take by_pixel: Map<Pixel, Target>) -> List<Target> {
 
 pub data Split { fitted: List<Target>, left_out: List<Target> }
 
+pub fn Split.pixels(self) -> List<Pixel> {
+  @fitted.map(target => target.pixel) + @left_out.map(target => target.pixel)
+}
+
 // Each target that was seen is on just one side, with its own samples, and a quarter are left out.
 pub spec fn Split.is_from(self, sessions: [Session], screen: Screen) -> Bool {
   (every target in @fitted {

@@ -399,6 +399,25 @@ pub fn redraw(earlier: ZoomMap, needs: [Need]) -> ZoomMap {
   fill_gaps(draw(earlier.screen, needs), kept, needs)
 }
 
+// Whether targets at these pixels measure at least three quarters of the cells that have a size.
+pub fn ZoomMap.is_mostly_measured_by(self, pixels: [Pixel]) -> Bool {
+  // Which cells are measured doesn't depend on what the targets need.
+  exact = Scatter { reach: 0, offset: 0, jitter: 0 }
+  fresh = draw(@screen, pixels.map(pixel => Need { pixel, across: exact, down: exact }))
+  sized = cell_pixels(@screen).filter(pixel => @button_at(pixel) is not none)
+  4 * sized.count(pixel => fresh.button_at(pixel) is not none) >= 3 * sized.size
+}
+
+// The first pixel of each cell. If a side has under 8 pixels, so that there are fewer cells, the
+// rest are off the screen.
+fn cell_pixels(screen: Screen) -> List<Pixel> {
+  (width, height) = (max(screen.width, cells_per_side), max(screen.height, cells_per_side))
+  List.filled_by(cells_per_side * cells_per_side, i => Pixel {
+    x: (i % cells_per_side * width).ceil_div(cells_per_side),
+    y: (i / cells_per_side * height).ceil_div(cells_per_side),
+  })
+}
+
 // Gives each cell that has no size the one that's kept for it, if there is one.
 fn fill_gaps(fresh: ZoomMap, kept: ZoomMap, needs: [Need]) -> ZoomMap {
   claim result.screen == fresh.screen

@@ -177,6 +177,14 @@ test "a cell with no size doesn't get one from a target that touches it or lands
   expect redraw(unmeasured(board), needs) == draw(board, needs)
 }
 
+test "each cell that has a pixel is counted once, on a screen of any size" (size: Screen) {
+  cells = cell_pixels(size).filter(pixel => size.has(pixel)).map(pixel => {
+    (cell_of(pixel.x, size.width), cell_of(pixel.y, size.height))
+  })
+
+  expect Set.of(cells).size == cells.size and cells.size == min(size.width, 8) * min(size.height, 8)
+}
+
 data Spot { x: u16, y: u16, reach: u8, offset: u8, jitter: u8 }
 
 test "no target gets a smaller button than it needed" (

@@ -170,16 +170,16 @@ test "a corner can be adopted while no more than that corner has sizes" {
   expect corrector.calibrate([knocked(top_left(), 100.0)]) is :adopted(_)
 }
 
-test "a check that's adopted keeps no size from the correction that it replaced" {
+test "a calibration that's adopted keeps no size from the correction that it replaced" {
   var corrector = after([full()], span: each(1, 5))
-  expect corrector.calibrate([knocked(top_left(), 200.0)]) is :adopted(_)
+  expect corrector.calibrate([knocked(grid(full_xs, full_ys[..4], 5), 50.0)]) is :adopted(_)
   expect sizes_at(corrector, 100, 100).map == narrow.map
-  for (x, y) in [(720, 404), (960, 540), (1900, 100)] {
+  for (x, y) in [(0, 810), (960, 1000), (1900, 1079)] {
     expect sizes_at(corrector, x, y) == no_sizes
   }
 
-  // If only the corner had drifted, the new correction misses the middle by 200 px.
-  expect corrector.answer(List.filled(5, at(960, 540)), size(101, 31)) == :calibrate_again
+  // If the bottom row hadn't drifted, the new correction misses it by 50 px.
+  expect corrector.answer(List.filled(5, at(960, 1000)), size(101, 31)) is :zoom(_)
 }
 
 test "a corner that got worse enlarges the cells that touch it, until they're measured" {
