@@ -1,0 +1,80 @@
+// Calibrating and clicking while the tracker loses an eye, through the public calls alone.
+
+import gaze { Button, Corrector, Eye, Eyes, Head, Look, Pixel, Position, Sample, Screen, Session }
+
+const screen = Screen { width: 1920, height: 1080 }
+const middle = Pixel { x: 960, y: 540 }
+const small = Button { width: 16, height: 16 }
+const seated = Head { x: 0.0, y: 0.0, z: 600.0 }
+const blink = Sample { left: Eye.lost(), right: Eye.lost(), head: seated }
+
+// The tracker has lost any eye that isn't in `eyes`.
+fn reading(eyes: Eyes, x: Int, y: Int = 540) -> Sample {
+  eye = Eye { x: F32(x), y: F32(y) }
+  Sample {
+    left: if eyes == :right { Eye.lost() } else { eye },
+    right: if eyes == :left { Eye.lost() } else { eye },
+    head: seated,
+  }
+}
+
+// 30 targets, with 60 samples at each that read `error` pixels to the right.
+fn exact(eyes: Eyes, error: Int = 40) -> Session {
+  Session {
+    looks: List.filled_by(30, i => {
+      (x, y) = (96 + 345 * (i % 6), 54 + 243 * (i / 6))
+      Look { target: Pixel { x, y }, samples: List.filled(60, reading(eyes, x + error, y)) }
+    }),
+  }
+}
+
+fn adopting(session: Session, span: Int = 5) -> Corrector {
+  var corrector = Corrector(screen, span, radius: 25)
+  expect corrector.calibrate([session]) is :adopted(_)
+  corrector
+}
+
+// Each eye, and then the other.
+const pairs: [(Eyes, Eyes); 2] = [(:left, :right), (:right, :left)]
+
+test "an eye that isn't fitted points and aims, but doesn't click" {
+  (fitted, other) = each(pairs)
+  (corrector, samples) = (adopting(exact(fitted)), List.filled(5, reading(other, 1000)))
+  pixel = Pixel { x: 1000, y: 540 }
+  expect corrector.correct_one(samples[0]) == Position { pixel, eyes: other }
+  expect corrector.aim(samples) == pixel
+  expect corrector.answer(samples, small) == :calibrate_again
+}
+
+test "a click needs over half of the span's positions from the fitted eye" {
+  (fitted, other) = each(pairs)
+  corrector = adopting(exact(fitted))
+  var samples = List.filled(3, reading(fitted, 1000)) + List.filled(2, reading(other, 970))
+  expect corrector.answer(samples, small) == :click(middle)
+  expect corrector.answer(List.filled(9, reading(other, 970)) + samples, small) == :click(middle)
+
+  samples[0] = blink
+  expect corrector.answer(samples, small) == :calibrate_again
+}
+
+test "with no aim she waits, whichever eye the positions came from" {
+  samples = List.filled(2, reading(:right, 1000)) + List.filled(3, blink)
+  expect adopting(exact(:left)).answer(samples, small) == :wait
+}
+
+test "one eye clicks if both are fitted, or if neither is" {
+  expect adopting(exact(:both)).answer(List.filled(5, reading(:right, 1000)), small)
+    == :click(middle)
+
+  var corrector = Corrector(screen, span: 5, radius: 25)
+  expect corrector.calibrate([exact(:both, error: 0)]) is :kept(_)
+  expect corrector.answer(List.filled(5, reading(:right, 960)), small) == :click(middle)
+}
+
+test "if the calibration that sees the other eye again is kept, a new corrector lets it click" {
+  var corrector = adopting(exact(:left))
+  samples = List.filled(5, reading(:right, 1000))
+  expect corrector.calibrate([exact(:both)]) is :kept(_)
+  expect corrector.answer(samples, small) == :calibrate_again
+  expect adopting(exact(:both)).answer(samples, small) == :click(middle)
+}
