@@ -470,6 +470,7 @@ pub fn Corrector.answer(self, list: [Sample], button: Button, view: View? = none
   require view is not some(given) or given.screen == @screen
 
   spec before = view else View(@screen)
+  spec recent = scores.yielded(@mapper.fit, @screen, list).last_items(@aiming.span)
 
   claim (result is :wait) == (@aim(list) is none)
   claim if @aim(list) is some(aim) { viewed.is_answer(result, @click_map, aim, button, before) }
@@ -479,6 +480,18 @@ pub fn Corrector.answer(self, list: [Sample], button: Button, view: View? = none
     @screen.has(pixel)
       and @aim(list) is some(aim)
       and viewed.covers(button, before.factor, @click_map.button_at(aim))
+  }
+
+  // If just one eye is fitted, the other can't take a click or a zoom away from where it pointed.
+  claim every first: Pixel {
+    every last: Pixel {
+      if result is :click(_) | :zoom(_)
+          and @fitted_eyes() is some(fitted)
+          and fitted != :both
+          and aimed.are_between(recent, fitted, first, last) {
+        aimed.is_between(@aim(list), first, last)
+      }
+    }
   }
 
   // A zoom hides nothing that she may have been aiming at.

@@ -4,7 +4,7 @@
 import ./aims { Aiming }
 import ./correction { Correction }
 import ./plain
-import ./positions { Position }
+import ./positions { Eyes, Position }
 import ./recorded { Corner }
 import ./samples { Sample }
 import ./scores
@@ -139,6 +139,13 @@ pub proof fn is_the_median(found: [Position?], axis: Axis, middle: Int) {
 // Whether the pixel is in the rectangle that has these two corners.
 pub spec fn is_between(pixel: Pixel?, first: Pixel, last: Pixel) -> Bool {
   pixel is some(Pixel { x, y }) and first.x <= x <= last.x and first.y <= y <= last.y
+}
+
+// Whether the rectangle holds each of the positions that came from these eyes.
+pub spec fn are_between(found: [Position?], eyes: Eyes, first: Pixel, last: Pixel) -> Bool {
+  every position in found {
+    if position?.eyes == eyes { is_between(position?.pixel, first, last) }
+  }
 }
 
 // If over half of a span is in a rectangle, any aim is too.

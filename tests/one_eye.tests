@@ -1,10 +1,13 @@
 // Calibrating and clicking while the tracker loses an eye, through the public calls alone.
 
-import gaze { Button, Corrector, Eye, Eyes, Head, Look, Pixel, Position, Sample, Screen, Session }
+import gaze {
+  Button, Corrector, Eye, Eyes, Head, Look, Pixel, Position, Sample, Screen, Session, View,
+}
 
 const screen = Screen { width: 1920, height: 1080 }
 const middle = Pixel { x: 960, y: 540 }
 const small = Button { width: 16, height: 16 }
+const no_area = Button { width: 0, height: 0 }
 const seated = Head { x: 0.0, y: 0.0, z: 600.0 }
 const blink = Sample { left: Eye.lost(), right: Eye.lost(), head: seated }
 
@@ -77,4 +80,36 @@ test "if the calibration that sees the other eye again is kept, a new corrector 
   expect corrector.calibrate([exact(:both)]) is :kept(_)
   expect corrector.answer(samples, small) == :calibrate_again
   expect adopting(exact(:both)).answer(samples, small) == :click(middle)
+}
+
+// Which eyes the tracker sees in each sample, if any.
+type Sightings = List<Eyes?> where it.size <= 12
+type ShortSpan = Int where 1 <= it <= 8
+
+test "whichever eyes come and go, she clicks and zooms just where the fitted one points" (
+  sightings: Sightings,
+  span: ShortSpan,
+  error: i8,
+) {
+  (fitted, other) = each(pairs)
+  corrector = adopting(exact(fitted), span)
+  samples = sightings.map(eyes => {
+    seen = eyes else return blink
+    reading(seen, if seen == other { 961 + Int(error) } else { 1000 })
+  })
+
+  :zoom(zoomed) = corrector.answer(List.filled(span, reading(fitted, 1000)), no_area)
+    else panic("a button with no area is zoomed in on")
+  for end in 0..=samples.size {
+    recent = sightings[..end].last_items(span).filter_map(eyes => eyes)
+    is_outvoted = 2 * recent.count(eyes => eyes == other) >= recent.size
+    aim = corrector.aim(samples[..end])
+    for (button, view) in [(small, View(screen)), (small, zoomed), (no_area, View(screen))] {
+      match corrector.answer(samples[..end], button, view) {
+        :click(_) | :zoom(_) => expect aim == middle and not is_outvoted
+        :calibrate_again => expect aim is not none and is_outvoted
+        :wait => expect aim is none
+      }
+    }
+  }
 }
