@@ -22,6 +22,7 @@ None.
 13. Wherever my latest calibration measured, the sizes that I had before have no effect on my
     buttons.
 14. Checking a small part of my calibrated screen never changes where I point, or takes a size away.
+15. When just one eye is fitted, I never click or zoom on an aim that rests on the other.
 
 ## Other rules
 - An eye that's less than half open is masked. A tracker that has only a flag passes 0 or 1.
@@ -75,8 +76,10 @@ None.
   adds nothing.
 - A view is never slid to fit the screen. What's past an edge is blank, and the pixel under a blank
   point is the nearest one on the screen.
-- With no aim, the answer is to wait. It's to click if the button, times the view's factor, covers
-  the click map's size at the aim on the physical screen.
+- With no aim, the answer is to wait. If just one eye is fitted, and half or more of the span's
+  positions came from the other, it's to calibrate again, in any view. A blink isn't a position.
+- Otherwise it's to click if the button, times the view's factor, covers the click map's size at the
+  aim on the physical screen.
 - Otherwise it's to zoom in on the pixel under the aim. A factor is allowed if it's a multiple of
   the present one, at least double and at most 64, and still shows each pixel that was showing in a
   box of the aim's size around the aim. The least that makes the button cover the sizes at the aim

@@ -70,9 +70,11 @@ For each direction in which the head moved too little to be fitted, a correction
 
 Two valid eyes are averaged, unless just one of them is fitted. The position is then what that eye gives alone. An eye that isn't fitted still points when it's the only valid one, with whatever correction it had, which may be none.
 
+**She can't click with that eye.** While just one eye is fitted, `answer` says to calibrate again if half or more of the span's positions came from the other. To click with it, she calibrates the whole screen with both eyes in sight. If that's adopted, `fitted_eyes()` is `:both`. But it's often `:kept`, since the fitted eye is still good and the other isn't scored beside it, and then nothing changes. In that case make a new `Corrector`, and pass it that session. Either both eyes are then fitted or neither is, and each can click. A new one knows nothing of her head, so have her move it during the session.
+
 The map's buttons hold 95% of the positions at each target, with an allowance for the eyes settling differently next time. That's an estimate for the conditions of the calibration. In simulation, a very unsteady gaze still hit about 90% in the corners. Pointing with one eye after calibrating with two is less steady, and `Position.eyes` tells you when that happens. Nor do the sizes allow for pointing with an eye that isn't fitted, which you can tell from `Position.eyes` and `fitted_eyes()`, or for more head movement than the calibration that measured them saw, even where an earlier one's correction for it was kept.
 
-`answer` waits if there's no aim, and clicks if the magnified button covers the click map's size at the aim. Otherwise it zooms in on the pixel under the aim, by the least multiple of the present factor that makes the button cover the sizes at the aim and at the middle. It stops short if that would hide something that she may have been aiming at, so a very small button takes more than one zoom. It says to calibrate again if it can't zoom any further, or the middle wasn't measured. NOTES.md has the exact rules.
+`answer` waits if there's no aim, and clicks if the magnified button covers the click map's size at the aim. Otherwise it zooms in on the pixel under the aim, by the least multiple of the present factor that makes the button cover the sizes at the aim and at the middle. It stops short if that would hide something that she may have been aiming at, so a very small button takes more than one zoom. It says to calibrate again if it can't zoom any further, the middle wasn't measured, or the aim rests on an eye that isn't fitted. NOTES.md has the exact rules.
 
 ## Checking one part of the screen
 If one corner feels off, show nine or more targets there, as in a 3 by 3 grid, and pass that session to `calibrate`. The cells that those targets surround get new sizes, larger or smaller. Every other cell keeps what it had, so **a size may date from an earlier calibration,** and clicks and zooms go by it like any other. Each map does this for itself, so looks that are shorter than a span update the map and leave the click map alone.

@@ -473,7 +473,13 @@ pub fn Corrector.answer(self, list: [Sample], button: Button, view: View? = none
   spec recent = scores.yielded(@mapper.fit, @screen, list).last_items(@aiming.span)
 
   claim (result is :wait) == (@aim(list) is none)
-  claim if @aim(list) is some(aim) { viewed.is_answer(result, @click_map, aim, button, before) }
+  claim if @aim(list) is some(aim) {
+    if aimed.rests_on_unfitted_eye(recent, @fitted_eyes()) {
+      result is :calibrate_again
+    } else {
+      viewed.is_answer(result, @click_map, aim, button, before)
+    }
+  }
 
   // A click is on the screen, and never where the map has no size, or too large a one.
   claim if result is :click(pixel) {
@@ -492,6 +498,15 @@ pub fn Corrector.answer(self, list: [Sample], button: Button, view: View? = none
         aimed.is_between(@aim(list), first, last)
       }
     }
+  } by {
+    aimed.follows_the_fitted_eye(
+      recent,
+      @fitted_eyes() else :both,
+      @aiming.span,
+      @aiming.radius,
+      first,
+      last,
+    )
   }
 
   // A zoom hides nothing that she may have been aiming at.
@@ -509,6 +524,10 @@ pub fn Corrector.answer(self, list: [Sample], button: Button, view: View? = none
   claim never panics
 
   aim = @aim(list) else return :wait
+
+  // The sizes say nothing about an eye that isn't fitted.
+  if @aiming.rests_on_unfitted_eye(@mapper, list) { return :calibrate_again }
+
   clicks.answer(@click_map, aim, button, view else View(@screen))
 }
 

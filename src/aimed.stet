@@ -28,6 +28,13 @@ pub spec fn is_near(position: Position?, aim: Pixel, radius: Int) -> Bool {
   -radius <= pixel.x - aim.x <= radius and -radius <= pixel.y - aim.y <= radius
 }
 
+// Whether just one eye is fitted, and half or more of the positions came from the other.
+pub spec fn rests_on_unfitted_eye(found: [Position?], fitted: Eyes?) -> Bool {
+  all = found.count(position => position is not none)
+  (fitted == :left and 2 * found.count(position => position?.eyes == :right) >= all)
+    or (fitted == :right and 2 * found.count(position => position?.eyes == :left) >= all)
+}
+
 pub type Axis = across | down
 
 pub spec fn on(axis: Axis, position: Position?) -> Int? {
@@ -148,13 +155,36 @@ pub spec fn are_between(found: [Position?], eyes: Eyes, first: Pixel, last: Pixe
   }
 }
 
-// If over half of a span is in a rectangle, any aim is too.
-pub proof fn stays_between(found: [Position?], span: Int, radius: Int, first: Pixel, last: Pixel) {
-  require found.size <= span
+// If one eye is fitted and the aim doesn't rest on the other, it's among the fitted eye's
+// positions.
+pub proof fn follows_the_fitted_eye(
+  found: [Position?],
+  fitted: Eyes,
+  span: Int,
+  radius: Int,
+  first: Pixel,
+  last: Pixel,
+) {
+  require fitted != :both, every position in found { position?.eyes != :both }
+  require not rests_on_unfitted_eye(found, fitted), are_between(found, fitted, first, last)
 
+  claim if of_span(found, span, radius) is some(aim) { is_between(aim, first, last) }
+
+  prove found.count(position => position?.eyes == :left)
+      + found.count(position => position?.eyes == :right)
+    == found.count(position => position is not none)
+  prove found.count(position => position?.eyes == fitted)
+    <= found.count(position => is_between(position?.pixel, first, last))
+
+  stays_between(found, span, radius, first, last)
+}
+
+// If over half of the positions are in a rectangle, any aim is too.
+pub proof fn stays_between(found: [Position?], span: Int, radius: Int, first: Pixel, last: Pixel) {
   spec inside = found.count(position => is_between(position?.pixel, first, last))
 
-  claim if 2 * inside > span and of_span(found, span, radius) is some(aim) {
+  claim if 2 * inside > found.count(position => position is not none)
+      and of_span(found, span, radius) is some(aim) {
     is_between(aim, first, last)
   }
 

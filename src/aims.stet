@@ -5,7 +5,7 @@ part proofs/aims
 import ./aimed
 import ./blocks { Packed }
 import ./mapper { Mapper }
-import ./positions
+import ./positions { Eyes }
 import ./ranks { absent }
 import ./samples { Sample }
 import ./scores
@@ -30,10 +30,39 @@ pub data Aiming { span: Span, radius: Radius }
 pub fn Aiming.last(self, mapper: Mapper, list: [Sample]) -> Pixel? {
   claim result == aimed.last(scores.yielded(mapper.fit, mapper.screen, list), @span, @radius)
 
-  recent = list.last_items(@span)
-  var found = List<Packed>.filled(recent.size, 0), keys = List.filled(recent.size, absent)
-  positions.correct_into(edit found, mapper, recent)
+  found = @last_positions(mapper, list)
+  var keys = List.filled(found.size, absent)
   @of_span(edit keys, found)
+}
+
+// Whether just one eye is fitted, and half or more of the last span's positions are the other's.
+pub fn Aiming.rests_on_unfitted_eye(self, mapper: Mapper, list: [Sample]) -> Bool {
+  spec recent = scores.yielded(mapper.fit, mapper.screen, list).last_items(@span)
+
+  claim result == aimed.rests_on_unfitted_eye(recent, mapper.fit.fitted)
+
+  unfitted = match mapper.fit.fitted else :both {
+    :left => Eyes.right
+    :right => Eyes.left
+    :both => return false
+  }
+
+  found = @last_positions(mapper, list)
+  proof eye_counts_agree(found, unfitted)
+  2 * found.count(packed => blocks.is_from(packed, unfitted))
+    >= found.count(packed => blocks.is_found(packed))
+}
+
+fn Aiming.last_positions(self, mapper: Mapper, list: [Sample]) -> List<Packed> {
+  claim identical(
+    result.map(packed => blocks.unpacked(packed)),
+    scores.yielded(mapper.fit, mapper.screen, list).last_items(@span),
+  )
+
+  recent = list.last_items(@span)
+  var found = List<Packed>.filled(recent.size, 0)
+  positions.correct_into(edit found, mapper, recent)
+  found
 }
 
 // Returns the aim of each span of each look at the target, in order.

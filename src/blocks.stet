@@ -27,6 +27,7 @@ pub inline fn x_of(packed: Packed) -> u16 { u16(packed & 0x7fff) }
 pub inline fn y_of(packed: Packed) -> u16 { u16((packed >> 15) & 0x7fff) }
 pub inline fn is_found(packed: Packed) -> Bool { packed >> 30 != 0 }
 pub inline fn used_of(packed: Packed) -> Used { Int(packed >> 30) }
+pub inline fn is_from(packed: Packed, eyes: Eyes) -> Bool { used_of(packed) == Int(eyes) + 1 }
 
 // Whether this holds the sample's position, or says that it has none.
 pub spec fn is_for(packed: Packed, mapper: Mapper, sample: Sample) -> Bool {

@@ -36,3 +36,12 @@ proof fn counts_agree(found: [Packed], limit: Int) {
   claim aimed.up_to(unpacked, :down, limit)
     == found.count(packed => blocks.is_found(packed) and blocks.y_of(packed) <= limit)
 }
+
+proof fn eye_counts_agree(found: [Packed], eyes: Eyes) {
+  spec unpacked = found.map(packed => blocks.unpacked(packed))
+
+  claim unpacked.count(position => position is not none)
+    == found.count(packed => blocks.is_found(packed))
+  claim unpacked.count(position => position?.eyes == eyes)
+    == found.count(packed => blocks.is_from(packed, eyes))
+}
