@@ -1,6 +1,7 @@
 // Leaning steadily during a session, through the public calls alone.
 
 import gaze { Corrector, Eye, Head, Look, Pixel, Sample, Screen, Session }
+import /demo/simulator { Tracker }
 
 const screen = Screen { width: 1920, height: 1080 }
 
@@ -38,4 +39,58 @@ test "leaning in or back by the row doesn't mistake a warp for the stretch" {
   lean = each(-6, -10, 6, 10)
   expect corrector.calibrate([session(50.0, i => 600 + lean * (i / 6 - 2))]) is :adopted(_)
   expect_within_10_pixels(corrector, 50.0)
+}
+
+// In millimeters, from one row or column of targets to the next.
+type Step = Int where -20 <= it <= 20
+data Lean { by_row: Step, by_column: Step }
+type Lines = Int where 3 <= it <= 7
+
+fn Lean.at(self, i: Int, columns: Lines) -> F32 {
+  F32(@by_row * (i / columns) + @by_column * (i % columns))
+}
+
+// How far the pointer moves if her head does and the eyes' reading doesn't, for a few such moves.
+fn head_effects(corrector: Corrector) -> List<Int> {
+  seated = Head { x: 0.0, y: 0.0, z: 600.0 }
+  heads = [Head { ..seated, x: 80.0 }, Head { ..seated, y: 80.0 }, Head { ..seated, z: 680.0 }]
+  [Eye { x: 500.0, y: 700.0 }, Eye { x: 1400.0, y: 400.0 }][..].flat_map(eye => {
+    from = pointer(corrector, eye, seated)
+    heads[..].flat_map(head => {
+      to = pointer(corrector, eye, head)
+      [to.x - from.x, to.y - from.y]
+    })
+  })
+}
+
+fn pointer(corrector: Corrector, eye: Eye, head: Head) -> Pixel {
+  corrector.correct_one(Sample { left: eye, right: eye, head })?.pixel else panic("it's valid")
+}
+
+// The readings are noisy and warped, and don't follow the lean, so any refit of the head shows.
+test "no steady lean changes what her head's movement does to the pointer" (
+  seed: u16,
+  columns: Lines,
+  rows: Lines,
+  leans: (Lean, Lean, Lean),
+) {
+  var tracker = Tracker(seed), corrector = Corrector(screen)
+  expect corrector.calibrate([tracker.session(6, 5)]) is :adopted(_)
+  known = head_effects(corrector)
+
+  // The knock is large, so that the new correction nearly always wins.
+  (tracker.offset, tracker.sway) = (-100.0, 0.0)
+  var leaning = tracker.session(columns, rows)
+  for i, edit look in leaning.looks {
+    for edit sample in look.samples {
+      sample.head.x += leans.0.at(i, columns)
+      sample.head.y += leans.1.at(i, columns)
+      sample.head.z += leans.2.at(i, columns)
+    }
+  }
+
+  _ = corrector.calibrate([leaning])
+
+  // Each effect is a difference of two positions that were rounded.
+  for i, effect in head_effects(corrector) { expect (effect - known[i]).abs() <= 1 }
 }
