@@ -23,6 +23,7 @@ None.
     buttons.
 14. Checking a small part of my calibrated screen never changes where I point, or takes a size away.
 15. When just one eye is fitted, I never click or zoom on an aim that rests on the other.
+16. A steady lean from target to target never loses what was known about my head.
 
 ## Other rules
 - An eye that's less than half open is masked. A tracker that has only a flag passes 0 or 1.
@@ -45,6 +46,9 @@ None.
 - The head is still in a direction if it moved less than about 5 mm from its mean place, or only in
   step with the targets or with another direction. The stretch is judged apart, and takes about
   8 mm, so it can be kept while the rest of nearer and farther is fitted afresh.
+- In step with the targets means in proportion to their x, their y or a mix of the two, as in a
+  steady lean by row or by column. Where such a lean is most of the movement nearer and farther, only
+  the rest counts toward the stretch's 8 mm.
 - Movement beyond 30 cm from the head's mean place in the adopted calibration is corrected as if it
   were 30 cm. That goes for a direction that was kept, too.
 - An eye that was seen at fewer than half of the fitted targets isn't fitted, and keeps its earlier

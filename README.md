@@ -68,6 +68,8 @@ For a good calibration, show 25 or more targets, with the outer ones about a twe
 
 For each direction in which the head moved too little to be fitted, a correction of any kind keeps what the current one does, and the rest is fitted around that. For nearer and farther, that includes the stretch. So after a knock she can calibrate with her head still, even from another seat. A direction in which the head did move is fitted afresh. An eye that's fitted again after being missed catches up on what the other eye learned of the head.
 
+A head that only moves **in step with the targets** counts as still, since what it does can't be told from a warp of the picture. That's when its place is a straight-line function of the target's x and y, to within about 5 mm, or 8 mm for the stretch. On an evenly spaced grid, a steady lean by row, by column or from each target to the next in reading order is in step, however far she leans. So it keeps what was known, and teaches nothing new. Any other movement is fitted, such as leaning in for the outer targets and back for the middle ones, or a lean through targets that come in a random order.
+
 Two valid eyes are averaged, unless just one of them is fitted. The position is then what that eye gives alone. An eye that isn't fitted still points when it's the only valid one, with whatever correction it had, which may be none.
 
 **She can't click with that eye.** While just one eye is fitted, `answer` says to calibrate again if half or more of the span's positions came from the other. To click with it, she calibrates the whole screen with both eyes in sight. If that's adopted, `fitted_eyes()` is `:both`. But it's often `:kept`, since the fitted eye is still good and the other isn't scored beside it, and then nothing changes. In that case make a new `Corrector`, and pass it that session. Either both eyes are then fitted or neither is, and each can click. A new one knows nothing of her head, so have her move it during the session.
@@ -151,7 +153,7 @@ That `calibrate` never panics is only tested. All of the proofs are about the so
 
 ## What's only tested
 - The fits remove offsets, head movement and corner drift, and a calibration cuts the error in later use. The vector code for steady readings and for the equations gives exactly what plain scalar versions do.
-- What's known of the head is kept for each direction in which it's still, and nothing is corrected twice. That includes an eye that's fitted again after being missed.
+- What's known of the head is kept for each direction in which it's still or leans in step with the targets, and nothing is corrected twice. That includes an eye that's fitted again after being missed.
 - `calibrate` doesn't panic on odd sessions, with or without a span, and an invalid eye's reading has no effect on it. What's recorded at the targets left out has no effect on the weights, even through the choice of steady readings.
 - The targets that are left out are spread over the screen, and are never the corners. The simpler kind wins a tie.
 - The map's buttons catch 95% of later clicks after a session of 30 targets. That rests on the allowances for eyes that settle differently, for drift past an edge and for a fit that flatters itself, and on the sizes in cells that touch no target. That the sizes are no larger than those call for is also only tested, as is that a replaced correction has no effect on them. A kept size is taken to be still right, and nothing checks that until its cell is measured again.

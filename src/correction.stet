@@ -15,6 +15,10 @@ pub const term_count = 15
 pub const head_terms: [Size; 5] = [3, 4, 5, 6, 7]
 pub const head_unit_millimeters: F32 = 100.0
 
+// c, and then uc with u, and vc with v.
+pub const depth_term = 5
+pub const stretch_terms: [(Size, Size); 2] = [(6, 1), (7, 2)]
+
 // A polynomial runs wild outside the range that it was fitted on, and could fold a glance at the
 // keyboard back onto the screen. So the terms stop changing at these limits.
 pub const reading_limit: F32 = 1.5

@@ -8,7 +8,8 @@
 part proofs/fitting
 
 import ./correction {
-  Correction, EyeCorrection, HeadWeights, Weight, Weights, head_terms, term_count,
+  Correction, EyeCorrection, HeadWeights, Weight, Weights, depth_term, head_terms, stretch_terms,
+  term_count,
 }
 import ./positions { Eyes }
 import ./recorded
@@ -34,14 +35,39 @@ pub table Kind | terms: Size {
 const min_spread = 0.05
 
 type Matrix = [[F64; columns]; term_count]
+type TermSet = [Bool; term_count]
 
 // Sums over the targets at which one eye was seen. `has_varied` says which terms, up to the head's
-// last, can be fitted to them all.
-data EyeSums { bands: Bands, seen: Int, has_varied: [Bool; term_count] }
+// last, can be fitted to them all. `is_in_step` has those of the stretch that only a lean varied.
+data EyeSums { bands: Bands, seen: Int, has_varied: TermSet, is_in_step: TermSet }
 
 fn EyeSums.new(bands: Bands, seen: Int) -> EyeSums {
   var matrix = matrix_of(bands)
-  EyeSums { bands, seen, has_varied: eliminate(edit matrix, Kind.head.terms, seen) }
+  is_in_step = stretch_in_step(matrix, seen)
+  has_varied = eliminate(edit matrix, Kind.head.terms, seen, term => is_in_step[term])
+  EyeSums { bands, seen, has_varied, is_in_step }
+}
+
+// If she leans in step with the targets, c follows u and v. So uc and vc follow uu, uv and vv, and
+// would be fitted to any warp of the picture. If such a lean is most of her movement, the stretch
+// is judged by the rest alone. Eliminating those three terms first would also find it, but a small
+// grid would then have too few targets left to show an ordinary stretch.
+fn stretch_in_step(matrix: Matrix, seen: Int) -> TermSet {
+  var reduced = matrix
+  _ = eliminate(edit reduced, Kind.head.terms, seen, term => head_terms.has(term))
+
+  // These are variances of c: in all, and apart from the lean.
+  (c, count) = (depth_term, F64(seen))
+  moved = matrix[c][c] / count - (matrix[c][0] / count).powi(2)
+  swayed = reduced[c][c] / count
+
+  var is_in_step = [false; term_count]
+  for (term, axis) in stretch_terms {
+    stretched = swayed * reduced[axis][axis] / count
+    is_in_step[term] = 2.0 * swayed < moved and stretched.abs() < min_spread * min_spread
+  }
+
+  is_in_step
 }
 
 pub type Equations { frame: Frame, eyes: Eyes, left: EyeSums, right: EyeSums }
@@ -149,7 +175,7 @@ fn Equations.solve_eye(self, eye: EyeSums, kind: Kind, known: HeadWeights) -> Ey
     }
   }
 
-  is_used = eliminate(edit matrix, kind.terms, eye.seen)
+  is_used = eliminate(edit matrix, kind.terms, eye.seen, term => eye.is_in_step[term])
   EyeCorrection {
     rest: @frame.rest,
     x: try weights(x, matrix, is_used, x_side),
@@ -160,14 +186,14 @@ fn Equations.solve_eye(self, eye: EyeSums, kind: Kind, known: HeadWeights) -> Ey
 // Gauss-Jordan elimination of the first `count` terms, which returns the ones that it used. Rows
 // are never swapped, so that of two terms that the targets can't tell apart, the simpler one is
 // used.
-fn eliminate(edit matrix: Matrix, count: Size, seen: Int) -> [Bool; term_count] {
+fn eliminate(edit matrix: Matrix, count: Size, seen: Int, is_skipped: fn(Size) -> Bool) -> TermSet {
   require count <= term_count
 
   min_pivot = min_spread * min_spread * F64(seen)
   var is_used = [false; term_count]
   for term in 0..count {
     pivot = matrix[term][term]
-    if pivot.abs() < min_pivot { continue }
+    if is_skipped(term) or pivot.abs() < min_pivot { continue }
 
     is_used[term] = true
     for row in 0..count {
@@ -181,7 +207,7 @@ fn eliminate(edit matrix: Matrix, count: Size, seen: Int) -> [Bool; term_count] 
 }
 
 // Adds the solution to the weights that were kept.
-fn weights(kept: Weights, matrix: Matrix, is_used: [Bool; term_count], side: Size) -> Weights? {
+fn weights(kept: Weights, matrix: Matrix, is_used: TermSet, side: Size) -> Weights? {
   require side < columns
 
   var out = kept

@@ -149,8 +149,8 @@ test corrects_a_sway_of {
 }
 
 // Sways by this much on each axis from one target to the next, in patterns that don't follow the
-// grid.
-fn swaying(x: F32, y: F32, z: F32) -> Session {
+// grid. She also leans back by `lean` with each row.
+fn swaying(x: F32, y: F32, z: F32, lean: F32) -> Session {
   var tracker = Tracker { ..noiseless(), sway: 0.0 }
   var session = tracker.session(6, 5)
   for i, edit look in session.looks {
@@ -158,6 +158,7 @@ fn swaying(x: F32, y: F32, z: F32) -> Session {
       sample.head.x += if i % 4 < 2 { x } else { -x }
       sample.head.y += if (i + i / 6) % 2 == 0 { y } else { -y }
       sample.head.z += if i % 10 < 5 { z } else { -z }
+      sample.head.z += lean * F32(i / 6)
     }
   }
 
@@ -165,7 +166,7 @@ fn swaying(x: F32, y: F32, z: F32) -> Session {
 }
 
 // Which of a, b, c, uc and vc keep their weights, whatever the kind.
-fn kept_terms(x: F32, y: F32, z: F32) -> List<Bool> {
+fn kept_terms(x: F32, y: F32, z: F32, lean: F32 = 0.0) -> List<Bool> {
   var current = Correction.identity()
   for term in 0..term_count {
     weight = F32(term + 1)
@@ -173,7 +174,7 @@ fn kept_terms(x: F32, y: F32, z: F32) -> List<Bool> {
     (current.right.x[term], current.right.y[term]) = (weight + 40.0, weight + 60.0)
   }
 
-  session = swaying(x, y, z)
+  session = swaying(x, y, z, lean)
   answers = Kind.all.flat_map(kind => {
     Correction { left, right, .. } = fit(session, kind, current)
     [
@@ -199,4 +200,19 @@ test kept_terms {
   0.0, 0.0, 6.0    => [true, true, false, true, true]
   0.0, 0.0, 30.0   => [true, true, false, false, false]
   30.0, 30.0, 30.0 => [false, false, false, false, false]
+}
+
+test "a lean doesn't count toward the stretch, and doesn't hide a sway that does" {
+  (z, lean) = (each<F32>(0.0, 4.5, 6.0, 10.0, 30.0), each<F32>(-20.0, 6.0, 10.0))
+  expect kept_terms(0.0, 0.0, z, lean) == kept_terms(0.0, 0.0, z)
+}
+
+test "the stretch is fitted if nearer and farther only follows another direction" {
+  var session = swaying(30.0, 0.0, 0.0, lean: 0.0)
+  for edit look in session.looks {
+    for edit sample in look.samples { sample.head.z += sample.head.x }
+  }
+
+  weights = fit(session, :head).left.x
+  expect head_terms[..].map(term => weights[term] != 0.0) == [true, false, false, true, true]
 }
