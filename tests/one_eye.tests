@@ -113,3 +113,44 @@ test "whichever eyes come and go, she clicks and zooms just where the fitted one
     }
   }
 }
+
+// In these samples of the look, the eye that was lost is open and reads this.
+fn glimpse(edit look: Look, lost: Eyes, from: Size, count: Size, eye: Eye) {
+  for edit sample in look.samples[from..from + count] {
+    if lost == :left { sample.left = eye } else { sample.right = eye }
+  }
+}
+
+// The eye is lost at the last target, but for `count` readings that are far off.
+fn with_strays(lost: Eyes, count: Size) -> Session {
+  var session = exact(:both)
+  glimpse(edit session.looks[29], lost, 0, 60, Eye.lost())
+  glimpse(edit session.looks[29], lost, 3, count, Eye { x: 961.0, y: 526.0 })
+  session
+}
+
+test "a few stray readings from an eye that's lost in a look aren't fitted to" {
+  corrector = adopting(with_strays(each(Eyes.left, Eyes.right), each(1, 6)))
+  expect corrector.correct_one(reading(:both, 1000)) == Position { pixel: middle, eyes: :both }
+}
+
+test "one stray reading doesn't enlarge the buttons, but six count where they were" {
+  (lost, dot) = (each(Eyes.left, Eyes.right), Button { width: 1, height: 1 })
+  corrector = adopting(with_strays(lost, 1))
+  expect corrector.map.button_at(middle) == dot and corrector.click_map.button_at(middle) == dot
+
+  var six = Corrector(screen, span: 5, radius: 25)
+  expect six.calibrate([with_strays(lost, 6)]) is :adopted(trial)
+    and trial.proposed.left_out == 0.0
+    and trial.proposed.others > 2.0
+  for map in [six.map, six.click_map] {
+    expect map.button_at(Pixel { x: 1821, y: 1026 }) == Button { width: 901, height: 501 }
+  }
+}
+
+test "an eye is seen in a look only if it has over a tenth as many readings as the other" {
+  ((kept, lost), count) = (each(pairs), each(6, 7))
+  var session = exact(:both)
+  for edit look in session.looks { glimpse(edit look, lost, count, 60 - count, Eye.lost()) }
+  expect adopting(session).fitted_eyes() == if count == 6 { kept } else { Eyes.both }
+}
