@@ -216,3 +216,36 @@ test "the stretch is fitted if nearer and farther only follows another direction
   weights = fit(session, :head).left.x
   expect head_terms[..].map(term => weights[term] != 0.0) == [true, false, false, true, true]
 }
+
+// In one look the tracker loses an eye, but for a few frames in which it reads anything at all.
+data Glimpse { look: u8, is_left: Bool, readings: Readings }
+type Readings = List<(i16, i16)> where it.size <= 6
+
+test "what an eye reads in a look that has all but lost it has no effect on any fit" (
+  seed: u16,
+  glimpses: List<Glimpse>,
+  kind: Kind,
+) {
+  // The other eye has all 60 readings. Some targets have a second look, which is judged by itself.
+  var tracker = Tracker { ..Tracker(seed), blinks: 0.0, dropouts: 0.0 }
+  whole = tracker.session(4, 4).looks + tracker.session(4, 4).looks[..5]
+  var lost = whole, glimpsed = whole
+  for Glimpse { look, is_left, readings } in glimpses {
+    at = Int(look) % whole.size
+    eyes = readings.map(((x, y)) => Eye { x: F32(Int(x) % 1920), y: F32(Int(y) % 1080) })
+    lost[at] = with_eye(whole[at], is_left, [])
+    glimpsed[at] = with_eye(whole[at], is_left, eyes)
+  }
+
+  expect fit(Session { looks: glimpsed }, kind) == fit(Session { looks: lost }, kind)
+}
+
+// One eye has these readings in the look's first samples, and is lost in the rest.
+fn with_eye(take look: Look, is_left: Bool, readings: [Eye]) -> Look {
+  for i, edit sample in look.samples {
+    eye = readings.get(i) else Eye.lost()
+    if is_left { sample.left = eye } else { sample.right = eye }
+  }
+
+  look
+}
