@@ -43,6 +43,9 @@ None.
   sessions they're in. The correction that's adopted is the one that was judged, and isn't refitted.
 - A target with no valid sample is ignored. Stray readings within a look aren't fitted to, but do
   count in the scores and the map. A head that jumps within a look isn't a stray.
+- In a look where one eye has at most a tenth as many valid readings as the other, that eye isn't
+  fitted to, and doesn't count as seen. Its readings still count in the scores and both maps. A
+  reading with a lost head counts for neither eye, and each look at a target is judged by itself.
 - The head is still in a direction if it moved less than about 5 mm from its mean place, or only in
   step with the targets or with another direction. The stretch is judged apart, and takes about
   8 mm, so it can be kept while the rest of nearer and farther is fitted afresh.

@@ -70,6 +70,8 @@ For each direction in which the head moved too little to be fitted, a correction
 
 A head that only moves **in step with the targets** counts as still, since what it does can't be told from a warp of the picture. That's when its place is a straight-line function of the target's x and y, to within about 5 mm, or 8 mm for the stretch. On an evenly spaced grid, a steady lean by row, by column or from each target to the next in reading order is in step, however far she leans. So it keeps what was known, and teaches nothing new. Any other movement is fitted, such as leaning in for the outer targets and back for the middle ones, or a lean through targets that come in a random order.
 
+In a look where one eye has at most a tenth as many valid readings as the other, such as 6 against 60, the tracker is taken to have lost it. That eye isn't fitted to there, and doesn't count as seen, though its readings still count in the scores and both maps. With any more than a tenth they're believed, even if they're all wrong.
+
 Two valid eyes are averaged, unless just one of them is fitted. The position is then what that eye gives alone. An eye that isn't fitted still points when it's the only valid one, with whatever correction it had, which may be none.
 
 **She can't click with that eye.** While just one eye is fitted, `answer` says to calibrate again if half or more of the span's positions came from the other. To click with it, she calibrates the whole screen with both eyes in sight. If that's adopted, `fitted_eyes()` is `:both`. But it's often `:kept`, since the fitted eye is still good and the other isn't scored beside it, and then nothing changes. In that case make a new `Corrector`, and pass it that session. Either both eyes are then fitted or neither is, and each can click. A new one knows nothing of her head, so have her move it during the session.

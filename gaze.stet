@@ -131,7 +131,7 @@ pub fn Corrector.calibrate(edit self, sessions: [Session]) -> Outcome fails Cali
     )
   }
 
-  // After an adoption, an eye is fitted just if it was valid at half or more of the fitted targets.
+  // After an adoption, an eye is fitted just if it was seen at half or more of the fitted targets.
   claim if succeeds and result is :adopted(_) {
     @fitted_eyes() is some(eyes)
       and fitting.are_fitted(eyes, targets.split(targets.gather(sessions, @screen)).fitted, @screen)

@@ -91,10 +91,10 @@ pub fn Equations.of(fitted: [Target], screen: Screen) -> Equations {
   Equations { frame, eyes: eyes_to_fit(left.seen, right.seen, fitted.size), left, right }
 }
 
-// Whether these are just the eyes that have a valid reading at half or more of the targets.
+// Whether these are just the eyes that were seen at half or more of the targets.
 pub spec fn are_fitted(eyes: Eyes, among: [Target], screen: Screen) -> Bool {
-  left = among.count(target => recorded.has_eye(target.samples(), :left, screen))
-  right = among.count(target => recorded.has_eye(target.samples(), :right, screen))
+  left = among.count(target => recorded.has_eye(target.looks(), :left, screen))
+  right = among.count(target => recorded.has_eye(target.looks(), :right, screen))
   (eyes != :right) == (2 * left >= among.size) and (eyes != :left) == (2 * right >= among.size)
 }
 

@@ -25,12 +25,22 @@ pub spec fn has_valid(list: [Sample], screen: Screen) -> Bool {
   any sample in list { plain.valid_eyes(sample, screen) is not none }
 }
 
-// Whether that eye is valid in one of the samples, along with the head.
-pub spec fn has_eye(list: [Sample], side: EyeSide, screen: Screen) -> Bool {
-  any sample in list {
-    plain.is_head_valid(sample.head)
-      and plain.is_eye_valid(if side is :left { sample.left } else { sample.right }, screen)
-  }
+// Whether that eye is valid, along with the head.
+pub spec fn has_reading(sample: Sample, side: EyeSide, screen: Screen) -> Bool {
+  plain.is_head_valid(sample.head)
+    and plain.is_eye_valid(if side is :left { sample.left } else { sample.right }, screen)
+}
+
+// Whether that eye has more than a tenth as many valid readings in one look as the other eye has.
+pub spec fn sees(look: [Sample], side: EyeSide, screen: Screen) -> Bool {
+  left = look.count(sample => has_reading(sample, :left, screen))
+  right = look.count(sample => has_reading(sample, :right, screen))
+  if side is :left { 10 * left > right } else { 10 * right > left }
+}
+
+// Whether one of a target's looks saw that eye.
+pub spec fn has_eye(all: [[Sample]], side: EyeSide, screen: Screen) -> Bool {
+  any look in all { sees(look, side, screen) }
 }
 
 // Whether this pixel is a target that has a valid sample.

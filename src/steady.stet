@@ -6,17 +6,22 @@ import masks
 import cpu/simd512
 import ./plain
 import ./ranks { absent }
+import ./recorded
 import ./samples { Block, Eye, EyeRows, Head, HeadRows, Sample, lanes }
 import ./screen { Screen }
+import ./targets { EyeSide }
 
 // A set of one look's samples. Bit k of `masks[i]` stands for the sample at `16 * i + k`.
 pub data Picks { masks: List<u16>, count: Size }
 
+const no_picks = Picks { masks: [], count: 0 }
+
 // Returns the left eye's steady readings and the right eye's.
 pub simd fn pick(list: [Sample], screen: Screen) -> (Picks, Picks) {
-  // An eye has a steady reading just if it has a valid one.
-  claim (result.0.count > 0) == any sample in list { is_usable(sample.left, sample.head, screen) }
-  claim (result.1.count > 0) == any sample in list { is_usable(sample.right, sample.head, screen) }
+  // An eye has a steady reading just if the look saw it, and a look with a valid sample saw one.
+  claim (result.0.count > 0) == recorded.sees(list, :left, screen)
+  claim (result.1.count > 0) == recorded.sees(list, :right, screen)
+  claim (result.0.count > 0 or result.1.count > 0) == recorded.has_valid(list, screen)
 
   simd512.enable()
   var left = Readings.blank(list.size), right = Readings.blank(list.size)
@@ -37,12 +42,18 @@ pub simd fn pick(list: [Sample], screen: Screen) -> (Picks, Picks) {
     }
   }
 
-  (left.steady(list.size), right.steady(list.size))
+  size = list.size
+  (lefts, rights) = (left.count_valid(size), right.count_valid(size))
+  proof counts_readings(left.x[..size], list, :left, screen)
+  proof counts_readings(right.x[..size], list, :right, screen)
+  of_left = if is_seen(lefts, rights) { left.steady(size, lefts) } else { no_picks }
+  of_right = if is_seen(rights, lefts) { right.steady(size, rights) } else { no_picks }
+  (of_left, of_right)
 }
 
-pub spec fn is_usable(eye: Eye, head: Head, screen: Screen) -> Bool {
-  plain.is_head_valid(head) and plain.is_eye_valid(eye, screen)
-}
+// Whether an eye with this many valid readings counts in a look. If the tracker has all but lost
+// it, its few readings may all be strays, and there are no others to tell them by.
+fn is_seen(valid: Size, other_eye: Size) -> Bool { 10 * valid > other_eye }
 
 // One eye's readings in whole blocks, as keys that sort like the numbers. Invalid ones are absent.
 type Readings { x: List<u32>, y: List<u32> } where x.size == y.size
@@ -75,27 +86,28 @@ inline fn Readings.put(edit self, start: Size, eye: EyeRows, head: HeadRows, scr
   for k in 0..lanes { @y[start + k] = y[k] }
 }
 
+// Only the first `size` readings are real.
+inline fn Readings.count_valid(self, size: Size) -> Size { @x[..size].count(key => key != absent) }
+
 // For normal noise, four times the median distance is nearly five standard deviations.
 const stray_factor: F32 = 4.0
 
 // Drops the readings that are far from the rest of their look, as when the eye glanced away or
-// hadn't yet arrived. At least half are kept. Only the first `size` readings are real.
-simd fn Readings.steady(take self, size: Size) -> Picks {
-  require size <= @x.size
+// hadn't yet arrived. At least half are kept. Only the first `size` readings are real, and
+// `valid` of those aren't absent.
+simd fn Readings.steady(take self, size: Size, valid: Size) -> Picks {
+  require 0 < valid <= size <= @x.size
+  proved require valid == @x[..size].count(key => key != absent)
   proved require @x.size % lanes == 0, every i in 0..size { are_in_reach(@x[i], @y[i]) }
 
-  claim (result.count > 0) == any i in 0..size { (old @x)[i] != absent }
+  claim result.count > 0
 
   simd512.enable()
   Readings { x, y } = take self
   var keys = x
   keys[size..].fill(absent)
-  valid = keys.count(key => key != absent)
-  if valid == 0 {
-    return Picks { masks: List.filled(keys.size / lanes, 0), count: 0 }
-  }
-
   spec before = keys
+  proof same_present(keys, (old @x)[..size])
   proof same_present(keys, y[..size])
   (middle_x, middle_y) = (median(keys, valid), median(y[..size], valid))
   prove middle_x.abs() <= 1e5 and middle_y.abs() <= 1e5

@@ -9,8 +9,8 @@ spec fn are_seen(among: [Target], screen: Screen) -> Bool {
 }
 
 proof fn counts_valid_eyes(among: [Target], screen: Screen) {
-  spec left = among.count(target => recorded.has_eye(target.samples(), :left, screen))
-  spec right = among.count(target => recorded.has_eye(target.samples(), :right, screen))
+  spec left = among.count(target => recorded.has_eye(target.looks(), :left, screen))
+  spec right = among.count(target => recorded.has_eye(target.looks(), :right, screen))
 
   claim if are_seen(among, screen) { left + right >= among.size }
   claim if are_seen(among, screen) { left == among.count(target => target.has_steady(:left)) }

@@ -2,6 +2,10 @@
 
 part of steady
 
+spec fn is_usable(eye: Eye, head: Head, screen: Screen) -> Bool {
+  plain.is_head_valid(head) and plain.is_eye_valid(eye, screen)
+}
+
 spec fn are_keys(x: u32, y: u32, eye: Eye, head: Head, screen: Screen) -> Bool {
   (x != absent) == is_usable(eye, head, screen) and are_in_reach(x, y)
 }
@@ -20,6 +24,16 @@ proof fn same_present(long: [u32], short: [u32]) {
   require every i, key in long { (key == absent) == (i >= short.size or short[i] == absent) }
 
   claim long.count(key => key != absent) == short.count(key => key != absent)
+}
+
+proof fn counts_readings(keys: [u32], list: [Sample], side: EyeSide, screen: Screen) {
+  require keys.size == list.size
+  require every i, sample in list {
+    (keys[i] != absent) == recorded.has_reading(sample, side, screen)
+  }
+
+  claim keys.count(key => key != absent)
+    == list.count(sample => recorded.has_reading(sample, side, screen))
 }
 
 proof fn limit_is_no_less(key: u32) {
