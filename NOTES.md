@@ -42,7 +42,9 @@ None.
 - The four corner targets are never left out, and looks at the same pixel are one target, whichever
   sessions they're in. The correction that's adopted is the one that was judged, and isn't refitted.
 - A target with no valid sample is ignored. Stray readings within a look aren't fitted to, but do
-  count in the scores and the map. A head that jumps within a look isn't a stray.
+  count in the scores and the map.
+- Strays are found from the eyes' readings alone, and the head's own numbers aren't screened. So a
+  reading that's far from the rest of its look is a stray, even if the head's movement explains it.
 - In a look where one eye has at most a tenth as many valid readings as the other, that eye isn't
   fitted to, and doesn't count as seen. Its readings still count in the scores and both maps. A
   reading with a lost head counts for neither eye, and each look at a target is judged by itself.

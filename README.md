@@ -97,7 +97,7 @@ The figures are from demo/simulator.stet, where a good calibration misses by 10 
 - Nine targets are accepted, but unreliable. With 3 by 3, nothing is adopted 48% of the time, since no simpler kind is tried when the best one loses. 6% of the time the correction is worse than none, and 12% of the time the buttons catch under 90%. With 4 by 4 those are 1%, 0.2% and 5%, and with 6 by 5 none happened in 1,000 sessions.
 - Of 1,000 simulated checks of nine targets in a corner, none was adopted, and all left a size in every cell. With nothing wrong, the scores still won in 15, or in 94 with her head still. After a knock that moved the readings by about 50 px, they won in 994.
 - The scores stop at the screen's edges, so at a target on an edge, drift outward is no miss. A 4 by 4 grid on the very edges has its correction refused half of the time.
-- A head that jumps within a look is believed. If a tracker gives 0, 0, 0 for a lost head in 1% of a calibration's samples, and you don't pass NaNs instead, the later miss is 18 px.
+- The head's own numbers aren't screened for strays. If a tracker gives 0, 0, 0 for a lost head in 1% of a calibration's samples, and you don't pass NaNs instead, the later miss is 18 px. The eyes' readings are screened, so if her head moves away for under half of a look, the readings from there may not be fitted to.
 
 ## Speed
 bench/day.stet times eight hours at 1,200 Hz. These are its best times for one hour, which is 4.3 million samples, on a shared Xeon with AVX-512. They include reading every position back, and can be half as long again when the machine is busy.
