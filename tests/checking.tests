@@ -228,3 +228,38 @@ test "checking small parts of the screen never changes where she points, or take
     }
   }
 }
+
+// Neither kind of look has an aim. Its positions are centered on x, y.
+type Aimless = short | unsteady
+
+fn Aimless.samples(self, x: Int, y: Int) -> List<Sample> {
+  match self {
+    :short => List.filled(3, at(x, y))
+    :unsteady => List.filled_by(20, i => at(x - 80 + 40 * (i % 5), y))
+  }
+}
+
+test "a check with no aims still stops her clicking where it was far off" {
+  var corrector = after([full()]), check = top_left()
+  kind = each(Aimless.all)
+  for i, edit changed in check.looks {
+    changed.samples =
+      kind.samples(changed.target.x + if i == 0 { 150 } else { 0 }, changed.target.y)
+  }
+
+  expect corrector.calibrate([check]) is :kept(_)
+  for x in [96, 246] { expect sizes_at(corrector, x, 54).click_map == size(301, 31) }
+  expect sizes_at(corrector, 500, 290).click_map == size(61, 31)
+  expect corrector.answer(List.filled(5, at(246, 54)), size(61, 31)) is :zoom(view)
+    and view.center == Pixel { x: 246, y: 54 }
+    and view.factor == 5
+}
+
+test "a target with no aim enlarges the new sizes around it too" {
+  var corrector = after([full()]), again = full()
+  expect again.looks[14].target == Pixel { x: 786, y: 540 }
+  again.looks[14].samples = Aimless.unsteady.samples(936, 540)
+  expect corrector.calibrate([again]) is :kept(_)
+  expect sizes_at(corrector, 936, 540).click_map == size(301, 31)
+  expect sizes_at(corrector, 1900, 100).click_map == size(61, 31)
+}
