@@ -211,6 +211,15 @@ pub fn Corrector.calibrate(edit self, sessions: [Session]) -> Outcome fails Cali
     )
   }
 
+  // Where a target had no aim, she never clicks without a zoom on a button that its median misses.
+  claim if succeeds and @aiming.span > 1 {
+    every target: Pixel {
+      if aimed.aimless_median(@mapper.fit, @screen, sessions, @aiming, target) is some(middle) {
+        zoom.holds_median(@click_map, target, middle, @screen)
+      }
+    }
+  }
+
   claim if succeeds and @aiming.span > 1 {
     shown = @gauge().all_click_needs(targets.split(targets.gather(sessions, @screen)))
     zoom.is_redrawn(

@@ -566,6 +566,30 @@ fn plain_size(pixel: Pixel, fresh: ZoomMap, earlier: Button?, needs: [Need]) -> 
   }
 }
 
+// A cell of the click map, once it's grown for each look that has positions but no aim.
+fn plain_grown(pixel: Pixel, drawn: Button?, corrector: Corrector, looks: [Look]) -> Button? {
+  var size = try drawn
+  (span, (column, row)) = (corrector.aiming.span, cell_at(pixel))
+  for Look { target, samples: list } in looks {
+    ends = List.filled_by(list.size / span, i => list.size - i * span)
+    pixels = list.filter_map(sample => corrector.correct_one(sample)?.pixel)
+    if pixels.is_empty() or ends.any(end => corrector.aim(list[..end]) is not none) { continue }
+
+    middle = Pixel {
+      x: pixels.map(each => each.x).sorted()[(pixels.size - 1) / 2],
+      y: pixels.map(each => each.y).sorted()[(pixels.size - 1) / 2],
+    }
+
+    (x, y) = cell_at(target)
+    if max((x - column).abs(), (y - row).abs()) <= 1 or cell_at(middle) == (column, row) {
+      size.width = max(size.width, 2 * (middle.x - target.x).abs() + 1)
+      size.height = max(size.height, 2 * (middle.y - target.y).abs() + 1)
+    }
+  }
+
+  size
+}
+
 test "after any checks, each cell of both maps has the size that the plain rules give" (
   seed: u8,
   lines: Count,
@@ -600,7 +624,11 @@ test "after any checks, each cell of both maps has the size that the plain rules
       expect outcome == expected
       expect Corrector { ..corrector, map: forgetful.map, click_map: forgetful.click_map }
         == forgetful
-      expect forgetful.map == fresh and forgetful.click_map == fresh_clicks
+      expect forgetful.map == fresh
+      for pixel in cell_corners() {
+        expect forgetful.click_map.button_at(pixel)
+          == plain_grown(pixel, fresh_clicks.button_at(pixel), corrector, sessions[0].looks)
+      }
     }
 
     (map, click_map) = if outcome is :adopted(_) {
@@ -611,8 +639,9 @@ test "after any checks, each cell of both maps has the size that the plain rules
 
     for pixel in cell_corners() {
       expect corrector.map.button_at(pixel) == plain_size(pixel, fresh, map.button_at(pixel), needs)
+      drawn = plain_size(pixel, fresh_clicks, click_map.button_at(pixel), click_needs)
       expect corrector.click_map.button_at(pixel)
-        == plain_size(pixel, fresh_clicks, click_map.button_at(pixel), click_needs)
+        == plain_grown(pixel, drawn, corrector, sessions[0].looks)
     }
   }
 }

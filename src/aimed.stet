@@ -95,6 +95,22 @@ pub spec fn has_aim(found: [Position?]) -> Bool {
   any aim in found { aim is not none }
 }
 
+// The median of all the positions at this target, if it has positions but no aim.
+pub spec fn aimless_median(
+  fit: Correction,
+  screen: Screen,
+  sessions: [Session],
+  aiming: Aiming,
+  target: Pixel,
+) -> Pixel? {
+  if has_aim(at(fit, screen, sessions, aiming, target)) { return none }
+  middle_of(scores.yielded(fit, screen, recorded.at(sessions, target)))
+}
+
+pub spec fn middle_of(found: [Position?]) -> Pixel? {
+  Pixel { x: try median(found, :across), y: try median(found, :down) }
+}
+
 // Whether the pixel is on the screen, and has targets with an aim on all sides of it.
 pub spec fn is_measured(
   fit: Correction,

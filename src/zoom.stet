@@ -662,6 +662,17 @@ spec fn suits_aims(map: ZoomMap, target: Pixel, found: [Position?], screen: Scre
   }
 }
 
+// Any size that the map has in or next to the target's cell, or in the median's, is enough for a
+// button that's centered on the target to hold the median.
+pub spec fn holds_median(map: ZoomMap, target: Pixel, middle: Pixel, screen: Screen) -> Bool {
+  every pixel: Pixel {
+    if (recorded.is_beside(pixel, target, screen) or recorded.is_same_cell(pixel, middle, screen))
+        and map.button_at(pixel) is some(button) {
+      not scores.is_off(button, target, aimed.as_position(middle))
+    }
+  }
+}
+
 // Any size that the map has in or next to the need's cell, or at one of its landings, is enough.
 pub spec fn allows_for(map: ZoomMap, need: Need, screen: Screen) -> Bool {
   every pixel: Pixel {
