@@ -77,8 +77,12 @@ None.
   lower of two middles. Missing samples count as blinks. There's an aim only if more than half of
   the span have a position that's within the radius of it on both axes.
 - The click map follows every rule of the map, with aims in place of positions. Each look is cut
-  into spans from its end, and a shorter remainder is dropped. A span or a target with no aim is
-  ignored, and if no target has one, nothing is measured and the calibration still stands.
+  into spans from its end, and a shorter remainder is dropped. A span with no aim is ignored, and
+  a target with none measures no cell. If no target has one, the calibration still stands.
+- A target with positions but no aim has the median of all its looks' positions, taken as for an
+  aim. Any size in the click map, new or kept, grows just enough that a button centered on the target
+  holds that median. That's in the target's cell, those that touch it and the median's, if they have
+  a size. It adds no allowance for settling, for drift past an edge or for a fit without the target.
 - A span that's only steady because its positions stop at an edge does click, so the click map
   counts its drift in full.
 - For the click map, a fit without a target is judged by its own aims there. If it has none, it

@@ -81,13 +81,15 @@ The map's buttons hold 95% of the positions at each target, with an allowance fo
 `answer` waits if there's no aim, and clicks if the magnified button covers the click map's size at the aim. Otherwise it zooms in on the pixel under the aim, by the least multiple of the present factor that makes the button cover the sizes at the aim and at the middle. It stops short if that would hide something that she may have been aiming at, so a very small button takes more than one zoom. It says to calibrate again if it can't zoom any further, the middle wasn't measured, or the aim rests on an eye that isn't fitted. NOTES.md has the exact rules.
 
 ## Checking one part of the screen
-If one corner feels off, show nine or more targets there, as in a 3 by 3 grid, and pass that session to `calibrate`. The cells that those targets surround get new sizes, larger or smaller. Every other cell keeps what it had, so **a size may date from an earlier calibration,** and clicks and zooms go by it like any other. Each map does this for itself, so looks that are shorter than a span update the map and leave the click map alone.
+If one corner feels off, show nine or more targets there, as in a 3 by 3 grid, and pass that session to `calibrate`. The cells that those targets surround get new sizes, larger or smaller. Every other cell keeps what it had, so **a size may date from an earlier calibration,** and clicks and zooms go by it like any other. Each map does this for itself, so looks that are too short or unsteady for an aim update the map, and measure no cell of the click map.
 
 **A correction is adopted only if its calibration measures at least three quarters of the cells that have a size in `map`.** With no sizes, that always holds. So once the whole screen is calibrated, a check of one corner returns `:kept(trial)` and never changes where she points, since a corner can't tell drift there from a knock to the tracker. It still reports its scores and updates both maps. If those scores win, so that `trial.proposed` is below `trial.current` in `left_out` and no higher in `others`, calibrate the whole screen.
 
 There are two exceptions to keeping a size, so that she doesn't click by a size that's known to be wrong:
 - **After `:adopted`, no earlier size is kept,** since those were for the correction that was replaced. Any cell that it didn't measure zooms until a later calibration does.
 - A kept size grows if a target in a touching cell, or one whose positions landed in its cell, needs more.
+
+A target with positions but no aim can still enlarge the click map's sizes, new or kept. They grow just enough that a button centered on the target holds the median of all its positions. That's in the target's cell, those that touch it, and the cell where the median lands. A cell with no size gets none from it.
 
 ## Limits
 The figures are from demo/simulator.stet, where a good calibration misses by 10 px and its buttons catch over 99% of later clicks.

@@ -213,21 +213,16 @@ pub fn Corrector.calibrate(edit self, sessions: [Session]) -> Outcome fails Cali
 
   // Where a target had no aim, she never clicks without a zoom on a button that its median misses.
   claim if succeeds and @aiming.span > 1 {
-    every target: Pixel {
-      if aimed.aimless_median(@mapper.fit, @screen, sessions, @aiming, target) is some(middle) {
-        zoom.holds_median(@click_map, target, middle, @screen)
-      }
-    }
+    zoom.holds_medians(@click_map, @mapper.fit, @screen, sessions, @aiming)
   }
 
+  // Its sizes are redrawn from the aims, and then grown no more than those medians call for.
   claim if succeeds and @aiming.span > 1 {
     shown = @gauge().all_click_needs(targets.split(targets.gather(sessions, @screen)))
-    zoom.is_redrawn(
-      @click_map,
-      zoom.draw(@screen, shown),
-      carried(old @click_map, result, @screen),
-      shown,
-    )
+    earlier = carried(old @click_map, result, @screen)
+    drawn = zoom.redraw(earlier, shown)
+    zoom.is_redrawn(drawn, zoom.draw(@screen, shown), earlier, shown)
+      and zoom.is_grown(@click_map, drawn, @mapper.fit, @screen, sessions, @aiming)
   }
 
   split = targets.split(targets.gather(sessions, @screen))
@@ -360,29 +355,56 @@ fn Gauge.need(self, target: Target) -> Need {
 
 fn Corrector.draw_click_map(self, split: Split) -> ZoomMap {
   spec shown = @gauge().all_click_needs(split)
+  spec drawn = zoom.redraw(@click_map, shown)
 
   claim zoom.is_of(result, @screen)
-  claim @gauge().all_click_needs(split) returns _ and zoom.draw(@screen, shown) returns _
-  claim zoom.is_redrawn(result, zoom.draw(@screen, shown), @click_map, shown)
+  claim @gauge().all_click_needs(split) returns _
+    and zoom.draw(@screen, shown) returns _
+    and zoom.redraw(@click_map, shown) returns _
+  claim zoom.is_redrawn(drawn, zoom.draw(@screen, shown), @click_map, shown)
   claim every sessions: List<Session> {
     if split.is_from(sessions, @screen) {
       zoom.is_click_map(result, @click_map, @mapper.fit, @screen, sessions, @aiming)
+        and zoom.holds_medians(result, @mapper.fit, @screen, sessions, @aiming)
+        and zoom.is_grown(result, drawn, @mapper.fit, @screen, sessions, @aiming)
     }
   }
 
   spec measured = @gauge().click_needs(split.fitted) + @gauge().click_needs(split.left_out)
-  map = zoom.redraw(@click_map, @gauge().all_click_needs(split))
+  needs = @gauge().all_click_needs(split)
+  medians = @gauge().median_needs(split, needs)
+  of_aims = zoom.redraw(@click_map, needs)
+  map = zoom.grow(of_aims, medians)
+  prove every need in needs { zoom.allows_for(map, need, @screen) }
   prove every sessions: List<Session> {
     if split.is_from(sessions, @screen) {
       zoom.is_click_map(map, @click_map, @mapper.fit, @screen, sessions, @aiming)
+        and zoom.holds_medians(map, @mapper.fit, @screen, sessions, @aiming)
+        and zoom.is_grown(map, of_aims, @mapper.fit, @screen, sessions, @aiming)
     }
   } by {
     zoom.is_drawn_from_aims(
       map, @click_map, measured, @mapper.fit, split, sessions, @screen, @aiming,
     )
+    zoom.is_grown_for_medians(
+      map, of_aims, needs, medians, @mapper.fit, split, sessions, @screen, @aiming,
+    )
   }
 
   map
+}
+
+// A target that has none of `click_needs` had no aim. It measures no cell, but still shows how far
+// off she may be.
+fn Gauge.median_needs(self, split: Split, click_needs: [Need]) -> List<Need> {
+  claim zoom.are_for_medians(result, click_needs, @fit, @screen, split.fitted + split.left_out)
+
+  with_aims = Set.of(click_needs.map(need => need.pixel))
+  needs = targets.map(split.fitted + split.left_out, target => {
+    if with_aims.has(target.pixel) { none } else { zoom.measure_median(@fit, @screen, target) }
+  })
+
+  needs.filter_map(need => need)
 }
 
 // Like `needs`, for aims. A target with no aim has none.

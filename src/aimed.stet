@@ -17,10 +17,13 @@ pub spec fn last(found: [Position?], span: Int, radius: Int) -> Pixel? {
 }
 
 pub spec fn of_span(found: [Position?], span: Int, radius: Int) -> Pixel? {
-  x = try median(found, :across)
-  y = try median(found, :down)
-  near = found.count(position => is_near(position, Pixel { x, y }, radius))
-  if 2 * near > span { Pixel { x, y } } else { none }
+  middle = try middle_of(found)
+  near = found.count(position => is_near(position, middle, radius))
+  if 2 * near > span { middle } else { none }
+}
+
+pub spec fn middle_of(found: [Position?]) -> Pixel? {
+  Pixel { x: try median(found, :across), y: try median(found, :down) }
 }
 
 pub spec fn is_near(position: Position?, aim: Pixel, radius: Int) -> Bool {
@@ -105,10 +108,6 @@ pub spec fn aimless_median(
 ) -> Pixel? {
   if has_aim(at(fit, screen, sessions, aiming, target)) { return none }
   middle_of(scores.yielded(fit, screen, recorded.at(sessions, target)))
-}
-
-pub spec fn middle_of(found: [Position?]) -> Pixel? {
-  Pixel { x: try median(found, :across), y: try median(found, :down) }
 }
 
 // Whether the pixel is on the screen, and has targets with an aim on all sides of it.

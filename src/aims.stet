@@ -120,12 +120,7 @@ fn Aiming.of_span(self, edit keys: [u32], found: [Packed]) -> Pixel? {
 
   claim result == aimed.of_span(unpacked, @span, @radius)
 
-  count = found.count(packed => blocks.is_found(packed))
-  if count == 0 { return none }
-
-  x = median(edit keys, found, count, packed => blocks.x_of(packed))
-  y = median(edit keys, found, count, packed => blocks.y_of(packed))
-  proof are_the_medians(found, x, y)
+  Pixel { x, y } = try middle_of(edit keys, found)
   near = found.count(packed => {
     blocks.is_found(packed)
       and (Int(blocks.x_of(packed)) - x).abs() <= @radius
@@ -134,6 +129,21 @@ fn Aiming.of_span(self, edit keys: [u32], found: [Packed]) -> Pixel? {
 
   prove near == unpacked.count(position => aimed.is_near(position, Pixel { x, y }, @radius))
   if 2 * near > @span { Pixel { x, y } } else { none }
+}
+
+// The median x and the median y, or none if there's no position. `keys` is scratch space.
+pub inline fn middle_of(edit keys: [u32], found: [Packed]) -> Pixel? {
+  require keys.size == found.size
+
+  claim result == aimed.middle_of(found.map(packed => blocks.unpacked(packed)))
+
+  count = found.count(packed => blocks.is_found(packed))
+  if count == 0 { return none }
+
+  x = median(edit keys, found, count, packed => blocks.x_of(packed))
+  y = median(edit keys, found, count, packed => blocks.y_of(packed))
+  proof are_the_medians(found, x, y)
+  Pixel { x, y }
 }
 
 // The median of the `count` positions on one axis, or the lower of two middles.

@@ -37,8 +37,8 @@ pub data Scatter {
   jitter: Int,
 }
 
-// `landings` are the positions within its reach that are more than a cell's width or height from
-// the target. There are usually none.
+// `landings` are positions within its reach. They include all that are more than a cell's width or
+// height from the target, and there are usually none.
 pub data Need { pixel: Pixel, across: Scatter, down: Scatter, landings: List<Pixel> = [] }
 
 // Each axis loses at most one position in 40, so this holds at least 95% of them.
@@ -141,6 +141,29 @@ pub fn measure_aims(fit: Correction, screen: Screen, target: Target, aiming: Aim
   need
 }
 
+// For a target that has no aim. Its button just holds the median of all its positions.
+pub fn measure_median(fit: Correction, screen: Screen, target: Target) -> Need? {
+  spec expected = aimed.middle_of(scores.yielded(fit, screen, target.samples()))
+
+  claim (result is none) == (expected is none)
+  claim if result is some(need) and expected is some(pixel) {
+    need.reaches(target.pixel, pixel, screen)
+  }
+
+  found = positions_at(fit, screen, target)
+  var keys = List.filled(found.size, absent)
+  middle = try aims.middle_of(edit keys, found)
+  Need {
+    pixel: target.pixel,
+    across: lone(middle.x - target.pixel.x),
+    down: lone(middle.y - target.pixel.y),
+    landings: [middle],
+  }
+}
+
+// The scatter of one position that's this far from its target.
+fn lone(away: Int) -> Scatter { Scatter { reach: away.abs(), offset: away.abs(), jitter: 0 } }
+
 // Returns a correction that moves the pixel to the middle, or as near as it can, and where that is.
 fn slid_to_middle(fit: Correction, screen: Screen, pixel: Pixel) -> (Correction, Pixel) {
   var slid = fit
@@ -158,6 +181,16 @@ simd fn measure_on_screen(fit: Correction, screen: Screen, target: Target) -> Ne
   claim result.is_for(fit, screen, target)
 
   simd512.enable()
+  need_of(positions_at(fit, screen, target), target.pixel, screen)
+}
+
+// The position of each sample of each look at the target, in order.
+fn positions_at(fit: Correction, screen: Screen, target: Target) -> List<Packed> {
+  claim identical(
+    result.map(packed => blocks.unpacked(packed)),
+    scores.yielded(fit, screen, target.samples()),
+  )
+
   mapper = Mapper(fit, screen)
   var found = List<Packed>.filled(target.size(), 0), start: Size = 0
   spec var done: List<Sample> = []
@@ -173,12 +206,7 @@ simd fn measure_on_screen(fit: Correction, screen: Screen, target: Target) -> Ne
     start = end
   }
 
-  prove identical(
-    found.map(packed => blocks.unpacked(packed)),
-    scores.yielded(fit, screen, target.samples()),
-  )
-
-  need_of(found, target.pixel, screen)
+  found
 }
 
 // `found` has a target's positions or its aims, and at least one.
@@ -399,11 +427,23 @@ pub fn redraw(earlier: ZoomMap, needs: [Need]) -> ZoomMap {
   fill_gaps(draw(earlier.screen, needs), kept, needs)
 }
 
+// Like `redraw`, for needs that measure no cell. They only enlarge the sizes that are there.
+pub fn grow(earlier: ZoomMap, needs: [Need]) -> ZoomMap {
+  spec screen = earlier.screen
+
+  claim is_of(result, screen)
+  claim is_enlarged(result, earlier, needs)
+  claim every need in needs { allows_for(result, need, screen) }
+
+  var kept = earlier
+  kept.cover_landings(needs)
+  fill_gaps(unmeasured(earlier.screen), kept, needs)
+}
+
 // Whether targets at these pixels measure at least three quarters of the cells that have a size.
 pub fn ZoomMap.is_mostly_measured_by(self, pixels: [Pixel]) -> Bool {
   // Which cells are measured doesn't depend on what the targets need.
-  exact = Scatter { reach: 0, offset: 0, jitter: 0 }
-  fresh = draw(@screen, pixels.map(pixel => Need { pixel, across: exact, down: exact }))
+  fresh = draw(@screen, pixels.map(pixel => Need { pixel, across: lone(0), down: lone(0) }))
   sized = cell_pixels(@screen).filter(pixel => @button_at(pixel) is not none)
   4 * sized.count(pixel => fresh.button_at(pixel) is not none) >= 3 * sized.size
 }
@@ -662,16 +702,61 @@ spec fn suits_aims(map: ZoomMap, target: Pixel, found: [Position?], screen: Scre
   }
 }
 
-// Any size that the map has in or next to the target's cell, or in the median's, is enough for a
-// button that's centered on the target to hold the median.
-pub spec fn holds_median(map: ZoomMap, target: Pixel, middle: Pixel, screen: Screen) -> Bool {
-  every pixel: Pixel {
-    if (recorded.is_beside(pixel, target, screen) or recorded.is_same_cell(pixel, middle, screen))
-        and map.button_at(pixel) is some(button) {
-      not scores.is_off(button, target, aimed.as_position(middle))
+// Each size is enough for every target with no aim that bears on its cell.
+pub spec fn holds_medians(
+  map: ZoomMap,
+  fit: Correction,
+  screen: Screen,
+  sessions: [Session],
+  aiming: Aiming,
+) -> Bool {
+  opaque
+
+  every target: Pixel {
+    if aimed.aimless_median(fit, screen, sessions, aiming, target) is some(middle) {
+      every pixel: Pixel {
+        if is_by_either(pixel, target, middle, screen) and map.button_at(pixel) is some(button) {
+          not scores.is_off(button, target, aimed.as_position(middle))
+        }
+      }
     }
   }
 }
+
+// The same cells have a size. On each axis it's the drawn one, or a larger one that just holds the
+// median of a target with no aim that bears on the cell.
+pub spec fn is_grown(
+  map: ZoomMap,
+  drawn: ZoomMap,
+  fit: Correction,
+  screen: Screen,
+  sessions: [Session],
+  aiming: Aiming,
+) -> Bool {
+  opaque
+
+  map.is_widened(drawn) and every pixel: Pixel {
+    if map.button_at(pixel) is some(size) and drawn.button_at(pixel) is some(before) {
+      (size.width == before.width or any target: Pixel {
+        aimed.aimless_median(fit, screen, sessions, aiming, target) is some(middle)
+          and is_by_either(pixel, target, middle, screen)
+          and size.width == 2 * apart(middle.x, target.x) + 1
+      })
+        and (size.height == before.height or any target: Pixel {
+          aimed.aimless_median(fit, screen, sessions, aiming, target) is some(middle)
+            and is_by_either(pixel, target, middle, screen)
+            and size.height == 2 * apart(middle.y, target.y) + 1
+        })
+    }
+  }
+}
+
+// Whether the pixel is in or next to the target's cell, or in the median's.
+spec fn is_by_either(pixel: Pixel, target: Pixel, middle: Pixel, screen: Screen) -> Bool {
+  recorded.is_beside(pixel, target, screen) or recorded.is_same_cell(pixel, middle, screen)
+}
+
+spec fn apart(a: Int, b: Int) -> Int { max(a - b, b - a) }
 
 // Any size that the map has in or next to the need's cell, or at one of its landings, is enough.
 pub spec fn allows_for(map: ZoomMap, need: Need, screen: Screen) -> Bool {

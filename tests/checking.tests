@@ -263,3 +263,29 @@ test "a target with no aim enlarges the new sizes around it too" {
   expect sizes_at(corrector, 936, 540).click_map == size(301, 31)
   expect sizes_at(corrector, 1900, 100).click_map == size(61, 31)
 }
+
+test "a target's median is of all its looks, and enlarges just the cells that it bears on" {
+  var check = top_left()
+  for edit hurried in check.looks { hurried.samples = [at(hurried.target.x, hurried.target.y)] }
+  check.looks[0].samples = [at(1000, 700), at(1500, 900)]
+  check.looks.push(Look { target: Pixel { x: 96, y: 54 }, samples: [at(1300, 54), at(1400, 800)] })
+
+  var corrector = after([full()])
+  expect corrector.calibrate([check]) is :kept(_)
+  for i in 0..64 {
+    (column, row) = (i % 8, i / 8)
+    is_grown = max(column, row) <= 1 or (column, row) == (1300 / 240, 700 / 135)
+    expect sizes_at(corrector, column * 240, row * 135).click_map
+      == if is_grown { size(2409, 1293) } else { size(61, 31) }
+  }
+}
+
+test "a target with no aim gives no size to a cell that has none" {
+  var session = full()
+  session.looks[0].samples = Aimless.short.samples(96, 54)
+  var corrector = after([session])
+  session.looks[0].samples = Aimless.short.samples(246, 54)
+  expect corrector.calibrate([session]) is :kept(_)
+  expect sizes_at(corrector, 96, 54).click_map is none
+  expect sizes_at(corrector, 246, 54).click_map == size(301, 31)
+}

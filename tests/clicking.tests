@@ -67,7 +67,7 @@ test "a span that's longer than the looks measures nothing, and the calibration 
   expect is_everywhere(corrector.click_map, none)
 }
 
-test "a target with no aim is ignored" {
+test "a target with no aim measures no cell" {
   var hurried = session()
   hurried.looks[0].samples.remove_range(0, 8)
   hurried.looks[0].samples.truncate(4)

@@ -232,6 +232,9 @@ pub proof fn is_drawn_from_aims(
   }
 
   claim is_click_map(map, earlier, fit, screen, sessions, aiming)
+  claim every pixel: Pixel {
+    aimed.has_aim(aimed.at(fit, screen, sessions, aiming, pixel)) == has_need(needs, pixel)
+  }
 
   prove every need in needs {
     aimed.has_aim(aimed.at(fit, screen, sessions, aiming, need.pixel))
@@ -254,5 +257,97 @@ pub proof fn is_drawn_from_aims(
 
   prove every pixel: Pixel {
     is_measured_by(needs, pixel, screen) == aimed.is_measured(fit, screen, sessions, aiming, pixel)
+  }
+}
+
+spec fn has_need(needs: [Need], pixel: Pixel) -> Bool {
+  any need in needs { need.pixel == pixel }
+}
+
+// The need reaches from the target just as far as the median, and lands there.
+spec fn Need.reaches(self, target: Pixel, middle: Pixel, screen: Screen) -> Bool {
+  @pixel == target
+    and @across.reach == apart(middle.x, target.x)
+    and @down.reach == apart(middle.y, target.y)
+    and @landings.size == 1
+    and @landings[0] == middle
+    and screen.has(middle)
+}
+
+// There's one of `medians` for just the targets that have a position, but none of `needs`.
+pub spec fn are_for_medians(
+  medians: [Need],
+  needs: [Need],
+  fit: Correction,
+  screen: Screen,
+  among: [Target],
+) -> Bool {
+  (every need in medians {
+    any target in among {
+      not has_need(needs, target.pixel)
+        and aimed.middle_of(scores.yielded(fit, screen, target.samples())) is some(middle)
+        and need.reaches(target.pixel, middle, screen)
+    }
+  })
+    and every target in among {
+      if not has_need(needs, target.pixel)
+          and aimed.middle_of(scores.yielded(fit, screen, target.samples())) is some(middle) {
+        any need in medians { need.reaches(target.pixel, middle, screen) }
+      }
+    }
+}
+
+// What a map that `grow` made from those medians says about the sessions.
+pub proof fn is_grown_for_medians(
+  map: ZoomMap,
+  drawn: ZoomMap,
+  needs: [Need],
+  medians: [Need],
+  fit: Correction,
+  split: Split,
+  sessions: [Session],
+  screen: Screen,
+  aiming: Aiming,
+) {
+  spec all = split.fitted + split.left_out
+
+  require split.is_from(sessions, screen), are_for_medians(medians, needs, fit, screen, all)
+  require every pixel: Pixel {
+    aimed.has_aim(aimed.at(fit, screen, sessions, aiming, pixel)) == has_need(needs, pixel)
+  }
+
+  require is_of(map, screen), is_enlarged(map, drawn, medians)
+  require every need in medians { allows_for(map, need, screen) }
+
+  claim holds_medians(map, fit, screen, sessions, aiming)
+  claim is_grown(map, drawn, fit, screen, sessions, aiming)
+
+  prove every target in all { target.is_from(sessions, screen) }
+  prove every need in medians {
+    aimed.aimless_median(fit, screen, sessions, aiming, need.pixel) is some(middle)
+      and need.reaches(need.pixel, middle, screen)
+  }
+
+  prove every pixel: Pixel {
+    if aimed.aimless_median(fit, screen, sessions, aiming, pixel) is not none {
+      recorded.is_seen(sessions, screen, pixel)
+    }
+  }
+
+  prove every pixel: Pixel {
+    if recorded.is_seen(sessions, screen, pixel) { targets.has_pixel(all, pixel) }
+  }
+
+  prove every pixel: Pixel {
+    if aimed.aimless_median(fit, screen, sessions, aiming, pixel) is some(middle) {
+      any need in medians { need.reaches(pixel, middle, screen) }
+    }
+  }
+}
+
+// The same cells have a size, which has grown no more than the needs call for.
+spec fn is_enlarged(map: ZoomMap, earlier: ZoomMap, needs: [Need]) -> Bool {
+  map.is_widened(earlier) and every pixel: Pixel {
+    is_no_larger(map.button_at(pixel), earlier.button_at(pixel), pixel, needs, map.screen)
   }
 }
