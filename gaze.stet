@@ -160,7 +160,7 @@ pub fn Corrector.calibrate(edit self, sessions: [Session]) -> Outcome fails Cali
 
   // Whatever she checks, and however it scores, she keeps sizes on most of the screen that had
   // them.
-  claim 4 * sized_in_both(old @map, @map, @screen) >= 3 * sized_in_both(old @map, old @map, @screen)
+  claim if succeeds { zoom.keeps_most(@map, old @map, @screen) }
 
   // Each size is what these targets give by themselves. Or else it's the one that the cell had,
   // grown only for a target that touches the cell or landed in it.
@@ -231,7 +231,8 @@ pub fn Corrector.calibrate(edit self, sessions: [Session]) -> Outcome fails Cali
   prove split.is_from(sessions, @screen)
 
   // A fit to one part of the screen can win there, and be far off everywhere else.
-  may_replace = @map.is_mostly_measured_by(split.pixels())
+  may_replace = zoom.is_mostly_measured(@map, split)
+  prove may_replace == recorded.measures_most(sessions, @screen, @map)
 
   var outcome = Outcome.no_fit
   if contest.best_fit(split.fitted, @screen, @mapper.fit) is some(best) {
@@ -255,6 +256,7 @@ pub fn Corrector.calibrate(edit self, sessions: [Session]) -> Outcome fails Cali
   spec earlier = @map
   @map = zoom.redraw(@map, needs)
   proof zoom.is_drawn_from(@map, earlier, needs, @mapper.fit, split, sessions, @screen)
+  proof zoom.keeps_most_sizes(@map, old @map, sessions, @screen)
 
   // With a span of 1, each aim is a position, so there's no need to measure them twice.
   @click_map = if @aiming.span == 1 { @map } else { @draw_click_map(split) }
@@ -264,14 +266,6 @@ pub fn Corrector.calibrate(edit self, sessions: [Session]) -> Outcome fails Cali
 // What's left of a map for a calibration to add to.
 spec fn carried(map: ZoomMap, outcome: Outcome, screen: Screen) -> ZoomMap {
   if outcome is :adopted(_) { zoom.unmeasured(screen) } else { map }
-}
-
-// How many cells have a size in both maps.
-spec fn sized_in_both(first: ZoomMap, second: ZoomMap, screen: Screen) -> Int {
-  range_list(0, 64).count(i => {
-    pixel = recorded.cell_pixel(i, screen)
-    first.button_at(pixel) is not none and second.button_at(pixel) is not none
-  })
 }
 
 // The challenger is shown nothing that was recorded at the targets left out, and it's adopted just

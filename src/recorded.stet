@@ -96,9 +96,11 @@ pub spec fn is_measured(sessions: [Session], screen: Screen, pixel: Pixel) -> Bo
   }
 }
 
-// The first pixel of the map's cell i, counting row by row. If a side has under 8 pixels, so that
-// there are fewer than 64 cells, the rest are off the screen.
-pub spec fn cell_pixel(i: Int, screen: Screen) -> Pixel {
+// The first pixel of each of the map's cells. If a side has under 8 pixels, so that there are fewer
+// than 64 cells, the rest are off the screen.
+pub spec fn cells(screen: Screen) -> [Pixel] { range_list(0, 64).map(i => cell_pixel(i, screen)) }
+
+spec fn cell_pixel(i: Int, screen: Screen) -> Pixel {
   if not (0 <= i < 64) { return Pixel { x: -1, y: -1 } }
 
   Pixel { x: (i % 8 * max(screen.width, 8) + 7) / 8, y: (i / 8 * max(screen.height, 8) + 7) / 8 }
@@ -106,11 +108,10 @@ pub spec fn cell_pixel(i: Int, screen: Screen) -> Pixel {
 
 // Whether the sessions measure at least three quarters of the cells that have a size in the map.
 pub spec fn measures_most(sessions: [Session], screen: Screen, map: ZoomMap) -> Bool {
-  sized = range_list(0, 64).count(i => map.button_at(cell_pixel(i, screen)) is not none)
-  measured = range_list(0, 64).count(i => {
-    pixel = cell_pixel(i, screen)
-    map.button_at(pixel) is not none and is_measured(sessions, screen, pixel)
-  })
+  opaque
 
+  sized = cells(screen).count(pixel => map.button_at(pixel) is not none)
+  measured = cells(screen)
+    .count(pixel => map.button_at(pixel) is not none and is_measured(sessions, screen, pixel))
   4 * measured >= 3 * sized
 }

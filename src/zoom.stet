@@ -440,17 +440,37 @@ pub fn grow(earlier: ZoomMap, needs: [Need]) -> ZoomMap {
   fill_gaps(unmeasured(earlier.screen), kept, needs)
 }
 
-// Whether targets at these pixels measure at least three quarters of the cells that have a size.
-pub fn ZoomMap.is_mostly_measured_by(self, pixels: [Pixel]) -> Bool {
+// Whether these targets measure at least three quarters of the cells that have a size.
+pub fn is_mostly_measured(map: ZoomMap, split: Split) -> Bool {
+  claim every sessions: List<Session> {
+    if split.is_from(sessions, map.screen) {
+      result == recorded.measures_most(sessions, map.screen, map)
+    }
+  }
+
   // Which cells are measured doesn't depend on what the targets need.
-  fresh = draw(@screen, pixels.map(pixel => Need { pixel, across: lone(0), down: lone(0) }))
-  sized = cell_pixels(@screen).filter(pixel => @button_at(pixel) is not none)
-  4 * sized.count(pixel => fresh.button_at(pixel) is not none) >= 3 * sized.size
+  needs = split.pixels().map(pixel => Need { pixel, across: lone(0), down: lone(0) })
+  fresh = draw(map.screen, needs)
+  cells = cell_pixels(map.screen)
+  sized = cells.count(pixel => map.button_at(pixel) is not none)
+  measured =
+    cells.count(pixel => map.button_at(pixel) is not none and fresh.button_at(pixel) is not none)
+  prove every sessions: List<Session> {
+    if split.is_from(sessions, map.screen) {
+      (4 * measured >= 3 * sized) == recorded.measures_most(sessions, map.screen, map)
+    }
+  } by {
+    counts_measured(map, fresh, needs, cells, split, sessions)
+  }
+
+  4 * measured >= 3 * sized
 }
 
 // The first pixel of each cell. If a side has under 8 pixels, so that there are fewer cells, the
 // rest are off the screen.
 fn cell_pixels(screen: Screen) -> List<Pixel> {
+  claim identical(result, recorded.cells(screen))
+
   (width, height) = (max(screen.width, cells_per_side), max(screen.height, cells_per_side))
   List.filled_by(cells_per_side * cells_per_side, i => Pixel {
     x: (i % cells_per_side * width).ceil_div(cells_per_side),
@@ -630,6 +650,17 @@ pub spec fn seldom_misclicks(map: ZoomMap, target: Pixel, found: [Position?]) ->
 spec fn is_misclick(map: ZoomMap, button: Button, target: Pixel, position: Position?) -> Bool {
   Position { pixel, .. } = position else return false
   scores.is_off(button, target, position) and not map.should_zoom(pixel, button)
+}
+
+// At least three quarters of the cells that had a size still have one.
+pub spec fn keeps_most(map: ZoomMap, earlier: ZoomMap, screen: Screen) -> Bool {
+  opaque
+
+  cells = recorded.cells(screen)
+  had = cells.count(pixel => earlier.button_at(pixel) is not none)
+  4 * cells.count(
+    pixel => earlier.button_at(pixel) is not none and map.button_at(pixel) is not none
+  ) >= 3 * had
 }
 
 // The map has each size that the fresh one has. Its others are the earlier ones, grown no more than

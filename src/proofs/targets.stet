@@ -6,13 +6,12 @@ spec fn Target.is_steady(self) -> Bool {
   any fixation in @fixations { fixation.left.count > 0 or fixation.right.count > 0 }
 }
 
-// Each eye has a steady reading just if a look saw it, and one has if there's a valid sample.
+// In each look, an eye has a steady reading just if it was seen.
 pub spec fn Target.knows_its_eyes(self, screen: Screen) -> Bool {
-  (any fixation in @fixations { fixation.left.count > 0 })
-      == recorded.has_eye(@looks(), :left, screen)
-    and (any fixation in @fixations { fixation.right.count > 0 })
-      == recorded.has_eye(@looks(), :right, screen)
-    and @is_steady() == recorded.has_valid(@samples(), screen)
+  every fixation in @fixations {
+    (fixation.left.count > 0) == recorded.sees(fixation.samples, :left, screen)
+      and (fixation.right.count > 0) == recorded.sees(fixation.samples, :right, screen)
+  }
 }
 
 spec fn is_grouped(
@@ -28,6 +27,7 @@ spec fn is_grouped(
     and (any look in looks { look.target == pixel })
     and identical(target.samples(), recorded.among(looks, pixel))
     and identical(target.looks(), recorded.looks_at(looks, pixel))
+    and target.is_steady() == recorded.has_valid(target.samples(), screen)
     and target.knows_its_eyes(screen)
 }
 

@@ -351,3 +351,73 @@ spec fn is_enlarged(map: ZoomMap, earlier: ZoomMap, needs: [Need]) -> Bool {
     is_no_larger(map.button_at(pixel), earlier.button_at(pixel), pixel, needs, map.screen)
   }
 }
+
+proof fn counts_measured(
+  map: ZoomMap,
+  fresh: ZoomMap,
+  needs: [Need],
+  cells: [Pixel],
+  split: Split,
+  sessions: [Session],
+) {
+  spec screen = map.screen
+  spec all = split.fitted + split.left_out
+
+  require split.is_from(sessions, screen), identical(cells, recorded.cells(screen))
+  require needs.size == all.size, every i, target in all { needs[i].pixel == target.pixel }
+  require every pixel: Pixel {
+    (fresh.button_at(pixel) is not none) == is_measured_by(needs, pixel, screen)
+  }
+
+  claim recorded.measures_most(sessions, screen, map)
+    == (4 * cells.count(
+      pixel => map.button_at(pixel) is not none and fresh.button_at(pixel) is not none
+    ) >= 3 * cells.count(pixel => map.button_at(pixel) is not none))
+
+  prove every target in all { target.is_from(sessions, screen) }
+  prove every need in needs { recorded.is_seen(sessions, screen, need.pixel) }
+  prove every pixel: Pixel {
+    if recorded.is_seen(sessions, screen, pixel) { targets.has_pixel(all, pixel) }
+  }
+
+  prove every pixel: Pixel {
+    if recorded.is_seen(sessions, screen, pixel) { has_need(needs, pixel) }
+  }
+
+  prove every pixel: Pixel {
+    (fresh.button_at(pixel) is not none) == recorded.is_measured(sessions, screen, pixel)
+  }
+
+  unfold recorded.measures_most(sessions, screen, map)
+}
+
+// A map keeps most of its sizes if it keeps them all, or has those that most were measured for.
+pub proof fn keeps_most_sizes(map: ZoomMap, earlier: ZoomMap, sessions: [Session], screen: Screen) {
+  require (every pixel: Pixel {
+    if earlier.button_at(pixel) is not none { map.button_at(pixel) is not none }
+  })
+    or (recorded.measures_most(sessions, screen, earlier) and every pixel: Pixel {
+      if recorded.is_measured(sessions, screen, pixel) { map.button_at(pixel) is not none }
+    })
+
+  claim keeps_most(map, earlier, screen)
+
+  unfold recorded.measures_most(sessions, screen, earlier)
+  cells = recorded.cells(screen)
+  kept =
+    cells.count(pixel => earlier.button_at(pixel) is not none and map.button_at(pixel) is not none)
+  prove if (every pixel: Pixel {
+    if earlier.button_at(pixel) is not none { map.button_at(pixel) is not none }
+  }) {
+    kept == cells.count(pixel => earlier.button_at(pixel) is not none)
+  }
+
+  prove if (every pixel: Pixel {
+    if recorded.is_measured(sessions, screen, pixel) { map.button_at(pixel) is not none }
+  }) {
+    kept >= cells.count(
+      pixel => earlier.button_at(pixel) is not none
+        and recorded.is_measured(sessions, screen, pixel)
+    )
+  }
+}
