@@ -2,7 +2,9 @@
 // it loses an eye or the head. It panics on a wrong answer, and prints a digest of each
 // calibration, which test/odd.sh compares between builds.
 
-import gaze { Button, Corrector, Eye, Eyes, Head, Look, Pixel, Sample, Samples, Screen, Session }
+import gaze {
+  Answer, Button, Corrector, Eye, Eyes, Head, Look, Pixel, Sample, Samples, Screen, Session,
+}
 import random { Rng }
 import /src/correction { Correction, EyeCorrection, term_count }
 import /src/exact
@@ -220,6 +222,8 @@ fn check_clicks(edit rng: Rng, span: Int, radius: Int) -> Text {
   }
 
   check_corner(edit corrector, span)
+  check_knocked_corner(edit corrector, span)
+  check_one_eye(screen, looks, span, radius)
   digest
 }
 
@@ -247,6 +251,58 @@ fn check_corner(edit corrector: Corrector, span: Int) {
     }
 
     if not is_right { panic("a size at {pixel} is wrong after checking a corner") }
+  }
+}
+
+// The same corner reads 3,000 px too far right, in looks that are just too short for an aim.
+fn check_knocked_corner(edit corrector: Corrector, span: Int) {
+  before = corrector
+  looks = List.filled_by(9, i => {
+    eye = Eye { x: F32(5000 + 2500 * (i % 3)), y: F32(2000 + 2500 * (i / 3)) }
+    sample = Sample { left: eye, right: eye, head: seated }
+    Pixel { x, y } = before.correct_one(sample)?.pixel else panic("a valid sample has no position")
+    Look { target: Pixel { x: x - 3000, y }, samples: List.filled(span - 1, sample) }
+  })
+
+  outcome = corrector.calibrate([Session { looks }]) catch e { panic("{e}") }
+  if outcome is not :kept(_) { panic("a corner replaced the correction") }
+
+  for look in looks {
+    if corrector.click_map.button_at(look.target)?.width != 6001 {
+      panic("a size at {look.target} doesn't just hold the median")
+    }
+  }
+}
+
+// Calibrates with the right eye valid in a tenth of the left one's samples, and then clicks with
+// it.
+fn check_one_eye(screen: Screen, take looks: List<Look>, span: Int, radius: Int) {
+  for edit look in looks {
+    look.samples.retain(sample => plain.valid_eyes(sample, screen) == :both)
+    for edit sample in look.samples[look.samples.size / 10..] { sample.right = Eye.lost() }
+  }
+
+  var corrector = Corrector(screen, span, radius)
+  _ = corrector.calibrate([Session { looks }]) catch e { panic("{e}") }
+  if corrector.fitted_eyes() != :left { panic("an eye that was all but lost is fitted") }
+
+  // The right eye has no correction, so it's given the very pixel that the left one points at.
+  of_left = Sample { left: Eye { x: 9000.0, y: 9000.0 }, right: Eye.lost(), head: seated }
+  pixel = corrector.correct_one(of_left)?.pixel else panic("a valid sample has no position")
+  of_right = Sample {
+    left: Eye.lost(),
+    right: Eye { x: F32(pixel.x), y: F32(pixel.y) },
+    head: seated,
+  }
+
+  huge = Button { width: 1 << 20, height: 1 << 20 }
+  for others in [(span - 1) / 2, (span + 1) / 2] {
+    list = List.filled(others, of_right) + List.filled(span - others, of_left)
+    expected: Answer = if 2 * others < span { :click(pixel) } else { :calibrate_again }
+    is_right = corrector.answer(list, huge) == expected
+    if not is_right {
+      panic("the answer is wrong with {others} of {span} from the other eye")
+    }
   }
 }
 
