@@ -188,8 +188,6 @@ pub proof fn follows_the_fitted_eye(
   prove found.count(position => position?.eyes == :left)
       + found.count(position => position?.eyes == :right)
     == found.count(position => position is not none)
-  prove found.count(position => position?.eyes == fitted)
-    <= found.count(position => is_between(position?.pixel, first, last))
 
   stays_between(found, span, radius, first, last)
 }

@@ -107,12 +107,10 @@ simd fn Readings.steady(take self, size: Size, valid: Size) -> Picks {
   var keys = x
   keys[size..].fill(absent)
   spec before = keys
-  proof same_present(keys, (old @x)[..size])
   proof same_present(keys, y[..size])
   (middle_x, middle_y) = (median(keys, valid), median(y[..size], valid))
   prove middle_x.abs() <= 1e5 and middle_y.abs() <= 1e5
   for i, edit key in keys {
-    invariant every j in i..keys.size { keys[j] == before[j] }
     invariant every j in 0..i {
       if before[j] == absent { keys[j] == absent } else { is_distance(keys[j]) }
     }

@@ -21,19 +21,6 @@ proof fn counts_valid_eyes(among: [Target], screen: Screen) {
       target.has_steady(:left) == recorded.has_eye(target.looks(), :left, screen)
         and target.has_steady(:right) == recorded.has_eye(target.looks(), :right, screen)
         and (target.has_steady(:left) or target.has_steady(:right))
-    } by {
-      sees_an_eye(target, screen)
     }
   }
-}
-
-proof fn sees_an_eye(target: Target, screen: Screen) {
-  require target.knows_its_eyes(screen), recorded.has_valid(target.samples(), screen)
-
-  claim target.has_steady(:left) == recorded.has_eye(target.looks(), :left, screen)
-  claim target.has_steady(:right) == recorded.has_eye(target.looks(), :right, screen)
-  claim target.has_steady(:left) or target.has_steady(:right)
-
-  prove every i, fixation in target.fixations { identical(target.looks()[i], fixation.samples) }
-  prove any fixation in target.fixations { recorded.has_valid(fixation.samples, screen) }
 }

@@ -189,7 +189,6 @@ pub proof fn is_drawn_from(
 
   all = split.fitted + split.left_out
   prove every target in all { target.is_from(sessions, screen) }
-  prove every need in needs { recorded.is_seen(sessions, screen, need.pixel) }
   prove every pixel: Pixel {
     if recorded.is_seen(sessions, screen, pixel) { targets.has_pixel(all, pixel) }
   }
@@ -322,20 +321,9 @@ pub proof fn is_grown_for_medians(
   claim holds_medians(map, fit, screen, sessions, aiming)
   claim is_grown(map, drawn, fit, screen, sessions, aiming)
 
-  prove every target in all { target.is_from(sessions, screen) }
   prove every need in medians {
     aimed.aimless_median(fit, screen, sessions, aiming, need.pixel) is some(middle)
       and need.reaches(need.pixel, middle, screen)
-  }
-
-  prove every pixel: Pixel {
-    if aimed.aimless_median(fit, screen, sessions, aiming, pixel) is not none {
-      recorded.is_seen(sessions, screen, pixel)
-    }
-  }
-
-  prove every pixel: Pixel {
-    if recorded.is_seen(sessions, screen, pixel) { targets.has_pixel(all, pixel) }
   }
 
   prove every pixel: Pixel {
@@ -374,7 +362,6 @@ proof fn counts_measured(
       pixel => map.button_at(pixel) is not none and fresh.button_at(pixel) is not none
     ) >= 3 * cells.count(pixel => map.button_at(pixel) is not none))
 
-  prove every target in all { target.is_from(sessions, screen) }
   prove every need in needs { recorded.is_seen(sessions, screen, need.pixel) }
   prove every pixel: Pixel {
     if recorded.is_seen(sessions, screen, pixel) { targets.has_pixel(all, pixel) }
@@ -387,8 +374,6 @@ proof fn counts_measured(
   prove every pixel: Pixel {
     (fresh.button_at(pixel) is not none) == recorded.is_measured(sessions, screen, pixel)
   }
-
-  unfold recorded.measures_most(sessions, screen, map)
 }
 
 // A map keeps most of its sizes if it keeps them all, or has those that most were measured for.
@@ -402,7 +387,6 @@ pub proof fn keeps_most_sizes(map: ZoomMap, earlier: ZoomMap, sessions: [Session
 
   claim keeps_most(map, earlier, screen)
 
-  unfold recorded.measures_most(sessions, screen, earlier)
   cells = recorded.cells(screen)
   kept =
     cells.count(pixel => earlier.button_at(pixel) is not none and map.button_at(pixel) is not none)
@@ -410,14 +394,5 @@ pub proof fn keeps_most_sizes(map: ZoomMap, earlier: ZoomMap, sessions: [Session
     if earlier.button_at(pixel) is not none { map.button_at(pixel) is not none }
   }) {
     kept == cells.count(pixel => earlier.button_at(pixel) is not none)
-  }
-
-  prove if (every pixel: Pixel {
-    if recorded.is_measured(sessions, screen, pixel) { map.button_at(pixel) is not none }
-  }) {
-    kept >= cells.count(
-      pixel => earlier.button_at(pixel) is not none
-        and recorded.is_measured(sessions, screen, pixel)
-    )
   }
 }
