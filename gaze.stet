@@ -254,6 +254,11 @@ pub fn Corrector.calibrate(edit self, sessions: [Session]) -> Outcome fails Cali
   prove every target in split.fitted + split.left_out { @screen.has(target.pixel) }
   needs = @gauge().all_needs(split)
   spec earlier = @map
+  prove every pixel: Pixel {
+    (earlier.button_at(pixel) is not none)
+      == (outcome is not :adopted(_) and (old @map).button_at(pixel) is not none)
+  }
+
   @map = zoom.redraw(@map, needs)
   proof zoom.is_drawn_from(@map, earlier, needs, @mapper.fit, split, sessions, @screen)
   proof zoom.keeps_most_sizes(@map, old @map, sessions, @screen)
