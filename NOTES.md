@@ -1,7 +1,11 @@
 # Notes
 
 ## Open questions
-None.
+- Does rule 16 cover targets that snake left and right, or rows that are far from evenly spaced? A
+  lean that's steady in time is then only partly in step, and looks just like a lean with some sway.
+  For now the part that's out of step is fitted once it passes the 5 mm or the 8 mm, which takes
+  about 18 mm a row on a snaking grid of 6 by 5. The alternative is to ignore any sway that's small
+  beside the lean, which would stop fitting some ordinary movement.
 
 ## Rules that must always hold
 1. My correction is replaced only by one that does better on targets that it wasn't fitted to.

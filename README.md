@@ -11,7 +11,7 @@ fn set_up(sessions: [Session]) -> Corrector {
   var corrector = Corrector(Screen { width: 1920, height: 1080 }, span: 15, radius: 25)
   match corrector.calibrate(sessions) {
     :adopted(trial) => Console.print("now missing by {trial.proposed.left_out.round()} px")
-    :kept(_) | :no_fit => Console.print("no better than before")
+    :kept(_) | :no_fit => Console.print("keeping the correction that was in use")
   }
 
   corrector
@@ -51,7 +51,7 @@ For a good calibration, show 25 or more targets, with the outer ones about a twe
 | Call | What it does |
 |-|-|
 | `Corrector(screen, span, radius)` | Starts with no correction, and maps that have no size anywhere. A side can be up to 32,768 pixels. The span is 1 to 4,096 samples and the radius 0 to 32,768 pixels. They default to 1 and 0, so give a radius along with a span. |
-| `calibrate(sessions)` | Returns `:adopted(trial)`, `:kept(trial)` or `:no_fit`, and updates both maps wherever its targets measure them. It fails on a target that's off the screen, or too few targets. |
+| `calibrate(sessions)` | Returns `:adopted(trial)`, `:kept(trial)` or `:no_fit`, and updates both maps wherever its targets measure them. It only adopts if they measure three quarters of the cells that have a size. It fails on a target that's off the screen, or too few targets. |
 | `fitted_eyes()` | Returns `:both`, `:left` or `:right`, or none until a correction is adopted. An eye is *fitted* if the calibration that produced the correction in use saw it at half or more of the fitted targets. |
 | `correct_one(sample)` | Returns a `Position { pixel, eyes }`, or none. `eyes` names the eyes that it came from. |
 | `correct_all(list)` | Corrects a list of samples, such as a frame's or an hour's, without copying it. The result's `at(i)` is sample i's position, or none. |
@@ -96,6 +96,7 @@ The figures are from demo/simulator.stet, where a good calibration misses by 10 
 - With a span of 15 and a radius of 25, 100 simulated users each tried 100 square buttons. They hit 99.99% of 16 px buttons, with 1.0 zooms each, 99.7% of 32 px ones, with 0.8, and 99.96% of 56 px ones, with 0.02. With a span of 1, those last take 0.7 zooms. With a span as long as a whole look, the 32 px buttons fall to 98.8%. The simulator's tremors and blinks last one sample, so a real user's aims will be less steady.
 - A single pixel is hit 86% of the time with that span, and nearly all the rest are given up. A factor over 32 can't be raised, so if it isn't enough, the answer is to calibrate again.
 - There's no position while the head is lost, or while neither eye is at least half open, however good the readings are.
+- A lean through rows that are far from evenly spaced, or through targets that snake left and right, is only partly in step. With snaking rows, 15 mm a row leaves the later miss at 10 px, 20 mm gives 12, and 30 mm gives 17.
 - Nine targets are accepted, but unreliable. With 3 by 3, nothing is adopted 48% of the time, since no simpler kind is tried when the best one loses. 6% of the time the correction is worse than none, and 12% of the time the buttons catch under 90%. With 4 by 4 those are 1%, 0.2% and 5%, and with 6 by 5 none happened in 1,000 sessions.
 - Of 1,000 simulated checks of nine targets in a corner, none was adopted, and all left a size in every cell. With nothing wrong, the scores still won in 15, or in 94 with her head still. After a knock that moved the readings by about 50 px, they won in 994.
 - The scores stop at the screen's edges, so at a target on an edge, drift outward is no miss. A 4 by 4 grid on the very edges has its correction refused half of the time.
@@ -112,7 +113,7 @@ bench/day.stet times eight hours at 1,200 Hz. These are its best times for one h
 | `correct_one`, and `should_zoom` once a frame | 65 ms | 67 ms |
 | `correct(Samples.of(list))`, on the whole hour | 24 ms | 66 ms |
 
-Half of `correct_one`'s time there is waiting for the recording to come from memory. A fresh sample takes about 7 ns. With AVX2 alone, `calibrate` takes about twice as long, and the rest little longer. bench/main.stet times calibrations of other shapes, and clicks. `answer` takes about 4 µs with a span of 15 and 30 µs with 4,096, however many samples it's passed. A span of 1 measures nothing more for the click map, and a longer one measures each target again.
+Half of `correct_one`'s time there is waiting for the recording to come from memory. A fresh sample takes about 7 ns. With AVX2 alone, `calibrate` takes about twice as long, and the rest little longer. bench/main.stet times calibrations of other shapes, and clicks. `answer` takes about 4 µs with a span of 15 and 30 µs with 4,096, however many samples it's passed. With just one eye fitted, it corrects the span twice. A span of 1 measures nothing more for the click map, and a longer one measures each target again.
 
 A position takes 4 bytes, and `calibrate` doesn't copy the sessions. A list or a calibration of 32,768 samples or more is shared among the cores, which `STET_CORES` limits. The answers are the same on any number of them.
 
@@ -129,10 +130,11 @@ The claims are in gaze.stet. They're stated with plain versions that share no co
 - `calibrate` doesn't fail if every target is on the screen and nine of them have a valid sample. A call that fails changes nothing, and the correction changes only on `:adopted`.
 - A quarter of the targets that have a valid sample are left out, rounded down, which is at least two. The fitting is given each of the others, with just the samples that were recorded there.
 - An adopted correction has a smaller mean miss than the old one at the targets that were left out, over all the positions that their samples yield. Those two means are the ones that the `Trial` reports.
-- The kind that's proposed is the best at predicting each fitted target from the others. It's adopted exactly when those predictions are no worse than the current correction, and it wins at the targets left out.
-- After an adoption, an eye is fitted exactly when it has a valid reading, with a valid head, at half or more of the fitted targets. No eye is fitted before one, and nothing else changes that.
+- The kind that's proposed is the best at predicting each fitted target from the others. It's adopted exactly when those predictions are no worse than the current correction, it wins at the targets left out, and the calibration measures at least three quarters of the cells that have a size in the map.
+- A calibration that measures fewer than that never changes the correction, or takes a size from either map. Whatever it measures, three quarters of the map's cells that had a size still have one.
+- After an adoption, an eye is fitted exactly when it was seen at half or more of the fitted targets. It's seen at one if, in some look there, it has over a tenth as many valid readings as the other eye, counting those with a valid head. No eye is fitted before one, and nothing else changes that.
 
-"Better" is proved only at this calibration's targets. A correction that's adopted from one corner can be far worse on the rest of the screen. Finding a good fit, and leaving stray readings out of it, are only tested.
+"Better" is proved only at this calibration's targets. A correction that's adopted can be far worse where it didn't measure, which may be a quarter of what had a size, and all that had none. Finding a good fit, and leaving stray readings and an eye that wasn't seen out of it, are only tested.
 
 **The map:**
 - `should_zoom` is true exactly when there's no size, or your button is narrower or shorter than it. A new `Corrector` has no sizes.
@@ -147,9 +149,11 @@ The 95% and the 5% are proved only for the samples of the latest call to `calibr
 
 **A spoken click:**
 - The aim is the median of the last span's positions, and there's one exactly when over half of the span are within the radius of it. If over half of the span are on a button, any aim is on it too, whatever the rest are.
-- With a span of 1, the click map is the map. With a longer one, the map's rules and their gaps hold of it, with aims in place of positions. So a target with no aim counts for nothing, however far off its positions were.
+- With a span of 1, the click map is the map. With a longer one, the map's rules and their gaps hold of it, with aims in place of positions, apart from one more way to grow.
+- A target with positions but no aim measures no cell. Any size in its cell, in those that touch it or in its median's is enough for a button on the target to hold that median, and no size grows by more than such a median needs. Nothing is promised of its other positions, up to half of which may be farther off on each axis.
 - `pixel_under` follows its formula for any point, and gives a pixel on the screen.
 - `answer` gives just what the rules in NOTES.md say, down to the factor, for any samples and any button. It never panics, unless the view is of another screen.
+- With just one eye fitted, there's no click or zoom if half or more of the span's positions came from the other. The aim behind one is inside any box that holds the fitted eye's positions in that span.
 - A click is on the screen. It's only given where the click map has a size at the aim, and the magnified button covers it. `answer` doesn't go by `map`, so it can click where `map` says to zoom.
 - A zoom at least doubles the factor, and never passes 64. If the aim has a size, the new view shows every pixel that was showing in a box of that size around the aim.
 
@@ -163,6 +167,6 @@ That `calibrate` never panics is only tested. All of the proofs are about the so
 - The map's buttons catch 95% of later clicks after a session of 30 targets. That rests on the allowances for eyes that settle differently, for drift past an edge and for a fit that flatters itself, and on the sizes in cells that touch no target. That the sizes are no larger than those call for is also only tested, as is that a replaced correction has no effect on them. A kept size is taken to be still right, and nothing checks that until its cell is measured again.
 - The click map has the same allowances as the map, and with them 99% of later clicks hit their button.
 - The span and the radius have no effect on adoption or on the map.
-- The code as it's built, with vectors and threads. test/day.sh runs a whole day, on one core and on four. test/odd.sh does the same with and without AVX-512, on six screens from 1 by 1 to 32,768 by 32,767, with NaNs, infinities, lost heads and numbers at each limit. It compares positions and aims with the plain versions', and calibrations and answers with those of a build that has no vectors, for spans up to 4,096. It also checks one corner of the largest screen.
+- The code as it's built, with vectors and threads. test/day.sh runs a whole day, on one core and on four. test/odd.sh does the same with and without AVX-512, on six screens from 1 by 1 to 32,768 by 32,767, with NaNs, infinities, lost heads and numbers at each limit. It compares positions and aims with the plain versions', and calibrations and answers with those of a build that has no vectors, for spans up to 4,096. On the largest screen, it also checks one corner, with and without aims, and clicks with one eye fitted.
 
 All of the tests' data is simulated or generated. The package hasn't been tried on a real tracker.
