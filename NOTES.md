@@ -56,8 +56,8 @@
   step with the targets or with another direction. The stretch is judged apart, and takes about
   8 mm, so it can be kept while the rest of nearer and farther is fitted afresh.
 - In step with the targets means in proportion to their x, their y or a mix of the two, as in a
-  steady lean by row or by column. Where such a lean is most of the movement nearer and farther, only
-  the rest counts toward the stretch's 8 mm.
+  steady lean by row or by column. Where such a lean is most of the movement nearer and farther,
+  only the rest counts toward the stretch's 8 mm.
 - Movement beyond 30 cm from the head's mean place in the adopted calibration is corrected as if it
   were 30 cm. That goes for a direction that was kept, too.
 - An eye that was seen at fewer than half of the fitted targets isn't fitted, and keeps its earlier
@@ -84,9 +84,10 @@
   into spans from its end, and a shorter remainder is dropped. A span with no aim is ignored, and
   a target with none measures no cell. If no target has one, the calibration still stands.
 - A target with positions but no aim has the median of all its looks' positions, taken as for an
-  aim. Any size in the click map, new or kept, grows just enough that a button centered on the target
-  holds that median. That's in the target's cell, those that touch it and the median's, if they have
-  a size. It adds no allowance for settling, for drift past an edge or for a fit without the target.
+  aim. Any size in the click map, new or kept, grows just enough that a button centered on the
+  target holds that median. That's in the target's cell, those that touch it and the median's, if
+  they have a size. It adds no allowance for settling, for drift past an edge or for a fit without
+  the target.
 - A span that's only steady because its positions stop at an edge does click, so the click map
   counts its drift in full.
 - For the click map, a fit without a target is judged by its own aims there. If it has none, it

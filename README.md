@@ -74,7 +74,7 @@ In a look where one eye has at most a tenth as many valid readings as the other,
 
 Two valid eyes are averaged, unless just one of them is fitted. The position is then what that eye gives alone. An eye that isn't fitted still points when it's the only valid one, with whatever correction it had, which may be none.
 
-**She can't click with that eye.** While just one eye is fitted, `answer` says to calibrate again if half or more of the span's positions came from the other. To click with it, she calibrates the whole screen with both eyes in sight. If that's adopted, `fitted_eyes()` is `:both`. But it's often `:kept`, since the fitted eye is still good and the other isn't scored beside it, and then nothing changes. In that case make a new `Corrector`, and pass it that session. Either both eyes are then fitted or neither is, and each can click. A new one knows nothing of her head, so have her move it during the session.
+**She can't click with that eye.** While just one eye is fitted, `answer` says to calibrate again if half or more of the span's positions came from the other. To click with it, she calibrates the whole screen with both eyes in sight. If that's adopted, `fitted_eyes()` is `:both`. But it's often `:kept`, since the fitted eye is still good and the other isn't scored beside it, and then the other still isn't fitted. In that case make a new `Corrector`, and pass it that session. Either both eyes are then fitted or neither is, and each can click. A new one knows nothing of her head, so have her move it during the session.
 
 The map's buttons hold 95% of the positions at each target, with an allowance for the eyes settling differently next time. That's an estimate for the conditions of the calibration. In simulation, a very unsteady gaze still hit about 90% in the corners. Pointing with one eye after calibrating with two is less steady, and `Position.eyes` tells you when that happens. Nor do the sizes allow for pointing with an eye that isn't fitted, which you can tell from `Position.eyes` and `fitted_eyes()`, or for more head movement than the calibration that measured them saw, even where an earlier one's correction for it was kept.
 
@@ -86,7 +86,7 @@ If one corner feels off, show nine or more targets there, as in a 3 by 3 grid, a
 **A correction is adopted only if its calibration measures at least three quarters of the cells that have a size in `map`.** With no sizes, that always holds. So once the whole screen is calibrated, a check of one corner returns `:kept(trial)` and never changes where she points, since a corner can't tell drift there from a knock to the tracker. It still reports its scores and updates both maps. If those scores win, so that `trial.proposed` is below `trial.current` in `left_out` and no higher in `others`, calibrate the whole screen.
 
 There are two exceptions to keeping a size, so that she doesn't click by a size that's known to be wrong:
-- **After `:adopted`, no earlier size is kept,** since those were for the correction that was replaced. Any cell that it didn't measure zooms until a later calibration does.
+- **After `:adopted`, no earlier size is kept,** since those were for the correction that was replaced. Any cell that it didn't measure has no size until a later calibration does.
 - A kept size grows if a target in a touching cell, or one whose positions landed in its cell, needs more.
 
 A target with positions but no aim can still enlarge the click map's sizes, new or kept. They grow just enough that a button centered on the target holds the median of all its positions. That's in the target's cell, those that touch it, and the cell where the median lands. A cell with no size gets none from it.
