@@ -253,6 +253,7 @@ pub fn Corrector.calibrate(edit self, sessions: [Session]) -> Outcome fails Cali
 
   prove every target in split.fitted + split.left_out { @screen.has(target.pixel) }
   needs = @gauge().all_needs(split)
+  prove needs.all(need => @screen.has(need.pixel))
   spec earlier = @map
   prove every pixel: Pixel {
     (earlier.button_at(pixel) is not none)
