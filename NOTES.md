@@ -1,33 +1,24 @@
 # Notes
 
-## Open questions
-- Does rule 16 cover targets that snake left and right, or rows that are far from evenly spaced? A
-  lean that's steady in time is then only partly in step, and looks just like a lean with some sway.
-  For now the part that's out of step is fitted once it passes the 5 mm or the 8 mm, which takes
-  about 18 mm a row on a snaking grid of 6 by 5. The alternative is to ignore any sway that's small
-  beside the lean, which would stop fitting some ordinary movement.
-
 ## Rules that must always hold
 1. My correction is replaced only by one that does better on targets that it wasn't fitted to.
-2. When neither of my eyes is valid, there's no position, so a blink never moves the pointer.
-3. One valid eye is enough to point, and what the tracker says about an invalid one has no effect.
-4. Every position and every click is a whole pixel on my screen.
-5. The fast code puts the pointer within one pixel of where the plain version does.
-6. Neither map calls a button large enough where my calibration showed that it isn't. A part of the
-   screen that none of my calibrations has measured never has a size.
-7. While my fitted eye is valid, an eye that wasn't fitted has no effect on my pointer.
-8. Calibrating with my head still never loses what was known about my head.
-9. My buttons are sized for the correction in use, and not for one that it replaced.
-10. I never click where none of my calibrations measured anything, or where my calibration showed
-    that the magnified button is too small.
-11. A zoom never hides what the map says I may have been aiming at.
-12. If my positions stay on a button for over half of the span, no blink or glance moves my aim off
-    it.
-13. Wherever my latest calibration measured, the sizes that I had before have no effect on my
-    buttons.
-14. Checking a small part of my calibrated screen never changes where I point, or takes a size away.
-15. When just one eye is fitted, I never click or zoom on an aim that rests on the other.
-16. A steady lean from target to target never loses what was known about my head.
+2. When neither of my eyes is valid, there's no position, so a blink never moves the pointer. One
+   valid eye is enough to point, and what the tracker says about an invalid one has no effect.
+3. Every position and every click is a whole pixel on my screen. The fast code puts the pointer
+   within one pixel of where the plain version does.
+4. When just one eye is fitted, the other has no effect on my pointer while the fitted one is valid,
+   and I never click or zoom on an aim that rests on the other.
+5. Calibrating with my head still, or with a steady lean that's in step with the targets, never
+   loses what was known about my head.
+6. Where my calibration showed that a button is too small, neither map calls it large enough, and I
+   never click until it's magnified enough. A part of the screen that none of my calibrations has
+   measured never has a size, and I never click there.
+7. My buttons are sized for the correction in use, and not for one that it replaced. Wherever my
+   latest calibration measured, the sizes that I had before have no effect on them.
+8. Checking a small part of my calibrated screen never changes where I point, or takes a size away.
+9. If my positions stay on a button for over half of the span, no blink or glance moves my aim off
+   it.
+10. A zoom never hides what the map says I may have been aiming at.
 
 ## Other rules
 - An eye that's less than half open is masked. A tracker that has only a flag passes 0 or 1.
@@ -56,8 +47,8 @@
   step with the targets or with another direction. The stretch is judged apart, and takes about
   8 mm, so it can be kept while the rest of nearer and farther is fitted afresh.
 - In step with the targets means in proportion to their x, their y or a mix of the two, as in a
-  steady lean by row or by column. Where such a lean is most of the movement nearer and farther,
-  only the rest counts toward the stretch's 8 mm.
+  steady lean by row or by column. The part of a lean that's out of step is fitted. Where a lean is
+  most of the movement nearer and farther, only the rest counts toward the stretch's 8 mm.
 - Movement beyond 30 cm from the head's mean place in the adopted calibration is corrected as if it
   were 30 cm. That goes for a direction that was kept, too.
 - An eye that was seen at fewer than half of the fitted targets isn't fitted, and keeps its earlier
