@@ -1,5 +1,5 @@
 import random { Rng }
-import /tests/model
+import /test/model
 import ./screen { Screen }
 import ./zoom { Need, Scatter }
 

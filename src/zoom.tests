@@ -1,5 +1,5 @@
 import /demo/simulator { Tracker }
-import /tests/model
+import /test/model
 import ./samples { Eye, Head }
 import ./steady
 import ./targets { Fixation }

@@ -1,13 +1,13 @@
 #!/bin/sh
-# Runs check/main.stet with the widest vectors that this machine has, and without AVX-512, on one
+# Runs stress/main.stet with the widest vectors that this machine has, and without AVX-512, on one
 # core and on four. Each has to print just what a build with no vectors does.
 set -eu
 
 folder=$(mktemp -d)
 trap 'rm -rf "$folder"' EXIT
-stet build check/main.stet --dev -o "$folder/scalar"
-stet build check/main.stet -o "$folder/widest"
-stet build check/main.stet --no-avx512 -o "$folder/narrow"
+stet build stress/main.stet --dev -o "$folder/scalar"
+stet build stress/main.stet -o "$folder/widest"
+stet build stress/main.stet --no-avx512 -o "$folder/narrow"
 
 STET_CORES=1 "$folder/scalar" > "$folder/expected"
 test "$(wc -l < "$folder/expected")" -eq 27
