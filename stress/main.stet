@@ -14,6 +14,7 @@ import /src/positions
 import /src/threads
 
 const sides = [(1, 1), (3, 5), (1, 32_768), (1366, 768), (1081, 1921), (32_768, 32_767)]
+const largest_screen = Screen { width: 32_768, height: 32_768 }
 
 // The share of numbers that are odd. A block takes the quick path only if none of its own is.
 const odd_shares = [0.0, 0.002, 0.2]
@@ -34,7 +35,13 @@ fn main() {
   }
 
   for (span, radius) in [(2, 400), (37, 300), (4096, 32_768)] {
-    Console.print("a span of {span}: {check_clicks(edit rng, span, radius)}")
+    looks = looks_on_largest(edit rng)
+    var corrector = Corrector(largest_screen, span, radius)
+    _ = corrector.calibrate([Session { looks }]) catch e { panic("{e}") }
+    Console.print("a span of {span}: {check_clicks(corrector, looks, span, radius)}")
+    check_corner(edit corrector, span)
+    check_knocked_corner(edit corrector, span)
+    check_one_eye(looks, span, radius)
   }
 }
 
@@ -192,18 +199,20 @@ fn check_calibration(edit rng: Rng, screen: Screen, odd: F64, per_look: Size) ->
   digest
 }
 
-// Clicks on a small button at each target of the largest screen, and returns what came of it.
-fn check_clicks(edit rng: Rng, span: Int, radius: Int) -> Text {
-  screen = Screen { width: 32_768, height: 32_768 }
-  looks = List.filled_by(16, i => {
+// 16 targets from edge to edge, at which the tracker reads 600 px too far right and down.
+fn looks_on_largest(edit rng: Rng) -> List<Look> {
+  List.filled_by(16, i => {
     target = Pixel { x: 32_767 * (i % 4) / 3, y: 32_767 * (i / 4) / 3 }
     (x, y) = (F32(target.x) + 600.0, F32(target.y) + 600.0)
-    samples = List.filled_by(9001, _ => sample_near(edit rng, 0.02, x, y, 0.01, seated, screen))
+    samples =
+      List.filled_by(9001, _ => sample_near(edit rng, 0.02, x, y, 0.01, seated, largest_screen))
     Look { target, samples }
   })
+}
 
-  var corrector = Corrector(screen, span, radius), digest = ""
-  _ = corrector.calibrate([Session { looks }]) catch e { panic("{e}") }
+// Checks the aim of each look, clicks on a small button there, and returns what came of it.
+fn check_clicks(corrector: Corrector, looks: [Look], span: Int, radius: Int) -> Text {
+  var digest = ""
   for look in looks {
     pixels = pixels_of(corrector, Look { ..look, samples: look.samples.last_items(span) })
     if corrector.aim(look.samples) != plain_aim(pixels, span, radius) {
@@ -221,9 +230,6 @@ fn check_clicks(edit rng: Rng, span: Int, radius: Int) -> Text {
     })
   }
 
-  check_corner(edit corrector, span)
-  check_knocked_corner(edit corrector, span)
-  check_one_eye(screen, looks, span, radius)
   digest
 }
 
@@ -276,13 +282,13 @@ fn check_knocked_corner(edit corrector: Corrector, span: Int) {
 
 // Calibrates with the right eye valid in a tenth of the left one's samples, and then clicks with
 // it.
-fn check_one_eye(screen: Screen, take looks: List<Look>, span: Int, radius: Int) {
+fn check_one_eye(take looks: List<Look>, span: Int, radius: Int) {
   for edit look in looks {
-    look.samples.retain(sample => plain.valid_eyes(sample, screen) == :both)
+    look.samples.retain(sample => plain.valid_eyes(sample, largest_screen) == :both)
     for edit sample in look.samples[look.samples.size / 10..] { sample.right = Eye.lost() }
   }
 
-  var corrector = Corrector(screen, span, radius)
+  var corrector = Corrector(largest_screen, span, radius)
   _ = corrector.calibrate([Session { looks }]) catch e { panic("{e}") }
   if corrector.fitted_eyes() != :left { panic("an eye that was all but lost is fitted") }
 
