@@ -1,10 +1,5 @@
 import ./demo/simulator { Tracker }
-
-fn calibrated(session: Session) -> Corrector {
-  var corrector = Corrector(simulator.screen)
-  expect corrector.calibrate([session]) is :adopted(_)
-  corrector
-}
+import ./test/helpers { adopting, cell_corners, shifted_where }
 
 // The mean over the looks of the mean distance to the target, from the public calls alone.
 fn miss(corrector: Corrector, looks: [Look]) -> F64 {
@@ -19,19 +14,6 @@ fn miss(corrector: Corrector, looks: [Look]) -> F64 {
   total / F64(looks.size)
 }
 
-// Makes the tracker read `by` pixels too far right in the looks that `is_hit` picks.
-fn skewed(take session: Session, by: F32, is_hit: fn(Pixel) -> Bool) -> Session {
-  for edit look in session.looks {
-    if not is_hit(look.target) { continue }
-    for edit sample in look.samples {
-      sample.left.x += by
-      sample.right.x += by
-    }
-  }
-
-  session
-}
-
 fn left_out_of(session: Session) -> List<Pixel> {
   var corrector = Corrector(simulator.screen)
   match corrector.calibrate([session]) {
@@ -42,14 +24,14 @@ fn left_out_of(session: Session) -> List<Pixel> {
 
 test "calibration cuts the error in later use to a third" (seed: u16) {
   var tracker = Tracker(seed)
-  corrector = calibrated(tracker.session(6, 5))
+  corrector = adopting([tracker.session(6, 5)], span: 1)
   later = tracker.browse(30)
   expect miss(corrector, later) < miss(Corrector(simulator.screen), later) / 3.0
 }
 
 test "a list, a batch and single samples give the same positions" {
   var tracker = Tracker(12)
-  corrector = calibrated(tracker.session(5, 5))
+  corrector = adopting([tracker.session(5, 5)], span: 1)
   list = tracker.record(Pixel { x: 1800, y: 1000 }, each(0, 1, 5, 6, 16, 20, 22, 1000))
   (of_list, of_batch) = (corrector.correct_all(list), corrector.correct(Samples.of(list)))
   expect of_list.size == list.size and of_batch.size == list.size
@@ -87,7 +69,7 @@ test "a correction changes only to one that's better at the targets left out" (s
   var corrector = Corrector(simulator.screen)
   for Sitting { seed, columns, rows, offset, sway, skew } in sittings {
     var tracker = Tracker { ..Tracker(seed), offset: F64(offset), sway: F64(sway) }
-    session = skewed(tracker.session(columns, rows), F32(skew), pixel => pixel.x % 3 == 0)
+    session = shifted_where(tracker.session(columns, rows), F32(skew), pixel => pixel.x % 3 == 0)
     before = corrector
     if corrector.calibrate([session]) is :adopted(trial) {
       unseen = session.looks.filter(look => trial.left_out.has(look.target))
@@ -104,21 +86,21 @@ test "what's recorded at the targets left out has no effect on the fit" {
   var tracker = Tracker(2)
   session = tracker.session(5, 5)
   left_out = left_out_of(session)
-  var changed = skewed(session, 15.0, pixel => left_out.has(pixel))
+  var changed = shifted_where(session, 15.0, pixel => left_out.has(pixel))
   for edit look in changed.looks {
     if left_out.has(look.target) { look.samples[0].head.z += 200.0 }
   }
 
-  expect calibrated(changed).mapper.fit == calibrated(session).mapper.fit
+  expect adopting([changed], span: 1).mapper.fit == adopting([session], span: 1).mapper.fit
 }
 
 test "a fit that's only good where it was fitted is refused" {
   var tracker = Tracker(3)
-  var corrector = calibrated(tracker.session(5, 5))
+  var corrector = adopting([tracker.session(5, 5)], span: 1)
   before = corrector.mapper.fit
   session = tracker.session(5, 5)
   left_out = left_out_of(session)
-  outcome = corrector.calibrate([skewed(session, 80.0, pixel => not left_out.has(pixel))])
+  outcome = corrector.calibrate([shifted_where(session, 80.0, pixel => not left_out.has(pixel))])
   expect outcome is :kept(trial) and trial.proposed.others < trial.current.others
   expect corrector.mapper.fit == before
 }
@@ -129,8 +111,8 @@ test "a fit that wins at the targets left out but spoils the others is refused" 
   left_out = left_out_of(session)
 
   // One bad corner pulls every fit to the left, which happens to suit the targets left out.
-  lucky = skewed(session, 40.0, pixel => left_out.has(pixel))
-  pulled = skewed(lucky, 140.0, pixel => pixel == session.looks[0].target)
+  lucky = shifted_where(session, 40.0, pixel => left_out.has(pixel))
+  pulled = shifted_where(lucky, 140.0, pixel => pixel == session.looks[0].target)
   var corrector = Corrector(simulator.screen)
   expect corrector.calibrate([pulled]) is :kept(trial)
     and trial.proposed.left_out < trial.current.left_out
@@ -139,14 +121,14 @@ test "a fit that wins at the targets left out but spoils the others is refused" 
 test "a tie keeps the current correction" {
   var tracker = Tracker(5)
   session = tracker.session(5, 5)
-  var corrector = calibrated(session)
+  var corrector = adopting([session], span: 1)
   expect corrector.calibrate([session]) is :kept(trial)
     and trial.proposed.left_out == trial.current.left_out
 }
 
 test "a tracker that has slipped is calibrated again" {
   var tracker = Tracker(6)
-  var corrector = calibrated(tracker.session(5, 5))
+  var corrector = adopting([tracker.session(5, 5)], span: 1)
   tracker.offset = -40.0
   later = tracker.browse(30)
   slipped = miss(corrector, later)
@@ -165,12 +147,12 @@ test "a user with one eye can calibrate and point" {
     for edit sample in look.samples { sample.left = Eye.lost() }
   }
 
-  expect miss(calibrated(session), later.looks) < 18.0
+  expect miss(adopting([session], span: 1), later.looks) < 18.0
 }
 
 test "a calibration that fails changes nothing" {
   var tracker = Tracker(8)
-  var corrector = calibrated(tracker.session(4, 4))
+  var corrector = adopting([tracker.session(4, 4)], span: 1)
   before = corrector
   expect corrector.calibrate([tracker.session(2, 4)]) fails :too_few_targets(8)
   expect corrector == before
@@ -206,7 +188,7 @@ test "the map's buttons catch 95% at each target, whichever correction is in use
   var corrector = Corrector(simulator.screen)
   for Sitting { seed, columns, rows, offset, sway, skew } in sittings {
     var tracker = Tracker { ..Tracker(seed), offset: F64(offset), sway: F64(sway) }
-    session = skewed(tracker.session(columns, rows), F32(skew), pixel => pixel.x % 3 == 0)
+    session = shifted_where(tracker.session(columns, rows), F32(skew), pixel => pixel.x % 3 == 0)
     _ = corrector.calibrate([session])
     for look in session.looks { expect hit_rate(corrector, [look]) >= 0.95 }
   }
@@ -214,7 +196,7 @@ test "the map's buttons catch 95% at each target, whichever correction is in use
 
 test "the map's buttons catch 95% of later clicks, and are larger in the corners" {
   var tracker = Tracker(each(0..5))
-  corrector = calibrated(tracker.session(6, 5))
+  corrector = adopting([tracker.session(6, 5)], span: 1)
   expect hit_rate(corrector, tracker.browse(200)) >= 0.95
 
   button = corrector.map.button_at(Pixel { x: 960, y: 540 }) else panic("the middle is measured")
@@ -227,7 +209,7 @@ test "the map allows for eyes that settle somewhere else in each look" {
   var rate = 0.0
   for seed in 0..10 {
     var tracker = Tracker { ..Tracker(seed), wander: 10.0 }
-    rate += hit_rate(calibrated(tracker.session(6, 5)), tracker.browse(100)) / 10.0
+    rate += hit_rate(adopting([tracker.session(6, 5)], span: 1), tracker.browse(100)) / 10.0
   }
 
   expect rate >= 0.95
@@ -236,7 +218,7 @@ test "the map allows for eyes that settle somewhere else in each look" {
 test "giving the same session again doesn't shrink the buttons" {
   var tracker = Tracker(9)
   session = tracker.session(4, 4)
-  var corrector = calibrated(session)
+  var corrector = adopting([session], span: 1)
   before = corrector.map
   _ = corrector.calibrate([session])
   expect corrector.map == before
@@ -252,7 +234,7 @@ test "a click zooms in before calibration, and in a corner where the eyes were l
     (sample.left, sample.right) = (Eye.lost(), Eye.lost())
   }
 
-  map = calibrated(session).map
+  map = adopting([session], span: 1).map
   expect map.should_zoom(Pixel { x: 50, y: 50 }, huge)
   expect not map.should_zoom(Pixel { x: 1900, y: 50 }, huge)
 }
@@ -304,7 +286,7 @@ test "a perfect tracker is left alone, even with its targets in one line" {
 
 test "a glance at the keyboard stays at the bottom edge" {
   var tracker = Tracker(11)
-  corrector = calibrated(tracker.session(6, 5))
+  corrector = adopting([tracker.session(6, 5)], span: 1)
   x = each(0, 960, 1919)
   for y in 1400..=2160 by 20 {
     eye = Eye { x: F32(x), y: F32(y) }
@@ -365,10 +347,10 @@ fn stand_ins_for(sessions: [Session], current: Correction) -> List<(Pixel, Corre
 test "a correction that's refused has no effect on the map" {
   var tracker = Tracker(3)
   first = tracker.session(5, 5)
-  var corrector = calibrated(first)
+  var corrector = adopting([first], span: 1)
   session = tracker.session(5, 5)
   left_out = left_out_of(session)
-  sessions = [skewed(session, 80.0, pixel => not left_out.has(pixel))]
+  sessions = [shifted_where(session, 80.0, pixel => not left_out.has(pixel))]
   expect corrector.calibrate(sessions) is :kept(_)
 
   stand_ins = stand_ins_for([first], Correction.identity())
@@ -455,7 +437,7 @@ test "a target's button holds 95% of where the eyes pointed, even past an edge" 
 test "one more look that changes no correction doesn't halve the buttons" {
   var tracker = Tracker(0)
   session = tracker.session(4, 4)
-  var corrector = calibrated(session)
+  var corrector = adopting([session], span: 1)
   before = corrector.map
   extra = Session { looks: [tracker.look(session.looks[0].target)] }
   expect corrector.calibrate([session, extra]) is :kept(_)
@@ -511,7 +493,7 @@ test "a click zooms in where a bad corner's positions land" {
   var tracker = Tracker(0)
   session = tracker.session(6, 5)
   corner = session.looks[0].target
-  drifting = skewed(session, 700.0, pixel => pixel == corner)
+  drifting = shifted_where(session, 700.0, pixel => pixel == corner)
   var corrector = Corrector(simulator.screen)
   _ = corrector.calibrate([drifting])
   expect misclick_rate(corrector, drifting.looks[0], Button { width: 400, height: 400 }) <= 0.05
@@ -531,7 +513,7 @@ fn Check.session(self) -> Session {
     look
   })
 
-  skewed(Session { looks }, 6.0 * F32(@skew), pixel => (pixel.x + pixel.y) % 3 == 0)
+  shifted_where(Session { looks }, 6.0 * F32(@skew), pixel => (pixel.x + pixel.y) % 3 == 0)
 }
 
 // Three places along one axis, from the start of one of the cells to the end of the other.
@@ -541,10 +523,6 @@ fn spaced(cells: (Line, Line), side: Int) -> [Int; 3] {
 }
 
 fn cell_at(pixel: Pixel) -> (Int, Int) { (pixel.x / 240, pixel.y / 135) }
-
-fn cell_corners() -> List<Pixel> {
-  List.filled_by(64, i => Pixel { x: i % 8 * 240, y: i / 8 * 135 })
-}
 
 // The rules for one map, a cell at a time. `fresh` is what the calibration gives by itself.
 fn plain_size(pixel: Pixel, fresh: ZoomMap, earlier: Button?, needs: [Need]) -> Button? {

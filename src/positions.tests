@@ -1,9 +1,9 @@
 import random
+import /test/helpers { position_at, seated }
 import ./correction { Correction, EyeCorrection }
 import ./samples { Eye, Head }
 
 const full_hd = Screen { width: 1920, height: 1080 }
-const seated = Head { x: 0.0, y: 0.0, z: 600.0 }
 
 fn check_against_plain(fit: Correction, size: Screen, list: [Sample]) {
   mapper = Mapper(fit, size)
@@ -115,24 +115,23 @@ test "a list that's shared among threads comes back in order" {
 
   found = correct_batch(Mapper(Correction.identity(), full_hd), Samples.of(list))
   expect found.size == list.size
-  for i in 0..list.size { expect found.at(i) == at(i % 1900, i / 1900, :left) }
+  for i in 0..list.size { expect found.at(i) == position_at(i % 1900, i / 1900, :left) }
 }
 
 fn uncorrected(left: Eye, right: Eye, head: Head = seated) -> Position? {
   correct_one(Mapper(Correction.identity(), full_hd), Sample { left, right, head })
 }
 
-fn at(x: Int, y: Int, eyes: Eyes) -> Position { Position { pixel: Pixel { x, y }, eyes } }
-
 test "two eyes are averaged, and rounded to the nearest pixel" {
-  expect uncorrected(Eye { x: 100.0, y: 200.0 }, Eye { x: 111.4, y: 220.6 }) == at(106, 210, :both)
+  expect uncorrected(Eye { x: 100.0, y: 200.0 }, Eye { x: 111.4, y: 220.6 })
+    == position_at(106, 210, :both)
 }
 
 test "a blinking or lost eye is masked" {
   good = Eye { x: 100.0, y: 200.0 }
   bad = each(Eye.lost(), Eye { x: 500.0, y: 900.0, openness: 0.3 }, Eye { x: F32.nan(), y: 1.0 })
-  expect uncorrected(good, bad) == at(100, 200, :left)
-  expect uncorrected(bad, good) == at(100, 200, :right)
+  expect uncorrected(good, bad) == position_at(100, 200, :left)
+  expect uncorrected(bad, good) == position_at(100, 200, :right)
   expect uncorrected(bad, bad) is none
 }
 
@@ -142,6 +141,6 @@ test "a lost head yields no position" {
 }
 
 test "a look past an edge gives that edge" {
-  expect uncorrected(Eye { x: -40.0, y: 1079.6 }, Eye.lost()) == at(0, 1079, :left)
-  expect uncorrected(Eye { x: 1920.0, y: -0.6 }, Eye.lost()) == at(1919, 0, :left)
+  expect uncorrected(Eye { x: -40.0, y: 1079.6 }, Eye.lost()) == position_at(0, 1079, :left)
+  expect uncorrected(Eye { x: 1920.0, y: -0.6 }, Eye.lost()) == position_at(1919, 0, :left)
 }

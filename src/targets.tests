@@ -1,13 +1,9 @@
-import ./samples { Eye, Head }
+import /test/helpers { reading }
+import ./samples { Eye }
 
 const square = Screen { width: 1000, height: 1000 }
 
-fn sample_at(x: Int, y: Int) -> Sample {
-  eye = Eye { x: F32(x), y: F32(y) }
-  Sample { left: eye, right: eye, head: Head { x: 0.0, y: 0.0, z: 600.0 } }
-}
-
-fn look_at(x: Int, y: Int) -> Look { Look { target: Pixel { x, y }, samples: [sample_at(x, y)] } }
+fn look_at(x: Int, y: Int) -> Look { Look { target: Pixel { x, y }, samples: [reading(x, y)] } }
 
 // Targets are 100 pixels apart.
 fn grid(columns: Size, rows: Size) -> Session {
@@ -43,7 +39,7 @@ test "repeated targets, and those with no valid sample, don't count toward the n
 
 test "a glance away is judged, but isn't fitted to" {
   var session = grid(3, 3)
-  session.looks[0].samples = [sample_at(700, 500)] + List.filled_by(9, i => sample_at(i, 9 - i))
+  session.looks[0].samples = [reading(700, 500)] + List.filled_by(9, i => reading(i, 9 - i))
   target = gather([session], square)[0]
   var fitted = List<F32>()
   target.each_steady(:left, sample => fitted.push(sample.left.x))

@@ -1,15 +1,11 @@
 // Aims, on a corrector that hasn't been calibrated, so that each position is just what was read.
 
-import gaze { Corrector, Eye, Head, Pixel, Sample, Screen }
+import gaze { Corrector, Pixel, Sample, Screen }
+import ./helpers { blink, reading, screen }
 import ./model
 
-const screen = Screen { width: 1920, height: 1080 }
-
 // None stands for a blink.
-fn sample_at(pixel: Pixel?) -> Sample {
-  eye = pixel.map(at => Eye { x: F32(at.x), y: F32(at.y) }) else Eye.lost()
-  Sample { left: eye, right: eye, head: Head { x: 0.0, y: 0.0, z: 600.0 } }
-}
+fn sample_at(pixel: Pixel?) -> Sample { pixel.map(seen => reading(seen.x, seen.y)) else blink }
 
 fn aim_of(points: [(Int, Int)], span: Int, radius: Int) -> Pixel? {
   Corrector(screen, span, radius).aim(points.map(((x, y)) => sample_at(Pixel { x, y })))

@@ -1,84 +1,48 @@
 // From the spoken word to the click, through the public calls alone.
 
-import gaze {
-  Answer, Button, Corrector, Eye, Head, Look, Pixel, Sample, Screen, Session, View, ZoomMap,
-}
+import gaze { Answer, Button, Corrector, Eye, Head, Look, Pixel, Sample, Screen, Session, View }
 import /demo/simulator { Tracker }
-
-const screen = Screen { width: 1920, height: 1080 }
-const middle = Pixel { x: 960, y: 540 }
-const seated = Head { x: 0.0, y: 0.0, z: 600.0 }
-
-fn size(width: Int, height: Int) -> Button { Button { width, height } }
-
-// Both eyes read 40 px to the right of the point that she looks at.
-fn at(x: Int, y: Int) -> Sample {
-  eye = Eye { x: F32(x + 40), y: F32(y) }
-  Sample { left: eye, right: eye, head: seated }
-}
-
-// 30 targets. Each look has four runs of five samples, of which the first and the last are off.
-fn session() -> Session {
-  Session {
-    looks: List.filled_by(30, i => {
-      (x, y) = (96 + 345 * (i % 6), 54 + 243 * (i / 6))
-      samples = [-1, 0, 0, 1][..].flat_map(
-        off => [-20, -10, 0, 10, 20][..].map(tremor => at(x + 30 * off + tremor, y + 15 * off))
-      )
-
-      Look { target: Pixel { x, y }, samples }
-    }),
-  }
-}
-
-fn adopting(recorded: Session, span: Int = 5) -> Corrector {
-  var corrector = Corrector(screen, span, radius: 25)
-  expect corrector.calibrate([recorded]) is :adopted(_)
-  corrector
-}
-
-fn is_everywhere(map: ZoomMap, button: Button?) -> Bool {
-  every i in 0..64 {
-    map.button_at(Pixel { x: i % 8 * 240, y: i / 8 * 135 }) == button
-  }
-}
+import ./helpers { adopting, blink, full, is_everywhere, looking_at, middle, screen, seated, size }
 
 test "aims need smaller buttons than positions do" {
-  corrector = adopting(session())
+  corrector = adopting([full()])
   expect corrector.map.button_at(middle) == size(101, 31)
   expect is_everywhere(corrector.click_map, size(61, 31))
 }
 
 test "a remainder at the start of each look is left out of the click map" {
-  var longer = session()
-  for edit look in longer.looks { look.samples = List.filled(3, at(960, 540)) + look.samples }
-  expect is_everywhere(adopting(longer).click_map, size(61, 31))
+  var longer = full()
+  for edit look in longer.looks {
+    look.samples = List.filled(3, looking_at(960, 540)) + look.samples
+  }
+
+  expect is_everywhere(adopting([longer]).click_map, size(61, 31))
 }
 
 test "with a span of 1, the two maps are the same" {
-  corrector = adopting(session(), span: 1)
+  corrector = adopting([full()], span: 1)
   expect corrector.click_map.button_at(middle) == size(101, 31)
   expect corrector.click_map == corrector.map
 }
 
 test "a span that's longer than the looks measures nothing, and the calibration stands" {
-  corrector = adopting(session(), span: 21)
-  expect corrector.map == adopting(session()).map
+  corrector = adopting([full()], span: 21)
+  expect corrector.map == adopting([full()]).map
   expect is_everywhere(corrector.click_map, none)
 }
 
 test "a target with no aim measures no cell" {
-  var hurried = session()
+  var hurried = full()
   hurried.looks[0].samples.remove_range(0, 8)
   hurried.looks[0].samples.truncate(4)
-  corrector = adopting(hurried)
+  corrector = adopting([hurried])
   expect corrector.map.button_at(Pixel { x: 96, y: 54 }) is not none
   expect corrector.click_map.button_at(Pixel { x: 96, y: 54 }) is none
   expect corrector.click_map.button_at(middle) == size(61, 31)
 }
 
 test "an adoption or a full calibration replaces the click map, and a failure doesn't" {
-  var corrector = adopting(session()), hurried = session()
+  var corrector = adopting([full()]), hurried = full()
   for edit look in hurried.looks { look.samples.truncate(4) }
   expect corrector.calibrate([Session { looks: copy hurried.looks[..8] }]) fails :too_few_targets(8)
   expect is_everywhere(corrector.click_map, size(61, 31))
@@ -86,12 +50,12 @@ test "an adoption or a full calibration replaces the click map, and a failure do
   expect corrector.calibrate([hurried]) is :adopted(_)
   expect is_everywhere(corrector.click_map, none)
 
-  var steady = session()
+  var steady = full()
   for edit look in steady.looks {
-    look.samples = List.filled(5, at(look.target.x, look.target.y))
+    look.samples = List.filled(5, looking_at(look.target.x, look.target.y))
   }
 
-  var keeping = adopting(session())
+  var keeping = adopting([full()])
   expect keeping.calibrate([steady]) is :kept(_)
   expect is_everywhere(keeping.click_map, size(1, 1))
 }
@@ -132,10 +96,8 @@ test "if each sample is repeated for a whole span, the two maps are the same" (
   }
 }
 
-const blink = Sample { left: Eye.lost(), right: Eye.lost(), head: seated }
-
-fn look_at(x: Int, y: Int) -> List<Sample> { List.filled(5, at(x, y)) }
-fn along(xs: [Int]) -> List<Sample> { xs.map(x => at(x, 300)) }
+fn span_at(x: Int, y: Int) -> List<Sample> { List.filled(5, looking_at(x, y)) }
+fn along(xs: [Int]) -> List<Sample> { xs.map(x => looking_at(x, 300)) }
 fn click(x: Int, y: Int) -> Answer { :click(Pixel { x, y }) }
 
 // Returns the answer's view, which has to have this center and factor.
@@ -147,16 +109,17 @@ fn expect_zoom(answer: Answer, x: Int, y: Int, factor: Int) -> View {
 
 test "where nothing was measured, an aim says to calibrate again" {
   side = each(Int.min_value(), 0, 1, 61, 5000, Int.max_value())
-  expect adopting(session(), span: 21).answer(List.filled(21, at(500, 300)), size(side, side))
+  expect adopting([full()], span: 21)
+      .answer(List.filled(21, looking_at(500, 300)), size(side, side))
     == :calibrate_again
 
   fresh = Corrector(screen, span: 5, radius: 25)
-  expect fresh.answer(look_at(500, 300), size(side, side)) == :calibrate_again
+  expect fresh.answer(span_at(500, 300), size(side, side)) == :calibrate_again
   expect fresh.answer(List.filled(5, blink), size(side, side)) == :wait
 }
 
 test "a click takes the last span of samples, despite a blink and a glance" {
-  (corrector, button) = (adopting(session()), size(61, 31))
+  (corrector, button) = (adopting([full()]), size(61, 31))
   shaky = along([500, 510]) + [blink] + along([490, 900])
   expect corrector.answer(shaky, button) == click(500, 300)
   expect corrector.answer(along([100; 9]) + shaky, button) == click(500, 300)
@@ -164,79 +127,79 @@ test "a click takes the last span of samples, despite a blink and a glance" {
 }
 
 test "a click waits for more than half of a span of positions" {
-  (corrector, button) = (adopting(session()), size(61, 31))
+  (corrector, button) = (adopting([full()]), size(61, 31))
   expect corrector.answer(along([500, 510]), button) == :wait
   expect corrector.answer(along([500; 9]) + List.filled(3, blink), button) == :wait
   expect corrector.answer([], button) == :wait
 }
 
 test "a position that's just at the radius counts" {
-  (corrector, button) = (adopting(session()), size(61, 31))
+  (corrector, button) = (adopting([full()]), size(61, 31))
   expect corrector.answer(along([475, 500, 525, 100, 900]), button) == click(500, 300)
   expect corrector.answer(along([474, 500, 525, 100, 900]), button) == :wait
 }
 
 test "a small button is zoomed in on just far enough, and then clicked" {
-  corrector = adopting(session())
-  _ = expect_zoom(corrector.answer(look_at(500, 300), size(60, 31)), 500, 300, 2)
-  view = expect_zoom(corrector.answer(look_at(500, 300), size(16, 16)), 500, 300, 4)
-  expect corrector.answer(look_at(1001, 499), size(16, 16), view) == click(510, 289)
+  corrector = adopting([full()])
+  _ = expect_zoom(corrector.answer(span_at(500, 300), size(60, 31)), 500, 300, 2)
+  view = expect_zoom(corrector.answer(span_at(500, 300), size(16, 16)), 500, 300, 4)
+  expect corrector.answer(span_at(1001, 499), size(16, 16), view) == click(510, 289)
 }
 
 test "a corner comes to the middle, and a blank point clicks the nearest pixel" {
-  corrector = adopting(session())
-  view = expect_zoom(corrector.answer(look_at(5, 5), size(16, 16)), 5, 5, 4)
-  expect corrector.answer(look_at(900, 560), size(16, 16), view) == click(0, 10)
+  corrector = adopting([full()])
+  view = expect_zoom(corrector.answer(span_at(5, 5), size(16, 16)), 5, 5, 4)
+  expect corrector.answer(span_at(900, 560), size(16, 16), view) == click(0, 10)
 }
 
 test "a single pixel takes two zooms, since one would hide what she may have aimed at" {
-  corrector = adopting(session())
-  first = expect_zoom(corrector.answer(look_at(500, 300), size(1, 1)), 500, 300, 31)
-  second = expect_zoom(corrector.answer(look_at(1022, 540), size(1, 1), first), 502, 300, 62)
-  expect corrector.answer(look_at(960, 540), size(1, 1), second) == click(502, 300)
+  corrector = adopting([full()])
+  first = expect_zoom(corrector.answer(span_at(500, 300), size(1, 1)), 500, 300, 31)
+  second = expect_zoom(corrector.answer(span_at(1022, 540), size(1, 1), first), 502, 300, 62)
+  expect corrector.answer(span_at(960, 540), size(1, 1), second) == click(502, 300)
 }
 
 fn without_top_or_left() -> Corrector {
-  adopting(Session {
-    looks: session().looks.filter(look => look.target.x > 96 and look.target.y > 54),
-  })
+  adopting([
+    Session { looks: full().looks.filter(look => look.target.x > 96 and look.target.y > 54) },
+  ])
 }
 
 test "where the aim has no size, the factor doubles until it's 64" {
   (corrector, button) = (without_top_or_left(), size(500, 500))
   expect corrector.click_map.button_at(Pixel { x: 100, y: 100 }) is none
-  var view = expect_zoom(corrector.answer(look_at(100, 100), button), 100, 100, 2)
-  expect corrector.answer(look_at(980, 560), button, view) == click(110, 110)
+  var view = expect_zoom(corrector.answer(span_at(100, 100), button), 100, 100, 2)
+  expect corrector.answer(span_at(980, 560), button, view) == click(110, 110)
 
   for factor in [4, 8, 16, 32, 64] {
-    view = expect_zoom(corrector.answer(look_at(100, 100), button, view), 0, 0, factor)
+    view = expect_zoom(corrector.answer(span_at(100, 100), button, view), 0, 0, factor)
   }
 
-  expect corrector.answer(look_at(100, 100), button, view) == :calibrate_again
+  expect corrector.answer(span_at(100, 100), button, view) == :calibrate_again
 }
 
 test "a factor that can't be doubled isn't raised to 64" {
   (corrector, button) = (without_top_or_left(), size(1, 1))
-  first = expect_zoom(corrector.answer(look_at(960, 540), button), 960, 540, 31)
-  second = expect_zoom(corrector.answer(look_at(100, 100), button, first), 932, 525, 62)
-  expect corrector.answer(look_at(100, 100), button, second) == :calibrate_again
+  first = expect_zoom(corrector.answer(span_at(960, 540), button), 960, 540, 31)
+  second = expect_zoom(corrector.answer(span_at(100, 100), button, first), 932, 525, 62)
+  expect corrector.answer(span_at(100, 100), button, second) == :calibrate_again
 }
 
 test "if the middle has no size, a large button is still clicked, but nothing is zoomed" {
-  corrector = adopting(Session { looks: session().looks.filter(look => look.target.x < 960) })
-  expect corrector.answer(look_at(500, 300), size(61, 31)) == click(500, 300)
-  expect corrector.answer(look_at(500, 300), size(60, 31)) == :calibrate_again
+  corrector = adopting([Session { looks: full().looks.filter(look => look.target.x < 960) }])
+  expect corrector.answer(span_at(500, 300), size(61, 31)) == click(500, 300)
+  expect corrector.answer(span_at(500, 300), size(60, 31)) == :calibrate_again
 }
 
 test "the largest button is clicked in any view, and one with no area never is" {
-  corrector = adopting(session())
+  corrector = adopting([full()])
   view = expect_zoom(
-    corrector.answer(look_at(500, 300), size(each(Int.min_value(), 0), 99)),
+    corrector.answer(span_at(500, 300), size(each(Int.min_value(), 0), 99)),
     500,
     300,
     31,
   )
-  expect corrector.answer(look_at(960, 540), size(Int.max_value(), Int.max_value()), view)
+  expect corrector.answer(span_at(960, 540), size(Int.max_value(), Int.max_value()), view)
     == click(500, 300)
 }
 

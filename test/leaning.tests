@@ -1,32 +1,26 @@
 // Leaning steadily during a session, through the public calls alone.
 
-import gaze { Corrector, Eye, Head, Look, Pixel, Sample, Screen, Session }
+import gaze { Corrector, Eye, Head, Pixel, Sample, Session }
 import /demo/simulator { Tracker }
-
-const screen = Screen { width: 1920, height: 1080 }
+import ./helpers { full_xs, full_ys, grid, screen, seated }
 
 // The picture shrinks as she leans back, and is a little wider at the bottom than at the top.
-fn reading(at: Pixel, z: Int, knock: F32) -> Sample {
+fn warped(at: Pixel, z: Int, knock: F32) -> Sample {
   (x, y) = (F32(at.x - 960), F32(at.y - 540))
   stretch = 600.0 / F32(z)
   eye = Eye { x: 960.0 + x * (stretch + 0.02 * y / 540.0) + knock, y: 540.0 + y * stretch }
   Sample { left: eye, right: eye, head: Head { x: 0.0, y: 0.0, z: F32(z) } }
 }
 
-// 30 targets, row by row. `z_at` is given each one's number.
+// `z_at` is given each target's number.
 fn session(knock: F32, z_at: fn(Int) -> Int) -> Session {
-  Session {
-    looks: List.filled_by(30, i => {
-      target = Pixel { x: 96 + 345 * (i % 6), y: 54 + 243 * (i / 6) }
-      Look { target, samples: List.filled(60, reading(target, z_at(i), knock)) }
-    }),
-  }
+  grid(full_xs, full_ys, (i, target) => List.filled(60, warped(target, z_at(i), knock)))
 }
 
 fn expect_within_10_pixels(corrector: Corrector, knock: F32) {
   for (at, z) in [(Pixel { x: 1700, y: 540 }, 550), (Pixel { x: 1821, y: 54 }, 600)] {
     Pixel { x, y } =
-      corrector.correct_one(reading(at, z, knock))?.pixel else panic("both eyes are valid")
+      corrector.correct_one(warped(at, z, knock))?.pixel else panic("both eyes are valid")
     expect F64(x - at.x).hypot(F64(y - at.y)) <= 10.0
   }
 }
@@ -52,7 +46,6 @@ fn Lean.at(self, i: Int, columns: Lines) -> F32 {
 
 // How far the pointer moves if her head does and the eyes' reading doesn't, for a few such moves.
 fn head_effects(corrector: Corrector) -> List<Int> {
-  seated = Head { x: 0.0, y: 0.0, z: 600.0 }
   heads = [Head { ..seated, x: 80.0 }, Head { ..seated, y: 80.0 }, Head { ..seated, z: 680.0 }]
   [Eye { x: 500.0, y: 700.0 }, Eye { x: 1400.0, y: 400.0 }][..].flat_map(eye => {
     from = pointer(corrector, eye, seated)

@@ -1,13 +1,8 @@
 // One calibration after another, through the public calls alone. The tracker here has no noise, so
 // each position has one right answer.
 
-import gaze {
-  Button, Corrector, Eye, Eyes, Head, Look, Pixel, Position, Sample, Screen, Session, Trial,
-}
-
-const screen = Screen { width: 1920, height: 1080 }
-const middle = Pixel { x: 960, y: 540 }
-const seated = Head { x: 0.0, y: 0.0, z: 600.0 }
+import gaze { Button, Corrector, Eye, Eyes, Head, Pixel, Sample, Session, Trial }
+import ./helpers { adopting, full_xs, full_ys, grid, middle, position_at, screen, seated }
 
 // In pixels.
 data Shift { x: F32 = 0.0, y: F32 = 0.0 }
@@ -48,38 +43,24 @@ fn Tracker.read(self, at: Pixel, shift: Shift, share: F32, head: Head) -> Eye {
   Eye { x: 960.0 + (x - 960.0) / shrink, y: 540.0 + (y - 540.0) / shrink }
 }
 
-// 30 targets, row by row. `sample_at` is given each one's number and pixel.
+// `sample_at` is given each target's number and pixel.
 fn session_of(sample_at: fn(Int, Pixel) -> Sample) -> Session {
-  Session {
-    looks: List.filled_by(30, i => {
-      target = Pixel { x: 96 + 345 * (i % 6), y: 54 + 243 * (i / 6) }
-      Look { target, samples: List.filled(20, sample_at(i, target)) }
-    }),
-  }
+  grid(full_xs, full_ys, (i, target) => List.filled(20, sample_at(i, target)))
 }
 
 fn Tracker.still_session(self, eyes: Eyes = :both, head: Head = seated) -> Session {
   session_of((_, target) => @sample(target, eyes, head))
 }
 
-// A new corrector that has adopted each of these sessions in turn.
-fn adopting(sessions: [Session]) -> Corrector {
-  var corrector = Corrector(screen)
-  for session in sessions { expect corrector.calibrate([session]) is :adopted(_) }
-  corrector
-}
-
-fn at(x: Int, y: Int, eyes: Eyes) -> Position { Position { pixel: Pixel { x, y }, eyes } }
-
 test "no eye is fitted at first, and two are averaged" {
   corrector = Corrector(screen)
   expect corrector.fitted_eyes() is none
-  expect corrector.correct_one(squinting.sample(middle)) == at(980, 600, :both)
+  expect corrector.correct_one(squinting.sample(middle)) == position_at(980, 600, :both)
 }
 
 test "the eyes that are fitted are the ones that the last adopted session saw" {
   (first, second) = (each(Eyes.all), each(Eyes.all))
-  var corrector = adopting([squinting.still_session(first)])
+  var corrector = adopting([squinting.still_session(first)], span: 1)
   expect corrector.fitted_eyes() == first
   expect corrector.calibrate([squinting.knocked().still_session(second)]) is :adopted(_)
   expect corrector.fitted_eyes() == second
@@ -87,32 +68,32 @@ test "the eyes that are fitted are the ones that the last adopted session saw" {
 
 test "an eye that was missed is used again once it's fitted" {
   knocked = squinting.knocked()
-  corrector = adopting([squinting.still_session(:left), knocked.still_session()])
+  corrector = adopting([squinting.still_session(:left), knocked.still_session()], span: 1)
   expect corrector.fitted_eyes() == :both
-  expect corrector.correct_one(knocked.sample(middle)) == at(960, 540, :both)
+  expect corrector.correct_one(knocked.sample(middle)) == position_at(960, 540, :both)
 }
 
 test "a session that misses an eye but isn't adopted leaves both fitted" {
-  var corrector = adopting([squinting.still_session()])
+  var corrector = adopting([squinting.still_session()], span: 1)
   expect corrector.calibrate([squinting.still_session(:left)]) is :kept(trial)
     and trial.proposed == trial.current
   expect corrector.fitted_eyes() == :both
-  expect corrector.correct_one(squinting.sample(middle)) == at(960, 540, :both)
+  expect corrector.correct_one(squinting.sample(middle)) == position_at(960, 540, :both)
 }
 
 test "an eye that calibration missed doesn't pull the pointer away" {
-  corrector = adopting([squinting.still_session(:left)])
+  corrector = adopting([squinting.still_session(:left)], span: 1)
   expect corrector.fitted_eyes() == :left
-  expect corrector.correct_one(squinting.sample(middle)) == at(960, 540, :left)
-  expect corrector.correct_one(squinting.sample(middle, :right)) == at(960, 660, :right)
+  expect corrector.correct_one(squinting.sample(middle)) == position_at(960, 540, :left)
+  expect corrector.correct_one(squinting.sample(middle, :right)) == position_at(960, 660, :right)
 }
 
 test "an eye whose correction is from before a knock doesn't pull the pointer away" {
   knocked = squinting.knocked()
-  corrector = adopting([squinting.still_session(), knocked.still_session(:left)])
+  corrector = adopting([squinting.still_session(), knocked.still_session(:left)], span: 1)
   expect corrector.fitted_eyes() == :left
-  expect corrector.correct_one(knocked.sample(middle)) == at(960, 540, :left)
-  expect corrector.correct_one(knocked.sample(middle, :right)) == at(1010, 540, :right)
+  expect corrector.correct_one(knocked.sample(middle)) == position_at(960, 540, :left)
+  expect corrector.correct_one(knocked.sample(middle, :right)) == position_at(1010, 540, :right)
 }
 
 // The tracker loses `hidden` at the first `lost_at` targets.
@@ -145,7 +126,7 @@ test "after any adoption, two valid eyes point at what she looks at" (glares: Gl
     if corrector.calibrate([session]) is :adopted(trial) {
       seen = session.looks[glare.lost_at..].count(look => not trial.left_out.has(look.target))
       eyes = if 2 * seen >= 30 - trial.left_out.size { Eyes.both } else { glare.other_eye() }
-      expect corrector.correct_one(glare.tracker().sample(middle)) == at(960, 540, eyes)
+      expect corrector.correct_one(glare.tracker().sample(middle)) == position_at(960, 540, eyes)
       fitted = eyes
     }
 
@@ -181,24 +162,25 @@ fn Tracker.moving_session(self, eyes: Eyes = :both) -> Session {
 
 test "holding still doesn't make it forget the head" {
   knocked = dragging.knocked()
-  corrector = adopting([dragging.moving_session(), knocked.still_session(head: head_at(20.0, 0.0))])
+  corrector =
+    adopting([dragging.moving_session(), knocked.still_session(head: head_at(20.0, 0.0))], span: 1)
   head = each(head_at(20.0, 0.0), head_at(50.0, 30.0), head_at(-30.0, 0.0))
-  expect corrector.correct_one(knocked.sample(middle, :both, head)) == at(960, 540, :both)
+  expect corrector.correct_one(knocked.sample(middle, :both, head)) == position_at(960, 540, :both)
 }
 
 test "a direction in which the head moved is fitted afresh, and the other is kept" {
   knocked = Tracker { ..dragging.knocked(), drag: Shift { x: 2.0, y: 1.0 } }
   nodding = session_of((i, target) => knocked.sample(target, :both, head_at(20.0, swayed(i).y)))
-  corrector = adopting([dragging.moving_session(), nodding])
+  corrector = adopting([dragging.moving_session(), nodding], span: 1)
   expect corrector.correct_one(knocked.sample(middle, :both, head_at(50.0, 30.0)))
-    == at(960, 540, :both)
+    == position_at(960, 540, :both)
 }
 
 test "a still session alone teaches it nothing about the head" {
   knocked = dragging.knocked()
-  corrector = adopting([knocked.still_session(head: head_at(20.0, 0.0))])
+  corrector = adopting([knocked.still_session(head: head_at(20.0, 0.0))], span: 1)
   expect corrector.correct_one(knocked.sample(middle, :both, head_at(50.0, 30.0)))
-    == at(1020, 600, :both)
+    == position_at(1020, 600, :both)
 }
 
 // For each direction in which her head moves, a visit has what the tracker now makes of that.
@@ -233,7 +215,8 @@ fn Visit.check(self, edit corrector: Corrector, edit tracker: Tracker, eyes: Eye
   expect corrector.calibrate([@session(tracker, eyes)]) is :adopted(_)
   for (x, y) in [(300, 900), (1700, 200)] {
     for head in [Head { x: 50.0, y: 30.0, z: 540.0 }, Head { x: -30.0, y: -70.0, z: 680.0 }] {
-      expect corrector.correct_one(tracker.sample(Pixel { x, y }, :both, head)) == at(x, y, eyes)
+      expect corrector.correct_one(tracker.sample(Pixel { x, y }, :both, head))
+        == position_at(x, y, eyes)
     }
   }
 }
@@ -274,21 +257,23 @@ test "a head that only follows her gaze keeps its weights, and isn't corrected t
     knocked.sample(target, :both, head_at(F32(target.x - 960) / 20.0, F32(target.y - 540) / 20.0))
   })
 
-  corrector = adopting([dragging.moving_session(), following])
+  corrector = adopting([dragging.moving_session(), following], span: 1)
   expect corrector.correct_one(knocked.sample(middle, :both, head_at(50.0, 30.0)))
-    == at(960, 540, :both)
+    == position_at(960, 540, :both)
 }
 
 test "what's kept is centered on her new seat, even one that's beyond the old seat's reach" {
   tracker = Tracker { drag: Shift { x: 0.5 } }
-  corrector =
-    adopting([tracker.moving_session(), tracker.knocked().still_session(head: head_at(320.0, 0.0))])
+  corrector = adopting(
+    [tracker.moving_session(), tracker.knocked().still_session(head: head_at(320.0, 0.0))],
+    span: 1,
+  )
   sample = tracker.knocked().sample(middle, :both, head_at(each(100.0, 320.0, 500.0), 0.0))
-  expect corrector.correct_one(sample) == at(960, 540, :both)
+  expect corrector.correct_one(sample) == position_at(960, 540, :both)
 }
 
 test "a fit that keeps the head's weights is refused if they've gone wrong" {
-  var corrector = adopting([dragging.moving_session()])
+  var corrector = adopting([dragging.moving_session()], span: 1)
   before = corrector
 
   // Her head is still, apart from at the targets left out. There the drag has turned round.
@@ -313,33 +298,30 @@ test "a fit that keeps the head's weights is refused if they've gone wrong" {
 
 test "an eye that comes back in a still session doesn't undo half of what's known of the head" {
   knocked = dragging.knocked()
-  corrector = adopting([dragging.moving_session(:left), knocked.still_session()])
+  corrector = adopting([dragging.moving_session(:left), knocked.still_session()], span: 1)
   expect corrector.correct_one(knocked.sample(middle, :both, head_at(50.0, 30.0)))
-    == at(960, 540, :both)
+    == position_at(960, 540, :both)
 }
 
 test "an eye that comes back in a still session doesn't bring back a drag that has changed" {
   changed = Tracker { ..dragging.knocked(), drag: Shift { x: 2.0, y: 1.0 } }
   knocked = changed.knocked()
-  corrector =
-    adopting([dragging.moving_session(), changed.moving_session(:left), knocked.still_session()])
+  corrector = adopting(
+    [dragging.moving_session(), changed.moving_session(:left), knocked.still_session()],
+    span: 1,
+  )
   expect corrector.correct_one(knocked.sample(middle, :both, head_at(50.0, 30.0)))
-    == at(960, 540, :both)
+    == position_at(960, 540, :both)
 }
 
 // A still session with every target this much farther right.
-fn Tracker.shifted_session(self, right: Int) -> Session {
-  Session {
-    looks: @still_session().looks.map(look => {
-      target = Pixel { ..look.target, x: look.target.x + right }
-      Look { target, samples: List.filled(20, @sample(target)) }
-    }),
-  }
+fn Tracker.session_moved_by(self, right: Int) -> Session {
+  grid(full_xs[..].map(x => x + right), full_ys, (_, target) => List.filled(20, @sample(target)))
 }
 
 test "a correction that was replaced no longer sizes the buttons" {
   (before, after) = (Tracker { knock: 40.0 }, Tracker { knock: -40.0 })
-  var corrector = adopting([before.still_session(), after.shifted_session(10)])
+  var corrector = adopting([before.still_session(), after.session_moved_by(10)], span: 1)
   expect corrector.calibrate([after.still_session()]) is :kept(trial)
     and trial.proposed == trial.current
   expect corrector.map.button_at(middle) == Button { width: 1, height: 1 }
@@ -355,9 +337,9 @@ test "an exact correction needs 1 by 1 buttons at any earlier session's targets"
   var corrector = Corrector(screen), tracker = Tracker {}
   for done, shift in shifts {
     tracker = tracker.knocked()
-    expect corrector.calibrate([tracker.shifted_session(shift)]) is :adopted(_)
+    expect corrector.calibrate([tracker.session_moved_by(shift)]) is :adopted(_)
     for earlier in shifts[..done] {
-      session = tracker.shifted_session(earlier)
+      session = tracker.session_moved_by(earlier)
       expect corrector.calibrate([session]) is :kept(_)
       for look in session.looks {
         expect corrector.map.button_at(look.target) == Button { width: 1, height: 1 }

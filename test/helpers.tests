@@ -1,0 +1,103 @@
+// The screen, samples and sessions that the tests share.
+
+import gaze { Button, Corrector, Eye, Eyes, Head, Look, Pixel, Position, Sample, Session, ZoomMap }
+import /demo/simulator
+
+// It's 1920 by 1080.
+pub const screen = simulator.screen
+pub const middle = Pixel { x: 960, y: 540 }
+pub const seated = Head { x: 0.0, y: 0.0, z: 600.0 }
+pub const blink = Sample { left: Eye.lost(), right: Eye.lost(), head: seated }
+
+pub fn size(width: Int, height: Int) -> Button { Button { width, height } }
+
+pub fn position_at(x: Int, y: Int, eyes: Eyes) -> Position {
+  Position { pixel: Pixel { x, y }, eyes }
+}
+
+// The tracker reads x, y, and has lost any eye that isn't in `eyes`.
+pub fn reading(x: Int, y: Int, eyes: Eyes = :both) -> Sample {
+  eye = Eye { x: F32(x), y: F32(y) }
+  Sample {
+    left: if eyes == :right { Eye.lost() } else { eye },
+    right: if eyes == :left { Eye.lost() } else { eye },
+    head: seated,
+  }
+}
+
+// She looks at x, y, and the tracker reads 40 px to the right of that.
+pub fn looking_at(x: Int, y: Int, eyes: Eyes = :both) -> Sample { reading(x + 40, y, eyes) }
+
+// The columns and rows of the 30 targets that cover the screen.
+pub const full_xs = [96, 441, 786, 1131, 1476, 1821]
+pub const full_ys = [54, 297, 540, 783, 1026]
+
+// A look at each target, row by row. `samples_at` is given each one's number and pixel.
+pub fn grid(xs: [Int], ys: [Int], samples_at: fn(Int, Pixel) -> List<Sample>) -> Session {
+  Session {
+    looks: List.filled_by(xs.size * ys.size, i => {
+      target = Pixel { x: xs[i % xs.size], y: ys[i / xs.size] }
+      Look { target, samples: samples_at(i, target) }
+    }),
+  }
+}
+
+// Each look has four runs of five samples. The first run and the last are off by `stray` in y, and
+// twice that in x.
+pub fn scattered(xs: [Int], ys: [Int], stray: Int) -> Session {
+  grid(xs, ys, (_, Pixel { x, y }) => {
+    [-stray, 0, 0, stray][..].flat_map(
+      off => [-20, -10, 0, 10, 20][..].map(tremor => looking_at(x + 2 * off + tremor, y + off))
+    )
+  })
+}
+
+pub fn full(stray: Int = 15) -> Session { scattered(full_xs, full_ys, stray) }
+pub fn top_left(stray: Int = 5) -> Session { scattered([96, 300, 500], [54, 170, 290], stray) }
+
+// The 30 targets, with `count` samples at each and no scatter.
+pub fn exact(eyes: Eyes = :both, count: Size = 60) -> Session {
+  grid(full_xs, full_ys, (_, Pixel { x, y }) => List.filled(count, looking_at(x, y, eyes)))
+}
+
+// The tracker reads `by` pixels farther right in every look.
+pub fn shifted(take session: Session, by: F32) -> Session { shifted_where(session, by, _ => true) }
+
+// The same, at just the targets that `is_hit` picks.
+pub fn shifted_where(take session: Session, by: F32, is_hit: fn(Pixel) -> Bool) -> Session {
+  for edit look in session.looks {
+    if not is_hit(look.target) { continue }
+    for edit sample in look.samples {
+      sample.left.x += by
+      sample.right.x += by
+    }
+  }
+
+  session
+}
+
+// A new corrector that has adopted each of the sessions in turn, and has then kept its correction
+// through each of `ties`, which score just the same.
+pub fn adopting(sessions: [Session], ties: [Session] = [], span: Int = 5) -> Corrector {
+  var corrector = Corrector(screen, span, radius: 25)
+  for session in sessions { expect corrector.calibrate([session]) is :adopted(_) }
+  for session in ties {
+    expect corrector.calibrate([session]) is :kept(trial)
+      and trial.proposed.left_out == trial.current.left_out
+  }
+
+  corrector
+}
+
+// The top left pixel of each of a map's 64 cells.
+pub fn cell_corners() -> List<Pixel> {
+  List.filled_by(64, i => Pixel { x: i % 8 * 240, y: i / 8 * 135 })
+}
+
+pub fn is_everywhere(map: ZoomMap, button: Button?) -> Bool {
+  cell_corners().all(pixel => map.button_at(pixel) == button)
+}
+
+pub fn sized_cells(map: ZoomMap) -> Int {
+  cell_corners().count(pixel => map.button_at(pixel) is not none)
+}
