@@ -1,5 +1,5 @@
 import random { Rng }
-import /test/model
+import /test/click_model
 import ./screen { Screen }
 import ./zoom { Need, Scatter }
 
@@ -23,7 +23,9 @@ fn any_map(edit rng: Rng, size: Screen) -> ZoomMap {
   zoom.draw(size, needs)
 }
 
-fn plain_view(view: View) -> model.View { model.View { center: view.center, factor: view.factor } }
+fn plain_view(view: View) -> click_model.View {
+  click_model.View { center: view.center, factor: view.factor }
+}
 
 test "each answer in a run of zooms is what the model gives" (seed: u32) {
   var rng = random.new(seed)
@@ -34,7 +36,7 @@ test "each answer in a run of zooms is what the model gives" (seed: u32) {
     var view = View(size)
     for _ in 0..7 {
       aim = any_pixel(edit rng, size)
-      expected = model.answer(size, map, aim, button, plain_view(view))
+      expected = click_model.answer(size, map, aim, button, plain_view(view))
       match answer(map, aim, button, view) {
         :wait => panic("there's an aim")
         :click(pixel) => expect expected == :click(pixel)

@@ -1,5 +1,5 @@
 import /demo/simulator { Tracker }
-import /test/model
+import /test/click_model
 import ./samples { Eye, Head }
 import ./steady
 import ./targets { Fixation }
@@ -264,7 +264,7 @@ fn plain_aims(fit: Correction, size: Screen, target: Target, aiming: Aiming) -> 
     var found = fixation.samples.map(sample => positions.correct_one(mapper, sample)?.pixel)
     var all = List<Pixel>()
     while found.size >= aiming.span {
-      if model.aim(found, aiming.span, aiming.radius) is some(aim) { all.insert(0, aim) }
+      if click_model.aim(found, aiming.span, aiming.radius) is some(aim) { all.insert(0, aim) }
       found.truncate(found.size - aiming.span)
     }
 

@@ -2,7 +2,7 @@
 
 import gaze { Corrector, Pixel, Sample, Screen }
 import ./helpers { blink, reading, screen }
-import ./model
+import ./click_model
 
 // None stands for a blink.
 fn sample_at(pixel: Pixel?) -> Sample { pixel.map(seen => reading(seen.x, seen.y)) else blink }
@@ -57,7 +57,8 @@ test "an aim is what the model gives" (
   found = points.map(point => point.map(((x, y)) => Pixel { x, y }))
   list = found.map(pixel => sample_at(pixel))
   for end in 0..=list.size {
-    expect Corrector(screen, span, radius).aim(list[..end]) == model.aim(found[..end], span, radius)
+    expect Corrector(screen, span, radius).aim(list[..end])
+      == click_model.aim(found[..end], span, radius)
   }
 }
 

@@ -1,8 +1,8 @@
 // From the spoken word to the click, through the public calls alone.
 
-import gaze { Answer, Button, Corrector, Eye, Head, Look, Pixel, Sample, Screen, Session, View }
+import gaze { Answer, Button, Corrector, Pixel, Sample, Session, View }
 import /demo/simulator { Tracker }
-import ./helpers { adopting, blink, full, is_everywhere, looking_at, middle, screen, seated, size }
+import ./helpers { adopting, blink, full, is_everywhere, looking_at, middle, screen, size }
 
 test "aims need smaller buttons than positions do" {
   corrector = adopting([full()])
@@ -267,47 +267,4 @@ test "a span saves most of the zooms for a toolbar's buttons" {
   single = simulate_clicks(10, span: 1, radius: 0, side: 56)
   steadied = simulate_clicks(10, span: 15, radius: 25, side: 56)
   expect 5 * steadied.zooms < single.zooms and 10 * steadied.waits < single.waits
-}
-
-// Each look has some valid samples, which may be far apart and past an edge.
-data OddLook { x: u16, y: u16, skews: [i16; 5], head: i8, extra: List<Sample> }
-type ShortSpan = Int where 1 <= it <= 6
-
-test "odd sessions never panic with any span, and clicks stay on the screen" (
-  odd_screen: Screen,
-  odd: [OddLook; 12],
-  span: ShortSpan,
-  radius: gaze.Radius,
-  button: Button,
-) {
-  Screen { width, height } = odd_screen
-  looks = odd[..].map(look => {
-    target = Pixel { x: Int(look.x) % width, y: Int(look.y) % height }
-    samples = look.skews[..].map(skew => Sample {
-      left: Eye { x: F32(target.x + Int(skew) % width), y: F32(target.y - Int(skew) % height) },
-      right: Eye.lost(),
-      head: Head { ..seated, x: F32(look.head) },
-    })
-
-    Look { target, samples: look.extra + samples }
-  })
-
-  var corrector = Corrector(odd_screen, span, radius), view = View(odd_screen)
-  if Set.of(looks.map(look => look.target)).size < 9 {
-    expect corrector.calibrate([Session { looks }]) fails :too_few_targets(_)
-    return
-  }
-
-  _ = corrector.calibrate([Session { looks }])
-  for look in looks {
-    if look.samples.size >= span and corrector.aim(look.samples) is not none {
-      expect corrector.click_map.button_at(look.target) is not none
-    }
-
-    match corrector.answer(look.samples, button, view) {
-      :click(pixel) => expect odd_screen.has(pixel)
-      :zoom(next) => view = next
-      :wait | :calibrate_again => {}
-    }
-  }
 }

@@ -1,7 +1,7 @@
 // The screen, samples and sessions that the tests share.
 
 import gaze { Button, Corrector, Eye, Eyes, Head, Look, Pixel, Position, Sample, Session, ZoomMap }
-import /demo/simulator
+import /demo/simulator { Tracker }
 
 // It's 1920 by 1080.
 pub const screen = simulator.screen
@@ -87,6 +87,24 @@ pub fn adopting(sessions: [Session], ties: [Session] = [], span: Int = 5) -> Cor
   }
 
   corrector
+}
+
+// A simulated session, in which the tracker is off by a further `skew` at some of the targets.
+pub data Sitting { seed: u8, columns: Count, rows: Count, offset: i8, sway: u8, skew: i8 }
+pub type Count = Int where 3 <= it <= 5
+pub type Sittings = List<Sitting> where it.size <= 3
+
+pub fn Sitting.session(self) -> Session {
+  var tracker = Tracker { ..Tracker(@seed), offset: F64(@offset), sway: F64(@sway) }
+  shifted_where(tracker.session(@columns, @rows), F32(@skew), pixel => pixel.x % 3 == 0)
+}
+
+pub fn left_out_of(session: Session) -> List<Pixel> {
+  var corrector = Corrector(screen)
+  match corrector.calibrate([session]) {
+    :adopted(trial) | :kept(trial) => trial.left_out
+    :no_fit => panic("a simulated session has a fit")
+  }
 }
 
 // The top left pixel of each of a map's 64 cells.
