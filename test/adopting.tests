@@ -4,7 +4,7 @@ import gaze {
   Button, Corrector, Eye, Head, Kind, Look, Pixel, Sample, Score, Screen, Session, correction_of,
 }
 import /demo/simulator { Tracker }
-import ./helpers { Sittings, adopting, left_out_of, screen, shifted_where }
+import ./helpers { Sittings, adopting, left_out_of, screen, shifted_where, sized_cells, top_left }
 
 // The mean over the looks of the mean distance to the target, from the public calls alone.
 fn miss(corrector: Corrector, looks: [Look]) -> F64 {
@@ -145,12 +145,36 @@ test "a calibration that fails changes nothing" {
   expect corrector == before
 }
 
+fn error_from(session: Session) -> Text {
+  var corrector = Corrector(screen, span: 5, radius: 25)
+  _ = corrector.calibrate([session]) catch e { return "{e}" }
+  panic("the calibration didn't fail")
+}
+
+test "an error names the first target that's off the screen, or else counts the targets" {
+  var session = top_left()
+  session.looks.truncate(8)
+  expect error_from(session) == "calibration needs valid samples at 9 different targets, and has 8"
+
+  for (x, y) in [(1920, 0), (0, -1)] {
+    session.looks.push(Look { target: Pixel { x, y }, samples: [] })
+  }
+
+  expect error_from(session) == "the target at 1920, 0 isn't on the screen"
+}
+
 test "readings that are half a wall of screens away have no fit" {
   eye = Eye { x: 60_000.0, y: 60_000.0 }
   sample = Sample { left: eye, right: eye, head: Head { x: 0.0, y: 0.0, z: 0.0 } }
   looks = List.filled_by(9, i => Look { target: Pixel { x: i, y: i }, samples: [sample] })
-  var corrector = Corrector(Screen { width: 32_768, height: 32_768 })
+  (span, radius) = each((1, 0), (5, 25))
+  var corrector = Corrector(Screen { width: 32_768, height: 32_768 }, span, radius)
   expect corrector.calibrate([Session { looks }]) is :no_fit
+  expect corrector.fitted_eyes() is none
+
+  // The maps are still drawn, though a single sample has no aim in a span of 5.
+  expect sized_cells(corrector.map, corrector.screen) == 1
+  expect sized_cells(corrector.click_map, corrector.screen) == if span == 1 { 1 } else { 0 }
 }
 
 test "a perfect tracker is left alone, even with its targets in one line" {

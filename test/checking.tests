@@ -2,8 +2,8 @@
 
 import gaze { Button, Corrector, Look, Pixel, Sample, Session }
 import ./helpers {
-  adopting, cell_corners, full, full_xs, full_ys, is_everywhere, looking_at, middle, scattered,
-  shifted, size, sized_cells, top_left,
+  adopting, cell_corners, exact, full, full_xs, full_ys, is_everywhere, looking_at, middle, reading,
+  scattered, screen, shifted, size, sized_cells, top_left,
 }
 
 fn bottom_right() -> Session { scattered([1416, 1620, 1820], [784, 900, 1020], 5) }
@@ -111,6 +111,32 @@ test "a calibration has to measure three quarters of the cells that have a size"
   expect sized_cells(corrector.map) == 48
 }
 
+test "sizes from a calibration that was kept also stop a corner from being adopted" {
+  var corrector = Corrector(screen, span: 5, radius: 25)
+  expect corrector.calibrate([shifted(full(), -40.0)]) is :kept(_)
+  expect corrector.calibrate([shifted(top_left(), 100.0)]) is :kept(_)
+  expect corrector.fitted_eyes() is none
+  expect corrector.correct_one(reading(1000, 540))?.pixel == Pixel { x: 1000, y: 540 }
+  expect sized_cells(corrector.map) == 64 and sized_cells(corrector.click_map) == 64
+}
+
+test "measuring many cells isn't enough if few of them had a size" {
+  var corrector = adopting([top_left()])
+  expect sized_cells(corrector.map) == 9
+  expect corrector.calibrate([shifted(scattered(full_xs[1..], full_ys[1..], 15), 100.0)])
+    is :kept(_)
+  expect corrector.correct_one(reading(1000, 540))?.pixel == middle
+  expect sized_cells(corrector.map) == 49 and sized_cells(corrector.click_map) == 49
+}
+
+test "the three quarters are of the map's sizes, and not the click map's" {
+  var corrector = adopting([exact(count: 3)])
+  expect sized_cells(corrector.map) == 64 and sized_cells(corrector.click_map) == 0
+  expect corrector.calibrate([shifted(top_left(), 100.0)]) is :kept(_)
+  expect sized_cells(corrector.map) == 64 and sized_cells(corrector.click_map) == 9
+  expect sizes_at(corrector, 100, 100).click_map == size(621, 11)
+}
+
 test "a corner can be adopted while no more than that corner has sizes" {
   var corrector = adopting([top_left()])
   expect corrector.calibrate([shifted(top_left(), 100.0)]) is :adopted(_)
@@ -147,6 +173,17 @@ test "a kept size doesn't let her click where a bad target's positions landed" {
 
   // No zoom could show all that she may have been aiming at.
   expect corrector.answer(check.looks[0].samples, size(101, 31)) == :calibrate_again
+}
+
+test "measuring a cell again forgets that a target from elsewhere landed in it" {
+  var corrector = adopting([full()]), check = top_left()
+  expect check.looks[8].target == Pixel { x: 500, y: 290 }
+  check.looks[8].samples = List.filled(20, reading(840, 290))
+  expect corrector.calibrate([check]) is :kept(_)
+  expect sizes_at(corrector, 800, 290).click_map == size(601, 31)
+
+  expect corrector.calibrate([scattered([730, 930, 1130], [54, 170, 290], 5)]) is :kept(_)
+  expect sizes_at(corrector, 800, 290).click_map == size(21, 11)
 }
 
 // Nine targets that span up to 5 by 5 of the cells, anywhere on the screen. The tracker is off by

@@ -1,6 +1,8 @@
 // The screen, samples and sessions that the tests share.
 
-import gaze { Button, Corrector, Eye, Eyes, Head, Look, Pixel, Position, Sample, Session, ZoomMap }
+import gaze {
+  Button, Corrector, Eye, Eyes, Head, Look, Pixel, Position, Sample, Screen, Session, ZoomMap,
+}
 import /demo/simulator { Tracker }
 
 // It's 1920 by 1080.
@@ -108,14 +110,14 @@ pub fn left_out_of(session: Session) -> List<Pixel> {
 }
 
 // The top left pixel of each of a map's 64 cells.
-pub fn cell_corners() -> List<Pixel> {
-  List.filled_by(64, i => Pixel { x: i % 8 * 240, y: i / 8 * 135 })
+pub fn cell_corners(on: Screen = screen) -> List<Pixel> {
+  List.filled_by(64, i => Pixel { x: i % 8 * on.width / 8, y: i / 8 * on.height / 8 })
 }
 
 pub fn is_everywhere(map: ZoomMap, button: Button?) -> Bool {
   cell_corners().all(pixel => map.button_at(pixel) == button)
 }
 
-pub fn sized_cells(map: ZoomMap) -> Int {
-  cell_corners().count(pixel => map.button_at(pixel) is not none)
+pub fn sized_cells(map: ZoomMap, on: Screen = screen) -> Int {
+  cell_corners(on).count(pixel => map.button_at(pixel) is not none)
 }

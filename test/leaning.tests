@@ -2,7 +2,7 @@
 
 import gaze { Corrector, Eye, Head, Pixel, Sample, Session }
 import /demo/simulator { Tracker }
-import ./helpers { full_xs, full_ys, grid, screen, seated }
+import ./helpers { adopting, full_xs, full_ys, grid, screen, seated }
 
 // The picture shrinks as she leans back, and is a little wider at the bottom than at the top.
 fn warped(at: Pixel, z: Int, knock: F32) -> Sample {
@@ -33,6 +33,26 @@ test "leaning in or back by the row doesn't mistake a warp for the stretch" {
   lean = each(-6, -10, 6, 10)
   expect corrector.calibrate([session(50.0, i => 600 + lean * (i / 6 - 2))]) is :adopted(_)
   expect_within_10_pixels(corrector, 50.0)
+}
+
+// The picture shrinks as she leans back, and is 40 px too far right.
+fn stretched(at: Pixel, z: Int) -> Sample {
+  stretch = 600.0 / F32(z)
+  eye = Eye { x: 1000.0 + F32(at.x - 960) * stretch, y: 540.0 + F32(at.y - 540) * stretch }
+  Sample { left: eye, right: eye, head: Head { ..seated, z: F32(z) } }
+}
+
+test "a small sway that isn't a lean teaches the stretch" {
+  swaying = grid(full_xs, full_ys, (i, target) => {
+    is_outer = i % 6 == 0 or i % 6 == 5
+    List.filled(
+      60,
+      stretched(target, if is_outer { [611, 589, 611, 589, 611][i / 6] } else { 600 }),
+    )
+  })
+
+  target = Pixel { x: 1700, y: 540 }
+  expect adopting([swaying]).correct_one(stretched(target, 550))?.pixel == target
 }
 
 // In millimeters, from one row or column of targets to the next.

@@ -125,3 +125,16 @@ test "an eye is seen in a look only if it has over a tenth as many readings as t
   for edit look in session.looks { glimpse(edit look, lost, count, 60 - count, Eye.lost()) }
   expect adopting([session]).fitted_eyes() == if count == 6 { kept } else { Eyes.both }
 }
+
+test "each look at a target is judged by itself for which eyes it saw" {
+  (of_left, of_right) = (exact(:left), exact(:right, count: 3))
+  apart = adopting([Session { looks: of_left.looks + of_right.looks }])
+  expect apart.fitted_eyes() == :both
+  expect apart.correct_one(reading(1000, 540, :right))?.pixel == middle
+
+  var joined = of_left
+  for i, edit look in joined.looks { look.samples += of_right.looks[i].samples }
+  together = adopting([joined])
+  expect together.fitted_eyes() == :left
+  expect together.correct_one(reading(1000, 540, :right))?.pixel == Pixel { x: 1000, y: 540 }
+}
