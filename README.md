@@ -118,7 +118,7 @@ Half of `correct_one`'s time there is waiting for the recording to come from mem
 A position takes 4 bytes, and `calibrate` doesn't copy the sessions. A list or a calibration of 32,768 samples or more is shared among the cores, which `STET_CORES` limits. The answers are the same on any number of them.
 
 ## What's proved
-The claims are in gaze.stet. They're stated with plain versions that share no code with the package: src/plain.stet for what's valid and for positions, src/exact.stet for the same in F32, src/recorded.stet for what the sessions hold, src/scores.stet for misses and buttons, src/aimed.stet for aims, and src/viewed.stet for views and answers. Where they speak of a fit, they mean whatever the package's own solver gives.
+The claims are in gaze.stet. They're stated with plain versions that share no code with the package: src/specs/plain.stet for what's valid and for positions, src/specs/exact.stet for the same in F32, src/specs/recorded.stet for what the sessions hold, src/specs/scores.stet for misses and buttons, src/specs/aim_rules.stet for aims, and src/specs/click_rules.stet for views and answers. Where they speak of a fit, they mean whatever the package's own solver gives.
 
 **Positions,** for every screen, correction and sample, including NaNs and infinities:
 - A sample yields a position exactly when its head and at least one eye are valid, by the limits in NOTES.md. The position is a whole pixel on the screen. It names just the valid eyes, or just the fitted one if both are valid and only one is fitted.

@@ -3,25 +3,25 @@
 
 pub module
 
-import ./src/aimed
 import ./src/aims { Aiming }
 import ./src/clicks
 import ./src/contest
 import ./src/correction { Correction }
-import ./src/exact
 import ./src/fitting
 import ./src/mapper { Mapper }
-import ./src/plain
 import ./src/positions
-import ./src/recorded
-import ./src/proofs/rounding
 import ./src/samples
-import ./src/scores
 import ./src/screen
 import ./src/targets { Split, Target }
-import ./src/viewed
 import ./src/views
 import ./src/zoom { Need }
+import ./src/proofs/rounding
+import ./src/specs/aim_rules
+import ./src/specs/click_rules
+import ./src/specs/exact
+import ./src/specs/plain
+import ./src/specs/recorded
+import ./src/specs/scores
 
 pub type Side = screen.Side
 pub type Screen = screen.Screen
@@ -475,7 +475,7 @@ pub fn Corrector.correct_one(self, sample: Sample) -> Position? {
 pub fn Corrector.aim(self, list: [Sample]) -> Pixel? {
   spec found = scores.yielded(@mapper.fit, @screen, list)
 
-  claim result == aimed.last(found, @aiming.span, @aiming.radius)
+  claim result == aim_rules.last(found, @aiming.span, @aiming.radius)
   claim if result is some(aim) { @screen.has(aim) }
 
   // If over half of the span is on a button, nothing in the rest of it moves the aim off.
@@ -483,13 +483,19 @@ pub fn Corrector.aim(self, list: [Sample]) -> Pixel? {
     every last: Pixel {
       if result is some(aim)
           and 2 * found.last_items(@aiming.span)
-              .count(position => aimed.is_between(position?.pixel, first, last))
+              .count(position => aim_rules.is_between(position?.pixel, first, last))
             > @aiming.span {
-        aimed.is_between(aim, first, last)
+        aim_rules.is_between(aim, first, last)
       }
     }
   } by {
-    aimed.stays_between(found.last_items(@aiming.span), @aiming.span, @aiming.radius, first, last)
+    aim_rules.stays_between(
+      found.last_items(@aiming.span),
+      @aiming.span,
+      @aiming.radius,
+      first,
+      last,
+    )
   }
 
   @aiming.last(@mapper, list)
@@ -505,10 +511,10 @@ pub fn Corrector.answer(self, list: [Sample], button: Button, view: View? = none
 
   claim (result is :wait) == (@aim(list) is none)
   claim if @aim(list) is some(aim) {
-    if aimed.rests_on_unfitted_eye(recent, @fitted_eyes()) {
+    if aim_rules.rests_on_unfitted_eye(recent, @fitted_eyes()) {
       result is :calibrate_again
     } else {
-      viewed.is_answer(result, @click_map, aim, button, before)
+      click_rules.is_answer(result, @click_map, aim, button, before)
     }
   }
 
@@ -516,7 +522,7 @@ pub fn Corrector.answer(self, list: [Sample], button: Button, view: View? = none
   claim if result is :click(pixel) {
     @screen.has(pixel)
       and @aim(list) is some(aim)
-      and viewed.covers(button, before.factor, @click_map.button_at(aim))
+      and click_rules.covers(button, before.factor, @click_map.button_at(aim))
   }
 
   // If just one eye is fitted, the other can't take a click or a zoom away from where it pointed.
@@ -525,12 +531,12 @@ pub fn Corrector.answer(self, list: [Sample], button: Button, view: View? = none
       if result is :click(_) | :zoom(_)
           and @fitted_eyes() is some(fitted)
           and fitted != :both
-          and aimed.are_between(recent, fitted, first, last) {
-        aimed.is_between(@aim(list), first, last)
+          and aim_rules.are_between(recent, fitted, first, last) {
+        aim_rules.is_between(@aim(list), first, last)
       }
     }
   } by {
-    aimed.follows_the_fitted_eye(
+    aim_rules.follows_the_fitted_eye(
       recent,
       @fitted_eyes() else :both,
       @aiming.span,
@@ -544,7 +550,7 @@ pub fn Corrector.answer(self, list: [Sample], button: Button, view: View? = none
   claim if result is :zoom(next)
       and @aim(list) is some(aim)
       and @click_map.button_at(aim) is some(box) {
-    viewed.keeps(next.center, next.factor, before, aim, box)
+    click_rules.keeps(next.center, next.factor, before, aim, box)
   }
 
   // She's never led round in circles: six zooms at most reach the limit.

@@ -2,15 +2,15 @@
 
 part proofs/aims
 
-import ./aimed
 import ./blocks { Packed }
 import ./mapper { Mapper }
 import ./positions { Eyes }
 import ./ranks { absent }
 import ./samples { Sample }
-import ./scores
 import ./screen { Pixel }
 import ./targets { Target }
+import ./specs/aim_rules
+import ./specs/scores
 
 pub const max_span = 4096
 
@@ -28,7 +28,7 @@ pub data Aiming { span: Span, radius: Radius }
 
 // Returns the aim of the last span of the samples, if it has one.
 pub fn Aiming.last(self, mapper: Mapper, list: [Sample]) -> Pixel? {
-  claim result == aimed.last(scores.yielded(mapper.fit, mapper.screen, list), @span, @radius)
+  claim result == aim_rules.last(scores.yielded(mapper.fit, mapper.screen, list), @span, @radius)
 
   found = @last_positions(mapper, list)
   var keys = List.filled(found.size, absent)
@@ -39,7 +39,7 @@ pub fn Aiming.last(self, mapper: Mapper, list: [Sample]) -> Pixel? {
 pub fn Aiming.rests_on_unfitted_eye(self, mapper: Mapper, list: [Sample]) -> Bool {
   spec recent = scores.yielded(mapper.fit, mapper.screen, list).last_items(@span)
 
-  claim result == aimed.rests_on_unfitted_eye(recent, mapper.fit.fitted)
+  claim result == aim_rules.rests_on_unfitted_eye(recent, mapper.fit.fitted)
 
   unfitted = match mapper.fit.fitted else :both {
     :left => Eyes.right
@@ -69,7 +69,7 @@ fn Aiming.last_positions(self, mapper: Mapper, list: [Sample]) -> List<Packed> {
 pub fn Aiming.of_target(self, mapper: Mapper, target: Target) -> List<Packed> {
   claim identical(
     result.map(packed => blocks.unpacked(packed)),
-    aimed.of_looks(mapper.fit, mapper.screen, target.looks(), self),
+    aim_rules.of_looks(mapper.fit, mapper.screen, target.looks(), self),
   )
 
   var all = List<Packed>()
@@ -82,7 +82,7 @@ pub fn Aiming.of_target(self, mapper: Mapper, target: Target) -> List<Packed> {
 fn Aiming.of_look(self, mapper: Mapper, list: [Sample]) -> List<Packed> {
   spec yielded = scores.yielded(mapper.fit, mapper.screen, list)
 
-  claim identical(result.map(packed => blocks.unpacked(packed)), aimed.of_look(yielded, self))
+  claim identical(result.map(packed => blocks.unpacked(packed)), aim_rules.of_look(yielded, self))
 
   var found = List<Packed>.filled(list.size, 0), keys = List.filled(@span, absent)
   positions.correct_into(edit found, mapper, list)
@@ -92,7 +92,7 @@ fn Aiming.of_look(self, mapper: Mapper, list: [Sample]) -> List<Packed> {
     invariant start == list.size % @span + done * @span and start <= list.size
     invariant identical(
       all.map(packed => blocks.unpacked(packed)),
-      aimed.of_look(yielded[..start], self),
+      aim_rules.of_look(yielded[..start], self),
     )
 
     all.push(packed_aim(@of_span(edit keys, found[start..start + @span])))
@@ -106,7 +106,7 @@ fn Aiming.of_look(self, mapper: Mapper, list: [Sample]) -> List<Packed> {
 fn packed_aim(aim: Pixel?) -> Packed {
   require aim is not some(Pixel { x, y }) or (0 <= x < screen.max_side and 0 <= y < screen.max_side)
 
-  claim blocks.unpacked(result) == aimed.as_position(aim)
+  claim blocks.unpacked(result) == aim_rules.as_position(aim)
 
   Pixel { x, y } = aim else return 0
   blocks.pack(i32(x), i32(y), 3)
@@ -118,7 +118,7 @@ fn Aiming.of_span(self, edit keys: [u32], found: [Packed]) -> Pixel? {
 
   spec unpacked = found.map(packed => blocks.unpacked(packed))
 
-  claim result == aimed.of_span(unpacked, @span, @radius)
+  claim result == aim_rules.of_span(unpacked, @span, @radius)
 
   Pixel { x, y } = try middle_of(edit keys, found)
   near = found.count(packed => {
@@ -127,7 +127,7 @@ fn Aiming.of_span(self, edit keys: [u32], found: [Packed]) -> Pixel? {
       and (Int(blocks.y_of(packed)) - y).abs() <= @radius
   })
 
-  prove near == unpacked.count(position => aimed.is_near(position, Pixel { x, y }, @radius))
+  prove near == unpacked.count(position => aim_rules.is_near(position, Pixel { x, y }, @radius))
   if 2 * near > @span { Pixel { x, y } } else { none }
 }
 
@@ -135,7 +135,7 @@ fn Aiming.of_span(self, edit keys: [u32], found: [Packed]) -> Pixel? {
 pub inline fn middle_of(edit keys: [u32], found: [Packed]) -> Pixel? {
   require keys.size == found.size
 
-  claim result == aimed.middle_of(found.map(packed => blocks.unpacked(packed)))
+  claim result == aim_rules.middle_of(found.map(packed => blocks.unpacked(packed)))
 
   count = found.count(packed => blocks.is_found(packed))
   if count == 0 { return none }

@@ -2,15 +2,15 @@
 
 import cpu/simd512
 import ./correction { EyeCorrection, head_limit, reading_limit }
-import ./exact
 import ./mapper {
   Lanes, Mapper, Variables, limited, moved, near_reading, near_rest, per_head_unit, to_pixel,
 }
-import ./plain
 import ./positions { Eyes, Position }
 import ./samples { Block, Eye, EyeRows, Head, HeadRows, Lane, Row, Sample, lanes }
 import ./screen { Pixel, Screen }
 import ./single { Used, stands_for }
+import ./specs/exact
+import ./specs/plain
 
 // A position in 32 bits. From the lowest, 15 are its x, 15 are its y and 2 are the eyes it used.
 pub type Packed = u32

@@ -1,9 +1,9 @@
 // Decides what to do when the user says "click".
 
 import ./screen { Pixel }
-import ./viewed
 import ./views { Factor, View, max_factor }
 import ./zoom { Button, ZoomMap }
+import ./specs/click_rules
 
 // `click` holds a pixel of the unzoomed screen. After `zoom`, show that view and ask again with it.
 pub type Answer = wait | click(Pixel) | zoom(View) | calibrate_again
@@ -11,7 +11,7 @@ pub type Answer = wait | click(Pixel) | zoom(View) | calibrate_again
 // `aim` is a point on the physical screen, which is where the map's sizes apply. `button` is
 // unzoomed.
 pub fn answer(map: ZoomMap, aim: Pixel, button: Button, view: View) -> Answer {
-  claim viewed.is_answer(result, map, aim, button, view)
+  claim click_rules.is_answer(result, map, aim, button, view)
 
   at_aim = map.button_at(aim)
   if at_aim is some(needed) and covers(button, view.factor, needed) {
@@ -37,19 +37,20 @@ fn best_factor(
   at_aim: Button,
   at_middle: Button,
 ) -> Factor? {
-  claim viewed.is_best(result, view, aim, button, at_aim, at_middle)
+  claim click_rules.is_best(result, view, aim, button, at_aim, at_middle)
 
   var greatest: Factor? = none
   for times in 2..max_factor / view.factor + 1 {
     invariant if greatest is some(done) {
-      done < times * view.factor and viewed.is_allowed(done, view, aim, at_aim)
+      done < times * view.factor and click_rules.is_allowed(done, view, aim, at_aim)
     }
 
     invariant every other: Factor {
-      if other < times * view.factor and viewed.is_allowed(other, view, aim, at_aim) {
+      if other < times * view.factor and click_rules.is_allowed(other, view, aim, at_aim) {
         greatest is some(done)
           and other <= done
-          and not (viewed.covers(button, other, at_aim) and viewed.covers(button, other, at_middle))
+          and not (click_rules.covers(button, other, at_aim)
+            and click_rules.covers(button, other, at_middle))
       }
     }
 

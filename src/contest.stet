@@ -9,9 +9,9 @@ import ./fitting { Equations, Kind }
 import ./mapper { Mapper }
 import ./positions { Position }
 import ./samples { Block, Sample, lanes }
-import ./scores
 import ./screen { Pixel, Screen }
 import ./targets { Split, Target }
+import ./specs/scores
 
 // Mean distances in pixels from a position to its target.
 pub data Score {

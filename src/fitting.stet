@@ -12,12 +12,12 @@ import ./correction {
   term_count,
 }
 import ./positions { Eyes }
-import ./recorded
 import ./samples { Head }
 import ./screen { Screen }
 import ./sums { Band, Bands, Frame, band_rows, columns, x_side, y_side }
 import ./targets { EyeSide, Target }
 import ./threads
+import ./specs/recorded
 
 // Each kind fits the first few of correction.stet's terms, and so includes the kinds above it.
 // Every kind also keeps the current weight of any term of the head that can't be fitted.

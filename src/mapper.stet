@@ -1,11 +1,11 @@
 // A correction and a screen, laid out once for the vector code that applies them.
 
 import ./correction { Correction, head_limit, head_unit_millimeters, term_count }
-import ./exact
-import ./plain
 import ./samples { Eye, Head }
 import ./screen { Screen, Side }
 import ./single { Used }
+import ./specs/exact
+import ./specs/plain
 
 // One number for each of the left eye's x and y, and the right eye's x and y.
 pub type Quad = [F32; 4]

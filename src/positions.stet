@@ -1,13 +1,13 @@
-// Applies a correction to a list of samples, or to one. plain.stet has the plain version.
+// Applies a correction to a list of samples, or to one. specs/plain.stet has the plain version.
 
 import ./blocks { Packed }
-import ./exact
 import ./mapper { Mapper }
-import ./plain
 import ./samples { Sample, Samples, lanes }
 import ./screen { Pixel, Screen }
 import ./single { Found, Used }
 import ./threads
+import ./specs/exact
+import ./specs/plain
 
 // Which eyes a position came from. One eye is less steady than two.
 pub type Eyes = left | right | both

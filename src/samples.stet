@@ -2,9 +2,9 @@
 
 import parallel
 import cpu/simd
-import ./plain
 import ./screen { Screen }
 import ./threads
+import ./specs/plain
 
 // Where one eye seems to point, in pixels. `openness` runs from 0 for shut to 1 for wide open.
 pub data Eye { x: F32, y: F32, openness: F32 = 1.0 }

@@ -1,12 +1,12 @@
 // Corrects one sample, with both eyes' x and y side by side in one vector.
 
 import ./correction { head_limit, reading_limit }
-import ./exact
 import ./mapper {
   Lanes, Mapper, Quad, Variables, limited, moved, near_reading, near_rest, per_head_unit, to_pixel,
 }
 import ./positions { Eyes, Position }
 import ./samples { Sample, min_openness }
+import ./specs/exact
 
 // 1 if the left eye was used, plus 2 if the right was.
 pub type Used = Int where 0 <= it <= 3

@@ -4,12 +4,12 @@ part proofs/steady
 
 import masks
 import cpu/simd512
-import ./plain
 import ./ranks { absent }
-import ./recorded
 import ./samples { Block, Eye, EyeRows, Head, HeadRows, Sample, lanes }
 import ./screen { Screen }
 import ./targets { EyeSide }
+import ./specs/plain
+import ./specs/recorded
 
 // A set of one look's samples. Bit k of `masks[i]` stands for the sample at `16 * i + k`.
 pub data Picks { masks: List<u16>, count: Size }

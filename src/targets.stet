@@ -3,11 +3,11 @@
 part proofs/targets
 
 import masks
-import ./recorded
 import ./samples { Sample, lanes }
 import ./screen { Pixel, Screen }
 import ./steady { Picks }
 import ./threads
+import ./specs/recorded
 
 // The samples that were recorded while the user looked at one target.
 pub data Look { target: Pixel, samples: List<Sample> }

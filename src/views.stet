@@ -2,8 +2,8 @@
 // *pixel* is a place in the unzoomed picture.
 
 import ./screen { Pixel, Screen, Side }
-import ./viewed
 import ./zoom { Button }
+import ./specs/click_rules
 
 pub const max_factor = 64
 
@@ -27,7 +27,7 @@ pub fn View.new(screen: Screen) -> View {
 
 // Returns the pixel that a point shows, or the nearest one on the screen if the point is blank.
 pub fn View.pixel_under(self, point: Pixel) -> Pixel {
-  claim viewed.is_under(result, self, point) and @screen.has(result)
+  claim click_rules.is_under(result, self, point) and @screen.has(result)
   claim never panics
 
   Pixel {
@@ -45,15 +45,20 @@ internal fn View.zoomed(self, point: Pixel, factor: Factor) -> View {
 internal fn View.hides(self, before: View, point: Pixel, box: Button) -> Bool {
   require before.screen == @screen
 
-  claim result == not viewed.keeps(@center, @factor, before, point, box)
+  claim result == not click_rules.keeps(@center, @factor, before, point, box)
 
   Screen { width, height } = @screen
   across = showing(point.x, box.width / 2, before.center.x, before.factor, width)
   down = showing(point.y, box.height / 2, before.center.y, before.factor, height)
 
   prove if across is some(columns) and down is some(rows) {
-    viewed.is_in_box(Pixel { x: Int(columns.first), y: Int(rows.first) }, before, point, box)
-      and viewed.is_in_box(Pixel { x: Int(columns.last), y: Int(rows.last) }, before, point, box)
+    click_rules.is_in_box(Pixel { x: Int(columns.first), y: Int(rows.first) }, before, point, box)
+      and click_rules.is_in_box(
+        Pixel { x: Int(columns.last), y: Int(rows.last) },
+        before,
+        point,
+        box,
+      )
   }
 
   // If the box is blank on either axis, it shows nothing at all.
@@ -70,9 +75,9 @@ fn showing(point: Int, reach: Int, center: Int, factor: Factor, side: Side) -> R
   claim if result is some(run) { 0 <= run.first <= run.last < side }
   claim every pixel: Int {
     (result is some(run) and run.first <= pixel <= run.last)
-      == viewed.is_shown(pixel, point - reach, point + reach, center, factor, side)
+      == click_rules.is_shown(pixel, point - reach, point + reach, center, factor, side)
   } by {
-    viewed.shows_a_run(pixel, point - reach, point + reach, center, factor, side)
+    click_rules.shows_a_run(pixel, point - reach, point + reach, center, factor, side)
   }
 
   (low, high) = (max(point - reach, 0), min(point + reach, side - 1))
@@ -84,15 +89,15 @@ fn showing(point: Int, reach: Int, center: Int, factor: Factor, side: Side) -> R
 fn Run.fits(self, center: Int, factor: Factor, side: Side) -> Bool {
   claim every pixel: Int {
     if result and 0 <= pixel < side and @first <= pixel <= @last {
-      viewed.is_shown(pixel, 0, side - 1, center, factor, side)
+      click_rules.is_shown(pixel, 0, side - 1, center, factor, side)
     }
   } by {
-    viewed.shows_a_run(pixel, 0, side - 1, center, factor, side)
+    click_rules.shows_a_run(pixel, 0, side - 1, center, factor, side)
   }
 
   claim result
-    or not viewed.is_shown(@first, 0, side - 1, center, factor, side)
-    or not viewed.is_shown(@last, 0, side - 1, center, factor, side)
+    or not click_rules.is_shown(@first, 0, side - 1, center, factor, side)
+    or not click_rules.is_shown(@last, 0, side - 1, center, factor, side)
 
   shown(0, center, factor, side) <= @first and @last <= shown(side - 1, center, factor, side)
 }

@@ -3,18 +3,18 @@
 part proofs/zoom
 
 import cpu/simd512
-import ./aimed
 import ./aims { Aiming }
 import ./blocks { Packed }
 import ./correction { Correction }
 import ./mapper { Mapper }
 import ./positions { Position }
 import ./ranks { absent }
-import ./recorded { Corner }
 import ./samples { Sample }
-import ./scores
 import ./screen { Pixel, Screen }
 import ./targets { Session, Split, Target }
+import ./specs/aim_rules
+import ./specs/recorded { Corner }
+import ./specs/scores
 
 // A size in pixels.
 pub data Button { width: Int, height: Int }
@@ -96,8 +96,8 @@ pub spec fn is_for_aims(
   target: Target,
   aiming: Aiming,
 ) -> Bool {
-  found = aimed.of_looks(fit, screen, target.looks(), aiming)
-  (need is not none) == aimed.has_aim(found)
+  found = aim_rules.of_looks(fit, screen, target.looks(), aiming)
+  (need is not none) == aim_rules.has_aim(found)
     and if need is some(given) { given.suits(target.pixel, found, screen) }
 }
 
@@ -143,7 +143,7 @@ pub fn measure_aims(fit: Correction, screen: Screen, target: Target, aiming: Aim
 
 // For a target that has no aim. Its button just holds the median of all its positions.
 pub fn measure_median(fit: Correction, screen: Screen, target: Target) -> Need? {
-  spec expected = aimed.middle_of(scores.yielded(fit, screen, target.samples()))
+  spec expected = aim_rules.middle_of(scores.yielded(fit, screen, target.samples()))
 
   claim (result is none) == (expected is none)
   claim if result is some(need) and expected is some(pixel) {
@@ -719,11 +719,11 @@ pub spec fn is_click_map(
 ) -> Bool {
   (every pixel: Pixel {
     (map.button_at(pixel) is not none)
-      == (aimed.is_measured(fit, screen, sessions, aiming, pixel)
+      == (aim_rules.is_measured(fit, screen, sessions, aiming, pixel)
         or earlier.button_at(pixel) is not none)
   })
     and every target: Pixel {
-      suits_aims(map, target, aimed.at(fit, screen, sessions, aiming, target), screen)
+      suits_aims(map, target, aim_rules.at(fit, screen, sessions, aiming, target), screen)
     }
 }
 
@@ -744,10 +744,10 @@ pub spec fn holds_medians(
   opaque
 
   every target: Pixel {
-    if aimed.aimless_median(fit, screen, sessions, aiming, target) is some(middle) {
+    if aim_rules.aimless_median(fit, screen, sessions, aiming, target) is some(middle) {
       every pixel: Pixel {
         if is_by_either(pixel, target, middle, screen) and map.button_at(pixel) is some(button) {
-          not scores.is_off(button, target, aimed.as_position(middle))
+          not scores.is_off(button, target, aim_rules.as_position(middle))
         }
       }
     }
@@ -769,12 +769,12 @@ pub spec fn is_grown(
   map.is_widened(drawn) and every pixel: Pixel {
     if map.button_at(pixel) is some(size) and drawn.button_at(pixel) is some(before) {
       (size.width == before.width or any target: Pixel {
-        aimed.aimless_median(fit, screen, sessions, aiming, target) is some(middle)
+        aim_rules.aimless_median(fit, screen, sessions, aiming, target) is some(middle)
           and is_by_either(pixel, target, middle, screen)
           and size.width == 2 * apart(middle.x, target.x) + 1
       })
         and (size.height == before.height or any target: Pixel {
-          aimed.aimless_median(fit, screen, sessions, aiming, target) is some(middle)
+          aim_rules.aimless_median(fit, screen, sessions, aiming, target) is some(middle)
             and is_by_either(pixel, target, middle, screen)
             and size.height == 2 * apart(middle.y, target.y) + 1
         })

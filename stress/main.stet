@@ -7,11 +7,11 @@ import gaze {
 }
 import random { Rng }
 import /src/correction { Correction, EyeCorrection, term_count }
-import /src/exact
 import /src/mapper { Mapper }
-import /src/plain
 import /src/positions
 import /src/threads
+import /src/specs/exact
+import /src/specs/plain
 
 const sides = [(1, 1), (3, 5), (1, 32_768), (1366, 768), (1081, 1921), (32_768, 32_767)]
 const largest_screen = Screen { width: 32_768, height: 32_768 }

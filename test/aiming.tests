@@ -1,8 +1,8 @@
 // Aims, on a corrector that hasn't been calibrated, so that each position is just what was read.
 
 import gaze { Corrector, Pixel, Sample, Screen }
-import ./helpers { blink, reading, screen }
 import ./click_model
+import ./helpers { blink, reading, screen }
 
 // None stands for a blink.
 fn sample_at(pixel: Pixel?) -> Sample { pixel.map(seen => reading(seen.x, seen.y)) else blink }

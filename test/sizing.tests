@@ -4,9 +4,9 @@ import gaze { Button, Corrector, Eye, Look, Pixel, Sample, Screen, Session, corr
 import /demo/simulator { Tracker }
 import /src/contest
 import /src/correction { Correction }
-import /src/plain
 import /src/targets
 import /src/zoom
+import /src/specs/plain
 import ./helpers { Count, Sittings, adopting, left_out_of, screen, seated, shifted_where }
 
 // The share of positions that land on the button that the map asks for at their target.

@@ -2,7 +2,7 @@
 
 part of aims
 
-// The same as `aimed.is_median`, of positions that are packed. It's also one of them.
+// The same as `aim_rules.is_median`, of positions that are packed. It's also one of them.
 spec fn is_middle(found: [Packed], middle: Int, axis: fn(Packed) -> u16) -> Bool {
   2 * found.count(packed => blocks.is_found(packed) and axis(packed) < middle)
       < found.count(packed => blocks.is_found(packed))
@@ -16,14 +16,14 @@ proof fn are_the_medians(found: [Packed], x: Int, y: Int) {
 
   spec unpacked = found.map(packed => blocks.unpacked(packed))
 
-  claim aimed.median(unpacked, :across) == x and aimed.median(unpacked, :down) == y
+  claim aim_rules.median(unpacked, :across) == x and aim_rules.median(unpacked, :down) == y
 
   counts_agree(found, x - 1)
   counts_agree(found, x)
   counts_agree(found, y - 1)
   counts_agree(found, y)
-  aimed.is_the_median(unpacked, :across, x)
-  aimed.is_the_median(unpacked, :down, y)
+  aim_rules.is_the_median(unpacked, :across, x)
+  aim_rules.is_the_median(unpacked, :down, y)
 }
 
 proof fn counts_agree(found: [Packed], limit: Int) {
@@ -31,9 +31,9 @@ proof fn counts_agree(found: [Packed], limit: Int) {
 
   claim unpacked.count(position => position is not none)
     == found.count(packed => blocks.is_found(packed))
-  claim aimed.up_to(unpacked, :across, limit)
+  claim aim_rules.up_to(unpacked, :across, limit)
     == found.count(packed => blocks.is_found(packed) and blocks.x_of(packed) <= limit)
-  claim aimed.up_to(unpacked, :down, limit)
+  claim aim_rules.up_to(unpacked, :down, limit)
     == found.count(packed => blocks.is_found(packed) and blocks.y_of(packed) <= limit)
 }
 

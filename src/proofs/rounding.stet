@@ -7,11 +7,11 @@
 //     0.14  from averaging the eyes, and adding a half
 
 import ../correction { Correction, EyeCorrection, Weight, Weights }
-import ../exact
-import ../plain { Terms }
 import ../positions { Eyes }
 import ../samples { Eye, Head, Sample }
 import ../screen { Screen, Side }
+import ../specs/exact
+import ../specs/plain { Terms }
 
 pub proof fn is_within_a_pixel(fit: Correction, screen: Screen, sample: Sample) {
   claim plain.agrees(exact.position(fit, screen, sample), plain.position(fit, screen, sample))

@@ -232,30 +232,31 @@ pub proof fn is_drawn_from_aims(
 
   claim is_click_map(map, earlier, fit, screen, sessions, aiming)
   claim every pixel: Pixel {
-    aimed.has_aim(aimed.at(fit, screen, sessions, aiming, pixel)) == has_need(needs, pixel)
+    aim_rules.has_aim(aim_rules.at(fit, screen, sessions, aiming, pixel)) == has_need(needs, pixel)
   }
 
   prove every need in needs {
-    aimed.has_aim(aimed.at(fit, screen, sessions, aiming, need.pixel))
-      and need.suits(need.pixel, aimed.at(fit, screen, sessions, aiming, need.pixel), screen)
+    aim_rules.has_aim(aim_rules.at(fit, screen, sessions, aiming, need.pixel))
+      and need.suits(need.pixel, aim_rules.at(fit, screen, sessions, aiming, need.pixel), screen)
   }
 
   prove every pixel: Pixel {
-    if aimed.has_aim(aimed.at(fit, screen, sessions, aiming, pixel)) {
+    if aim_rules.has_aim(aim_rules.at(fit, screen, sessions, aiming, pixel)) {
       targets.has_pixel(all, pixel)
     }
   } by {
-    aimed.needs_a_sample(fit, screen, recorded.looks(sessions), aiming, pixel)
+    aim_rules.needs_a_sample(fit, screen, recorded.looks(sessions), aiming, pixel)
   }
 
   prove every pixel: Pixel {
-    if aimed.has_aim(aimed.at(fit, screen, sessions, aiming, pixel)) {
+    if aim_rules.has_aim(aim_rules.at(fit, screen, sessions, aiming, pixel)) {
       any need in needs { need.pixel == pixel }
     }
   }
 
   prove every pixel: Pixel {
-    is_measured_by(needs, pixel, screen) == aimed.is_measured(fit, screen, sessions, aiming, pixel)
+    is_measured_by(needs, pixel, screen)
+      == aim_rules.is_measured(fit, screen, sessions, aiming, pixel)
   }
 }
 
@@ -284,13 +285,13 @@ pub spec fn are_for_medians(
   (every need in medians {
     any target in among {
       not has_need(needs, target.pixel)
-        and aimed.middle_of(scores.yielded(fit, screen, target.samples())) is some(middle)
+        and aim_rules.middle_of(scores.yielded(fit, screen, target.samples())) is some(middle)
         and need.reaches(target.pixel, middle, screen)
     }
   })
     and every target in among {
       if not has_need(needs, target.pixel)
-          and aimed.middle_of(scores.yielded(fit, screen, target.samples())) is some(middle) {
+          and aim_rules.middle_of(scores.yielded(fit, screen, target.samples())) is some(middle) {
         any need in medians { need.reaches(target.pixel, middle, screen) }
       }
     }
@@ -312,7 +313,7 @@ pub proof fn is_grown_for_medians(
 
   require split.is_from(sessions, screen), are_for_medians(medians, needs, fit, screen, all)
   require every pixel: Pixel {
-    aimed.has_aim(aimed.at(fit, screen, sessions, aiming, pixel)) == has_need(needs, pixel)
+    aim_rules.has_aim(aim_rules.at(fit, screen, sessions, aiming, pixel)) == has_need(needs, pixel)
   }
 
   require is_of(map, screen), is_enlarged(map, drawn, medians)
@@ -322,12 +323,12 @@ pub proof fn is_grown_for_medians(
   claim is_grown(map, drawn, fit, screen, sessions, aiming)
 
   prove every need in medians {
-    aimed.aimless_median(fit, screen, sessions, aiming, need.pixel) is some(middle)
+    aim_rules.aimless_median(fit, screen, sessions, aiming, need.pixel) is some(middle)
       and need.reaches(need.pixel, middle, screen)
   }
 
   prove every pixel: Pixel {
-    if aimed.aimless_median(fit, screen, sessions, aiming, pixel) is some(middle) {
+    if aim_rules.aimless_median(fit, screen, sessions, aiming, pixel) is some(middle) {
       any need in medians { need.reaches(pixel, middle, screen) }
     }
   }

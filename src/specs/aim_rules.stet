@@ -1,15 +1,15 @@
 // What the aim of some positions is, by counting them. Only claims use it. It shares no code with
 // what it checks.
 
-import ./aims { Aiming }
-import ./correction { Correction }
+import ../aims { Aiming }
+import ../correction { Correction }
+import ../positions { Eyes, Position }
+import ../samples { Sample }
+import ../screen { Pixel, Screen }
+import ../targets { Look, Session }
 import ./plain
-import ./positions { Eyes, Position }
 import ./recorded { Corner }
-import ./samples { Sample }
 import ./scores
-import ./screen { Pixel, Screen }
-import ./targets { Look, Session }
 
 // The aim of the last span of the positions.
 pub spec fn last(found: [Position?], span: Int, radius: Int) -> Pixel? {

@@ -1,11 +1,11 @@
 // The plain version in F32, with the vector code's order of rounding, so that the two match
 // exactly. Only claims and tests use it. It shares no code with what it checks.
 
-import ./correction { Correction, EyeCorrection, Weights }
+import ../correction { Correction, EyeCorrection, Weights }
+import ../positions { Eyes, Position }
+import ../samples { Eye, Head, Sample }
+import ../screen { Pixel, Screen, Side }
 import ./plain
-import ./positions { Eyes, Position }
-import ./samples { Eye, Head, Sample }
-import ./screen { Pixel, Screen, Side }
 
 pub fn position(fit: Correction, screen: Screen, sample: Sample) -> Position? {
   claim never panics

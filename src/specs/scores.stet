@@ -1,14 +1,14 @@
 // How far a correction misses, worked out one position at a time. Only claims use it. It shares no
 // code with what it checks.
 
-import ./correction { Correction }
+import ../correction { Correction }
+import ../positions { Position }
+import ../samples { Sample }
+import ../screen { Pixel, Screen }
+import ../targets { Session, Target }
+import ../zoom { Button }
 import ./exact
-import ./positions { Position }
 import ./recorded
-import ./samples { Sample }
-import ./screen { Pixel, Screen }
-import ./targets { Session, Target }
-import ./zoom { Button }
 
 // The mean over these targets of each one's miss, on all that the sessions recorded there.
 pub spec fn mean_at(fit: Correction, screen: Screen, sessions: [Session], pixels: [Pixel]) -> F64 {

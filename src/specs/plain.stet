@@ -1,10 +1,10 @@
 // The plain version, which takes one sample at a time in F64. Only claims and tests use it. It
 // calls none of the package's code, and writes out its own limits.
 
-import ./correction { Correction, EyeCorrection, Weights, term_count }
-import ./positions { Eyes, Position }
-import ./samples { Eye, Head, Sample }
-import ./screen { Pixel, Screen, Side }
+import ../correction { Correction, EyeCorrection, Weights, term_count }
+import ../positions { Eyes, Position }
+import ../samples { Eye, Head, Sample }
+import ../screen { Pixel, Screen, Side }
 
 pub fn is_on(screen: Screen, pixel: Pixel) -> Bool {
   pixel.x >= 0 and pixel.y >= 0 and pixel.x < screen.width and pixel.y < screen.height

@@ -1,10 +1,10 @@
 // What a view shows, and what the answer to a click should be. Only claims use it. It shares no
 // code with what it checks.
 
-import ./clicks { Answer }
-import ./screen { Pixel, Screen }
-import ./views { Factor, View }
-import ./zoom { Button, ZoomMap }
+import ../clicks { Answer }
+import ../screen { Pixel, Screen }
+import ../views { Factor, View }
+import ../zoom { Button, ZoomMap }
 
 // The pixel that a point shows on one axis, which may be past an edge.
 pub spec fn along(point: Int, center: Int, factor: Factor, side: Int) -> Int {

@@ -1,11 +1,11 @@
 // What a calibration's sessions hold, in the terms that claims use. It shares no code with what it
 // checks.
 
+import ../samples { Sample }
+import ../screen { Pixel, Screen }
+import ../targets { EyeSide, Look, Session }
+import ../zoom { ZoomMap }
 import ./plain
-import ./samples { Sample }
-import ./screen { Pixel, Screen }
-import ./targets { EyeSide, Look, Session }
-import ./zoom { ZoomMap }
 
 pub spec fn looks(sessions: [Session]) -> [Look] { sessions.flat_map(session => session.looks) }
 
