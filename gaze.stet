@@ -4,21 +4,24 @@
 pub module
 
 import ./src/aims { Aiming }
+import ./src/cells
 import ./src/clicks
 import ./src/contest
 import ./src/correction { Correction }
 import ./src/fitting
 import ./src/mapper { Mapper }
+import ./src/maps
+import ./src/needs { Need }
 import ./src/positions
 import ./src/samples
 import ./src/screen
 import ./src/targets { Split, Target }
 import ./src/views
-import ./src/zoom { Need }
 import ./src/proofs/rounding
 import ./src/specs/aim_rules
 import ./src/specs/click_rules
 import ./src/specs/exact
+import ./src/specs/map_rules
 import ./src/specs/plain
 import ./src/specs/recorded
 import ./src/specs/scores
@@ -44,8 +47,8 @@ pub type Score = contest.Score
 pub type Trial = contest.Trial
 pub type Outcome = contest.Outcome
 
-pub type Button = zoom.Button
-pub type ZoomMap = zoom.ZoomMap
+pub type Button = screen.Button
+pub type ZoomMap = maps.ZoomMap
 
 pub type Span = aims.Span
 pub type Radius = aims.Radius
@@ -54,7 +57,7 @@ pub type View = views.View
 pub type Answer = clicks.Answer
 
 // The map cuts the screen into this many columns, and this many rows.
-pub const cells_per_side = zoom.cells_per_side
+pub const cells_per_side = cells.cells_per_side
 
 // Holds one user's current correction for one screen, and the maps that go with it.
 pub type Corrector {
@@ -67,7 +70,7 @@ pub type Corrector {
   // The same for aims, which are steadier than positions.
   pub readonly click_map: ZoomMap,
 } where mapper.screen == screen
-  claim zoom.is_of(@map, @screen) and zoom.is_of(@click_map, @screen)
+  claim maps.is_of(@map, @screen) and maps.is_of(@click_map, @screen)
 
 // Until it's calibrated, it masks blinks and averages the eyes but moves nothing, and its maps say
 // to zoom in everywhere. `span` and `radius` say what makes an aim.
@@ -82,8 +85,8 @@ pub fn Corrector.new(screen: Screen, span: Span = 1, radius: Radius = 0) -> Corr
     aiming: Aiming { span, radius },
     mapper: Mapper(Correction.identity(), screen),
     stand_ins: Map(),
-    map: zoom.unmeasured(screen),
-    click_map: zoom.unmeasured(screen),
+    map: maps.unmeasured(screen),
+    click_map: maps.unmeasured(screen),
   }
 }
 
@@ -160,13 +163,13 @@ pub fn Corrector.calibrate(edit self, sessions: [Session]) -> Outcome fails Cali
 
   // Whatever she checks, and however it scores, she keeps sizes on most of the screen that had
   // them.
-  claim if succeeds { zoom.keeps_most(@map, old @map, @screen) }
+  claim if succeeds { map_rules.keeps_most(@map, old @map, @screen) }
 
   // Each size is what these targets give by themselves. Or else it's the one that the cell had,
   // grown only for a target that touches the cell or landed in it.
   claim if succeeds {
     shown = @gauge().all_needs(targets.split(targets.gather(sessions, @screen)))
-    zoom.is_redrawn(@map, zoom.draw(@screen, shown), carried(old @map, result, @screen), shown)
+    map_rules.is_redrawn(@map, maps.draw(@screen, shown), carried(old @map, result, @screen), shown)
   }
 
   // In and next to a target's cell, a button that needs no zoom holds 95% of the positions that the
@@ -175,7 +178,7 @@ pub fn Corrector.calibrate(edit self, sessions: [Session]) -> Outcome fails Cali
     every target: Pixel {
       every pixel: Pixel {
         if recorded.is_beside(pixel, target, @screen) {
-          zoom.is_safe(
+          map_rules.is_safe(
             @map,
             pixel,
             target,
@@ -190,7 +193,7 @@ pub fn Corrector.calibrate(edit self, sessions: [Session]) -> Outcome fails Cali
   // without zooming, whatever its size and wherever they landed.
   claim if succeeds {
     every target: Pixel {
-      zoom.seldom_misclicks(
+      map_rules.seldom_misclicks(
         @map,
         target,
         scores.yielded(@mapper.fit, @screen, recorded.at(sessions, target)),
@@ -201,7 +204,7 @@ pub fn Corrector.calibrate(edit self, sessions: [Session]) -> Outcome fails Cali
   // The click map does all that for the aims, and is the same map if each aim is one position.
   claim if succeeds and @aiming.span == 1 { identical(@click_map, @map) }
   claim if succeeds and @aiming.span > 1 {
-    zoom.is_click_map(
+    map_rules.is_click_map(
       @click_map,
       carried(old @click_map, result, @screen),
       @mapper.fit,
@@ -213,16 +216,16 @@ pub fn Corrector.calibrate(edit self, sessions: [Session]) -> Outcome fails Cali
 
   // Where a target had no aim, she never clicks without a zoom on a button that its median misses.
   claim if succeeds and @aiming.span > 1 {
-    zoom.holds_medians(@click_map, @mapper.fit, @screen, sessions, @aiming)
+    map_rules.holds_medians(@click_map, @mapper.fit, @screen, sessions, @aiming)
   }
 
   // Its sizes are redrawn from the aims, and then grown no more than those medians call for.
   claim if succeeds and @aiming.span > 1 {
     shown = @gauge().all_click_needs(targets.split(targets.gather(sessions, @screen)))
     earlier = carried(old @click_map, result, @screen)
-    drawn = zoom.redraw(earlier, shown)
-    zoom.is_redrawn(drawn, zoom.draw(@screen, shown), earlier, shown)
-      and zoom.is_grown(@click_map, drawn, @mapper.fit, @screen, sessions, @aiming)
+    drawn = maps.redraw(earlier, shown)
+    map_rules.is_redrawn(drawn, maps.draw(@screen, shown), earlier, shown)
+      and map_rules.is_grown(@click_map, drawn, @mapper.fit, @screen, sessions, @aiming)
   }
 
   split = targets.split(targets.gather(sessions, @screen))
@@ -231,7 +234,7 @@ pub fn Corrector.calibrate(edit self, sessions: [Session]) -> Outcome fails Cali
   prove split.is_from(sessions, @screen)
 
   // A fit to one part of the screen can win there, and be far off everywhere else.
-  may_replace = zoom.is_mostly_measured(@map, split)
+  may_replace = maps.is_mostly_measured(@map, split)
   prove may_replace == recorded.measures_most(sessions, @screen, @map)
 
   var outcome = Outcome.no_fit
@@ -246,8 +249,8 @@ pub fn Corrector.calibrate(edit self, sessions: [Session]) -> Outcome fails Cali
       @stand_ins = best.stand_ins_by_pixel(split.fitted)
 
       // The sizes so far were measured with the old correction, and say nothing about this one.
-      @map = zoom.unmeasured(@screen)
-      @click_map = zoom.unmeasured(@screen)
+      @map = maps.unmeasured(@screen)
+      @click_map = maps.unmeasured(@screen)
     }
   }
 
@@ -260,9 +263,9 @@ pub fn Corrector.calibrate(edit self, sessions: [Session]) -> Outcome fails Cali
       == (outcome is not :adopted(_) and (old @map).button_at(pixel) is not none)
   }
 
-  @map = zoom.redraw(@map, needs)
-  proof zoom.is_drawn_from(@map, earlier, needs, @mapper.fit, split, sessions, @screen)
-  proof zoom.keeps_most_sizes(@map, old @map, sessions, @screen)
+  @map = maps.redraw(@map, needs)
+  proof maps.is_drawn_from(@map, earlier, needs, @mapper.fit, split, sessions, @screen)
+  proof maps.keeps_most_sizes(@map, old @map, sessions, @screen)
 
   // With a span of 1, each aim is a position, so there's no need to measure them twice.
   @click_map = if @aiming.span == 1 { @map } else { @draw_click_map(split) }
@@ -271,7 +274,7 @@ pub fn Corrector.calibrate(edit self, sessions: [Session]) -> Outcome fails Cali
 
 // What's left of a map for a calibration to add to.
 spec fn carried(map: ZoomMap, outcome: Outcome, screen: Screen) -> ZoomMap {
-  if outcome is :adopted(_) { zoom.unmeasured(screen) } else { map }
+  if outcome is :adopted(_) { maps.unmeasured(screen) } else { map }
 }
 
 // The challenger is shown nothing that was recorded at the targets left out, and it's adopted just
@@ -335,7 +338,7 @@ fn Gauge.all_click_needs(self, split: Split) -> List<Need> {
 
 // Measures the button that each target needs under the current correction.
 fn Gauge.needs(self, among: [Target]) -> List<Need> {
-  claim zoom.are_for(result, @fit, @screen, among)
+  claim map_rules.are_for(result, @fit, @screen, among)
 
   targets.map(among, target => @need(target))
 }
@@ -343,11 +346,11 @@ fn Gauge.needs(self, among: [Target]) -> List<Need> {
 // A correction flatters itself at the targets that it was fitted to, in whichever calibration that
 // was. So each of those also has to suit the fit that left it out.
 fn Gauge.need(self, target: Target) -> Need {
-  claim result.is_for(@fit, @screen, target)
+  claim map_rules.is_for(result, @fit, @screen, target)
 
-  var need = zoom.measure(@fit, @screen, target)
+  var need = needs.measure(@fit, @screen, target)
   if @stand_ins.get(target.pixel) is some(stand_in) {
-    need.include(zoom.measure(stand_in, @screen, target))
+    need.include(needs.measure(stand_in, @screen, target))
   }
 
   need
@@ -355,38 +358,38 @@ fn Gauge.need(self, target: Target) -> Need {
 
 fn Corrector.draw_click_map(self, split: Split) -> ZoomMap {
   spec shown = @gauge().all_click_needs(split)
-  spec drawn = zoom.redraw(@click_map, shown)
+  spec drawn = maps.redraw(@click_map, shown)
 
-  claim zoom.is_of(result, @screen)
+  claim maps.is_of(result, @screen)
   claim @gauge().all_click_needs(split) returns _
-    and zoom.draw(@screen, shown) returns _
-    and zoom.redraw(@click_map, shown) returns _
-  claim zoom.is_redrawn(drawn, zoom.draw(@screen, shown), @click_map, shown)
+    and maps.draw(@screen, shown) returns _
+    and maps.redraw(@click_map, shown) returns _
+  claim map_rules.is_redrawn(drawn, maps.draw(@screen, shown), @click_map, shown)
   claim every sessions: List<Session> {
     if split.is_from(sessions, @screen) {
-      zoom.is_click_map(result, @click_map, @mapper.fit, @screen, sessions, @aiming)
-        and zoom.holds_medians(result, @mapper.fit, @screen, sessions, @aiming)
-        and zoom.is_grown(result, drawn, @mapper.fit, @screen, sessions, @aiming)
+      map_rules.is_click_map(result, @click_map, @mapper.fit, @screen, sessions, @aiming)
+        and map_rules.holds_medians(result, @mapper.fit, @screen, sessions, @aiming)
+        and map_rules.is_grown(result, drawn, @mapper.fit, @screen, sessions, @aiming)
     }
   }
 
   spec measured = @gauge().click_needs(split.fitted) + @gauge().click_needs(split.left_out)
   needs = @gauge().all_click_needs(split)
   medians = @gauge().median_needs(split, needs)
-  of_aims = zoom.redraw(@click_map, needs)
-  map = zoom.grow(of_aims, medians)
-  prove every need in needs { zoom.allows_for(map, need, @screen) }
+  of_aims = maps.redraw(@click_map, needs)
+  map = maps.grow(of_aims, medians)
+  prove every need in needs { map_rules.allows_for(map, need, @screen) }
   prove every sessions: List<Session> {
     if split.is_from(sessions, @screen) {
-      zoom.is_click_map(map, @click_map, @mapper.fit, @screen, sessions, @aiming)
-        and zoom.holds_medians(map, @mapper.fit, @screen, sessions, @aiming)
-        and zoom.is_grown(map, of_aims, @mapper.fit, @screen, sessions, @aiming)
+      map_rules.is_click_map(map, @click_map, @mapper.fit, @screen, sessions, @aiming)
+        and map_rules.holds_medians(map, @mapper.fit, @screen, sessions, @aiming)
+        and map_rules.is_grown(map, of_aims, @mapper.fit, @screen, sessions, @aiming)
     }
   } by {
-    zoom.is_drawn_from_aims(
+    maps.is_drawn_from_aims(
       map, @click_map, measured, @mapper.fit, split, sessions, @screen, @aiming,
     )
-    zoom.is_grown_for_medians(
+    maps.is_grown_for_medians(
       map, of_aims, needs, medians, @mapper.fit, split, sessions, @screen, @aiming,
     )
   }
@@ -397,11 +400,11 @@ fn Corrector.draw_click_map(self, split: Split) -> ZoomMap {
 // A target that has none of `click_needs` had no aim. It measures no cell, but still shows how far
 // off she may be.
 fn Gauge.median_needs(self, split: Split, click_needs: [Need]) -> List<Need> {
-  claim zoom.are_for_medians(result, click_needs, @fit, @screen, split.fitted + split.left_out)
+  claim maps.are_for_medians(result, click_needs, @fit, @screen, split.fitted + split.left_out)
 
   with_aims = Set.of(click_needs.map(need => need.pixel))
   needs = targets.map(split.fitted + split.left_out, target => {
-    if with_aims.has(target.pixel) { none } else { zoom.measure_median(@fit, @screen, target) }
+    if with_aims.has(target.pixel) { none } else { needs.measure_median(@fit, @screen, target) }
   })
 
   needs.filter_map(need => need)
@@ -410,17 +413,19 @@ fn Gauge.median_needs(self, split: Split, click_needs: [Need]) -> List<Need> {
 // Like `needs`, for aims. A target with no aim has none.
 fn Gauge.click_needs(self, among: [Target]) -> List<Need?> {
   claim result.size == among.size
-  claim every i, target in among { zoom.is_for_aims(result[i], @fit, @screen, target, @aiming) }
+  claim every i, target in among {
+    map_rules.is_for_aims(result[i], @fit, @screen, target, @aiming)
+  }
 
   targets.map(among, target => @click_need(target))
 }
 
 fn Gauge.click_need(self, target: Target) -> Need? {
-  claim zoom.is_for_aims(result, @fit, @screen, target, @aiming)
+  claim map_rules.is_for_aims(result, @fit, @screen, target, @aiming)
 
-  var need = try zoom.measure_aims(@fit, @screen, target, @aiming)
+  var need = try needs.measure_aims(@fit, @screen, target, @aiming)
   if @stand_ins.get(target.pixel) is some(stand_in)
-      and zoom.measure_aims(stand_in, @screen, target, @aiming) is some(other) {
+      and needs.measure_aims(stand_in, @screen, target, @aiming) is some(other) {
     need.include(other)
   }
 

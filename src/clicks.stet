@@ -1,8 +1,8 @@
 // Decides what to do when the user says "click".
 
-import ./screen { Pixel }
+import ./maps { ZoomMap }
+import ./screen { Button, Pixel }
 import ./views { Factor, View, max_factor }
-import ./zoom { Button, ZoomMap }
 import ./specs/click_rules
 
 // `click` holds a pixel of the unzoomed screen. After `zoom`, show that view and ask again with it.

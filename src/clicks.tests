@@ -1,7 +1,7 @@
 import random { Rng }
 import /test/click_model
+import ./needs { Need, Scatter }
 import ./screen { Screen }
-import ./zoom { Need, Scatter }
 
 fn any_pixel(edit rng: Rng, size: Screen) -> Pixel {
   Pixel { x: rng.below(size.width), y: rng.below(size.height) }
@@ -20,7 +20,7 @@ fn any_map(edit rng: Rng, size: Screen) -> ZoomMap {
     down: any_scatter(edit rng, most),
   })
 
-  zoom.draw(size, needs)
+  maps.draw(size, needs)
 }
 
 fn plain_view(view: View) -> click_model.View {
@@ -52,7 +52,7 @@ test "each answer in a run of zooms is what the model gives" (seed: u32) {
 
 // It has one size everywhere, which is 3 by 401.
 fn tall_map(size: Screen) -> ZoomMap {
-  zoom.draw(size, List.filled_by(64, i => Need {
+  maps.draw(size, List.filled_by(64, i => Need {
     pixel: Pixel { x: i % 8 * size.width / 8, y: i / 8 * size.height / 8 },
     across: Scatter { reach: 1, offset: 0, jitter: 0 },
     down: Scatter { reach: 200, offset: 0, jitter: 0 },

@@ -1,8 +1,7 @@
 // What the screen shows while it's zoomed in. A *point* is a place on the physical screen, and a
 // *pixel* is a place in the unzoomed picture.
 
-import ./screen { Pixel, Screen, Side }
-import ./zoom { Button }
+import ./screen { Button, Pixel, Screen, Side }
 import ./specs/click_rules
 
 pub const max_factor = 64

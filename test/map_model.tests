@@ -2,8 +2,9 @@
 
 import gaze { Button, Corrector, Look, Pixel, Session, ZoomMap, needs_at, with_maps }
 import /demo/simulator { Tracker }
+import /src/maps
+import /src/needs { Need }
 import /src/targets
-import /src/zoom { Need }
 import ./helpers { Count, cell_corners, screen, shifted_where }
 
 // She looks at nine targets in a part of the screen, with 1 to 15 samples at each. At some of them
@@ -89,7 +90,7 @@ test "after any checks, each cell of both maps has the size that the plain rules
   span = each(1, 7)
   var tracker = Tracker(seed), corrector = Corrector(screen, span, radius: 40)
   _ = corrector.calibrate([tracker.session(lines, lines)])
-  blank = zoom.unmeasured(screen)
+  blank = maps.unmeasured(screen)
   for check in checks {
     (before, sessions) = (corrector, [check.session()])
     var forgetful = with_maps(before, blank, blank)
@@ -101,8 +102,8 @@ test "after any checks, each cell of both maps has the size that the plain rules
 
     outcome = corrector.calibrate(sessions)
     (needs, click_needs) = needs_at(corrector, targets.gather(sessions, screen))
-    fresh = zoom.draw(screen, needs)
-    fresh_clicks = zoom.draw(screen, click_needs)
+    fresh = maps.draw(screen, needs)
+    fresh_clicks = maps.draw(screen, click_needs)
 
     // The earlier sizes can stop an adoption, and have no other effect.
     sized = cell_corners().filter(pixel => before.map.button_at(pixel) is not none)

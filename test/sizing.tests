@@ -4,8 +4,9 @@ import gaze { Button, Corrector, Eye, Look, Pixel, Sample, Screen, Session, corr
 import /demo/simulator { Tracker }
 import /src/contest
 import /src/correction { Correction }
+import /src/maps
+import /src/needs
 import /src/targets
-import /src/zoom
 import /src/specs/plain
 import ./helpers { Count, Sittings, adopting, left_out_of, screen, seated, shifted_where }
 
@@ -93,7 +94,7 @@ test "a fitted target's button also suits the fit that left it out" (seed: u16) 
   expect contest.best_fit(fitted, screen, Correction.identity()) is some(best)
     and every i, target in fitted {
       corrector.map.button_at(target.pixel) is some(button)
-        and button.covers(zoom.measure(best.stand_ins[i], screen, target).button())
+        and button.covers(needs.measure(best.stand_ins[i], screen, target).button())
     }
 }
 
@@ -114,16 +115,16 @@ test "a correction that's refused has no effect on the map" {
   expect corrector.calibrate(sessions) is :kept(_)
 
   stand_ins = stand_ins_for([first], Correction.identity())
-  needs = targets.gather(sessions, screen).map(target => {
-    var need = zoom.measure(correction_of(corrector), screen, target)
+  shown = targets.gather(sessions, screen).map(target => {
+    var need = needs.measure(correction_of(corrector), screen, target)
     for (pixel, stand_in) in stand_ins {
-      if pixel == target.pixel { need.include(zoom.measure(stand_in, screen, target)) }
+      if pixel == target.pixel { need.include(needs.measure(stand_in, screen, target)) }
     }
 
     need
   })
 
-  expect corrector.map == zoom.draw(screen, needs)
+  expect corrector.map == maps.draw(screen, shown)
 }
 
 // The tracker has no noise, but reads a fifth too far from the middle of the screen.
@@ -229,7 +230,7 @@ test "while a correction is in use, its targets' buttons suit the fits that left
     for (pixel, stand_in) in stand_ins {
       target = all.first_where(target => target.pixel == pixel) else continue
       expect corrector.map.button_at(pixel) is some(button)
-        and button.covers(zoom.measure(stand_in, screen, target).button())
+        and button.covers(needs.measure(stand_in, screen, target).button())
     }
   }
 }

@@ -2,9 +2,9 @@
 // code with what it checks.
 
 import ../clicks { Answer }
-import ../screen { Pixel, Screen }
+import ../maps { ZoomMap }
+import ../screen { Button, Pixel, Screen }
 import ../views { Factor, View }
-import ../zoom { Button, ZoomMap }
 
 // The pixel that a point shows on one axis, which may be past an edge.
 pub spec fn along(point: Int, center: Int, factor: Factor, side: Int) -> Int {

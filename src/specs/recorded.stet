@@ -1,10 +1,10 @@
 // What a calibration's sessions hold, in the terms that claims use. It shares no code with what it
 // checks.
 
+import ../maps { ZoomMap }
 import ../samples { Sample }
 import ../screen { Pixel, Screen }
 import ../targets { EyeSide, Look, Session }
-import ../zoom { ZoomMap }
 import ./plain
 
 pub spec fn looks(sessions: [Session]) -> [Look] { sessions.flat_map(session => session.looks) }

@@ -4,9 +4,8 @@
 import ../correction { Correction }
 import ../positions { Position }
 import ../samples { Sample }
-import ../screen { Pixel, Screen }
+import ../screen { Button, Pixel, Screen }
 import ../targets { Session, Target }
-import ../zoom { Button }
 import ./exact
 import ./recorded
 

@@ -1,0 +1,310 @@
+// Draws the maps, which say how large a button must be in each part of the screen.
+
+part proofs/maps
+
+import ./aims { Aiming }
+import ./cells { cell_of, cell_pixels, cells_per_side }
+import ./correction { Correction }
+import ./needs { Need, lone }
+import ./screen { Button, Pixel, Screen }
+import ./targets { Session, Split, Target }
+import ./specs/aim_rules
+import ./specs/map_rules
+import ./specs/recorded { Corner }
+import ./specs/scores
+
+// How many cells away a target can be and still say something. A 3 by 3 grid needs three.
+const max_cells_away = 3
+
+// A cell is none if it wasn't measured.
+type Cells = [[Button?; cells_per_side]; cells_per_side]
+
+pub type ZoomMap { internal readonly screen: Screen, cells: Cells }
+
+pub spec fn is_of(map: ZoomMap, screen: Screen) -> Bool { map.screen == screen }
+
+pub fn unmeasured(screen: Screen) -> ZoomMap {
+  ZoomMap { screen, cells: [[none; cells_per_side]; cells_per_side] }
+}
+
+pub fn draw(screen: Screen, needs: [Need]) -> ZoomMap {
+  require needs.all(need => screen.has(need.pixel))
+
+  claim is_of(result, screen)
+  claim every need in needs {
+    map_rules.is_at_least(result.button_at(need.pixel), need.button())
+  }
+
+  claim every need in needs { map_rules.allows_for(result, need, screen) }
+  claim every pixel: Pixel {
+    (result.button_at(pixel) is not none)
+      == (screen.has(pixel) and every corner: Corner {
+        any need in needs { recorded.is_toward(corner, pixel, need.pixel, screen) }
+      })
+  }
+
+  if needs.is_empty() { return unmeasured(screen) }
+
+  // The eyes settle somewhere else in each look, so a target's small offset may just be luck. Each
+  // is allowed three times the median offset, which for normal errors is two standard deviations.
+  wander_across = 3 * median(needs.map(need => need.across.offset))
+  wander_down = 3 * median(needs.map(need => need.down.offset))
+
+  var measured = unmeasured(screen).cells
+  for at, need in needs {
+    invariant every done in needs[..at] {
+      map_rules.is_at_least(
+        measured[cell_of(done.pixel.y, screen.height)][cell_of(done.pixel.x, screen.width)],
+        done.button(),
+      )
+    }
+
+    // A cell has a size just if a target so far is in it.
+    invariant every row in 0..cells_per_side {
+      every column in 0..cells_per_side {
+        (measured[row][column] is not none) == any done in needs[..at] {
+          cell_of(done.pixel.y, screen.height) == row
+            and cell_of(done.pixel.x, screen.width) == column
+        }
+      }
+    }
+
+    unlucky = Button {
+      width: 2 * (need.across.jitter + wander_across) + 1,
+      height: 2 * (need.down.jitter + wander_down) + 1,
+    }
+
+    button = larger(need.button(), unlucky)
+    edit cell = measured[cell_of(need.pixel.y, screen.height)][cell_of(need.pixel.x, screen.width)]
+    cell = larger(cell else button, button)
+  }
+
+  prove every pixel: Pixel {
+    if screen.has(pixel) {
+      every corner: Corner {
+        has_target_toward(
+          measured,
+          cell_of(pixel.y, screen.height),
+          cell_of(pixel.x, screen.width),
+          corner,
+        ) == any need in needs { recorded.is_toward(corner, pixel, need.pixel, screen) }
+      }
+    }
+  }
+
+  var map = ZoomMap { screen, cells: estimate_all(measured) }
+  map.cover_landings(needs)
+  map
+}
+
+fn median(numbers: [Int]) -> Int {
+  require numbers.size > 0
+
+  numbers.sorted()[numbers.size / 2]
+}
+
+fn larger(a: Button, b: Button) -> Button {
+  Button { width: max(a.width, b.width), height: max(a.height, b.height) }
+}
+
+// Draws the cells that the needs measure. The others keep their earlier sizes, apart from any that
+// the needs show to be too small.
+pub fn redraw(earlier: ZoomMap, needs: [Need]) -> ZoomMap {
+  spec screen = earlier.screen
+
+  claim is_of(result, screen)
+  claim draw(screen, needs) returns _
+  claim map_rules.is_redrawn(result, draw(screen, needs), earlier, needs)
+  claim every pixel: Pixel {
+    (result.button_at(pixel) is not none)
+      == (map_rules.is_measured_by(needs, pixel, screen) or earlier.button_at(pixel) is not none)
+  }
+
+  claim every need in needs { map_rules.allows_for(result, need, screen) }
+
+  var kept = earlier
+  kept.cover_landings(needs)
+  fill_gaps(draw(earlier.screen, needs), kept, needs)
+}
+
+// Like `redraw`, for needs that measure no cell. They only enlarge the sizes that are there.
+pub fn grow(earlier: ZoomMap, needs: [Need]) -> ZoomMap {
+  spec screen = earlier.screen
+
+  claim is_of(result, screen)
+  claim map_rules.is_enlarged(result, earlier, needs)
+  claim every need in needs { map_rules.allows_for(result, need, screen) }
+
+  var kept = earlier
+  kept.cover_landings(needs)
+  fill_gaps(unmeasured(earlier.screen), kept, needs)
+}
+
+// Whether these targets measure at least three quarters of the cells that have a size.
+pub fn is_mostly_measured(map: ZoomMap, split: Split) -> Bool {
+  claim every sessions: List<Session> {
+    if split.is_from(sessions, map.screen) {
+      result == recorded.measures_most(sessions, map.screen, map)
+    }
+  }
+
+  // Which cells are measured doesn't depend on what the targets need.
+  needs = split.pixels().map(pixel => Need { pixel, across: lone(0), down: lone(0) })
+  fresh = draw(map.screen, needs)
+  cells = cell_pixels(map.screen)
+  sized = cells.count(pixel => map.button_at(pixel) is not none)
+  measured =
+    cells.count(pixel => map.button_at(pixel) is not none and fresh.button_at(pixel) is not none)
+  prove every sessions: List<Session> {
+    if split.is_from(sessions, map.screen) {
+      (4 * measured >= 3 * sized) == recorded.measures_most(sessions, map.screen, map)
+    }
+  } by {
+    counts_measured(map, fresh, needs, cells, split, sessions)
+  }
+
+  4 * measured >= 3 * sized
+}
+
+// Gives each cell that has no size the one that's kept for it, if there is one.
+fn fill_gaps(fresh: ZoomMap, kept: ZoomMap, needs: [Need]) -> ZoomMap {
+  claim result.screen == fresh.screen
+  claim every row in 0..cells_per_side {
+    every column in 0..cells_per_side { is_filled(result, fresh, kept, row, column, needs) }
+  }
+
+  var map = fresh
+  for row in 0..cells_per_side {
+    for column in 0..cells_per_side {
+      if fresh.cells[row][column] is none and kept.cells[row][column] is some(button) {
+        map.cells[row][column] = cover_neighbors(button, row, column, needs, fresh.screen)
+      }
+    }
+  }
+
+  map
+}
+
+// Widens a cell's button to suit each target that's in the cell, or in one that touches it.
+fn cover_neighbors(button: Button, row: Int, column: Int, needs: [Need], screen: Screen) -> Button {
+  claim is_just_enough(result, button, row, column, needs, screen)
+
+  var widened = button
+  for need in needs {
+    down = cell_of(need.pixel.y, screen.height) - row
+    across = cell_of(need.pixel.x, screen.width) - column
+    if down.abs() <= 1 and across.abs() <= 1 { widened = larger(widened, need.button()) }
+  }
+
+  widened
+}
+
+// A click asks the map where it lands, so a target's button is needed there too.
+fn ZoomMap.cover_landings(edit self, needs: [Need]) {
+  claim map_rules.is_widened(self, old self)
+  claim every need in needs {
+    every pixel in need.landings { map_rules.has_room_for(self, need, pixel) }
+  }
+
+  claim @screen == old @screen
+  claim every pixel: Pixel {
+    map_rules.is_no_larger(@button_at(pixel), (old self).button_at(pixel), pixel, needs, @screen)
+  }
+
+  for need in needs {
+    for pixel in need.landings { @widen(pixel, need.button()) }
+  }
+}
+
+// A cell that wasn't measured always zooms, and stays that way.
+fn ZoomMap.widen(edit self, pixel: Pixel, least: Button) {
+  claim map_rules.is_widened(self, old self)
+  claim @button_at(pixel) is none or map_rules.is_at_least(@button_at(pixel), least)
+
+  button = @button_at(pixel) else return
+  @cells[cell_of(pixel.y, @screen.height)][cell_of(pixel.x, @screen.width)] = larger(button, least)
+}
+
+fn estimate_all(measured: Cells) -> Cells {
+  claim every row in 0..cells_per_side {
+    every column in 0..cells_per_side { covers_around(result[row][column], measured, row, column) }
+  }
+
+  claim every row in 0..cells_per_side {
+    every column in 0..cells_per_side {
+      (result[row][column] is not none) == is_surrounded(measured, row, column)
+    }
+  }
+
+  claim every row in 0..cells_per_side {
+    every column in 0..cells_per_side {
+      map_rules.keeps(result[row][column], measured[row][column])
+    }
+  }
+
+  var cells = measured
+  for row in 0..cells_per_side {
+    for column in 0..cells_per_side { cells[row][column] = estimate(measured, row, column) }
+  }
+
+  cells
+}
+
+// Looks farther and farther out, until there are targets on all sides of the cell, and returns the
+// largest need among them. Drift grows toward the edges, so nothing is guessed beyond the last
+// target.
+fn estimate(measured: Cells, row: Int, column: Int) -> Button? {
+  require 0 <= row < cells_per_side, 0 <= column < cells_per_side
+
+  claim map_rules.keeps(result, measured[row][column])
+  claim covers_around(result, measured, row, column)
+  claim (result is not none) == is_surrounded(measured, row, column)
+
+  for away in 1..=max_cells_away {
+    (top, bottom, left, right) = (row - away, row + away, column - away, column + away)
+    above_left = largest_in(measured, top, row, left, column) else continue
+    above_right = largest_in(measured, top, row, column, right) else continue
+    below_left = largest_in(measured, row, bottom, left, column) else continue
+    below_right = largest_in(measured, row, bottom, column, right) else continue
+    return larger(larger(above_left, above_right), larger(below_left, below_right))
+  }
+
+  none
+}
+
+// The limits are inclusive, and may lie off the screen.
+fn largest_in(measured: Cells, top: Int, bottom: Int, left: Int, right: Int) -> Button? {
+  claim (result is not none) == has_target_in(measured, top, bottom, left, right)
+  claim every row in 0..cells_per_side {
+    every column in 0..cells_per_side {
+      if top <= row <= bottom and left <= column <= right {
+        map_rules.keeps(result, measured[row][column])
+      }
+    }
+  }
+
+  var largest: Button? = none
+  for row in max(top, 0)..min(bottom + 1, cells_per_side) {
+    for column in max(left, 0)..min(right + 1, cells_per_side) {
+      button = measured[row][column] else continue
+      largest = larger(largest else button, button)
+    }
+  }
+
+  largest
+}
+
+// Returns how large a button at this pixel must be. Returns none if that part of the screen wasn't
+// measured, or the pixel is off the screen.
+pub fn ZoomMap.button_at(self, pixel: Pixel) -> Button? {
+  if not @screen.has(pixel) { return none }
+  @cells[cell_of(pixel.y, @screen.height)][cell_of(pixel.x, @screen.width)]
+}
+
+// Says whether a click at this pixel should first zoom in, if the buttons there have this size.
+pub fn ZoomMap.should_zoom(self, pixel: Pixel, button: Button) -> Bool {
+  claim result == not (@button_at(pixel) is some(least) and map_rules.is_at_least(button, least))
+
+  needed = @button_at(pixel) else return true
+  not button.covers(needed)
+}
