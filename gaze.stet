@@ -225,7 +225,9 @@ pub fn Corrector.calibrate(edit self, sessions: [Session]) -> Outcome fails Cali
     earlier = carried(old @click_map, result, @screen)
     drawn = maps.redraw(earlier, shown)
     map_rules.is_redrawn(drawn, maps.draw(@screen, shown), earlier, shown)
-      and map_rules.is_grown(@click_map, drawn, @mapper.fit, @screen, sessions, @aiming)
+      and map_rules.grows_only_for_medians(
+        @click_map, drawn, @mapper.fit, @screen, sessions, @aiming,
+      )
   }
 
   split = targets.split(targets.gather(sessions, @screen))
@@ -369,7 +371,7 @@ fn Corrector.draw_click_map(self, split: Split) -> ZoomMap {
     if split.is_from(sessions, @screen) {
       map_rules.is_click_map(result, @click_map, @mapper.fit, @screen, sessions, @aiming)
         and map_rules.holds_medians(result, @mapper.fit, @screen, sessions, @aiming)
-        and map_rules.is_grown(result, drawn, @mapper.fit, @screen, sessions, @aiming)
+        and map_rules.grows_only_for_medians(result, drawn, @mapper.fit, @screen, sessions, @aiming)
     }
   }
 
@@ -383,7 +385,7 @@ fn Corrector.draw_click_map(self, split: Split) -> ZoomMap {
     if split.is_from(sessions, @screen) {
       map_rules.is_click_map(map, @click_map, @mapper.fit, @screen, sessions, @aiming)
         and map_rules.holds_medians(map, @mapper.fit, @screen, sessions, @aiming)
-        and map_rules.is_grown(map, of_aims, @mapper.fit, @screen, sessions, @aiming)
+        and map_rules.grows_only_for_medians(map, of_aims, @mapper.fit, @screen, sessions, @aiming)
     }
   } by {
     maps.is_drawn_from_aims(

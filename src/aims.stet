@@ -140,14 +140,19 @@ pub inline fn middle_of(edit keys: [u32], found: [Packed]) -> Pixel? {
   count = found.count(packed => blocks.is_found(packed))
   if count == 0 { return none }
 
-  x = median(edit keys, found, count, packed => blocks.x_of(packed))
-  y = median(edit keys, found, count, packed => blocks.y_of(packed))
+  x = lower_median(edit keys, found, count, packed => blocks.x_of(packed))
+  y = lower_median(edit keys, found, count, packed => blocks.y_of(packed))
   proof are_the_medians(found, x, y)
   Pixel { x, y }
 }
 
 // The median of the `count` positions on one axis, or the lower of two middles.
-inline fn median(edit keys: [u32], found: [Packed], count: Int, axis: fn(Packed) -> u16) -> Int {
+inline fn lower_median(
+  edit keys: [u32],
+  found: [Packed],
+  count: Int,
+  axis: fn(Packed) -> u16,
+) -> Int {
   require keys.size == found.size
   proved require count > 0 and count == found.count(packed => blocks.is_found(packed))
 

@@ -47,8 +47,8 @@ pub fn draw(screen: Screen, needs: [Need]) -> ZoomMap {
 
   // The eyes settle somewhere else in each look, so a target's small offset may just be luck. Each
   // is allowed three times the median offset, which for normal errors is two standard deviations.
-  wander_across = 3 * median(needs.map(need => need.across.offset))
-  wander_down = 3 * median(needs.map(need => need.down.offset))
+  wander_across = 3 * upper_median(needs.map(need => need.across.offset))
+  wander_down = 3 * upper_median(needs.map(need => need.down.offset))
 
   var measured = unmeasured(screen).cells
   for at, need in needs {
@@ -97,7 +97,8 @@ pub fn draw(screen: Screen, needs: [Need]) -> ZoomMap {
   map
 }
 
-fn median(numbers: [Int]) -> Int {
+// Of two middles, it takes the upper.
+fn upper_median(numbers: [Int]) -> Int {
   require numbers.size > 0
 
   numbers.sorted()[numbers.size / 2]
@@ -132,7 +133,7 @@ pub fn grow(earlier: ZoomMap, needs: [Need]) -> ZoomMap {
   spec screen = earlier.screen
 
   claim is_of(result, screen)
-  claim map_rules.is_enlarged(result, earlier, needs)
+  claim map_rules.grows_only_for_needs(result, earlier, needs)
   claim every need in needs { map_rules.allows_for(result, need, screen) }
 
   var kept = earlier
@@ -201,14 +202,20 @@ fn cover_neighbors(button: Button, row: Int, column: Int, needs: [Need], screen:
 
 // A click asks the map where it lands, so a target's button is needed there too.
 fn ZoomMap.cover_landings(edit self, needs: [Need]) {
-  claim map_rules.is_widened(self, old self)
+  claim map_rules.shrinks_nowhere(self, old self)
   claim every need in needs {
     every pixel in need.landings { map_rules.has_room_for(self, need, pixel) }
   }
 
   claim @screen == old @screen
   claim every pixel: Pixel {
-    map_rules.is_no_larger(@button_at(pixel), (old self).button_at(pixel), pixel, needs, @screen)
+    map_rules.is_earlier_or_needed(
+      @button_at(pixel),
+      (old self).button_at(pixel),
+      pixel,
+      needs,
+      @screen,
+    )
   }
 
   for need in needs {
@@ -218,7 +225,7 @@ fn ZoomMap.cover_landings(edit self, needs: [Need]) {
 
 // A cell that wasn't measured always zooms, and stays that way.
 fn ZoomMap.widen(edit self, pixel: Pixel, least: Button) {
-  claim map_rules.is_widened(self, old self)
+  claim map_rules.shrinks_nowhere(self, old self)
   claim @button_at(pixel) is none or map_rules.is_at_least(@button_at(pixel), least)
 
   button = @button_at(pixel) else return

@@ -108,7 +108,7 @@ simd fn Readings.steady(take self, size: Size, valid: Size) -> Picks {
   keys[size..].fill(absent)
   spec before = keys
   proof same_present(keys, y[..size])
-  (middle_x, middle_y) = (median(keys, valid), median(y[..size], valid))
+  (middle_x, middle_y) = (upper_median(keys, valid), upper_median(y[..size], valid))
   prove middle_x.abs() <= 1e5 and middle_y.abs() <= 1e5
   for i, edit key in keys {
     invariant every j in 0..i {
@@ -122,10 +122,11 @@ simd fn Readings.steady(take self, size: Size, valid: Size) -> Picks {
 
   proof same_present(before, keys)
   proof limit_is_no_less(ranks.nth(keys, valid / 2))
-  picks_up_to(keys, (stray_factor * median(keys, valid)).ordered_bits())
+  picks_up_to(keys, (stray_factor * upper_median(keys, valid)).ordered_bits())
 }
 
-fn median(keys: [u32], valid: Size) -> F32 {
+// The median of the `valid` keys that aren't absent, or the upper of two middles.
+fn upper_median(keys: [u32], valid: Size) -> F32 {
   require 0 < valid <= keys.size
   proved require valid == keys.count(key => key != absent)
 

@@ -254,11 +254,11 @@ pub proof fn is_grown_for_medians(
     aim_rules.has_aim(aim_rules.at(fit, screen, sessions, aiming, pixel)) == has_need(needs, pixel)
   }
 
-  require is_of(map, screen), map_rules.is_enlarged(map, drawn, medians)
+  require is_of(map, screen), map_rules.grows_only_for_needs(map, drawn, medians)
   require every need in medians { map_rules.allows_for(map, need, screen) }
 
   claim map_rules.holds_medians(map, fit, screen, sessions, aiming)
-  claim map_rules.is_grown(map, drawn, fit, screen, sessions, aiming)
+  claim map_rules.grows_only_for_medians(map, drawn, fit, screen, sessions, aiming)
 
   prove every need in medians {
     aim_rules.aimless_median(fit, screen, sessions, aiming, need.pixel) is some(middle)

@@ -100,7 +100,13 @@ pub spec fn is_redrawn(map: ZoomMap, fresh: ZoomMap, earlier: ZoomMap, needs: [N
       map.button_at(pixel) == fresh.button_at(pixel)
     } else {
       keeps(map.button_at(pixel), earlier.button_at(pixel))
-        and is_no_larger(map.button_at(pixel), earlier.button_at(pixel), pixel, needs, map.screen)
+        and is_earlier_or_needed(
+          map.button_at(pixel),
+          earlier.button_at(pixel),
+          pixel,
+          needs,
+          map.screen,
+        )
     }
   }
 }
@@ -112,7 +118,7 @@ pub spec fn is_measured_by(needs: [Need], pixel: Pixel, screen: Screen) -> Bool 
 }
 
 // On each axis, the size is the earlier one, or that of a need that bears on the pixel's cell.
-pub spec fn is_no_larger(
+pub spec fn is_earlier_or_needed(
   cell: Button?,
   earlier: Button?,
   pixel: Pixel,
@@ -183,7 +189,7 @@ pub spec fn holds_medians(
 
 // The same cells have a size. On each axis it's the drawn one, or a larger one that just holds the
 // median of a target with no aim that bears on the cell.
-pub spec fn is_grown(
+pub spec fn grows_only_for_medians(
   map: ZoomMap,
   drawn: ZoomMap,
   fit: Correction,
@@ -193,7 +199,7 @@ pub spec fn is_grown(
 ) -> Bool {
   opaque
 
-  is_widened(map, drawn) and every pixel: Pixel {
+  shrinks_nowhere(map, drawn) and every pixel: Pixel {
     if map.button_at(pixel) is some(size) and drawn.button_at(pixel) is some(before) {
       (size.width == before.width or any target: Pixel {
         aim_rules.aimless_median(fit, screen, sessions, aiming, target) is some(middle)
@@ -231,7 +237,7 @@ pub spec fn has_room_for(map: ZoomMap, need: Need, pixel: Pixel) -> Bool {
 }
 
 // The same cells have a size, and none is smaller.
-pub spec fn is_widened(map: ZoomMap, before: ZoomMap) -> Bool {
+pub spec fn shrinks_nowhere(map: ZoomMap, before: ZoomMap) -> Bool {
   every pixel: Pixel {
     (map.button_at(pixel) is none) == (before.button_at(pixel) is none)
       and keeps(map.button_at(pixel), before.button_at(pixel))
@@ -239,9 +245,9 @@ pub spec fn is_widened(map: ZoomMap, before: ZoomMap) -> Bool {
 }
 
 // The same cells have a size, which has grown no more than the needs call for.
-pub spec fn is_enlarged(map: ZoomMap, earlier: ZoomMap, needs: [Need]) -> Bool {
-  is_widened(map, earlier) and every pixel: Pixel {
-    is_no_larger(map.button_at(pixel), earlier.button_at(pixel), pixel, needs, map.screen)
+pub spec fn grows_only_for_needs(map: ZoomMap, earlier: ZoomMap, needs: [Need]) -> Bool {
+  shrinks_nowhere(map, earlier) and every pixel: Pixel {
+    is_earlier_or_needed(map.button_at(pixel), earlier.button_at(pixel), pixel, needs, map.screen)
   }
 }
 
