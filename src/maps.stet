@@ -123,12 +123,11 @@ pub fn redraw(earlier: ZoomMap, needs: [Need]) -> ZoomMap {
 
   claim every need in needs { map_rules.allows_for(result, need, screen) }
 
-  var kept = earlier
-  kept.cover_landings(needs)
-  fill_gaps(draw(earlier.screen, needs), kept, needs)
+  fill_gaps(draw(earlier.screen, needs), grow(earlier, needs))
 }
 
-// Like `redraw`, for needs that measure no cell. They only enlarge the sizes that are there.
+// Enlarges each size that's too small for a target in its cell or in one that touches it, or for
+// one that landed there. A cell with no size doesn't get one.
 pub fn grow(earlier: ZoomMap, needs: [Need]) -> ZoomMap {
   spec screen = earlier.screen
 
@@ -136,9 +135,10 @@ pub fn grow(earlier: ZoomMap, needs: [Need]) -> ZoomMap {
   claim map_rules.grows_only_for_needs(result, earlier, needs)
   claim every need in needs { map_rules.allows_for(result, need, screen) }
 
-  var kept = earlier
-  kept.cover_landings(needs)
-  fill_gaps(unmeasured(earlier.screen), kept, needs)
+  var map = earlier
+  map.cover_landings(needs)
+  for need in needs { map.widen_around(need.pixel, need.button()) }
+  map
 }
 
 // Whether these targets measure at least three quarters of the cells that have a size.
@@ -168,36 +168,22 @@ pub fn is_mostly_measured(map: ZoomMap, split: Split) -> Bool {
 }
 
 // Gives each cell that has no size the one that's kept for it, if there is one.
-fn fill_gaps(fresh: ZoomMap, kept: ZoomMap, needs: [Need]) -> ZoomMap {
+fn fill_gaps(fresh: ZoomMap, kept: ZoomMap) -> ZoomMap {
   claim result.screen == fresh.screen
   claim every row in 0..cells_per_side {
-    every column in 0..cells_per_side { is_filled(result, fresh, kept, row, column, needs) }
+    every column in 0..cells_per_side {
+      result.cells[row][column] == (fresh.cells[row][column] else kept.cells[row][column])
+    }
   }
 
   var map = fresh
   for row in 0..cells_per_side {
     for column in 0..cells_per_side {
-      if fresh.cells[row][column] is none and kept.cells[row][column] is some(button) {
-        map.cells[row][column] = cover_neighbors(button, row, column, needs, fresh.screen)
-      }
+      map.cells[row][column] = fresh.cells[row][column] else kept.cells[row][column]
     }
   }
 
   map
-}
-
-// Widens a cell's button to suit each target that's in the cell, or in one that touches it.
-fn cover_neighbors(button: Button, row: Int, column: Int, needs: [Need], screen: Screen) -> Button {
-  claim is_just_enough(result, button, row, column, needs, screen)
-
-  var widened = button
-  for need in needs {
-    down = cell_of(need.pixel.y, screen.height) - row
-    across = cell_of(need.pixel.x, screen.width) - column
-    if down.abs() <= 1 and across.abs() <= 1 { widened = larger(widened, need.button()) }
-  }
-
-  widened
 }
 
 // A click asks the map where it lands, so a target's button is needed there too.
@@ -230,6 +216,28 @@ fn ZoomMap.widen(edit self, pixel: Pixel, least: Button) {
 
   button = @button_at(pixel) else return
   @cells[cell_of(pixel.y, @screen.height)][cell_of(pixel.x, @screen.width)] = larger(button, least)
+}
+
+// The same, for the pixel's cell and those that touch it.
+fn ZoomMap.widen_around(edit self, center: Pixel, least: Button) {
+  claim @screen == old @screen
+  claim every pixel: Pixel {
+    covers_if(
+      recorded.is_beside(pixel, center, @screen),
+      @button_at(pixel),
+      (old self).button_at(pixel),
+      least,
+    )
+  }
+
+  (center_row, center_column) =
+    (cell_of(center.y, @screen.height), cell_of(center.x, @screen.width))
+  for row in max(center_row - 1, 0)..min(center_row + 2, cells_per_side) {
+    for column in max(center_column - 1, 0)..min(center_column + 2, cells_per_side) {
+      button = @cells[row][column] else continue
+      @cells[row][column] = larger(button, least)
+    }
+  }
 }
 
 fn estimate_all(measured: Cells) -> Cells {

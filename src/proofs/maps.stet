@@ -2,49 +2,13 @@
 
 part of maps
 
-spec fn touches(need: Need, row: Int, column: Int, screen: Screen) -> Bool {
-  -1 <= need.pixel.y * 8 / screen.height - row <= 1
-    and -1 <= need.pixel.x * 8 / screen.width - column <= 1
-}
-
-// On each axis, the size is the largest of the button's and of the needs that touch the cell.
-spec fn is_just_enough(
-  size: Button,
-  button: Button,
-  row: Int,
-  column: Int,
-  needs: [Need],
-  screen: Screen,
-) -> Bool {
-  map_rules.is_at_least(size, button)
-    and (every need in needs {
-      if touches(need, row, column, screen) {
-        size.width > 2 * need.across.reach and size.height > 2 * need.down.reach
-      }
-    })
-    and (size.width == button.width or any need in needs {
-      touches(need, row, column, screen) and size.width == 2 * need.across.reach + 1
-    })
-    and (size.height == button.height or any need in needs {
-      touches(need, row, column, screen) and size.height == 2 * need.down.reach + 1
-    })
-}
-
-spec fn is_filled(
-  map: ZoomMap,
-  fresh: ZoomMap,
-  kept: ZoomMap,
-  row: Int,
-  column: Int,
-  needs: [Need],
-) -> Bool {
-  if not (0 <= row < cells_per_side and 0 <= column < cells_per_side) { return true }
-
-  cell = map.cells[row][column]
-  if fresh.cells[row][column] is none and kept.cells[row][column] is some(button) {
-    cell is some(size) and is_just_enough(size, button, row, column, needs, fresh.screen)
+// If the cell is near and had a size, that's raised to `least` on each axis. Otherwise it's
+// unchanged.
+spec fn covers_if(is_near: Bool, cell: Button?, earlier: Button?, least: Button) -> Bool {
+  if is_near and earlier is some(Button { width, height }) {
+    cell == Button { width: max(width, least.width), height: max(height, least.height) }
   } else {
-    cell == fresh.cells[row][column]
+    cell == earlier
   }
 }
 
