@@ -3,18 +3,15 @@
 part proofs/maps
 
 import ./aims { Aiming }
-import ./cells { cell_of, cell_pixels, cells_per_side }
+import ./cells { Coverage, cell_of, cell_pixels, cells_per_side }
 import ./correction { Correction }
-import ./needs { Need, lone }
+import ./needs { Need }
 import ./screen { Button, Pixel, Screen }
 import ./targets { Session, Split, Target }
 import ./specs/aim_rules
 import ./specs/map_rules
-import ./specs/recorded { Corner }
+import ./specs/recorded
 import ./specs/scores
-
-// How many cells away a target can be and still say something. A 3 by 3 grid needs three.
-const max_cells_away = 3
 
 // A cell is none if it wasn't measured.
 type Cells = [[Button?; cells_per_side]; cells_per_side]
@@ -37,10 +34,7 @@ pub fn draw(screen: Screen, needs: [Need]) -> ZoomMap {
 
   claim every need in needs { map_rules.allows_for(result, need, screen) }
   claim every pixel: Pixel {
-    (result.button_at(pixel) is not none)
-      == (screen.has(pixel) and every corner: Corner {
-        any need in needs { recorded.is_toward(corner, pixel, need.pixel, screen) }
-      })
+    (result.button_at(pixel) is not none) == map_rules.is_measured_by(needs, pixel, screen)
   }
 
   if needs.is_empty() { return unmeasured(screen) }
@@ -79,20 +73,12 @@ pub fn draw(screen: Screen, needs: [Need]) -> ZoomMap {
     cell = larger(cell else button, button)
   }
 
+  coverage = Coverage.of(needs.map(need => need.pixel), screen)
   prove every pixel: Pixel {
-    if screen.has(pixel) {
-      every corner: Corner {
-        has_target_toward(
-          measured,
-          cell_of(pixel.y, screen.height),
-          cell_of(pixel.x, screen.width),
-          corner,
-        ) == any need in needs { recorded.is_toward(corner, pixel, need.pixel, screen) }
-      }
-    }
+    coverage.measures(pixel) == map_rules.is_measured_by(needs, pixel, screen)
   }
 
-  var map = ZoomMap { screen, cells: estimate_all(measured) }
+  var map = ZoomMap { screen, cells: estimate_all(measured, coverage) }
   map.cover_landings(needs)
   map
 }
@@ -149,22 +135,18 @@ pub fn is_mostly_measured(map: ZoomMap, split: Split) -> Bool {
     }
   }
 
-  // Which cells are measured doesn't depend on what the targets need.
-  needs = split.pixels().map(pixel => Need { pixel, across: lone(0), down: lone(0) })
-  fresh = draw(map.screen, needs)
-  cells = cell_pixels(map.screen)
-  sized = cells.count(pixel => map.button_at(pixel) is not none)
-  measured =
-    cells.count(pixel => map.button_at(pixel) is not none and fresh.button_at(pixel) is not none)
+  coverage = Coverage.of(split.pixels(), map.screen)
+  sized = cell_pixels(map.screen).filter(pixel => map.button_at(pixel) is not none)
+  measured = sized.count(pixel => coverage.measures(pixel))
   prove every sessions: List<Session> {
     if split.is_from(sessions, map.screen) {
-      (4 * measured >= 3 * sized) == recorded.measures_most(sessions, map.screen, map)
+      (4 * measured >= 3 * sized.size) == recorded.measures_most(sessions, map.screen, map)
     }
   } by {
-    counts_measured(map, fresh, needs, cells, split, sessions)
+    counts_measured(map, coverage, sized, split, sessions)
   }
 
-  4 * measured >= 3 * sized
+  4 * measured >= 3 * sized.size
 }
 
 // Gives each cell that has no size the one that's kept for it, if there is one.
@@ -240,14 +222,15 @@ fn ZoomMap.widen_around(edit self, center: Pixel, least: Button) {
   }
 }
 
-fn estimate_all(measured: Cells) -> Cells {
+fn estimate_all(measured: Cells, coverage: Coverage) -> Cells {
+  proved require agree(measured, coverage)
   claim every row in 0..cells_per_side {
     every column in 0..cells_per_side { covers_around(result[row][column], measured, row, column) }
   }
 
   claim every row in 0..cells_per_side {
     every column in 0..cells_per_side {
-      (result[row][column] is not none) == is_surrounded(measured, row, column)
+      (result[row][column] is not none) == coverage.surrounds(row, column)
     }
   }
 
@@ -259,37 +242,35 @@ fn estimate_all(measured: Cells) -> Cells {
 
   var cells = measured
   for row in 0..cells_per_side {
-    for column in 0..cells_per_side { cells[row][column] = estimate(measured, row, column) }
+    for column in 0..cells_per_side {
+      cells[row][column] = estimate(measured, coverage, row, column)
+    }
   }
 
   cells
 }
 
-// Looks farther and farther out, until there are targets on all sides of the cell, and returns the
-// largest need among them. Drift grows toward the edges, so nothing is guessed beyond the last
-// target.
-fn estimate(measured: Cells, row: Int, column: Int) -> Button? {
+// Returns the largest size among the nearest targets that lie on all sides of the cell.
+fn estimate(measured: Cells, coverage: Coverage, row: Int, column: Int) -> Button? {
   require 0 <= row < cells_per_side, 0 <= column < cells_per_side
+  proved require agree(measured, coverage)
 
   claim map_rules.keeps(result, measured[row][column])
   claim covers_around(result, measured, row, column)
-  claim (result is not none) == is_surrounded(measured, row, column)
+  claim (result is not none) == coverage.surrounds(row, column)
 
-  for away in 1..=max_cells_away {
-    (top, bottom, left, right) = (row - away, row + away, column - away, column + away)
-    above_left = largest_in(measured, top, row, left, column) else continue
-    above_right = largest_in(measured, top, row, column, right) else continue
-    below_left = largest_in(measured, row, bottom, left, column) else continue
-    below_right = largest_in(measured, row, bottom, column, right) else continue
-    return larger(larger(above_left, above_right), larger(below_left, below_right))
-  }
-
-  none
+  away = try coverage.surrounded_within(row, column)
+  largest_in(measured, row - away, row + away, column - away, column + away)
 }
 
 // The limits are inclusive, and may lie off the screen.
 fn largest_in(measured: Cells, top: Int, bottom: Int, left: Int, right: Int) -> Button? {
-  claim (result is not none) == has_target_in(measured, top, bottom, left, right)
+  claim (result is not none) == any row in 0..cells_per_side {
+    any column in 0..cells_per_side {
+      top <= row <= bottom and left <= column <= right and measured[row][column] is not none
+    }
+  }
+
   claim every row in 0..cells_per_side {
     every column in 0..cells_per_side {
       if top <= row <= bottom and left <= column <= right {

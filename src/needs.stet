@@ -118,7 +118,7 @@ pub fn measure_median(fit: Correction, screen: Screen, target: Target) -> Need? 
 }
 
 // The scatter of one position that's this far from its target.
-pub fn lone(away: Int) -> Scatter { Scatter { reach: away.abs(), offset: away.abs(), jitter: 0 } }
+fn lone(away: Int) -> Scatter { Scatter { reach: away.abs(), offset: away.abs(), jitter: 0 } }
 
 // Returns a correction that moves the pixel to the middle, or as near as it can, and where that is.
 fn slid_to_middle(fit: Correction, screen: Screen, pixel: Pixel) -> (Correction, Pixel) {

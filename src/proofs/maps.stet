@@ -12,28 +12,13 @@ spec fn covers_if(is_near: Bool, cell: Button?, earlier: Button?, least: Button)
   }
 }
 
-spec fn has_target_in(measured: Cells, top: Int, bottom: Int, left: Int, right: Int) -> Bool {
-  any row in 0..cells_per_side {
-    any column in 0..cells_per_side {
-      top <= row <= bottom and left <= column <= right and measured[row][column] is not none
+// The same cells have a target in both.
+spec fn agree(measured: Cells, coverage: Coverage) -> Bool {
+  every row in 0..cells_per_side {
+    every column in 0..cells_per_side {
+      (measured[row][column] is not none) == coverage.has_target[row][column]
     }
   }
-}
-
-spec fn has_target_toward(measured: Cells, row: Int, column: Int, corner: Corner) -> Bool {
-  match corner {
-    :above_left => has_target_in(measured, row - 3, row, column - 3, column)
-    :above_right => has_target_in(measured, row - 3, row, column, column + 3)
-    :below_left => has_target_in(measured, row, row + 3, column - 3, column)
-    :below_right => has_target_in(measured, row, row + 3, column, column + 3)
-  }
-}
-
-spec fn is_surrounded(measured: Cells, row: Int, column: Int) -> Bool {
-  has_target_toward(measured, row, column, :above_left)
-    and has_target_toward(measured, row, column, :above_right)
-    and has_target_toward(measured, row, column, :below_left)
-    and has_target_toward(measured, row, column, :below_right)
 }
 
 // An estimate is at least what was measured in its cell and in those that touch it.
@@ -238,38 +223,36 @@ pub proof fn is_grown_for_medians(
 
 proof fn counts_measured(
   map: ZoomMap,
-  fresh: ZoomMap,
-  needs: [Need],
-  cells: [Pixel],
+  coverage: Coverage,
+  sized: [Pixel],
   split: Split,
   sessions: [Session],
 ) {
   spec screen = map.screen
-  spec all = split.fitted + split.left_out
 
-  require split.is_from(sessions, screen), identical(cells, recorded.cells(screen))
-  require needs.size == all.size, every i, target in all { needs[i].pixel == target.pixel }
-  require every pixel: Pixel {
-    (fresh.button_at(pixel) is not none) == map_rules.is_measured_by(needs, pixel, screen)
-  }
+  require split.is_from(sessions, screen), coverage.is_of(split.pixels(), screen)
+  require identical(sized, recorded.cells(screen).filter(pixel => map.button_at(pixel) is not none))
 
   claim recorded.measures_most(sessions, screen, map)
-    == (4 * cells.count(
-      pixel => map.button_at(pixel) is not none and fresh.button_at(pixel) is not none
-    ) >= 3 * cells.count(pixel => map.button_at(pixel) is not none))
+    == (4 * sized.count(pixel => coverage.measures(pixel)) >= 3 * sized.size)
 
-  prove every need in needs { recorded.is_seen(sessions, screen, need.pixel) }
+  prove every pixel in split.pixels() { recorded.is_seen(sessions, screen, pixel) }
   prove every pixel: Pixel {
-    if recorded.is_seen(sessions, screen, pixel) { targets.has_pixel(all, pixel) }
+    if recorded.is_seen(sessions, screen, pixel) { split.pixels().has(pixel) }
   }
 
   prove every pixel: Pixel {
-    if recorded.is_seen(sessions, screen, pixel) { has_need(needs, pixel) }
+    coverage.measures(pixel) == recorded.is_measured(sessions, screen, pixel)
   }
 
-  prove every pixel: Pixel {
-    (fresh.button_at(pixel) is not none) == recorded.is_measured(sessions, screen, pixel)
-  }
+  cells = recorded.cells(screen)
+  prove sized.size == cells.count(pixel => map.button_at(pixel) is not none)
+  prove sized.count(pixel => coverage.measures(pixel))
+    == cells.count(pixel => map.button_at(pixel) is not none and coverage.measures(pixel))
+  prove cells.count(pixel => map.button_at(pixel) is not none and coverage.measures(pixel))
+    == cells.count(
+      pixel => map.button_at(pixel) is not none and recorded.is_measured(sessions, screen, pixel)
+    )
 }
 
 // A map keeps most of its sizes if it keeps them all, or has those that most were measured for.
