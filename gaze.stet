@@ -9,15 +9,16 @@ import ./src/clicks
 import ./src/contest
 import ./src/correction { Correction }
 import ./src/fitting
+import ./src/gauge { Gauge }
 import ./src/mapper { Mapper }
 import ./src/maps
-import ./src/needs { Need }
 import ./src/positions
 import ./src/samples
 import ./src/screen
-import ./src/targets { Split, Target }
+import ./src/targets
 import ./src/views
 import ./src/proofs/rounding
+import ./src/specs/adoption_rules
 import ./src/specs/aim_rules
 import ./src/specs/click_rules
 import ./src/specs/exact
@@ -100,6 +101,8 @@ pub fn Corrector.fitted_eyes(self) -> Eyes? { @mapper.fit.fitted }
 // measure them. They keep their other sizes, unless the correction is replaced. A call that fails
 // changes nothing.
 pub fn Corrector.calibrate(edit self, sessions: [Session]) -> Outcome fails CalibrationError {
+  spec divided = targets.split(targets.gather(sessions, old @screen))
+
   claim if fails { identical(self, old self) }
   claim if succeeds and result is not :adopted(_) { identical(@mapper.fit, old @mapper.fit) }
   claim @screen == old @screen and @aiming == old @aiming
@@ -123,11 +126,11 @@ pub fn Corrector.calibrate(edit self, sessions: [Session]) -> Outcome fails Cali
   // It was worked out from the other targets alone. And one that wins is always adopted, unless the
   // sessions measure too little.
   claim if succeeds {
-    is_fair(
+    adoption_rules.is_fair(
       result,
       @mapper.fit,
       old @mapper.fit,
-      targets.split(targets.gather(sessions, @screen)),
+      divided,
       sessions,
       @screen,
       recorded.measures_most(sessions, @screen, old @map),
@@ -136,19 +139,13 @@ pub fn Corrector.calibrate(edit self, sessions: [Session]) -> Outcome fails Cali
 
   // After an adoption, an eye is fitted just if it was seen at half or more of the fitted targets.
   claim if succeeds and result is :adopted(_) {
-    @fitted_eyes() is some(eyes)
-      and fitting.are_fitted(eyes, targets.split(targets.gather(sessions, @screen)).fitted, @screen)
+    @fitted_eyes() is some(eyes) and fitting.are_fitted(eyes, divided.fitted, @screen)
   }
 
   // The stand-ins that size the buttons are those of the correction in use, and no others.
   claim if succeeds and result is not :adopted(_) { identical(@stand_ins, old @stand_ins) }
   claim if succeeds and result is :adopted(_) {
-    are_stand_ins(
-      @stand_ins,
-      old @mapper.fit,
-      targets.split(targets.gather(sessions, @screen)).fitted,
-      @screen,
-    )
+    adoption_rules.are_stand_ins(@stand_ins, old @mapper.fit, divided.fitted, @screen)
   }
 
   // The map has a size just where there are targets on all sides, which includes each target, or
@@ -168,8 +165,13 @@ pub fn Corrector.calibrate(edit self, sessions: [Session]) -> Outcome fails Cali
   // Each size is what these targets give by themselves. Or else it's the one that the cell had,
   // grown only for a target that touches the cell or landed in it.
   claim if succeeds {
-    shown = @gauge().all_needs(targets.split(targets.gather(sessions, @screen)))
-    map_rules.is_redrawn(@map, maps.draw(@screen, shown), carried(old @map, result, @screen), shown)
+    shown = @gauge().all_needs(divided)
+    map_rules.is_redrawn(
+      @map,
+      maps.draw(@screen, shown),
+      adoption_rules.carried(old @map, result, @screen),
+      shown,
+    )
   }
 
   // In and next to a target's cell, a button that needs no zoom holds 95% of the positions that the
@@ -206,7 +208,7 @@ pub fn Corrector.calibrate(edit self, sessions: [Session]) -> Outcome fails Cali
   claim if succeeds and @aiming.span > 1 {
     map_rules.is_click_map(
       @click_map,
-      carried(old @click_map, result, @screen),
+      adoption_rules.carried(old @click_map, result, @screen),
       @mapper.fit,
       @screen,
       sessions,
@@ -221,8 +223,8 @@ pub fn Corrector.calibrate(edit self, sessions: [Session]) -> Outcome fails Cali
 
   // Its sizes are redrawn from the aims, and then grown no more than those medians call for.
   claim if succeeds and @aiming.span > 1 {
-    shown = @gauge().all_click_needs(targets.split(targets.gather(sessions, @screen)))
-    earlier = carried(old @click_map, result, @screen)
+    shown = @gauge().all_click_needs(divided)
+    earlier = adoption_rules.carried(old @click_map, result, @screen)
     drawn = maps.redraw(earlier, shown)
     map_rules.is_redrawn(drawn, maps.draw(@screen, shown), earlier, shown)
       and map_rules.grows_only_for_medians(
@@ -266,172 +268,12 @@ pub fn Corrector.calibrate(edit self, sessions: [Session]) -> Outcome fails Cali
   }
 
   @map = maps.redraw(@map, needs)
-  proof maps.is_drawn_from(@map, earlier, needs, @mapper.fit, split, sessions, @screen)
+  proof gauge.is_drawn_from(@map, earlier, needs, @mapper.fit, split, sessions, @screen)
   proof maps.keeps_most_sizes(@map, old @map, sessions, @screen)
 
   // With a span of 1, each aim is a position, so there's no need to measure them twice.
-  @click_map = if @aiming.span == 1 { @map } else { @draw_click_map(split) }
+  @click_map = if @aiming.span == 1 { @map } else { @gauge().draw_click_map(@click_map, split) }
   outcome
-}
-
-// What's left of a map for a calibration to add to.
-spec fn carried(map: ZoomMap, outcome: Outcome, screen: Screen) -> ZoomMap {
-  if outcome is :adopted(_) { maps.unmeasured(screen) } else { map }
-}
-
-// The challenger is shown nothing that was recorded at the targets left out, and it's adopted just
-// if it wins, and the sessions measure most of what had a size.
-spec fn is_fair(
-  outcome: Outcome,
-  new: Correction,
-  current: Correction,
-  split: Split,
-  sessions: [Session],
-  screen: Screen,
-  measures_most: Bool,
-) -> Bool {
-  if not split.is_from(sessions, screen) { return false }
-
-  best = contest.best_fit(split.fitted, screen, current) else return outcome is :no_fit
-  wins = measures_most and contest.wins(best, current, split, screen)
-  match outcome {
-    :adopted(trial) => wins
-      and contest.reports(trial, best, current, split, screen)
-      and identical(new, best.correction)
-    :kept(trial) => not wins and contest.reports(trial, best, current, split, screen)
-    :no_fit => false
-  }
-}
-
-// Each is from the contest that the challenger won, and so none is left from an earlier one.
-spec fn are_stand_ins(
-  stand_ins: Map<Pixel, Correction>,
-  current: Correction,
-  fitted: [Target],
-  screen: Screen,
-) -> Bool {
-  best = contest.best_fit(fitted, screen, current) else return false
-  best.is_indexed_by(stand_ins, fitted)
-}
-
-// All that measuring a target may depend on. The sizes from earlier calibrations aren't part of it.
-data Gauge {
-  fit: Correction,
-  screen: Screen,
-  aiming: Aiming,
-  stand_ins: read Map<Pixel, Correction>,
-}
-
-fn Corrector.gauge(self) -> Gauge {
-  Gauge { fit: @mapper.fit, screen: @screen, aiming: @aiming, stand_ins: @stand_ins }
-}
-
-fn Gauge.all_needs(self, split: Split) -> List<Need> {
-  @needs(split.fitted) + @needs(split.left_out)
-}
-
-fn Gauge.all_click_needs(self, split: Split) -> List<Need> {
-  claim if (every target in split.fitted + split.left_out { @screen.has(target.pixel) }) {
-    result.all(need => @screen.has(need.pixel))
-  }
-
-  (@click_needs(split.fitted) + @click_needs(split.left_out)).filter_map(need => need)
-}
-
-// Measures the button that each target needs under the current correction.
-fn Gauge.needs(self, among: [Target]) -> List<Need> {
-  claim map_rules.are_for(result, @fit, @screen, among)
-
-  targets.map(among, target => @need(target))
-}
-
-// A correction flatters itself at the targets that it was fitted to, in whichever calibration that
-// was. So each of those also has to suit the fit that left it out.
-fn Gauge.need(self, target: Target) -> Need {
-  claim map_rules.is_for(result, @fit, @screen, target)
-
-  var need = needs.measure(@fit, @screen, target)
-  if @stand_ins.get(target.pixel) is some(stand_in) {
-    need.include(needs.measure(stand_in, @screen, target))
-  }
-
-  need
-}
-
-fn Corrector.draw_click_map(self, split: Split) -> ZoomMap {
-  spec shown = @gauge().all_click_needs(split)
-  spec drawn = maps.redraw(@click_map, shown)
-
-  claim maps.is_of(result, @screen)
-  claim @gauge().all_click_needs(split) returns _
-    and maps.draw(@screen, shown) returns _
-    and maps.redraw(@click_map, shown) returns _
-  claim map_rules.is_redrawn(drawn, maps.draw(@screen, shown), @click_map, shown)
-  claim every sessions: List<Session> {
-    if split.is_from(sessions, @screen) {
-      map_rules.is_click_map(result, @click_map, @mapper.fit, @screen, sessions, @aiming)
-        and map_rules.holds_medians(result, @mapper.fit, @screen, sessions, @aiming)
-        and map_rules.grows_only_for_medians(result, drawn, @mapper.fit, @screen, sessions, @aiming)
-    }
-  }
-
-  spec measured = @gauge().click_needs(split.fitted) + @gauge().click_needs(split.left_out)
-  needs = @gauge().all_click_needs(split)
-  medians = @gauge().median_needs(split, needs)
-  of_aims = maps.redraw(@click_map, needs)
-  map = maps.grow(of_aims, medians)
-  prove every need in needs { map_rules.allows_for(map, need, @screen) }
-  prove every sessions: List<Session> {
-    if split.is_from(sessions, @screen) {
-      map_rules.is_click_map(map, @click_map, @mapper.fit, @screen, sessions, @aiming)
-        and map_rules.holds_medians(map, @mapper.fit, @screen, sessions, @aiming)
-        and map_rules.grows_only_for_medians(map, of_aims, @mapper.fit, @screen, sessions, @aiming)
-    }
-  } by {
-    maps.is_drawn_from_aims(
-      map, @click_map, measured, @mapper.fit, split, sessions, @screen, @aiming,
-    )
-    maps.is_grown_for_medians(
-      map, of_aims, needs, medians, @mapper.fit, split, sessions, @screen, @aiming,
-    )
-  }
-
-  map
-}
-
-// A target that has none of `click_needs` had no aim. It measures no cell, but still shows how far
-// off she may be.
-fn Gauge.median_needs(self, split: Split, click_needs: [Need]) -> List<Need> {
-  claim maps.are_for_medians(result, click_needs, @fit, @screen, split.fitted + split.left_out)
-
-  with_aims = Set.of(click_needs.map(need => need.pixel))
-  needs = targets.map(split.fitted + split.left_out, target => {
-    if with_aims.has(target.pixel) { none } else { needs.measure_median(@fit, @screen, target) }
-  })
-
-  needs.filter_map(need => need)
-}
-
-// Like `needs`, for aims. A target with no aim has none.
-fn Gauge.click_needs(self, among: [Target]) -> List<Need?> {
-  claim result.size == among.size
-  claim every i, target in among {
-    map_rules.is_for_aims(result[i], @fit, @screen, target, @aiming)
-  }
-
-  targets.map(among, target => @click_need(target))
-}
-
-fn Gauge.click_need(self, target: Target) -> Need? {
-  claim map_rules.is_for_aims(result, @fit, @screen, target, @aiming)
-
-  var need = try needs.measure_aims(@fit, @screen, target, @aiming)
-  if @stand_ins.get(target.pixel) is some(stand_in)
-      and needs.measure_aims(stand_in, @screen, target, @aiming) is some(other) {
-    need.include(other)
-  }
-
-  need
 }
 
 // Corrects every sample of a batch.
@@ -573,6 +415,10 @@ pub fn Corrector.answer(self, list: [Sample], button: Button, view: View? = none
   if @aiming.rests_on_unfitted_eye(@mapper, list) { return :calibrate_again }
 
   clicks.answer(@click_map, aim, button, view else View(@screen))
+}
+
+fn Corrector.gauge(self) -> Gauge {
+  Gauge { fit: @mapper.fit, screen: @screen, aiming: @aiming, stand_ins: @stand_ins }
 }
 
 // Whatever the tracker says about an eye that isn't valid, the position is the same.

@@ -1,6 +1,8 @@
 // Tests of pointing, and the helpers that let the tests in test/ see inside a corrector.
 
 import ./demo/simulator { Tracker }
+import ./src/needs { Need }
+import ./src/targets { Target }
 import ./test/helpers { adopting }
 
 pub fn correction_of(corrector: Corrector) -> Correction { corrector.mapper.fit }

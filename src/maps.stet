@@ -2,16 +2,12 @@
 
 part proofs/maps
 
-import ./aims { Aiming }
 import ./cells { Coverage, cell_of, cell_pixels, cells_per_side }
-import ./correction { Correction }
 import ./needs { Need }
 import ./screen { Button, Pixel, Screen }
-import ./targets { Session, Split, Target }
-import ./specs/aim_rules
+import ./targets { Session, Split }
 import ./specs/map_rules
 import ./specs/recorded
-import ./specs/scores
 
 // A cell is none if it wasn't measured.
 type Cells = [[Button?; cells_per_side]; cells_per_side]
