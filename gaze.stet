@@ -102,6 +102,7 @@ pub fn Corrector.fitted_eyes(self) -> Eyes? { @mapper.fit.fitted }
 // changes nothing.
 pub fn Corrector.calibrate(edit self, sessions: [Session]) -> Outcome fails CalibrationError {
   spec divided = targets.split(targets.gather(sessions, old @screen))
+  spec gathered = divided.fitted + divided.left_out
 
   claim if fails { identical(self, old self) }
   claim if succeeds and result is not :adopted(_) { identical(@mapper.fit, old @mapper.fit) }
@@ -165,7 +166,7 @@ pub fn Corrector.calibrate(edit self, sessions: [Session]) -> Outcome fails Cali
   // Each size is what these targets give by themselves. Or else it's the one that the cell had,
   // grown only for a target that touches the cell or landed in it.
   claim if succeeds {
-    shown = @gauge().all_needs(divided)
+    shown = @gauge().survey(gathered, :positions).needs
     map_rules.is_redrawn(
       @map,
       maps.draw(@screen, shown),
@@ -223,7 +224,7 @@ pub fn Corrector.calibrate(edit self, sessions: [Session]) -> Outcome fails Cali
 
   // Its sizes are redrawn from the aims, and then grown no more than those medians call for.
   claim if succeeds and @aiming.span > 1 {
-    shown = @gauge().all_click_needs(divided)
+    shown = @gauge().survey(gathered, :aims(@aiming)).needs
     earlier = adoption_rules.carried(old @click_map, result, @screen)
     drawn = maps.redraw(earlier, shown)
     map_rules.is_redrawn(drawn, maps.draw(@screen, shown), earlier, shown)
@@ -258,21 +259,25 @@ pub fn Corrector.calibrate(edit self, sessions: [Session]) -> Outcome fails Cali
     }
   }
 
-  prove every target in split.fitted + split.left_out { @screen.has(target.pixel) }
-  needs = @gauge().all_needs(split)
-  prove needs.all(need => @screen.has(need.pixel))
+  all = split.fitted + split.left_out
+  prove targets.are_from(all, sessions, @screen)
   spec earlier = @map
   prove every pixel: Pixel {
     (earlier.button_at(pixel) is not none)
       == (outcome is not :adopted(_) and (old @map).button_at(pixel) is not none)
   }
 
-  @map = maps.redraw(@map, needs)
-  proof gauge.is_drawn_from(@map, earlier, needs, @mapper.fit, split, sessions, @screen)
+  @map = @gauge().update(@map, all, :positions)
+  prove map_rules.is_map(@map, earlier, @mapper.fit, @screen, sessions)
   proof maps.keeps_most_sizes(@map, old @map, sessions, @screen)
 
   // With a span of 1, each aim is a position, so there's no need to measure them twice.
-  @click_map = if @aiming.span == 1 { @map } else { @gauge().draw_click_map(@click_map, split) }
+  @click_map = if @aiming.span == 1 {
+    @map
+  } else {
+    @gauge().update(@click_map, all, :aims(@aiming))
+  }
+
   outcome
 }
 
@@ -418,7 +423,7 @@ pub fn Corrector.answer(self, list: [Sample], button: Button, view: View? = none
 }
 
 fn Corrector.gauge(self) -> Gauge {
-  Gauge { fit: @mapper.fit, screen: @screen, aiming: @aiming, stand_ins: @stand_ins }
+  Gauge { fit: @mapper.fit, screen: @screen, stand_ins: @stand_ins }
 }
 
 // Whatever the tracker says about an eye that isn't valid, the position is the same.

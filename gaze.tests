@@ -13,7 +13,10 @@ pub fn with_maps(corrector: Corrector, map: ZoomMap, click_map: ZoomMap) -> Corr
 
 // What the targets need with the correction in use, for the map and for the click map.
 pub fn needs_at(corrector: Corrector, among: [Target]) -> (List<Need>, List<Need>) {
-  (corrector.gauge().needs(among), corrector.gauge().click_needs(among).filter_map(need => need))
+  (
+    corrector.gauge().survey(among, :positions).needs,
+    corrector.gauge().survey(among, :aims(corrector.aiming)).needs,
+  )
 }
 
 test "a list, a batch and single samples give the same positions" {

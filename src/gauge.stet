@@ -7,120 +7,84 @@ import ./correction { Correction }
 import ./maps { ZoomMap }
 import ./needs { Need }
 import ./screen { Pixel, Screen }
-import ./targets { Session, Split, Target }
+import ./targets { Session, Target }
 import ./specs/aim_rules
 import ./specs/map_rules
 import ./specs/recorded
 import ./specs/scores
 
+// The map is measured from positions, and the click map from aims.
+pub type Basis = positions | aims(Aiming)
+
+// Returns none if it goes by aims, and the target has none.
+fn Basis.measure(self, fit: Correction, screen: Screen, target: Target) -> Need? {
+  match self {
+    :positions => needs.measure(fit, screen, target)
+    :aims(aiming) => needs.measure_aims(fit, screen, target, aiming)
+  }
+}
+
 // All that measuring a target may depend on. The sizes from earlier calibrations aren't part of it.
-pub data Gauge {
-  fit: Correction,
-  screen: Screen,
-  aiming: Aiming,
-  stand_ins: read Map<Pixel, Correction>,
-}
+pub data Gauge { fit: Correction, screen: Screen, stand_ins: read Map<Pixel, Correction> }
 
-pub fn Gauge.all_needs(self, split: Split) -> List<Need> {
-  @needs(split.fitted) + @needs(split.left_out)
-}
+// Redraws a map wherever the targets measure it, and then grows it for any that had no aim.
+pub fn Gauge.update(self, earlier: ZoomMap, among: [Target], basis: Basis) -> ZoomMap {
+  proved require maps.is_of(earlier, @screen)
 
-pub fn Gauge.all_click_needs(self, split: Split) -> List<Need> {
-  claim if (every target in split.fitted + split.left_out { @screen.has(target.pixel) }) {
-    result.all(need => @screen.has(need.pixel))
-  }
-
-  (@click_needs(split.fitted) + @click_needs(split.left_out)).filter_map(need => need)
-}
-
-// Measures the button that each target needs under the current correction.
-pub fn Gauge.needs(self, among: [Target]) -> List<Need> {
-  claim map_rules.are_for(result, @fit, @screen, among)
-
-  targets.map(among, target => @need(target))
-}
-
-// A correction flatters itself at the targets that it was fitted to, in whichever calibration that
-// was. So each of those also has to suit the fit that left it out.
-fn Gauge.need(self, target: Target) -> Need {
-  claim map_rules.is_for(result, @fit, @screen, target)
-
-  var need = needs.measure(@fit, @screen, target)
-  if @stand_ins.get(target.pixel) is some(stand_in) {
-    need.include(needs.measure(stand_in, @screen, target))
-  }
-
-  need
-}
-
-pub fn Gauge.draw_click_map(self, earlier: ZoomMap, split: Split) -> ZoomMap {
-  spec shown = @all_click_needs(split)
+  spec shown = @survey(among, basis).needs
   spec drawn = maps.redraw(earlier, shown)
 
   claim maps.is_of(result, @screen)
-  claim @all_click_needs(split) returns _
+  claim @survey(among, basis) returns _
     and maps.draw(@screen, shown) returns _
     and maps.redraw(earlier, shown) returns _
   claim map_rules.is_redrawn(drawn, maps.draw(@screen, shown), earlier, shown)
   claim every sessions: List<Session> {
-    if split.is_from(sessions, @screen) {
-      map_rules.is_click_map(result, earlier, @fit, @screen, sessions, @aiming)
-        and map_rules.holds_medians(result, @fit, @screen, sessions, @aiming)
-        and map_rules.grows_only_for_medians(result, drawn, @fit, @screen, sessions, @aiming)
-    }
-  }
-
-  spec measured = @click_needs(split.fitted) + @click_needs(split.left_out)
-  needs = @all_click_needs(split)
-  medians = @median_needs(split, needs)
-  of_aims = maps.redraw(earlier, needs)
-  map = maps.grow(of_aims, medians)
-  prove every need in needs { map_rules.allows_for(map, need, @screen) }
-  prove every sessions: List<Session> {
-    if split.is_from(sessions, @screen) {
-      map_rules.is_click_map(map, earlier, @fit, @screen, sessions, @aiming)
-        and map_rules.holds_medians(map, @fit, @screen, sessions, @aiming)
-        and map_rules.grows_only_for_medians(map, of_aims, @fit, @screen, sessions, @aiming)
+    if targets.are_from(among, sessions, @screen) {
+      map_rules.is_updated(result, drawn, earlier, basis, @fit, @screen, sessions)
     }
   } by {
-    is_drawn_from_aims(map, earlier, measured, @fit, split, sessions, @screen, @aiming)
-    is_grown_for_medians(map, of_aims, needs, medians, @fit, split, sessions, @screen, @aiming)
+    suits_the_sessions(result, drawn, earlier, self, among, basis, @survey(among, basis), sessions)
   }
 
-  map
+  survey = @survey(among, basis)
+  maps.grow(maps.redraw(earlier, survey.needs), survey.medians)
 }
 
-// A target that has none of `click_needs` had no aim. It measures no cell, but still shows how far
-// off she may be.
-fn Gauge.median_needs(self, split: Split, click_needs: [Need]) -> List<Need> {
-  claim are_for_medians(result, click_needs, @fit, @screen, split.fitted + split.left_out)
+// What a calibration's targets showed. A target with no aim measures no cell, but the median of its
+// positions still shows how far off she may be.
+pub data Survey { needs: List<Need>, medians: List<Need> }
 
-  with_aims = Set.of(click_needs.map(need => need.pixel))
-  needs = targets.map(split.fitted + split.left_out, target => {
-    if with_aims.has(target.pixel) { none } else { needs.measure_median(@fit, @screen, target) }
-  })
+pub fn Gauge.survey(self, among: [Target], basis: Basis) -> Survey {
+  claim result.is_of(self, among, basis)
 
-  needs.filter_map(need => need)
-}
+  var survey = Survey { needs: [], medians: [] }
+  for at, finding in take targets.map(among, target => @finding(target, basis)) {
+    invariant survey.is_of(self, among[..at], basis)
 
-// Like `needs`, for aims. A target with no aim has none.
-pub fn Gauge.click_needs(self, among: [Target]) -> List<Need?> {
-  claim result.size == among.size
-  claim every i, target in among {
-    map_rules.is_for_aims(result[i], @fit, @screen, target, @aiming)
+    Finding { need, median } = take finding
+    if take need is some(measured) { survey.needs.push(measured) }
+    if take median is some(middle) { survey.medians.push(middle) }
   }
 
-  targets.map(among, target => @click_need(target))
+  survey
 }
 
-fn Gauge.click_need(self, target: Target) -> Need? {
-  claim map_rules.is_for_aims(result, @fit, @screen, target, @aiming)
+// What one target showed. It only has a median if it has no need.
+data Finding { need: Need? = none, median: Need? = none }
 
-  var need = try needs.measure_aims(@fit, @screen, target, @aiming)
+fn Gauge.finding(self, target: Target, basis: Basis) -> Finding {
+  claim result.is_of(self, target, basis)
+
+  var need = basis.measure(@fit, @screen, target)
+    else return Finding { median: needs.measure_median(@fit, @screen, target) }
+
+  // A correction flatters itself at the targets that it was fitted to, in whichever calibration
+  // that was. So each of those also has to suit the fit that left it out.
   if @stand_ins.get(target.pixel) is some(stand_in)
-      and needs.measure_aims(stand_in, @screen, target, @aiming) is some(other) {
+      and basis.measure(stand_in, @screen, target) is some(other) {
     need.include(other)
   }
 
-  need
+  Finding { need }
 }

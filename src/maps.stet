@@ -115,11 +115,22 @@ pub fn grow(earlier: ZoomMap, needs: [Need]) -> ZoomMap {
 
   claim is_of(result, screen)
   claim map_rules.grows_only_for_needs(result, earlier, needs)
+  claim if needs.is_empty() { identical(result, earlier) }
   claim every need in needs { map_rules.allows_for(result, need, screen) }
 
   var map = earlier
   map.cover_landings(needs)
-  for need in needs { map.widen_around(need.pixel, need.button()) }
+  for at, need in needs {
+    invariant map.screen == screen and map_rules.grows_only_for_needs(map, earlier, needs)
+    invariant every other in needs {
+      every pixel in other.landings { map_rules.has_room_for(map, other, pixel) }
+    }
+
+    invariant every done in needs[..at] { map_rules.allows_for(map, done, screen) }
+
+    map.widen_around(need.pixel, need.button())
+  }
+
   map
 }
 

@@ -61,6 +61,13 @@ pub spec fn has_pixel(among: [Target], pixel: Pixel) -> Bool {
   any target in among { target.pixel == pixel }
 }
 
+// These are all of the sessions' targets that have a valid sample.
+pub spec fn are_from(among: [Target], sessions: [Session], screen: Screen) -> Bool {
+  (every target in among { target.is_from(sessions, screen) }) and every pixel: Pixel {
+    if recorded.is_seen(sessions, screen, pixel) { has_pixel(among, pixel) }
+  }
+}
+
 pub spec fn are_distinct(among: [Target]) -> Bool {
   every j in 0..among.size {
     every i in 0..j { among[i].pixel != among[j].pixel }

@@ -2,59 +2,128 @@
 
 part of gauge
 
-// What a map that `redraw` made from each target's need says about the sessions.
-pub proof fn is_drawn_from(
-  map: ZoomMap,
-  earlier: ZoomMap,
-  needs: [Need],
-  fit: Correction,
-  split: Split,
-  sessions: [Session],
-  screen: Screen,
-) {
-  require split.is_from(sessions, screen),
-    map_rules.are_for(needs, fit, screen, split.fitted + split.left_out)
-  require every need in needs { map_rules.allows_for(map, need, screen) }
-  require every pixel: Pixel {
-    (map.button_at(pixel) is not none)
-      == (map_rules.is_measured_by(needs, pixel, screen) or earlier.button_at(pixel) is not none)
-  }
+// Whether the target has what this basis measures. Every target has a position.
+spec fn Gauge.can_measure(self, target: Target, basis: Basis) -> Bool {
+  :aims(aiming) = basis else return true
+  aim_rules.has_aim(aim_rules.of_looks(@fit, @screen, target.looks(), aiming))
+}
 
-  claim every pixel: Pixel {
-    (map.button_at(pixel) is not none)
-      == (recorded.is_measured(sessions, screen, pixel) or earlier.button_at(pixel) is not none)
+spec fn Gauge.is_need(self, need: Need, target: Target, basis: Basis) -> Bool {
+  match basis {
+    :positions => map_rules.is_for(need, @fit, @screen, target)
+    :aims(aiming) => map_rules.is_for_aims(need, @fit, @screen, target, aiming)
   }
+}
 
-  claim every target: Pixel {
-    every pixel: Pixel {
-      if recorded.is_beside(pixel, target, screen) {
-        map_rules.is_safe(
-          map,
-          pixel,
-          target,
-          scores.yielded(fit, screen, recorded.at(sessions, target)),
-        )
+// The median of the target's positions, if it has no aim.
+spec fn Gauge.aimless_median(self, target: Target, basis: Basis) -> Pixel? {
+  if @can_measure(target, basis) { return none }
+  aim_rules.middle_of(scores.yielded(@fit, @screen, target.samples()))
+}
+
+spec fn Gauge.is_median(self, need: Need, target: Target, basis: Basis) -> Bool {
+  @aimless_median(target, basis) is some(middle)
+    and map_rules.reaches(need, target.pixel, middle, @screen)
+}
+
+spec fn Finding.is_of(self, gauge: Gauge, target: Target, basis: Basis) -> Bool {
+  (@need is not none) == gauge.can_measure(target, basis)
+    and (@median is not none) == (gauge.aimless_median(target, basis) is not none)
+    and (if @need is some(need) { gauge.is_need(need, target, basis) })
+    and if @median is some(need) { gauge.is_median(need, target, basis) }
+}
+
+// It has each target's need, or else its median, and nothing more.
+pub spec fn Survey.is_of(self, gauge: Gauge, among: [Target], basis: Basis) -> Bool {
+  (every need in @needs {
+    any target in among { gauge.is_need(need, target, basis) }
+  })
+    and (every need in @medians {
+      any target in among { gauge.is_median(need, target, basis) }
+    })
+    and (every target in among {
+      if gauge.can_measure(target, basis) {
+        any need in @needs { gauge.is_need(need, target, basis) }
+      }
+    })
+    and every target in among {
+      if gauge.aimless_median(target, basis) is not none {
+        any need in @medians { gauge.is_median(need, target, basis) }
       }
     }
-  }
+}
 
-  claim every target: Pixel {
-    map_rules.seldom_misclicks(
-      map,
-      target,
-      scores.yielded(fit, screen, recorded.at(sessions, target)),
-    )
+// The map has a size just where the needs measure it or the earlier one had, and allows for them.
+spec fn is_drawn_from(map: ZoomMap, earlier: ZoomMap, shown: [Need], screen: Screen) -> Bool {
+  (every need in shown { map_rules.allows_for(map, need, screen) }) and every pixel: Pixel {
+    (map.button_at(pixel) is not none)
+      == (map_rules.is_measured_by(shown, pixel, screen) or earlier.button_at(pixel) is not none)
   }
+}
 
-  all = split.fitted + split.left_out
-  prove every target in all { target.is_from(sessions, screen) }
-  prove every pixel: Pixel {
-    if recorded.is_seen(sessions, screen, pixel) { targets.has_pixel(all, pixel) }
+// What a map that was redrawn and grown from a survey says about the sessions.
+proof fn suits_the_sessions(
+  map: ZoomMap,
+  drawn: ZoomMap,
+  earlier: ZoomMap,
+  gauge: Gauge,
+  among: [Target],
+  basis: Basis,
+  survey: Survey,
+  sessions: [Session],
+) {
+  require targets.are_from(among, sessions, gauge.screen), survey.is_of(gauge, among, basis)
+  require is_drawn_from(drawn, earlier, survey.needs, gauge.screen), maps.is_of(map, gauge.screen)
+  require map_rules.grows_only_for_needs(map, drawn, survey.medians)
+  require every need in survey.medians { map_rules.allows_for(map, need, gauge.screen) }
+  require if survey.medians.is_empty() { identical(map, drawn) }
+
+  claim map_rules.is_updated(map, drawn, earlier, basis, gauge.fit, gauge.screen, sessions)
+
+  prove is_drawn_from(map, earlier, survey.needs, gauge.screen)
+
+  if basis is :aims(aiming) {
+    suits_the_aims(map, earlier, gauge, among, aiming, survey, sessions)
+    suits_the_medians(map, drawn, gauge, among, aiming, survey, sessions)
+  } else {
+    prove if survey.medians.size > 0 {
+      any target in among { gauge.is_median(survey.medians[0], target, basis) }
+    }
+
+    prove survey.medians.is_empty()
+    suits_the_positions(map, earlier, gauge, among, survey, sessions)
+  }
+}
+
+proof fn suits_the_positions(
+  map: ZoomMap,
+  earlier: ZoomMap,
+  gauge: Gauge,
+  among: [Target],
+  survey: Survey,
+  sessions: [Session],
+) {
+  spec fit = gauge.fit
+  spec screen = gauge.screen
+
+  require targets.are_from(among, sessions, screen), survey.is_of(gauge, among, :positions)
+  require is_drawn_from(map, earlier, survey.needs, screen)
+
+  claim map_rules.is_map(map, earlier, fit, screen, sessions)
+
+  prove every need in survey.needs {
+    recorded.is_seen(sessions, screen, need.pixel)
+      and map_rules.suits(
+        need,
+        need.pixel,
+        scores.yielded(fit, screen, recorded.at(sessions, need.pixel)),
+        screen,
+      )
   }
 
   prove every pixel: Pixel {
     if recorded.is_seen(sessions, screen, pixel) {
-      any need in needs { need.pixel == pixel }
+      any need in survey.needs { need.pixel == pixel }
     }
   }
 
@@ -65,39 +134,31 @@ pub proof fn is_drawn_from(
       }
     }
   }
+
+  prove every pixel: Pixel {
+    map_rules.is_measured_by(survey.needs, pixel, screen)
+      == recorded.is_measured(sessions, screen, pixel)
+  }
 }
 
-// The same for a click map, which is drawn from the needs that aren't none.
-pub proof fn is_drawn_from_aims(
+proof fn suits_the_aims(
   map: ZoomMap,
   earlier: ZoomMap,
-  measured: [Need?],
-  fit: Correction,
-  split: Split,
-  sessions: [Session],
-  screen: Screen,
+  gauge: Gauge,
+  among: [Target],
   aiming: Aiming,
+  survey: Survey,
+  sessions: [Session],
 ) {
-  spec all = split.fitted + split.left_out
-  spec needs = measured.filter_map(need => need)
+  spec fit = gauge.fit
+  spec screen = gauge.screen
 
-  require split.is_from(sessions, screen), measured.size == all.size
-  require every i, target in all {
-    map_rules.is_for_aims(measured[i], fit, screen, target, aiming)
-  }
-
-  require every need in needs { map_rules.allows_for(map, need, screen) }
-  require every pixel: Pixel {
-    (map.button_at(pixel) is not none)
-      == (map_rules.is_measured_by(needs, pixel, screen) or earlier.button_at(pixel) is not none)
-  }
+  require targets.are_from(among, sessions, screen), survey.is_of(gauge, among, :aims(aiming))
+  require is_drawn_from(map, earlier, survey.needs, screen)
 
   claim map_rules.is_click_map(map, earlier, fit, screen, sessions, aiming)
-  claim every pixel: Pixel {
-    aim_rules.has_aim(aim_rules.at(fit, screen, sessions, aiming, pixel)) == has_need(needs, pixel)
-  }
 
-  prove every need in needs {
+  prove every need in survey.needs {
     aim_rules.has_aim(aim_rules.at(fit, screen, sessions, aiming, need.pixel))
       and map_rules.suits(
         need,
@@ -109,7 +170,7 @@ pub proof fn is_drawn_from_aims(
 
   prove every pixel: Pixel {
     if aim_rules.has_aim(aim_rules.at(fit, screen, sessions, aiming, pixel)) {
-      targets.has_pixel(all, pixel)
+      targets.has_pixel(among, pixel)
     }
   } by {
     aim_rules.needs_a_sample(fit, screen, recorded.looks(sessions), aiming, pixel)
@@ -117,76 +178,48 @@ pub proof fn is_drawn_from_aims(
 
   prove every pixel: Pixel {
     if aim_rules.has_aim(aim_rules.at(fit, screen, sessions, aiming, pixel)) {
-      any need in needs { need.pixel == pixel }
+      any need in survey.needs { need.pixel == pixel }
     }
   }
 
   prove every pixel: Pixel {
-    map_rules.is_measured_by(needs, pixel, screen)
+    map_rules.is_measured_by(survey.needs, pixel, screen)
       == aim_rules.is_measured(fit, screen, sessions, aiming, pixel)
   }
 }
 
-spec fn has_need(needs: [Need], pixel: Pixel) -> Bool {
-  any need in needs { need.pixel == pixel }
-}
-
-// There's one of `medians` for just the targets that have a position, but none of `needs`.
-pub spec fn are_for_medians(
-  medians: [Need],
-  needs: [Need],
-  fit: Correction,
-  screen: Screen,
-  among: [Target],
-) -> Bool {
-  (every need in medians {
-    any target in among {
-      not has_need(needs, target.pixel)
-        and aim_rules.middle_of(scores.yielded(fit, screen, target.samples())) is some(middle)
-        and map_rules.reaches(need, target.pixel, middle, screen)
-    }
-  })
-    and every target in among {
-      if not has_need(needs, target.pixel)
-          and aim_rules.middle_of(scores.yielded(fit, screen, target.samples())) is some(middle) {
-        any need in medians { map_rules.reaches(need, target.pixel, middle, screen) }
-      }
-    }
-}
-
-// What a map that `grow` made from those medians says about the sessions.
-pub proof fn is_grown_for_medians(
+proof fn suits_the_medians(
   map: ZoomMap,
   drawn: ZoomMap,
-  needs: [Need],
-  medians: [Need],
-  fit: Correction,
-  split: Split,
-  sessions: [Session],
-  screen: Screen,
+  gauge: Gauge,
+  among: [Target],
   aiming: Aiming,
+  survey: Survey,
+  sessions: [Session],
 ) {
-  spec all = split.fitted + split.left_out
+  spec fit = gauge.fit
+  spec screen = gauge.screen
 
-  require split.is_from(sessions, screen), are_for_medians(medians, needs, fit, screen, all)
-  require every pixel: Pixel {
-    aim_rules.has_aim(aim_rules.at(fit, screen, sessions, aiming, pixel)) == has_need(needs, pixel)
-  }
-
-  require maps.is_of(map, screen), map_rules.grows_only_for_needs(map, drawn, medians)
-  require every need in medians { map_rules.allows_for(map, need, screen) }
+  require targets.are_from(among, sessions, screen), survey.is_of(gauge, among, :aims(aiming))
+  require maps.is_of(map, screen), map_rules.grows_only_for_needs(map, drawn, survey.medians)
+  require every need in survey.medians { map_rules.allows_for(map, need, screen) }
 
   claim map_rules.holds_medians(map, fit, screen, sessions, aiming)
   claim map_rules.grows_only_for_medians(map, drawn, fit, screen, sessions, aiming)
 
-  prove every need in medians {
+  prove every target in among {
+    gauge.aimless_median(target, :aims(aiming))
+      == aim_rules.aimless_median(fit, screen, sessions, aiming, target.pixel)
+  }
+
+  prove every need in survey.medians {
     aim_rules.aimless_median(fit, screen, sessions, aiming, need.pixel) is some(middle)
       and map_rules.reaches(need, need.pixel, middle, screen)
   }
 
   prove every pixel: Pixel {
     if aim_rules.aimless_median(fit, screen, sessions, aiming, pixel) is some(middle) {
-      any need in medians { map_rules.reaches(need, pixel, middle, screen) }
+      any need in survey.medians { map_rules.reaches(need, pixel, middle, screen) }
     }
   }
 }

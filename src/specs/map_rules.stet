@@ -3,6 +3,7 @@
 
 import ../aims { Aiming }
 import ../correction { Correction }
+import ../gauge { Basis }
 import ../maps { ZoomMap }
 import ../needs { Need }
 import ../positions { Position }
@@ -29,10 +30,6 @@ pub spec fn suits(need: Need, target: Pixel, found: [Position?], screen: Screen)
     and every map: ZoomMap {
       if allows_for(map, need, screen) { seldom_misclicks(map, need.pixel, found) }
     }
-}
-
-pub spec fn are_for(needs: [Need], fit: Correction, screen: Screen, among: [Target]) -> Bool {
-  needs.size == among.size and every i, target in among { is_for(needs[i], fit, screen, target) }
 }
 
 // Whether there's a need just if the target has an aim, and it suits the aims.
@@ -140,6 +137,43 @@ spec fn bears_on(need: Need, pixel: Pixel, screen: Screen) -> Bool {
     or any landing in need.landings { recorded.is_same_cell(pixel, landing, screen) }
 }
 
+// What's promised of a map that was updated from the sessions. `drawn` is that map before it grew
+// for any target with no aim.
+pub spec fn is_updated(
+  map: ZoomMap,
+  drawn: ZoomMap,
+  earlier: ZoomMap,
+  basis: Basis,
+  fit: Correction,
+  screen: Screen,
+  sessions: [Session],
+) -> Bool {
+  match basis {
+    :positions => identical(map, drawn) and is_map(map, earlier, fit, screen, sessions)
+    :aims(aiming) => is_click_map(map, earlier, fit, screen, sessions, aiming)
+      and holds_medians(map, fit, screen, sessions, aiming)
+      and grows_only_for_medians(map, drawn, fit, screen, sessions, aiming)
+  }
+}
+
+// The map has a size just where targets lie on all sides, or the earlier one had. Its buttons suit
+// each target's positions.
+pub spec fn is_map(
+  map: ZoomMap,
+  earlier: ZoomMap,
+  fit: Correction,
+  screen: Screen,
+  sessions: [Session],
+) -> Bool {
+  (every pixel: Pixel {
+    (map.button_at(pixel) is not none)
+      == (recorded.is_measured(sessions, screen, pixel) or earlier.button_at(pixel) is not none)
+  })
+    and every target: Pixel {
+      suits_found(map, target, scores.yielded(fit, screen, recorded.at(sessions, target)), screen)
+    }
+}
+
 // The map has a size just where targets with an aim lie on all sides, or the earlier one had. Its
 // buttons do for each target's aims what the other map's do for its positions.
 pub spec fn is_click_map(
@@ -156,11 +190,11 @@ pub spec fn is_click_map(
         or earlier.button_at(pixel) is not none)
   })
     and every target: Pixel {
-      suits_aims(map, target, aim_rules.at(fit, screen, sessions, aiming, target), screen)
+      suits_found(map, target, aim_rules.at(fit, screen, sessions, aiming, target), screen)
     }
 }
 
-spec fn suits_aims(map: ZoomMap, target: Pixel, found: [Position?], screen: Screen) -> Bool {
+spec fn suits_found(map: ZoomMap, target: Pixel, found: [Position?], screen: Screen) -> Bool {
   seldom_misclicks(map, target, found) and every pixel: Pixel {
     if recorded.is_beside(pixel, target, screen) { is_safe(map, pixel, target, found) }
   }
