@@ -3,6 +3,7 @@
 part proofs/aims
 
 import ./blocks { Packed }
+import ./eye_bits
 import ./mapper { Mapper }
 import ./positions { Eyes }
 import ./ranks { absent }
@@ -109,7 +110,7 @@ fn packed_aim(aim: Pixel?) -> Packed {
   claim blocks.unpacked(result) == aim_rules.as_position(aim)
 
   Pixel { x, y } = aim else return 0
-  blocks.pack(i32(x), i32(y), 3)
+  blocks.pack(i32(x), i32(y), eye_bits.both)
 }
 
 // If there's less than a span of positions, the rest count as blinks. `keys` is scratch space.

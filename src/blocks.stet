@@ -2,13 +2,14 @@
 
 import cpu/simd512
 import ./correction { EyeCorrection, head_limit, reading_limit }
+import ./eye_bits { EyeBits }
 import ./mapper {
   Lanes, Mapper, Variables, limited, moved, near_reading, near_rest, per_head_unit, to_pixel,
 }
 import ./positions { Eyes, Position }
 import ./samples { Block, Eye, EyeRows, Head, HeadRows, Lane, Row, Sample, lanes }
 import ./screen { Pixel, Screen }
-import ./single { Used, stands_for }
+import ./single { stands_for }
 import ./specs/exact
 import ./specs/plain
 
@@ -16,7 +17,7 @@ import ./specs/plain
 pub type Packed = u32
 
 pub inline fn pack(x: i32, y: i32, used: u32) -> Packed {
-  claim if 0 <= x < 32_768 and 0 <= y < 32_768 and used <= 3 {
+  claim if 0 <= x < 32_768 and 0 <= y < 32_768 and used <= eye_bits.both {
     x_of(result) == x and y_of(result) == y and used_of(result) == used
   }
 
@@ -25,9 +26,9 @@ pub inline fn pack(x: i32, y: i32, used: u32) -> Packed {
 
 pub inline fn x_of(packed: Packed) -> u16 { u16(packed & 0x7fff) }
 pub inline fn y_of(packed: Packed) -> u16 { u16((packed >> 15) & 0x7fff) }
-pub inline fn is_found(packed: Packed) -> Bool { packed >> 30 != 0 }
-pub inline fn used_of(packed: Packed) -> Used { Int(packed >> 30) }
-pub inline fn is_from(packed: Packed, eyes: Eyes) -> Bool { used_of(packed) == Int(eyes) + 1 }
+pub inline fn is_found(packed: Packed) -> Bool { packed >> 30 != eye_bits.neither }
+pub inline fn used_of(packed: Packed) -> EyeBits { Int(packed >> 30) }
+pub inline fn is_from(packed: Packed, eyes: Eyes) -> Bool { used_of(packed) == eye_bits.of(eyes) }
 
 // Whether this holds the sample's position, or says that it has none.
 pub spec fn is_for(packed: Packed, mapper: Mapper, sample: Sample) -> Bool {
@@ -40,9 +41,10 @@ pub spec fn is_for(packed: Packed, mapper: Mapper, sample: Sample) -> Bool {
 }
 
 pub spec fn unpacked(packed: Packed) -> Position? {
-  used = used_of(packed)
-  if used == 0 { return none }
-  Position { pixel: Pixel { x: x_of(packed), y: y_of(packed) }, eyes: Eyes.all[used - 1] }
+  Position {
+    pixel: Pixel { x: x_of(packed), y: y_of(packed) },
+    eyes: try eye_bits.meaning(used_of(packed)),
+  }
 }
 
 // Corrects the first 16 samples. If there are fewer, the last one fills the other lanes.
@@ -238,12 +240,12 @@ inline fn blend(
       share,
       mapper.lanes.last[1],
     )
-    left_bit = if has_left { pack(0, 0, 1) } else { 0 }
-    right_bit = if has_right { pack(0, 0, 2) } else { 0 }
-    out[k] = pack(x, y, 0) | left_bit | right_bit
+    left_bit = if has_left { pack(0, 0, eye_bits.left) } else { 0 }
+    right_bit = if has_right { pack(0, 0, eye_bits.right) } else { 0 }
+    out[k] = pack(x, y, eye_bits.neither) | left_bit | right_bit
     prove x_of(out[k]) == x
       and y_of(out[k]) == y
-      and used_of(out[k]) == Int(has_left) + 2 * Int(has_right)
+      and eye_bits.are_for(used_of(out[k]), has_left, has_right)
   }
 
   out
@@ -253,8 +255,9 @@ inline fn blend(
 // `fit.fitted` would put a branch in the loop, since it's optional.
 inline fn eyes_to_use(mapper: Mapper, valid: (Bool, Bool)) -> (Bool, Bool) {
   (left, right) = valid
-  of_both = mapper.lanes.of_both
-  (left & (not (right & (of_both == 2))), right & (not (left & (of_both == 1))))
+  only_left_is_fitted = mapper.lanes.of_both == eye_bits.left
+  only_right_is_fitted = mapper.lanes.of_both == eye_bits.right
+  (left & (not (right & only_right_is_fitted)), right & (not (left & only_left_is_fitted)))
 }
 
 inline fn kept(at: F32, is_valid: Bool) -> F32 {
@@ -270,7 +273,7 @@ spec fn is_blend(
   screen: Screen,
 ) -> Bool {
   eyes = if not used.0 { Eyes.right } else if not used.1 { Eyes.left } else { Eyes.both }
-  used_of(packed) == Int(used.0) + 2 * Int(used.1)
+  eye_bits.are_for(used_of(packed), used.0, used.1)
     and if used.0 or used.1 {
       x_of(packed) == exact.pixel(eyes, left.x[k], right.x[k], screen.width)
         and y_of(packed) == exact.pixel(eyes, left.y[k], right.y[k], screen.height)

@@ -1,9 +1,9 @@
 // A correction and a screen, laid out once for the vector code that applies them.
 
 import ./correction { Correction, head_limit, head_unit_millimeters, term_count }
+import ./eye_bits { EyeBits }
 import ./samples { Eye, Head }
 import ./screen { Screen, Side }
-import ./single { Used }
 import ./specs/exact
 import ./specs/plain
 
@@ -39,7 +39,7 @@ pub data Lanes {
   // needs no limiting, its head is valid and so is each open eye. That's true of almost every one.
   near_head: [F32; 4],
   // The eyes to use when both are valid.
-  of_both: Used,
+  of_both: EyeBits,
 }
 
 // What the vector code's proofs rely on.
@@ -58,7 +58,7 @@ pub spec fn is_laid_out(lanes: Lanes, fit: Correction, screen: Screen) -> Bool {
         and lanes.last[k] == (if k % 2 == 0 { screen.width } else { screen.height }) - 1
         and (lanes.near_head[k] < 0.0 or (lanes.near_head[k] <= 3.0 and is_plain_rest(fit)))
     })
-    and lanes.of_both == (if fit.fitted is some(eyes) { Int(eyes) + 1 } else { 3 })
+    and eye_bits.meaning(lanes.of_both) == (fit.fitted else :both)
     and identical(lanes.rest[0], left.rest.x)
     and identical(lanes.rest[1], left.rest.y)
     and identical(lanes.rest[2], left.rest.z)
@@ -88,7 +88,7 @@ fn lay_out(fit: Correction, screen: Screen) -> Lanes {
     last: [last_x, last_y, last_x, last_y],
     rest: [left.rest.x, left.rest.y, left.rest.z, left.rest.z],
     near_head: [if has_plain_rest(fit) { head_limit } else { -1.0 }; 4],
-    of_both: Int(fit.fitted else :both) + 1,
+    of_both: eye_bits.of(fit.fitted else :both),
   }
 }
 

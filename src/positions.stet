@@ -1,10 +1,11 @@
 // Applies a correction to a list of samples, or to one. specs/plain.stet has the plain version.
 
 import ./blocks { Packed }
+import ./eye_bits { EyeBits }
 import ./mapper { Mapper }
 import ./samples { Sample, Samples, lanes }
 import ./screen { Pixel, Screen }
-import ./single { Found, Used }
+import ./single { Found }
 import ./threads
 import ./specs/exact
 import ./specs/plain
@@ -117,6 +118,6 @@ pub inline fn correct_one(mapper: Mapper, sample: Sample) -> Position? {
   position_of(pixel[0], pixel[1], used)
 }
 
-inline fn position_of(x: Int, y: Int, used: Used) -> Position? {
-  if used == 0 { none } else { Position { pixel: Pixel { x, y }, eyes: Eyes.all[used - 1] } }
+inline fn position_of(x: Int, y: Int, used: EyeBits) -> Position? {
+  Position { pixel: Pixel { x, y }, eyes: try eye_bits.to_eyes(used) }
 }

@@ -1,6 +1,7 @@
 // Corrects one sample, with both eyes' x and y side by side in one vector.
 
 import ./correction { head_limit, reading_limit }
+import ./eye_bits { EyeBits }
 import ./mapper {
   Lanes, Mapper, Quad, Variables, limited, moved, near_reading, near_rest, per_head_unit, to_pixel,
 }
@@ -8,16 +9,13 @@ import ./positions { Eyes, Position }
 import ./samples { Sample, min_openness }
 import ./specs/exact
 
-// 1 if the left eye was used, plus 2 if the right was.
-pub type Used = Int where 0 <= it <= 3
-
 // The pixel is in the first two lanes. Returning a whole vector is faster than taking it apart.
-pub data Found { pixel: [i32; 4], used: Used }
+pub data Found { pixel: [i32; 4], used: EyeBits }
 
 // Whether these numbers stand for this position, or for none.
-pub spec fn stands_for(x: Int, y: Int, used: Int, position: Position?) -> Bool {
-  Position { pixel, eyes } = position else return used == 0
-  x == pixel.x and y == pixel.y and used == Int(eyes) + 1
+pub spec fn stands_for(x: Int, y: Int, used: EyeBits, position: Position?) -> Bool {
+  Position { pixel, eyes } = position else return used == eye_bits.neither
+  x == pixel.x and y == pixel.y and eye_bits.meaning(used) == eyes
 }
 
 pub spec fn Found.is_for(self, mapper: Mapper, sample: Sample) -> Bool {
@@ -97,7 +95,7 @@ simd fn find_far(mapper: Mapper, sample: Sample) -> Found {
   claim result.is_for(mapper, sample)
 
   Sample { left, right, head } = sample
-  if not head.is_valid() { return Found { pixel: [0; 4], used: 0 } }
+  if not head.is_valid() { return Found { pixel: [0; 4], used: eye_bits.neither } }
 
   left_openness: F32 = if left.is_valid(mapper.screen) { 1.0 } else { 0.0 }
   right_openness: F32 = if right.is_valid(mapper.screen) { 1.0 } else { 0.0 }
@@ -130,27 +128,27 @@ simd fn find_far(mapper: Mapper, sample: Sample) -> Found {
 // way for every sample, and costs less than masking them all.
 inline fn without_unfitted(mapper: Mapper, openness: Quad) -> Quad {
   of_both = mapper.lanes.of_both
-  if of_both == 3 { return openness }
+  if of_both == eye_bits.both { return openness }
 
   var shown = openness
   for k in 0..4 {
-    is_unfitted = i32(of_both) == if k < 2 { 2 } else { 1 }
+    is_unfitted = i32(of_both) == if k < 2 { eye_bits.right } else { eye_bits.left }
     shown[k] = if is_unfitted & (openness[k ^ 2] >= min_openness) { 0.0 } else { openness[k] }
   }
 
   shown
 }
 
-// Each eye's share of the position, by `Used`.
+// Each eye's share of the position, by its `EyeBits`. It's only a half if both are used.
 const shares: [Quad; 4] = [[1.0; 4], [1.0; 4], [1.0; 4], [0.5; 4]]
 
 // Averages the open eyes. Which ones those are is hard to predict, so this has no branch.
 inline fn blend(mapper: Mapper, out: Quad, openness: Quad) -> Found {
   proved require identical(openness[0], openness[1]) and identical(openness[2], openness[3])
   claim 0 <= result.pixel[0] < 32_768 and 0 <= result.pixel[1] < 32_768
-  claim result.used == Int(openness[0] >= 0.5) + 2 * Int(openness[2] >= 0.5)
+  claim eye_bits.are_for(result.used, openness[0] >= 0.5, openness[2] >= 0.5)
   claim every eyes: Eyes {
-    if result.used == Int(eyes) + 1 {
+    if eye_bits.meaning(result.used) == eyes {
       result.pixel[0] == exact.pixel(eyes, out[0], out[2], mapper.screen.width)
         and result.pixel[1] == exact.pixel(eyes, out[1], out[3], mapper.screen.height)
     }
@@ -161,7 +159,8 @@ inline fn blend(mapper: Mapper, out: Quad, openness: Quad) -> Found {
     open_lanes |= if openness[k] >= min_openness { u32(1) << k } else { 0 }
   }
 
-  used = Int((open_lanes >> 1) & 3)
+  // The middle lanes are the left eye's and the right's, in the order of their bits.
+  used = Int((open_lanes >> 1) & eye_bits.both)
   for k in 0..4 {
     kept[k] = if openness[k] >= min_openness { out[k] } else { 0.0 }
   }
