@@ -113,7 +113,7 @@ bench/day.stet times eight hours at 1,200 Hz. These are its best times for one h
 | `correct_one`, and `should_zoom` once a frame | 65 ms | 67 ms |
 | `correct(Samples.of(list))`, on the whole hour | 24 ms | 66 ms |
 
-Half of `correct_one`'s time there is waiting for the recording to come from memory. A fresh sample takes about 7 ns. With AVX2 alone, `calibrate` takes about twice as long, and the rest little longer. bench/main.stet times calibrations of other shapes, and clicks. `answer` takes about 4 µs with a span of 15 and 30 µs with 4,096, however many samples it's passed. With just one eye fitted, it corrects the span twice. A span of 1 measures nothing more for the click map, and a longer one measures each target again.
+Half of `correct_one`'s time there is waiting for the recording to come from memory. A fresh sample takes about 7 ns. With AVX2 alone, `calibrate` takes about twice as long, and the rest little longer. bench/main.stet times calibrations of other shapes, and clicks. `answer` takes about 4 µs with a span of 15 and 30 µs with 4,096, however many samples it's passed. A span of 1 measures nothing more for the click map, and a longer one measures each target again.
 
 A position takes 4 bytes, and `calibrate` doesn't copy the sessions. A list or a calibration of 32,768 samples or more is shared among the cores, which `STET_CORES` limits. The answers are the same on any number of them.
 

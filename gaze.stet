@@ -352,7 +352,7 @@ pub fn Corrector.aim(self, list: [Sample]) -> Pixel? {
     )
   }
 
-  @aiming.last(@mapper, list)
+  @aiming.aim(@aiming.last_positions(@mapper, list))
 }
 
 // Says what to do when the user says "click". The samples come oldest first, and `button` is the
@@ -414,10 +414,11 @@ pub fn Corrector.answer(self, list: [Sample], button: Button, view: View? = none
 
   claim never panics
 
-  aim = @aim(list) else return :wait
+  found = @aiming.last_positions(@mapper, list)
+  aim = @aiming.aim(found) else return :wait
 
   // The sizes say nothing about an eye that isn't fitted.
-  if @aiming.rests_on_unfitted_eye(@mapper, list) { return :calibrate_again }
+  if aims.rests_on_unfitted_eye(found, @fitted_eyes()) { return :calibrate_again }
 
   clicks.answer(@click_map, aim, button, view else View(@screen))
 }

@@ -27,34 +27,8 @@ pub type Radius = Int where 0 <= it <= max_radius
 // An aim takes `span` samples, and more than half of them have to be within `radius` of it.
 pub data Aiming { span: Span, radius: Radius }
 
-// Returns the aim of the last span of the samples, if it has one.
-pub fn Aiming.last(self, mapper: Mapper, list: [Sample]) -> Pixel? {
-  claim result == aim_rules.last(scores.yielded(mapper.fit, mapper.screen, list), @span, @radius)
-
-  found = @last_positions(mapper, list)
-  var keys = List.filled(found.size, absent)
-  @of_span(edit keys, found)
-}
-
-// Whether just one eye is fitted, and half or more of the last span's positions are the other's.
-pub fn Aiming.rests_on_unfitted_eye(self, mapper: Mapper, list: [Sample]) -> Bool {
-  spec recent = scores.yielded(mapper.fit, mapper.screen, list).last_items(@span)
-
-  claim result == aim_rules.rests_on_unfitted_eye(recent, mapper.fit.fitted)
-
-  unfitted = match mapper.fit.fitted else :both {
-    :left => Eyes.right
-    :right => Eyes.left
-    :both => return false
-  }
-
-  found = @last_positions(mapper, list)
-  proof eye_counts_agree(found, unfitted)
-  2 * found.count(packed => blocks.is_from(packed, unfitted))
-    >= found.count(packed => blocks.is_found(packed))
-}
-
-fn Aiming.last_positions(self, mapper: Mapper, list: [Sample]) -> List<Packed> {
+// Corrects the last span of the samples, or all of them if there are fewer.
+pub fn Aiming.last_positions(self, mapper: Mapper, list: [Sample]) -> List<Packed> {
   claim identical(
     result.map(packed => blocks.unpacked(packed)),
     scores.yielded(mapper.fit, mapper.screen, list).last_items(@span),
@@ -64,6 +38,30 @@ fn Aiming.last_positions(self, mapper: Mapper, list: [Sample]) -> List<Packed> {
   var found = List<Packed>.filled(recent.size, 0)
   positions.correct_into(edit found, mapper, recent)
   found
+}
+
+// Returns the aim of one span's positions, if they have one.
+pub fn Aiming.aim(self, found: [Packed]) -> Pixel? {
+  claim result == aim_rules.of_span(found.map(packed => blocks.unpacked(packed)), @span, @radius)
+
+  var keys = List.filled(found.size, absent)
+  @of_span(edit keys, found)
+}
+
+// Whether just one eye is fitted, and half or more of the positions are the other's.
+pub fn rests_on_unfitted_eye(found: [Packed], fitted: Eyes?) -> Bool {
+  claim result
+    == aim_rules.rests_on_unfitted_eye(found.map(packed => blocks.unpacked(packed)), fitted)
+
+  unfitted = match fitted else :both {
+    :left => Eyes.right
+    :right => Eyes.left
+    :both => return false
+  }
+
+  proof eye_counts_agree(found, unfitted)
+  2 * found.count(packed => blocks.is_from(packed, unfitted))
+    >= found.count(packed => blocks.is_found(packed))
 }
 
 // Returns the aim of each span of each look at the target, in order.
