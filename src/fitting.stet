@@ -37,37 +37,54 @@ const min_spread = 0.05
 type Matrix = [[F64; columns]; term_count]
 type TermSet = [Bool; term_count]
 
-// Sums over the targets at which one eye was seen. `has_varied` says which terms, up to the head's
-// last, can be fitted to them all. `is_in_step` has those of the stretch that only a lean varied.
-data EyeSums { bands: Bands, seen: Int, has_varied: TermSet, is_in_step: TermSet }
+// How a term of the head varied over the targets. Its weight is only fitted afresh if that was
+// `enough`, and is otherwise kept. A fit that leaves out a target may still adjust a kept weight
+// whose term varied `too_little`, if it passes `min_spread` there, but never one that's `in_step`.
+type Variation = enough | too_little | in_step
+
+// One for each term. Those that aren't the head's are always `enough`, and are judged by each fit.
+type Variations = [Variation; term_count]
+
+// Sums over the targets at which one eye was seen.
+data EyeSums { bands: Bands, seen: Int, variations: Variations }
 
 fn EyeSums.new(bands: Bands, seen: Int) -> EyeSums {
-  var matrix = matrix_of(bands)
-  is_in_step = stretch_in_step(matrix, seen)
-  has_varied = eliminate(edit matrix, Kind.head.terms, seen, term => is_in_step[term])
-  EyeSums { bands, seen, has_varied, is_in_step }
+  EyeSums { bands, seen, variations: judge_head(matrix_of(bands), seen) }
 }
+
+fn judge_head(matrix: Matrix, seen: Int) -> Variations {
+  // This takes out whatever follows the targets in a straight line, such as a steady lean.
+  var reduced = matrix
+  for term in 0..Kind.linear.terms { _ = eliminate(edit reduced, term, Kind.head.terms, seen) }
+
+  var variations: Variations = [:enough; term_count]
+  for (term, axis) in stretch_terms {
+    if is_stretch_in_step(matrix, reduced, axis, seen) { variations[term] = :in_step }
+  }
+
+  for term in head_terms {
+    if variations[term] == :in_step { continue }
+    if not eliminate(edit reduced, term, Kind.head.terms, seen) { variations[term] = :too_little }
+  }
+
+  variations
+}
+
+// A lean is most of her movement if less than this share of the variance is left without it.
+const max_sway_share = 0.5
 
 // If she leans in step with the targets, c follows u and v. So uc and vc follow uu, uv and vv, and
 // would be fitted to any warp of the picture. If such a lean is most of her movement, the stretch
 // is judged by the rest alone. Eliminating those three terms first would also find it, but a small
 // grid would then have too few targets left to show an ordinary stretch.
-fn stretch_in_step(matrix: Matrix, seen: Int) -> TermSet {
-  var reduced = matrix
-  _ = eliminate(edit reduced, Kind.head.terms, seen, term => head_terms.has(term))
-
+fn is_stretch_in_step(matrix: Matrix, without_lean: Matrix, axis: Size, seen: Int) -> Bool {
   // These are variances of c: in all, and apart from the lean.
   (c, count) = (depth_term, F64(seen))
   moved = matrix[c][c] / count - (matrix[c][0] / count).powi(2)
-  swayed = reduced[c][c] / count
+  swayed = without_lean[c][c] / count
 
-  var is_in_step = [false; term_count]
-  for (term, axis) in stretch_terms {
-    stretched = swayed * reduced[axis][axis] / count
-    is_in_step[term] = 2.0 * swayed < moved and stretched.abs() < min_spread * min_spread
-  }
-
-  is_in_step
+  stretched = swayed * without_lean[axis][axis] / count
+  swayed < max_sway_share * moved and stretched.abs() < min_spread * min_spread
 }
 
 pub type Equations { frame: Frame, eyes: Eyes, left: EyeSums, right: EyeSums }
@@ -165,7 +182,7 @@ fn Equations.solve_eye(self, eye: EyeSums, kind: Kind, known: HeadWeights) -> Ey
   var matrix = matrix_of(eye.bands)
   var x: Weights = [0.0; term_count], y: Weights = [0.0; term_count]
   for i, term in head_terms {
-    if eye.has_varied[term] { continue }
+    if eye.variations[term] == :enough { continue }
 
     // The other terms are fitted to the error that this one leaves.
     (x[term], y[term]) = (try Weight.of(F32(known[i].0)), try Weight.of(F32(known[i].1)))
@@ -175,7 +192,12 @@ fn Equations.solve_eye(self, eye: EyeSums, kind: Kind, known: HeadWeights) -> Ey
     }
   }
 
-  is_used = eliminate(edit matrix, kind.terms, eye.seen, term => eye.is_in_step[term])
+  var is_used = [false; term_count]
+  for term in 0..kind.terms {
+    if eye.variations[term] == :in_step { continue }
+    is_used[term] = eliminate(edit matrix, term, kind.terms, eye.seen)
+  }
+
   EyeCorrection {
     rest: @frame.rest,
     x: try weights(x, matrix, is_used, x_side),
@@ -183,27 +205,22 @@ fn Equations.solve_eye(self, eye: EyeSums, kind: Kind, known: HeadWeights) -> Ey
   }
 }
 
-// Gauss-Jordan elimination of the first `count` terms, which returns the ones that it used. Rows
-// are never swapped, so that of two terms that the targets can't tell apart, the simpler one is
-// used.
-fn eliminate(edit matrix: Matrix, count: Size, seen: Int, is_skipped: fn(Size) -> Bool) -> TermSet {
-  require count <= term_count
+// One step of Gauss-Jordan elimination, which takes a term out of the others among the first
+// `count` rows. Returns false, and changes nothing, if the term varied too little. Rows are never
+// swapped, so that of two terms that the targets can't tell apart, the simpler one is used.
+fn eliminate(edit matrix: Matrix, term: Size, count: Size, seen: Int) -> Bool {
+  require term < count <= term_count
 
-  min_pivot = min_spread * min_spread * F64(seen)
-  var is_used = [false; term_count]
-  for term in 0..count {
-    pivot = matrix[term][term]
-    if is_skipped(term) or pivot.abs() < min_pivot { continue }
+  pivot = matrix[term][term]
+  if pivot.abs() < min_spread * min_spread * F64(seen) { return false }
 
-    is_used[term] = true
-    for row in 0..count {
-      if row == term { continue }
-      factor = matrix[row][term] / pivot
-      for column in term..columns { matrix[row][column] -= factor * matrix[term][column] }
-    }
+  for row in 0..count {
+    if row == term { continue }
+    factor = matrix[row][term] / pivot
+    for column in term..columns { matrix[row][column] -= factor * matrix[term][column] }
   }
 
-  is_used
+  true
 }
 
 // Adds the solution to the weights that were kept.
