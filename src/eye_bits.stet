@@ -18,13 +18,12 @@ pub inline fn of(eyes: Eyes) -> EyeBits {
   }
 }
 
+// This relies on `Eyes` being in the order of its bits, and the claim fails if it isn't. A match
+// would add about four instructions to each position that a caller reads.
 pub inline fn to_eyes(bits: EyeBits) -> Eyes? {
-  match bits {
-    eye_bits.neither => none
-    eye_bits.left => Eyes.left
-    eye_bits.right => Eyes.right
-    else => Eyes.both
-  }
+  claim result == meaning(bits)
+
+  if bits == neither { none } else { Eyes.all[bits - left] }
 }
 
 // The eyes that the bits stand for, in the terms that claims use.

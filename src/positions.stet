@@ -10,7 +10,8 @@ import ./threads
 import ./specs/exact
 import ./specs/plain
 
-// Which eyes a position came from. One eye is less steady than two.
+// Which eyes a position came from. One eye is less steady than two. eye_bits.stet relies on
+// the order of these cases.
 pub type Eyes = left | right | both
 pub data Position { pixel: Pixel, eyes: Eyes }
 
