@@ -224,6 +224,7 @@ inline fn blend(
 
   var out = [u32(0); lanes]
   for k in 0..lanes {
+    // The lanes so far are finished.
     invariant every j in 0..k {
       is_blend(out[j], left, right, j, eyes_to_use(mapper, are_valid(j)), mapper.screen)
     }

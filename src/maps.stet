@@ -120,13 +120,10 @@ pub fn grow(earlier: ZoomMap, needs: [Need]) -> ZoomMap {
 
   var map = earlier
   map.cover_landings(needs)
-  for at, need in needs {
-    invariant map.screen == screen and map_rules.grows_only_for_needs(map, earlier, needs)
+  for need in needs {
     invariant every other in needs {
       every pixel in other.landings { map_rules.has_room_for(map, other, pixel) }
     }
-
-    invariant every done in needs[..at] { map_rules.allows_for(map, done, screen) }
 
     map.widen_around(need.pixel, need.button())
   }

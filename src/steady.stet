@@ -109,6 +109,8 @@ simd fn Readings.steady(take self, size: Size, valid: Size) -> Picks {
   spec before = keys
   proof same_present(keys, y[..size])
   (middle_x, middle_y) = (upper_median(keys, valid), upper_median(y[..size], valid))
+
+  // Each median is one of the readings, so no distance from it overflows.
   prove middle_x.abs() <= 1e5 and middle_y.abs() <= 1e5
   for i, edit key in keys {
     invariant every j in 0..i {

@@ -80,17 +80,10 @@ proof fn suits_the_sessions(
 
   claim map_rules.is_updated(map, drawn, earlier, basis, gauge.fit, gauge.screen, sessions)
 
-  prove is_drawn_from(map, earlier, survey.needs, gauge.screen)
-
   if basis is :aims(aiming) {
     suits_the_aims(map, earlier, gauge, among, aiming, survey, sessions)
     suits_the_medians(map, drawn, gauge, among, aiming, survey, sessions)
   } else {
-    prove if survey.medians.size > 0 {
-      any target in among { gauge.is_median(survey.medians[0], target, basis) }
-    }
-
-    prove survey.medians.is_empty()
     suits_the_positions(map, earlier, gauge, among, survey, sessions)
   }
 }

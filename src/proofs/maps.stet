@@ -57,13 +57,8 @@ proof fn counts_measured(
   }
 
   cells = recorded.cells(screen)
-  prove sized.size == cells.count(pixel => map.button_at(pixel) is not none)
   prove sized.count(pixel => coverage.measures(pixel))
     == cells.count(pixel => map.button_at(pixel) is not none and coverage.measures(pixel))
-  prove cells.count(pixel => map.button_at(pixel) is not none and coverage.measures(pixel))
-    == cells.count(
-      pixel => map.button_at(pixel) is not none and recorded.is_measured(sessions, screen, pixel)
-    )
 }
 
 // A map keeps most of its sizes if it keeps them all, or has those that most were measured for.
