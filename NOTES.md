@@ -21,78 +21,84 @@
 10. A zoom never hides what the map says I may have been aiming at.
 
 ## Other rules
-- An eye that's less than half open is masked. A tracker that has only a flag passes 0 or 1.
-- A lost head yields no position, even if an eye is valid. A lost head is passed as NaNs.
+
+### Samples and positions
+- An eye that's less than half open isn't valid. A tracker that has only a flag passes 0 or 1.
 - An eye isn't valid if it points more than a screen's width or height beyond the screen, and a head
   is lost if it's more than 10 m from the origin on any axis. Trackers use such numbers for "lost".
 - A valid look past an edge gives the nearest pixel on that edge.
-- Each position stands alone, with no smoothing over time. Only an aim draws on several samples.
-- "Beats" means a strictly smaller mean distance, with every target counting the same. A tie keeps
-  the current correction. A new one is also refused if it's worse at the other targets.
-- Scores use the positions that a user gets, which stop at the edges.
-- A calibration needs nine targets. Only the kind that predicts best is judged. If it loses, no
-  simpler kind is tried in its place.
-- A correction is adopted only if its calibration measures at least three quarters of the cells that
-  have a size in the map. One that measures fewer is kept, with its scores, and updates both maps.
-- The four corner targets are never left out, and looks at the same pixel are one target, whichever
-  sessions they're in. The correction that's adopted is the one that was judged, and isn't refitted.
-- A target with no valid sample is ignored. Stray readings within a look aren't fitted to, but do
-  count in the scores and the map.
-- Strays are found from the eyes' readings alone, and the head's own numbers aren't screened. So a
-  reading that's far from the rest of its look is a stray, even if the head's movement explains it.
-- In a look where one eye has at most a tenth as many valid readings as the other, that eye isn't
-  fitted to, and doesn't count as seen. Its readings still count in the scores and both maps. A
-  reading with a lost head counts for neither eye, and each look at a target is judged by itself.
+- Each position stands alone, with no smoothing over time.
+- A new corrector moves no reading, has no fitted eye, and has no size in either map.
+- `Positions.at` panics on an index that's out of range.
+
+### Adopting a correction
+- Looks at the same pixel are one target, whichever sessions they're in. A target with no valid
+  sample is ignored.
+- The quarter that's left out is rounded down, and never includes the four corner targets.
+- A score is a mean distance, with every target counting the same. It uses the positions that she
+  gets, which stop at the edges. A tie keeps the current correction.
+- If the kind that predicts best loses, no simpler kind is tried in its place. The correction that's
+  adopted is the one that was judged, and isn't refitted.
+- A reading that's far from the rest of its look is a stray. It isn't fitted to, but does count in
+  the scores and the maps. The head's own numbers aren't screened for strays.
+
+### The head
 - The head is still in a direction if it moved less than about 5 mm from its mean place, or only in
   step with the targets or with another direction. The stretch is judged apart, and takes about
   8 mm, so it can be kept while the rest of nearer and farther is fitted afresh.
 - In step with the targets means in proportion to their x, their y or a mix of the two, as in a
   steady lean by row or by column. The part of a lean that's out of step is fitted. Where a lean is
   most of the movement nearer and farther, only the rest counts toward the stretch's 8 mm.
+- Every kind of correction keeps the current weights for a still direction, and the rest is fitted
+  around those, even from another seat.
 - Movement beyond 30 cm from the head's mean place in the adopted calibration is corrected as if it
   were 30 cm. That goes for a direction that was kept, too.
-- An eye that was seen at fewer than half of the fitted targets isn't fitted, and keeps its earlier
-  correction. A fit that leaves out one of those targets uses the same eyes as the fit to them all.
+
+### The eyes
+- In a look where one eye has at most a tenth as many valid readings as the other, that eye isn't
+  fitted to, and doesn't count as seen. Its readings still count in the scores and both maps. A
+  reading with a lost head counts for neither eye, and each look at a target is judged by itself.
+- An eye that isn't fitted keeps its earlier correction, and points with that when it's the only
+  valid one. A fit that leaves out one target uses the same eyes as the fit to them all.
 - An eye that's fitted again after being missed takes the fitted eye's weights for a still
   direction, plus the difference between the two eyes when both were last fitted.
-- A calibration replaces the size of each cell that its own targets measure. Unless it's adopted,
-  every other cell keeps the size that it had, or still has none. No size outlasts an adoption.
-  Each map does this for itself.
+
+### The maps
+- A cell is measured if there are targets on all sides of it, within three cells. A target in its
+  own row or column counts for both sides. Its size is enough for every target in it or in the cells
+  that touch it, and for any other whose positions landed in it, apart from the farthest few.
+- A measured size allows for the eyes settling somewhere else next time.
 - A kept size grows, on each axis, to what's needed by any of the calibration's targets that's in a
-  touching cell or whose positions landed in it. That leaves out the allowance for eyes that settle
-  differently. It doesn't shrink again until the cell is measured.
-- A cell of the map is measured only if there are targets on all sides of it, within three cells.
-  A target in its own row or column counts for both sides. Its size is enough for every target in
-  it or in the cells that touch it, and for any other whose positions landed in it, apart from the
-  farthest few.
+  touching cell or whose positions landed in it. That leaves out the allowance for settling.
 - The map counts drift past an edge in full, up to half a screen, though positions stop at the edge.
 - At a target that the correction in use was fitted to, in this calibration or an earlier one, the
   map also allows for how a fit without that target does there.
-- An aim is the median x and the median y of the positions in the last span of samples, taking the
-  lower of two middles. Missing samples count as blinks. There's an aim only if more than half of
-  the span have a position that's within the radius of it on both axes.
-- The click map follows every rule of the map, with aims in place of positions. Each look is cut
-  into spans from its end, and a shorter remainder is dropped. A span with no aim is ignored, and
-  a target with none measures no cell. If no target has one, the calibration still stands.
-- A target with positions but no aim has the median of all its looks' positions, taken as for an
-  aim. Any size in the click map, new or kept, grows just enough that a button centered on the
-  target holds that median. That's in the target's cell, those that touch it and the median's, if
-  they have a size. It adds no allowance for settling, for drift past an edge or for a fit without
-  the target.
+- The click map follows every rule of the map for itself, with aims in place of positions, so with a
+  span of 1 they're the same. Each look is cut into spans from its end, and a shorter remainder is
+  dropped. A span with no aim is ignored, and a target with none measures no cell.
 - A span that's only steady because its positions stop at an edge does click, so the click map
   counts its drift in full.
 - For the click map, a fit without a target is judged by its own aims there. If it has none, it
   adds nothing.
-- A view is never slid to fit the screen. What's past an edge is blank, and the pixel under a blank
-  point is the nearest one on the screen.
-- With no aim, the answer is to wait. If just one eye is fitted, and half or more of the span's
-  positions came from the other, it's to calibrate again, in any view. A blink isn't a position.
-- Otherwise it's to click if the button, times the view's factor, covers the click map's size at the
-  aim on the physical screen.
-- Otherwise it's to zoom in on the pixel under the aim. A factor is allowed if it's a multiple of
-  the present one, at least double and at most 64, and still shows each pixel that was showing in a
-  box of the aim's size around the aim. The least that makes the button cover the sizes at the aim
-  and at the middle is taken, or else the greatest. If the aim has no size, the factor is doubled.
+- A target with positions but no aim has the median of all its looks' positions, taken as for an
+  aim. Any size in the click map, new or kept, grows just enough that a button centered on the
+  target holds that median. That's in the target's cell, those that touch it and the median's, if
+  they have a size. It adds none of the allowances above.
+
+### Aims, views and answers
+- An aim takes the median x and the median y, and the lower of two middles. Missing samples count as
+  blinks.
+- `View(screen)` is the unzoomed view. On each axis, a view's point p shows the pixel
+  center + (p − middle) / factor, rounded down. The pixel under a blank point is the nearest one on
+  the screen.
+- An aim rests on an eye that isn't fitted if just one is fitted, and half or more of the span's
+  positions came from the other. A blink isn't a position. That's asked before the sizes, in any
+  view.
+- `answer` reads the click map at the aim on the physical screen, and never reads the map. A click
+  or a zoom goes to the pixel under the aim.
+- A factor is allowed if it's a multiple of the present one, at least double and at most 64, and
+  hides nothing by rule 10. The least that makes the button cover the sizes at the aim and at the
+  middle is taken, or else the greatest. If the aim has no size, the factor is doubled.
 - If the box around the aim is all blank, nothing limits the factor but 64. A factor of 33 to 63
   can't be doubled, and isn't raised to 64.
 - In place of a zoom, the answer is to calibrate again if no factor is allowed, or the middle has no
