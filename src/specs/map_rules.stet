@@ -1,5 +1,5 @@
-// What a target's need and a map have to be. Only claims use it. It shares no code with what it
-// checks.
+// What a target's need and a map have to be. Only claims use it. It shares no code with the
+// measuring or the drawing.
 
 import ../aims { Aiming }
 import ../correction { Correction }
